@@ -1,0 +1,23 @@
+# Notes
+
+## Open questions
+- **May a trip lay over?** The brief says that a trip always moves downstream, so for now it can't spend two nights at one camp, or move to another camp at the same mile.
+- **Is a "longest comfortable day" miles or hours?** It's taken as miles, since the brief also calls it a daily distance.
+- **Is there more than one put-in or take-out?** Leaders don't enter one in the brief, so every trip runs the whole river.
+
+## Rules that must always hold
+1. A trip always moves downstream, from the put-in through its camps to the take-out.
+2. No day is longer than the trip's daily limit, including the first and the last.
+3. No two trips share a camp on one night.
+4. A chain is saved whole or not at all. If any camp was just taken, none of it is saved, and a trip that was being changed keeps the camps that it had.
+5. The chain that's offered has the shortest longest day of all the free chains.
+6. A group is never put in a camp that's too small for it, or in one that's closed that night.
+7. Nothing that a trip is counting on is changed under it. While a camp is reserved, it can't be removed, moved, or made too small for the group, and the put-in and take-out stay at their miles until every trip is off the river.
+8. Nobody reserves a launch date that has passed, or changes a trip after its launch day.
+9. Only managers change the river, its camps and their closures.
+10. Only a trip's leader or a manager can change it, cancel it, or read or write its notes. Nobody reserves in someone else's name.
+11. Only people who have been invited see anything.
+
+## Other rules
+- **Trip leaders** see the river, the camps and everyone's trips, and reserve their own.
+- **Operations managers** can also do that, and invite or disable leaders. **Admins** can also give roles.
