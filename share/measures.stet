@@ -1,0 +1,12 @@
+// The names and numbers that people enter. A form shows the message that follows each `where`.
+
+// A distance, or a place on the river, to a tenth of a mile. Mile numbers rise downstream.
+pub type Miles = Decimal(1)
+
+pub type RiverMile = Miles where 0 <= it <= 3_000, "Enter a mile from 0 to 3,000, such as 12.5."
+pub type People = Int where 1 <= it <= 200, "Enter from 1 to 200 people."
+
+pub type Name = Text
+  where not it.is_blank() and it.char_count() <= 60, "Enter a name of up to 60 characters."
+
+pub type Remark = Text where it.char_count() <= 200, "Keep this to 200 characters."

@@ -1,0 +1,91 @@
+// The list of the river's camps.
+import editing { Draft }
+import fields
+import icons { Icon }
+import extra/data_table
+import widgets/dialog
+import ../../share/measures { Miles }
+import ../../src/account
+import ../../src/camps { Camp, ListedCamp }
+import ./layout { Field, Shell }
+
+data CampRow { id: Text, name: Text, mile: Miles, capacity: Int, remark: Text }
+
+CampRow is fields.Fields
+
+const columns = [
+  data_table.column("name", "Camp"),
+  data_table.column("mile", "Mile"),
+  data_table.column("capacity", "Holds"),
+  data_table.column("remark", "What it's like", sortable: false, cell_class: "wrap"),
+]
+
+fn CampRow.new(listed: ListedCamp) -> CampRow {
+  Camp { name, mile, capacity, remark } = listed.camp
+  CampRow { id: listed.id, name, mile, capacity, remark }
+}
+
+view CampsScreen() at "/" in Shell {
+  live listed = await Server.camps.list()
+  live is_manager = await Server.account.is_staff()
+  live rows = @listed.map(it => CampRow(it))
+  live table =
+    data_table.table(@rows, row => row.id, columns, default_sort: "mile", is_paged: false)
+  var is_adding = false
+
+  <title>"Camps"</title>
+  <main class="flow">
+    <header>
+      <h1>"Camps"</h1>
+      if @is_manager {
+        <button class="primary" on.click={@is_adding = true}>
+          <Icon name={icons.plus}/>
+          "Add a camp"
+        </button>
+      }
+    </header>
+    <data_table.Search table={@table} label="Search camps"/>
+    <data_table.Table table={@table} label="Camps" empty="No camps are listed yet.">
+      view cell(row, field) {
+        match field {
+          "name" => <span class="camp-name">{row.name}</span>
+          "mile" => <span class="camp-mile">"{row.mile}"</span>
+          else => "{@table.cell_text(row, field)}"
+        }
+      }
+    </data_table.Table>
+    if @is_adding { <NewCampDialog on.close={@is_adding = false}/> }
+  </main>
+}
+
+view NewCampDialog(on.close) {
+  var draft = Draft<Camp>.blank()
+
+  <dialog.Dialog aria-label="New camp" on.close={on.close()}>
+    <form
+      edits={edit @draft}
+      key={1}
+      on.submit={
+        _ = await Server.camps.add(form)
+        form.reset()
+        on.close()
+      }
+    >
+      <h2>"New camp"</h2>
+      <CampFields camp={edit @draft}/>
+      <footer>
+        <button type="button" on.click={on.close()}>"Cancel"</button>
+        <button class="primary">"Add camp"</button>
+      </footer>
+    </form>
+  </dialog.Dialog>
+}
+
+view CampFields(edit camp: Draft<Camp>) {
+  <Field label="Name" value={edit @camp.name} required autofocus/>
+  <div class="field-pair">
+    <Field label="River mile" value={edit @camp.mile} inputmode="decimal" required/>
+    <Field label="People it holds" value={edit @camp.capacity} inputmode="numeric" required/>
+  </div>
+  <Field label="What it's like" value={edit @camp.remark} placeholder="Shade, landing, hikes…"/>
+}

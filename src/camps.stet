@@ -1,0 +1,48 @@
+// The river's camps, which managers keep and everyone reads.
+import calls
+import unicode
+import server/backend { Staff, Tx, User }
+import ../share/measures { Name, People, Remark, RiverMile }
+import ./access
+import ./state { State }
+
+pub data Camp { name: Name, mile: RiverMile, capacity: People, remark: Remark = "" }
+
+pub data ListedCamp { key id: Text, camp: Camp }
+
+// The search for a chain compares every pair of camps, so this keeps it quick.
+const max_camps = 300
+
+fn shown(saved: state.Camp) -> Camp {
+  Camp { name: saved.name, mile: saved.mile, capacity: saved.capacity, remark: saved.remark }
+}
+
+fn to_save(camp: Camp) -> state.Camp {
+  state.Camp { name: camp.name, mile: camp.mile, capacity: camp.capacity, remark: camp.remark }
+}
+
+export query list(user: User, db: State) -> List<ListedCamp> {
+  access.camps(db, user).map(((id, camp)) => ListedCamp { id, camp: shown(camp) })
+}
+
+export mutation add(_: Staff, edit db: State, edit tx: Tx, camp: Camp) -> Text {
+  if db.camps.size() >= max_camps {
+    fail calls.invalid("A river can have up to {max_camps} camps.")
+  }
+
+  id = tx.new_id()
+  check_name_is_free(db, id, camp.name)
+  db.camps.insert(id, to_save(camp))
+  id
+}
+
+// Guides tell each other where they're going by name, so two camps mustn't share one.
+fn check_name_is_free(db: State, id: Str, name: Str) {
+  wanted = unicode.name_key(name)
+  for row in db.camps.all() {
+    other = row.value()
+    if row.key() != id and unicode.name_key(other.name) == wanted {
+      fail calls.invalid("The camp at mile {other.mile} already has that name.", field: "name")
+    }
+  }
+}
