@@ -10,3 +10,6 @@ pub type Name = Text
   where not it.is_blank() and it.char_count() <= 60, "Enter a name of up to 60 characters."
 
 pub type Remark = Text where it.char_count() <= 200, "Keep this to 200 characters."
+
+// Somewhere that a day on the water starts or ends.
+pub data Place { name: Name, mile: RiverMile }

@@ -1,7 +1,9 @@
 // Who may see and do what. Queries and mutations get their rows from these functions, and don't
 // test the user themselves. An export that only managers may call takes `Staff`.
 import server/backend { User }
-import ./state { Camp, State }
+import ./state { Camp, River, State }
+
+pub fn river(db: State, _user: User) -> River? { db.river }
 
 // Everyone may see the camps. They come with their ids, in the order that a raft passes them.
 pub fn camps(db: State, _user: User) -> List<(Text, Camp)> {

@@ -31,9 +31,17 @@ export mutation add(_: Staff, edit db: State, edit tx: Tx, camp: Camp) -> Text {
   }
 
   id = tx.new_id()
+  check_is_on_the_run(db, camp.mile)
   check_name_is_free(db, id, camp.name)
   db.camps.insert(id, to_save(camp))
   id
+}
+
+fn check_is_on_the_run(db: State, mile: RiverMile) {
+  river = db.river else fail calls.invalid("Set up the river before you list its camps.")
+  if river.passes(mile) { return }
+  ends = "the put-in (mile {river.put_in.mile}) and the take-out (mile {river.take_out.mile})"
+  fail calls.invalid("A camp has to be between {ends}.", field: "mile")
 }
 
 // Guides tell each other where they're going by name, so two camps mustn't share one.

@@ -1,24 +1,39 @@
 // What the server saves, and the rules that it follows. Rows are held in memory, and each change is
 // synced to a log on disk before the reply is sent.
+import time
+import tzdata
 import server/members
 import server/saved_state
 import server/store
-import ../share/measures { Name, People, Remark, RiverMile }
+import ../share/measures { Name, People, Place, Remark, RiverMile }
 import ./roles { Role }
 
 // A form shows the message that follows each `where`.
 pub type UserName = Text
   where not it.is_blank() and it.char_count() <= 100, "Enter a name of up to 100 characters."
 
+pub data River { name: Name, put_in: Place, take_out: Place, time_zone: Text }
+  where put_in.mile < take_out.mile
+
+// Whether a trip floats past this mile, after its put-in and before its take-out.
+pub fn River.passes(self, mile: RiverMile) -> Bool { @put_in.mile < mile < @take_out.mile }
+
 pub data Camp { name: Name, mile: RiverMile, capacity: People, remark: Remark = "" }
 
 pub type State {
   // By user id. Show these to others, and not email addresses.
   pub names: store.Table<Text, UserName> = store.Table(),
+  pub river: River? = none,
   pub camps: store.Table<Text, Camp> = store.Table(),  // by id
 }
 
 pub State is store.Tables
+
+// The date on the river, or in UTC until that has been set up.
+pub fn State.today(self, now: Moment) -> time.Date {
+  zone = tzdata.load(@river?.time_zone else "UTC") else panic("only known zones are saved")
+  zone.to_local(now).date
+}
 
 pub const database = saved_state.Database<State>.new()
 
@@ -41,13 +56,14 @@ pub State is saved_state.Stored {
   // This runs after every change, whichever mutation, job or sign-up made it. If a rule is broken,
   // nothing is saved. state.tests breaks each one on purpose.
   fn rules(before: State, after: State, edit tx: saved_state.Tx) {
-    State { names, camps } = after
+    State { names, river, camps } = after
     is_manager = tx.role >= Role.manager.rank()
 
     only_own_name = names.all_changes(before.names, (member_id, _, _) => member_id == tx.user_id)
     tx.guard_rule("only a manager can set someone else's name", only_own_name or is_manager)
 
-    is_river_untouched = camps.all_changes(before.camps, (_, _, _) => false)
+    is_river_untouched =
+      river == before.river and camps.all_changes(before.camps, (_, _, _) => false)
     tx.guard_rule("only a manager can change the river", is_river_untouched or is_manager)
   }
 }

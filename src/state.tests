@@ -1,10 +1,13 @@
 // These tests break each rule in `State.rules` on purpose. The mutations never do, so nothing else
 // would notice if a rule were weakened or removed.
 
+const top = Place { name: "Top", mile: 0 }
+const bottom = Place { name: "Bottom", mile: 20 }
 const cedar = Camp { name: "Cedar", mile: 10, capacity: 12 }
 
 fn sample_state() -> State {
   var sample = State {}
+  sample.river = River { name: "Test", put_in: top, take_out: bottom, time_zone: "UTC" }
   sample.camps.insert("cedar", cedar)
   sample
 }
@@ -28,4 +31,5 @@ test "only a manager can change the river" {
   expect broken_by("meg", db => db.camps.put("new", cedar)) == ""
   expect broken_by("ann", db => db.camps.put("new", cedar)).contains("change the river")
   expect broken_by("ann", db => db.camps.remove("cedar")).contains("change the river")
+  expect broken_by("ann", db => db.river = none).contains("change the river")
 }

@@ -7,7 +7,9 @@ import widgets/dialog
 import ../../share/measures { Miles }
 import ../../src/account
 import ../../src/camps { Camp, ListedCamp }
+import ../../src/river
 import ./layout { Field, Shell }
+import ./river_screen { NoRiverYet }
 
 data CampRow { id: Text, name: Text, mile: Miles, capacity: Int, remark: Text }
 
@@ -26,36 +28,53 @@ fn CampRow.new(listed: ListedCamp) -> CampRow {
 }
 
 view CampsScreen() at "/" in Shell {
+  live overview = await Server.river.overview()
   live listed = await Server.camps.list()
   live is_manager = await Server.account.is_staff()
-  live rows = @listed.map(it => CampRow(it))
-  live table =
-    data_table.table(@rows, row => row.id, columns, default_sort: "mile", is_paged: false)
   var is_adding = false
 
   <title>"Camps"</title>
   <main class="flow">
-    <header>
-      <h1>"Camps"</h1>
-      if @is_manager {
-        <button class="primary" on.click={@is_adding = true}>
-          <Icon name={icons.plus}/>
-          "Add a camp"
-        </button>
-      }
-    </header>
-    <data_table.Search table={@table} label="Search camps"/>
-    <data_table.Table table={@table} label="Camps" empty="No camps are listed yet.">
-      view cell(row, field) {
-        match field {
-          "name" => <span class="camp-name">{row.name}</span>
-          "mile" => <span class="camp-mile">"{row.mile}"</span>
-          else => "{@table.cell_text(row, field)}"
+    if @overview.settings is some(settings) {
+      (put_in, take_out) = (settings.put_in, settings.take_out)
+      <header>
+        <hgroup>
+          <h1>"Camps"</h1>
+          <p>
+            "{settings.name}, {take_out.mile - put_in.mile} miles from {put_in.name} to {take_out.name}"
+          </p>
+        </hgroup>
+        if @is_manager {
+          <a class="button" href="/camps/river">"Edit the river"</a>
+          <button class="primary" on.click={@is_adding = true}>
+            <Icon name={icons.plus}/>
+            "Add a camp"
+          </button>
         }
-      }
-    </data_table.Table>
+      </header>
+      <CampTable listed={@listed}/>
+    } else {
+      <NoRiverYet is_manager={@is_manager}/>
+    }
     if @is_adding { <NewCampDialog on.close={@is_adding = false}/> }
   </main>
+}
+
+view CampTable(listed: List<ListedCamp>) {
+  live rows = listed.map(it => CampRow(it))
+  live table =
+    data_table.table(@rows, row => row.id, columns, default_sort: "mile", is_paged: false)
+
+  <data_table.Search table={@table} label="Search camps"/>
+  <data_table.Table table={@table} label="Camps" empty="No camps are listed yet.">
+    view cell(row, field) {
+      match field {
+        "name" => <span class="camp-name">{row.name}</span>
+        "mile" => <span class="camp-mile">"{row.mile}"</span>
+        else => "{@table.cell_text(row, field)}"
+      }
+    }
+  </data_table.Table>
 }
 
 view NewCampDialog(on.close) {

@@ -1,0 +1,48 @@
+// The river itself: where trips start and end, and what day it is there.
+import calls { Edit }
+import time
+import tzdata
+import server/backend { Now, Staff, User }
+import ../share/measures { Name, Place }
+import ./access
+import ./state { State }
+
+// The time zone is none only while its field is empty.
+pub data Settings { name: Name, put_in: Place, take_out: Place, time_zone: Text? }
+
+// `settings` is none until a manager has set up the river.
+pub data Overview { settings: Settings?, today: time.Date }
+
+fn shown(saved: state.River) -> Settings {
+  state.River { name, put_in, take_out, time_zone } = saved
+  Settings { name, put_in, take_out, time_zone }
+}
+
+export query overview(user: User, db: State, now: Now) -> Overview {
+  Overview { settings: access.river(db, user).map(it => shown(it)), today: db.today(now) }
+}
+
+export query time_zones(_: Staff) -> List<Text> { tzdata.names() }
+
+export mutation save(_: Staff, edit db: State, change: Edit<Settings?>) -> Settings? {
+  settings = change.over(db.river.map(it => shown(it)))
+    else fail calls.invalid("Fill in the river's details.")
+  Settings { name, put_in, take_out, time_zone } = settings
+  if take_out.mile <= put_in.mile {
+    message = "The take-out has to be downstream of the put-in, at a higher mile."
+    fail calls.invalid(message, field: "take_out.mile")
+  }
+
+  zone_name = time_zone else ""
+  if tzdata.load(zone_name) is none {
+    fail calls.invalid("Choose a time zone from the list.", field: "time_zone")
+  }
+
+  river = state.River { name, put_in, take_out, time_zone: zone_name }
+  if db.camps.all().values().first_where(camp => not river.passes(camp.mile)) is some(camp) {
+    fail calls.invalid("{camp.name}, at mile {camp.mile}, would no longer be on the run.")
+  }
+
+  db.river = river
+  settings
+}

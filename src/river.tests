@@ -1,0 +1,83 @@
+import test_tabs { css }
+import server/scenarios { TestClient, wait }
+import ./account { joined, signed_in }
+import ./camps { Camp }
+import ./main { play }
+
+with scenarios
+
+pub const test_river = Settings {
+  name: "Test River",
+  put_in: Place { name: "Top Bridge", mile: 0 },
+  take_out: Place { name: "Low Ferry", mile: 40 },
+  time_zone: "America/Denver",
+}
+
+// Sets up a river of 40 miles with no camps, and returns its manager.
+pub fn open_river() -> TestClient {
+  manager = signed_in("admin")
+  save_river(manager, test_river)
+  manager
+}
+
+pub fn save_river(client: TestClient, settings: Settings) {
+  current = client.send(Server.river.overview()).settings
+  _ = client.send(Server.river.save(Edit.of(current, some(copy settings))))
+}
+
+pub fn with_take_out(mile: measures.RiverMile) -> Settings {
+  Settings { ..test_river, take_out: Place { name: "Low Ferry", mile } }
+}
+
+test "a manager sets up the river, and is told if it runs uphill" with test_tabs {
+  play(() => {
+    manager = signed_in("admin")
+    tab = manager.open_tab("/")
+    tab.click("Set up the river")
+    tab.type("River", "Test River")
+    tab.type("Put-in", "Top Bridge")
+    tab.type("Put-in mile", "50")
+    tab.type("Take-out", "Low Ferry")
+    tab.type("Take-out mile", "40")
+    tab.type("Time zone", "denver")
+    tab.click("America/Denver")
+    tab.click("Save")
+    expect tab.is_visible("The take-out has to be downstream of the put-in, at a higher mile.")
+    tab.type("Put-in mile", "0")
+    tab.click("Save")
+    expect manager.send(Server.river.overview()).settings == test_river
+    expect tab.texts(css("hgroup p")) == ["Test River, 40.0 miles from Top Bridge to Low Ferry"]
+  })
+}
+
+test "the date changes at midnight on the river, and not in UTC" {
+  play(() => {
+    manager = open_river()
+    wait(21h)  // It's now 23:00 in Denver, and 06:00 on March 2 in UTC.
+    expect "{manager.send(Server.river.overview()).today}" == "2027-03-01"
+    wait(1h)
+    expect "{manager.send(Server.river.overview()).today}" == "2027-03-02"
+  })
+}
+
+test "the river can't be cut short of a camp, or put in an unknown time zone" {
+  play(() => {
+    manager = open_river()
+    _ = manager.send(Server.camps.add(Camp { name: "Otter Bar", mile: 30, capacity: 16 }))
+    expect save_river(manager, with_take_out(30)) fails e
+      and e.message == "Otter Bar, at mile 30.0, would no longer be on the run."
+    expect save_river(manager, Settings { ..test_river, time_zone: "Mars/Olympus" }) fails e
+      and e.field == "time_zone"
+    save_river(manager, with_take_out(30.1))
+  })
+}
+
+test "a leader can't set up the river" with test_tabs {
+  play(() => {
+    ann = joined("ann")
+    tab = ann.open_tab("/")
+    expect tab.is_visible("Your operations manager hasn't set up the river yet.")
+    expect not tab.is_visible("Set up the river")
+    expect save_river(ann, test_river) fails e and e.kind is :forbidden
+  })
+}
