@@ -1,5 +1,6 @@
 // Who may see and do what. Queries and mutations get their rows from these functions, and don't
 // test the user themselves. An export that only managers may call takes `Staff`.
+import calls
 import server/backend { User }
 import ./state { Camp, River, State }
 
@@ -8,4 +9,8 @@ pub fn river(db: State, _user: User) -> River? { db.river }
 // Everyone may see the camps. They come with their ids, in the order that a raft passes them.
 pub fn camps(db: State, _user: User) -> List<(Text, Camp)> {
   db.camps.all().to_list().sorted_by(((_, camp)) => camp.mile)
+}
+
+pub fn camp(db: State, _user: User, id: Str) -> Camp {
+  db.camps.get(id) else fail calls.not_found("That camp isn't on the list any more.")
 }

@@ -14,6 +14,7 @@ test "each route keeps users apart" with scenarios {
     :shared("/_calls/account/join"),
     :shared("/_calls/reset/*"),
     :shared("/_calls/camps/list"),
+    :shared("/_calls/camps/one"),
     :shared("/_calls/river/overview"),
   ])
 }
@@ -33,6 +34,13 @@ test "only staff can tell what a member's email address is" with scenarios {
   })
 }
 
+const only_for_managers: List<Text> = [
+  "/_calls/people/*",
+  "/_calls/sample/*",
+  "/_calls/camps/* except /_calls/camps/list /_calls/camps/one",
+  "/_calls/river/* except /_calls/river/overview",
+]
+
 // List what a lower role may use after `except`, so that a route that's added later is refused too.
 const only_for_admins = """
   /_calls/people/* except /_calls/people/list /_calls/people/invite /_calls/people/withdraw
@@ -49,11 +57,7 @@ fn set_up_users(name: Str) -> Customer {
   Customer {
     people: [user],
     staff: [copy admin, copy clerk],  // They may see every user's data.
-    staff_only: [
-      "/_calls/people/*",
-      "/_calls/camps/add",
-      "/_calls/river/* except /_calls/river/overview",
-    ],
+    staff_only: only_for_managers,
     refused: [(signed_out, "/_calls/account/my_name"), (clerk, only_for_admins)],
     leavers: [(leaver, admin.new_call(Server.people.set_disabled(leaver_id, true)))],
   }

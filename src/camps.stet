@@ -1,5 +1,5 @@
 // The river's camps, which managers keep and everyone reads.
-import calls
+import calls { Edit, Seen }
 import unicode
 import server/backend { Staff, Tx, User }
 import ../share/measures { Name, People, Remark, RiverMile }
@@ -25,6 +25,10 @@ export query list(user: User, db: State) -> List<ListedCamp> {
   access.camps(db, user).map(((id, camp)) => ListedCamp { id, camp: shown(camp) })
 }
 
+export query one(user: User, db: State, id: Text) -> ListedCamp {
+  ListedCamp { id, camp: shown(access.camp(db, user, id)) }
+}
+
 export mutation add(_: Staff, edit db: State, edit tx: Tx, camp: Camp) -> Text {
   if db.camps.size() >= max_camps {
     fail calls.invalid("A river can have up to {max_camps} camps.")
@@ -35,6 +39,22 @@ export mutation add(_: Staff, edit db: State, edit tx: Tx, camp: Camp) -> Text {
   check_name_is_free(db, id, camp.name)
   db.camps.insert(id, to_save(camp))
   id
+}
+
+export mutation update(_: Staff, edit db: State, id: Text, change: Edit<Camp>) -> Camp {
+  saved = db.camps.get(id) else fail calls.not_found("Someone has just removed this camp.")
+  camp = change.over(shown(saved))
+  check_is_on_the_run(db, camp.mile)
+  check_name_is_free(db, id, camp.name)
+  db.camps.put(id, to_save(camp))
+  camp
+}
+
+export mutation remove(_: Staff, edit db: State, seen: Seen<ListedCamp>) {
+  id = seen.value.id
+  saved = db.camps.get(id) else return
+  seen.check_unchanged(ListedCamp { id, camp: shown(saved) })
+  db.camps.remove(id)
 }
 
 fn check_is_on_the_run(db: State, mile: RiverMile) {

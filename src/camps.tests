@@ -34,19 +34,57 @@ test "two camps can't share a name, however it's spelled" {
   })
 }
 
-test "a leader can't add a camp, and a stranger can't list them" {
-  play(() => {
-    adding = Server.camps.add(Camp { name: "Otter Bar", mile: 12.5, capacity: 16 })
-    expect joined("ann").send(adding) fails e and e.kind is :forbidden
-    expect anonymous().send(Server.camps.list()) fails e and e.kind is :signed_out
-  })
-}
-
 test "a camp has to be between the put-in and the take-out" {
   play(() => {
     adding = Server.camps.add(Camp { name: "Otter Bar", mile: each(0, 40, 41), capacity: 16 })
     expect open_river().send(adding) fails e
       and e.message
         == "A camp has to be between the put-in (mile 0.0) and the take-out (mile 40.0)."
+  })
+}
+
+const otter_bar = Camp { name: "Otter Bar", mile: 12.5, capacity: 16 }
+
+test "a manager edits a camp, and then removes it" with test_tabs {
+  play(() => {
+    manager = open_river()
+    tab = manager.open_tab("/camps/{manager.send(Server.camps.add(otter_bar))}")
+    tab.click("Edit")
+    tab.type("People it holds", "0")
+    tab.click("Save")
+    expect tab.is_visible("Enter from 1 to 200 people.")
+    tab.type("People it holds", "20")
+    tab.click("Save")
+    expect tab.is_visible("Mile 12.5 · holds 20 people")
+    tab.click("Remove")
+    tab.click("Remove camp")
+    expect tab.is_visible("No camps are listed yet.")
+  })
+}
+
+test "a screen that's out of date can't overwrite or remove an edited camp" {
+  play(() => {
+    manager = open_river()
+    id = manager.send(Server.camps.add(otter_bar))
+    _ = manager.send(Server.camps.update(id, Edit.of(otter_bar, Camp { ..otter_bar, mile: 13 })))
+    late_edit = Server.camps.update(id, Edit.of(otter_bar, Camp { ..otter_bar, mile: 14 }))
+    expect manager.send(late_edit) fails e and e.code == "changed_elsewhere"
+    late_removal = Server.camps.remove(Seen.of(ListedCamp { id, camp: otter_bar }))
+    expect manager.send(late_removal) fails e and e.code == "changed_elsewhere"
+    expect manager.send(Server.camps.one(id)).camp.mile == 13
+  })
+}
+
+test "a leader can't add, edit or remove a camp, and a stranger can't list them" with test_tabs {
+  play(() => {
+    (id, ann) = (open_river().send(Server.camps.add(otter_bar)), joined("ann"))
+    tab = ann.open_tab("/camps/{id}")
+    expect tab.is_visible("Otter Bar") and not tab.is_visible("Edit")
+    expect ann.send(Server.camps.add(otter_bar)) fails e and e.kind is :forbidden
+    expect ann.send(Server.camps.update(id, Edit.of(otter_bar, otter_bar))) fails e
+      and e.kind is :forbidden
+    expect ann.send(Server.camps.remove(Seen.of(ListedCamp { id, camp: otter_bar }))) fails e
+      and e.kind is :forbidden
+    expect anonymous().send(Server.camps.list()) fails e and e.kind is :signed_out
   })
 }

@@ -1,14 +1,13 @@
 // The list of the river's camps.
-import editing { Draft }
 import fields
 import icons { Icon }
 import extra/data_table
-import widgets/dialog
 import ../../share/measures { Miles }
 import ../../src/account
 import ../../src/camps { Camp, ListedCamp }
 import ../../src/river
-import ./layout { Field, Shell }
+import ./camp_forms { NewCampDialog }
+import ./layout { Shell }
 import ./river_screen { NoRiverYet }
 
 data CampRow { id: Text, name: Text, mile: Miles, capacity: Int, remark: Text }
@@ -45,7 +44,7 @@ view CampsScreen() at "/" in Shell {
           </p>
         </hgroup>
         if @is_manager {
-          <a class="button" href="/camps/river">"Edit the river"</a>
+          <a class="button" href="/river">"Edit the river"</a>
           <button class="primary" on.click={@is_adding = true}>
             <Icon name={icons.plus}/>
             "Add a camp"
@@ -69,42 +68,10 @@ view CampTable(listed: List<ListedCamp>) {
   <data_table.Table table={@table} label="Camps" empty="No camps are listed yet.">
     view cell(row, field) {
       match field {
-        "name" => <span class="camp-name">{row.name}</span>
+        "name" => <a class="camp-name row-link" href="/camps/{row.id}">{row.name}</a>
         "mile" => <span class="camp-mile">"{row.mile}"</span>
         else => "{@table.cell_text(row, field)}"
       }
     }
   </data_table.Table>
-}
-
-view NewCampDialog(on.close) {
-  var draft = Draft<Camp>.blank()
-
-  <dialog.Dialog aria-label="New camp" on.close={on.close()}>
-    <form
-      edits={edit @draft}
-      key={1}
-      on.submit={
-        _ = await Server.camps.add(form)
-        form.reset()
-        on.close()
-      }
-    >
-      <h2>"New camp"</h2>
-      <CampFields camp={edit @draft}/>
-      <footer>
-        <button type="button" on.click={on.close()}>"Cancel"</button>
-        <button class="primary">"Add camp"</button>
-      </footer>
-    </form>
-  </dialog.Dialog>
-}
-
-view CampFields(edit camp: Draft<Camp>) {
-  <Field label="Name" value={edit @camp.name} required autofocus/>
-  <div class="field-pair">
-    <Field label="River mile" value={edit @camp.mile} inputmode="decimal" required/>
-    <Field label="People it holds" value={edit @camp.capacity} inputmode="numeric" required/>
-  </div>
-  <Field label="What it's like" value={edit @camp.remark} placeholder="Shade, landing, hikes…"/>
 }

@@ -5,9 +5,10 @@ import router
 import text_search
 import widgets/combobox { Option }
 import ../../src/river
+import ../../src/sample
 import ./layout { Field, Shell }
 
-view RiverScreen() at "/camps/river" in Shell {
+view RiverScreen() at "/river" in Shell {
   live overview = await Server.river.overview()
   live zones = await Server.river.time_zones()
   var draft = Draft.of(@overview.settings)
@@ -72,7 +73,10 @@ pub view NoRiverYet(is_manager: Bool) {
     <h2>"Every trip starts with a river"</h2>
     if is_manager {
       <p>"Say where trips put in and take out, and then list the camps in between."</p>
-      <a class="button primary" href="/camps/river">"Set up the river"</a>
+      <div class="row">
+        <a class="button primary" href="/river">"Set up the river"</a>
+        <button on.click={await Server.sample.load()}>"Try a sample river"</button>
+      </div>
     } else {
       <p>"Your operations manager hasn't set up the river yet."</p>
     }

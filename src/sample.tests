@@ -1,0 +1,25 @@
+import test_tabs { css }
+import server/scenarios
+import ./account { joined, signed_in }
+import ./main { play }
+import ./river { open_river, test_river }
+
+with scenarios
+
+test "a manager loads the sample river" with test_tabs {
+  play(() => {
+    tab = signed_in("admin").open_tab("/")
+    tab.click("Try a sample river")
+    expect tab.texts(css("hgroup p"))
+      == ["Kestrel River, 84.0 miles from Sawmill Bridge to Ferry Landing"]
+  })
+}
+
+test "the sample never replaces a real river, and a leader can't load it" {
+  play(() => {
+    expect joined("ann").send(Server.sample.load()) fails e and e.kind is :forbidden
+    manager = open_river()
+    expect manager.send(Server.sample.load()) fails e and e.message.contains("already been set up")
+    expect manager.send(Server.river.overview()).settings == test_river
+  })
+}
