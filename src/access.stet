@@ -2,7 +2,7 @@
 // test the user themselves. An export that only managers may call takes `Staff`.
 import calls
 import server/backend { User }
-import ./state { Camp, River, State }
+import ./state { Camp, River, State, Trip }
 
 pub fn river(db: State, _user: User) -> River? { db.river }
 
@@ -14,3 +14,8 @@ pub fn camps(db: State, _user: User) -> List<(Text, Camp)> {
 pub fn camp(db: State, _user: User, id: Str) -> Camp {
   db.camps.get(id) else fail calls.not_found("That camp isn't on the list any more.")
 }
+
+// Everyone may see every trip, since they share the river.
+pub fn trips(db: State, _user: User) -> List<(Text, Trip)> { db.trips.all().to_list() }
+
+pub fn leads(user: User, trip: Trip) -> Bool { trip.leader_id == user.id }

@@ -1,10 +1,11 @@
 // What the server saves, and the rules that it follows. Rows are held in memory, and each change is
 // synced to a log on disk before the reply is sent.
-import time
+import time { Date }
 import tzdata
 import server/members
 import server/saved_state
 import server/store
+import ../share/booking { Booking }
 import ../share/measures { Name, People, Place, Remark, RiverMile }
 import ./roles { Role }
 
@@ -20,17 +21,47 @@ pub fn River.passes(self, mile: RiverMile) -> Bool { @put_in.mile < mile < @take
 
 pub data Camp { name: Name, mile: RiverMile, capacity: People, remark: Remark = "" }
 
+// A canceled trip stays in the book, so that its leader can see what became of it.
+pub data Trip { name: Name, leader_id: Text, booking: Booking, canceled_by: Text? = none }
+
+pub type Phase = upcoming | launching_today | on_the_river | finished | canceled
+
+pub fn Trip.phase(self, today: Date) -> Phase {
+  request = @booking.request
+  if @canceled_by is not none { return :canceled }
+  if today < request.launch { return :upcoming }
+  if today == request.launch { return :launching_today }
+  if today <= request.take_out_date() { :on_the_river } else { :finished }
+}
+
+pub data TripIndexes {
+  // A camp's id and a date. It's unique, so the store refuses any change that would put two trips
+  // in one camp on one night.
+  nights: store.Index<(Text, Date)>,
+  take_out_date: store.Index<Date>,
+}
+
+pub TripIndexes is store.Indexes<Text, Trip> {
+  fn add_keys(edit self, _id: Text, trip: Trip) {
+    if trip.canceled_by is not none { return }
+    Booking { request, route } = trip.booking
+    for index, stop in route.stops { @nights.add_unique((stop.camp_id, request.night(index))) }
+    @take_out_date.add(request.take_out_date())
+  }
+}
+
 pub type State {
   // By user id. Show these to others, and not email addresses.
   pub names: store.Table<Text, UserName> = store.Table(),
   pub river: River? = none,
-  pub camps: store.Table<Text, Camp> = store.Table(),  // by id
+  pub camps: store.Table<Text, Camp> = store.Table(),                               // by id
+  pub trips: store.Table<Text, Trip, store.InMemory, TripIndexes> = store.Table(),  // by id
 }
 
 pub State is store.Tables
 
 // The date on the river, or in UTC until that has been set up.
-pub fn State.today(self, now: Moment) -> time.Date {
+pub fn State.today(self, now: Moment) -> Date {
   zone = tzdata.load(@river?.time_zone else "UTC") else panic("only known zones are saved")
   zone.to_local(now).date
 }
@@ -56,7 +87,7 @@ pub State is saved_state.Stored {
   // This runs after every change, whichever mutation, job or sign-up made it. If a rule is broken,
   // nothing is saved. state.tests breaks each one on purpose.
   fn rules(before: State, after: State, edit tx: saved_state.Tx) {
-    State { names, river, camps } = after
+    State { names, river, camps, trips } = after
     is_manager = tx.role >= Role.manager.rank()
 
     only_own_name = names.all_changes(before.names, (member_id, _, _) => member_id == tx.user_id)
@@ -65,5 +96,33 @@ pub State is saved_state.Stored {
     is_river_untouched =
       river == before.river and camps.all_changes(before.camps, (_, _, _) => false)
     tx.guard_rule("only a manager can change the river", is_river_untouched or is_manager)
+
+    in_own_name = trips.all_new_values(before.trips, trip => trip.leader_id, id => id == tx.user_id)
+    tx.guard_rule("nobody reserves in someone else's name", in_own_name)
+
+    fits_the_river = trips.all_new_values(before.trips, trip => trip.booking, it => after.fits(it))
+    tx.guard_rule(
+      "a trip runs the whole river, by listed camps that hold its group",
+      fits_the_river,
+    )
+
+    is_in_time = trips.all_new_values(
+      before.trips,
+      trip => trip.booking,
+      booking => booking.request.launch >= before.today(tx.now),
+    )
+    tx.guard_rule("nobody reserves a launch date that has passed", is_in_time)
   }
+}
+
+fn State.fits(self, booking: Booking) -> Bool {
+  Booking { request, route } = booking
+  @river is some(river)
+    and route.put_in.mile == river.put_in.mile
+    and route.take_out.mile == river.take_out.mile
+    and route.stops.all(stop => {
+      @camps.get(stop.camp_id) is some(camp)
+        and camp.mile == stop.mile
+        and camp.capacity >= request.people
+    })
 }

@@ -1,14 +1,29 @@
 // These tests break each rule in `State.rules` on purpose. The mutations never do, so nothing else
 // would notice if a rule were weakened or removed.
 
+import ../share/booking { Request, Route, Stop }
+
 const top = Place { name: "Top", mile: 0 }
 const bottom = Place { name: "Bottom", mile: 20 }
 const cedar = Camp { name: "Cedar", mile: 10, capacity: 12 }
 
+fn march(day: Int) -> Date { Date.of(2027, 3, day) else never }
+
+// A trip that spends one night at Cedar.
+fn overnight(leader_id: Str, day: Int, people: People = 12) -> Trip {
+  request = Request { launch: march(day), people, nights: 1, daily_limit: 15 }
+  stops: List<Stop> = [Stop { camp_id: "cedar", name: "Cedar", mile: 10 }]
+  route = Route { put_in: top, stops, take_out: bottom }
+  Trip { name: "Overnight", leader_id, booking: Booking { request, route } }
+}
+
+// It's March 10. Ann has a trip that launched yesterday, and one that launches today.
 fn sample_state() -> State {
   var sample = State {}
   sample.river = River { name: "Test", put_in: top, take_out: bottom, time_zone: "UTC" }
   sample.camps.insert("cedar", cedar)
+  sample.trips.insert("yesterday's", overnight("ann", 9))
+  sample.trips.insert("today's", overnight("ann", 10))
   sample
 }
 
@@ -16,7 +31,7 @@ fn sample_state() -> State {
 fn broken_by(user_id: Str, make_edit: fn(edit State)) -> Text {
   role = if user_id == "meg" { Role.manager } else { Role.leader }
   before = sample_state()
-  var after = copy before, tx = saved_state.fake_tx(user_id, Moment.epoch(), role.rank())
+  var after = copy before, tx = saved_state.fake_tx(user_id, march(10).start_of_day(), role.rank())
   make_edit(edit after)
   saved_state.run_rules(before, after, edit tx)
   if tx.broken_rule is some(rule) { "{rule.text()}" } else { "" }
@@ -32,4 +47,39 @@ test "only a manager can change the river" {
   expect broken_by("ann", db => db.camps.put("new", cedar)).contains("change the river")
   expect broken_by("ann", db => db.camps.remove("cedar")).contains("change the river")
   expect broken_by("ann", db => db.river = none).contains("change the river")
+}
+
+test "nobody reserves in someone else's name" {
+  expect broken_by("bo", db => db.trips.put("new", overnight("bo", 20))) == ""
+  expect broken_by(each("bo", "meg"), db => db.trips.put("new", overnight("ann", 20)))
+    .contains("someone else's name")
+}
+
+test "a trip runs the whole river, by listed camps that hold its group" {
+  expect broken_by("bo", db => db.trips.put("new", overnight("bo", 20, people: 13)))
+    .contains("listed camps")
+
+  Booking { request, route } = overnight("bo", 20).booking
+  wrong_routes = [
+    Route { ..route, put_in: Place { name: "Top", mile: 1 } },
+    Route { ..route, take_out: Place { name: "Bottom", mile: 19 } },
+    Route { ..route, stops: [Stop { camp_id: "cedar", name: "Cedar", mile: 11 }] },
+    Route { ..route, stops: [Stop { camp_id: "unlisted", name: "Cedar", mile: 10 }] },
+  ]
+
+  for wrong in wrong_routes {
+    trip = Trip { name: "Wrong", leader_id: "bo", booking: Booking { request, route: wrong } }
+    expect broken_by("bo", db => db.trips.put("new", trip)).contains("listed camps")
+  }
+}
+
+test "nobody reserves a launch date that has passed" {
+  expect broken_by("bo", db => db.trips.put("new", overnight("bo", 8))).contains("has passed")
+}
+
+test "the store itself won't put two trips in one camp on one night" {
+  trips = sample_state().trips
+  expect trips.has_conflict("new", overnight("bo", 10))
+  expect not trips.has_conflict("new", overnight("bo", 11))
+  expect not trips.has_conflict("new", Trip { ..overnight("bo", 10), canceled_by: "bo" })
 }

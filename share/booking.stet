@@ -1,0 +1,42 @@
+// What a leader asks for, and the route that answers it.
+import time { Date }
+import ./calendar { CalendarDay, days_after }
+import ./measures { Miles, Name, People, Place, RiverMile }
+
+pub type Nights = Int where 1 <= it <= 30, "Enter from 1 to 30 nights."
+pub type DailyLimit = Miles where 0 < it <= 3_000, "Enter a distance in miles, such as 15 or 12.5."
+
+pub data Request { launch: CalendarDay, people: People, nights: Nights, daily_limit: DailyLimit }
+
+// Nights count from 0, and each goes by the date of its evening.
+pub fn Request.night(self, index: Int) -> Date { days_after(@launch, index) }
+
+pub fn Request.take_out_date(self) -> Date { days_after(@launch, @nights) }
+
+// A stop has its own copy of the camp's name and mile, so a past trip still reads true after the
+// camp has been moved or removed.
+pub data Stop { camp_id: Text, name: Name, mile: RiverMile }
+
+pub data Route { put_in: Place, stops: List<Stop>, take_out: Place }
+
+// Where a day starts. Day 0 is the launch, and a day ends where the next would start.
+pub fn Route.start_of(self, day: Int) -> Place {
+  if day == 0 { return @put_in }
+  stop = @stops.get(day - 1) else return @take_out
+  Place { name: stop.name, mile: stop.mile }
+}
+
+// How far each day floats. There's one more day than there are nights.
+pub fn Route.day_lengths(self) -> List<Miles> {
+  List.filled_by(@stops.size + 1, day => @start_of(day + 1).mile - @start_of(day).mile)
+}
+
+pub fn Route.longest_day(self) -> Miles { @day_lengths().max() else 0 }
+
+pub fn Route.answers(self, request: Request) -> Bool {
+  @stops.size == request.nights and @day_lengths().all(miles => 0 < miles <= request.daily_limit)
+}
+
+// No code can make one of these whose route is wrong, and nor can a caller send one.
+pub data Booking { request: Request, route: Route }
+  where route.answers(request), "A trip has to move downstream each day, within its daily limit."

@@ -1,0 +1,70 @@
+// Whether a camp can be had on a night. The planner and the reservations both ask here, so a chain
+// that's offered is one that would be accepted.
+import calls
+import time { Date }
+import ../share/booking { Booking, Request, Route, Stop }
+import ../share/calendar { short_date }
+import ./state { State }
+
+type Obstacle = removed | too_small | taken(trip_name: Text)
+
+// A leader can't be looking further ahead than this, so a later date is a slip of the finger.
+const years_ahead = 3
+
+// Returns why no trip may be reserved for this date, or none if one may.
+pub fn launch_problem(launch: Date, today: Date) -> Text? {
+  if launch < today { return "That launch date has passed." }
+  if today.months_until(launch) >= 12 * years_ahead {
+    return "Trips can be reserved up to {years_ahead} years ahead."
+  }
+
+  none
+}
+
+// `own_trip` is a trip that's being changed, whose camps are free for it to take again.
+fn obstacle(db: State, camp_id: Str, night: Date, people: Int, own_trip: Text?) -> Obstacle? {
+  capacity = db.camps.read(camp_id, camp => camp.capacity) else return :removed
+  if capacity < people { return :too_small }
+  if db.trips.find(it => it.nights, (camp_id, night)) is some((id, trip)) and own_trip != id {
+    return :taken(trip.name)
+  }
+
+  none
+}
+
+// Fails unless the whole booking can be saved, and says what's in the way.
+pub fn check_can_reserve(db: State, booking: Booking, today: Date, own_trip: Text?) {
+  Booking { request, route } = booking
+  if launch_problem(request.launch, today) is some(problem) { fail calls.invalid(problem) }
+
+  for index, stop in route.stops {
+    if obstacle(db, stop.camp_id, request.night(index), request.people, own_trip) is some(found) {
+      fail calls.invalid("{explain(found, stop, request, index)} Nothing was saved.")
+    }
+  }
+
+  if route != as_listed_now(db, route) {
+    fail calls.invalid("The river or its camps have just been edited. Nothing was saved.")
+  }
+}
+
+fn explain(found: Obstacle, stop: Stop, request: Request, index: Int) -> Text {
+  night = short_date(request.night(index))
+  match found {
+    :removed => "{stop.name} is no longer a camp."
+    :too_small => "{stop.name} doesn't hold {request.people} people."
+    :taken(trip_name) => "{stop.name} was just taken for {night} by “{trip_name}”."
+  }
+}
+
+// A route comes from the browser, so its names and miles are only believed if they match these.
+fn as_listed_now(db: State, route: Route) -> Route? {
+  river = try db.river
+  var stops = List<Stop>()
+  for stop in route.stops {
+    camp = try db.camps.get(stop.camp_id)
+    stops.push(Stop { camp_id: stop.camp_id, name: camp.name, mile: camp.mile })
+  }
+
+  Route { put_in: river.put_in, stops, take_out: river.take_out }
+}
