@@ -40,3 +40,8 @@ pub fn Route.answers(self, request: Request) -> Bool {
 // No code can make one of these whose route is wrong, and nor can a caller send one.
 pub data Booking { request: Request, route: Route }
   where route.answers(request), "A trip has to move downstream each day, within its daily limit."
+
+// The night that it spends at this camp, if any. It moves on each day, so there's only one.
+pub fn Booking.night_at(self, camp_id: Str) -> Date? {
+  @request.night(try @route.stops.find_where(stop => stop.camp_id == camp_id))
+}

@@ -1,7 +1,8 @@
 // The river's camps, which managers keep and everyone reads.
 import calls { Edit, Seen }
 import unicode
-import server/backend { Staff, Tx, User }
+import server/backend { Now, Staff, Tx, User }
+import ../share/calendar { short_date }
 import ../share/measures { Name, People, Remark, RiverMile }
 import ./access
 import ./state { State }
@@ -41,20 +42,40 @@ export mutation add(_: Staff, edit db: State, edit tx: Tx, camp: Camp) -> Text {
   id
 }
 
-export mutation update(_: Staff, edit db: State, id: Text, change: Edit<Camp>) -> Camp {
+export mutation update(_: Staff, edit db: State, now: Now, id: Text, change: Edit<Camp>) -> Camp {
   saved = db.camps.get(id) else fail calls.not_found("Someone has just removed this camp.")
   camp = change.over(shown(saved))
   check_is_on_the_run(db, camp.mile)
   check_name_is_free(db, id, camp.name)
+  for (_, trip) in db.guests_from(id, db.today(now)) {
+    if camp.mile != saved.mile {
+      fail calls.invalid("{reserved_by(trip, id)}, so it can't be moved.", field: "mile")
+    }
+
+    people = trip.booking.request.people
+    if camp.capacity < people {
+      fail calls.invalid("{reserved_by(trip, id)}, for {people} people.", field: "capacity")
+    }
+  }
+
   db.camps.put(id, to_save(camp))
   camp
 }
 
-export mutation remove(_: Staff, edit db: State, seen: Seen<ListedCamp>) {
+export mutation remove(_: Staff, edit db: State, now: Now, seen: Seen<ListedCamp>) {
   id = seen.value.id
   saved = db.camps.get(id) else return
   seen.check_unchanged(ListedCamp { id, camp: shown(saved) })
+  if db.guests_from(id, db.today(now)).first() is some((_, trip)) {
+    fail calls.invalid("{reserved_by(trip, id)}, so it can't be removed.")
+  }
+
   db.camps.remove(id)
+}
+
+fn reserved_by(trip: state.Trip, camp_id: Str) -> Text {
+  night = trip.booking.night_at(camp_id) else panic("a guest has a night there")
+  "“{trip.name}” has this camp on {short_date(night)}"
 }
 
 fn check_is_on_the_run(db: State, mile: RiverMile) {

@@ -1,8 +1,10 @@
 import test_tabs { css }
-import server/scenarios { anonymous }
+import server/scenarios { TestClient, anonymous, wait }
 import ./account { joined }
 import ./main { play }
 import ./river { open_river }
+import ./test_outfit { camp_named, open_outfit, reserve }
+import ./trips
 
 with scenarios
 
@@ -86,5 +88,31 @@ test "a leader can't add, edit or remove a camp, and a stranger can't list them"
     expect ann.send(Server.camps.remove(Seen.of(ListedCamp { id, camp: otter_bar }))) fails e
       and e.kind is :forbidden
     expect anonymous().send(Server.camps.list()) fails e and e.kind is :signed_out
+  })
+}
+
+fn edit_camp(manager: TestClient, name: Str, change: fn(edit Camp)) {
+  ListedCamp { id, camp } = camp_named(manager, name)
+  var edited = copy camp
+  change(edit edited)
+  _ = manager.send(Server.camps.update(id, Edit.of(camp, edited)))
+}
+
+test "a reserved camp can't be moved, removed or made too small until its night is over" {
+  play(() => {
+    manager = open_outfit()
+    _ = reserve(manager, "Scouts", 2, ["Cedar", "Elm"], people: 12)
+    wait(24h)
+    expect edit_camp(manager, "Cedar", camp => camp.mile = 17) fails e
+      and e.message == "“Scouts” has this camp on Mar 2, so it can't be moved."
+    expect edit_camp(manager, "Cedar", camp => camp.capacity = 11) fails e
+      and e.message == "“Scouts” has this camp on Mar 2, for 12 people."
+    expect manager.send(Server.camps.remove(Seen.of(camp_named(manager, "Elm")))) fails e
+      and e.message == "“Scouts” has this camp on Mar 3, so it can't be removed."
+    edit_camp(manager, "Cedar", camp => camp.capacity = 12)
+
+    wait(24h)
+    manager.send(Server.camps.remove(Seen.of(camp_named(manager, "Cedar"))))
+    expect manager.send(Server.trips.list())[0].booking.route.stops[0].name == "Cedar"
   })
 }

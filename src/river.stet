@@ -24,7 +24,7 @@ export query overview(user: User, db: State, now: Now) -> Overview {
 
 export query time_zones(_: Staff) -> List<Text> { tzdata.names() }
 
-export mutation save(_: Staff, edit db: State, change: Edit<Settings?>) -> Settings? {
+export mutation save(_: Staff, edit db: State, now: Now, change: Edit<Settings?>) -> Settings? {
   settings = change.over(db.river.map(it => shown(it)))
     else fail calls.invalid("Fill in the river's details.")
   Settings { name, put_in, take_out, time_zone } = settings
@@ -39,10 +39,20 @@ export mutation save(_: Staff, edit db: State, change: Edit<Settings?>) -> Setti
   }
 
   river = state.River { name, put_in, take_out, time_zone: zone_name }
-  if db.camps.all().values().first_where(camp => not river.passes(camp.mile)) is some(camp) {
+  if db.river?.ends() != river.ends() { check_ends_can_move(db, river, now) }
+  db.river = river
+  settings
+}
+
+fn check_ends_can_move(db: State, moved: state.River, now: Moment) {
+  if db.camps.all().values().first_where(camp => not moved.passes(camp.mile)) is some(camp) {
     fail calls.invalid("{camp.name}, at mile {camp.mile}, would no longer be on the run.")
   }
 
-  db.river = river
-  settings
+  today = db.today(now)
+  if db.trips_from(today).first() is some((_, trip)) {
+    fail calls.invalid(
+      "“{trip.name}” is counting on these miles. They can change once every trip is off the river."
+    )
+  }
 }

@@ -3,6 +3,7 @@ import server/scenarios { TestClient, wait }
 import ./account { joined, signed_in }
 import ./camps { Camp }
 import ./main { play }
+import ./test_outfit { open_outfit, reserve }
 
 with scenarios
 
@@ -79,5 +80,18 @@ test "a leader can't set up the river" with test_tabs {
     expect tab.is_visible("Your operations manager hasn't set up the river yet.")
     expect not tab.is_visible("Set up the river")
     expect save_river(ann, test_river) fails e and e.kind is :forbidden
+  })
+}
+
+test "the take-out can be renamed at any time, but only moved once every trip is off the river" {
+  play(() => {
+    manager = open_outfit()
+    _ = reserve(manager, "Scouts", 1, ["Cedar"])
+    wait(24h)
+    save_river(manager, Settings { ..test_river, take_out: Place { name: "New Ferry", mile: 40 } })
+    expect save_river(manager, with_take_out(45)) fails e
+      and e.message.starts_with("“Scouts” is counting on these miles.")
+    wait(24h)
+    save_river(manager, with_take_out(45))
   })
 }

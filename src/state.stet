@@ -16,6 +16,8 @@ pub type UserName = Text
 pub data River { name: Name, put_in: Place, take_out: Place, time_zone: Text }
   where put_in.mile < take_out.mile
 
+pub fn River.ends(self) -> (RiverMile, RiverMile) { (@put_in.mile, @take_out.mile) }
+
 // Whether a trip floats past this mile, after its put-in and before its take-out.
 pub fn River.passes(self, mile: RiverMile) -> Bool { @put_in.mile < mile < @take_out.mile }
 
@@ -66,6 +68,17 @@ pub fn State.today(self, now: Moment) -> Date {
   zone.to_local(now).date
 }
 
+// The trips that haven't been canceled, and take out on this date or later, by id.
+pub fn State.trips_from(self, date: Date) -> List<(Text, Trip)> {
+  @trips.all_by(it => it.take_out_date).from(date).to_list()
+}
+
+// The trips that stay at a camp on this night or later, by id.
+pub fn State.guests_from(self, camp_id: Str, night: Date) -> List<(Text, Trip)> {
+  @trips_from(night)
+    .filter(((_, trip)) => trip.booking.night_at(camp_id) is some(it) and it >= night)
+}
+
 pub const database = saved_state.Database<State>.new()
 
 // Users sign in with an email address that they've shown is theirs. Their session is in a cookie.
@@ -112,6 +125,20 @@ pub State is saved_state.Stored {
       booking => booking.request.launch >= before.today(tx.now),
     )
     tx.guard_rule("nobody reserves a launch date that has passed", is_in_time)
+
+    keeps_guests = camps.all_changes(before.camps, (id, old_camp, new_camp) => {
+      after.guests_from(id, before.today(tx.now)).all(((_, trip)) => {
+        new_camp is some(camp)
+          and old_camp?.mile == camp.mile
+          and camp.capacity >= trip.booking.request.people
+      })
+    })
+
+    tx.guard_rule("a reserved camp isn't removed, moved or made too small", keeps_guests)
+
+    keeps_ends =
+      river?.ends() == before.river?.ends() or after.trips_from(before.today(tx.now)).is_empty()
+    tx.guard_rule("the put-in and take-out don't move while there are trips", keeps_ends)
   }
 }
 

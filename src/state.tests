@@ -5,6 +5,7 @@ import ../share/booking { Request, Route, Stop }
 
 const top = Place { name: "Top", mile: 0 }
 const bottom = Place { name: "Bottom", mile: 20 }
+const test_river = River { name: "Test", put_in: top, take_out: bottom, time_zone: "UTC" }
 const cedar = Camp { name: "Cedar", mile: 10, capacity: 12 }
 
 fn march(day: Int) -> Date { Date.of(2027, 3, day) else never }
@@ -20,7 +21,7 @@ fn overnight(leader_id: Str, day: Int, people: People = 12) -> Trip {
 // It's March 10. Ann has a trip that launched yesterday, and one that launches today.
 fn sample_state() -> State {
   var sample = State {}
-  sample.river = River { name: "Test", put_in: top, take_out: bottom, time_zone: "UTC" }
+  sample.river = test_river
   sample.camps.insert("cedar", cedar)
   sample.trips.insert("yesterday's", overnight("ann", 9))
   sample.trips.insert("today's", overnight("ann", 10))
@@ -46,7 +47,8 @@ test "only a manager can change the river" {
   expect broken_by("meg", db => db.camps.put("new", cedar)) == ""
   expect broken_by("ann", db => db.camps.put("new", cedar)).contains("change the river")
   expect broken_by("ann", db => db.camps.remove("cedar")).contains("change the river")
-  expect broken_by("ann", db => db.river = none).contains("change the river")
+  expect broken_by("ann", db => db.river = River { ..test_river, name: "Mine" })
+    .contains("change the river")
 }
 
 test "nobody reserves in someone else's name" {
@@ -82,4 +84,18 @@ test "the store itself won't put two trips in one camp on one night" {
   expect trips.has_conflict("new", overnight("bo", 10))
   expect not trips.has_conflict("new", overnight("bo", 11))
   expect not trips.has_conflict("new", Trip { ..overnight("bo", 10), canceled_by: "bo" })
+}
+
+test "a reserved camp isn't removed, moved or made too small" {
+  expect broken_by("meg", db => db.camps.put("cedar", Camp { ..cedar, name: "Cedar Flat" })) == ""
+  expect broken_by("meg", db => db.camps.remove("cedar")).contains("a reserved camp")
+  for edited in [Camp { ..cedar, mile: 11 }, Camp { ..cedar, capacity: 11 }] {
+    expect broken_by("meg", db => db.camps.put("cedar", edited)).contains("a reserved camp")
+  }
+}
+
+test "the put-in and take-out don't move while there are trips" {
+  longer = River { ..test_river, take_out: Place { name: "Bottom", mile: 30 } }
+  expect broken_by("meg", db => db.river = longer).contains("don't move")
+  expect broken_by("meg", db => db.river = none).contains("don't move")
 }
