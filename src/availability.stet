@@ -32,6 +32,10 @@ fn obstacle(db: State, camp_id: Str, night: Date, people: Int, own_trip: Text?) 
   none
 }
 
+pub fn is_free(db: State, camp_id: Str, night: Date, people: Int, own_trip: Text?) -> Bool {
+  obstacle(db, camp_id, night, people, own_trip) is none
+}
+
 // Fails unless the whole booking can be saved, and says what's in the way.
 pub fn check_can_reserve(db: State, booking: Booking, today: Date, own_trip: Text?) {
   Booking { request, route } = booking

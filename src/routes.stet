@@ -5,6 +5,7 @@ import ./account
 import ./account_mail
 import ./camps
 import ./people
+import ./planner
 import ./reset
 import ./river
 import ./sample
@@ -23,6 +24,7 @@ pub fn add(edit router: backend.Router) {
   account.add_routes(edit router)
   camps.add_routes(edit router)
   people.add_routes(edit router)
+  planner.add_routes(edit router)
   reset.add_routes(edit router)
   river.add_routes(edit router)
   sample.add_routes(edit router)

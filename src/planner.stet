@@ -1,0 +1,94 @@
+// Answers a leader's request with the gentlest chain of free camps, or with why there's none.
+import calls
+import time { Date }
+import server/backend { Now, User }
+import ../share/booking { Booking, Request, Route, Stop }
+import ../share/calendar { CalendarDay, days_after }
+import ../share/measures { Miles, Place }
+import ./access
+import ./availability
+import ./chain { Chain, Site }
+import ./state { Camp, River, State }
+
+pub type Outcome =
+  | offer(Booking)
+  | too_far(Miles)    // Even the gentlest chain has a day of this length.
+  | full_night(Date)  // No camp that holds the group is free on this night.
+  | no_chain          // Each night has a free camp, but they aren't in downstream order.
+  | bad_launch(Text)
+
+// How the same trip would go on another date. `longest_day` is none if it has no chain then.
+pub data OtherLaunch { key launch: CalendarDay, longest_day: Miles? }
+
+pub data Plan { request: Request, outcome: Outcome, week: List<OtherLaunch> }
+
+// A site's id is its camp's position in `camps`.
+data Search { river: River, camps: List<(Text, Camp)>, today: Date }
+
+export query plan(user: User, db: State, now: Now, request: Request) -> Plan {
+  river = access.river(db, user) else fail calls.invalid("The river hasn't been set up yet.")
+  search = Search { river, camps: access.camps(db, user), today: db.today(now) }
+  Plan { request, outcome: search.outcome(db, request), week: search.week_around(db, request) }
+}
+
+fn Search.outcome(self, db: State, request: Request) -> Outcome {
+  if availability.launch_problem(request.launch, @today) is some(why) { return :bad_launch(why) }
+
+  stages = @stages(db, request)
+  if stages.find_where(stage => stage.is_empty()) is some(at) {
+    return :full_night(request.night(at - 1))
+  }
+
+  found = chain.gentlest(stages) else return :no_chain
+  if found.cost.longest_day > request.daily_limit { return :too_far(found.cost.longest_day) }
+
+  :offer(Booking { request, route: @route_of(found) })
+}
+
+// Seven launch dates, with the request's in the middle unless some of those have passed.
+fn Search.week_around(self, db: State, request: Request) -> List<OtherLaunch> {
+  first = max(days_after(request.launch, -3), @today)
+  var week = List<OtherLaunch>()
+  for offset in 0..7 {
+    launch = CalendarDay.of(days_after(first, offset)) else break
+    if availability.launch_problem(launch, @today) is not none { break }
+    stages = @stages(db, Request { ..request, launch })
+    week.push(OtherLaunch { launch, longest_day: chain.shortest_longest_day(stages) })
+  }
+
+  week
+}
+
+fn Search.stages(self, db: State, request: Request) -> List<List<Site>> {
+  var stages: List<List<Site>> = [[landing(@river.put_in)]]
+  for index in 0..request.nights {
+    stages.push(@free_sites(db, request.night(index), request.people))
+  }
+
+  stages.push([landing(@river.take_out)])
+  stages
+}
+
+fn Search.free_sites(self, db: State, night: Date, people: Int) -> List<Site> {
+  var sites = List<Site>()
+  for at, (id, camp) in @camps {
+    if availability.is_free(db, id, night, people, own_trip: none) {
+      sites.push(Site { id: at, mile: camp.mile, capacity: camp.capacity })
+    }
+  }
+
+  sites
+}
+
+// Every chain has the same two landings, so the search never goes by their id or their size.
+fn landing(place: Place) -> Site { Site { id: -1, mile: place.mile, capacity: 1 } }
+
+fn Search.route_of(self, found: Chain) -> Route {
+  stops = found.sites[1..found.sites.size - 1].map(site => @stop_at(site))
+  Route { put_in: @river.put_in, stops, take_out: @river.take_out }
+}
+
+fn Search.stop_at(self, site: Site) -> Stop {
+  (camp_id, camp) = @camps[site.id]
+  Stop { camp_id, name: camp.name, mile: camp.mile }
+}
