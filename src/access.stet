@@ -18,4 +18,8 @@ pub fn camp(db: State, _user: User, id: Str) -> Camp {
 // Everyone may see every trip, since they share the river.
 pub fn trips(db: State, _user: User) -> List<(Text, Trip)> { db.trips.all().to_list() }
 
+pub fn trip(db: State, _user: User, id: Str) -> Trip {
+  db.trips.get(id) else fail calls.not_found("There's no such trip in the book.")
+}
+
 pub fn leads(user: User, trip: Trip) -> Bool { trip.leader_id == user.id }

@@ -17,6 +17,7 @@ test "each route keeps users apart" with scenarios {
     :shared("/_calls/camps/one"),
     :shared("/_calls/planner/plan"),
     :shared("/_calls/trips/list"),
+    :shared("/_calls/trips/one"),
     :shared("/_calls/river/overview"),
   ])
 }

@@ -111,6 +111,6 @@ test "a stranger can't reserve a trip or see one" {
   play(() => {
     reserving = Server.trips.reserve(Seen.of(booking_at(open_outfit(), 10, ["Cedar"])), "Mine")
     expect anonymous().send(reserving) fails e and e.kind is :signed_out
-    expect anonymous().send(Server.trips.list()) fails e and e.kind is :signed_out
+    expect anonymous().send(Server.trips.list(false)) fails e and e.kind is :signed_out
   })
 }

@@ -91,7 +91,7 @@ test "a leader can't add, edit or remove a camp, and a stranger can't list them"
   })
 }
 
-fn edit_camp(manager: TestClient, name: Str, change: fn(edit Camp)) {
+pub fn edit_camp(manager: TestClient, name: Str, change: fn(edit Camp)) {
   ListedCamp { id, camp } = camp_named(manager, name)
   var edited = copy camp
   change(edit edited)
@@ -113,6 +113,6 @@ test "a reserved camp can't be moved, removed or made too small until its night 
 
     wait(24h)
     manager.send(Server.camps.remove(Seen.of(camp_named(manager, "Cedar"))))
-    expect manager.send(Server.trips.list())[0].booking.route.stops[0].name == "Cedar"
+    expect manager.send(Server.trips.list(false))[0].booking.route.stops[0].name == "Cedar"
   })
 }

@@ -62,5 +62,5 @@ pub fn reserve(
 }
 
 pub fn trip_names(client: TestClient) -> List<Text> {
-  client.send(Server.trips.list()).map(trip => Text(trip.name))
+  client.send(Server.trips.list(false)).map(trip => Text(trip.name))
 }

@@ -26,14 +26,35 @@ pub fn shown(db: State, user: User, today: Date, id: Str, saved: state.Trip) -> 
     name: saved.name,
     leader: account.name_of(db, saved.leader_id),
     is_mine: access.leads(user, saved),
-    booking: saved.booking,
+    booking: with_current_names(db, saved.booking),
     phase: saved.phase(today),
   }
 }
 
-export query list(user: User, db: State, now: Now) -> List<Trip> {
+// A place may have been renamed since the trip was reserved.
+fn with_current_names(db: State, booking: Booking) -> Booking {
+  var route = copy booking.route
+  for edit stop in route.stops {
+    if db.camps.get(stop.camp_id) is some(camp) { stop.name = camp.name }
+  }
+
+  if db.river is some(river) and river.ends() == (route.put_in.mile, route.take_out.mile) {
+    (route.put_in, route.take_out) = (river.put_in, river.take_out)
+  }
+
+  Booking { request: booking.request, route }
+}
+
+// Gives either the trips whose last day has passed, or all the others.
+export query list(user: User, db: State, now: Now, is_past: Bool) -> List<Trip> {
   today = db.today(now)
-  access.trips(db, user).map(((id, saved)) => shown(db, user, today, id, saved))
+  access.trips(db, user)
+    .filter(((_, saved)) => (saved.booking.request.take_out_date() < today) == is_past)
+    .map(((id, saved)) => shown(db, user, today, id, saved))
+}
+
+export query one(user: User, db: State, now: Now, id: Text) -> Trip {
+  shown(db, user, db.today(now), id, access.trip(db, user, id))
 }
 
 // The whole chain is one row, so there's no way to save a part of it.

@@ -10,6 +10,8 @@ import ./people_screen
 import ./reset_screens
 import ./river_screen
 import ./sign_in { SignInForm }
+import ./trip_screen
+import ./trips_screen
 
 // The page's settings, which an ordinary app leaves as they are.
 const config = site.Config {}

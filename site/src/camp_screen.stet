@@ -6,6 +6,7 @@ import ../../src/account
 import ../../src/camps { ListedCamp }
 import ./camp_forms { EditCampDialog }
 import ./layout { Shell }
+import ./words
 
 view CampScreen(id: Text) at "/camps/{id}" in Shell {
   live listed = await Server.camps.one(id)
@@ -17,7 +18,7 @@ view CampScreen(id: Text) at "/camps/{id}" in Shell {
     <header>
       <hgroup>
         <h1>{@camp.name}</h1>
-        <p>"Mile {@camp.mile} · holds {@camp.capacity.with_noun("person", "people")}"</p>
+        <p>"Mile {@camp.mile} · holds {words.people(@camp.capacity)}"</p>
         if not @camp.remark.is_blank() { <p>{@camp.remark}</p> }
       </hgroup>
       if @is_manager { <CampButtons listed={@listed} key={id}/> }
