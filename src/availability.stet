@@ -43,13 +43,17 @@ pub fn check_can_reserve(db: State, booking: Booking, today: Date, own_trip: Tex
 
   for index, stop in route.stops {
     if obstacle(db, stop.camp_id, request.night(index), request.people, own_trip) is some(found) {
-      fail calls.invalid("{explain(found, stop, request, index)} Nothing was saved.")
+      fail not_free(explain(found, stop, request, index))
     }
   }
 
   if route != as_listed_now(db, route) {
-    fail calls.invalid("The river or its camps have just been edited. Nothing was saved.")
+    fail not_free("The river or its camps have just been edited.")
   }
+}
+
+fn not_free(why: Str) -> calls.CallError {
+  calls.invalid("{why} Nothing was saved.").with_code("not_free")
 }
 
 fn explain(found: Obstacle, stop: Stop, request: Request, index: Int) -> Text {

@@ -1,14 +1,16 @@
 // Answers a leader's request with the gentlest chain of free camps, or with why there's none.
-import calls
 import time { Date }
 import server/backend { Now, User }
-import ../share/booking { Booking, Request, Route, Stop }
+import ../share/booking { Booking, DailyLimit, Nights, Request, Route, Stop }
 import ../share/calendar { CalendarDay, days_after }
-import ../share/measures { Miles, Place }
+import ../share/measures { Miles, People, Place }
 import ./access
 import ./availability
 import ./chain { Chain, Site }
 import ./state { Camp, River, State }
+
+// What the planner's screen asks. With no launch date, it's for today on the river.
+pub data Inquiry { launch: CalendarDay?, people: People, nights: Nights, daily_limit: DailyLimit }
 
 pub type Outcome =
   | offer(Booking)
@@ -25,9 +27,13 @@ pub data Plan { request: Request, outcome: Outcome, week: List<OtherLaunch> }
 // A site's id is its camp's position in `camps`.
 data Search { river: River, camps: List<(Text, Camp)>, today: Date }
 
-export query plan(user: User, db: State, now: Now, request: Request) -> Plan {
-  river = access.river(db, user) else fail calls.invalid("The river hasn't been set up yet.")
-  search = Search { river, camps: access.camps(db, user), today: db.today(now) }
+// Returns none until the river has been set up.
+export query plan(user: User, db: State, now: Now, inquiry: Inquiry) -> Plan? {
+  river = try access.river(db, user)
+  today = db.today(now)
+  Inquiry { launch, people, nights, daily_limit } = inquiry
+  request = Request { launch: launch else today, people, nights, daily_limit }
+  search = Search { river, camps: access.camps(db, user), today }
   Plan { request, outcome: search.outcome(db, request), week: search.week_around(db, request) }
 }
 

@@ -7,6 +7,7 @@ import ./account_screen
 import ./camp_screen
 import ./camps_screen
 import ./people_screen
+import ./plan_screen
 import ./reset_screens
 import ./river_screen
 import ./sign_in { SignInForm }

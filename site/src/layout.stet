@@ -31,6 +31,7 @@ pub view Shell(children: view()) in Layout {
     <header>
       <a class="brand" href="/"><Icon name={icons.waves}/>"Camps Down the River"</a>
       <nav>
+        <NavLink section="plan" icon={icons.route} label="Plan"/>
         <NavLink section="trips" icon={icons.book_open} label="Trips"/>
         <NavLink section="" icon={icons.tent} label="Camps"/>
         if @is_manager {

@@ -52,7 +52,10 @@ view TripsScreen(edit past: Bool = false, edit mine: Bool = false) at "/trips" i
 
   <title>"Trips"</title>
   <main class="flow">
-    <header><h1>"Trips"</h1></header>
+    <header>
+      <h1>"Trips"</h1>
+      <a class="button primary" href="/plan">"Plan a trip"</a>
+    </header>
     <div class="row">
       <div class="segmented">
         <button aria-pressed={not @past} on.click={@past = false}>"Ahead"</button>

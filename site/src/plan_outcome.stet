@@ -1,0 +1,70 @@
+// What a leader can do with the planner's answer.
+import calls { Seen }
+import router
+import widgets/toasts
+import ../../share/booking { Booking, DailyLimit }
+import ../../src/planner { Plan }
+import ../../src/trips
+import ./layout { Field }
+import ./words
+
+// The offer follows other people's reservations. If one of those has changed it, the first press
+// only says so, and nobody reserves camps that they haven't read.
+pub view ReserveForm(booking: Booking, edit name: Text) {
+  live decision = calls.deciding_on(booking)
+  var was_told = false  // The server has just refused an offer, so they know that this one is new.
+
+  <form
+    on.submit={
+      offer = if @was_told { Seen.of(booking) } else { @decision.seen }
+      id = await Server.trips.reserve(offer, form) catch refusal {
+        @was_told = refusal.code == "not_free"
+        fail refusal
+      }
+
+      toasts.show("Your camps are reserved.", kind: :success)
+      router.push("/trips/{id}")
+    }
+  >
+    <Field
+      label="Trip name"
+      name="name"
+      value={edit @name}
+      placeholder="Alvarez family reunion"
+      required
+    />
+    <button class="primary">
+      "Reserve {words.nights(booking.request.nights)} for {words.people(booking.request.people)}"
+    </button>
+  </form>
+}
+
+pub view NoOffer(plan: Plan, on.allow: DailyLimit) {
+  live request = plan.request
+
+  <div class="card stack no-offer" role="status">
+    match plan.outcome {
+      :too_far(miles) => {
+        <h2>"No chain keeps every day within {@request.daily_limit} miles"</h2>
+        <p>
+          "The gentlest free chain has a day of {miles} miles. Allow that, or try another date or more nights."
+        </p>
+        if DailyLimit.of(miles) is some(limit) {
+          <button on.click={on.allow(limit)}>"Allow {miles} miles"</button>
+        }
+      }
+      :full_night(night) => {
+        <h2>"No camp for {words.people(@request.people)} is free on {words.day_name(night)}"</h2>
+        <p>"Try another date, or a smaller group."</p>
+      }
+      :no_chain => {
+        <h2>"There aren't enough free camps for {words.nights(@request.nights)}"</h2>
+        <p>
+          "Each night's camp has to be downstream of the last. Try another date, or fewer nights."
+        </p>
+      }
+      :bad_launch(why) => <h2>{why}</h2>
+      :offer(_) => {}
+    }
+  </div>
+}

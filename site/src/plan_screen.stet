@@ -1,0 +1,80 @@
+// Where a leader describes a trip, sees the gentlest chain for it, and reserves that. What they've
+// asked for is kept in the address, so a plan can be bookmarked or sent to someone.
+import ../../share/booking { DailyLimit, Nights }
+import ../../share/calendar { CalendarDay }
+import ../../share/measures { People }
+import ../../src/account
+import ../../src/camps
+import ../../src/planner { Inquiry, Plan }
+import ./itinerary { Itinerary }
+import ./layout { Field, Shell }
+import ./plan_outcome { NoOffer, ReserveForm }
+import ./river_screen { NoRiverYet }
+import ./words
+
+view PlanScreen(
+  edit launch: CalendarDay? = none,
+  edit people: People = 12,
+  edit nights: Nights = 4,
+  edit miles: DailyLimit = 20,
+) at "/plan" in Shell {
+  live answer = await Server.planner.plan(Inquiry {
+    launch: @launch,
+    people: @people,
+    nights: @nights,
+    daily_limit: @miles,
+  })
+
+  live listed_camps = await Server.camps.list()
+  live is_manager = await Server.account.is_staff()
+  var trip_name = ""
+
+  <title>"Plan a trip"</title>
+  <main class="flow">
+    if @answer is none { <NoRiverYet is_manager={@is_manager}/> }
+    plan = @answer else return
+    <hgroup>
+      <h1>"Plan a trip"</h1>
+      <p>"You get the chain of free camps that keeps your longest day as short as it can be."</p>
+    </hgroup>
+    <div class="card request">
+      <Field
+        label="Launch date"
+        type="date"
+        value={@launch else plan.request.launch}
+        on.change={@launch = value}
+      />
+      <Field label="People, with guides" type="number" min="1" value={edit @people}/>
+      <Field label="Nights" type="number" min="1" value={edit @nights}/>
+      <Field label="Longest day, in miles" inputmode="decimal" value={edit @miles}/>
+    </div>
+    <Week plan={plan} on.choose={@launch = value}/>
+    if plan.outcome is :offer(booking) {
+      <div class="card stack">
+        <Itinerary booking={booking} camps={@listed_camps}/>
+        <ReserveForm booking={booking} name={edit @trip_name} key={booking.request}/>
+      </div>
+    } else {
+      <NoOffer plan={plan} on.allow={@miles = value}/>
+    }
+  </main>
+}
+
+// The same trip on nearby dates.
+view Week(plan: Plan, on.choose: CalendarDay) {
+  <div class="week" role="group" aria-label="The longest day for each launch date">
+    for other in plan.week {
+      <button
+        class="plain"
+        class.fits={other.longest_day is some(miles) and miles <= plan.request.daily_limit}
+        aria-pressed={other.launch == plan.request.launch}
+        on.click={on.choose(other.launch)}
+      >
+        <small>{words.day_name(other.launch)}</small>
+        <strong>
+          if other.longest_day is some(miles) { "{miles} mi" } else { "Full" }
+        </strong>
+      </button>
+    }
+  </div>
+}

@@ -1,0 +1,107 @@
+// Planning and reserving through the page. The camps are at miles 8, 13 (which holds 10), 16, 22,
+// 27.5 and 33, and the take-out is at 40.
+import test_tabs { BrowserTab, css }
+import server/scenarios { becomes_true, wait }
+import ./account { joined }
+import ./main { play }
+import ./test_outfit { open_outfit, reserve, trip_names }
+
+with scenarios, test_tabs
+
+const two_nights = "/plan?launch=2027-03-10&people=8&nights=2&miles=20"
+const reserve_button = "Reserve 2 nights for 8 people"
+
+pub fn camps_shown(tab: BrowserTab) -> List<Text> {
+  places = tab.texts(css(".place strong"))
+  places[1..places.size - 1].list()
+}
+
+test "a leader describes a trip, and reserves the chain that's offered" {
+  play(() => {
+    _ = open_outfit()
+    tab = joined("ann").open_tab("/plan")
+    expect tab.value("Launch date") == "2027-03-01"
+    tab.type("Launch date", "2027-03-10")
+    tab.type("Nights", "2")
+    expect camps_shown(tab) == ["Cedar", "Elm"]
+    tab.type("People, with guides", "8")
+    expect camps_shown(tab) == ["Birch", "Elm"]
+    tab.click(reserve_button)
+    expect tab.address().starts_with("/plan")  // It has no name yet.
+    tab.type("Trip name", "Scouts")
+    tab.click(reserve_button)
+    expect tab.is_visible("Mar 10 – Mar 12, 2027 · led by ann")
+    expect camps_shown(tab) == ["Birch", "Elm"]
+  })
+}
+
+test "a leader whose limit is too low can raise it, or pick a better date" {
+  play(() => {
+    _ = reserve(open_outfit(), "Scouts", 11, ["Elm"])
+    tab = joined("ann").open_tab("/plan?launch=2027-03-10&people=8&nights=2&miles=14.5")
+    expect tab.is_visible("No chain keeps every day within 14.5 miles")
+    expect tab.texts(css(".week strong"))
+      == ["14.5 mi", "14.5 mi", "14.5 mi", "17.0 mi", "14.5 mi", "14.5 mi", "14.5 mi"]
+    expect tab.texts(css(".week button:not(.fits) small")) == ["Wed, Mar 10"]
+    tab.click("Allow 17.0 miles")
+    expect camps_shown(tab) == ["Cedar", "Fir"]
+    tab.click(css(".week small", text: "Thu, Mar 11"))
+    expect camps_shown(tab) == ["Birch", "Elm"] and tab.value("Launch date") == "2027-03-11"
+  })
+}
+
+test "a trip that can't be had is explained" {
+  play(() => {
+    tab = open_outfit().open_tab(two_nights)
+    tab.type("Nights", "7")
+    expect tab.is_visible("There aren't enough free camps for 7 nights")
+    tab.type("People, with guides", "21")
+    expect tab.is_visible("No camp for 21 people is free on Wed, Mar 10")
+    tab.visit("/plan?launch=2027-02-28")
+    expect tab.is_visible("That launch date has passed.")
+  })
+}
+
+test "of two leaders who press Reserve at once, the second is told and gets a new chain" {
+  play(() => {
+    manager = open_outfit()
+    (ann, bo) = (joined("ann").open_tab(two_nights), joined("bo").open_tab(two_nights))
+    ann.type("Trip name", "Ann's")
+    bo.type("Trip name", "Bo's")
+    bo.set_network(:late_request(2s))
+    bo.click(reserve_button)
+    ann.click(reserve_button)
+    wait(10s)
+    bo.set_network(:ok)
+    expect bo.is_visible("Birch was just taken for Mar 10 by “Ann's”. Nothing was saved.")
+    expect trip_names(manager) == ["Ann's"] and camps_shown(bo) == ["Cedar", "Fir"]
+    bo.click(reserve_button)
+    expect trip_names(manager) == ["Ann's", "Bo's"]
+  })
+}
+
+test "an offer that changed on the screen isn't reserved by the first press" {
+  play(() => {
+    manager = open_outfit()
+    tab = joined("ann").open_tab(two_nights)
+    tab.type("Trip name", "Ann's")
+    _ = reserve(manager, "Scouts", 11, ["Elm"])
+    expect becomes_true(15s, () => camps_shown(tab) == ["Cedar", "Fir"])
+    tab.click(reserve_button)
+    expect tab.has_text(css("body"), "has changed since") and trip_names(manager) == ["Scouts"]
+    tab.click(reserve_button)
+    expect trip_names(manager) == ["Scouts", "Ann's"]
+  })
+}
+
+test "a trip is reserved once, whatever the network does" {
+  play(() => {
+    manager = open_outfit()
+    tab = manager.open_tab(two_nights)
+    tab.type("Trip name", "Once")
+    tab.set_network(each(:lost_request(1), :lost_reply(1), :repeat(5s)))
+    tab.click(reserve_button)
+    wait(45s)
+    expect trip_names(manager) == ["Once"] and tab.address().starts_with("/trips/")
+  })
+}
