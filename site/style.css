@@ -13,3 +13,14 @@ fieldset[name=code] { display: contents }
 
 .account-link { display: flex; align-items: center; gap: .5rem; color: inherit; text-decoration: none }
 .field-pair { display: grid; grid-template-columns: 1fr 1fr; gap: 1rem; align-items: start }
+
+/* Each trip on the chart has one of these colors. A fill is a shade on which text can be read. */
+.series-1 { --series: var(--chart-1) }
+.series-2 { --series: var(--chart-2) }
+.series-3 { --series: var(--chart-3) }
+.series-4 { --series: var(--chart-4) }
+.series-5 { --series: var(--chart-5) }
+.series-6 { --series: var(--chart-6) }
+.series-7 { --series: var(--chart-7) }
+.series-8 { --series: var(--chart-8) }
+[class*="series-"] { --series-fill: color-mix(in oklab, var(--series) 80%, var(--foreground)) }

@@ -1,6 +1,7 @@
 // Who may see and do what. Queries and mutations get their rows from these functions, and don't
 // test the user themselves. An export that only managers may call takes `Staff`.
 import calls
+import time { Date }
 import server/backend { User }
 import ./state { Camp, River, State, Trip }
 
@@ -17,6 +18,11 @@ pub fn camp(db: State, _user: User, id: Str) -> Camp {
 
 // Everyone may see every trip, since they share the river.
 pub fn trips(db: State, _user: User) -> List<(Text, Trip)> { db.trips.all().to_list() }
+
+// Those that haven't been canceled and take out on this date or later, in launch order.
+pub fn trips_from(db: State, _user: User, date: Date) -> List<(Text, Trip)> {
+  db.trips_from(date).sorted_by(((id, trip)) => (trip.booking.request.launch, copy id))
+}
 
 pub fn trip(db: State, _user: User, id: Str) -> Trip {
   db.trips.get(id) else fail calls.not_found("There's no such trip in the book.")

@@ -15,6 +15,7 @@ test "each route keeps users apart" with scenarios {
     :shared("/_calls/reset/*"),
     :shared("/_calls/camps/list"),
     :shared("/_calls/camps/one"),
+    :shared("/_calls/chart/*"),
     :shared("/_calls/planner/plan"),
     :shared("/_calls/trips/list"),
     :shared("/_calls/trips/one"),

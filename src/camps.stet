@@ -22,7 +22,9 @@ fn to_save(camp: Camp) -> state.Camp {
   state.Camp { name: camp.name, mile: camp.mile, capacity: camp.capacity, remark: camp.remark }
 }
 
-export query list(user: User, db: State) -> List<ListedCamp> {
+export query list(user: User, db: State) -> List<ListedCamp> { listed(db, user) }
+
+pub fn listed(db: State, user: User) -> List<ListedCamp> {
   access.camps(db, user).map(((id, camp)) => ListedCamp { id, camp: shown(camp) })
 }
 

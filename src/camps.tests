@@ -10,7 +10,7 @@ with scenarios
 
 test "a manager adds camps, and everyone sees them in river order" with test_tabs {
   play(() => {
-    tab = open_river().open_tab("/")
+    tab = open_river().open_tab("/camps")
     expect tab.is_visible("No camps are listed yet.")
     for (name, mile) in [("Otter Bar", "12.5"), ("Cedar Flat", "9")] {
       tab.click("Add a camp")
@@ -20,7 +20,7 @@ test "a manager adds camps, and everyone sees them in river order" with test_tab
       tab.click("Add camp")
     }
 
-    leader = joined("ann").open_tab("/")
+    leader = joined("ann").open_tab("/camps")
     expect leader.texts(css("tbody .camp-name")) == ["Cedar Flat", "Otter Bar"]
     expect leader.texts(css("tbody .camp-mile")) == ["9.0", "12.5"]
     expect not leader.is_visible("Add a camp")

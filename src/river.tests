@@ -35,7 +35,7 @@ test "a manager sets up the river, and is told if it runs uphill" with test_tabs
     manager = signed_in("admin")
     tab = manager.open_tab("/")
     tab.click("Set up the river")
-    tab.type("River", "Test River")
+    tab.type("River's name", "Test River")
     tab.type("Put-in", "Top Bridge")
     tab.type("Put-in mile", "50")
     tab.type("Take-out", "Low Ferry")

@@ -4,6 +4,7 @@ import server/http
 import ./account
 import ./account_mail
 import ./camps
+import ./chart
 import ./people
 import ./planner
 import ./reset
@@ -23,6 +24,7 @@ pub fn config() -> http.Config {
 pub fn add(edit router: backend.Router) {
   account.add_routes(edit router)
   camps.add_routes(edit router)
+  chart.add_routes(edit router)
   people.add_routes(edit router)
   planner.add_routes(edit router)
   reset.add_routes(edit router)

@@ -8,7 +8,7 @@ with scenarios
 
 test "a manager loads the sample river" with test_tabs {
   play(() => {
-    tab = signed_in("admin").open_tab("/")
+    tab = signed_in("admin").open_tab("/camps")
     tab.click("Try a sample river")
     expect tab.texts(css("hgroup p"))
       == ["Kestrel River, 84.0 miles from Sawmill Bridge to Ferry Landing"]

@@ -36,7 +36,7 @@ view CampButtons(listed: ListedCamp) {
       question = "Remove {listed.camp.name}?"
       if await dialog.confirm(question, accept: "Remove camp", is_destructive: true) {
         await Server.camps.remove(@decision.seen)
-        router.push("/")
+        router.push("/camps")
       }
     }
   >

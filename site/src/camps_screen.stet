@@ -26,7 +26,7 @@ fn CampRow.new(listed: ListedCamp) -> CampRow {
   CampRow { id: listed.id, name, mile, capacity, remark }
 }
 
-view CampsScreen() at "/" in Shell {
+view CampsScreen() at "/camps" in Shell {
   live overview = await Server.river.overview()
   live listed = await Server.camps.list()
   live is_manager = await Server.account.is_staff()

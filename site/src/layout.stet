@@ -4,6 +4,7 @@ import icons { Icon }
 import router
 import widgets/dialog
 import widgets/toasts
+import widgets/tooltips
 import ../../src/account
 import ./sign_in { SignInAgain }
 
@@ -31,9 +32,10 @@ pub view Shell(children: view()) in Layout {
     <header>
       <a class="brand" href="/"><Icon name={icons.waves}/>"Camps Down the River"</a>
       <nav>
+        <NavLink section="" icon={icons.chart_spline} label="River"/>
         <NavLink section="plan" icon={icons.route} label="Plan"/>
         <NavLink section="trips" icon={icons.book_open} label="Trips"/>
-        <NavLink section="" icon={icons.tent} label="Camps"/>
+        <NavLink section="camps" icon={icons.tent} label="Camps"/>
         if @is_manager {
           <NavLink section="people" icon={icons.users} label="People"/>
         }
@@ -52,6 +54,7 @@ pub view Shell(children: view()) in Layout {
   </div>
   <dialog.ConfirmDialog/>
   <toasts.ToastList/>
+  <tooltips.Tooltips/>
 }
 
 view NavLink(section: Str, icon: icons.Drawing, label: Str) {

@@ -29,10 +29,10 @@ view RiverScreen() at "/river" in Shell {
       key={1}
       on.submit={
         await Server.river.save(form)
-        router.push("/")
+        router.push("/camps")
       }
     >
-      <Field label="River" value={edit @draft.name} required/>
+      <Field label="River's name" value={edit @draft.name} required/>
       <div class="field-pair">
         <Field label="Put-in" value={edit @draft.put_in.name} required/>
         <Field label="Put-in mile" value={edit @draft.put_in.mile} inputmode="decimal" required/>
@@ -57,7 +57,7 @@ view RiverScreen() at "/river" in Shell {
         <small class="muted">"This decides when a launch date has passed."</small>
       </div>
       <footer>
-        <button type="button" on.click={router.push("/")}>"Cancel"</button>
+        <button type="button" on.click={router.push("/camps")}>"Cancel"</button>
         <button class="primary">"Save"</button>
       </footer>
     </form>

@@ -1,0 +1,104 @@
+// The chart: dates run across, the river runs down, and each trip is a line that steps from camp to
+// camp. Only the lines are SVG, so the chart can stretch without stretching its text.
+import locale
+import ../../share/booking { Booking }
+import ../../share/calendar { days_after }
+import ../../src/chart { Chart }
+import ./chart_layout { Rows, arrival, column_of }
+import ./words
+
+// While a trip is `highlighted`, by its id, the others fade.
+pub view RiverChart(chart: Chart, edit highlighted: Text?) {
+  live rows = Rows(chart)
+
+  <div class="chart" role="group" aria-label="Trips moving downriver, by date" tabindex="0">
+    <div class="sheet" style.--days="{chart.days}">
+      <div class="corner">"Mile"</div>
+      <Dates chart={chart}/>
+      <PlaceLabels chart={chart} rows={@rows}/>
+      <div class="plot" style.height="{@rows.height}px">
+        <Grid chart={chart} rows={@rows}/>
+        for index, trip in chart.trips key trip.id {
+          <a
+            class="trip series-{index % 8 + 1}"
+            class.faded={@highlighted is some(id) and id != trip.id}
+            href="/trips/{trip.id}"
+            aria-label="{trip.name} on the chart"
+            on.pointerenter={@highlighted = trip.id}
+            on.pointerleave={@highlighted = none}
+          >
+            <Course
+              chart={chart}
+              rows={@rows}
+              booking={trip.booking}
+              name={trip.name}
+              tag="{index + 1}"
+            />
+          </a>
+        }
+      </div>
+    </div>
+  </div>
+}
+
+view Dates(chart: Chart) {
+  <div class="dates">
+    for column in 0..chart.days key column {
+      date = days_after(chart.first, column)
+      <div class.today={date == chart.today}>
+        <small>
+          if column == 0 or date.day == 1 {
+            <b>{locale.date(date, :short_month)}</b>
+          } else {
+            {locale.date(date, :short_weekday)}
+          }
+        </small>
+        <span>"{date.day}"</span>
+      </div>
+    }
+  </div>
+}
+
+view PlaceLabels(chart: Chart, rows: Rows) {
+  <div class="places">
+    for i, row in rows.all key i {
+      <div
+        class.landing={row.place == chart.put_in or row.place == chart.take_out}
+        style.top="{row.y}px"
+      >
+        <span>{row.place.name}</span>
+        <small>"{row.place.mile}"</small>
+      </div>
+    }
+  </div>
+}
+
+view Grid(chart: Chart, rows: Rows) {
+  for column in 0..chart.days key column {
+    date = days_after(chart.first, column)
+    <div class="day" class.weekend={date.weekday() > 5} class.today={date == chart.today}></div>
+  }
+  for i, row in rows.all key i { <div class="rule" style.top="{row.y}px"></div> }
+}
+
+// One trip's line, with a mark for each night that's on the chart.
+view Course(chart: Chart, rows: Rows, booking: Booking, name: Str, tag: Str) {
+  <svg viewBox="0 0 {chart.days} {rows.height}" preserveAspectRatio="none" aria-hidden="true">
+    <polyline points={rows.line(chart, booking)}/>
+  </svg>
+  for index, stop in booking.route.stops key index {
+    night = booking.request.night(index)
+    column = column_of(chart, night)
+    if not (0 <= column < chart.days) { continue }
+    y = rows.y_of(booking.route.start_of(index + 1)) else continue
+    <span
+      class="night"
+      style.left="{100.0 * (F64(column) + arrival) / F64(chart.days)}%"
+      style.width="{100.0 * (1.0 - arrival) / F64(chart.days)}%"
+      style.top="{y}px"
+      data-tip="{name}: {stop.name}, {words.day_name(night)}"
+    >
+      {tag}
+    </span>
+  }
+}
