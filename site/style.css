@@ -24,3 +24,4 @@ fieldset[name=code] { display: contents }
 .series-7 { --series: var(--chart-7) }
 .series-8 { --series: var(--chart-8) }
 [class*="series-"] { --series-fill: color-mix(in oklab, var(--series) 80%, var(--foreground)) }
+@media print { .screen-only { display: none } }

@@ -3,7 +3,8 @@
 import calls
 import time { Date }
 import server/backend { User }
-import ./state { Camp, River, State, Trip }
+import ./roles { Role }
+import ./state { Camp, Phase, River, State, Trip }
 
 pub fn river(db: State, _user: User) -> River? { db.river }
 
@@ -29,3 +30,38 @@ pub fn trip(db: State, _user: User, id: Str) -> Trip {
 }
 
 pub fn leads(user: User, trip: Trip) -> Bool { trip.leader_id == user.id }
+
+// `annotate` is for what doesn't affect any camp, such as the trip's name.
+pub type TripAction = change | cancel | annotate
+
+type Standing = manager | its_leader | other
+
+fn standing(user: User, trip: Trip) -> Standing {
+  if user.role >= Role.manager.rank() { return :manager }
+  if leads(user, trip) { :its_leader } else { :other }
+}
+
+// The first row that matches wins.
+table trip_rules(action: TripAction, standing: Standing, phase: Phase) -> Str? {
+  _         | :other   | _                             => "Only this trip's leader or a manager can do that."
+  :annotate | _        | _                             => none
+  _         | _        | :upcoming or :launching_today => none
+  :cancel   | :manager | :on_the_river                 => none  // It may have been pulled off, or never have left.
+  :cancel   | _        | :on_the_river                 => "This trip has launched, so only a manager can cancel it."
+  :change   | _        | :on_the_river                 => "This trip has launched, so it can't be changed."
+  _         | _        | :finished                     => "This trip is over."
+  _         | _        | :canceled                     => "This trip has been canceled."
+}
+
+// Returns why the user may not do this, or none if they may. The screens ask too, so they offer
+// only what the server would allow.
+pub fn trip_refusal(user: User, saved: Trip, action: TripAction, today: Date) -> Str? {
+  trip_rules(action, standing(user, saved), saved.phase(today))
+}
+
+// Returns the trip if the user may do this to it.
+pub fn trip_to(action: TripAction, db: State, user: User, id: Str, today: Date) -> Trip {
+  saved = trip(db, user, id)
+  if trip_refusal(user, saved, action, today) is some(reason) { fail calls.forbidden(reason) }
+  saved
+}

@@ -4,13 +4,14 @@ import server/two_worlds
 import ./account { joined, signed_in }
 import ./main { play }
 import ./people { invited }
-import ./river { open_river }
+import ./test_outfit { open_outfit, reserve }
+import ./trips { terms_of }
 
 // This fails if a user can see or change what's another's, or use what's only for staff. It finds
 // each export by itself. What the whole outfit is meant to see is listed as shared.
 test "each route keeps users apart" with scenarios {
   set_time_limit(5m)
-  access_test.run(play, set_up_users, [
+  access_test.run(play_on_the_river, set_up_users, [
     :shared("/_calls/account/join"),
     :shared("/_calls/reset/*"),
     :shared("/_calls/camps/list"),
@@ -19,6 +20,8 @@ test "each route keeps users apart" with scenarios {
     :shared("/_calls/planner/plan"),
     :shared("/_calls/trips/list"),
     :shared("/_calls/trips/one"),
+    :shared_input("/_calls/trips/reserve", "offer"),  // A free chain is anyone's to take.
+    :shared_reply("/_calls/trips/reserve"),           // A refusal names the trip that has the camp.
     :shared("/_calls/river/overview"),
   ])
 }
@@ -51,13 +54,24 @@ const only_for_admins = """
   /_calls/people/set_disabled
   """
 
+fn play_on_the_river(scene: fn()) {
+  play(() => {
+    _ = open_outfit()
+    scene()
+  })
+}
+
 // This is called for each of two users, on one server. If the test can't make an export work, it
 // prints a line to add here, and a release waits for that.
 fn set_up_users(name: Str) -> Customer {
-  (user, signed_out, admin) = (joined(name), joined("old-{name}"), open_river())
+  (user, signed_out, admin) = (joined(name), joined("old-{name}"), signed_in("admin"))
   expect signed_out.post("/_calls/sign_out", "").status() == 204
   ((clerk, _), (leaver, leaver_id)) =
     (invited("clerk-{name}", :manager), invited("left-{name}", :manager))
+  day = if name == access_test.names[0] { 10 } else { 20 }
+  _ = reserve(user, "Trip of {name}", day, ["Birch", "Elm"])
+  _ = reserve(leaver, "Trip of left-{name}", day + 2, ["Cedar"])
+  user.send(Server.trips.cancel(terms_of(user, reserve(user, "Canceled", day + 4, ["Cedar"]))))
   Customer {
     people: [user],
     staff: [copy admin, copy clerk],  // They may see every user's data.

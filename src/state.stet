@@ -113,6 +113,17 @@ pub State is saved_state.Stored {
     in_own_name = trips.all_new_values(before.trips, trip => trip.leader_id, id => id == tx.user_id)
     tx.guard_rule("nobody reserves in someone else's name", in_own_name)
 
+    only_own_trips =
+      trips.all_old_rows(before.trips, trip => trip.leader_id == tx.user_id or is_manager)
+    tx.guard_rule("only its leader or a manager can change a trip", only_own_trips)
+
+    keeps_history = trips.all_changes(before.trips, (_, old_trip, new_trip) => {
+      was = old_trip else return true
+      new_trip is some(trip) and was.may_become(trip, before.today(tx.now), is_manager)
+    })
+
+    tx.guard_rule("a trip that has launched or been canceled stays as it was", keeps_history)
+
     fits_the_river = trips.all_new_values(before.trips, trip => trip.booking, it => after.fits(it))
     tx.guard_rule(
       "a trip runs the whole river, by listed camps that hold its group",
@@ -139,6 +150,15 @@ pub State is saved_state.Stored {
     keeps_ends =
       river?.ends() == before.river?.ends() or after.trips_from(before.today(tx.now)).is_empty()
     tx.guard_rule("the put-in and take-out don't move while there are trips", keeps_ends)
+  }
+}
+
+fn Trip.may_become(self, edited: Trip, today: Date, is_manager: Bool) -> Bool {
+  keeps_booking = edited.booking == @booking
+  match @phase(today) {
+    :upcoming | :launching_today => true
+    :on_the_river => keeps_booking and (is_manager or edited.canceled_by is none)
+    :finished | :canceled => keeps_booking and edited.canceled_by == @canceled_by
   }
 }
 

@@ -18,13 +18,15 @@ fn overnight(leader_id: Str, day: Int, people: People = 12) -> Trip {
   Trip { name: "Overnight", leader_id, booking: Booking { request, route } }
 }
 
-// It's March 10. Ann has a trip that launched yesterday, and one that launches today.
+// It's March 10. Ann has a trip that launched yesterday, one that launches today, and one that
+// she has canceled.
 fn sample_state() -> State {
   var sample = State {}
   sample.river = test_river
   sample.camps.insert("cedar", cedar)
   sample.trips.insert("yesterday's", overnight("ann", 9))
   sample.trips.insert("today's", overnight("ann", 10))
+  sample.trips.insert("canceled", canceled(overnight("ann", 25)))
   sample
 }
 
@@ -98,4 +100,25 @@ test "the put-in and take-out don't move while there are trips" {
   longer = River { ..test_river, take_out: Place { name: "Bottom", mile: 30 } }
   expect broken_by("meg", db => db.river = longer).contains("don't move")
   expect broken_by("meg", db => db.river = none).contains("don't move")
+}
+
+fn canceled(trip: Trip) -> Trip { Trip { ..trip, canceled_by: "ann" } }
+
+test "only its leader or a manager can change a trip" {
+  cancel_it = canceled(overnight("ann", 10))
+  expect broken_by(each("ann", "meg"), db => db.trips.put("today's", cancel_it)) == ""
+  expect broken_by("bo", db => db.trips.put("today's", cancel_it)).contains("only its leader")
+  expect broken_by("bo", db => db.trips.put("today's", overnight("bo", 10)))
+    .contains("only its leader")
+}
+
+test "a trip that has launched or been canceled stays as it was" {
+  (moved, cancel_it) = (overnight("ann", 20), canceled(overnight("ann", 9)))
+  expect broken_by("ann", db => db.trips.put("today's", moved)) == ""
+  expect broken_by("meg", db => db.trips.put("yesterday's", moved)).contains("stays as it was")
+  expect broken_by("meg", db => db.trips.put("yesterday's", cancel_it)) == ""
+  expect broken_by("ann", db => db.trips.put("yesterday's", cancel_it)).contains("stays as it was")
+  expect broken_by("ann", db => db.trips.put("canceled", overnight("ann", 25)))
+    .contains("stays as it was")
+  expect broken_by("meg", db => db.trips.remove("today's")).contains("stays as it was")
 }

@@ -1,5 +1,5 @@
-// Reserving trips, and reading them back.
-import calls { Seen }
+// Reserving, changing and canceling trips, and reading them back.
+import calls { Edit, Seen }
 import time { Date }
 import server/backend { Now, Tx, User }
 import ../share/booking { Booking }
@@ -10,6 +10,7 @@ import ./availability
 import ./state { State }
 
 pub type Phase = state.Phase
+pub type TripAction = access.TripAction
 
 pub data Trip {
   key id: Text,
@@ -18,7 +19,13 @@ pub data Trip {
   is_mine: Bool,
   booking: Booking,
   phase: Phase,
+  canceled_by: Text?,
+  may: List<TripAction>,
 }
+
+// A trip as someone saw it when they chose to change or cancel it. Their screen may be out of date,
+// so the page sends this in place of an id.
+pub data Terms { id: Text, booking: Booking }
 
 pub fn shown(db: State, user: User, today: Date, id: Str, saved: state.Trip) -> Trip {
   Trip {
@@ -28,6 +35,8 @@ pub fn shown(db: State, user: User, today: Date, id: Str, saved: state.Trip) -> 
     is_mine: access.leads(user, saved),
     booking: with_current_names(db, saved.booking),
     phase: saved.phase(today),
+    canceled_by: saved.canceled_by.map(it => account.name_of(db, it)),
+    may: TripAction.all.filter(action => access.trip_refusal(user, saved, action, today) is none),
   }
 }
 
@@ -69,4 +78,24 @@ export mutation reserve(
   id = tx.new_id()
   db.trips.insert(id, state.Trip { name, leader_id: user.id, booking: offer.value })
   id
+}
+
+export mutation cancel(user: User, edit db: State, edit tx: Tx, seen: Seen<Terms>) {
+  id = seen.value.id
+  saved = access.trip_to(:cancel, db, user, id, db.today(tx.now))
+  seen.check_unchanged(Terms { id, booking: with_current_names(db, saved.booking) })
+  db.trips.put(id, state.Trip { ..saved, canceled_by: user.id })
+}
+
+export mutation rename(
+  user: User,
+  edit db: State,
+  edit tx: Tx,
+  id: Text,
+  change: Edit<Name>,
+) -> Name {
+  saved = access.trip_to(:annotate, db, user, id, db.today(tx.now))
+  name = change.over(saved.name)
+  db.trips.put(id, state.Trip { ..saved, name })
+  name
 }

@@ -1,5 +1,5 @@
 import test_tabs { css }
-import server/scenarios { wait }
+import server/scenarios { TestClient, wait }
 import ./account { joined }
 import ./camps { edit_camp }
 import ./main { play }
@@ -63,5 +63,56 @@ test "a trip shows its camp's new name" {
     id = reserve(manager, "Scouts", 2, ["Cedar"])
     edit_camp(manager, "Cedar", camp => camp.name = "Big Cedar")
     expect manager.send(Server.trips.one(id)).booking.route.stops[0].name == "Big Cedar"
+  })
+}
+
+pub fn terms_of(client: TestClient, id: Str) -> Seen<Terms> {
+  Seen.of(Terms { id, booking: client.send(Server.trips.one(id)).booking })
+}
+
+test "a leader renames a trip and cancels it, which frees its camps" with test_tabs {
+  play(() => {
+    (manager, ann) = (open_outfit(), joined("ann"))
+    tab = ann.open_tab("/trips/{reserve(ann, "Scots", 10, ["Birch", "Elm"])}")
+    tab.click("Rename")
+    tab.type(css("dialog input"), "Scouts")
+    tab.click("Save")
+    tab.click("Cancel trip")
+    tab.click("Keep the trip")
+    expect reserve(manager, "Next", 10, ["Birch", "Elm"]) fails e and e.message.contains("“Scouts”")
+    tab.click("Cancel trip")
+    tab.click("Give up the camps")
+    expect tab.is_visible("ann canceled this trip, so it no longer has these camps.")
+    expect not tab.is_visible("Cancel trip")
+    _ = reserve(manager, "Next", 10, ["Birch", "Elm"])
+    tab.click("River")
+    expect tab.texts(css(".legend strong")) == ["Next"]
+  })
+}
+
+test "another leader can see a trip, but can't rename or cancel it" with test_tabs {
+  play(() => {
+    (_, ann, bo) = (open_outfit(), joined("ann"), joined("bo"))
+    id = reserve(ann, "Scouts", 10, ["Cedar"])
+    tab = bo.open_tab("/trips/{id}")
+    expect tab.texts(css("main header button")) == ["Print"]
+    expect bo.send(Server.trips.cancel(terms_of(bo, id))) fails e
+      and e.message == "Only this trip's leader or a manager can do that."
+    expect bo.send(Server.trips.rename(id, Edit.of("Scouts", "Mine"))) fails e
+      and e.kind is :forbidden
+  })
+}
+
+test "after its launch day only a manager can cancel a trip, and nobody can once it's over" {
+  play(() => {
+    (manager, ann) = (open_outfit(), joined("ann"))
+    (long, short) = (reserve(ann, "Long", 1, ["Birch", "Elm"]), reserve(ann, "Short", 1, ["Cedar"]))
+    wait(48h)
+    expect ann.send(Server.trips.cancel(terms_of(ann, long))) fails e
+      and e.message == "This trip has launched, so only a manager can cancel it."
+    expect manager.send(Server.trips.cancel(terms_of(ann, short))) fails e
+      and e.message == "This trip is over."
+    manager.send(Server.trips.cancel(terms_of(ann, long)))
+    expect ann.send(Server.trips.one(long)).canceled_by == "Admin"
   })
 }

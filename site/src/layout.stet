@@ -32,12 +32,12 @@ pub view Shell(children: view()) in Layout {
     <header>
       <a class="brand" href="/"><Icon name={icons.waves}/>"Camps Down the River"</a>
       <nav>
-        <NavLink section="" icon={icons.chart_spline} label="River"/>
-        <NavLink section="plan" icon={icons.route} label="Plan"/>
-        <NavLink section="trips" icon={icons.book_open} label="Trips"/>
-        <NavLink section="camps" icon={icons.tent} label="Camps"/>
+        <NavLink to="/" icon={icons.chart_spline} label="River"/>
+        <NavLink to="/plan" icon={icons.route} label="Plan"/>
+        <NavLink to="/trips" icon={icons.book_open} label="Trips"/>
+        <NavLink to="/camps" icon={icons.tent} label="Camps"/>
         if @is_manager {
-          <NavLink section="people" icon={icons.users} label="People"/>
+          <NavLink to="/people" icon={icons.users} label="People"/>
         }
       </nav>
       <div class="row">
@@ -57,10 +57,10 @@ pub view Shell(children: view()) in Layout {
   <tooltips.Tooltips/>
 }
 
-view NavLink(section: Str, icon: icons.Drawing, label: Str) {
-  live is_current = (router.segments().first() else "") == section
+view NavLink(to: Href, icon: icons.Drawing, label: Str) {
+  live is_current = "/{router.segments().first() else ""}" == "{to}"
 
-  <a href="/{section}" aria-current={if @is_current { "page" }}>
+  <a href={to} aria-current={if @is_current { "page" }}>
     <Icon name={icon}/>{label}
   </a>
 }

@@ -1,8 +1,12 @@
 // One trip, day by day.
+import calls
+import editing { Draft }
+import icons { Icon }
+import widgets/dialog
 import ../../src/camps
-import ../../src/trips { Phase }
+import ../../src/trips { Phase, Terms, Trip }
 import ./itinerary { Itinerary, TripFigures }
-import ./layout { Shell }
+import ./layout { Field, Shell }
 import ./words
 
 view TripScreen(id: Text) at "/trips/{id}" in Shell {
@@ -19,10 +23,66 @@ view TripScreen(id: Text) at "/trips/{id}" in Shell {
           <span>"{words.trip_dates(@trip.booking.request)} · led by {@trip.leader}"</span>
         </p>
       </hgroup>
+      <TripButtons trip={@trip} key={id}/>
     </header>
+    if @trip.canceled_by is some(name) {
+      <p class="alert">"{name} canceled this trip, so it no longer has these camps."</p>
+    }
     <TripFigures booking={@trip.booking}/>
     <div class="card"><Itinerary booking={@trip.booking} camps={@listed_camps}/></div>
   </main>
+}
+
+view TripButtons(trip: Trip) {
+  live decision = calls.deciding_on(Terms { id: trip.id, booking: trip.booking })
+  var is_renaming = false
+
+  fn cancel() {
+    detail = "Its camps will be free for other trips, and this can't be undone."
+    if await dialog.confirm(
+      "Cancel {trip.name}?",
+      detail,
+      accept: "Give up the camps",
+      decline: "Keep the trip",
+      is_destructive: true,
+    ) {
+      await Server.trips.cancel(@decision.seen)
+    }
+  }
+
+  <div class="row screen-only">
+    <button class="ghost" on.click={Window.print()}><Icon name={icons.printer}/>"Print"</button>
+    if trip.may.has(:annotate) {
+      <button class="ghost" on.click={@is_renaming = true}>"Rename"</button>
+    }
+    if trip.may.has(:cancel) {
+      <button class="ghost" on.click={await cancel()}>"Cancel trip"</button>
+    }
+  </div>
+  if @is_renaming {
+    <RenameDialog trip={trip} key={trip.id} on.close={@is_renaming = false}/>
+  }
+}
+
+view RenameDialog(trip: Trip, on.close) {
+  var draft = Draft.of(trip.name)
+
+  <dialog.Dialog aria-label="Rename the trip" on.close={on.close()}>
+    <form
+      edits={edit @draft}
+      key={trip.id}
+      on.submit={
+        await Server.trips.rename(trip.id, form)
+        on.close()
+      }
+    >
+      <Field label="Trip name" value={edit @draft} required autofocus/>
+      <footer>
+        <button type="button" on.click={on.close()}>"Cancel"</button>
+        <button class="primary">"Save"</button>
+      </footer>
+    </form>
+  </dialog.Dialog>
 }
 
 pub view PhaseBadge(phase: Phase) {
