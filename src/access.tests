@@ -1,10 +1,11 @@
+import calls { Seen }
 import server/access_test { Customer }
 import server/scenarios { anonymous }
 import server/two_worlds
 import ./account { joined, signed_in }
 import ./main { play }
 import ./people { invited }
-import ./test_outfit { open_outfit, reserve }
+import ./test_outfit { booking_at, open_outfit, reserve }
 import ./trips { terms_of }
 
 // This fails if a user can see or change what's another's, or use what's only for staff. It finds
@@ -71,7 +72,11 @@ fn set_up_users(name: Str) -> Customer {
   day = if name == access_test.names[0] { 10 } else { 20 }
   _ = reserve(user, "Trip of {name}", day, ["Birch", "Elm"])
   _ = reserve(leaver, "Trip of left-{name}", day + 2, ["Cedar"])
-  user.send(Server.trips.cancel(terms_of(user, reserve(user, "Canceled", day + 4, ["Cedar"]))))
+  spare = reserve(user, "Spare of {name}", day + 4, ["Cedar"])
+  user.send(
+    Server.trips.change(terms_of(user, spare), Seen.of(booking_at(user, day + 5, ["Cedar"])))
+  )
+  user.send(Server.trips.cancel(terms_of(user, spare)))
   Customer {
     people: [user],
     staff: [copy admin, copy clerk],  // They may see every user's data.

@@ -8,9 +8,16 @@ import ./access
 import ./availability
 import ./chain { Chain, Site }
 import ./state { Camp, River, State }
+import ./trips { Trip }
 
 // What the planner's screen asks. With no launch date, it's for today on the river.
-pub data Inquiry { launch: CalendarDay?, people: People, nights: Nights, daily_limit: DailyLimit }
+pub data Inquiry {
+  launch: CalendarDay?,
+  people: People,
+  nights: Nights,
+  daily_limit: DailyLimit,
+  trip_id: Text? = none,  // A trip to change, in place of making a new one.
+}
 
 pub type Outcome =
   | offer(Booking)
@@ -22,19 +29,27 @@ pub type Outcome =
 // How the same trip would go on another date. `longest_day` is none if it has no chain then.
 pub data OtherLaunch { key launch: CalendarDay, longest_day: Miles? }
 
-pub data Plan { request: Request, outcome: Outcome, week: List<OtherLaunch> }
+pub data Plan { request: Request, outcome: Outcome, week: List<OtherLaunch>, replacing: Trip? }
 
 // A site's id is its camp's position in `camps`.
-data Search { river: River, camps: List<(Text, Camp)>, today: Date }
+data Search { river: River, camps: List<(Text, Camp)>, today: Date, own_trip: Text? }
 
 // Returns none until the river has been set up.
 export query plan(user: User, db: State, now: Now, inquiry: Inquiry) -> Plan? {
   river = try access.river(db, user)
   today = db.today(now)
-  Inquiry { launch, people, nights, daily_limit } = inquiry
+  Inquiry { launch, people, nights, daily_limit, trip_id } = inquiry
   request = Request { launch: launch else today, people, nights, daily_limit }
-  search = Search { river, camps: access.camps(db, user), today }
-  Plan { request, outcome: search.outcome(db, request), week: search.week_around(db, request) }
+  search = Search { river, camps: access.camps(db, user), today, own_trip: trip_id }
+  replacing = trip_id.map(
+    id => trips.shown(db, user, today, id, access.trip_to(:change, db, user, id, today))
+  )
+  Plan {
+    request,
+    outcome: search.outcome(db, request),
+    week: search.week_around(db, request),
+    replacing,
+  }
 }
 
 fn Search.outcome(self, db: State, request: Request) -> Outcome {
@@ -78,7 +93,7 @@ fn Search.stages(self, db: State, request: Request) -> List<List<Site>> {
 fn Search.free_sites(self, db: State, night: Date, people: Int) -> List<Site> {
   var sites = List<Site>()
   for at, (id, camp) in @camps {
-    if availability.is_free(db, id, night, people, own_trip: none) {
+    if availability.is_free(db, id, night, people, @own_trip) {
       sites.push(Site { id: at, mile: camp.mile, capacity: camp.capacity })
     }
   }

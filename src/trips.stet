@@ -80,6 +80,21 @@ export mutation reserve(
   id
 }
 
+// Swaps a trip's camps for the offer's. If any of those has gone, the trip keeps what it had.
+export mutation change(
+  user: User,
+  edit db: State,
+  edit tx: Tx,
+  seen: Seen<Terms>,
+  offer: Seen<Booking>,
+) {
+  (id, today) = (seen.value.id, db.today(tx.now))
+  saved = access.trip_to(:change, db, user, id, today)
+  seen.check_unchanged(Terms { id, booking: with_current_names(db, saved.booking) })
+  availability.check_can_reserve(db, offer.value, today, own_trip: id)
+  db.trips.put(id, state.Trip { ..saved, booking: offer.value })
+}
+
 export mutation cancel(user: User, edit db: State, edit tx: Tx, seen: Seen<Terms>) {
   id = seen.value.id
   saved = access.trip_to(:cancel, db, user, id, db.today(tx.now))

@@ -3,7 +3,8 @@ import server/scenarios { TestClient, wait }
 import ./account { joined }
 import ./camps { edit_camp }
 import ./main { play }
-import ./test_outfit { open_outfit, reserve }
+import ./planner_page { camps_shown }
+import ./test_outfit { booking_at, open_outfit, reserve }
 
 with scenarios
 
@@ -114,5 +115,61 @@ test "after its launch day only a manager can cancel a trip, and nobody can once
       and e.message == "This trip is over."
     manager.send(Server.trips.cancel(terms_of(ann, long)))
     expect ann.send(Server.trips.one(long)).canceled_by == "Admin"
+  })
+}
+
+test "a leader changes a trip, which may keep its own camps and frees the others" with test_tabs {
+  play(() => {
+    (manager, ann) = (open_outfit(), joined("ann"))
+    id = reserve(ann, "Scouts", 10, ["Birch", "Elm"])
+    tab = ann.open_tab("/trips/{id}")
+    tab.click("Change")
+    expect tab.is_visible("Until you save, it keeps Birch and Elm, Mar 10 – Mar 12, 2027.")
+    tab.type("People, with guides", "14")
+    tab.click("Change to these camps")
+    expect tab.address() == "/trips/{id}" and camps_shown(tab) == ["Cedar", "Elm"]
+    expect tab.texts(css(".stats dd")) == ["16.0 mi", "30.0 mi", "14", "2"]
+    _ = reserve(manager, "Next", 10, ["Birch"])
+  })
+}
+
+test "a change that's refused leaves the trip with the camps that it had" {
+  play(() => {
+    (manager, ann) = (open_outfit(), joined("ann"))
+    id = reserve(ann, "Scouts", 10, ["Birch", "Elm"])
+    _ = reserve(manager, "In the way", 21, ["Elm"])
+    (terms, offer) = (terms_of(ann, id), Seen.of(booking_at(ann, 20, ["Cedar", "Elm"])))
+    expect ann.send(Server.trips.change(terms, offer)) fails e and e.code == "not_free"
+    expect ann.send(Server.trips.one(id)).booking == terms.value.booking
+    expect reserve(manager, "Next", 10, ["Birch"]) fails e and e.code == "not_free"
+    _ = reserve(manager, "Next", 20, ["Cedar"])
+  })
+}
+
+test "a trip that a manager has changed can't be changed or canceled from an old screen" {
+  play(() => {
+    (manager, ann) = (open_outfit(), joined("ann"))
+    id = reserve(ann, "Scouts", 10, ["Cedar"])
+    as_it_was = terms_of(ann, id)
+    manager.send(Server.trips.change(as_it_was, Seen.of(booking_at(ann, 12, ["Cedar"]))))
+    expect ann.send(Server.trips.one(id)).is_mine
+    late_change = Server.trips.change(as_it_was, Seen.of(booking_at(ann, 14, ["Cedar"])))
+    expect ann.send(late_change) fails e and e.code == "changed_elsewhere"
+    expect ann.send(Server.trips.cancel(as_it_was)) fails e and e.code == "changed_elsewhere"
+  })
+}
+
+test "a trip can't be changed by another leader, after its launch day, or once it's canceled" {
+  play(() => {
+    (manager, ann, bo) = (open_outfit(), joined("ann"), joined("bo"))
+    (id, canceled) = (reserve(ann, "Scouts", 1, ["Cedar"]), reserve(ann, "Off", 9, ["Cedar"]))
+    ann.send(Server.trips.cancel(terms_of(ann, canceled)))
+    offer = Seen.of(booking_at(ann, 20, ["Cedar"]))
+    expect bo.send(Server.trips.change(terms_of(bo, id), offer)) fails e and e.kind is :forbidden
+    expect ann.send(Server.trips.change(terms_of(ann, canceled), offer)) fails e
+      and e.message == "This trip has been canceled."
+    wait(24h)
+    expect manager.send(Server.trips.change(terms_of(ann, id), offer)) fails e
+      and e.message == "This trip has launched, so it can't be changed."
   })
 }

@@ -1,42 +1,57 @@
 // What a leader can do with the planner's answer.
-import calls { Seen }
+import calls { CallError, Seen }
 import router
 import widgets/toasts
 import ../../share/booking { Booking, DailyLimit }
 import ../../src/planner { Plan }
-import ../../src/trips
+import ../../src/trips { Terms, Trip }
 import ./layout { Field }
 import ./words
 
 // The offer follows other people's reservations. If one of those has changed it, the first press
 // only says so, and nobody reserves camps that they haven't read.
-pub view ReserveForm(booking: Booking, edit name: Text) {
+pub view ReserveForm(booking: Booking, replacing: Trip?, edit name: Text) {
   live decision = calls.deciding_on(booking)
+  live current =
+    calls.deciding_on(Terms { id: replacing?.id else "", booking: replacing?.booking else booking })
   var was_told = false  // The server has just refused an offer, so they know that this one is new.
 
-  <form
-    on.submit={
-      offer = if @was_told { Seen.of(booking) } else { @decision.seen }
-      id = await Server.trips.reserve(offer, form) catch refusal {
-        @was_told = refusal.code == "not_free"
-        fail refusal
-      }
+  fn offer() -> Seen<Booking> {
+    if @was_told { Seen.of(booking) } else { @decision.seen }
+  }
 
-      toasts.show("Your camps are reserved.", kind: :success)
-      router.push("/trips/{id}")
-    }
-  >
-    <Field
-      label="Trip name"
-      name="name"
-      value={edit @name}
-      placeholder="Alvarez family reunion"
-      required
-    />
-    <button class="primary">
-      "Reserve {words.nights(booking.request.nights)} for {words.people(booking.request.people)}"
-    </button>
-  </form>
+  fn pass_on(refusal: CallError) -> never {
+    @was_told = refusal.code == "not_free"
+    fail refusal
+  }
+
+  if replacing is some(trip) {
+    <form
+      on.submit={
+        await Server.trips.change(@current.seen, offer()) catch refusal { pass_on(refusal) }
+        show_trip(trip.id)
+      }
+    >
+      <button class="primary">"Change to these camps"</button>
+    </form>
+  } else {
+    <form
+      on.submit={
+        id = await Server.trips.reserve(offer(), form) catch refusal { pass_on(refusal) }
+        show_trip(id)
+      }
+    >
+      <Field label="Trip name" name="name" value={edit @name} placeholder="Who's coming?" required/>
+      <button class="primary">
+        "Reserve {words.nights(booking.request.nights)} for {words.people(booking.request.people)}"
+      </button>
+    </form>
+  }
+}
+
+fn show_trip(id: Str) {
+  toasts.show("The camps are reserved.", kind: :success)
+  router.push("/trips/{id}")
 }
 
 pub view NoOffer(plan: Plan, on.allow: DailyLimit) {

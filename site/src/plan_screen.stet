@@ -1,11 +1,13 @@
 // Where a leader describes a trip, sees the gentlest chain for it, and reserves that. What they've
 // asked for is kept in the address, so a plan can be bookmarked or sent to someone.
+import locale
 import ../../share/booking { DailyLimit, Nights }
 import ../../share/calendar { CalendarDay }
 import ../../share/measures { People }
 import ../../src/account
 import ../../src/camps
 import ../../src/planner { Inquiry, Plan }
+import ../../src/trips { Trip }
 import ./itinerary { Itinerary }
 import ./layout { Field, Shell }
 import ./plan_outcome { NoOffer, ReserveForm }
@@ -13,6 +15,7 @@ import ./river_screen { NoRiverYet }
 import ./words
 
 view PlanScreen(
+  trip: Text? = none,
   edit launch: CalendarDay? = none,
   edit people: People = 12,
   edit nights: Nights = 4,
@@ -23,6 +26,7 @@ view PlanScreen(
     people: @people,
     nights: @nights,
     daily_limit: @miles,
+    trip_id: trip,
   })
 
   live listed_camps = await Server.camps.list()
@@ -33,10 +37,7 @@ view PlanScreen(
   <main class="flow">
     if @answer is none { <NoRiverYet is_manager={@is_manager}/> }
     plan = @answer else return
-    <hgroup>
-      <h1>"Plan a trip"</h1>
-      <p>"You get the chain of free camps that keeps your longest day as short as it can be."</p>
-    </hgroup>
+    <Heading replacing={plan.replacing}/>
     <div class="card request">
       <Field
         label="Launch date"
@@ -52,12 +53,37 @@ view PlanScreen(
     if plan.outcome is :offer(booking) {
       <div class="card stack">
         <Itinerary booking={booking} camps={@listed_camps}/>
-        <ReserveForm booking={booking} name={edit @trip_name} key={booking.request}/>
+        <ReserveForm
+          booking={booking}
+          replacing={plan.replacing}
+          name={edit @trip_name}
+          key={(booking.request, plan.replacing?.id)}
+        />
       </div>
     } else {
       <NoOffer plan={plan} on.allow={@miles = value}/>
     }
   </main>
+}
+
+view Heading(replacing: Trip?) {
+  if replacing is some(trip) {
+    camp_names = trip.booking.route.stops.map(stop => Text(stop.name))
+    <header>
+      <hgroup>
+        <h1>"Change {trip.name}"</h1>
+        <p>
+          "Until you save, it keeps {locale.list(camp_names)}, {words.trip_dates(trip.booking.request)}."
+        </p>
+      </hgroup>
+      <a class="button" href="/trips/{trip.id}">"Leave it as it is"</a>
+    </header>
+  } else {
+    <hgroup>
+      <h1>"Plan a trip"</h1>
+      <p>"You get the chain of free camps that keeps your longest day as short as it can be."</p>
+    </hgroup>
+  }
 }
 
 // The same trip on nearby dates.

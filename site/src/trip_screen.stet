@@ -3,6 +3,7 @@ import calls
 import editing { Draft }
 import icons { Icon }
 import widgets/dialog
+import ../../share/booking { Request }
 import ../../src/camps
 import ../../src/trips { Phase, Terms, Trip }
 import ./itinerary { Itinerary, TripFigures }
@@ -58,10 +59,18 @@ view TripButtons(trip: Trip) {
     if trip.may.has(:cancel) {
       <button class="ghost" on.click={await cancel()}>"Cancel trip"</button>
     }
+    if trip.may.has(:change) {
+      <a class="button primary" href={address_to_change(trip)}>"Change"</a>
+    }
   </div>
   if @is_renaming {
     <RenameDialog trip={trip} key={trip.id} on.close={@is_renaming = false}/>
   }
+}
+
+fn address_to_change(trip: Trip) -> Href {
+  Request { launch, people, nights, daily_limit } = trip.booking.request
+  "/plan?trip={trip.id}&launch={launch}&people={people}&nights={nights}&miles={daily_limit}"
 }
 
 view RenameDialog(trip: Trip, on.close) {
