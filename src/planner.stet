@@ -7,6 +7,7 @@ import ../share/measures { Miles, People, Place }
 import ./access
 import ./availability
 import ./chain { Chain, Site }
+import ./chart { Chart }
 import ./state { Camp, River, State }
 import ./trips { Trip }
 
@@ -29,7 +30,13 @@ pub type Outcome =
 // How the same trip would go on another date. `longest_day` is none if it has no chain then.
 pub data OtherLaunch { key launch: CalendarDay, longest_day: Miles? }
 
-pub data Plan { request: Request, outcome: Outcome, week: List<OtherLaunch>, replacing: Trip? }
+pub data Plan {
+  request: Request,
+  outcome: Outcome,
+  week: List<OtherLaunch>,
+  replacing: Trip?,
+  others: Chart,  // Who else is on the river then.
+}
 
 // A site's id is its camp's position in `camps`.
 data Search { river: River, camps: List<(Text, Camp)>, today: Date, own_trip: Text? }
@@ -44,11 +51,15 @@ export query plan(user: User, db: State, now: Now, inquiry: Inquiry) -> Plan? {
   replacing = trip_id.map(
     id => trips.shown(db, user, today, id, access.trip_to(:change, db, user, id, today))
   )
+
+  var others = try chart.starting(db, user, today, days_after(request.launch, -1), days: nights + 3)
+  others.trips.retain(trip => trip_id != trip.id)
   Plan {
     request,
     outcome: search.outcome(db, request),
     week: search.week_around(db, request),
     replacing,
+    others,
   }
 }
 

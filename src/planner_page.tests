@@ -3,6 +3,7 @@
 import test_tabs { BrowserTab, css }
 import server/scenarios { becomes_true, wait }
 import ./account { joined }
+import ./chart { marks_on }
 import ./main { play }
 import ./test_outfit { open_outfit, reserve, trip_names }
 
@@ -103,5 +104,14 @@ test "a trip is reserved once, whatever the network does" {
     tab.click(reserve_button)
     wait(45s)
     expect trip_names(manager) == ["Once"] and tab.address().starts_with("/trips/")
+  })
+}
+
+test "the offer is drawn among the other trips, in place of the one that it would replace" {
+  play(() => {
+    manager = open_outfit()
+    _ = reserve(manager, "Scouts", 11, ["Elm"])
+    tab = manager.open_tab("{two_nights}&trip={reserve(manager, "Mine", 9, ["Dogwood"])}")
+    expect marks_on(tab) == ["Elm 11", "You Cedar 10", "You Fir 11"]
   })
 }

@@ -1,7 +1,7 @@
 // Where a leader describes a trip, sees the gentlest chain for it, and reserves that. What they've
 // asked for is kept in the address, so a plan can be bookmarked or sent to someone.
 import locale
-import ../../share/booking { DailyLimit, Nights }
+import ../../share/booking { Booking, DailyLimit, Nights }
 import ../../share/calendar { CalendarDay }
 import ../../share/measures { People }
 import ../../src/account
@@ -11,6 +11,7 @@ import ../../src/trips { Trip }
 import ./itinerary { Itinerary }
 import ./layout { Field, Shell }
 import ./plan_outcome { NoOffer, ReserveForm }
+import ./river_chart { RiverChart }
 import ./river_screen { NoRiverYet }
 import ./words
 
@@ -32,11 +33,13 @@ view PlanScreen(
   live listed_camps = await Server.camps.list()
   live is_manager = await Server.account.is_staff()
   var trip_name = ""
+  var highlighted: Text? = none
 
   <title>"Plan a trip"</title>
   <main class="flow">
     if @answer is none { <NoRiverYet is_manager={@is_manager}/> }
     plan = @answer else return
+    offer: Booking? = if plan.outcome is :offer(booking) { booking } else { none }
     <Heading replacing={plan.replacing}/>
     <div class="card request">
       <Field
@@ -50,19 +53,22 @@ view PlanScreen(
       <Field label="Longest day, in miles" inputmode="decimal" value={edit @miles}/>
     </div>
     <Week plan={plan} on.choose={@launch = value}/>
-    if plan.outcome is :offer(booking) {
-      <div class="card stack">
-        <Itinerary booking={booking} camps={@listed_camps}/>
-        <ReserveForm
-          booking={booking}
-          replacing={plan.replacing}
-          name={edit @trip_name}
-          key={(booking.request, plan.replacing?.id)}
-        />
-      </div>
-    } else {
-      <NoOffer plan={plan} on.allow={@miles = value}/>
-    }
+    <div class="answer">
+      if offer is some(booking) {
+        <div class="card stack">
+          <Itinerary booking={booking} camps={@listed_camps}/>
+          <ReserveForm
+            booking={booking}
+            replacing={plan.replacing}
+            name={edit @trip_name}
+            key={(booking.request, plan.replacing?.id)}
+          />
+        </div>
+      } else {
+        <NoOffer plan={plan} on.allow={@miles = value}/>
+      }
+      <RiverChart chart={plan.others} highlighted={edit @highlighted} offer={offer}/>
+    </div>
   </main>
 }
 

@@ -33,3 +33,5 @@
 .trip svg { width: 100%; height: 100% }
 polyline { fill: none; stroke: var(--series); stroke-width: 2.5; stroke-linejoin: round; stroke-linecap: round; vector-effect: non-scaling-stroke; pointer-events: stroke }
 .night { position: absolute; height: 18px; translate: 0 -50%; display: grid; place-content: center; border-radius: 9px; background: var(--series-fill); color: var(--card); font-size: .7rem; font-weight: 700; pointer-events: auto }
+.has-offer .trip:not(.offer) { --series: var(--border); --series-fill: color-mix(in oklab, var(--input) 60%, var(--card)) }
+.offer polyline { stroke-width: 3.5 }

@@ -7,8 +7,9 @@ import ../../src/chart { Chart }
 import ./chart_layout { Rows, arrival, column_of }
 import ./words
 
-// While a trip is `highlighted`, by its id, the others fade.
-pub view RiverChart(chart: Chart, edit highlighted: Text?) {
+// While a trip is `highlighted`, by its id, the others fade. An `offer` is drawn over the trips,
+// which are then gray.
+pub view RiverChart(chart: Chart, edit highlighted: Text?, offer: Booking? = none) {
   live rows = Rows(chart)
 
   <div class="chart" role="group" aria-label="Trips moving downriver, by date" tabindex="0">
@@ -16,7 +17,7 @@ pub view RiverChart(chart: Chart, edit highlighted: Text?) {
       <div class="corner">"Mile"</div>
       <Dates chart={chart}/>
       <PlaceLabels chart={chart} rows={@rows}/>
-      <div class="plot" style.height="{@rows.height}px">
+      <div class="plot" class.has-offer={offer is not none} style.height="{@rows.height}px">
         <Grid chart={chart} rows={@rows}/>
         for index, trip in chart.trips key trip.id {
           <a
@@ -32,9 +33,14 @@ pub view RiverChart(chart: Chart, edit highlighted: Text?) {
               rows={@rows}
               booking={trip.booking}
               name={trip.name}
-              tag="{index + 1}"
+              tag={if offer is none { "{index + 1}" } else { "" }}
             />
           </a>
+        }
+        if offer is some(booking) {
+          <div class="trip offer series-1">
+            <Course chart={chart} rows={@rows} booking={booking} name="This trip" tag="You"/>
+          </div>
         }
       </div>
     </div>
