@@ -9,6 +9,7 @@ import ./availability
 import ./chain { Chain, Site }
 import ./chart { Chart }
 import ./state { Camp, River, State }
+import ./swaps
 import ./trips { Trip }
 
 // What the planner's screen asks. With no launch date, it's for today on the river.
@@ -17,14 +18,16 @@ pub data Inquiry {
   people: People,
   nights: Nights,
   daily_limit: DailyLimit,
-  trip_id: Text? = none,  // A trip to change, in place of making a new one.
+  trip_id: Text? = none,   // A trip to change, in place of making a new one.
+  picks: List<Text> = [],  // For each night, the id of a camp to insist on, or else "".
 }
 
 pub type Outcome =
   | offer(Booking)
-  | too_far(Miles)    // Even the gentlest chain has a day of this length.
-  | full_night(Date)  // No camp that holds the group is free on this night.
-  | no_chain          // Each night has a free camp, but they aren't in downstream order.
+  | too_far(Miles)       // Even the gentlest chain has a day of this length.
+  | full_night(Date)     // No camp that holds the group is free on this night.
+  | pick_not_free(Date)  // The camp that was picked for this night can't be had.
+  | no_chain             // Each night has a free camp, but they aren't in downstream order.
   | bad_launch(Text)
 
 // How the same trip would go on another date. `longest_day` is none if it has no chain then.
@@ -32,49 +35,66 @@ pub data OtherLaunch { key launch: CalendarDay, longest_day: Miles? }
 
 pub data Plan {
   request: Request,
+  picks: List<Text>,
   outcome: Outcome,
+  swaps: List<List<Stop>>,  // For each night, the camps that could be picked.
   week: List<OtherLaunch>,
   replacing: Trip?,
   others: Chart,  // Who else is on the river then.
 }
 
 // A site's id is its camp's position in `camps`.
-data Search { river: River, camps: List<(Text, Camp)>, today: Date, own_trip: Text? }
+data Search {
+  river: River,
+  camps: List<(Text, Camp)>,
+  today: Date,
+  own_trip: Text?,
+  picks: List<Text>,
+}
 
 // Returns none until the river has been set up.
 export query plan(user: User, db: State, now: Now, inquiry: Inquiry) -> Plan? {
   river = try access.river(db, user)
   today = db.today(now)
-  Inquiry { launch, people, nights, daily_limit, trip_id } = inquiry
+  Inquiry { launch, people, nights, daily_limit, trip_id, picks } = inquiry
   request = Request { launch: launch else today, people, nights, daily_limit }
-  search = Search { river, camps: access.camps(db, user), today, own_trip: trip_id }
+  search = Search { river, camps: access.camps(db, user), today, own_trip: trip_id, picks }
   replacing = trip_id.map(
     id => trips.shown(db, user, today, id, access.trip_to(:change, db, user, id, today))
   )
 
   var others = try chart.starting(db, user, today, days_after(request.launch, -1), days: nights + 3)
   others.trips.retain(trip => trip_id != trip.id)
+  free = search.free_stages(db, request)
   Plan {
     request,
-    outcome: search.outcome(db, request),
+    picks,
+    outcome: search.outcome(free, request),
+    swaps: search.swaps(free, request),
     week: search.week_around(db, request),
     replacing,
     others,
   }
 }
 
-fn Search.outcome(self, db: State, request: Request) -> Outcome {
+fn Search.outcome(self, free: [List<Site>], request: Request) -> Outcome {
   if availability.launch_problem(request.launch, @today) is some(why) { return :bad_launch(why) }
 
-  stages = @stages(db, request)
+  stages = @keeping_picks(free)
   if stages.find_where(stage => stage.is_empty()) is some(at) {
-    return :full_night(request.night(at - 1))
+    night = request.night(at - 1)
+    return if free[at].is_empty() { :full_night(night) } else { :pick_not_free(night) }
   }
 
   found = chain.gentlest(stages) else return :no_chain
   if found.cost.longest_day > request.daily_limit { return :too_far(found.cost.longest_day) }
 
   :offer(Booking { request, route: @route_of(found) })
+}
+
+fn Search.swaps(self, free: [List<Site>], request: Request) -> List<List<Stop>> {
+  nights = swaps.for_each_night(free, @keeping_picks(free), request.daily_limit)
+  nights.map(sites => sites.map(site => @stop_at(site)))
 }
 
 // Seven launch dates, with the request's in the middle unless some of those have passed.
@@ -84,14 +104,14 @@ fn Search.week_around(self, db: State, request: Request) -> List<OtherLaunch> {
   for offset in 0..7 {
     launch = CalendarDay.of(days_after(first, offset)) else break
     if availability.launch_problem(launch, @today) is not none { break }
-    stages = @stages(db, Request { ..request, launch })
+    stages = @keeping_picks(@free_stages(db, Request { ..request, launch }))
     week.push(OtherLaunch { launch, longest_day: chain.shortest_longest_day(stages) })
   }
 
   week
 }
 
-fn Search.stages(self, db: State, request: Request) -> List<List<Site>> {
+fn Search.free_stages(self, db: State, request: Request) -> List<List<Site>> {
   var stages: List<List<Site>> = [[landing(@river.put_in)]]
   for index in 0..request.nights {
     stages.push(@free_sites(db, request.night(index), request.people))
@@ -110,6 +130,15 @@ fn Search.free_sites(self, db: State, night: Date, people: Int) -> List<Site> {
   }
 
   sites
+}
+
+fn Search.keeping_picks(self, take stages: List<List<Site>>) -> List<List<Site>> {
+  for night in 0..min(@picks.size, stages.size - 2) {
+    pick = @picks[night]
+    if not pick.is_empty() { stages[night + 1].retain(site => @camps[site.id].0 == pick) }
+  }
+
+  stages
 }
 
 // Every chain has the same two landings, so the search never goes by their id or their size.

@@ -5,7 +5,7 @@ import server/scenarios { becomes_true, wait }
 import ./account { joined }
 import ./chart { marks_on }
 import ./main { play }
-import ./test_outfit { open_outfit, reserve, trip_names }
+import ./test_outfit { camp_named, open_outfit, reserve, trip_names }
 
 with scenarios, test_tabs
 
@@ -113,5 +113,39 @@ test "the offer is drawn among the other trips, in place of the one that it woul
     _ = reserve(manager, "Scouts", 11, ["Elm"])
     tab = manager.open_tab("{two_nights}&trip={reserve(manager, "Mine", 9, ["Dogwood"])}")
     expect marks_on(tab) == ["Elm 11", "You Cedar 10", "You Fir 11"]
+  })
+}
+
+test "a leader picks one night's camp, and the planner works around it" {
+  play(() => {
+    manager = open_outfit()
+    tab = manager.open_tab(two_nights)
+    picker = "Pick a camp for night 2"
+    expect tab.texts(css(".itinerary li:nth-child(3) option"))
+      == ["Swap…", "Dogwood, mile 22.0", "Elm, mile 27.5", "Fir, mile 33.0"]
+    tab.type(picker, camp_named(manager, "Fir").id)
+    expect camps_shown(tab) == ["Cedar", "Fir"]
+    tab.click("Clear my picks")
+    expect camps_shown(tab) == ["Birch", "Elm"]
+
+    tab.type(picker, camp_named(manager, "Dogwood").id)
+    tab.type("Trip name", "Picky")
+    tab.click(reserve_button)
+    expect tab.address().starts_with("/trips/") and camps_shown(tab) == ["Birch", "Dogwood"]
+
+    tab.click("Change")
+    expect camps_shown(tab) == ["Birch", "Elm"]
+    tab.click("Keep the same camps")
+    expect camps_shown(tab) == ["Birch", "Dogwood"]
+  })
+}
+
+test "a pick that's taken is explained, and the week shows the dates on which it's free" {
+  play(() => {
+    manager = open_outfit()
+    _ = reserve(manager, "Scouts", 11, ["Elm"])
+    tab = manager.open_tab("{two_nights}&camps=,{camp_named(manager, "Elm").id}")
+    expect tab.is_visible("The camp that you picked for Thu, Mar 11 can't be had")
+    expect tab.texts(css(".week button:not(.fits) small")) == ["Wed, Mar 10"]
   })
 }

@@ -9,6 +9,7 @@
 .marker { position: relative; display: grid; place-items: center; width: 2.25rem; height: 2.25rem; border: 2px solid var(--chart-1); border-radius: 50%; background: var(--card); color: var(--primary-text) }
 .marker.landing { border-color: var(--primary); background: var(--primary); color: var(--primary-foreground) }
 .place { display: grid; justify-items: start; min-width: 0; line-height: 1.35; overflow-wrap: anywhere }
+.name { display: flex; flex-wrap: wrap; align-items: center; gap: 0 .6rem }
 .place strong { font-size: 1.05rem }
 .place small { color: var(--muted-foreground) }
 

@@ -15,7 +15,8 @@ pub view TripFigures(booking: Booking) {
   </dl>
 }
 
-pub view Itinerary(booking: Booking, camps: List<ListedCamp>) {
+// `beside` is drawn after the name of each night's camp, and is given the night's index.
+pub view Itinerary(booking: Booking, camps: List<ListedCamp>, beside: view(Int)) {
   live put_in = booking.route.put_in
 
   <ol class="itinerary" aria-label="Day by day">
@@ -29,13 +30,15 @@ pub view Itinerary(booking: Booking, camps: List<ListedCamp>) {
     </li>
     for day in 0..=booking.request.nights key day {
       camp_id = booking.route.stops.get(day)?.camp_id
-      <Day booking={booking} day={day} camp={camps.first_where(it => camp_id == it.id)?.camp}/>
+      <Day booking={booking} day={day} camp={camps.first_where(it => camp_id == it.id)?.camp}>
+        if camp_id is not none { beside(day) }
+      </Day>
     }
   </ol>
 }
 
 // A day's float, and where it ends. `camp` is none for the take-out, or one that's been removed.
-view Day(booking: Booking, day: Int, camp: Camp?) {
+view Day(booking: Booking, day: Int, camp: Camp?, children: view()) {
   live end = booking.route.start_of(day + 1)
   live miles = @end.mile - booking.route.start_of(day).mile
   live is_last = day == booking.request.nights
@@ -49,7 +52,7 @@ view Day(booking: Booking, day: Int, camp: Camp?) {
       <small>
         if @is_last { "Take-out · {@date}" } else { "Night {day + 1} · {@date}" }
       </small>
-      <strong>{@end.name}</strong>
+      <div class="name"><strong>{@end.name}</strong> children()</div>
       <small>
         "Mile {@end.mile}"
         if camp is some(listed) {

@@ -72,6 +72,12 @@ pub view NoOffer(plan: Plan, on.allow: DailyLimit) {
         <h2>"No camp for {words.people(@request.people)} is free on {words.day_name(night)}"</h2>
         <p>"Try another date, or a smaller group."</p>
       }
+      :pick_not_free(night) => {
+        <h2>"The camp that you picked for {words.day_name(night)} can't be had"</h2>
+        <p>
+          "It's taken, closed or too small for the group. Try another date, or clear your picks."
+        </p>
+      }
       :no_chain => {
         <h2>"There aren't enough free camps for {words.nights(@request.nights)}"</h2>
         <p>

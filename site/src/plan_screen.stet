@@ -1,15 +1,16 @@
 // Where a leader describes a trip, sees the gentlest chain for it, and reserves that. What they've
 // asked for is kept in the address, so a plan can be bookmarked or sent to someone.
 import locale
-import ../../share/booking { Booking, DailyLimit, Nights }
+import ../../share/booking { Booking, DailyLimit, Nights, Route }
 import ../../share/calendar { CalendarDay }
 import ../../share/measures { People }
 import ../../src/account
-import ../../src/camps
+import ../../src/camps { ListedCamp }
 import ../../src/planner { Inquiry, Plan }
 import ../../src/trips { Trip }
 import ./itinerary { Itinerary }
 import ./layout { Field, Shell }
+import ./picks { CampPicker }
 import ./plan_outcome { NoOffer, ReserveForm }
 import ./river_chart { RiverChart }
 import ./river_screen { NoRiverYet }
@@ -21,6 +22,7 @@ view PlanScreen(
   edit people: People = 12,
   edit nights: Nights = 4,
   edit miles: DailyLimit = 20,
+  edit camps: Text = "",
 ) at "/plan" in Shell {
   live answer = await Server.planner.plan(Inquiry {
     launch: @launch,
@@ -28,6 +30,7 @@ view PlanScreen(
     nights: @nights,
     daily_limit: @miles,
     trip_id: trip,
+    picks: picks.read(@camps),
   })
 
   live listed_camps = await Server.camps.list()
@@ -40,7 +43,7 @@ view PlanScreen(
     if @answer is none { <NoRiverYet is_manager={@is_manager}/> }
     plan = @answer else return
     offer: Booking? = if plan.outcome is :offer(booking) { booking } else { none }
-    <Heading replacing={plan.replacing}/>
+    <Heading replacing={plan.replacing} on.keep={@camps = picks.of_route(value)}/>
     <div class="card request">
       <Field
         label="Launch date"
@@ -53,15 +56,25 @@ view PlanScreen(
       <Field label="Longest day, in miles" inputmode="decimal" value={edit @miles}/>
     </div>
     <Week plan={plan} on.choose={@launch = value}/>
+    if not @camps.is_empty() {
+      <p class="row muted">
+        "The planner is working around the camps that you've picked."
+        <button class="link" on.click={@camps = ""}>"Clear my picks"</button>
+      </p>
+    }
     <div class="answer">
       if offer is some(booking) {
         <div class="card stack">
-          <Itinerary booking={booking} camps={@listed_camps}/>
+          <Itinerary booking={booking} camps={@listed_camps}>
+            view beside(night) {
+              <CampPicker night={night} swaps={plan.swaps[night]} picks={edit @camps}/>
+            }
+          </Itinerary>
           <ReserveForm
             booking={booking}
             replacing={plan.replacing}
             name={edit @trip_name}
-            key={(booking.request, plan.replacing?.id)}
+            key={(booking.request, plan.picks, plan.replacing?.id)}
           />
         </div>
       } else {
@@ -72,7 +85,7 @@ view PlanScreen(
   </main>
 }
 
-view Heading(replacing: Trip?) {
+view Heading(replacing: Trip?, on.keep: Route) {
   if replacing is some(trip) {
     camp_names = trip.booking.route.stops.map(stop => Text(stop.name))
     <header>
@@ -82,7 +95,8 @@ view Heading(replacing: Trip?) {
           "Until you save, it keeps {locale.list(camp_names)}, {words.trip_dates(trip.booking.request)}."
         </p>
       </hgroup>
-      <a class="button" href="/trips/{trip.id}">"Leave it as it is"</a>
+      <a class="button ghost" href="/trips/{trip.id}">"Back to the trip"</a>
+      <button on.click={on.keep(trip.booking.route)}>"Keep the same camps"</button>
     </header>
   } else {
     <hgroup>
