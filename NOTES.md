@@ -11,7 +11,7 @@
 3. No two trips share a camp on one night.
 4. A chain is saved whole or not at all. If any camp was just taken, none of it is saved, and a trip that was being changed keeps the camps that it had.
 5. The chain that's offered has the shortest longest day of all the free chains.
-6. A group is never put in a camp that's too small for it, or in one that's closed that night.
+6. Nobody reserves a camp that's too small for their group, or one that's closed that night.
 7. Nothing that a trip is counting on is changed under it. While a camp is reserved, it can't be removed, moved, or made too small for the group, and the put-in and take-out stay at their miles until every trip is off the river.
 8. Nobody reserves a launch date that has passed, or changes a trip after its launch day.
 9. Only managers change the river, its camps and their closures.

@@ -24,4 +24,6 @@ fieldset[name=code] { display: contents }
 .series-7 { --series: var(--chart-7) }
 .series-8 { --series: var(--chart-8) }
 [class*="series-"] { --series-fill: color-mix(in oklab, var(--series) 80%, var(--foreground)) }
+.halves { display: grid; grid-template-columns: repeat(2, minmax(0, 1fr)); gap: 1rem; align-items: start }
+@media (max-width: 60rem) { .halves { grid-template-columns: minmax(0, 1fr) } }
 @media print { .screen-only { display: none } }

@@ -4,7 +4,7 @@ import calls
 import time { Date }
 import server/backend { User }
 import ./roles { Role }
-import ./state { Camp, Phase, River, State, Trip }
+import ./state { Camp, Closure, Phase, River, State, Trip }
 
 pub fn river(db: State, _user: User) -> River? { db.river }
 
@@ -17,12 +17,21 @@ pub fn camp(db: State, _user: User, id: Str) -> Camp {
   db.camps.get(id) else fail calls.not_found("That camp isn't on the list any more.")
 }
 
+// They come with their camp's id and their own, earliest first.
+pub fn closures(db: State, _user: User) -> List<((Text, Text), Closure)> {
+  db.closures.all().to_list().sorted_by(((_, closure)) => closure.first)
+}
+
 // Everyone may see every trip, since they share the river.
 pub fn trips(db: State, _user: User) -> List<(Text, Trip)> { db.trips.all().to_list() }
 
 // Those that haven't been canceled and take out on this date or later, in launch order.
 pub fn trips_from(db: State, _user: User, date: Date) -> List<(Text, Trip)> {
   db.trips_from(date).sorted_by(((id, trip)) => (trip.booking.request.launch, copy id))
+}
+
+pub fn guests_from(db: State, _user: User, camp_id: Str, night: Date) -> List<(Text, Trip)> {
+  db.guests_from(camp_id, night).sorted_by(((_, trip)) => trip.booking.night_at(camp_id) else night)
 }
 
 pub fn trip(db: State, _user: User, id: Str) -> Trip {

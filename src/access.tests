@@ -18,7 +18,9 @@ test "each route keeps users apart" with scenarios {
     :shared("/_calls/camps/list"),
     :shared("/_calls/camps/one"),
     :shared("/_calls/chart/*"),
+    :shared("/_calls/closures/ahead"),
     :shared("/_calls/planner/plan"),
+    :shared("/_calls/trips/at_camp"),
     :shared("/_calls/trips/list"),
     :shared("/_calls/trips/one"),
     :shared_input("/_calls/trips/reserve", "offer"),  // A free chain is anyone's to take.
@@ -45,6 +47,7 @@ test "only staff can tell what a member's email address is" with scenarios {
 const only_for_managers: List<Text> = [
   "/_calls/people/*",
   "/_calls/sample/*",
+  "/_calls/closures/* except /_calls/closures/ahead",
   "/_calls/camps/* except /_calls/camps/list /_calls/camps/one",
   "/_calls/river/* except /_calls/river/overview",
 ]

@@ -6,7 +6,7 @@ import ../share/booking { Booking, Request, Route, Stop }
 import ../share/calendar { short_date }
 import ./state { State }
 
-type Obstacle = removed | too_small | taken(trip_name: Text)
+type Obstacle = removed | too_small | closed(reason: Text) | taken(trip_name: Text)
 
 // A leader can't be looking further ahead than this, so a later date is a slip of the finger.
 const years_ahead = 3
@@ -25,6 +25,7 @@ pub fn launch_problem(launch: Date, today: Date) -> Text? {
 fn obstacle(db: State, camp_id: Str, night: Date, people: Int, own_trip: Text?) -> Obstacle? {
   capacity = db.camps.read(camp_id, camp => camp.capacity) else return :removed
   if capacity < people { return :too_small }
+  if db.closure_on(camp_id, night) is some(closure) { return :closed(closure.reason) }
   if db.trips.find(it => it.nights, (camp_id, night)) is some((id, trip)) and own_trip != id {
     return :taken(trip.name)
   }
@@ -61,6 +62,7 @@ fn explain(found: Obstacle, stop: Stop, request: Request, index: Int) -> Text {
   match found {
     :removed => "{stop.name} is no longer a camp."
     :too_small => "{stop.name} doesn't hold {request.people} people."
+    :closed(reason) => "{stop.name} is closed on {night} ({reason})."
     :taken(trip_name) => "{stop.name} was just taken for {night} by “{trip_name}”."
   }
 }

@@ -73,6 +73,7 @@ export mutation remove(_: Staff, edit db: State, now: Now, seen: Seen<ListedCamp
   }
 
   db.camps.remove(id)
+  for key in db.closures.all().under(id).keys() { db.closures.remove(key) }
 }
 
 fn reserved_by(trip: state.Trip, camp_id: Str) -> Text {

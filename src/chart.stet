@@ -5,6 +5,7 @@ import ../share/calendar { CalendarDay, days_after }
 import ../share/measures { Name, Place }
 import ./access
 import ./camps { ListedCamp }
+import ./closures { Closure }
 import ./state { State }
 import ./trips { Trip }
 
@@ -16,6 +17,7 @@ pub data Chart {
   put_in: Place,
   take_out: Place,
   camps: List<ListedCamp>,
+  closures: List<Closure>,
   today: Date,
   first: Date,
   days: Span,
@@ -48,6 +50,7 @@ pub fn starting(db: State, user: User, today: Date, first: Date, days: Span) -> 
     put_in: river.put_in,
     take_out: river.take_out,
     camps: camps.listed(db, user),
+    closures: closures.listed(db, user).filter(it => it.first < end and it.last >= first),
     today,
     first,
     days,

@@ -5,6 +5,7 @@ import ./account
 import ./account_mail
 import ./camps
 import ./chart
+import ./closures
 import ./people
 import ./planner
 import ./reset
@@ -25,6 +26,7 @@ pub fn add(edit router: backend.Router) {
   account.add_routes(edit router)
   camps.add_routes(edit router)
   chart.add_routes(edit router)
+  closures.add_routes(edit router)
   people.add_routes(edit router)
   planner.add_routes(edit router)
   reset.add_routes(edit router)

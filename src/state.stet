@@ -6,6 +6,7 @@ import server/members
 import server/saved_state
 import server/store
 import ../share/booking { Booking }
+import ../share/calendar { CalendarDay }
 import ../share/measures { Name, People, Place, Remark, RiverMile }
 import ./roles { Role }
 
@@ -22,6 +23,9 @@ pub fn River.ends(self) -> (RiverMile, RiverMile) { (@put_in.mile, @take_out.mil
 pub fn River.passes(self, mile: RiverMile) -> Bool { @put_in.mile < mile < @take_out.mile }
 
 pub data Camp { name: Name, mile: RiverMile, capacity: People, remark: Remark = "" }
+
+// The first and the last night are both closed.
+pub data Closure { first: CalendarDay, last: CalendarDay, reason: Remark } where first <= last
 
 // A canceled trip stays in the book, so that its leader can see what became of it.
 pub data Trip { name: Name, leader_id: Text, booking: Booking, canceled_by: Text? = none }
@@ -56,7 +60,8 @@ pub type State {
   // By user id. Show these to others, and not email addresses.
   pub names: store.Table<Text, UserName> = store.Table(),
   pub river: River? = none,
-  pub camps: store.Table<Text, Camp> = store.Table(),                               // by id
+  pub camps: store.Table<Text, Camp> = store.Table(),  // by id
+  pub closures: store.Table<(Text, Text), Closure> = store.Table(),  // by the camp's id and its own
   pub trips: store.Table<Text, Trip, store.InMemory, TripIndexes> = store.Table(),  // by id
 }
 
@@ -66,6 +71,10 @@ pub State is store.Tables
 pub fn State.today(self, now: Moment) -> Date {
   zone = tzdata.load(@river?.time_zone else "UTC") else panic("only known zones are saved")
   zone.to_local(now).date
+}
+
+pub fn State.closure_on(self, camp_id: Str, night: Date) -> Closure? {
+  @closures.all().under(camp_id).values().first_where(it => it.first <= night <= it.last)
 }
 
 // The trips that haven't been canceled, and take out on this date or later, by id.
@@ -100,14 +109,15 @@ pub State is saved_state.Stored {
   // This runs after every change, whichever mutation, job or sign-up made it. If a rule is broken,
   // nothing is saved. state.tests breaks each one on purpose.
   fn rules(before: State, after: State, edit tx: saved_state.Tx) {
-    State { names, river, camps, trips } = after
+    State { names, river, camps, closures, trips } = after
     is_manager = tx.role >= Role.manager.rank()
 
     only_own_name = names.all_changes(before.names, (member_id, _, _) => member_id == tx.user_id)
     tx.guard_rule("only a manager can set someone else's name", only_own_name or is_manager)
 
-    is_river_untouched =
-      river == before.river and camps.all_changes(before.camps, (_, _, _) => false)
+    is_river_untouched = river == before.river
+      and camps.all_changes(before.camps, (_, _, _) => false)
+      and closures.all_changes(before.closures, (_, _, _) => false)
     tx.guard_rule("only a manager can change the river", is_river_untouched or is_manager)
 
     in_own_name = trips.all_new_values(before.trips, trip => trip.leader_id, id => id == tx.user_id)
@@ -129,6 +139,10 @@ pub State is saved_state.Stored {
       "a trip runs the whole river, by listed camps that hold its group",
       fits_the_river,
     )
+
+    only_open_camps =
+      trips.all_new_values(before.trips, trip => trip.booking, it => after.is_open_for(it))
+    tx.guard_rule("nobody reserves a camp that's closed", only_open_camps)
 
     is_in_time = trips.all_new_values(
       before.trips,
@@ -172,4 +186,12 @@ fn State.fits(self, booking: Booking) -> Bool {
         and camp.mile == stop.mile
         and camp.capacity >= request.people
     })
+}
+
+fn State.is_open_for(self, booking: Booking) -> Bool {
+  for index, stop in booking.route.stops {
+    if @closure_on(stop.camp_id, booking.request.night(index)) is not none { return false }
+  }
+
+  true
 }

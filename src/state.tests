@@ -24,6 +24,12 @@ fn sample_state() -> State {
   var sample = State {}
   sample.river = test_river
   sample.camps.insert("cedar", cedar)
+  sample.closures.insert(("cedar", "fire"), Closure {
+    first: march(15),
+    last: march(16),
+    reason: "Fire",
+  })
+
   sample.trips.insert("yesterday's", overnight("ann", 9))
   sample.trips.insert("today's", overnight("ann", 10))
   sample.trips.insert("canceled", canceled(overnight("ann", 25)))
@@ -49,6 +55,7 @@ test "only a manager can change the river" {
   expect broken_by("meg", db => db.camps.put("new", cedar)) == ""
   expect broken_by("ann", db => db.camps.put("new", cedar)).contains("change the river")
   expect broken_by("ann", db => db.camps.remove("cedar")).contains("change the river")
+  expect broken_by("ann", db => db.closures.remove(("cedar", "fire"))).contains("change the river")
   expect broken_by("ann", db => db.river = River { ..test_river, name: "Mine" })
     .contains("change the river")
 }
@@ -121,4 +128,10 @@ test "a trip that has launched or been canceled stays as it was" {
   expect broken_by("ann", db => db.trips.put("canceled", overnight("ann", 25)))
     .contains("stays as it was")
   expect broken_by("meg", db => db.trips.remove("today's")).contains("stays as it was")
+}
+
+test "nobody reserves a camp that's closed" {
+  expect broken_by("meg", db => db.trips.put("new", overnight("meg", each(15, 16))))
+    .contains("closed")
+  expect broken_by("meg", db => db.trips.put("new", overnight("meg", each(14, 17)))) == ""
 }

@@ -21,23 +21,41 @@ pub data Trip {
   phase: Phase,
   canceled_by: Text?,
   may: List<TripAction>,
+  closed_nights: List<ClosedNight>,
 }
+
+// A night that's still to come, at a camp that was closed after the trip reserved it.
+pub data ClosedNight { key night: Date, camp_name: Name, reason: Text }
 
 // A trip as someone saw it when they chose to change or cancel it. Their screen may be out of date,
 // so the page sends this in place of an id.
 pub data Terms { id: Text, booking: Booking }
 
 pub fn shown(db: State, user: User, today: Date, id: Str, saved: state.Trip) -> Trip {
+  booking = with_current_names(db, saved.booking)
   Trip {
     id,
     name: saved.name,
     leader: account.name_of(db, saved.leader_id),
     is_mine: access.leads(user, saved),
-    booking: with_current_names(db, saved.booking),
+    booking,
     phase: saved.phase(today),
     canceled_by: saved.canceled_by.map(it => account.name_of(db, it)),
     may: TripAction.all.filter(action => access.trip_refusal(user, saved, action, today) is none),
+    closed_nights: if saved.canceled_by is none { closed_nights(db, booking, today) } else { [] },
   }
+}
+
+fn closed_nights(db: State, booking: Booking, today: Date) -> List<ClosedNight> {
+  var closed = List<ClosedNight>()
+  for index, stop in booking.route.stops {
+    night = booking.request.night(index)
+    if night >= today and db.closure_on(stop.camp_id, night) is some(closure) {
+      closed.push(ClosedNight { night, camp_name: stop.name, reason: closure.reason })
+    }
+  }
+
+  closed
 }
 
 // A place may have been renamed since the trip was reserved.
@@ -59,6 +77,13 @@ export query list(user: User, db: State, now: Now, is_past: Bool) -> List<Trip> 
   today = db.today(now)
   access.trips(db, user)
     .filter(((_, saved)) => (saved.booking.request.take_out_date() < today) == is_past)
+    .map(((id, saved)) => shown(db, user, today, id, saved))
+}
+
+// The trips that stay at a camp tonight or later, in the order that they get there.
+export query at_camp(user: User, db: State, now: Now, camp_id: Text) -> List<Trip> {
+  today = db.today(now)
+  access.guests_from(db, user, camp_id, today)
     .map(((id, saved)) => shown(db, user, today, id, saved))
 }
 

@@ -4,13 +4,18 @@ import router
 import widgets/dialog
 import ../../src/account
 import ../../src/camps { ListedCamp }
+import ../../src/closures
+import ../../src/trips { Trip }
 import ./camp_forms { EditCampDialog }
+import ./closures_panel { ClosuresPanel }
 import ./layout { Shell }
 import ./words
 
 view CampScreen(id: Text) at "/camps/{id}" in Shell {
   live listed = await Server.camps.one(id)
   live is_manager = await Server.account.is_staff()
+  live guests = await Server.trips.at_camp(id)
+  live all_closures = await Server.closures.ahead()
   live camp = @listed.camp
 
   <title>{@camp.name}</title>
@@ -23,7 +28,38 @@ view CampScreen(id: Text) at "/camps/{id}" in Shell {
       </hgroup>
       if @is_manager { <CampButtons listed={@listed} key={id}/> }
     </header>
+    <div class="halves">
+      <Guests camp_id={id} guests={@guests}/>
+      <ClosuresPanel
+        camp_id={id}
+        closures={@all_closures.filter(it => it.camp_id == id)}
+        is_manager={@is_manager}
+      />
+    </div>
   </main>
+}
+
+view Guests(camp_id: Text, guests: List<Trip>) {
+  <section class="card stack">
+    <h2>"Reserved nights"</h2>
+    if guests.is_empty() { <p class="muted">"No trip has this camp."</p> }
+    <ul class="list guests">
+      for trip in guests {
+        night = trip.booking.night_at(camp_id) else continue
+        <li>
+          <div>
+            <a href="/trips/{trip.id}">{trip.name}</a>
+            <small>
+              "{words.day_name(night)} · {words.people(trip.booking.request.people)} · {trip.leader}"
+            </small>
+          </div>
+          if trip.closed_nights.any(it => it.night == night) {
+            <span class="badge warning">"Camp closed"</span>
+          }
+        </li>
+      }
+    </ul>
+  </section>
 }
 
 view CampButtons(listed: ListedCamp) {

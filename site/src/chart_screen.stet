@@ -87,6 +87,7 @@ view Legend(chart: Chart, edit highlighted: Text?) {
       }
     </ol>
     if chart.trips.is_empty() { <p class="muted">"Nobody is on the river on these days."</p> }
+    if not chart.closures.is_empty() { <p class="muted">"A striped night is closed."</p> }
     if chart.next_launch is some(launch) {
       <a class="next" href="/?first={launch}&days={chart.days}">
         "Next launch: {locale.date(launch)}"

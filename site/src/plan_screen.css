@@ -6,6 +6,3 @@
 .week button.fits strong { color: var(--success) }
 .week button:hover { border-color: var(--ring) }
 .week button[aria-pressed=true] { border-color: var(--ring); box-shadow: 0 0 0 1px var(--ring); background: var(--selected); color: var(--foreground) }
-
-.answer { display: grid; grid-template-columns: minmax(0, 1fr) minmax(0, 1fr); gap: 1rem; align-items: start }
-@media (max-width: 60rem) { .answer { grid-template-columns: minmax(0, 1fr) } }

@@ -62,7 +62,7 @@ view PlanScreen(
         <button class="link" on.click={@camps = ""}>"Clear my picks"</button>
       </p>
     }
-    <div class="answer">
+    <div class="halves">
       if offer is some(booking) {
         <div class="card stack">
           <Itinerary booking={booking} camps={@listed_camps}>

@@ -35,3 +35,6 @@ polyline { fill: none; stroke: var(--series); stroke-width: 2.5; stroke-linejoin
 .night { position: absolute; height: 18px; translate: 0 -50%; display: grid; place-content: center; border-radius: 9px; background: var(--series-fill); color: var(--card); font-size: .7rem; font-weight: 700; pointer-events: auto }
 .has-offer .trip:not(.offer) { --series: var(--border); --series-fill: color-mix(in oklab, var(--input) 60%, var(--card)) }
 .offer polyline { stroke-width: 3.5 }
+
+/* A closure is taller than a night's mark, so it still shows behind a trip that has the camp. */
+.closure { position: absolute; height: 24px; translate: 0 -50%; border-radius: 3px; background: repeating-linear-gradient(135deg, var(--warning-mark) 0 1.5px, var(--warning-soft) 1.5px 5px) }

@@ -3,7 +3,9 @@
 import locale
 import ../../share/booking { Booking }
 import ../../share/calendar { days_after }
+import ../../share/measures { Place }
 import ../../src/chart { Chart }
+import ../../src/closures { Closure }
 import ./chart_layout { Rows, arrival, column_of }
 import ./words
 
@@ -19,6 +21,9 @@ pub view RiverChart(chart: Chart, edit highlighted: Text?, offer: Booking? = non
       <PlaceLabels chart={chart} rows={@rows}/>
       <div class="plot" class.has-offer={offer is not none} style.height="{@rows.height}px">
         <Grid chart={chart} rows={@rows}/>
+        for closure in chart.closures {
+          <ClosedNights chart={chart} rows={@rows} closure={closure}/>
+        }
         for index, trip in chart.trips key trip.id {
           <a
             class="trip series-{index % 8 + 1}"
@@ -87,6 +92,25 @@ view Grid(chart: Chart, rows: Rows) {
   for i, row in rows.all key i { <div class="rule" style.top="{row.y}px"></div> }
 }
 
+view ClosedNights(chart: Chart, rows: Rows, closure: Closure) {
+  camp = chart.camps.first_where(it => it.id == closure.camp_id)?.camp else return
+  y = rows.y_of(Place { name: camp.name, mile: camp.mile }) else return
+
+  for column in max(0, column_of(chart, closure.first))..min(
+    chart.days,
+    column_of(chart, closure.last) + 1,
+  )
+      key column {
+    <Mark
+      class="closure"
+      chart={chart}
+      column={column}
+      y={y}
+      data-tip="{camp.name} is closed: {closure.reason}"
+    />
+  }
+}
+
 // One trip's line, with a mark for each night that's on the chart.
 view Course(chart: Chart, rows: Rows, booking: Booking, name: Str, tag: Str) {
   <svg viewBox="0 0 {chart.days} {rows.height}" preserveAspectRatio="none" aria-hidden="true">
@@ -97,14 +121,26 @@ view Course(chart: Chart, rows: Rows, booking: Booking, name: Str, tag: Str) {
     column = column_of(chart, night)
     if not (0 <= column < chart.days) { continue }
     y = rows.y_of(booking.route.start_of(index + 1)) else continue
-    <span
+    <Mark
       class="night"
-      style.left="{100.0 * (F64(column) + arrival) / F64(chart.days)}%"
-      style.width="{100.0 * (1.0 - arrival) / F64(chart.days)}%"
-      style.top="{y}px"
+      chart={chart}
+      column={column}
+      y={y}
       data-tip="{name}: {stop.name}, {words.day_name(night)}"
     >
       {tag}
-    </span>
+    </Mark>
   }
+}
+
+// Covers the part of a day that's spent in camp.
+view Mark(chart: Chart, column: Int, y: Int, children: view(), ...span) {
+  <span
+    style.left="{100.0 * (F64(column) + arrival) / F64(chart.days)}%"
+    style.width="{100.0 * (1.0 - arrival) / F64(chart.days)}%"
+    style.top="{y}px"
+    ...
+  >
+    children()
+  </span>
 }

@@ -5,7 +5,7 @@ import icons { Icon }
 import widgets/dialog
 import ../../share/booking { Request }
 import ../../src/camps
-import ../../src/trips { Phase, Terms, Trip }
+import ../../src/trips { Terms, Trip }
 import ./itinerary { Itinerary, TripFigures }
 import ./layout { Field, Shell }
 import ./words
@@ -20,7 +20,7 @@ view TripScreen(id: Text) at "/trips/{id}" in Shell {
       <hgroup>
         <h1>{@trip.name}</h1>
         <p class="row">
-          <PhaseBadge phase={@trip.phase}/>
+          <StatusBadge trip={@trip}/>
           <span>"{words.trip_dates(@trip.booking.request)} · led by {@trip.leader}"</span>
         </p>
       </hgroup>
@@ -28,6 +28,11 @@ view TripScreen(id: Text) at "/trips/{id}" in Shell {
     </header>
     if @trip.canceled_by is some(name) {
       <p class="alert">"{name} canceled this trip, so it no longer has these camps."</p>
+    }
+    for closed in @trip.closed_nights {
+      <p class="alert warning">
+        "{closed.camp_name} is closed on {words.day_name(closed.night)}: {closed.reason}"
+      </p>
     }
     <TripFigures booking={@trip.booking}/>
     <div class="card"><Itinerary booking={@trip.booking} camps={@listed_camps}/></div>
@@ -94,8 +99,9 @@ view RenameDialog(trip: Trip, on.close) {
   </dialog.Dialog>
 }
 
-pub view PhaseBadge(phase: Phase) {
-  match phase {
+pub view StatusBadge(trip: Trip) {
+  match trip.phase {
+    _ if not trip.closed_nights.is_empty() => <span class="badge warning">"Camp closed"</span>
     :upcoming => <span class="badge primary">"Reserved"</span>
     :launching_today => <span class="badge success">"Launches today"</span>
     :on_the_river => <span class="badge success">"On the river"</span>

@@ -5,7 +5,7 @@ import extra/data_table
 import ../../share/measures { Miles }
 import ../../src/trips { Trip }
 import ./layout { Shell }
-import ./trip_screen { PhaseBadge }
+import ./trip_screen { StatusBadge }
 import ./words
 
 data TripRow {
@@ -69,7 +69,7 @@ view TripsScreen(edit past: Bool = false, edit mine: Bool = false) at "/trips" i
         trip = @by_id.get(row.id) else return
         match field {
           "name" => <a class="row-link" href="/trips/{row.id}">{row.name}</a>
-          "phase" => <PhaseBadge phase={trip.phase}/>
+          "phase" => <StatusBadge trip={trip}/>
           "launch" => "{words.trip_dates(trip.booking.request)}"
           "longest_day" => "{row.longest_day} mi"
           else => "{@table.cell_text(row, field)}"

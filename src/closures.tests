@@ -1,0 +1,85 @@
+import calls { Seen }
+import test_tabs { css }
+import server/scenarios { TestClient, wait }
+import ./account { joined }
+import ./chart { marks_on }
+import ./main { play }
+import ./planner_page { camps_shown }
+import ./test_outfit { camp_named, march, open_outfit, reserve }
+import ./camps
+
+with scenarios
+
+pub fn close_camp(manager: TestClient, name: Str, first: Int, last: Int) {
+  manager.send(
+    Server.closures.close(camp_named(manager, name).id, march(first), march(last), "Fire")
+  )
+}
+
+test "a camp can't be reserved from the first night of its closure through the last" {
+  play(() => {
+    manager = open_outfit()
+    close_camp(manager, "Cedar", 10, 12)
+    for day in [10, 11, 12] {
+      expect reserve(manager, "Scouts", day, ["Cedar"]) fails e
+        and e.message == "Cedar is closed on Mar {day} (Fire). Nothing was saved."
+    }
+
+    for day in [9, 13] { _ = reserve(manager, "Scouts", day, ["Cedar"]) }
+    _ = reserve(manager, "Elsewhere", 11, ["Birch"])
+  })
+}
+
+test "a manager closes a reserved camp, and its leader is warned and finds another" with test_tabs {
+  play(() => {
+    (manager, ann) = (open_outfit(), joined("ann"))
+    _ = reserve(ann, "Scouts", 10, ["Birch", "Elm"])
+    office = manager.open_tab("/camps/{camp_named(manager, "Elm").id}")
+    expect office.texts(css(".guests small")) == ["Thu, Mar 11 · 8 people · ann"]
+    office.type("First night", "2027-03-11")
+    office.type("Last night", "2027-03-13")
+    office.type("Reason", "Bear in camp")
+    office.click("Close the camp")
+    expect office.texts(css(".closures small")) == ["Mar 11 – Mar 13, 2027"]
+    expect office.is_visible("Camp closed")
+
+    tab = ann.open_tab("/")
+    expect marks_on(tab, ".closure") == ["Elm 11", "Elm 12", "Elm 13"]
+    tab.click("Trips")
+    expect tab.is_visible("Camp closed")
+    tab.click("Scouts")
+    expect tab.texts(css(".alert")) == ["Elm is closed on Thu, Mar 11: Bear in camp"]
+    tab.click("Change")
+    tab.click("Change to these camps")
+    expect camps_shown(tab) == ["Cedar", "Fir"] and tab.count(css(".alert")) == 0
+
+    office.click("Reopen from Mar 11, 2027")
+    _ = reserve(ann, "After all", 11, ["Elm"])
+  })
+}
+
+test "a closure needs dates that are in order and not over, and goes with its camp" {
+  play(() => {
+    manager = open_outfit()
+    wait(48h)
+    expect close_camp(manager, "Cedar", 12, 11) fails e and e.message.contains("before the first")
+    expect close_camp(manager, "Cedar", 1, 2) fails e and e.message == "That night has passed."
+    close_camp(manager, "Cedar", 1, 3)
+    expect manager.send(Server.closures.ahead()).size == 1
+    manager.send(Server.camps.remove(Seen.of(camp_named(manager, "Cedar"))))
+    expect manager.send(Server.closures.ahead()).is_empty()
+  })
+}
+
+test "a leader can't close a camp or reopen one" with test_tabs {
+  play(() => {
+    (manager, ann) = (open_outfit(), joined("ann"))
+    close_camp(manager, "Cedar", 10, 12)
+    closure = copy ann.send(Server.closures.ahead())[0]
+    tab = ann.open_tab("/camps/{closure.camp_id}")
+    expect tab.is_visible("Mar 10 – Mar 12, 2027") and tab.count(css("main button")) == 0
+    expect close_camp(ann, "Elm", 10, 12) fails e and e.kind is :forbidden
+    expect ann.send(Server.closures.reopen(closure.camp_id, closure.id)) fails e
+      and e.kind is :forbidden
+  })
+}
