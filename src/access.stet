@@ -3,8 +3,9 @@
 import calls
 import time { Date }
 import server/backend { User }
+import server/private_rows { Private }
 import ./roles { Role }
-import ./state { Camp, Closure, Phase, River, State, Trip }
+import ./state { Camp, Closure, Notes, Phase, River, State, Trip }
 
 pub fn river(db: State, _user: User) -> River? { db.river }
 
@@ -40,7 +41,7 @@ pub fn trip(db: State, _user: User, id: Str) -> Trip {
 
 pub fn leads(user: User, trip: Trip) -> Bool { trip.leader_id == user.id }
 
-// `annotate` is for what doesn't affect any camp, such as the trip's name.
+// `annotate` is for what doesn't affect any camp, which is the trip's name and its notes.
 pub type TripAction = change | cancel | annotate
 
 type Standing = manager | its_leader | other
@@ -73,4 +74,14 @@ pub fn trip_to(action: TripAction, db: State, user: User, id: Str, today: Date) 
   saved = trip(db, user, id)
   if trip_refusal(user, saved, action, today) is some(reason) { fail calls.forbidden(reason) }
   saved
+}
+
+// This is the only way to look inside a trip's notes, as main.stet claims.
+pub fn notes(user: User, stored: Private<Notes>) -> read Notes? {
+  from stored
+
+  claim if result is not none { stored.owner == user.id or user.role >= Role.manager.rank() }
+
+  reads_for = if user.role >= Role.manager.rank() { stored.owner[..] } else { user.id[..] }
+  stored.read(private_rows.read_as(reads_for))
 }

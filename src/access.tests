@@ -1,12 +1,15 @@
-import calls { Seen }
+import calls { Edit, Seen }
 import server/access_test { Customer }
-import server/scenarios { anonymous }
+import server/scenarios { TestClient, anonymous }
 import server/two_worlds
 import ./account { joined, signed_in }
+import ./camps
 import ./main { play }
 import ./people { invited }
+import ./river
 import ./test_outfit { booking_at, open_outfit, reserve }
 import ./trips { terms_of }
+import ./notes
 
 // This fails if a user can see or change what's another's, or use what's only for staff. It finds
 // each export by itself. What the whole outfit is meant to see is listed as shared.
@@ -33,7 +36,7 @@ test "each route keeps users apart" with scenarios {
 // a secret, and fails if any route then sends an outsider something different.
 test "only staff can tell what a member's email address is" with scenarios {
   set_time_limit(5m)
-  two_worlds.run(play, worlds => {
+  two_worlds.run(play_on_the_river, worlds => {
     (admin, (bo, _)) = (signed_in("admin"), invited("bo"))
     _ = worlds.secretly_either(
       owner: admin,
@@ -41,7 +44,38 @@ test "only staff can tell what a member's email address is" with scenarios {
       () => admin.post_call(Server.people.invite("Ann", "ann@example.com", :leader)),
       () => admin.post_call(Server.people.invite("Ann", "amy@example.com", :leader)),
     )
+
+    try_what_needs_real_arguments(bo)
   })
+}
+
+test "another leader can't tell whether a trip has notes" with scenarios {
+  set_time_limit(5m)
+  two_worlds.run(play_on_the_river, worlds => {
+    (ann, bo) = (joined("ann"), joined("bo"))
+    id = reserve(ann, "Scouts", 10, ["Cedar"])
+    _ = worlds.secretly(
+      owner: ann,
+      outsiders: [bo, anonymous()],
+      () => ann.post_call(Server.notes.save(id, Edit.of("", "Sam is allergic to bees."))),
+    )
+
+    _ = bo.post_call(Server.notes.save(id, Edit.of("", "A guess")))
+    try_what_needs_real_arguments(bo)
+  })
+}
+
+// two_worlds can't make up a valid booking or camp, so the scenes send these calls themselves.
+fn try_what_needs_real_arguments(leader: TestClient) {
+  id = reserve(leader, "Own trip", 20, ["Cedar"])
+  offer = Seen.of(booking_at(leader, 21, ["Cedar"]))
+  for client in [anonymous(), copy leader] {
+    _ = client.post_call(Server.trips.reserve(offer, "Another"))
+    _ = client.post_call(Server.trips.change(terms_of(leader, id), offer))
+    _ = client.post_call(Server.trips.cancel(terms_of(leader, id)))
+    _ = client.post_call(Server.camps.add(camps.Camp { name: "Gum", mile: 5, capacity: 8 }))
+    _ = client.post_call(Server.river.save(Edit.of(none, some(river.test_river))))
+  }
 }
 
 const only_for_managers: List<Text> = [
@@ -73,7 +107,8 @@ fn set_up_users(name: Str) -> Customer {
   ((clerk, _), (leaver, leaver_id)) =
     (invited("clerk-{name}", :manager), invited("left-{name}", :manager))
   day = if name == access_test.names[0] { 10 } else { 20 }
-  _ = reserve(user, "Trip of {name}", day, ["Birch", "Elm"])
+  trip = reserve(user, "Trip of {name}", day, ["Birch", "Elm"])
+  _ = user.send(Server.notes.save(trip, Edit.of("", "Notes of {name}")))
   _ = reserve(leaver, "Trip of left-{name}", day + 2, ["Cedar"])
   spare = reserve(user, "Spare of {name}", day + 4, ["Cedar"])
   user.send(

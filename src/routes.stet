@@ -6,6 +6,7 @@ import ./account_mail
 import ./camps
 import ./chart
 import ./closures
+import ./notes
 import ./people
 import ./planner
 import ./reset
@@ -27,6 +28,7 @@ pub fn add(edit router: backend.Router) {
   camps.add_routes(edit router)
   chart.add_routes(edit router)
   closures.add_routes(edit router)
+  notes.add_routes(edit router)
   people.add_routes(edit router)
   planner.add_routes(edit router)
   reset.add_routes(edit router)

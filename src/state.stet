@@ -3,6 +3,7 @@
 import time { Date }
 import tzdata
 import server/members
+import server/private_rows { Private }
 import server/saved_state
 import server/store
 import ../share/booking { Booking }
@@ -56,6 +57,10 @@ pub TripIndexes is store.Indexes<Text, Trip> {
   }
 }
 
+pub type NotesText = Text where it.char_count() <= 10_000, "Keep the notes to 10,000 characters."
+
+pub data Notes { text: NotesText }
+
 pub type State {
   // By user id. Show these to others, and not email addresses.
   pub names: store.Table<Text, UserName> = store.Table(),
@@ -63,6 +68,9 @@ pub type State {
   pub camps: store.Table<Text, Camp> = store.Table(),  // by id
   pub closures: store.Table<(Text, Text), Closure> = store.Table(),  // by the camp's id and its own
   pub trips: store.Table<Text, Trip, store.InMemory, TripIndexes> = store.Table(),  // by id
+
+  // By the trip's id, and owned by its leader.
+  pub notes: store.Table<Text, Private<Notes>> = store.Table(),
 }
 
 pub State is store.Tables
@@ -109,7 +117,7 @@ pub State is saved_state.Stored {
   // This runs after every change, whichever mutation, job or sign-up made it. If a rule is broken,
   // nothing is saved. state.tests breaks each one on purpose.
   fn rules(before: State, after: State, edit tx: saved_state.Tx) {
-    State { names, river, camps, closures, trips } = after
+    State { names, river, camps, closures, trips, notes } = after
     is_manager = tx.role >= Role.manager.rank()
 
     only_own_name = names.all_changes(before.names, (member_id, _, _) => member_id == tx.user_id)
@@ -150,6 +158,17 @@ pub State is saved_state.Stored {
       booking => booking.request.launch >= before.today(tx.now),
     )
     tx.guard_rule("nobody reserves a launch date that has passed", is_in_time)
+
+    only_own_notes = notes.all_changes(before.notes, (id, _, new_notes) => {
+      trips.get(id) is some(trip)
+        and (trip.leader_id == tx.user_id or is_manager)
+        and new_notes?.owner == trip.leader_id
+    })
+
+    tx.guard_rule(
+      "a trip's notes are its leader's, and only they or a manager write them",
+      only_own_notes,
+    )
 
     keeps_guests = camps.all_changes(before.camps, (id, old_camp, new_camp) => {
       after.guests_from(id, before.today(tx.now)).all(((_, trip)) => {

@@ -5,14 +5,17 @@ import icons { Icon }
 import widgets/dialog
 import ../../share/booking { Request }
 import ../../src/camps
+import ../../src/notes
 import ../../src/trips { Terms, Trip }
 import ./itinerary { Itinerary, TripFigures }
 import ./layout { Field, Shell }
+import ./notes_panel { NotesPanel }
 import ./words
 
 view TripScreen(id: Text) at "/trips/{id}" in Shell {
   live trip = await Server.trips.one(id)
   live listed_camps = await Server.camps.list()
+  live private_notes = await Server.notes.of_trip(id)
 
   <title>{@trip.name}</title>
   <main class="flow">
@@ -35,7 +38,10 @@ view TripScreen(id: Text) at "/trips/{id}" in Shell {
       </p>
     }
     <TripFigures booking={@trip.booking}/>
-    <div class="card"><Itinerary booking={@trip.booking} camps={@listed_camps}/></div>
+    <div class="halves">
+      <div class="card"><Itinerary booking={@trip.booking} camps={@listed_camps}/></div>
+      if @private_notes is some(text) { <NotesPanel trip_id={id} text={text} key={id}/> }
+    </div>
   </main>
 }
 

@@ -1,0 +1,32 @@
+// A trip's private notes.
+import editing { Draft }
+import widgets/toasts
+import ../../src/notes { NotesText }
+
+pub view NotesPanel(trip_id: Text, text: NotesText) {
+  var draft = Draft.of(text)
+
+  // Guests' medical details shouldn't linger on a computer that the whole boathouse uses.
+  <form
+    class="card"
+    data-never-store=""
+    edits={edit @draft}
+    key={trip_id}
+    on.submit={
+      await Server.notes.save(trip_id, form)
+      toasts.show("The notes are saved.", kind: :success)
+    }
+  >
+    <hgroup>
+      <h2>"Private notes"</h2>
+      <p>"Only this trip's leader and the managers can read these."</p>
+    </hgroup>
+    <textarea
+      aria-label="Notes"
+      placeholder="Guests, allergies, emergency contacts, the shuttle…"
+      style.min-height="12rem"
+      value={edit @draft}
+    ></textarea>
+    <button class="screen-only">"Save notes"</button>
+  </form>
+}

@@ -1,0 +1,34 @@
+import test_tabs { css }
+import server/scenarios
+import ./account { joined }
+import ./main { play }
+import ./test_outfit { open_outfit, reserve }
+
+with scenarios
+
+test "a leader keeps notes, which a manager can read and another leader can't" with test_tabs {
+  play(() => {
+    (manager, ann, bo) = (open_outfit(), joined("ann"), joined("bo"))
+    id = reserve(ann, "Scouts", 10, ["Cedar"])
+    tab = ann.open_tab("/trips/{id}")
+    tab.type(css("textarea"), "Sam is allergic to bees.")
+    tab.click("Save notes")
+    expect manager.open_tab("/trips/{id}").value(css("textarea")) == "Sam is allergic to bees."
+
+    other = bo.open_tab("/trips/{id}")
+    expect other.is_visible("Scouts") and other.count(css("textarea")) == 0
+    expect bo.send(Server.notes.of_trip(id)) is none
+    expect bo.send(Server.notes.save(id, Edit.of("", "Mine"))) fails e and e.kind is :forbidden
+  })
+}
+
+test "a manager's notes are the leader's to read, and aren't overwritten from an old screen" {
+  play(() => {
+    (manager, ann) = (open_outfit(), joined("ann"))
+    id = reserve(ann, "Scouts", 10, ["Cedar"])
+    _ = manager.send(Server.notes.save(id, Edit.of("", "Permit 114")))
+    expect ann.send(Server.notes.save(id, Edit.of("", "Bees"))) fails e
+      and e.code == "changed_elsewhere"
+    expect ann.send(Server.notes.of_trip(id)) == "Permit 114"
+  })
+}
