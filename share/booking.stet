@@ -41,6 +41,14 @@ pub fn Route.answers(self, request: Request) -> Bool {
 pub data Booking { request: Request, route: Route }
   where route.answers(request), "A trip has to move downstream each day, within its daily limit."
 
+// Each camp's id, with the date of the night there.
+pub fn Booking.nights(self) -> List<(Text, Date)> {
+  List.filled_by(
+    @route.stops.size,
+    index => (copy @route.stops[index].camp_id, @request.night(index)),
+  )
+}
+
 // The night that it spends at this camp, if any. It moves on each day, so there's only one.
 pub fn Booking.night_at(self, camp_id: Str) -> Date? {
   @request.night(try @route.stops.find_where(stop => stop.camp_id == camp_id))

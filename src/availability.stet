@@ -23,9 +23,12 @@ pub fn launch_problem(launch: Date, today: Date) -> Text? {
 
 // `own_trip` is a trip that's being changed, whose camps are free for it to take again.
 fn obstacle(db: State, camp_id: Str, night: Date, people: Int, own_trip: Text?) -> Obstacle? {
-  capacity = db.camps.read(camp_id, camp => camp.capacity) else return :removed
+  capacity = db.camps.get(camp_id)?.capacity else return :removed
   if capacity < people { return :too_small }
-  if db.closure_on(camp_id, night) is some(closure) { return :closed(closure.reason) }
+  if state.closure_on(db.closures, camp_id, night) is some(closure) {
+    return :closed(closure.reason)
+  }
+
   if db.trips.find(it => it.nights, (camp_id, night)) is some((id, trip)) and own_trip != id {
     return :taken(trip.name)
   }
@@ -39,6 +42,12 @@ pub fn is_free(db: State, camp_id: Str, night: Date, people: Int, own_trip: Text
 
 // Fails unless the whole booking can be saved, and says what's in the way.
 pub fn check_can_reserve(db: State, booking: Booking, today: Date, own_trip: Text?) {
+  claim if succeeds {
+    every (camp_id, night) in booking.nights() {
+      state.closure_on(db.closures, camp_id, night) is none
+    }
+  }
+
   Booking { request, route } = booking
   if launch_problem(request.launch, today) is some(problem) { fail calls.invalid(problem) }
 
@@ -48,7 +57,7 @@ pub fn check_can_reserve(db: State, booking: Booking, today: Date, own_trip: Tex
     }
   }
 
-  if route != as_listed_now(db, route) {
+  if not is_as_listed(db, route) {
     fail not_free("The river or its camps have just been edited.")
   }
 }
@@ -68,13 +77,13 @@ fn explain(found: Obstacle, stop: Stop, request: Request, index: Int) -> Text {
 }
 
 // A route comes from the browser, so its names and miles are only believed if they match these.
-fn as_listed_now(db: State, route: Route) -> Route? {
-  river = try db.river
-  var stops = List<Stop>()
-  for stop in route.stops {
-    camp = try db.camps.get(stop.camp_id)
-    stops.push(Stop { camp_id: stop.camp_id, name: camp.name, mile: camp.mile })
-  }
-
-  Route { put_in: river.put_in, stops, take_out: river.take_out }
+fn is_as_listed(db: State, route: Route) -> Bool {
+  river = db.river else return false
+  route.put_in == river.put_in
+    and route.take_out == river.take_out
+    and route.stops.all(
+      stop => db.camps.get(stop.camp_id) is some(camp)
+        and camp.name == stop.name
+        and camp.mile == stop.mile
+    )
 }

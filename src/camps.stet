@@ -49,17 +49,7 @@ export mutation update(_: Staff, edit db: State, now: Now, id: Text, change: Edi
   camp = change.over(shown(saved))
   check_is_on_the_run(db, camp.mile)
   check_name_is_free(db, id, camp.name)
-  for (_, trip) in db.guests_from(id, db.today(now)) {
-    if camp.mile != saved.mile {
-      fail calls.invalid("{reserved_by(trip, id)}, so it can't be moved.", field: "mile")
-    }
-
-    people = trip.booking.request.people
-    if camp.capacity < people {
-      fail calls.invalid("{reserved_by(trip, id)}, for {people} people.", field: "capacity")
-    }
-  }
-
+  check_guests_still_fit(db.guests_from(id, db.today(now)), id, saved, camp)
   db.camps.put(id, to_save(camp))
   camp
 }
@@ -74,6 +64,17 @@ export mutation remove(_: Staff, edit db: State, now: Now, seen: Seen<ListedCamp
 
   db.camps.remove(id)
   for key in db.closures.all().under(id).keys() { db.closures.remove(key) }
+}
+
+fn check_guests_still_fit(guests: [(Text, state.Trip)], id: Str, saved: state.Camp, edited: Camp) {
+  if edited.mile != saved.mile and guests.first() is some((_, trip)) {
+    fail calls.invalid("{reserved_by(trip, id)}, so it can't be moved.", field: "mile")
+  }
+
+  if guests.first_where(it => it.1.booking.request.people > edited.capacity) is some((_, trip)) {
+    people = trip.booking.request.people
+    fail calls.invalid("{reserved_by(trip, id)}, for {people} people.", field: "capacity")
+  }
 }
 
 fn reserved_by(trip: state.Trip, camp_id: Str) -> Text {

@@ -50,7 +50,7 @@ fn closed_nights(db: State, booking: Booking, today: Date) -> List<ClosedNight> 
   var closed = List<ClosedNight>()
   for index, stop in booking.route.stops {
     night = booking.request.night(index)
-    if night >= today and db.closure_on(stop.camp_id, night) is some(closure) {
+    if night >= today and state.closure_on(db.closures, stop.camp_id, night) is some(closure) {
       closed.push(ClosedNight { night, camp_name: stop.name, reason: closure.reason })
     }
   }

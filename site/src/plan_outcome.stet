@@ -16,6 +16,7 @@ pub view ReserveForm(booking: Booking, replacing: Trip?, edit name: Text) {
     calls.deciding_on(Terms { id: replacing?.id else "", booking: replacing?.booking else booking })
   var was_told = false  // The server has just refused an offer, so they know that this one is new.
 
+  // allow(unchecked-edit): the refusal has already told them to read the offer again.
   fn offer() -> Seen<Booking> {
     if @was_told { Seen.of(booking) } else { @decision.seen }
   }

@@ -136,7 +136,7 @@ test "nobody reserves a camp that's closed" {
   expect broken_by("meg", db => db.trips.put("new", overnight("meg", each(14, 17)))) == ""
 }
 
-test "a trip's notes are its leader's, and only they or a manager write them" {
+test "only a trip's leader or a manager writes its notes" {
   (anns, bos) = (Private("ann", Notes { text: "Bees" }), Private("bo", Notes { text: "Bees" }))
   expect broken_by(each("ann", "meg"), db => db.notes.put("today's", anns)) == ""
   expect broken_by("bo", db => db.notes.put("today's", anns)).contains("notes")

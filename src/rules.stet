@@ -1,0 +1,170 @@
+// The rules that every change has to keep, whichever mutation, job or sign-up made it. A change
+// that breaks one saves nothing, and `stet prove` shows that none can. rules.tests breaks each on
+// purpose.
+//
+// Two rules aren't here. A Booking's type keeps each day downstream and within its limit, and the
+// unique index `nights` keeps two trips out of one camp.
+part of state
+
+pub State is saved_state.Stored {
+  keeps_members = true
+  keeps_jobs = true
+  staff_role = Role.manager.rank()  // The lowest rank for an export that takes `Staff`.
+
+  fn rules(before: State, after: State, edit tx: Tx) {
+    // A new table won't compile until it's listed here, which is a reminder to give it a rule.
+    State { names: _, river: _, camps: _, closures: _, trips: _, notes: _ } = after
+    today = before.today(tx.now)
+
+    kept_names =
+      tx.keeps_rule("only a manager can set someone else's name", names_are_own(before, after, tx))
+    proved require kept_names
+
+    kept_river = tx.keeps_rule(
+      "only a manager can change the river",
+      is_manager(tx) or river_is_untouched(before, after),
+    )
+    proved require kept_river
+
+    kept_leaders = tx.keeps_rule(
+      "nobody reserves in someone else's name",
+      leaders_are_callers(before, after, tx),
+    )
+    proved require kept_leaders
+
+    kept_trips = tx.keeps_rule(
+      "only its leader or a manager can change a trip",
+      trips_are_own(before, after, tx),
+    )
+    proved require kept_trips
+
+    kept_notes = tx.keeps_rule(
+      "only a trip's leader or a manager writes its notes",
+      notes_are_own(before, after, tx),
+    )
+    proved require kept_notes
+
+    kept_dates = tx.keeps_rule(
+      "nobody reserves a launch date that has passed",
+      launches_are_ahead(before, after, today),
+    )
+    proved require kept_dates
+
+    kept_fit = tx.keeps_rule(
+      "a trip runs the whole river, by listed camps that hold its group",
+      bookings_fit(before, after),
+    )
+    proved require kept_fit
+
+    kept_open = tx.keeps_rule("nobody reserves a camp that's closed", camps_are_open(before, after))
+    proved require kept_open
+
+    kept_history = tx.keeps_rule(
+      "a trip that has launched or been canceled stays as it was",
+      history_is_kept(before, after, today, is_manager(tx)),
+    )
+    proved require kept_history
+
+    kept_guests = tx.keeps_rule(
+      "a reserved camp isn't removed, moved or made too small",
+      guests_still_fit(before, after, today),
+    )
+    proved require kept_guests
+
+    kept_ends = tx.keeps_rule(
+      "the put-in and take-out don't move while there are trips",
+      ends_stay_put(before, after, today),
+    )
+    proved require kept_ends
+  }
+}
+
+// ## Who may change what
+
+fn is_manager(tx: Tx) -> Bool { tx.role >= Role.manager.rank() }
+
+fn may_manage(tx: Tx, trip: Trip) -> Bool { trip.leader_id == tx.user_id or is_manager(tx) }
+
+fn names_are_own(before: State, after: State, tx: Tx) -> Bool {
+  is_manager(tx) or after.names.all_changes(before.names, (id, _, _) => id == tx.user_id)
+}
+
+fn river_is_untouched(before: State, after: State) -> Bool {
+  after.river == before.river
+    and after.camps.all_changes(before.camps, (_, _, _) => false)
+    and after.closures.all_changes(before.closures, (_, _, _) => false)
+}
+
+fn leaders_are_callers(before: State, after: State, tx: Tx) -> Bool {
+  after.trips.all_new_values(before.trips, trip => trip.leader_id, id => id == tx.user_id)
+}
+
+fn trips_are_own(before: State, after: State, tx: Tx) -> Bool {
+  after.trips.all_old_rows(before.trips, trip => may_manage(tx, trip))
+}
+
+fn notes_are_own(before: State, after: State, tx: Tx) -> Bool {
+  after.notes.all_changes(before.notes, (id, _, notes) => {
+    after.trips.get(id) is some(trip) and may_manage(tx, trip) and notes?.owner == trip.leader_id
+  })
+}
+
+// ## What may be reserved
+
+fn launches_are_ahead(before: State, after: State, today: Date) -> Bool {
+  after.trips.all_new_values(before.trips, trip => trip.booking, it => it.request.launch >= today)
+}
+
+fn bookings_fit(before: State, after: State) -> Bool {
+  after.trips.all_new_values(
+    before.trips,
+    trip => trip.booking,
+    booking => {
+      Booking { request, route } = booking
+      after.river?.ends() == (route.put_in.mile, route.take_out.mile) and route.stops.all(stop => {
+        after.camps.get(stop.camp_id) is some(camp)
+          and camp.mile == stop.mile
+          and camp.capacity >= request.people
+      })
+    },
+  )
+}
+
+fn camps_are_open(before: State, after: State) -> Bool {
+  after.trips.all_new_values(
+    before.trips,
+    trip => trip.booking,
+    booking => booking.nights()
+      .all(((camp_id, night)) => closure_on(after.closures, camp_id, night) is none),
+  )
+}
+
+// ## What a trip can count on
+
+fn history_is_kept(before: State, after: State, today: Date, by_manager: Bool) -> Bool {
+  after.trips.all_changes(before.trips, (_, old_trip, new_trip) => {
+    was = old_trip else return true
+    trip = new_trip else return false
+    match was.phase(today) {
+      :upcoming | :launching_today => true
+      :on_the_river => trip.booking == was.booking and (by_manager or trip.canceled_by is none)
+      :finished | :canceled => trip.booking == was.booking and trip.canceled_by == was.canceled_by
+    }
+  })
+}
+
+fn guests_still_fit(before: State, after: State, today: Date) -> Bool {
+  after.camps.all_changes(before.camps, (id, old_camp, new_camp) => {
+    was = old_camp else return true
+    after.guests_from(id, today).all(((_, trip)) => {
+      new_camp is some(camp)
+        and camp.mile == was.mile
+        and camp.capacity >= trip.booking.request.people
+    })
+  })
+}
+
+fn ends_stay_put(before: State, after: State, today: Date) -> Bool {
+  was = before.river else return true
+  after.river?.ends() == was.ends() or after.trips_from(today).is_empty()
+}
