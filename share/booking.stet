@@ -53,3 +53,14 @@ pub fn Booking.nights(self) -> List<(Text, Date)> {
 pub fn Booking.night_at(self, camp_id: Str) -> Date? {
   @request.night(try @route.stops.find_where(stop => stop.camp_id == camp_id))
 }
+
+// What would hurt a leader is a day that they can't row, so this says it of each day in turn, in
+// terms of the miles alone.
+pub proof fn every_day_can_be_floated(booking: Booking) {
+  spec stops = booking.route.stops
+  spec limit = booking.request.daily_limit
+  claim stops.size == booking.request.nights
+  claim 0 < stops[0].mile - booking.route.put_in.mile <= limit
+  claim every i in 1..stops.size { 0 < stops[i].mile - stops[i - 1].mile <= limit }
+  claim 0 < booking.route.take_out.mile - stops[stops.size - 1].mile <= limit
+}

@@ -21,8 +21,24 @@ pub fn launch_problem(launch: Date, today: Date) -> Text? {
   none
 }
 
+// This goes through every trip in the book, and doesn't rely on the index that the code asks.
+spec fn nobody_else_is_at(db: State, camp_id: Str, night: Date, own_trip: Text?) -> Bool {
+  every id: Text {
+    if db.trips.row(id) is some(other) and other.canceled_by is none and own_trip != id {
+      if other.booking.nights() returns theirs { not theirs.has((camp_id, night)) }
+    }
+  }
+}
+
 // `own_trip` is a trip that's being changed, whose camps are free for it to take again.
 fn obstacle(db: State, camp_id: Str, night: Date, people: Int, own_trip: Text?) -> Obstacle? {
+  claim if result is none {
+    db.camps.row(camp_id) is some(camp) and camp.capacity >= people
+  }
+
+  claim if result is none { state.closure_on(db.closures, camp_id, night) is none }
+  claim if result is none { nobody_else_is_at(db, camp_id, night, own_trip) }
+
   capacity = db.camps.get(camp_id)?.capacity else return :removed
   if capacity < people { return :too_small }
   if state.closure_on(db.closures, camp_id, night) is some(closure) {
@@ -43,17 +59,29 @@ pub fn is_free(db: State, camp_id: Str, night: Date, people: Int, own_trip: Text
 // Fails unless the whole booking can be saved, and says what's in the way.
 pub fn check_can_reserve(db: State, booking: Booking, today: Date, own_trip: Text?) {
   claim if succeeds {
+    booking.request.launch >= today and is_as_listed(db, booking.route)
+  }
+
+  claim if succeeds {
+    every stop in booking.route.stops {
+      db.camps.row(stop.camp_id) is some(camp) and camp.capacity >= booking.request.people
+    }
+  }
+
+  // Nobody arrives at a camp to find it closed, or another trip there.
+  claim if succeeds {
     every (camp_id, night) in booking.nights() {
       state.closure_on(db.closures, camp_id, night) is none
+        and nobody_else_is_at(db, camp_id, night, own_trip)
     }
   }
 
   Booking { request, route } = booking
   if launch_problem(request.launch, today) is some(problem) { fail calls.invalid(problem) }
 
-  for index, stop in route.stops {
-    if obstacle(db, stop.camp_id, request.night(index), request.people, own_trip) is some(found) {
-      fail not_free(explain(found, stop, request, index))
+  for index, (camp_id, night) in booking.nights() {
+    if obstacle(db, camp_id, night, request.people, own_trip) is some(found) {
+      fail not_free(explain(found, route.stops[index], request, index))
     }
   }
 

@@ -78,6 +78,14 @@ export query plan(user: User, db: State, now: Now, inquiry: Inquiry) -> Plan? {
 }
 
 fn Search.outcome(self, free: [List<Site>], request: Request) -> Outcome {
+  // A leader is never turned away while there's a chain that would suit them.
+  claim every sites: List<Site> {
+    if availability.launch_problem(request.launch, @today) is none
+        and chain.is_chain(@keeping_picks(free), sites, request.daily_limit) {
+      result is :offer(_)
+    }
+  }
+
   if availability.launch_problem(request.launch, @today) is some(why) { return :bad_launch(why) }
 
   stages = @keeping_picks(free)

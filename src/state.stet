@@ -54,6 +54,12 @@ pub data TripIndexes {
 
 pub TripIndexes is store.Indexes<Text, Trip> {
   fn add_keys(edit self, _id: Text, trip: Trip) {
+    claim every night: (Text, Date) {
+      @nights.has(night)
+        == ((old @nights).has(night)
+          or (trip.canceled_by is none and trip.booking.nights().has(night)))
+    }
+
     if trip.canceled_by is not none { return }
     for night in trip.booking.nights() { @nights.add_unique(night) }
     @take_out_date.add(trip.booking.request.take_out_date())
