@@ -1,7 +1,9 @@
 @import "stet/look";
 
 /* The build works out the page's colors from this one. `stet doc PAGE-PARTS.look` has the other settings, and the classes. */
-@palette { color: #0f766e }
+@palette { color: #0e6f8a; gray: warm }
+
+:root { --font-heading: "Iowan Old Style", Charter, Georgia, serif; --radius: .6rem }
 
 .sign-in { width: 100%; max-width: 24rem; margin-inline: auto }
 .signed-out { visibility: hidden }

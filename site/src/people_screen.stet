@@ -10,7 +10,10 @@ view PeopleScreen() at "/people" in Shell {
 
   <title>"People"</title>
   <main class="flow">
-    <h1>"People"</h1>
+    <hgroup>
+      <h1>"People"</h1>
+      <p>"Leaders reserve trips. Managers also keep the camps, and can change anyone's trip."</p>
+    </hgroup>
     <ul class="list">
       for person in @everyone { <PersonRow person={person} is_admin={@is_admin}/> }
     </ul>
