@@ -45,6 +45,7 @@ test "a manager closes a reserved camp, and its leader is warned and finds anoth
 
     tab = ann.open_tab("/")
     expect marks_on(tab, ".closure") == ["Elm 11", "Elm 12", "Elm 13"]
+    expect tab.texts(css(".legend .badge")) == ["Camp closed"]
     tab.click("Trips")
     expect tab.is_visible("Camp closed")
     tab.click("Scouts")

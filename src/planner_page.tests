@@ -112,7 +112,7 @@ test "the offer is drawn among the other trips, in place of the one that it woul
     manager = open_outfit()
     _ = reserve(manager, "Scouts", 11, ["Elm"])
     tab = manager.open_tab("{two_nights}&trip={reserve(manager, "Mine", 9, ["Dogwood"])}")
-    expect marks_on(tab) == ["Elm 11", "You Cedar 10", "You Fir 11"]
+    expect marks_on(tab) == ["Elm 11", "1 Cedar 10", "2 Fir 11"]
   })
 }
 

@@ -9,3 +9,5 @@
 .legend small { grid-column: 2; color: var(--muted-foreground) }
 .tag { width: 1.6rem; height: 18px; margin-top: 1px; display: grid; place-content: center; border-radius: 9px; background: var(--series-fill); color: var(--card); font-size: .7rem; font-weight: 700; print-color-adjust: exact }
 aside > p, .next { display: block; margin: .5rem }
+.legend small > span { display: inline-block }
+.legend .badge { grid-column: 2; justify-self: start }

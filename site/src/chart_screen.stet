@@ -80,8 +80,12 @@ view Legend(chart: Chart, edit highlighted: Text?) {
             <span class="tag">"{index + 1}"</span>
             <strong>{trip.name}</strong>
             <small>
-              "{locale.date(request.launch, :month_and_day)} · {words.people(request.people)} · {trip.leader}"
+              "{locale.date(request.launch, :month_and_day)} · {words.people(request.people)} · "
+              <span>{trip.leader}</span>
             </small>
+            if not trip.closed_nights.is_empty() {
+              <span class="badge warning">"Camp closed"</span>
+            }
           </a>
         </li>
       }

@@ -42,7 +42,13 @@ pub view ReserveForm(booking: Booking, replacing: Trip?, edit name: Text) {
         show_trip(id)
       }
     >
-      <Field label="Trip name" name="name" value={edit @name} placeholder="Who's coming?" required/>
+      <Field
+        label="Trip name"
+        name="name"
+        value={edit @name}
+        placeholder="Such as Alvarez family reunion"
+        required
+      />
       <button class="primary">
         "Reserve {words.nights(booking.request.nights)} for {words.people(booking.request.people)}"
       </button>

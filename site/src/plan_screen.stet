@@ -80,7 +80,12 @@ view PlanScreen(
       } else {
         <NoOffer plan={plan} on.allow={@miles = value}/>
       }
-      <RiverChart chart={plan.others} highlighted={edit @highlighted} offer={offer}/>
+      <RiverChart
+        chart={plan.others}
+        highlighted={edit @highlighted}
+        has_legend={false}
+        offer={offer}
+      />
     </div>
   </main>
 }
@@ -108,7 +113,9 @@ view Heading(replacing: Trip?, on.keep: Route) {
 
 // The same trip on nearby dates.
 view Week(plan: Plan, on.choose: CalendarDay) {
-  <div class="week" role="group" aria-label="The longest day for each launch date">
+  if plan.week.is_empty() { return }
+  <div class="week" role="group" aria-labelledby="week-title">
+    <p id="week-title" class="muted">"Your longest day, if you launch on…"</p>
     for other in plan.week {
       <button
         class="plain"
@@ -118,7 +125,7 @@ view Week(plan: Plan, on.choose: CalendarDay) {
       >
         <small>{words.day_name(other.launch)}</small>
         <strong>
-          if other.longest_day is some(miles) { "{miles} mi" } else { "Full" }
+          if other.longest_day is some(miles) { "{miles} mi" } else { "None" }
         </strong>
       </button>
     }

@@ -1,7 +1,7 @@
 .chart { overflow: auto; border: 1px solid var(--border); border-radius: var(--radius); background: var(--card); isolation: isolate; print-color-adjust: exact }
-.sheet { --labels: 10.5rem; display: grid; grid-template-columns: var(--labels) 1fr; min-width: calc(var(--labels) + var(--days) * 1.6rem); font-size: .8rem }
+.sheet { --labels: 10.5rem; display: grid; grid-template-columns: var(--labels) 1fr; min-width: calc(var(--labels) + var(--days) * 1.5rem); font-size: .8rem }
 @media screen { .chart { max-height: calc(100dvh - var(--look-bars) - 2rem) } }
-@media (max-width: 40rem) { .sheet { --labels: 8rem; min-width: calc(var(--labels) + var(--days) * 2.25rem); font-size: .75rem } }
+@media (max-width: 40rem) { .sheet { --labels: 9rem; min-width: calc(var(--labels) + var(--days) * 2.25rem); font-size: .75rem } }
 
 /* The dates and the places stay in view while the chart scrolls. */
 .corner, .dates, .places { position: sticky; z-index: 1; background: var(--card) }
@@ -33,7 +33,7 @@
 .trip svg { width: 100%; height: 100% }
 polyline { fill: none; stroke: var(--series); stroke-width: 2.5; stroke-linejoin: round; stroke-linecap: round; vector-effect: non-scaling-stroke; pointer-events: stroke }
 .night { position: absolute; height: 18px; translate: 0 -50%; display: grid; place-content: center; border-radius: 9px; background: var(--series-fill); color: var(--card); font-size: .7rem; font-weight: 700; pointer-events: auto }
-.has-offer .trip:not(.offer) { --series: var(--border); --series-fill: color-mix(in oklab, var(--input) 60%, var(--card)) }
+.gray .trip:not(.offer) { --series: var(--border); --series-fill: color-mix(in oklab, var(--input) 60%, var(--card)) }
 .offer polyline { stroke-width: 3.5 }
 
 /* A closure is taller than a night's mark, so it still shows behind a trip that has the camp. */

@@ -9,9 +9,14 @@ import ../../src/closures { Closure }
 import ./chart_layout { Rows, arrival, column_of }
 import ./words
 
-// While a trip is `highlighted`, by its id, the others fade. An `offer` is drawn over the trips,
-// which are then gray.
-pub view RiverChart(chart: Chart, edit highlighted: Text?, offer: Booking? = none) {
+// While a trip is `highlighted`, by its id, the others fade. With no legend to name them, the
+// trips are gray, and an `offer` is drawn over them.
+pub view RiverChart(
+  chart: Chart,
+  edit highlighted: Text?,
+  has_legend: Bool = true,
+  offer: Booking? = none,
+) {
   live rows = Rows(chart)
 
   <div class="chart" role="group" aria-label="Trips moving downriver, by date" tabindex="0">
@@ -19,7 +24,7 @@ pub view RiverChart(chart: Chart, edit highlighted: Text?, offer: Booking? = non
       <div class="corner">"Mile"</div>
       <Dates chart={chart}/>
       <PlaceLabels chart={chart} rows={@rows}/>
-      <div class="plot" class.has-offer={offer is not none} style.height="{@rows.height}px">
+      <div class="plot" class.gray={not has_legend} style.height="{@rows.height}px">
         <Grid chart={chart} rows={@rows}/>
         for closure in chart.closures {
           <ClosedNights chart={chart} rows={@rows} closure={closure}/>
@@ -38,13 +43,13 @@ pub view RiverChart(chart: Chart, edit highlighted: Text?, offer: Booking? = non
               rows={@rows}
               booking={trip.booking}
               name={trip.name}
-              tag={if offer is none { "{index + 1}" } else { "" }}
+              tag={if has_legend { "{index + 1}" } else { "" }}
             />
           </a>
         }
         if offer is some(booking) {
           <div class="trip offer series-1">
-            <Course chart={chart} rows={@rows} booking={booking} name="This trip" tag="You"/>
+            <Course chart={chart} rows={@rows} booking={booking} name="This trip" tag={none}/>
           </div>
         }
       </div>
@@ -111,8 +116,9 @@ view ClosedNights(chart: Chart, rows: Rows, closure: Closure) {
   }
 }
 
-// One trip's line, with a mark for each night that's on the chart.
-view Course(chart: Chart, rows: Rows, booking: Booking, name: Str, tag: Str) {
+// One trip's line, with a mark for each night that's on the chart. With no `tag`, the marks have
+// the nights' numbers.
+view Course(chart: Chart, rows: Rows, booking: Booking, name: Str, tag: Text?) {
   <svg viewBox="0 0 {chart.days} {rows.height}" preserveAspectRatio="none" aria-hidden="true">
     <polyline points={rows.line(chart, booking)}/>
   </svg>
@@ -128,7 +134,7 @@ view Course(chart: Chart, rows: Rows, booking: Booking, name: Str, tag: Str) {
       y={y}
       data-tip="{name}: {stop.name}, {words.day_name(night)}"
     >
-      {tag}
+      {tag else "{index + 1}"}
     </Mark>
   }
 }

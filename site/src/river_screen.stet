@@ -44,7 +44,7 @@ view RiverScreen() at "/river" in Shell {
           required
         />
       </div>
-      <div>
+      <div class="stack" style.--gap=".35rem">
         <label for="time-zone">"Time zone"</label>
         <combobox.SelectField
           id="time-zone"
@@ -73,7 +73,7 @@ pub view NoRiverYet(is_manager: Bool) {
     <h2>"Every trip starts with a river"</h2>
     if is_manager {
       <p>"Say where trips put in and take out, and then list the camps in between."</p>
-      <div class="row">
+      <div class="row" style.margin-top="1rem">
         <a class="button primary" href="/river">"Set up the river"</a>
         <button on.click={await Server.sample.load()}>"Try a sample river"</button>
       </div>
