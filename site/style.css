@@ -29,3 +29,4 @@ fieldset[name=code] { display: contents }
 .halves { display: grid; grid-template-columns: repeat(2, minmax(0, 1fr)); gap: 1rem; align-items: start }
 @media (max-width: 60rem) { .halves { grid-template-columns: minmax(0, 1fr) } }
 @media print { .screen-only { display: none } }
+h1, .list, .alert { overflow-wrap: anywhere }

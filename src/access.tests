@@ -10,6 +10,7 @@ import ./river
 import ./test_outfit { booking_at, open_outfit, reserve }
 import ./trips { terms_of }
 import ./notes
+import ./sample
 
 // This fails if a user can see or change what's another's, or use what's only for staff. It finds
 // each export by itself. What the whole outfit is meant to see is listed as shared.
@@ -70,9 +71,12 @@ fn try_what_needs_real_arguments(leader: TestClient) {
   id = reserve(leader, "Own trip", 20, ["Cedar"])
   offer = Seen.of(booking_at(leader, 21, ["Cedar"]))
   for client in [anonymous(), copy leader] {
-    _ = client.post_call(Server.trips.reserve(offer, "Another"))
+    _ = client.post_call(Server.notes.save(id, Edit.of("", "Own notes")))
+    _ = client.post_call(Server.trips.rename(id, Edit.of("Own trip", "Renamed")))
     _ = client.post_call(Server.trips.change(terms_of(leader, id), offer))
     _ = client.post_call(Server.trips.cancel(terms_of(leader, id)))
+    _ = client.post_call(Server.trips.reserve(offer, "Another"))
+    _ = client.post_call(Server.sample.load())
     _ = client.post_call(Server.camps.add(camps.Camp { name: "Gum", mile: 5, capacity: 8 }))
     _ = client.post_call(Server.river.save(Edit.of(none, some(river.test_river))))
   }
