@@ -17,12 +17,13 @@ test "a manager adds camps, and everyone sees them in river order" with test_tab
       tab.type("Name", name)
       tab.type("River mile", mile)
       tab.type("People it holds", "16")
+      tab.type("What it's like", "Sandy")
       tab.click("Add camp")
     }
 
     leader = joined("ann").open_tab("/camps")
-    expect leader.texts(css("tbody .camp-name")) == ["Cedar Flat", "Otter Bar"]
-    expect leader.texts(css("tbody .camp-mile")) == ["9.0", "12.5"]
+    expect leader.texts(css("tbody td"))
+      == ["Cedar Flat", "9.0", "16", "Sandy", "Otter Bar", "12.5", "16", "Sandy"]
     expect not leader.is_visible("Add a camp")
   })
 }

@@ -7,6 +7,7 @@ import ./main { play }
 import ./planner_page { camps_shown }
 import ./test_outfit { camp_named, march, open_outfit, reserve }
 import ./camps
+import ./trips
 
 with scenarios
 
@@ -82,5 +83,30 @@ test "a leader can't close a camp or reopen one" with test_tabs {
     expect close_camp(ann, "Elm", 10, 12) fails e and e.kind is :forbidden
     expect ann.send(Server.closures.reopen(closure.camp_id, closure.id)) fails e
       and e.kind is :forbidden
+  })
+}
+
+test "a camp's screen has its own closures, and its trips in the order they arrive" with test_tabs {
+  play(() => {
+    manager = open_outfit()
+    _ = reserve(manager, "Slow", 9, ["Alder", "Birch", "Cedar", "Elm"])
+    _ = reserve(manager, "Quick", 10, ["Elm"])
+    _ = reserve(manager, "Elsewhere", 10, ["Dogwood"])
+    close_camp(manager, "Elm", 20, 20)
+    close_camp(manager, "Fir", 21, 22)
+    tab = manager.open_tab("/camps/{camp_named(manager, "Elm").id}")
+    expect tab.texts(css(".guests a")) == ["Quick", "Slow"]
+    expect tab.texts(css(".closures small")) == ["Mar 20, 2027"]
+  })
+}
+
+test "a trip is warned of a closed night until that night has passed" {
+  play(() => {
+    manager = open_outfit()
+    id = reserve(manager, "Scouts", 1, ["Birch", "Elm"])
+    close_camp(manager, "Birch", 1, 5)
+    expect manager.send(Server.trips.one(id)).closed_nights.map(it => it.night) == [march(1)]
+    wait(24h)
+    expect manager.send(Server.trips.one(id)).closed_nights.is_empty()
   })
 }

@@ -24,6 +24,9 @@ test "a trip's screen has its figures, and each day's date, camp and miles" with
     expect tab.is_visible("Mile 27.5 · holds 20 · Hot springs")
     expect tab.texts(css(".float .miles")) == ["13.0 mi", "14.5 mi", "12.5 mi"]
     expect tab.texts(css(".longest .miles")) == ["14.5 mi"]
+
+    // A gauge is full at the daily limit, which is 30 miles.
+    expect tab.attribute(css(".longest .gauge span"), "style") == "width: 48%;"
   })
 }
 

@@ -68,8 +68,8 @@ view CampTable(listed: List<ListedCamp>) {
   <data_table.Table table={@table} label="Camps" empty="No camps are listed yet.">
     view cell(row, field) {
       match field {
-        "name" => <a class="camp-name row-link" href="/camps/{row.id}">{row.name}</a>
-        "mile" => <span class="camp-mile">"{row.mile}"</span>
+        "name" => <a class="row-link" href="/camps/{row.id}">{row.name}</a>
+        "mile" => "{row.mile}"
         else => "{@table.cell_text(row, field)}"
       }
     }
