@@ -4,16 +4,17 @@
 - **May a trip lay over?** The brief says that a trip always moves downstream, so for now it can't spend two nights at one camp, or move to another camp at the same mile.
 - **Is a "longest comfortable day" miles or hours?** It's taken as miles, since the brief also calls it a daily distance.
 - **Is there more than one put-in or take-out?** Leaders don't enter one in the brief, so every trip runs the whole river.
+- **What should happen when a camp closes under a trip that has already launched?** For now it's warned, and a manager can cancel it, but its remaining nights can't be moved.
 
 ## Rules that must always hold
 1. A trip always moves downstream, from the put-in through its camps to the take-out.
 2. No day is longer than the trip's daily limit, including the first and the last.
 3. No two trips share a camp on one night.
 4. A chain is saved whole or not at all. If any camp was just taken, none of it is saved, and a trip that was being changed keeps the camps that it had.
-5. The chain that's offered has the shortest longest day of all the free chains.
+5. The chain that's offered has the shortest longest day of all the free chains that include any camps the leader has picked.
 6. Nobody reserves a camp that's too small for their group, or one that's closed that night.
 7. Nothing that a trip is counting on is changed under it. While a camp is reserved, it can't be removed, moved, or made too small for the group, and the put-in and take-out stay at their miles until every trip is off the river.
-8. Nobody reserves a launch date that has passed, or changes a trip after its launch day.
+8. Nobody reserves a launch date that has passed, or changes a trip's camps or dates after its launch day.
 9. Only managers change the river, its camps and their closures.
 10. Only a trip's leader or a manager can change it, cancel it, or read or write its notes. Nobody reserves in someone else's name.
 11. Only people who have been invited see anything.
@@ -21,3 +22,14 @@
 ## Other rules
 - **Trip leaders** see the river, the camps and everyone's trips, and reserve their own.
 - **Operations managers** can also do that, and invite or disable leaders. **Admins** can also give roles.
+- Any admin can demote or disable another. A disabled leader's trips keep their camps until a manager cancels them.
+- A camp takes one trip a night, however much room is left over. A night goes by the date of its evening.
+- Of chains with the same longest day, the one with the most even days is offered, and then the one with the smallest camps.
+- If the offer changes while a leader is looking at it, their first press of Reserve only tells them so.
+- Dates are the river's, in the time zone that a manager sets. A trip can launch today, or less than three years ahead.
+- A trip has 1 to 30 nights and up to 200 people. Miles go to one decimal place.
+- A river has up to 300 camps, each with its own name, strictly between the put-in and the take-out.
+- A leader can cancel through launch day, and a manager through take-out day. That frees the camps at once and can't be undone. The trip leaves the chart, but stays in the list.
+- A trip's name and notes can be edited at any time.
+- A camp can be closed while it's reserved. The trip keeps that night, and shows a warning until it's changed, the camp is reopened or the night has passed.
+- A past trip keeps the miles that it ran, even if a camp is later moved or removed.

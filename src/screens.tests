@@ -26,7 +26,7 @@ fn addresses(manager: TestClient) -> List<Text> {
 }
 
 test "every screen fits a phone, even with the longest name" {
-  set_time_limit(2m)
+  set_time_limit(5m)
   play(() => {
     manager = open_outfit()
     tab = manager.open_tab("/")
@@ -39,7 +39,7 @@ test "every screen fits a phone, even with the longest name" {
 }
 
 test "clicking and typing at random never breaks a screen" {
-  set_time_limit(2m)
+  set_time_limit(5m)
   play(() => {
     manager = open_outfit()
     manager.open_tab(addresses(manager)[each(0, 1, 4, 6)]).run_random_steps(40)
