@@ -114,3 +114,20 @@ test "a stranger can't reserve a trip or see one" {
     expect anonymous().send(Server.trips.list(false)) fails e and e.kind is :signed_out
   })
 }
+
+test "when a camp is removed just as it's being reserved, exactly one of the two happens" {
+  play(() => {
+    (manager, ann) = (open_outfit(), joined("ann"))
+    reserving = Server.trips.reserve(Seen.of(booking_at(ann, 10, ["Cedar"])), "Scouts")
+    removing = Server.camps.remove(Seen.of(camp_named(manager, "Cedar")))
+    simulate(only: [], () => {
+      replies = tasks.map_index(2, i => {
+        if i == 0 { ann.post_call(reserving) } else { manager.post_call(removing) }
+      })
+
+      expect replies.count(reply => reply.status() == 400) == 1
+      is_listed = ann.send(Server.camps.list()).any(it => it.camp.name == "Cedar")
+      expect is_listed == (trip_names(ann) == ["Scouts"])
+    })
+  })
+}
