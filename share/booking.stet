@@ -9,9 +9,19 @@ pub type DailyLimit = Miles where 0 < it <= 3_000, "Enter a distance in miles, s
 pub data Request { launch: CalendarDay, people: People, nights: Nights, daily_limit: DailyLimit }
 
 // Nights count from 0, and each goes by the date of its evening.
-pub fn Request.night(self, index: Int) -> Date { days_after(@launch, index) }
+pub fn Request.night(self, index: Int) -> Date {
+  claim result.day_number() == @launch.day_number() + index
 
-pub fn Request.take_out_date(self) -> Date { days_after(@launch, @nights) }
+  days_after(@launch, index)
+}
+
+// It's the morning after the last night.
+pub fn Request.take_out_date(self) -> Date {
+  claim never panics
+  claim result.day_number() == @launch.day_number() + @nights
+
+  days_after(@launch, @nights)
+}
 
 // A stop has its own copy of the camp's name and mile, so a past trip still reads true after the
 // camp has been moved or removed.
@@ -41,17 +51,40 @@ pub fn Route.answers(self, request: Request) -> Bool {
 pub data Booking { request: Request, route: Route }
   where route.answers(request), "A trip has to move downstream each day, within its daily limit."
 
+// Whether the group sleeps at this camp on this night. The claims about who has a camp are worded
+// with this, which counts days by itself and shares no helper with the code that they check.
+pub spec fn Booking.sleeps_at(self, camp_id: Str, night: Date) -> Bool {
+  index = night.day_number() - @request.launch.day_number()
+  0 <= index < @route.stops.size and @route.stops[index].camp_id == camp_id
+}
+
 // Each camp's id, with the date of the night there.
 pub fn Booking.nights(self) -> List<(Text, Date)> {
+  claim never panics
+  claim result.size == @route.stops.size
+  claim every i, (camp_id, night) in result {
+    camp_id == @route.stops[i].camp_id and night.day_number() == @request.launch.day_number() + i
+  }
+
+  claim every camp_id: Text, night: Date {
+    result.has((camp_id, night)) == @sleeps_at(camp_id, night)
+  }
+
   List.filled_by(
     @route.stops.size,
     index => (copy @route.stops[index].camp_id, @request.night(index)),
   )
 }
 
-// The night that it spends at this camp, if any. It moves on each day, so there's only one.
+// The night that it spends at this camp, if any. A saved trip moves on each day, so it has only
+// one. Taking the last means that finding a camp's guests needn't rest on that.
 pub fn Booking.night_at(self, camp_id: Str) -> Date? {
-  @request.night(try @route.stops.find_where(stop => stop.camp_id == camp_id))
+  claim if result is some(night) { @sleeps_at(camp_id, night) }
+  claim every night: Date {
+    if @sleeps_at(camp_id, night) { result is some(last) and night <= last }
+  }
+
+  @request.night(try @route.stops.find_last_where(stop => stop.camp_id == camp_id))
 }
 
 // What would hurt a leader is a day that they can't row, so this says it of each day in turn, in

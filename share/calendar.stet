@@ -4,6 +4,8 @@ import time { Date }
 pub type CalendarDay = Date where 2000 <= it.year <= 2999, "Enter a date with a year such as 2027."
 
 pub fn days_after(date: Date, days: Int) -> Date {
+  claim result.day_number() == date.day_number() + days
+
   date.plus_days(days)
     else panic("dates are counted from a CalendarDay, which is far from the limits")
 }

@@ -38,6 +38,13 @@ pub data Trip { name: Name, leader_id: Text, booking: Booking, canceled_by: Text
 pub type Phase = upcoming | launching_today | on_the_river | finished | canceled
 
 pub fn Trip.phase(self, today: Date) -> Phase {
+  spec days_out = today.day_number() - @booking.request.launch.day_number()
+  spec is_kept = @canceled_by is none
+  claim (result is :canceled) == not is_kept
+  claim (result is :upcoming) == (is_kept and days_out < 0)
+  claim (result is :launching_today) == (is_kept and days_out == 0)
+  claim (result is :on_the_river) == (is_kept and 0 < days_out <= @booking.route.stops.size)
+
   request = @booking.request
   if @canceled_by is not none { return :canceled }
   if today < request.launch { return :upcoming }
@@ -45,24 +52,66 @@ pub fn Trip.phase(self, today: Date) -> Phase {
   if today <= request.take_out_date() { :on_the_river } else { :finished }
 }
 
+// The number of the day on which it leaves its last camp.
+spec fn Trip.last_day(self) -> Int {
+  @booking.request.launch.day_number() + @booking.route.stops.size
+}
+
+// Whether it still needs the river on this date or a later one.
+pub spec fn Trip.needs_river(self, from: Date) -> Bool {
+  @canceled_by is none and from.day_number() <= @last_day()
+}
+
+// Whether the trip has this camp on this night.
+pub spec fn Trip.holds(self, camp_id: Str, night: Date) -> Bool {
+  @canceled_by is none and @booking.sleeps_at(camp_id, night)
+}
+
+// Whether it has this camp on this night or a later one.
+pub spec fn Trip.needs_camp(self, camp_id: Str, from: Date) -> Bool {
+  any night: Date { night >= from and @holds(camp_id, night) }
+}
+
 pub data TripIndexes {
   // A camp's id and a date. It's unique, so the store refuses any change that would put two trips
   // in one camp on one night.
   nights: store.Index<(Text, Date)>,
-  take_out_date: store.Index<Date>,
+
+  // The date's day number, since a proof can follow a range of numbers but not one of Dates.
+  take_out_day: store.Index<Int>,
 }
 
 pub TripIndexes is store.Indexes<Text, Trip> {
   fn add_keys(edit self, _id: Text, trip: Trip) {
     claim every night: (Text, Date) {
-      @nights.has(night)
-        == ((old @nights).has(night)
-          or (trip.canceled_by is none and trip.booking.nights().has(night)))
+      @nights.has(night) == ((old @nights).has(night) or trip.holds(night.0, night.1))
+    }
+
+    claim every day: Int {
+      @take_out_day.has(day)
+        == ((old @take_out_day).has(day) or (trip.canceled_by is none and day == trip.last_day()))
     }
 
     if trip.canceled_by is not none { return }
-    for night in trip.booking.nights() { @nights.add_unique(night) }
-    @take_out_date.add(trip.booking.request.take_out_date())
+    add_nights(edit @nights, trip.booking)
+    @take_out_day.add(trip.booking.request.take_out_date().day_number())
+  }
+}
+
+// A proof can't follow `all_by` if add_keys has a loop of its own, so the loop is in here.
+fn add_nights(edit index: store.Index<(Text, Date)>, booking: Booking) {
+  claim never panics
+  claim every night: (Text, Date) {
+    index.has(night) == ((old index).has(night) or booking.nights().has(night))
+  }
+
+  nights = booking.nights()
+  for at, night in nights {
+    invariant every key: (Text, Date) {
+      index.has(key) == ((old index).has(key) or nights[..at].has(key))
+    }
+
+    index.add_unique(night)
   }
 }
 
@@ -90,17 +139,45 @@ pub fn State.today(self, now: Moment) -> Date {
   zone.to_local(now).date
 }
 
+pub spec fn is_closed(closures: Closures, camp_id: Str, night: Date) -> Bool {
+  any key: (Text, Text) {
+    key.0 == camp_id and closures.row(key) is some(it) and it.first <= night <= it.last
+  }
+}
+
 pub fn closure_on(closures: Closures, camp_id: Str, night: Date) -> Closure? {
-  closures.all().under(camp_id).values().first_where(it => it.first <= night <= it.last)
+  claim (result is not none) == is_closed(closures, camp_id, night)
+  claim if result is some(found) {
+    found.first <= night <= found.last
+      and any key: (Text, Text) { key.0 == camp_id and closures.row(key) == found }
+  }
+
+  listed = closures.all().under(camp_id).to_list()
+  prove every (key, closure) in listed { key.0 == camp_id and closures.row(key) == closure }
+  prove every key: (Text, Text) {
+    if key.0 == camp_id and closures.row(key) is some(closure) { listed.has((key, closure)) }
+  }
+
+  listed.first_where(((_, it)) => it.first <= night <= it.last)?.1
 }
 
 // The trips that haven't been canceled, and take out on this date or later, by id.
 pub fn State.trips_from(self, date: Date) -> List<(Text, Trip)> {
-  @trips.all_by(it => it.take_out_date).from(date).to_list()
+  claim every (id, trip) in result { @trips.row(id) == trip and trip.needs_river(date) }
+  claim every id: Text {
+    if @trips.row(id) is some(trip) and trip.needs_river(date) { result.has((id, trip)) }
+  }
+
+  @trips.all_by(it => it.take_out_day).from(date.day_number()).to_list()
 }
 
 // The trips that stay at a camp on this night or later, by id.
 pub fn State.guests_from(self, camp_id: Str, night: Date) -> List<(Text, Trip)> {
+  claim every (id, trip) in result { @trips.row(id) == trip and trip.needs_camp(camp_id, night) }
+  claim every id: Text {
+    if @trips.row(id) is some(trip) and trip.needs_camp(camp_id, night) { result.has((id, trip)) }
+  }
+
   @trips_from(night)
     .filter(((_, trip)) => trip.booking.night_at(camp_id) is some(it) and it >= night)
 }
