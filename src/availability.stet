@@ -13,6 +13,9 @@ const years_ahead = 3
 
 // Returns why no trip may be reserved for this date, or none if one may.
 pub fn launch_problem(launch: Date, today: Date) -> Text? {
+  claim if launch < today { result is not none }
+  claim if today <= launch and launch.year - today.year < 3 { result is none }
+
   if launch < today { return "That launch date has passed." }
   if today.months_until(launch) >= 12 * years_ahead {
     return "Trips can be reserved up to {years_ahead} years ahead."
@@ -24,20 +27,21 @@ pub fn launch_problem(launch: Date, today: Date) -> Text? {
 // This goes through every trip in the book, and doesn't rely on the index that the code asks.
 spec fn nobody_else_is_at(db: State, camp_id: Str, night: Date, own_trip: Text?) -> Bool {
   every id: Text {
-    if db.trips.row(id) is some(other) and other.canceled_by is none and own_trip != id {
-      if other.booking.nights() returns theirs { not theirs.has((camp_id, night)) }
-    }
+    if db.trips.row(id) is some(other) and own_trip != id { not other.holds(camp_id, night) }
   }
+}
+
+// What "free" means in every claim: listed, big enough, open, and no other trip's.
+pub spec fn can_be_had(db: State, camp_id: Str, night: Date, people: Int, own_trip: Text?) -> Bool {
+  db.camps.row(camp_id) is some(camp)
+    and camp.capacity >= people
+    and not state.is_closed(db.closures, camp_id, night)
+    and nobody_else_is_at(db, camp_id, night, own_trip)
 }
 
 // `own_trip` is a trip that's being changed, whose camps are free for it to take again.
 fn obstacle(db: State, camp_id: Str, night: Date, people: Int, own_trip: Text?) -> Obstacle? {
-  claim if result is none {
-    db.camps.row(camp_id) is some(camp) and camp.capacity >= people
-  }
-
-  claim if result is none { state.closure_on(db.closures, camp_id, night) is none }
-  claim if result is none { nobody_else_is_at(db, camp_id, night, own_trip) }
+  claim (result is none) == can_be_had(db, camp_id, night, people, own_trip)
 
   capacity = db.camps.get(camp_id)?.capacity else return :removed
   if capacity < people { return :too_small }
@@ -53,15 +57,34 @@ fn obstacle(db: State, camp_id: Str, night: Date, people: Int, own_trip: Text?) 
 }
 
 pub fn is_free(db: State, camp_id: Str, night: Date, people: Int, own_trip: Text?) -> Bool {
+  claim result == can_be_had(db, camp_id, night, people, own_trip)
+
   obstacle(db, camp_id, night, people, own_trip) is none
+}
+
+// Whether a route runs the whole river, by camps that are listed with these names and miles.
+pub spec fn is_on_the_map(db: State, route: Route) -> Bool {
+  db.river is some(river)
+    and route.put_in == river.put_in
+    and route.take_out == river.take_out
+    and every stop in route.stops {
+      db.camps.row(stop.camp_id) is some(camp) and camp.name == stop.name and camp.mile == stop.mile
+    }
+}
+
+pub spec fn can_be_reserved(db: State, booking: Booking, today: Date, own_trip: Text?) -> Bool {
+  launch_problem(booking.request.launch, today) is none
+    and is_on_the_map(db, booking.route)
+    and every camp_id: Text, night: Date {
+      if booking.sleeps_at(camp_id, night) {
+        can_be_had(db, camp_id, night, booking.request.people, own_trip)
+      }
+    }
 }
 
 // Fails unless the whole booking can be saved, and says what's in the way.
 pub fn check_can_reserve(db: State, booking: Booking, today: Date, own_trip: Text?) {
-  claim if succeeds {
-    booking.request.launch >= today and is_as_listed(db, booking.route)
-  }
-
+  claim succeeds == can_be_reserved(db, booking, today, own_trip)
   claim if succeeds {
     every stop in booking.route.stops {
       db.camps.row(stop.camp_id) is some(camp) and camp.capacity >= booking.request.people
@@ -71,7 +94,7 @@ pub fn check_can_reserve(db: State, booking: Booking, today: Date, own_trip: Tex
   // Nobody arrives at a camp to find it closed, or another trip there.
   claim if succeeds {
     every (camp_id, night) in booking.nights() {
-      state.closure_on(db.closures, camp_id, night) is none
+      not state.is_closed(db.closures, camp_id, night)
         and nobody_else_is_at(db, camp_id, night, own_trip)
     }
   }
@@ -106,6 +129,8 @@ fn explain(found: Obstacle, stop: Stop, request: Request, index: Int) -> Text {
 
 // A route comes from the browser, so its names and miles are only believed if they match these.
 fn is_as_listed(db: State, route: Route) -> Bool {
+  claim result == is_on_the_map(db, route)
+
   river = db.river else return false
   route.put_in == river.put_in
     and route.take_out == river.take_out

@@ -2,8 +2,7 @@
 // that breaks one saves nothing, and `stet prove` shows that none can. rules.tests breaks each on
 // purpose.
 //
-// Two rules aren't here. A Booking's type keeps each day downstream and within its limit, and the
-// unique index `nights` keeps two trips out of one camp.
+// One rule isn't here. A Booking's type keeps each day downstream and within its limit.
 part of state
 
 pub State is saved_state.Stored {
@@ -76,8 +75,25 @@ pub State is saved_state.Stored {
       ends_stay_put(before, after, today),
     )
     proved require kept_ends
+
+    // The unique index `nights` checks this too, at each save and at each start.
+    if not tx.skips_proof {
+      proved require if before.shares_no_camp() { after.shares_no_camp() }
+    }
   }
 }
+
+// ## What's true of the whole book
+
+spec fn State.shares_no_camp(self) -> Bool {
+  every id: Text, other_id: Text, camp_id: Text, night: Date {
+    if @trips.row(id) is some(trip) and @trips.row(other_id) is some(other) and id != other_id {
+      not (trip.holds(camp_id, night) and other.holds(camp_id, night))
+    }
+  }
+}
+
+pub proof fn new_book_shares_no_camp() { claim State {}.shares_no_camp() }
 
 // ## Who may change what
 
