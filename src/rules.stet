@@ -76,15 +76,17 @@ pub State is saved_state.Stored {
     )
     proved require kept_ends
 
-    // The unique index `nights` checks this too, at each save and at each start.
+    // These two say what harm the rules are there to prevent. They're proved, and never run.
     if not tx.skips_proof {
       proved require if before.shares_no_camp() { after.shares_no_camp() }
+      proved require if before.awaits_its_trips(today) { after.awaits_its_trips(today) }
     }
   }
 }
 
 // ## What's true of the whole book
 
+// The unique index `nights` checks this too, at each save and at each start.
 spec fn State.shares_no_camp(self) -> Bool {
   every id: Text, other_id: Text, camp_id: Text, night: Date {
     if @trips.row(id) is some(trip) and @trips.row(other_id) is some(other) and id != other_id {
@@ -93,7 +95,32 @@ spec fn State.shares_no_camp(self) -> Bool {
   }
 }
 
-pub proof fn new_book_shares_no_camp() { claim State {}.shares_no_camp() }
+// No group finds its landing or a camp gone, at another mile, or too small.
+spec fn State.awaits_its_trips(self, today: Date) -> Bool {
+  every id: Text {
+    if @trips.row(id) is some(trip) and trip.needs_river(today) {
+      Booking { request, route } = trip.booking
+      @river is some(river)
+        and river.put_in.mile == route.put_in.mile
+        and river.take_out.mile == route.take_out.mile
+        and every stop in route.stops {
+          if trip.needs_camp(stop.camp_id, today) {
+            @camps.row(stop.camp_id) is some(camp)
+              and camp.mile == stop.mile
+              and camp.capacity >= request.people
+          }
+        }
+    }
+  }
+}
+
+pub proof fn a_new_book_is_sound(today: Date) {
+  claim State {}.shares_no_camp() and State {}.awaits_its_trips(today)
+}
+
+pub proof fn it_stays_sound_as_days_pass(db: State, today: Date, later: Date) {
+  claim if db.awaits_its_trips(today) and today <= later { db.awaits_its_trips(later) }
+}
 
 // ## Who may change what
 

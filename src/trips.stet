@@ -91,6 +91,13 @@ export query one(user: User, db: State, now: Now, id: Text) -> Trip {
   shown(db, user, db.today(now), id, access.trip(db, user, id))
 }
 
+// Whether the only difference between two books is that the second has this trip under this id.
+spec fn saves_only(before: State, after: State, id: Str, trip: state.Trip) -> Bool {
+  after.trips.row(id) == trip
+    and after.trips.differs_only_at(before.trips, id)
+    and identical(after, State { ..before, trips: after.trips })
+}
+
 // The whole chain is one row, so there's no way to save a part of it.
 export mutation reserve(
   user: User,
@@ -99,6 +106,16 @@ export mutation reserve(
   offer: Seen<Booking>,
   name: Name,
 ) -> Text {
+  claim succeeds == availability.can_be_reserved(old db, offer.value, (old db).today(tx.now), none)
+  claim if fails { identical(db, old db) }
+  claim if succeeds {
+    (old db).trips.row(result) is none and saves_only(old db, db, result, state.Trip {
+      name,
+      leader_id: user.id,
+      booking: offer.value,
+    })
+  }
+
   availability.check_can_reserve(db, offer.value, db.today(tx.now), own_trip: none)
   id = tx.new_id()
   db.trips.insert(id, state.Trip { name, leader_id: user.id, booking: offer.value })
@@ -113,6 +130,12 @@ export mutation change(
   seen: Seen<Terms>,
   offer: Seen<Booking>,
 ) {
+  claim if fails { identical(db, old db) }
+  claim if succeeds {
+    (old db).trips.row(seen.value.id) is some(was)
+      and saves_only(old db, db, seen.value.id, state.Trip { ..was, booking: offer.value })
+  }
+
   (id, today) = (seen.value.id, db.today(tx.now))
   saved = access.trip_to(:change, db, user, id, today)
   seen.check_unchanged(Terms { id, booking: with_current_names(db, saved.booking) })
@@ -121,6 +144,12 @@ export mutation change(
 }
 
 export mutation cancel(user: User, edit db: State, edit tx: Tx, seen: Seen<Terms>) {
+  claim if fails { identical(db, old db) }
+  claim if succeeds {
+    (old db).trips.row(seen.value.id) is some(was)
+      and saves_only(old db, db, seen.value.id, state.Trip { ..was, canceled_by: user.id })
+  }
+
   id = seen.value.id
   saved = access.trip_to(:cancel, db, user, id, db.today(tx.now))
   seen.check_unchanged(Terms { id, booking: with_current_names(db, saved.booking) })
