@@ -26,7 +26,8 @@
 - A camp takes one trip a night, however much room is left over. A night goes by the date of its evening.
 - Of chains with the same longest day, the one with the most even days is offered, and then the one with the smallest camps.
 - If the offer changes while a leader is looking at it, their first press of Reserve only tells them so.
-- Dates are the river's, in the time zone that a manager sets. A trip can launch today, or less than three years ahead.
+- Dates are the river's, in the time zone that a manager sets. Changing the zone can put today's date back or forward, and every rule then goes by the new date. A save that also moves the put-in or take-out needs every trip to be off the river in both zones.
+- A trip can launch today, or less than three years ahead.
 - A trip has 1 to 30 nights and up to 200 people. Miles go to one decimal place.
 - A river has up to 300 camps, each with its own name, strictly between the put-in and the take-out.
 - A leader can cancel through launch day, and a manager through take-out day. That frees the camps at once and can't be undone. The trip leaves the chart, but stays in the list.

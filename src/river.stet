@@ -39,17 +39,22 @@ export mutation save(_: Staff, edit db: State, now: Now, change: Edit<Settings?>
   }
 
   river = state.River { name, put_in, take_out, time_zone: zone_name }
-  if db.river?.ends() != river.ends() { check_ends_can_move(db, river, now) }
+  (old_ends, old_today) = (db.river?.ends(), db.today(now))
   db.river = river
+
+  // A new time zone can put the date back, to a day on which a trip is still on the river.
+  if old_ends != river.ends() {
+    check_ends_can_move(db, river, min(old_today, db.today(now)))
+  }
+
   settings
 }
 
-fn check_ends_can_move(db: State, moved: state.River, now: Moment) {
+fn check_ends_can_move(db: State, moved: state.River, today: time.Date) {
   if db.camps.all().values().first_where(camp => not moved.passes(camp.mile)) is some(camp) {
     fail calls.invalid("{camp.name}, at mile {camp.mile}, would no longer be on the run.")
   }
 
-  today = db.today(now)
   if db.trips_from(today).first() is some((_, trip)) {
     fail calls.invalid(
       "“{trip.name}” is counting on these miles. They can change once every trip is off the river."

@@ -95,3 +95,16 @@ test "the take-out can be renamed at any time, but only moved once every trip is
     save_river(manager, with_take_out(45))
   })
 }
+
+test "the take-out can't be moved under a trip by correcting the time zone in the same save" {
+  play(() => {
+    manager = open_outfit()
+    save_river(manager, Settings { ..test_river, time_zone: "UTC" })
+    _ = reserve(manager, "Scouts", 1, ["Cedar"])
+    wait(39h)  // It's now March 3 in UTC, but in Denver it's 17:00 on the trip's take-out day.
+    expect save_river(manager, with_take_out(45)) fails e
+      and e.message.starts_with("“Scouts” is counting on these miles.")
+    wait(7h)
+    save_river(manager, with_take_out(45))
+  })
+}

@@ -72,7 +72,7 @@ pub State is saved_state.Stored {
 
     kept_ends = tx.keeps_rule(
       "the put-in and take-out don't move while there are trips",
-      ends_stay_put(before, after, today),
+      ends_stay_put(before, after, min(today, after.today(tx.now))),  // in either time zone
     )
     proved require kept_ends
 

@@ -109,6 +109,19 @@ test "the put-in and take-out don't move while there are trips" {
   expect broken_by("meg", db => db.river = none).contains("don't move")
 }
 
+test "nor do they move in a change of time zone that puts a trip back on the river" {
+  var before = State {}
+  before.river = test_river
+  before.trips.insert("just off", overnight("ann", 8))
+  for (time_zone, is_allowed) in [("Europe/Berlin", true), ("America/Denver", false)] {
+    var after = copy before
+    var tx = saved_state.fake_tx("meg", march(10).start_of_day(), Role.manager.rank())
+    after.river = River { ..test_river, take_out: Place { name: "Bottom", mile: 30 }, time_zone }
+    saved_state.run_rules(before, after, edit tx)
+    expect (tx.broken_rule is none) == is_allowed
+  }
+}
+
 fn canceled(trip: Trip) -> Trip { Trip { ..trip, canceled_by: "ann" } }
 
 test "only its leader or a manager can change a trip" {
