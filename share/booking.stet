@@ -36,12 +36,31 @@ pub fn Route.start_of(self, day: Int) -> Place {
   Place { name: stop.name, mile: stop.mile }
 }
 
+pub spec fn Route.mile_at(self, day: Int) -> Miles {
+  if day <= 0 { return @put_in.mile }
+  if day <= @stops.size { @stops[day - 1].mile } else { @take_out.mile }
+}
+
+// Whether every day goes downstream, by no more than `limit`.
+pub spec fn Route.floats_within(self, limit: Miles) -> Bool {
+  every day in 0..=@stops.size { 0 < @mile_at(day + 1) - @mile_at(day) <= limit }
+}
+
 // How far each day floats. There's one more day than there are nights.
 pub fn Route.day_lengths(self) -> List<Miles> {
+  claim result.size == @stops.size + 1
+  claim every day in 0..=@stops.size { result[day] == @mile_at(day + 1) - @mile_at(day) }
+
   List.filled_by(@stops.size + 1, day => @start_of(day + 1).mile - @start_of(day).mile)
 }
 
-pub fn Route.longest_day(self) -> Miles { @day_lengths().max() else 0 }
+pub fn Route.longest_day(self) -> Miles {
+  claim every limit: Miles {
+    if @floats_within(limit) { result <= limit and @floats_within(result) }
+  }
+
+  @day_lengths().max() else 0
+}
 
 pub fn Route.answers(self, request: Request) -> Bool {
   @stops.size == request.nights and @day_lengths().all(miles => 0 < miles <= request.daily_limit)

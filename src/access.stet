@@ -9,8 +9,16 @@ import ./state { Camp, Closure, Notes, Phase, River, State, Trip }
 
 pub fn river(db: State, _user: User) -> River? { db.river }
 
+pub spec fn lists_every_camp(db: State, listed: [(Text, Camp)]) -> Bool {
+  every (id, camp) in listed { db.camps.row(id) == camp } and every id: Text {
+    if db.camps.row(id) is some(camp) { listed.has((id, camp)) }
+  }
+}
+
 // Everyone may see the camps. They come with their ids, in the order that a raft passes them.
 pub fn camps(db: State, _user: User) -> List<(Text, Camp)> {
+  claim lists_every_camp(db, result)
+
   db.camps.all().to_list().sorted_by(((_, camp)) => camp.mile)
 }
 

@@ -1,4 +1,6 @@
 // Answers a leader's request with the gentlest chain of free camps, or with why there's none.
+part planner_proof
+
 import time { Date }
 import server/backend { Now, User }
 import ../share/booking { Booking, DailyLimit, Nights, Request, Route, Stop }
@@ -8,6 +10,7 @@ import ./access
 import ./availability
 import ./chain { Chain, Site }
 import ./chart { Chart }
+import ./offers { Wish }
 import ./state { Camp, River, State }
 import ./swaps
 import ./trips { Trip }
@@ -54,6 +57,19 @@ data Search {
 
 // Returns none until the river has been set up.
 export query plan(user: User, db: State, now: Now, inquiry: Inquiry) -> Plan? {
+  claim if inquiry.trip_id is none { succeeds }
+  claim if succeeds { (result is none) == (db.river is none) }
+  claim if succeeds and result is some(found) {
+    today = db.today(now)
+    wish = Wish { request: found.request, picks: inquiry.picks, own_trip: inquiry.trip_id }
+    offers.asks_for(inquiry, today, found.request) and wish.is_answered_by(db, today, found.outcome)
+  }
+
+  // A leader is never offered a chain that would be refused if they reserved it at once.
+  claim if succeeds and result?.outcome is some(:offer(booking)) {
+    availability.can_be_reserved(db, booking, db.today(now), inquiry.trip_id)
+  }
+
   river = try access.river(db, user)
   today = db.today(now)
   Inquiry { launch, people, nights, daily_limit, trip_id, picks } = inquiry
@@ -69,7 +85,7 @@ export query plan(user: User, db: State, now: Now, inquiry: Inquiry) -> Plan? {
   Plan {
     request,
     picks,
-    outcome: search.outcome(free, request),
+    outcome: search.outcome(db, free, request),
     swaps: search.swaps(free, request),
     week: search.week_around(db, request),
     replacing,
@@ -77,7 +93,10 @@ export query plan(user: User, db: State, now: Now, inquiry: Inquiry) -> Plan? {
   }
 }
 
-fn Search.outcome(self, free: [List<Site>], request: Request) -> Outcome {
+fn Search.outcome(self, db: State, free: [List<Site>], request: Request) -> Outcome {
+  proved require @is_of(db) and @are_free_stages(db, request, free)
+  claim @wish(request).is_answered_by(db, @today, result)
+
   // A leader is never turned away while there's a chain that would suit them.
   claim every sites: List<Site> {
     if availability.launch_problem(request.launch, @today) is none
@@ -94,10 +113,23 @@ fn Search.outcome(self, free: [List<Site>], request: Request) -> Outcome {
     return if free[at].is_empty() { :full_night(night) } else { :pick_not_free(night) }
   }
 
+  prove every rival: Route, limit: Miles {
+    if @wish(request).is_met_by(db, rival, limit) {
+      limit > 0 and chain.is_chain(stages, @sites_of(rival), limit)
+    }
+  } by {
+    route_is_a_chain(self, db, request, free, stages, rival, limit)
+  }
+
   found = chain.gentlest(stages) else return :no_chain
+  route = @route_of(found)
+  proof chain_is_a_route(
+    self, db, request, free, stages, found.sites, route, found.cost.longest_day,
+  )
+  prove @wish(request).needs(db, found.cost.longest_day)
   if found.cost.longest_day > request.daily_limit { return :too_far(found.cost.longest_day) }
 
-  :offer(Booking { request, route: @route_of(found) })
+  :offer(Booking { request, route })
 }
 
 fn Search.swaps(self, free: [List<Site>], request: Request) -> List<List<Stop>> {
@@ -120,6 +152,8 @@ fn Search.week_around(self, db: State, request: Request) -> List<OtherLaunch> {
 }
 
 fn Search.free_stages(self, db: State, request: Request) -> List<List<Site>> {
+  claim @are_free_stages(db, request, result)
+
   var stages: List<List<Site>> = [[landing(@river.put_in)]]
   for index in 0..request.nights {
     stages.push(@free_sites(db, request.night(index), request.people))
@@ -130,6 +164,8 @@ fn Search.free_stages(self, db: State, request: Request) -> List<List<Site>> {
 }
 
 fn Search.free_sites(self, db: State, night: Date, people: Int) -> List<Site> {
+  claim @are_free_sites(db, night, people, result)
+
   var sites = List<Site>()
   for at, (id, camp) in @camps {
     if availability.is_free(db, id, night, people, @own_trip) {
@@ -141,6 +177,8 @@ fn Search.free_sites(self, db: State, night: Date, people: Int) -> List<Site> {
 }
 
 fn Search.keeping_picks(self, take stages: List<List<Site>>) -> List<List<Site>> {
+  claim @keeps_picks(old stages, result)
+
   for night in 0..min(@picks.size, stages.size - 2) {
     pick = @picks[night]
     if not pick.is_empty() { stages[night + 1].retain(site => @camps[site.id].0 == pick) }
@@ -153,6 +191,8 @@ fn Search.keeping_picks(self, take stages: List<List<Site>>) -> List<List<Site>>
 fn landing(place: Place) -> Site { Site { id: -1, mile: place.mile, capacity: 1 } }
 
 fn Search.route_of(self, found: Chain) -> Route {
+  claim @is_route_of(found.sites, result)
+
   stops = found.sites[1..found.sites.size - 1].map(site => @stop_at(site))
   Route { put_in: @river.put_in, stops, take_out: @river.take_out }
 }

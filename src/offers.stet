@@ -1,0 +1,77 @@
+// What the planner has to answer, in terms of the book's rows alone. None of this runs: it's for
+// the claims in planner.stet, and knows nothing of how the search goes about it.
+import time { Date }
+import ../share/booking { Request, Route }
+import ../share/measures { Miles }
+import ./availability { can_be_had }
+import ./planner { Inquiry, Outcome }
+import ./state { State }
+
+pub spec fn asks_for(inquiry: Inquiry, today: Date, request: Request) -> Bool {
+  request.launch == (inquiry.launch else today)
+    and request.people == inquiry.people
+    and request.nights == inquiry.nights
+    and request.daily_limit == inquiry.daily_limit
+}
+
+// All that a leader wants of a route, apart from short days.
+pub spec data Wish { request: Request, picks: List<Text>, own_trip: Text? }
+
+// Nights count from 0.
+pub spec fn Wish.is_free(self, db: State, night: Int, camp_id: Str) -> Bool {
+  can_be_had(db, camp_id, @request.night(night), @request.people, @own_trip)
+}
+
+pub spec fn is_picked(picks: [Text], night: Int, camp_id: Str) -> Bool {
+  night >= picks.size or picks[night] == "" or picks[night] == camp_id
+}
+
+// Whether the leader could have this route, if they'd float `limit` miles a day.
+pub spec fn Wish.is_met_by(self, db: State, route: Route, limit: Miles) -> Bool {
+  availability.is_on_the_map(db, route)
+    and route.stops.size == @request.nights
+    and route.floats_within(limit)
+    and every night in 0..@request.nights {
+      @is_free(db, night, route.stops[night].camp_id)
+        and is_picked(@picks, night, route.stops[night].camp_id)
+    }
+}
+
+// Whether no route that they could have has a longest day that's shorter than this.
+pub spec fn Wish.needs(self, db: State, miles: Miles) -> Bool {
+  every rival: Route, limit: Miles {
+    if @is_met_by(db, rival, limit) { miles <= limit }
+  }
+}
+
+pub spec fn Wish.is_hopeless(self, db: State) -> Bool {
+  every rival: Route, limit: Miles { not @is_met_by(db, rival, limit) }
+}
+
+// Whether this is the least daily limit with which they could have a route.
+pub spec fn Wish.needs_just(self, db: State, miles: Miles) -> Bool {
+  @needs(db, miles) and any route: Route { @is_met_by(db, route, miles) }
+}
+
+pub spec fn Wish.is_answered_by(self, db: State, today: Date, outcome: Outcome) -> Bool {
+  if availability.launch_problem(@request.launch, today) is some(why) {
+    return outcome == :bad_launch(why)
+  }
+
+  match outcome {
+    :offer(booking) => booking.request == @request
+      and @is_met_by(db, booking.route, @request.daily_limit)
+      and @needs(db, booking.route.longest_day())
+    :too_far(miles) => miles > @request.daily_limit and @needs_just(db, miles)
+    :full_night(date) => any night in 0..@request.nights {
+      date == @request.night(night) and every camp_id: Text { not @is_free(db, night, camp_id) }
+    }
+    :pick_not_free(date) => any night in 0..min(@request.nights, @picks.size) {
+      date == @request.night(night)
+        and @picks[night] != ""
+        and not @is_free(db, night, @picks[night])
+    }
+    :no_chain => @is_hopeless(db)
+    :bad_launch(_) => false
+  }
+}
