@@ -43,6 +43,14 @@ pub fn gentlest(stages: [List<Site>]) -> Chain? {
 }
 
 pub fn shortest_longest_day(stages: [List<Site>]) -> Miles? {
+  claim if result is some(miles) {
+    any sites: List<Site> { is_chain(stages, sites, miles) }
+  }
+
+  claim every rival: List<Site>, limit: Miles {
+    if limit >= 0 and is_chain(stages, rival, limit) { result is some(miles) and miles <= limit }
+  }
+
   cheapest(stages, free_up_to: 0)?.cost.longest_day
 }
 

@@ -4,7 +4,7 @@ import time { Date }
 import ../share/booking { Request, Route }
 import ../share/measures { Miles }
 import ./availability { can_be_had }
-import ./planner { Inquiry, Outcome }
+import ./planner { Inquiry, OtherLaunch, Outcome }
 import ./state { State }
 
 pub spec fn asks_for(inquiry: Inquiry, today: Date, request: Request) -> Bool {
@@ -74,4 +74,14 @@ pub spec fn Wish.is_answered_by(self, db: State, today: Date, outcome: Outcome) 
     :no_chain => @is_hopeless(db)
     :bad_launch(_) => false
   }
+}
+
+// `least` is none if no limit would do.
+pub spec fn Wish.has_least_limit(self, db: State, least: Miles?) -> Bool {
+  if least is some(miles) { @needs_just(db, miles) } else { @is_hopeless(db) }
+}
+
+pub spec fn Wish.would_go_like(self, db: State, other: OtherLaunch) -> Bool {
+  moved = Wish { ..self, request: Request { ..@request, launch: other.launch } }
+  moved.has_least_limit(db, other.longest_day)
 }

@@ -62,7 +62,9 @@ export query plan(user: User, db: State, now: Now, inquiry: Inquiry) -> Plan? {
   claim if succeeds and result is some(found) {
     today = db.today(now)
     wish = Wish { request: found.request, picks: inquiry.picks, own_trip: inquiry.trip_id }
-    offers.asks_for(inquiry, today, found.request) and wish.is_answered_by(db, today, found.outcome)
+    offers.asks_for(inquiry, today, found.request)
+      and wish.is_answered_by(db, today, found.outcome)
+      and every other in found.week { wish.would_go_like(db, other) }
   }
 
   // A leader is never offered a chain that would be refused if they reserved it at once.
@@ -113,14 +115,7 @@ fn Search.outcome(self, db: State, free: [List<Site>], request: Request) -> Outc
     return if free[at].is_empty() { :full_night(night) } else { :pick_not_free(night) }
   }
 
-  prove every rival: Route, limit: Miles {
-    if @wish(request).is_met_by(db, rival, limit) {
-      limit > 0 and chain.is_chain(stages, @sites_of(rival), limit)
-    }
-  } by {
-    route_is_a_chain(self, db, request, free, stages, rival, limit)
-  }
-
+  proof routes_are_chains(self, db, request, free, stages)
   found = chain.gentlest(stages) else return :no_chain
   route = @route_of(found)
   proof chain_is_a_route(
@@ -139,16 +134,30 @@ fn Search.swaps(self, free: [List<Site>], request: Request) -> List<List<Stop>> 
 
 // Seven launch dates, with the request's in the middle unless some of those have passed.
 fn Search.week_around(self, db: State, request: Request) -> List<OtherLaunch> {
+  proved require @is_of(db)
+  claim every other in result { @wish(request).would_go_like(db, other) }
+
   first = max(days_after(request.launch, -3), @today)
   var week = List<OtherLaunch>()
   for offset in 0..7 {
     launch = CalendarDay.of(days_after(first, offset)) else break
     if availability.launch_problem(launch, @today) is not none { break }
-    stages = @keeping_picks(@free_stages(db, Request { ..request, launch }))
-    week.push(OtherLaunch { launch, longest_day: chain.shortest_longest_day(stages) })
+    week.push(OtherLaunch { launch, longest_day: @least_limit(db, Request { ..request, launch }) })
   }
 
   week
+}
+
+fn Search.least_limit(self, db: State, request: Request) -> Miles? {
+  proved require @is_of(db)
+  claim @wish(request).has_least_limit(db, result)
+
+  free = @free_stages(db, request)
+  spec before_picks = free
+  stages = @keeping_picks(free)
+  proof routes_are_chains(self, db, request, before_picks, stages)
+  proof chains_are_routes(self, db, request, before_picks, stages)
+  chain.shortest_longest_day(stages)
 }
 
 fn Search.free_stages(self, db: State, request: Request) -> List<List<Site>> {

@@ -128,3 +128,53 @@ proof fn route_is_a_chain(
   prove every day in 0..sites.size { route.mile_at(day) == sites[day].mile }
   prove every day in 0..sites.size { stages[day].has(sites[day]) }
 }
+
+proof fn routes_are_chains(
+  search: Search,
+  db: State,
+  request: Request,
+  free: [List<Site>],
+  stages: [List<Site>],
+) {
+  require search.is_of(db)
+    and search.are_free_stages(db, request, free)
+    and search.keeps_picks(free, stages)
+  claim every route: Route, limit: Miles {
+    if search.wish(request).is_met_by(db, route, limit) {
+      limit > 0 and chain.is_chain(stages, search.sites_of(route), limit)
+    }
+  } by {
+    route_is_a_chain(search, db, request, free, stages, route, limit)
+  }
+}
+
+spec fn Search.route_along(self, sites: [Site]) -> Route {
+  stops = sites[1..sites.size - 1].map(site => @stop_for(site))
+  Route { put_in: @river.put_in, stops, take_out: @river.take_out }
+}
+
+spec fn Search.stop_for(self, site: Site) -> Stop {
+  (camp_id, camp) = @camps.get(site.id) else return Stop { camp_id: "", name: "None", mile: 0 }
+  Stop { camp_id, name: camp.name, mile: camp.mile }
+}
+
+proof fn chains_are_routes(
+  search: Search,
+  db: State,
+  request: Request,
+  free: [List<Site>],
+  stages: [List<Site>],
+) {
+  require search.is_of(db)
+    and search.are_free_stages(db, request, free)
+    and search.keeps_picks(free, stages)
+  claim every sites: List<Site>, limit: Miles {
+    if chain.is_chain(stages, sites, limit) {
+      any route: Route { search.wish(request).is_met_by(db, route, limit) }
+    }
+  } by {
+    prove every night in 0..request.nights { stages[night + 1].has(sites[night + 1]) }
+    prove every night in 0..request.nights { free[night + 1].has(sites[night + 1]) }
+    chain_is_a_route(search, db, request, free, stages, sites, search.route_along(sites), limit)
+  }
+}
