@@ -21,6 +21,10 @@ export mutation save(
   id: Text,
   change: Edit<NotesText>,
 ) -> NotesText {
+  // The text goes nowhere else, such as into a table that everyone can read.
+  claim db.notes.differs_only_at((old db).notes, id)
+    and identical(db, State { ..old db, notes: db.notes })
+
   trip = access.trip_to(:annotate, db, user, id, db.today(now))
   text = change.over(text_of(db, user, id))
   db.notes.put(id, Private(trip.leader_id, Notes { text }))
