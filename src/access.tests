@@ -4,6 +4,7 @@ import server/scenarios { TestClient, anonymous }
 import server/two_worlds
 import ./account { joined, signed_in }
 import ./camps
+import ./closures { close_camp }
 import ./main { play }
 import ./people { invited }
 import ./river
@@ -11,6 +12,8 @@ import ./test_outfit { booking_at, open_outfit, reserve }
 import ./trips { terms_of }
 import ./notes
 import ./sample
+import ./chart
+import ./reset
 
 // This fails if a user can see or change what's another's, or use what's only for staff. It finds
 // each export by itself. What the whole outfit is meant to see is listed as shared.
@@ -63,6 +66,39 @@ test "another leader can't tell whether a trip has notes" with scenarios {
 
     _ = bo.post_call(Server.notes.save(id, Edit.of("", "A guess")))
     try_what_needs_real_arguments(bo)
+  })
+}
+
+// A `:shared` route is for the whole outfit, and not for the public. This finds each route by
+// itself.
+test "a stranger can't tell whether there's a river, a camp, a closure or a trip" with scenarios {
+  set_time_limit(5m)
+
+  // The stranger would try the admin's real password there, which they're given with the scene.
+  sign_in: List<Text> = ["POST /_calls/account/sign_in"]
+  two_worlds.run(play, worlds => {
+    admin = signed_in("admin")
+    _ = worlds.secretly(owner: admin, outsiders: [anonymous()], () => {
+      manager = open_outfit()
+      close_camp(manager, "Elm", 10, 12)
+      id = reserve(manager, "Scouts", 10, ["Cedar"])
+      manager.post_call(Server.notes.save(id, Edit.of("", "Sam is allergic to bees.")))
+    })
+
+    _ = anonymous().post_call(Server.reset.set_password("a-guess", "another-password"))
+  }, except: sign_in)
+}
+
+test "a stranger can't join, and a leader who has been disabled sees no more" with scenarios {
+  play_on_the_river(() => {
+    joining = Server.account.join("Eve", "eve@example.com", "a-password", none)
+    expect anonymous().send(joining) fails e and e.message == "You need an invitation to join."
+
+    (ann, ann_id) = invited("ann")
+    id = reserve(ann, "Scouts", 10, ["Cedar"])
+    signed_in("admin").send(Server.people.set_disabled(ann_id, true))
+    expect ann.send(Server.trips.one(id)) fails e and e.kind is :signed_out
+    expect ann.send(Server.chart.between(none, 14)) fails e and e.kind is :signed_out
   })
 }
 
