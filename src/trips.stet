@@ -31,7 +31,31 @@ pub data ClosedNight { key night: Date, camp_name: Name, reason: Text }
 // so the page sends this in place of an id.
 pub data Terms { id: Text, booking: Booking }
 
+// Whether two bookings have the same dates, group, camps and miles, whatever those are called.
+spec fn goes_the_same_way(booking: Booking, other: Booking) -> Bool {
+  (route, other_route) = (booking.route, other.route)
+  booking.request == other.request
+    and route.stops.size == other_route.stops.size
+    and every i, stop in route.stops { stop.camp_id == other_route.stops[i].camp_id }
+    and every day in 0..=route.stops.size + 1 { route.mile_at(day) == other_route.mile_at(day) }
+}
+
+spec fn finds_closed(db: State, booking: Booking, today: Date, night: Date) -> Bool {
+  index = night.day_number() - booking.request.launch.day_number()
+  night >= today
+    and 0 <= index < booking.route.stops.size
+    and state.is_closed(db.closures, booking.route.stops[index].camp_id, night)
+}
+
 pub fn shown(db: State, user: User, today: Date, id: Str, saved: state.Trip) -> Trip {
+  claim goes_the_same_way(result.booking, saved.booking)
+
+  // A leader is warned of just the nights still to come on which their camp is closed.
+  claim every night: Date {
+    result.closed_nights.any(it => it.night == night)
+      == (saved.canceled_by is none and finds_closed(db, saved.booking, today, night))
+  }
+
   booking = with_current_names(db, saved.booking)
   Trip {
     id,
@@ -47,6 +71,10 @@ pub fn shown(db: State, user: User, today: Date, id: Str, saved: state.Trip) -> 
 }
 
 fn closed_nights(db: State, booking: Booking, today: Date) -> List<ClosedNight> {
+  claim every night: Date {
+    result.any(it => it.night == night) == finds_closed(db, booking, today, night)
+  }
+
   var closed = List<ClosedNight>()
   for index, stop in booking.route.stops {
     night = booking.request.night(index)
@@ -60,6 +88,8 @@ fn closed_nights(db: State, booking: Booking, today: Date) -> List<ClosedNight> 
 
 // A place may have been renamed since the trip was reserved.
 fn with_current_names(db: State, booking: Booking) -> Booking {
+  claim goes_the_same_way(result, booking)
+
   var route = copy booking.route
   for edit stop in route.stops {
     if db.camps.get(stop.camp_id) is some(camp) { stop.name = camp.name }
