@@ -74,18 +74,16 @@ test "another leader can't tell whether a trip has notes" with scenarios {
 test "a stranger can't tell whether there's a river, a camp, a closure or a trip" with scenarios {
   set_time_limit(5m)
 
-  // The stranger would try the admin's real password there, which they're given with the scene.
+  // The stranger would try the members' real passwords there, which they're given with the scene.
   sign_in: List<Text> = ["POST /_calls/account/sign_in"]
   two_worlds.run(play, worlds => {
-    admin = signed_in("admin")
+    (admin, ann) = (signed_in("admin"), joined("ann"))
     _ = worlds.secretly(owner: admin, outsiders: [anonymous()], () => {
       manager = open_outfit()
       close_camp(manager, "Elm", 10, 12)
-      id = reserve(manager, "Scouts", 10, ["Cedar"])
+      id = reserve(ann, "Scouts", 10, ["Cedar"])
       manager.post_call(Server.notes.save(id, Edit.of("", "Sam is allergic to bees.")))
     })
-
-    _ = anonymous().post_call(Server.reset.set_password("a-guess", "another-password"))
   }, except: sign_in)
 }
 
