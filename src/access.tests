@@ -13,7 +13,6 @@ import ./trips { terms_of }
 import ./notes
 import ./sample
 import ./chart
-import ./reset
 
 // This fails if a user can see or change what's another's, or use what's only for staff. It finds
 // each export by itself. What the whole outfit is meant to see is listed as shared.

@@ -95,6 +95,7 @@ export query plan(user: User, db: State, now: Now, inquiry: Inquiry) -> Plan? {
   }
 }
 
+// `db` is only there for the claims.
 fn Search.outcome(self, db: State, free: [List<Site>], request: Request) -> Outcome {
   proved require @is_of(db) and @are_free_stages(db, request, free)
   claim @wish(request).is_answered_by(db, @today, result)
@@ -121,7 +122,6 @@ fn Search.outcome(self, db: State, free: [List<Site>], request: Request) -> Outc
   proof chain_is_a_route(
     self, db, request, free, stages, found.sites, route, found.cost.longest_day,
   )
-  prove @wish(request).needs(db, found.cost.longest_day)
   if found.cost.longest_day > request.daily_limit { return :too_far(found.cost.longest_day) }
 
   :offer(Booking { request, route })

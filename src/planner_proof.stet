@@ -2,6 +2,17 @@
 // of a route.
 part of planner
 
+// ## What each of the planner's steps gives
+
+// Whether the search was set up from this book.
+spec fn Search.is_of(self, db: State) -> Bool {
+  db.river == @river and access.lists_every_camp(db, @camps)
+}
+
+spec fn Search.wish(self, request: Request) -> Wish {
+  Wish { request, picks: @picks, own_trip: @own_trip }
+}
+
 spec fn Search.site_at(self, at: Int) -> Site {
   Site { id: at, mile: @camps[at].1.mile, capacity: @camps[at].1.capacity }
 }
@@ -54,22 +65,7 @@ spec fn Search.is_route_of(self, sites: [Site], route: Route) -> Bool {
     }
 }
 
-spec fn Search.is_of(self, db: State) -> Bool {
-  db.river == @river and access.lists_every_camp(db, @camps)
-}
-
-spec fn Search.wish(self, request: Request) -> Wish {
-  Wish { request, picks: @picks, own_trip: @own_trip }
-}
-
-spec fn Search.site_of(self, stop: Stop) -> Site {
-  at = @camps.find_where(((id, _)) => id == stop.camp_id) else return landing(@river.put_in)
-  @site_at(at)
-}
-
-spec fn Search.sites_of(self, route: Route) -> List<Site> {
-  [landing(route.put_in)] + route.stops.map(stop => @site_of(stop)) + [landing(route.take_out)]
-}
+// ## Every chain is a route that the leader could have, so an offer is free
 
 proof fn chain_is_a_route(
   search: Search,
@@ -92,60 +88,10 @@ proof fn chain_is_a_route(
     free[night + 1].has(sites[night + 1]) and search.is_picked(night, sites[night + 1])
   }
 
+  // Each of the route's places is at the same mile as the chain's site.
   prove every day in 0..sites.size { route.mile_at(day) == sites[day].mile }
   prove route.floats_within(limit)
   prove availability.is_on_the_map(db, route)
-}
-
-proof fn route_is_a_chain(
-  search: Search,
-  db: State,
-  request: Request,
-  free: [List<Site>],
-  stages: [List<Site>],
-  route: Route,
-  limit: Miles,
-) {
-  require search.is_of(db)
-    and search.are_free_stages(db, request, free)
-    and search.keeps_picks(free, stages)
-  require search.wish(request).is_met_by(db, route, limit)
-  claim limit > 0 and chain.is_chain(stages, search.sites_of(route), limit)
-
-  spec sites = search.sites_of(route)
-  prove 0 < route.mile_at(1) - route.mile_at(0) <= limit
-  prove sites.size == request.nights + 2
-  prove every night in 0..request.nights {
-    site = sites[night + 1]
-    0 <= site.id < search.camps.size
-      and site == search.site_at(site.id)
-      and search.camps[site.id].0 == route.stops[night].camp_id
-      and site.mile == route.stops[night].mile
-  }
-
-  prove every night in 0..request.nights { free[night + 1].has(sites[night + 1]) }
-  prove every night in 0..request.nights { stages[night + 1].has(sites[night + 1]) }
-  prove every day in 0..sites.size { route.mile_at(day) == sites[day].mile }
-  prove every day in 0..sites.size { stages[day].has(sites[day]) }
-}
-
-proof fn routes_are_chains(
-  search: Search,
-  db: State,
-  request: Request,
-  free: [List<Site>],
-  stages: [List<Site>],
-) {
-  require search.is_of(db)
-    and search.are_free_stages(db, request, free)
-    and search.keeps_picks(free, stages)
-  claim every route: Route, limit: Miles {
-    if search.wish(request).is_met_by(db, route, limit) {
-      limit > 0 and chain.is_chain(stages, search.sites_of(route), limit)
-    }
-  } by {
-    route_is_a_chain(search, db, request, free, stages, route, limit)
-  }
 }
 
 spec fn Search.route_along(self, sites: [Site]) -> Route {
@@ -153,6 +99,7 @@ spec fn Search.route_along(self, sites: [Site]) -> Route {
   Route { put_in: @river.put_in, stops, take_out: @river.take_out }
 }
 
+// The sites of a chain are always camps, so its proof never meets the made-up stop.
 spec fn Search.stop_for(self, site: Site) -> Stop {
   (camp_id, camp) = @camps.get(site.id) else return Stop { camp_id: "", name: "None", mile: 0 }
   Stop { camp_id, name: camp.name, mile: camp.mile }
@@ -173,8 +120,65 @@ proof fn chains_are_routes(
       any route: Route { search.wish(request).is_met_by(db, route, limit) }
     }
   } by {
-    prove every night in 0..request.nights { stages[night + 1].has(sites[night + 1]) }
-    prove every night in 0..request.nights { free[night + 1].has(sites[night + 1]) }
     chain_is_a_route(search, db, request, free, stages, sites, search.route_along(sites), limit)
+  }
+}
+
+// ## Every such route is a chain, so the search has missed none
+
+spec fn Search.site_of(self, stop: Stop) -> Site {
+  at = @camps.find_where(((id, _)) => id == stop.camp_id) else return landing(@river.put_in)
+  @site_at(at)
+}
+
+spec fn Search.sites_of(self, route: Route) -> List<Site> {
+  [landing(route.put_in)] + route.stops.map(stop => @site_of(stop)) + [landing(route.take_out)]
+}
+
+proof fn route_is_a_chain(
+  search: Search,
+  db: State,
+  request: Request,
+  free: [List<Site>],
+  stages: [List<Site>],
+  route: Route,
+  limit: Miles,
+) {
+  require search.is_of(db)
+    and search.are_free_stages(db, request, free)
+    and search.keeps_picks(free, stages)
+  require search.wish(request).is_met_by(db, route, limit)
+  claim limit > 0 and chain.is_chain(stages, search.sites_of(route), limit)
+
+  spec sites = search.sites_of(route)
+  prove sites.size == request.nights + 2
+  prove every night in 0..request.nights {
+    site = sites[night + 1]
+    0 <= site.id < search.camps.size
+      and site == search.site_at(site.id)
+      and search.camps[site.id].0 == route.stops[night].camp_id
+      and site.mile == route.stops[night].mile
+  }
+
+  prove every night in 0..request.nights { free[night + 1].has(sites[night + 1]) }
+  prove every night in 0..request.nights { stages[night + 1].has(sites[night + 1]) }
+}
+
+proof fn routes_are_chains(
+  search: Search,
+  db: State,
+  request: Request,
+  free: [List<Site>],
+  stages: [List<Site>],
+) {
+  require search.is_of(db)
+    and search.are_free_stages(db, request, free)
+    and search.keeps_picks(free, stages)
+  claim every route: Route, limit: Miles {
+    if search.wish(request).is_met_by(db, route, limit) {
+      limit > 0 and chain.is_chain(stages, search.sites_of(route), limit)
+    }
+  } by {
+    route_is_a_chain(search, db, request, free, stages, route, limit)
   }
 }
