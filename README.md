@@ -14,20 +14,35 @@ Open http://127.0.0.1:8081, sign in, and set up your river. There's a sample one
     stet test --scripts    # runs the tests, and tries the built server, for which it needs Python 3
 
 ## What's proved
-- **The search finds the gentlest chain.** Given each night's free camps, its chain goes downstream, no other has a shorter longest day, and a leader always gets an offer if some chain is within their limit. Listing the free camps, applying the leader's picks, settling ties and turning the chain into a route are only tested.
+A camp is *free* on a night if it's listed, holds the group, isn't closed, and no other trip has it.
+
+- **The offer is the gentlest chain that's free in the book.** It's for the date, group and nights that were asked for, has the leader's picks, and passes the check before a reservation. No other such chain has a shorter longest day. A leader gets an offer whenever the launch date is allowed and some chain is within their limit. Otherwise the reason that they're given is true, and a limit that's suggested is the least that would do, as is the figure for each nearby date. Settling ties, listing the camps to swap in and choosing the nearby dates are only tested.
 - **Every day of a trip goes downstream and is within its limit,** including the first and the last. That's proved of any Booking, and the type is checked whenever one is made or received.
-- **A chain only passes the check before a reservation if no other trip has any of its camps on those nights.** Working out each night's date is only tested. On every save, the store also checks a unique index of camps and nights.
-- **No mutation can break the rules in src/rules.stet.** They say who may change what, that a reserved camp was big enough and open, that a launch date hadn't passed, and that nothing is moved from under a trip. Working out today's date on the river, whether a trip has launched, which closure covers a night and which trips still need a camp or the river is only tested.
-- **A trip's notes can only be opened for their owner or a manager.** That a reply gives away nothing else about them is only tested.
+- **No change puts two trips in one camp on one night.** The store also checks that by a unique index, at each save and each start.
+- **A chain is saved whole or not at all.** Reserving is accepted exactly when the launch date is allowed, the route matches the river's list and every camp is free. Reserving, changing or canceling saves what was asked for and touches no other trip, and a refusal saves nothing. That a good change or cancellation is accepted is only tested, and so is the exact limit of three years ahead.
+- **No change takes away what a trip is counting on.** Its put-in and take-out stay at their miles until it's off the river, and each camp that's still to come stays listed, at its mile and big enough. It can be closed, and the trip is then warned of just those nights.
+- **No mutation can break the rules in src/rules.stet.** They say who may change what, that a reserved camp was big enough and open, that a launch date hadn't passed, and that a trip's camps and dates are fixed after its launch day. The helpers that they share with the mutations are proved too: each night's date, whether a trip has launched, whether a camp is closed, and which trips still need a camp or the river. That the rules refuse what they should, and which rank is a manager's, is only tested.
+- **A trip is sent to the page with the dates, camps and miles that were saved.** Which trips are in a list or on the chart is only tested.
+- **A leader learns nothing of the notes on someone else's trip,** not even whether it has any, from a query about the river, its camps or its trips, or by trying to save a guess. Saving notes changes nothing else in the book. The other exports, including any that isn't listed in src/privacy.stet, are only tested for such a leak.
+- **Nobody can join by themselves.** Invitations and signing in are only tested.
+
+### Where the proofs stop
+- They take today's date on the river as given. Working it out from the time zone is only tested, and a manager who changes the zone can put it back to a day that had passed.
+- They say nothing of a call that panics, which saves nothing, or of how long a reply takes.
+- They're about this build's changes, starting from an empty book. Rows that another release saved are only checked by their types and the unique index.
+- They trust Stet's store to do what it says, and its sign-in to say who is calling.
 
 ## What's only tested
-- That a good reservation is accepted and saved whole and once, through races, lost replies, crashes and restarts.
-- That a stranger sees nothing, and that the server refuses whatever the page hides.
+- That the server accepts and refuses the same reservations, changes, cancellations, closures and camp sizes as a plain list of trips does, over days of made-up calls.
+- That the planner's ties, swaps and nearby dates are what trying every chain gives, on made-up rivers of up to eight camps.
+- That a reservation is saved once, through races, lost replies, crashes and restarts.
+- That a stranger sees nothing on any route, and that the server refuses whatever the page hides.
 - Everything on the page, including the chart, whose marks the tests read back by their positions.
+- That a printout has every day and all of the notes, and no buttons. The tests can't see the browser's print dialog open, or where the sheets break.
 - The largest river, of 300 camps, on the built server. A plan for 30 nights took about 0.1 s there.
 
 ## Finding your way
-- src/ is the server. Start with state.stet for the data, rules.stet for how it may change, access.stet for who may do what, and chain.stet for the search.
+- src/ is the server. Start with state.stet for the data, rules.stet for how it may change, access.stet for who may do what, and chain.stet for the search. offers.stet says what the planner has to answer, and planner_proof.stet and privacy.stet are only for proofs.
 - share/ has the types that both sides use, such as Booking. site/ is the page, which starts in site/src/app.stet.
 - After changing a saved type, run `stet accept`.
 
