@@ -4,6 +4,7 @@ import ./account { joined, signed_in }
 import ./camps { Camp }
 import ./main { play }
 import ./test_outfit { open_outfit, reserve }
+import ./trips
 
 with scenarios
 
@@ -106,5 +107,40 @@ test "the take-out can't be moved under a trip by correcting the time zone in th
       and e.message.starts_with("“Scouts” is counting on these miles.")
     wait(7h)
     save_river(manager, with_take_out(45))
+  })
+}
+
+test "nor can it be moved in one save, and the time zone corrected in the next" {
+  play(() => {
+    manager = open_outfit()
+    save_river(manager, Settings { ..test_river, time_zone: "UTC" })
+    id = reserve(manager, "Scouts", 1, ["Cedar"])
+    wait(39h)  // It's now March 3 in UTC, but in Denver it's 17:00 on the trip's take-out day.
+    save_river(manager, Settings { ..with_take_out(45), time_zone: "UTC" })
+    expect save_river(manager, with_take_out(45)) fails e and e.field == "time_zone"
+    expect manager.send(Server.trips.one(id)).phase is :finished
+    wait(7h)
+    save_river(manager, with_take_out(45))
+  })
+}
+
+test "a time zone that's a day ahead doesn't free the camp that a trip has tonight" {
+  play(() => {
+    manager = open_outfit()
+    _ = reserve(manager, "Scouts", 1, ["Cedar"])
+    wait(6h)  // It's now 08:00 on launch day in Denver, and March 2 in Auckland.
+    expect save_river(manager, Settings { ..test_river, time_zone: "Pacific/Auckland" }) fails e
+      and e.field == "time_zone"
+  })
+}
+
+test "a time zone that's a day behind doesn't let a trip that has launched be changed" {
+  play(() => {
+    manager = open_outfit()
+    id = reserve(manager, "Scouts", 1, ["Birch", "Elm"])
+    wait(23h)  // It's now 01:00 on March 2 in Denver, and still March 1 in Honolulu.
+    expect save_river(manager, Settings { ..test_river, time_zone: "Pacific/Honolulu" }) fails e
+      and e.field == "time_zone"
+    expect not manager.send(Server.trips.one(id)).may.has(:change)
   })
 }
