@@ -14,6 +14,7 @@ pub State is saved_state.Stored {
     // A new table won't compile until it's listed here, which is a reminder to give it a rule.
     State { names: _, river: _, camps: _, closures: _, trips: _, notes: _ } = after
     today = before.today(tx.now)
+    new_today = after.today(tx.now)  // It differs only if the time zone has changed.
 
     kept_names =
       tx.keeps_rule("only a manager can set someone else's name", names_are_own(before, after, tx))
@@ -72,14 +73,15 @@ pub State is saved_state.Stored {
 
     kept_ends = tx.keeps_rule(
       "the put-in and take-out don't move while there are trips",
-      ends_stay_put(before, after, min(today, after.today(tx.now))),  // in either time zone
+      ends_stay_put(before, after, min(today, new_today)),  // in either time zone
     )
     proved require kept_ends
 
-    // These two say what harm the rules are there to prevent. They're proved, and never run.
+    // These say what harm the rules are there to prevent. They're proved, and never run.
     if not tx.skips_proof {
       proved require if before.shares_no_camp() { after.shares_no_camp() }
-      proved require if before.awaits_its_trips(today) { after.awaits_its_trips(today) }
+      proved require if before.awaits_its_trips(today) { after.awaits_its_trips(new_today) }
+      proved require after.finds_trips_alike_on(today, new_today)
     }
   }
 }
@@ -110,6 +112,18 @@ spec fn State.awaits_its_trips(self, today: Date) -> Bool {
               and camp.capacity >= request.people
           }
         }
+    }
+  }
+}
+
+// Whether each trip has come as far on one date as on the other. It has launched on both or on
+// neither, and has the same nights still to come.
+spec fn State.finds_trips_alike_on(self, date: Date, other_date: Date) -> Bool {
+  every id: Text {
+    if @trips.row(id) is some(trip) {
+      trip.phase(date) == trip.phase(other_date) and every camp_id: Text, night: Date {
+        if trip.holds(camp_id, night) { (night >= date) == (night >= other_date) }
+      }
     }
   }
 }
