@@ -13,7 +13,7 @@
 4. A chain is saved whole or not at all. If any camp was just taken, none of it is saved, and a trip that was being changed keeps the camps that it had.
 5. The chain that's offered has the shortest longest day of all the free chains that include any camps the leader has picked.
 6. Nobody reserves a camp that's too small for their group, or one that's closed that night.
-7. Nothing that a trip is counting on is changed under it. While a camp is reserved, it can't be removed, moved, or made too small for the group, and the put-in and take-out stay at their miles until every trip is off the river.
+7. Nothing that a trip is counting on is changed under it. While a camp is reserved, it can't be removed, moved, or made too small for the group, and the put-in and take-out stay at their miles until every trip is off the river. A change of time zone never changes the date for a trip that's on the river.
 8. Nobody reserves a launch date that has passed, or changes a trip's camps or dates after its launch day.
 9. Only managers change the river, its camps and their closures.
 10. Only a trip's leader or a manager can change it, cancel it, or read or write its notes. Nobody reserves in someone else's name.
@@ -26,7 +26,7 @@
 - A camp takes one trip a night, however much room is left over. A night goes by the date of its evening.
 - Of chains with the same longest day, the one with the most even days is offered, and then the one with the smallest camps.
 - If the offer changes while a leader is looking at it, their first press of Reserve only tells them so.
-- Dates are the river's, in the time zone that a manager sets. Changing the zone can put today's date back or forward, and every rule then goes by the new date. A save that also moves the put-in or take-out needs every trip to be off the river in both zones.
+- Dates are the river's, in the time zone that a manager sets. A new zone is refused if it would change today's date while a trip is on the river on either date, and can be set at an hour when the two zones agree. With nobody on the river it can put the date back or forward, and every rule then goes by the new date.
 - A trip can launch today, or less than three years ahead.
 - A trip has 1 to 30 nights and up to 200 people. Miles go to one decimal place.
 - A river has up to 300 camps, each with its own name, strictly between the put-in and the take-out.

@@ -3,6 +3,7 @@ import calls { Edit }
 import time
 import tzdata
 import server/backend { Now, Staff, User }
+import ../share/calendar { short_date }
 import ../share/measures { Name, Place }
 import ./access
 import ./state { State }
@@ -41,13 +42,20 @@ export mutation save(_: Staff, edit db: State, now: Now, change: Edit<Settings?>
   river = state.River { name, put_in, take_out, time_zone: zone_name }
   (old_ends, old_today) = (db.river?.ends(), db.today(now))
   db.river = river
-
-  // A new time zone can put the date back, to a day on which a trip is still on the river.
-  if old_ends != river.ends() {
-    check_ends_can_move(db, river, min(old_today, db.today(now)))
-  }
-
+  if old_ends != river.ends() { check_ends_can_move(db, river, old_today) }
+  check_date_can_move(db, old_today, db.today(now))
   settings
+}
+
+// A new time zone can put today's date back or forward. A trip would then launch for a second time,
+// or lose the camp that it has tonight.
+fn check_date_can_move(db: State, today: time.Date, new_today: time.Date) {
+  if new_today != today and db.trips_between(today, new_today).first() is some((_, trip)) {
+    fail calls.invalid(
+      "It's {short_date(new_today)} there, which would change the date for “{trip.name}” on the river. Try again at an hour when both zones have the same date.",
+      field: "time_zone",
+    )
+  }
 }
 
 fn check_ends_can_move(db: State, moved: state.River, today: time.Date) {

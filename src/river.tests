@@ -4,7 +4,7 @@ import ./account { joined, signed_in }
 import ./camps { Camp }
 import ./main { play }
 import ./test_outfit { open_outfit, reserve }
-import ./trips
+import ./trips { terms_of }
 
 with scenarios
 
@@ -104,7 +104,7 @@ test "the take-out can't be moved under a trip by correcting the time zone in th
     _ = reserve(manager, "Scouts", 1, ["Cedar"])
     wait(39h)  // It's now March 3 in UTC, but in Denver it's 17:00 on the trip's take-out day.
     expect save_river(manager, with_take_out(45)) fails e
-      and e.message.starts_with("“Scouts” is counting on these miles.")
+      and e.message.starts_with("It's Mar 2 there, which would change the date for “Scouts”")
     wait(7h)
     save_river(manager, with_take_out(45))
   })
@@ -142,5 +142,19 @@ test "a time zone that's a day behind doesn't let a trip that has launched be ch
     expect save_river(manager, Settings { ..test_river, time_zone: "Pacific/Honolulu" }) fails e
       and e.field == "time_zone"
     expect not manager.send(Server.trips.one(id)).may.has(:change)
+  })
+}
+
+test "the time zone can change today's date if no trip is on the river on either date" {
+  play(() => {
+    manager = open_outfit()
+    _ = reserve(manager, "Gone", 1, ["Cedar"])
+    _ = reserve(manager, "To come", 5, ["Cedar"])
+    manager.send(Server.trips.cancel(terms_of(manager, reserve(manager, "Off", 3, ["Cedar"]))))
+    wait(54h)  // It's now 08:00 on March 3 in Denver, and March 4 in Auckland.
+    for (time_zone, day) in [("Pacific/Auckland", 4), ("America/Denver", 3)] {
+      save_river(manager, Settings { ..test_river, time_zone })
+      expect manager.send(Server.river.overview()).today.day == day
+    }
   })
 }

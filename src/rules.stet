@@ -73,9 +73,15 @@ pub State is saved_state.Stored {
 
     kept_ends = tx.keeps_rule(
       "the put-in and take-out don't move while there are trips",
-      ends_stay_put(before, after, min(today, new_today)),  // in either time zone
+      ends_stay_put(before, after, today),
     )
     proved require kept_ends
+
+    kept_today = tx.keeps_rule(
+      "today's date doesn't change while a trip is on the river",
+      new_today == today or after.trips_between(today, new_today).is_empty(),
+    )
+    proved require kept_today
 
     // These say what harm the rules are there to prevent. They're proved, and never run.
     if not tx.skips_proof {

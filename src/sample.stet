@@ -44,7 +44,7 @@ const sample_camps = [
 ]
 
 export mutation load(_: Staff, edit db: State, edit tx: Tx) {
-  if db.river is not none or db.camps.size() > 0 {
+  if db.river is not none or db.camps.size() > 0 or db.trips.size() > 0 {
     fail calls.invalid("The river has already been set up, so the sample wasn't loaded.")
   }
 

@@ -171,6 +171,27 @@ pub fn State.trips_from(self, date: Date) -> List<(Text, Trip)> {
   @trips.all_by(it => it.take_out_day).from(date.day_number()).to_list()
 }
 
+// The trips that haven't been canceled, and are on the river on either of these dates or between
+// them, by id.
+pub fn State.trips_between(self, date: Date, other_date: Date) -> List<(Text, Trip)> {
+  spec first = min(date, other_date)
+  spec last = max(date, other_date)
+  claim every (id, trip) in result {
+    @trips.row(id) == trip and trip.needs_river(first) and trip.booking.request.launch <= last
+  }
+
+  claim every id: Text {
+    if @trips.row(id) is some(trip)
+        and trip.needs_river(first)
+        and trip.booking.request.launch <= last {
+      result.has((id, trip))
+    }
+  }
+
+  @trips_from(min(date, other_date))
+    .filter(((_, trip)) => trip.booking.request.launch <= max(date, other_date))
+}
+
 // The trips that stay at a camp on this night or later, by id.
 pub fn State.guests_from(self, camp_id: Str, night: Date) -> List<(Text, Trip)> {
   claim every (id, trip) in result { @trips.row(id) == trip and trip.needs_camp(camp_id, night) }
