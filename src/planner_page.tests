@@ -95,6 +95,33 @@ test "an offer that changed on the screen isn't reserved by the first press" {
   })
 }
 
+test "a limit that can't be read isn't reserved as the one before it" {
+  play(() => {
+    manager = open_outfit()
+    tab = manager.open_tab(two_nights)
+    tab.type("Trip name", "Gentle")
+    tab.type("Longest day, in miles", "12.25")
+    tab.click(reserve_button)
+    expect trip_names(manager).is_empty()
+    expect tab.is_visible("Enter a distance in miles, such as 15 or 12.5.")
+  })
+}
+
+test "the old offer isn't reserved while the answer for a new date is on its way" {
+  play(() => {
+    manager = open_outfit()
+    tab = manager.open_tab(two_nights)
+    tab.type("Trip name", "Later")
+    tab.set_network(:lost_request(2), only: "/planner/plan")
+    tab.type("Launch date", "2027-03-20")
+    tab.click(reserve_button)
+    wait(30s)
+    expect trip_names(manager).is_empty()
+    tab.click(reserve_button)
+    expect tab.is_visible("Mar 20 – Mar 22, 2027 · led by Admin")
+  })
+}
+
 test "a trip is reserved once, whatever the network does" {
   play(() => {
     manager = open_outfit()
