@@ -1,0 +1,100 @@
+// What a press saves, for a new trip and for a change. The proofs begin at the request that the
+// server is sent, so only these tie that to what the leader entered and read.
+import test_tabs { BrowserTab, css }
+import server/scenarios { TestClient, wait }
+import ../share/booking { Booking }
+import ./main { play }
+import ./planner
+import ./test_outfit { camp_named, open_outfit, reserve }
+import ./trips
+
+with scenarios, test_tabs
+
+const save_button = "form button.primary"
+
+// Opens the planner at this address, ready to save a trip that's called "Mine".
+fn open_planner(leader: TestClient, address: Str, is_change: Bool) -> BrowserTab {
+  if is_change {
+    return leader.open_tab("{address}&trip={reserve(leader, "Mine", 28, ["Dogwood"])}")
+  }
+
+  tab = leader.open_tab(address)
+  tab.type("Trip name", "Mine")
+  tab
+}
+
+fn my_booking(leader: TestClient) -> Booking? {
+  leader.send(Server.trips.list(false)).first_where(trip => trip.name == "Mine")?.booking
+}
+
+const field_labels: List<Text> = [
+  "Launch date",
+  "People, with guides",
+  "Nights",
+  "Longest day, in miles",
+]
+
+// Each has a field's label, what's typed in it, and whether that makes a request.
+const entries: List<(Text, Text, Bool)> = [
+  ("Launch date", "2027-03-20", true),
+  ("Launch date", "3027-03-10", false),
+  ("Launch date", "", false),
+  ("People, with guides", "14", true),
+  ("People, with guides", "250", false),
+  ("People, with guides", "", false),
+  ("Nights", "3", true),
+  ("Nights", "2.5", false),
+  ("Nights", "", false),
+  ("Longest day, in miles", "15.5", true),
+  ("Longest day, in miles", "12.25", false),
+  ("Longest day, in miles", "12 mi", false),
+  ("Longest day, in miles", "", false),
+]
+
+test "a press saves just what the fields say, or else nothing" {
+  set_time_limit(3m)
+  play(() => {
+    leader = open_outfit()
+    address = "/plan?launch=2027-03-10&people=8&nights=2&miles=20"
+    tab = open_planner(leader, address, is_change: each(false, true))
+    (label, text, is_valid) = entries[each(0..entries.size)]
+    is_answer_late = is_valid and each(false, true)
+    before = my_booking(leader)
+
+    if is_answer_late { tab.set_network(:lost_request(3), only: "/planner/plan") }
+    tab.type(label, text)
+    entered = field_labels.map(it => tab.value(it))
+    tab.click(css(save_button))
+    wait(30s)
+    if not is_valid or is_answer_late { expect my_booking(leader) == before }
+    if not is_valid { return }
+
+    if is_answer_late { tab.click(css(save_button)) }
+    saved = my_booking(leader)?.request else panic("a good request is saved")
+    expect ["{saved.launch}", "{saved.people}", "{saved.nights}", "{saved.daily_limit}"] == entered
+  })
+}
+
+test "a press doesn't save the old offer while the answer for a pick or a nearby date is late" {
+  play(() => {
+    leader = open_outfit()
+    address = "/plan?launch=2027-03-10&people=8&nights=2&miles=20"
+    tab = open_planner(leader, address, is_change: each(false, true))
+    (is_pick, before) = (each(false, true), my_booking(leader))
+    tab.set_network(:lost_request(3), only: "/planner/plan")
+    if is_pick {
+      tab.type("Pick a camp for night 2", camp_named(leader, "Fir").id)
+    } else {
+      tab.click(css(".week small", text: "Thu, Mar 11"))
+    }
+
+    tab.click(css(save_button))
+    wait(30s)
+    expect my_booking(leader) == before
+
+    tab.click(css(save_button))
+    saved = my_booking(leader) else panic("the new offer is saved")
+    expect (saved.request.launch.day, Text(saved.route.stops[1].name))
+      == if is_pick { (10, "Fir") } else { (11, "Elm") }
+  })
+}
