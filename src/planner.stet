@@ -37,8 +37,8 @@ pub type Outcome =
 pub data OtherLaunch { key launch: CalendarDay, longest_day: Miles? }
 
 pub data Plan {
+  inquiry: Inquiry,  // What this answers, since a screen may have asked something else by now.
   request: Request,
-  picks: List<Text>,
   outcome: Outcome,
   swaps: List<List<Stop>>,  // For each night, the camps that could be picked.
   week: List<OtherLaunch>,
@@ -62,7 +62,8 @@ export query plan(user: User, db: State, now: Now, inquiry: Inquiry) -> Plan? {
   claim if succeeds and result is some(found) {
     today = db.today(now)
     wish = Wish { request: found.request, picks: inquiry.picks, own_trip: inquiry.trip_id }
-    offers.asks_for(inquiry, today, found.request)
+    found.inquiry == inquiry
+      and offers.asks_for(inquiry, today, found.request)
       and wish.is_answered_by(db, today, found.outcome)
       and every other in found.week { wish.would_go_like(db, other) }
   }
@@ -85,8 +86,8 @@ export query plan(user: User, db: State, now: Now, inquiry: Inquiry) -> Plan? {
   others.trips.retain(trip => trip_id != trip.id)
   free = search.free_stages(db, request)
   Plan {
+    inquiry,
     request,
-    picks,
     outcome: search.outcome(db, free, request),
     swaps: search.swaps(free, request),
     week: search.week_around(db, request),

@@ -103,7 +103,7 @@ test "a limit that can't be read isn't reserved as the one before it" {
     tab.type("Longest day, in miles", "12.25")
     tab.click(reserve_button)
     expect trip_names(manager).is_empty()
-    expect tab.is_visible("Enter a distance in miles, such as 15 or 12.5.")
+    expect tab.texts(css(".request > :last-child .field-error")) == ["This isn't valid."]
   })
 }
 

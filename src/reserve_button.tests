@@ -4,12 +4,12 @@ import test_tabs { BrowserTab, css }
 import server/scenarios { TestClient, wait }
 import ../share/booking { Booking }
 import ./main { play }
-import ./planner
 import ./test_outfit { camp_named, open_outfit, reserve }
 import ./trips
 
 with scenarios, test_tabs
 
+const two_nights = "/plan?launch=2027-03-10&people=8&nights=2&miles=20"
 const save_button = "form button.primary"
 
 // Opens the planner at this address, ready to save a trip that's called "Mine".
@@ -55,8 +55,7 @@ test "a press saves just what the fields say, or else nothing" {
   set_time_limit(3m)
   play(() => {
     leader = open_outfit()
-    address = "/plan?launch=2027-03-10&people=8&nights=2&miles=20"
-    tab = open_planner(leader, address, is_change: each(false, true))
+    tab = open_planner(leader, two_nights, is_change: each(false, true))
     (label, text, is_valid) = entries[each(0..entries.size)]
     is_answer_late = is_valid and each(false, true)
     before = my_booking(leader)
@@ -78,8 +77,7 @@ test "a press saves just what the fields say, or else nothing" {
 test "a press doesn't save the old offer while the answer for a pick or a nearby date is late" {
   play(() => {
     leader = open_outfit()
-    address = "/plan?launch=2027-03-10&people=8&nights=2&miles=20"
-    tab = open_planner(leader, address, is_change: each(false, true))
+    tab = open_planner(leader, two_nights, is_change: each(false, true))
     (is_pick, before) = (each(false, true), my_booking(leader))
     tab.set_network(:lost_request(3), only: "/planner/plan")
     if is_pick {
@@ -96,5 +94,15 @@ test "a press doesn't save the old offer while the answer for a pick or a nearby
     saved = my_booking(leader) else panic("the new offer is saved")
     expect (saved.request.launch.day, Text(saved.route.stops[1].name))
       == if is_pick { (10, "Fir") } else { (11, "Elm") }
+  })
+}
+
+test "Enter in one of the request's fields saves nothing" {
+  play(() => {
+    leader = open_outfit()
+    tab = open_planner(leader, two_nights, is_change: each(false, true))
+    before = my_booking(leader)
+    for label in field_labels { tab.press_in(label, "enter") }
+    expect my_booking(leader) == before
   })
 }

@@ -10,7 +10,7 @@ import ./words
 
 // The offer follows other people's reservations. If one of those has changed it, the first press
 // only says so, and nobody reserves camps that they haven't read.
-pub view ReserveForm(booking: Booking, replacing: Trip?, edit name: Text) {
+pub view ReserveForm(booking: Booking, replacing: Trip?, is_outdated: Bool, edit name: Text) {
   live decision = calls.deciding_on(booking)
   live current =
     calls.deciding_on(Terms { id: replacing?.id else "", booking: replacing?.booking else booking })
@@ -18,6 +18,10 @@ pub view ReserveForm(booking: Booking, replacing: Trip?, edit name: Text) {
 
   // allow(unchecked-edit): the refusal has already told them to read the offer again.
   fn offer() -> Seen<Booking> {
+    if is_outdated {
+      fail calls.invalid("The offer for what you've entered hasn't come yet.")
+    }
+
     if @was_told { Seen.of(booking) } else { @decision.seen }
   }
 
@@ -28,6 +32,7 @@ pub view ReserveForm(booking: Booking, replacing: Trip?, edit name: Text) {
 
   if replacing is some(trip) {
     <form
+      id="reserve"
       on.submit={
         await Server.trips.change(@current.seen, offer()) catch refusal { pass_on(refusal) }
         show_trip(trip.id)
@@ -37,6 +42,7 @@ pub view ReserveForm(booking: Booking, replacing: Trip?, edit name: Text) {
     </form>
   } else {
     <form
+      id="reserve"
       on.submit={
         id = await Server.trips.reserve(offer(), form) catch refusal { pass_on(refusal) }
         show_trip(id)

@@ -24,15 +24,7 @@ view PlanScreen(
   edit miles: DailyLimit = 20,
   edit camps: Text = "",
 ) at "/plan" in Shell {
-  live answer = await Server.planner.plan(Inquiry {
-    launch: @launch,
-    people: @people,
-    nights: @nights,
-    daily_limit: @miles,
-    trip_id: trip,
-    picks: picks.read(@camps),
-  })
-
+  live answer = await Server.planner.plan(inquiry(@launch, @people, @nights, @miles, trip, @camps))
   live listed_camps = await Server.camps.list()
   live is_manager = await Server.account.is_staff()
   var trip_name = ""
@@ -44,16 +36,33 @@ view PlanScreen(
     plan = @answer else return
     offer: Booking? = if plan.outcome is :offer(booking) { booking } else { none }
     <Heading replacing={plan.replacing} on.keep={@camps = picks.of_route(value)}/>
-    <div class="card request">
+    // A field that can't be read keeps its last value, and so the last offer. These belong to the
+    // form that reserves, so that such a field stops it. Enter in one of them doesn't send it.
+    <div class="card request" on.keydown.enter.prevent={}>
       <Field
         label="Launch date"
+        form="reserve"
+        required
         type="date"
         value={@launch else plan.request.launch}
         on.change={@launch = value}
       />
-      <Field label="People, with guides" type="number" min="1" value={edit @people}/>
-      <Field label="Nights" type="number" min="1" value={edit @nights}/>
-      <Field label="Longest day, in miles" inputmode="decimal" value={edit @miles}/>
+      <Field
+        label="People, with guides"
+        form="reserve"
+        required
+        type="number"
+        min="1"
+        value={edit @people}
+      />
+      <Field label="Nights" form="reserve" required type="number" min="1" value={edit @nights}/>
+      <Field
+        label="Longest day, in miles"
+        form="reserve"
+        required
+        inputmode="decimal"
+        value={edit @miles}
+      />
     </div>
     <Week plan={plan} on.choose={@launch = value}/>
     if not @camps.is_empty() {
@@ -73,8 +82,9 @@ view PlanScreen(
           <ReserveForm
             booking={booking}
             replacing={plan.replacing}
+            is_outdated={plan.inquiry != inquiry(@launch, @people, @nights, @miles, trip, @camps)}
             name={edit @trip_name}
-            key={(booking.request, plan.picks, plan.replacing?.id)}
+            key={(booking.request, plan.inquiry.picks, plan.replacing?.id)}
           />
         </div>
       } else {
@@ -88,6 +98,17 @@ view PlanScreen(
       />
     </div>
   </main>
+}
+
+fn inquiry(
+  launch: CalendarDay?,
+  people: People,
+  nights: Nights,
+  daily_limit: DailyLimit,
+  trip_id: Text?,
+  camps: Str,
+) -> Inquiry {
+  Inquiry { launch, people, nights, daily_limit, trip_id, picks: picks.read(camps) }
 }
 
 view Heading(replacing: Trip?, on.keep: Route) {
