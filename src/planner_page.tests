@@ -95,6 +95,35 @@ test "an offer that changed on the screen isn't reserved by the first press" {
   })
 }
 
+test "nor is one that changed again after a press was refused" {
+  play(() => {
+    manager = open_outfit()
+    tab = joined("ann").open_tab(two_nights)
+    tab.type("Trip name", "Ann's")
+    tab.set_network(:late_request(2s))
+    tab.click(reserve_button)
+    _ = reserve(manager, "First", 10, ["Birch"])
+    wait(10s)
+    expect camps_shown(tab) == ["Cedar", "Elm"]
+    _ = reserve(manager, "Second", 11, ["Elm"])
+    expect becomes_true(15s, () => camps_shown(tab) == ["Cedar", "Fir"])
+    tab.click(reserve_button)
+    expect trip_names(manager) == ["First", "Second"]
+  })
+}
+
+test "nor is one that moved to the next day at midnight" {
+  play(() => {
+    manager = open_outfit()
+    tab = joined("ann").open_tab("/plan?people=8&nights=2")
+    tab.type("Trip name", "Ann's")
+    wait(23h)
+    expect tab.value("Launch date") == "2027-03-02"
+    tab.click(reserve_button)
+    expect trip_names(manager).is_empty()
+  })
+}
+
 test "a limit that can't be read isn't reserved as the one before it" {
   play(() => {
     manager = open_outfit()
