@@ -1,11 +1,15 @@
 // What a press saves, for a new trip and for a change. The proofs begin at the request that the
 // server is sent, so only these tie that to what the leader entered and read.
 import test_tabs { BrowserTab, css }
+import time { Date }
 import server/scenarios { TestClient, wait }
 import ../share/booking { Booking }
+import ./closures { close_camp }
 import ./main { play }
+import ./planner_page { camps_shown }
 import ./test_outfit { camp_named, open_outfit, reserve }
 import ./trips
+import ./camps
 
 with scenarios, test_tabs
 
@@ -104,5 +108,73 @@ test "Enter in one of the request's fields saves nothing" {
     before = my_booking(leader)
     for label in field_labels { tab.press_in(label, "enter") }
     expect my_booking(leader) == before
+  })
+}
+
+fn offer_shown(tab: BrowserTab) -> (Text, List<Text>) {
+  (tab.value("Launch date"), camps_shown(tab))
+}
+
+// Closes the camp that's on the screen for this night, counting from 0.
+fn lose_camp(manager: TestClient, tab: BrowserTab, night: Int) {
+  day = (Date.parse(tab.value("Launch date")) else never).day + night
+  close_camp(manager, camps_shown(tab)[night], day, day)
+}
+
+// For a while there's no offer at all, and the one that comes back has another camp.
+fn flood_the_river(manager: TestClient, tab: BrowserTab) {
+  launch = Date.parse(tab.value("Launch date")) else never
+  lose_camp(manager, tab, night: 1)
+  for listed in manager.send(Server.camps.list()) {
+    manager.send(Server.closures.close(listed.id, launch, launch, "Flood"))
+  }
+
+  wait(20s)
+  expect tab.count(css(save_button)) == 0
+  tab.set_network(:offline)  // so that it doesn't see the camps open one by one
+  for closure in manager.send(Server.closures.ahead()).filter(it => it.reason == "Flood") {
+    manager.send(Server.closures.reopen(closure.camp_id, closure.id))
+  }
+
+  tab.set_network(:ok)
+}
+
+type Happening = nothing | camp_lost | flood | midnight | press_beaten
+
+// A leader has read the offer that they asked for, and the one that a refusal told them to look at.
+test "whatever happens meanwhile, a press saves the offer just if the leader has read it" {
+  set_time_limit(5m)
+  play(() => {
+    manager = open_outfit()
+    tab = open_planner(manager, "/plan?people=8&nights=2&miles=30", is_change: each(false, true))
+    before = my_booking(manager)
+    var read = offer_shown(tab)
+    for _ in 0..2 {
+      match Happening.all[each(0..Happening.all.size)] {
+        :nothing => {}
+        :camp_lost => lose_camp(manager, tab, night: 1)
+        :flood => flood_the_river(manager, tab)
+        :midnight => wait(24h)
+        :press_beaten => {
+          if offer_shown(tab) != read { tab.click(css(save_button)) }
+          tab.set_network(:late_request(2s))
+          tab.click(css(save_button))
+          lose_camp(manager, tab, night: 0)
+          wait(10s)
+          read = offer_shown(tab)
+        }
+      }
+
+      wait(20s)
+    }
+
+    shown = offer_shown(tab)
+    if shown != read { tab.click(css(save_button)) }
+    expect my_booking(manager) == before
+
+    tab.click(css(save_button))
+    Booking { request, route } =
+      my_booking(manager) else panic("an offer that's been read is saved")
+    expect ("{request.launch}", route.stops.map(stop => Text(stop.name))) == shown
   })
 }
