@@ -8,25 +8,37 @@ import ../../src/trips { Terms, Trip }
 import ./layout { Field }
 import ./words
 
-// The offer follows other people's reservations. If one of those has changed it, the first press
-// only says so, and nobody reserves camps that they haven't read.
-pub view ReserveForm(booking: Booking, replacing: Trip?, is_outdated: Bool, edit name: Text) {
-  live decision = calls.deciding_on(booking)
+// The offer follows other people's reservations. If the leader may have missed a change to it, the
+// first press only says so, and nobody reserves camps that they haven't read. `on.warn` is called
+// whenever they're told to look again.
+pub view ReserveForm(
+  booking: Booking,
+  replacing: Trip?,
+  is_outdated: Bool,
+  is_unread: Bool,
+  edit name: Text,
+  on.warn,
+) {
   live current =
     calls.deciding_on(Terms { id: replacing?.id else "", booking: replacing?.booking else booking })
-  var was_told = false  // The server has just refused an offer, so they know that this one is new.
 
-  // allow(unchecked-edit): the refusal has already told them to read the offer again.
+  // allow(unchecked-edit): deciding_on would forget what was read whenever there's no offer.
   fn offer() -> Seen<Booking> {
     if is_outdated {
       fail calls.invalid("The offer for what you've entered hasn't come yet.")
     }
 
-    if @was_told { Seen.of(booking) } else { @decision.seen }
+    if is_unread {
+      on.warn()
+      fail calls.invalid("The offer has changed since you asked for it. Read it, and press again.")
+    }
+
+    Seen.of(booking)
   }
 
+  // By now the screen has the offer that takes the refused one's place.
   fn pass_on(refusal: CallError) -> never {
-    @was_told = refusal.code == "not_free"
+    if refusal.code == "not_free" { on.warn() }
     fail refusal
   }
 

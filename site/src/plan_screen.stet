@@ -27,14 +27,22 @@ view PlanScreen(
   live answer = await Server.planner.plan(inquiry(@launch, @people, @nights, @miles, trip, @camps))
   live listed_camps = await Server.camps.list()
   live is_manager = await Server.account.is_staff()
+  live offer: Booking? = if @answer?.outcome is some(:offer(booking)) { booking } else { none }
+  var last_read: Booking? = none
   var trip_name = ""
   var highlighted: Text? = none
+
+  // A leader reads the answer to what they've just asked, but may miss a later change to it.
+  task note_first_offer {
+    restart on @answer?.inquiry
+
+    @last_read = @offer
+  }
 
   <title>"Plan a trip"</title>
   <main class="flow">
     if @answer is none { <NoRiverYet is_manager={@is_manager}/> }
     plan = @answer else return
-    offer: Booking? = if plan.outcome is :offer(booking) { booking } else { none }
     <Heading replacing={plan.replacing} on.keep={@camps = picks.of_route(value)}/>
     // A field that can't be read keeps its last value, and so the last offer. These belong to the
     // form that reserves, so that such a field stops it. Enter in one of them doesn't send it.
@@ -72,7 +80,7 @@ view PlanScreen(
       </p>
     }
     <div class="halves">
-      if offer is some(booking) {
+      if @offer is some(booking) {
         <div class="card stack">
           <Itinerary booking={booking} camps={@listed_camps}>
             view beside(night) {
@@ -83,7 +91,9 @@ view PlanScreen(
             booking={booking}
             replacing={plan.replacing}
             is_outdated={plan.inquiry != inquiry(@launch, @people, @nights, @miles, trip, @camps)}
+            is_unread={@offer != @last_read}
             name={edit @trip_name}
+            on.warn={@last_read = @offer}
             key={(booking.request, plan.inquiry.picks, plan.replacing?.id)}
           />
         </div>
@@ -94,7 +104,7 @@ view PlanScreen(
         chart={plan.others}
         highlighted={edit @highlighted}
         has_legend={false}
-        offer={offer}
+        offer={@offer}
       />
     </div>
   </main>
