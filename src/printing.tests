@@ -59,6 +59,19 @@ test "the notes are on their leader's printout, and not on another leader's" {
   })
 }
 
+// A browser breaks plain text between its lines, but slices through a field wherever a sheet ends.
+test "notes that run over several sheets are printed as plain lines" {
+  play(() => {
+    manager = open_outfit()
+    id = reserve(manager, "Scouts", 10, ["Cedar"])
+    lines = List.filled_by(110, i => "Guest {i} is allergic to bees.")
+    _ = manager.send(Server.notes.save(id, Edit.of("", lines.join("\n"))))
+    paper = printout(manager, id)
+    expect not paper.is_visible(css("textarea"))
+    expect paper.is_visible(lines.join(" "))
+  })
+}
+
 test "nothing is cut off the printout of the longest trip with the longest notes" {
   set_time_limit(2m)
   play(() => {
