@@ -72,6 +72,20 @@ test "notes that run over several sheets are printed as plain lines" {
   })
 }
 
+test "nothing on anyone's printout is in a field, or runs off the side of the sheet" {
+  play(() => {
+    (manager, ann, bo) = (open_outfit(), joined("ann"), joined("bo"))
+    id = reserve(ann, "Scouts", 10, ["Cedar"])
+    text = each("", "Bees", "W".repeat(10_000), "Bees\n\n".repeat(1_000))
+    _ = ann.send(Server.notes.save(id, Edit.of("", text)))
+    for reader in [manager, ann, bo] {
+      paper = printout(reader, id)
+      expect not paper.is_visible(css("input, select, textarea, [contenteditable]"))
+      expect not paper.overflows_horizontally(css("html"))
+    }
+  })
+}
+
 test "nothing is cut off the printout of the longest trip with the longest notes" {
   set_time_limit(2m)
   play(() => {
