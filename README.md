@@ -38,7 +38,7 @@ A camp is *free* on a night if it's listed, holds the group, isn't closed, and n
 - That a reservation is saved once, through races, lost replies, crashes and restarts.
 - That a stranger sees nothing on any route, and that the server refuses whatever the page hides.
 - Everything on the page, including the chart, whose marks the tests read back by their positions.
-- That a printout has every day and all of the notes, and no buttons. The tests can't see the browser's print dialog open, or where the sheets break.
+- That a printout has every day and all of the notes, and no buttons or fields. The tests can't see the browser's print dialog open, or where the sheets break, which was looked at by hand in Chromium.
 - The largest river, of 300 camps, on the built server. A plan for 30 nights took about 0.1 s there.
 
 ## Finding your way

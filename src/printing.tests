@@ -51,9 +51,7 @@ test "the notes are on their leader's printout, and not on another leader's" {
     (_, ann, bo) = (open_outfit(), joined("ann"), joined("bo"))
     id = reserve(ann, "Scouts", 10, ["Cedar"])
     _ = ann.send(Server.notes.save(id, Edit.of("", "Sam is allergic to bees.")))
-    own = printout(ann, id)
-    expect own.is_visible(css("textarea"))
-      and own.value(css("textarea")) == "Sam is allergic to bees."
+    expect printout(ann, id).is_visible("Sam is allergic to bees.")
     others = printout(bo, id)
     expect others.is_visible("Cedar") and not others.received_text().contains("bees")
   })
@@ -68,7 +66,7 @@ test "notes that run over several sheets are printed as plain lines" {
     _ = manager.send(Server.notes.save(id, Edit.of("", lines.join("\n"))))
     paper = printout(manager, id)
     expect not paper.is_visible(css("textarea"))
-    expect paper.is_visible(lines.join(" "))
+    expect paper.is_visible(css(".printed")) and paper.texts(css(".printed")) == [lines.join(" ")]
   })
 }
 
@@ -103,9 +101,9 @@ test "nothing is cut off the printout of the longest trip with the longest notes
 
     // Paper doesn't scroll, so each box has to be as tall as what's in it. A line is over 16
     // pixels.
-    expect paper.bounding_box(css("textarea")).height >= 400.0 * 16.0
+    expect paper.bounding_box(css(".printed")).height >= 400.0 * 16.0
     (last_day, notes_box) =
-      (paper.bounding_box(css(".itinerary > li:last-child")), paper.bounding_box(css("textarea")))
+      (paper.bounding_box(css(".itinerary > li:last-child")), paper.bounding_box(css(".printed")))
     expect last_day.y + last_day.height <= notes_box.y
     expect notes_box.y + notes_box.height <= paper.bounding_box(css("html")).height
   })

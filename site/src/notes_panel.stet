@@ -22,11 +22,15 @@ pub view NotesPanel(trip_id: Text, text: NotesText) {
       <p>"Only this trip's leader and the managers can read these."</p>
     </hgroup>
     <textarea
+      class="screen-only"
       aria-label="Notes"
       placeholder="Guests, allergies, emergency contacts, the shuttle…"
       style.min-height="12rem"
       value={edit @draft}
     ></textarea>
+
+    // A browser slices through a field's lines where a sheet of paper ends, and can lose one.
+    <p class="printed">{@draft.text()}</p>
     <button class="screen-only">"Save notes"</button>
   </form>
 }
