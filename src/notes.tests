@@ -32,3 +32,22 @@ test "a manager's notes are the leader's to read, and aren't overwritten from an
     expect ann.send(Server.notes.of_trip(id)) == "Permit 114"
   })
 }
+
+// The notes are never stored on the device, so nothing would bring them back.
+test "a leader is asked before they leave notes that aren't saved, and not afterward"
+    with test_tabs {
+  play(() => {
+    (_, ann) = (open_outfit(), joined("ann"))
+    tab = ann.open_tab("/trips/{reserve(ann, "Scouts", 10, ["Cedar"])}")
+    tab.type(css("textarea"), "Sam is allergic to bees.")
+    is_saved = each(false, true)
+    if is_saved { tab.click("Save notes") }
+    match each(0..3) {
+      0 => tab.reload()
+      1 => tab.close()
+      else => tab.click("Sign out")
+    }
+
+    expect tab.browser_messages().size == if is_saved { 0 } else { 1 }
+  })
+}
