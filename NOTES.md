@@ -32,7 +32,7 @@
 - A trip has 1 to 30 nights and up to 200 people. Miles go to one decimal place.
 - A river has up to 300 camps, each with its own name, strictly between the put-in and the take-out.
 - A leader can cancel through launch day, and a manager through take-out day. That frees the camps at once and can't be undone. The trip leaves the chart, but stays in the list.
-- A trip's name and notes can be edited at any time.
+- A trip's name and notes can be edited at any time. Unsaved notes aren't kept on the device, so the page asks before someone leaves them.
 - A trip's printout has its private notes, if the person who prints it may read them.
 - A camp can be closed while it's reserved. The trip keeps that night, and shows a warning until it's changed, the camp is reopened or the night has passed.
 - A past trip keeps the miles that it ran, even if a camp is later moved or removed.

@@ -44,7 +44,7 @@ test "a leader is asked before they leave notes that aren't saved, and not after
     if is_saved { tab.click("Save notes") }
     match each(0..3) {
       0 => tab.reload()
-      1 => tab.close()
+      1 => tab.click("Trips")
       else => tab.click("Sign out")
     }
 

@@ -1,13 +1,23 @@
 // A trip's private notes.
 import editing { Draft }
+import form_state
+import router
 import widgets/toasts
 import ../../src/notes { NotesText }
 
 pub view NotesPanel(trip_id: Text, text: NotesText) {
   var draft = Draft.of(text)
 
+  // Other typing comes back after a reload, but this isn't stored.
+  task protect_unsaved_notes {
+    run while form_state.is_dirty("notes")
+
+    await router.ask_before_leaving("Leave without saving the notes?")
+  }
+
   // Guests' medical details shouldn't linger on a computer that the whole boathouse uses.
   <form
+    id="notes"
     class="card"
     data-never-store=""
     edits={edit @draft}
