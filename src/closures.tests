@@ -1,11 +1,13 @@
 import calls { Seen }
 import test_tabs { css }
+import time { Date }
 import server/scenarios { TestClient, wait }
 import ./account { joined }
 import ./chart { marks_on }
 import ./main { play }
 import ./planner_page { camps_shown }
-import ./test_outfit { camp_named, march, open_outfit, reserve }
+import ../share/booking { Booking, Request }
+import ./test_outfit { booking_at, camp_named, march, open_outfit, reserve }
 import ./camps
 import ./trips
 
@@ -108,5 +110,22 @@ test "a trip is warned of a closed night until that night has passed" {
     expect manager.send(Server.trips.one(id)).closed_nights.map(it => it.night) == [march(1)]
     wait(24h)
     expect manager.send(Server.trips.one(id)).closed_nights.is_empty()
+  })
+}
+
+test "a camp's screen says which year a closure starts in, and a trip comes in" with test_tabs {
+  play(() => {
+    manager = open_outfit()
+    (elm, next_year) = (camp_named(manager, "Elm"), Date { year: 2028, month: 3, day: 12 })
+    Booking { request, route } = booking_at(manager, 12, ["Elm"])
+    later = Booking { request: Request { ..request, launch: next_year }, route }
+    _ = manager.send(Server.trips.reserve(Seen.of(later), "Scouts"))
+    manager.send(Server.closures.close(elm.id, march(10), next_year, "Restoration"))
+
+    tab = manager.open_tab("/camps/{elm.id}")
+    expect tab.texts(css(".closures small")) == ["Mar 10, 2027 – Mar 12, 2028"]
+    expect tab.texts(css(".guests small")) == ["Sun, Mar 12, 2028 · 8 people · Admin"]
+    expect manager.send(Server.camps.remove(Seen.of(elm))) fails e
+      and e.message == "“Scouts” has this camp on Mar 12, 2028, so it can't be removed."
   })
 }
