@@ -129,3 +129,28 @@ test "a camp's screen says which year a closure starts in, and a trip comes in" 
       and e.message == "“Scouts” has this camp on Mar 12, 2028, so it can't be removed."
   })
 }
+
+test "no two closures or stays at a camp read alike, whatever their years" with test_tabs {
+  play(() => {
+    manager = open_outfit()
+    elm = camp_named(manager, "Elm")
+    Booking { request, route } = booking_at(manager, 10, ["Elm"])
+    dates = [2027, 2028, 2029].flat_map(year => [1, 2].map(day => Date { year, month: 3, day }))
+    for launch in dates {
+      stay = Booking { request: Request { ..request, launch }, route }
+      _ = manager.send(Server.trips.reserve(Seen.of(stay), "Scouts"))
+    }
+
+    for at, first in dates {
+      for last in dates[at..] {
+        manager.send(Server.closures.close(elm.id, first, last, "Fire"))
+      }
+    }
+
+    tab = manager.open_tab("/camps/{elm.id}")
+    expect Set.of(tab.texts(css(".closures small"))).size == 21
+
+    // Few readers can tell a year by its weekday.
+    expect Set.of(tab.texts(css(".guests small")).map(it => Text(it.cut(',').1 else ""))).size == 6
+  })
+}
