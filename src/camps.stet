@@ -79,7 +79,7 @@ fn check_guests_still_fit(guests: [(Text, state.Trip)], id: Str, saved: state.Ca
 
 fn reserved_by(trip: state.Trip, camp_id: Str) -> Text {
   night = trip.booking.night_at(camp_id) else panic("a guest has a night there")
-  "“{trip.name}” has this camp on {short_date(night)}"
+  "“{trip.name}” has this camp on {short_date(night)}, {night.year}"
 }
 
 fn check_is_on_the_run(db: State, mile: RiverMile) {

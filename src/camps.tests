@@ -105,11 +105,11 @@ test "a reserved camp can't be moved, removed or made too small until its night 
     _ = reserve(manager, "Scouts", 2, ["Cedar", "Elm"], people: 12)
     wait(24h)
     expect edit_camp(manager, "Cedar", camp => camp.mile = 17) fails e
-      and e.message == "“Scouts” has this camp on Mar 2, so it can't be moved."
+      and e.message == "“Scouts” has this camp on Mar 2, 2027, so it can't be moved."
     expect edit_camp(manager, "Cedar", camp => camp.capacity = 11) fails e
-      and e.message == "“Scouts” has this camp on Mar 2, for 12 people."
+      and e.message == "“Scouts” has this camp on Mar 2, 2027, for 12 people."
     expect manager.send(Server.camps.remove(Seen.of(camp_named(manager, "Elm")))) fails e
-      and e.message == "“Scouts” has this camp on Mar 3, so it can't be removed."
+      and e.message == "“Scouts” has this camp on Mar 3, 2027, so it can't be removed."
     edit_camp(manager, "Cedar", camp => camp.capacity = 12)
 
     wait(24h)

@@ -38,7 +38,7 @@ test "a manager closes a reserved camp, and its leader is warned and finds anoth
     (manager, ann) = (open_outfit(), joined("ann"))
     _ = reserve(ann, "Scouts", 10, ["Birch", "Elm"])
     office = manager.open_tab("/camps/{camp_named(manager, "Elm").id}")
-    expect office.texts(css(".guests small")) == ["Thu, Mar 11 · 8 people · ann"]
+    expect office.texts(css(".guests small")) == ["Thu, Mar 11, 2027 · 8 people · ann"]
     office.type("First night", "2027-03-11")
     office.type("Last night", "2027-03-13")
     office.type("Reason", "Bear in camp")

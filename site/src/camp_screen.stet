@@ -50,7 +50,7 @@ view Guests(camp_id: Text, guests: List<Trip>) {
           <div>
             <a href="/trips/{trip.id}">{trip.name}</a>
             <small>
-              "{words.day_name(night)} · {words.people(trip.booking.request.people)} · {trip.leader}"
+              "{words.day_name_with_year(night)} · {words.people(trip.booking.request.people)} · {trip.leader}"
             </small>
           </div>
           if trip.closed_nights.any(it => it.night == night) {

@@ -8,9 +8,15 @@ pub fn day_name(date: Date) -> Text {
   "{locale.date(date, :short_weekday)}, {locale.date(date, :month_and_day)}"
 }
 
-// As in "Mar 1 – Mar 4, 2027".
+// As in "Mon, Mar 1, 2027", for where nothing else says the year.
+pub fn day_name_with_year(date: Date) -> Text {
+  "{locale.date(date, :short_weekday)}, {locale.date(date)}"
+}
+
+// As in "Mar 1 – Mar 4, 2027", or "Dec 30, 2027 – Jan 2, 2028".
 pub fn date_range(first: Date, last: Date) -> Text {
   if first == last { return locale.date(first) }
+  if first.year != last.year { return "{locale.date(first)} – {locale.date(last)}" }
   "{locale.date(first, :month_and_day)} – {locale.date(last)}"
 }
 
