@@ -37,6 +37,18 @@ test "two camps can't share a name, however it's spelled" {
   })
 }
 
+test "a camp can't be listed again with an extra space in its name" {
+  play(() => {
+    manager = open_river()
+    _ = manager.send(Server.camps.add(Camp { name: "Otter Bar", mile: 12.5, capacity: 16 }))
+    expect manager.send(Server.camps.add(Camp {
+      name: "Otter  Bar",
+      mile: 12.5,
+      capacity: 16,
+    })) fails e and e.field == "name"
+  })
+}
+
 test "a camp has to be between the put-in and the take-out" {
   play(() => {
     adding = Server.camps.add(Camp { name: "Otter Bar", mile: each(0, 40, 41), capacity: 16 })
