@@ -49,6 +49,29 @@ test "a camp can't be listed again with an extra space in its name" {
   })
 }
 
+test "a name that reads as another camp's is refused, for a new camp or an old one" {
+  play(() => {
+    manager = open_river()
+    _ = manager.send(Server.camps.add(Camp { name: "Renée's Bar", mile: 9, capacity: 16 }))
+    _ = manager.send(Server.camps.add(otter_bar))
+    for word in ["Renée", "RENÉE", "Rene\u{301}e", "Re\u{ad}née", "\u{200e}Renée"] {
+      for apostrophe in ["'", "\u{2019}", "\u{2018}"] {
+        for space in [" ", "  ", "\t", "\u{a0}", " \u{200b} "] {
+          name = "{word}{apostrophe}s{space}Bar"
+          expect manager.send(Server.camps.add(Camp { ..otter_bar, name })) fails e
+            and e.field == "name"
+          expect edit_camp(manager, "Otter Bar", camp => camp.name = name) fails e
+            and e.field == "name"
+        }
+      }
+    }
+
+    for name in ["Renée's Bar 2", "Renee's Bar", "Mile 12.5", "Mile 125", "Mile 12 5"] {
+      _ = manager.send(Server.camps.add(Camp { ..otter_bar, name }))
+    }
+  })
+}
+
 test "a camp has to be between the put-in and the take-out" {
   play(() => {
     adding = Server.camps.add(Camp { name: "Otter Bar", mile: each(0, 40, 41), capacity: 16 })
