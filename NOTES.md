@@ -30,7 +30,7 @@
 - Dates are the river's, in the time zone that a manager sets. A new zone is refused if it would change today's date while a trip is on the river on either date, and can be set at an hour when the two zones agree. With nobody on the river it can put the date back or forward, and every rule then goes by the new date.
 - A trip can launch today, or less than three years ahead.
 - A trip has 1 to 30 nights and up to 200 people. Miles go to one decimal place.
-- A river has up to 300 camps, each with its own name, strictly between the put-in and the take-out.
+- A river has up to 300 camps, each with its own name, strictly between the put-in and the take-out. Names are the same if they differ only in case, extra spaces, invisible marks or the curl of an apostrophe.
 - A leader can cancel through launch day, and a manager through take-out day. That frees the camps at once and can't be undone. The trip leaves the chart, but stays in the list.
 - A trip's name and notes can be edited at any time. Unsaved notes aren't kept on the device, so the page asks before someone leaves them.
 - A trip's printout has its private notes, if the person who prints it may read them.

@@ -91,11 +91,20 @@ fn check_is_on_the_run(db: State, mile: RiverMile) {
 
 // Guides tell each other where they're going by name, so two camps mustn't share one.
 fn check_name_is_free(db: State, id: Str, name: Str) {
-  wanted = unicode.name_key(name)
+  wanted = name_key(name)
   for row in db.camps.all() {
     other = row.value()
-    if row.key() != id and unicode.name_key(other.name) == wanted {
+    if row.key() != id and name_key(other.name) == wanted {
       fail calls.invalid("The camp at mile {other.mile} already has that name.", field: "name")
     }
   }
+}
+
+// Names that read the same have the same key. A page draws any run of spaces as one, and a phone
+// curls an apostrophe as it's typed.
+fn name_key(name: Str) -> Text {
+  visible = unicode.split_where(name, c => unicode.is_default_ignorable(c)).join("")
+  unicode.name_key(
+    unicode.words(visible).join(" ").replace("\u{2018}", "'").replace("\u{2019}", "'")
+  )
 }
