@@ -16,7 +16,7 @@
 7. Nothing that a trip is counting on is changed under it. While a camp is reserved, it can't be removed, moved, or made too small for the group, and the put-in and take-out stay at their miles until every trip is off the river. A change of time zone never changes the date for a trip that's on the river.
 8. Nobody reserves a launch date that has passed, or changes a trip's camps or dates after its launch day.
 9. Only managers change the river, its camps and their closures.
-10. Only a trip's leader or a manager can change it, cancel it, or read or write its notes. Nobody reserves in someone else's name.
+10. Only a trip's leader or a manager can change it, cancel it, or read or write its notes. Nobody reserves in someone else's name, and a trip keeps its leader.
 11. Only people who have been invited see anything.
 
 ## Other rules

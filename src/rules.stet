@@ -38,6 +38,9 @@ pub State is saved_state.Stored {
     )
     proved require kept_trips
 
+    kept_owners = tx.keeps_rule("a trip keeps its leader", leaders_stay(before, after))
+    proved require kept_owners
+
     kept_notes = tx.keeps_rule(
       "only a trip's leader or a manager writes its notes",
       notes_are_own(before, after, tx),
@@ -160,6 +163,14 @@ fn river_is_untouched(before: State, after: State) -> Bool {
 
 fn leaders_are_callers(before: State, after: State, tx: Tx) -> Bool {
   after.trips.all_new_values(before.trips, trip => trip.leader_id, id => id == tx.user_id)
+}
+
+fn leaders_stay(before: State, after: State) -> Bool {
+  after.trips.all_changes(before.trips, (_, old_trip, new_trip) => {
+    was = old_trip else return true
+    trip = new_trip else return true
+    trip.leader_id == was.leader_id
+  })
 }
 
 fn trips_are_own(before: State, after: State, tx: Tx) -> Bool {

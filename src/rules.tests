@@ -66,6 +66,11 @@ test "nobody reserves in someone else's name" {
     .contains("someone else's name")
 }
 
+test "a trip keeps its leader" {
+  expect broken_by("meg", db => db.trips.put("today's", overnight("meg", 10)))
+    .contains("keeps its leader")
+}
+
 test "a trip runs the whole river, by listed camps that hold its group" {
   expect broken_by("bo", db => db.trips.put("new", overnight("bo", 20, people: 13)))
     .contains("listed camps")

@@ -164,6 +164,7 @@ export mutation change(
   claim if succeeds {
     (old db).trips.row(seen.value.id) is some(was)
       and saves_only(old db, db, seen.value.id, state.Trip { ..was, booking: offer.value })
+      and availability.can_be_reserved(old db, offer.value, (old db).today(tx.now), seen.value.id)
   }
 
   (id, today) = (seen.value.id, db.today(tx.now))
@@ -193,6 +194,11 @@ export mutation rename(
   id: Text,
   change: Edit<Name>,
 ) -> Name {
+  claim if fails { identical(db, old db) }
+  claim if succeeds {
+    (old db).trips.row(id) is some(was) and saves_only(old db, db, id, state.Trip { ..was, name: result })
+  }
+
   saved = access.trip_to(:annotate, db, user, id, db.today(tx.now))
   name = change.over(saved.name)
   db.trips.put(id, state.Trip { ..saved, name })
