@@ -22,6 +22,7 @@ A camp is *free* on a night if it's listed, holds the group, isn't closed, and n
 - **A chain is saved whole or not at all.** Reserving is accepted exactly when the launch date is allowed, the route matches the river's list and every camp is free. A change has to pass the same test. Reserving, changing, renaming or canceling saves what was asked for and touches no other trip, and a refusal saves nothing. That a good change or cancellation is accepted is only tested, and so is the exact limit of three years ahead.
 - **No change takes away what a trip is counting on.** Its put-in and take-out stay at their miles until it's off the river, and each camp that's still to come stays listed, at its mile and big enough. It can be closed, and the trip is then warned of just those nights. A change of time zone leaves each trip as far along as it was, with the same nights still to come.
 - **No mutation can break the rules in src/rules.stet.** They say who may change what, that a trip keeps its leader, that a reserved camp was big enough and open, that a launch date hadn't passed, and that a trip's camps and dates are fixed after its launch day. The helpers that they share with the mutations are proved too: each night's date, whether a trip has launched, whether a camp is closed, and which trips still need a camp or the river. That the rules refuse what they should, and which rank is a manager's, is only tested.
+- **Closing a camp closes just the nights that were asked for.** Reopening lifts just the closure that was chosen, and removing a camp reopens no other.
 - **A trip is sent to the page with the dates, camps and miles that were saved.** Which trips are in a list or on the chart is only tested.
 - **A leader learns nothing of the notes on someone else's trip,** not even whether it has any, from a query about the river, its camps or its trips, or by trying to save a guess. Saving notes changes nothing else in the book. The other exports, including any that isn't listed in src/privacy.stet, are only tested for such a leak.
 - **Asking to join without an invitation is always refused.** Invitations and signing in are only tested.

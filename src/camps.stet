@@ -55,6 +55,11 @@ export mutation update(_: Staff, edit db: State, now: Now, id: Text, change: Edi
 }
 
 export mutation remove(_: Staff, edit db: State, now: Now, seen: Seen<ListedCamp>) {
+  // No other camp is reopened.
+  claim every key: (Text, Text) {
+    if key.0 != seen.value.id { db.closures.row(key) == (old db).closures.row(key) }
+  }
+
   id = seen.value.id
   saved = db.camps.get(id) else return
   seen.check_unchanged(ListedCamp { id, camp: shown(saved) })

@@ -1,11 +1,12 @@
 // Closing a camp for some nights, as for a fire or high water. A camp closes whether or not it's
 // reserved, so a trip that has it keeps it and is warned.
 import calls
+import time { Date }
 import server/backend { Now, Staff, Tx, User }
 import ../share/calendar { CalendarDay }
 import ../share/measures { Remark }
 import ./access
-import ./state { State }
+import ./state { State, is_closed }
 
 pub data Closure {
   key id: Text,
@@ -36,6 +37,14 @@ export mutation close(
   last: CalendarDay,
   reason: Remark,
 ) {
+  claim if succeeds {
+    every night: Date, camp: Text {
+      is_closed(db.closures, camp, night)
+        == (is_closed((old db).closures, camp, night)
+          or (camp == camp_id and first <= night <= last))
+    }
+  }
+
   if not db.camps.has(camp_id) { fail calls.not_found("Someone has just removed this camp.") }
   if last < first {
     fail calls.invalid("The last night can't be before the first.", field: "last")
@@ -51,5 +60,8 @@ export mutation close(
 
 // A closure is never edited, so its id is enough to say which one was seen.
 export mutation reopen(_: Staff, edit db: State, camp_id: Text, id: Text) {
+  claim db.closures.row((camp_id, id)) is none
+    and db.closures.differs_only_at((old db).closures, (camp_id, id))
+
   db.closures.remove((camp_id, id))
 }

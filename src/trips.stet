@@ -196,7 +196,8 @@ export mutation rename(
 ) -> Name {
   claim if fails { identical(db, old db) }
   claim if succeeds {
-    (old db).trips.row(id) is some(was) and saves_only(old db, db, id, state.Trip { ..was, name: result })
+    (old db).trips.row(id) is some(was)
+      and saves_only(old db, db, id, state.Trip { ..was, name: result })
   }
 
   saved = access.trip_to(:annotate, db, user, id, db.today(tx.now))
