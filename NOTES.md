@@ -5,6 +5,10 @@
 - **Is a "longest comfortable day" miles or hours?** It's taken as miles, since the brief also calls it a daily distance.
 - **Is there more than one put-in or take-out?** Leaders don't enter one in the brief, so every trip runs the whole river.
 - **What should happen when a camp closes under a trip that has already launched?** For now it's warned, and a manager can cancel it, but its remaining nights can't be moved.
+- **When on launch day has a trip left?** The book only knows dates, so for now a leader can change or cancel until midnight. That frees tonight's camp even if the group is already in it.
+- **May two people have the same name?** For now anyone can change theirs to anything. A leader who takes a colleague's name has trips that look like the colleague's, though they get none of that person's rights.
+- **Should disabling someone end the invitations that they sent?** For now those work for their week, even one to be an admin, unless they're deleted under People.
+- **Is there a limit to how much one leader may reserve?** For now there's none, so one account could take every camp for three years, and a manager would cancel those trips one by one.
 
 ## Rules that must always hold
 1. A trip always moves downstream, from the put-in through its camps to the take-out.

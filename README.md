@@ -38,6 +38,8 @@ A camp is *free* on a night if it's listed, holds the group, isn't closed, and n
 - That the planner's ties, swaps and nearby dates are what trying every chain gives, on made-up rivers of up to eight camps.
 - That a reservation is saved once, through races, lost replies, crashes and restarts.
 - That a stranger sees nothing on any route, and that the server refuses whatever the page hides.
+- That a press of Reserve saves just what the planner's fields say, and only an offer that the leader has read. The proofs begin at what the page sends.
+- That two camps' names don't read the same. The proofs go by a camp's id, so they can't tell if one beach is listed under two names.
 - Everything on the page, including the chart, whose marks the tests read back by their positions.
 - That a printout has every day and all of the notes, and no buttons or fields. The tests can't see the browser's print dialog open, or where the sheets break, which was looked at by hand in Chromium.
 - The largest river, of 300 camps, on the built server. A plan for 30 nights took about 0.1 s there.
