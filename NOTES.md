@@ -31,7 +31,7 @@
 - Of chains with the same longest day, the one with the most even days is offered, and then the one with the smallest camps.
 - Reserve saves only what the planner's fields say. It's refused while one of them is blank or can't be read, or while the offer for them is still on its way.
 - If the offer changes while a leader is looking at it, their first press of Reserve only tells them so. That includes its date, which moves on at midnight if they haven't entered one.
-- Dates are the river's, in the time zone that a manager sets. A new zone is refused if it would change today's date while a trip is on the river on either date, and can be set at an hour when the two zones agree. With nobody on the river it can put the date back or forward, and every rule then goes by the new date.
+- Dates are the river's, in the time zone that a manager sets. A new zone is refused if it would change today's date while a trip is on the river on either date, and can be set at an hour when the two zones agree, or by way of a third if they never do. With nobody on the river it can put the date back or forward, and every rule then goes by the new date.
 - A trip can launch today, or less than three years ahead.
 - A trip has 1 to 30 nights and up to 200 people. Miles go to one decimal place.
 - A river has up to 300 camps, each with its own name, strictly between the put-in and the take-out. Names are the same if they differ only in case, extra spaces, invisible marks or the curl of an apostrophe.
