@@ -1,14 +1,7 @@
 # Notes
 
 ## Open questions
-- **May a trip lay over?** The brief says that a trip always moves downstream, so for now it can't spend two nights at one camp, or move to another camp at the same mile.
-- **Is a "longest comfortable day" miles or hours?** It's taken as miles, since the brief also calls it a daily distance.
-- **Is there more than one put-in or take-out?** Leaders don't enter one in the brief, so every trip runs the whole river.
-- **What should happen when a camp closes under a trip that has already launched?** For now it's warned, and a manager can cancel it, but its remaining nights can't be moved.
-- **When on launch day has a trip left?** The book only knows dates, so for now a leader can change or cancel until midnight. That frees tonight's camp even if the group is already in it.
-- **May two people have the same name?** For now anyone can change theirs to anything. A leader who takes a colleague's name has trips that look like the colleague's, though they get none of that person's rights.
 - **Should disabling someone end the invitations that they sent?** For now those work for their week, even one to be an admin, unless they're deleted under People.
-- **Is there a limit to how much one leader may reserve?** For now there's none, so one account could take every camp for three years, and a manager would cancel those trips one by one.
 
 ## Rules that must always hold
 1. A trip always moves downstream, from the put-in through its camps to the take-out.
@@ -27,6 +20,10 @@
 - **Trip leaders** see the river, the camps and everyone's trips, and reserve their own.
 - **Operations managers** can also do that, and invite or disable leaders. **Admins** can also give roles.
 - Any admin can demote or disable another. A disabled leader's trips keep their camps until a manager cancels them.
+- Two people may have the same name, since rights go by the account.
+- Every trip runs the whole river, from its one put-in to its one take-out.
+- A trip never lays over, so it can't spend two nights at one camp, or move to another camp at the same mile. Its longest day is in miles.
+- There's no limit to how much one leader reserves.
 - A camp takes one trip a night, however much room is left over. A night goes by the date of its evening.
 - Of chains with the same longest day, the one with the most even days is offered, and then the one with the smallest camps.
 - Reserve saves only what the planner's fields say. It's refused while one of them is blank or can't be read, or while the offer for them is still on its way.
@@ -35,8 +32,8 @@
 - A trip can launch today, or less than three years ahead.
 - A trip has 1 to 30 nights and up to 200 people. Miles go to one decimal place.
 - A river has up to 300 camps, each with its own name, strictly between the put-in and the take-out. Names are the same if they differ only in case, extra spaces, invisible marks or the curl of an apostrophe.
-- A leader can cancel through launch day, and a manager through take-out day. That frees the camps at once and can't be undone. The trip leaves the chart, but stays in the list.
+- A leader can change or cancel until midnight on launch day, with no cut-off hour, and a manager can cancel through take-out day. Canceling frees the camps at once and can't be undone. The trip leaves the chart, but stays in the list.
 - A trip's name and notes can be edited at any time. Unsaved notes aren't kept on the device, so the page asks before someone leaves them.
-- A trip's printout has its private notes, if the person who prints it may read them.
-- A camp can be closed while it's reserved. The trip keeps that night, and shows a warning until it's changed, the camp is reopened or the night has passed.
+- A trip's printout has its private notes, if the person who prints it may read them, since guides carry it on the river.
+- A camp can be closed while it's reserved. The trip keeps that night, and shows a warning until it's changed, the camp is reopened or the night has passed. If it has launched, its nights can't be moved, but a manager can cancel it.
 - A past trip keeps the miles that it ran, even if a camp is later moved or removed.
