@@ -1,7 +1,7 @@
 # Notes
 
 ## Open questions
-- **Should disabling someone end the invitations that they sent?** For now those work for their week, even one to be an admin, unless they're deleted under People.
+There are none.
 
 ## Rules that must always hold
 1. A trip always moves downstream, from the put-in through its camps to the take-out.
@@ -15,11 +15,16 @@
 9. Only managers change the river, its camps and their closures.
 10. Only a trip's leader or a manager can change it, cancel it, or read or write its notes. Nobody reserves in someone else's name, and a trip keeps its leader.
 11. Only people who have been invited see anything.
+12. Nobody gets in by an invitation whose sender has since been disabled, or has lost the right to send it.
+13. Disabling or demoting someone ends no other invitation, and never takes away the account of someone who has accepted.
 
 ## Other rules
 - **Trip leaders** see the river, the camps and everyone's trips, and reserve their own.
 - **Operations managers** can also do that, and invite or disable leaders. **Admins** can also give roles.
 - Any admin can demote or disable another. A disabled leader's trips keep their camps until a manager cancels them.
+- An invitation is open until it's accepted or deleted, even if its link has expired or the invitee is disabled. Its sender is whoever last sent it or set its role.
+- Disabling someone ends all of their open invitations. A lower role ends those that it couldn't send: a manager keeps only invitations to be a leader, and a leader keeps none. They end in the same save, so none does if the change is refused.
+- An invitation that ends is just as if it had been deleted under People. Enabling or promoting its sender doesn't bring it back.
 - Two people may have the same name, since rights go by the account.
 - Every trip runs the whole river, from its one put-in to its one take-out.
 - A trip never lays over, so it can't spend two nights at one camp, or move to another camp at the same mile. Its longest day is in miles.

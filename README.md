@@ -10,6 +10,8 @@ Leaders can also compare nearby launch dates, insist on a favorite camp, change 
 
 Open http://127.0.0.1:8081, sign in, and set up your river. There's a sample one to try, which is best kept out of your real data. Everyone else joins by an invitation from People, and `stet run` prints that mail. It needs Node 22.15 or later.
 
+An invitation ends if its sender is disabled, or is given a role that couldn't send it. **One that was sent before the book kept senders is the exception.** It reads just "invited" under People, and nobody's disabling or demotion ends it, until it's sent again or its role is set. So after upgrading, look through those, and send each again or delete it.
+
     stet prove             # proves the claims
     stet test --scripts    # runs the tests, and tries the built server, for which it needs Python 3
 

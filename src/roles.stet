@@ -1,6 +1,7 @@
 // Each account has one role, which is saved as its rank (`user.role`). An export that takes `Staff`
 // in place of `User` refuses anyone whose rank is below a manager's.
 import calls
+import server/members { Member }
 
 pub type Role = leader | manager | admin
 
@@ -13,6 +14,17 @@ pub table Role.rank(self) -> Int {
 
 pub fn with_rank(rank: Int) -> Role {
   Role.all.filter(role => role.rank() <= rank).max_by(role => role.rank()) else :leader
+}
+
+// The lowest role that may invite someone to this one.
+pub table Role.lowest_sender(self) -> Role {
+  :leader            => :manager
+  :manager or :admin => :admin
+}
+
+// Whether this member could send an invitation to that rank now.
+pub fn could_send(sender: Member, rank: Int) -> Bool {
+  not sender.disabled and sender.role >= with_rank(rank).lowest_sender().rank()
 }
 
 pub fn check_at_least(rank: Int, least: Role) {

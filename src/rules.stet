@@ -12,7 +12,7 @@ pub State is saved_state.Stored {
 
   fn rules(before: State, after: State, edit tx: Tx) {
     // A new table won't compile until it's listed here, which is a reminder to give it a rule.
-    State { names: _, river: _, camps: _, closures: _, trips: _, notes: _ } = after
+    State { names: _, senders: _, river: _, camps: _, closures: _, trips: _, notes: _ } = after
     today = before.today(tx.now)
     new_today = after.today(tx.now)  // It differs only if the time zone has changed.
 

@@ -122,6 +122,10 @@ pub data Notes { text: NotesText }
 pub type State {
   // By user id. Show these to others, and not email addresses.
   pub names: store.Table<Text, UserName> = store.Table(),
+
+  // The id of whoever last sent each open invitation or set its role, by the invitee's id. One
+  // that was sent before the book kept its sender has no row.
+  pub senders: store.Table<Text, Text> = store.Table(),
   pub river: River? = none,
   pub camps: store.Table<Text, Camp> = store.Table(),  // by id
   pub closures: Closures = store.Table(),
