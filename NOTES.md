@@ -23,6 +23,7 @@ There are none.
 - **Operations managers** can also do that, and invite or disable leaders. **Admins** can also give roles.
 - Any admin can demote or disable another. A disabled leader's trips keep their camps until a manager cancels them.
 - An invitation is open until it's accepted or deleted, even if its link has expired or the invitee is disabled. Its sender is whoever last sent it or set its role.
+- People says who sent each open invitation, by the sender's current name.
 - Disabling someone ends all of their open invitations. A lower role ends those that it couldn't send: a manager keeps only invitations to be a leader, and a leader keeps none. They end in the same save, so none does if the change is refused.
 - An invitation that ends is just as if it had been deleted under People. Enabling or promoting its sender doesn't bring it back.
 - Two people may have the same name, since rights go by the account.

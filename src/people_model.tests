@@ -136,6 +136,7 @@ fn Model.compare_with_server(self) {
   expected = @entries.sorted_by(it => it.name)
   expect listed.map(it => (it.name, it.role, it.is_disabled, it.is_invited))
     == expected.map(it => (it.name, it.role, it.is_disabled, it.sender is not none))
+  expect listed.map(it => it.invited_by) == expected.map(it => it.sender)
 }
 
 test "an invitation lasts just as long as its sender could still send it" (seed: u32) {
