@@ -26,6 +26,7 @@ There are none.
 - People says who sent each open invitation, by the sender's current name.
 - Disabling someone ends all of their open invitations. A lower role ends those that it couldn't send: a manager keeps only invitations to be a leader, and a leader keeps none. They end in the same save, so none does if the change is refused.
 - An invitation that ends is just as if it had been deleted under People. Enabling or promoting its sender doesn't bring it back.
+- People tells whoever made the change the name, address and role of each invitation that ended. That stays until they dismiss it or leave the page, and a later change adds to it. If none ended, nothing is said.
 - Two people may have the same name, since rights go by the account.
 - Every trip runs the whole river, from its one put-in to its one take-out.
 - A trip never lays over, so it can't spend two nights at one camp, or move to another camp at the same mile. Its longest day is in miles.

@@ -51,7 +51,7 @@ A camp is *free* on a night if it's listed, holds the group, isn't closed, and n
 - share/ has the types that both sides use, such as Booking. site/ is the page, which starts in site/src/app.stet.
 - After changing a saved type, run `stet accept`.
 
-The page uses Stet's look, data tables, dialogs, toasts, tooltips and combobox. The chart is drawn by hand, since there's no part for one. It leaves out extra/zoomable, which would zoom the dates and the camps' names out of view, and scrolls under them instead. A night's camp is picked from a plain select and not from widgets/menus, since its options need no markup. "Ahead" and "Past" filter one table, so they're buttons and not widgets/tabs.
+The page uses Stet's look, data tables, dialogs, toasts, tooltips and combobox. The chart is drawn by hand, since there's no part for one. It leaves out extra/zoomable, which would zoom the dates and the camps' names out of view, and scrolls under them instead. A night's camp is picked from a plain select and not from widgets/menus, since its options need no markup. "Ahead" and "Past" filter one table, so they're buttons and not widgets/tabs. Invitations that have ended are listed above the form that sends them again, and not in a toast, which holds no list and would follow someone to other screens.
 
 ## Putting it online
 Stet's pages are experimental.

@@ -93,7 +93,7 @@ test "a stranger can't join, and a leader who has been disabled sees no more" wi
 
     (ann, ann_id) = invited("ann")
     id = reserve(ann, "Scouts", 10, ["Cedar"])
-    signed_in("admin").send(Server.people.set_disabled(ann_id, true))
+    _ = signed_in("admin").send(Server.people.set_disabled(ann_id, true))
     expect ann.send(Server.trips.one(id)) fails e and e.kind is :signed_out
     expect ann.send(Server.chart.between(none, 14)) fails e and e.kind is :signed_out
   })

@@ -60,7 +60,7 @@ export mutation invite(_: Staff, name: UserName, email: Text, role: Role) -> Aft
   After(Invitation { name, email, role })
 }
 
-data Invitation { name: UserName, email: Text, role: Role }
+pub data Invitation { name: UserName, email: Text, role: Role }
 
 Invitation is backend.Change {
   fn save(self, staff: Staff, edit db: State, edit tx: Tx) {
@@ -83,32 +83,46 @@ fn delete_invitation(staff: Staff, edit db: State, edit tx: Tx, id: Str) {
   db.senders.remove(id)
 }
 
-// Deletes the open invitations that this sender couldn't send now. Call it in any change that may
-// take rights from someone, or they could get back in by a link that they had sent.
-fn end_invitations(staff: Staff, edit db: State, edit tx: Tx, sender_id: Str) {
+// Deletes the open invitations that this sender couldn't send now, and returns them. Call it in any
+// change that may take rights from someone, or they could get back in by a link that they had sent.
+fn end_invitations(staff: Staff, edit db: State, edit tx: Tx, sender_id: Str) -> List<Invitation> {
   sender = tx.members.get(sender_id) else panic("their account has just been changed")
+  var ended = List<Invitation>()
   for (id, sent_by) in db.senders.all().to_list() {
     if sent_by != sender_id { continue }
     invitee = tx.members.get(id) else panic("an invitation's sender is removed with it")
-    if not roles.could_send(sender, invitee.role) { delete_invitation(staff, edit db, edit tx, id) }
+    if roles.could_send(sender, invitee.role) { continue }
+    name = db.names.get(id) else panic("every account is added with a name")
+    ended.push(Invitation { name, email: invitee.name, role: roles.with_rank(invitee.role) })
+    delete_invitation(staff, edit db, edit tx, id)
   }
+
+  ended
 }
 
-export mutation set_role(staff: Staff, edit db: State, edit tx: Tx, id: Text, role: Role) {
+// Returns the invitations that ended.
+export mutation set_role(
+  staff: Staff,
+  edit db: State,
+  edit tx: Tx,
+  id: Text,
+  role: Role,
+) -> List<Invitation> {
   roles.check_at_least(staff.role, :admin)
   members.set_role(edit tx, id, role.rank(), members.as_staff(staff), database)
   if tx.members.get(id)?.invited == true { db.senders.put(id, tx.user_id) }
   end_invitations(staff, edit db, edit tx, id)
 }
 
-// For someone who has left. They're signed out and can't sign in, and their rows stay.
+// For someone who has left. They're signed out and can't sign in, and their rows stay. Returns
+// the invitations that ended.
 export mutation set_disabled(
   staff: Staff,
   edit db: State,
   edit tx: Tx,
   id: Text,
   is_disabled: Bool,
-) {
+) -> List<Invitation> {
   if is_disabled {
     members.disable(edit tx, id, members.as_staff(staff), database)
   } else {

@@ -6,7 +6,7 @@ import server/scenarios { TestClient, checkpoint, kill, start }
 import ./account { mailed_code, signed_in }
 import ./invitations { accept, address, open_office }
 import ./main { play }
-import ./people
+import ./people { Invitation }
 import ./roles { Role }
 
 with scenarios
@@ -51,13 +51,18 @@ fn Model.delete(edit self, at: Int) {
 }
 
 // Whatever has just happened, no invitation stays that its sender couldn't send now.
-fn Model.end_invitations(edit self) {
+fn Model.end_invitations(edit self) -> List<Invitation> {
+  var ended = List<Invitation>()
   for at in reverse 0..@entries.size {
     if @entries[at].sender is some(name)
         and not @entries[@position(name) else never].could_send(@entries[at].role) {
+      Entry { name: invitee, role, .. } = @entries[at]
+      ended.push(Invitation { name: invitee, email: address(invitee), role })
       @delete(at)
     }
   }
+
+  ended.sorted_by(it => it.name)
 }
 
 // A refusal has to be one that the server meant, and not a broken rule or a panic.
@@ -96,18 +101,19 @@ fn Model.take_a_step(edit self, edit rng: random.Rng) {
   target = copy @entries[at]
   listed = client.send(Server.people.list())
   id = (listed.first_where(it => it.name == target.name) else never).id
+  var ended = List<Invitation>()
   match rng.below(16) {
     0..=6 => @invite(actor, client, names[2 + rng.below(names.size - 2)], role)
     7..=9 => {
       is_fine = actor.role is :admin and actor.may_change(target)
-      expect is_accepted(() => _ = client.send(Server.people.set_role(id, role))) == is_fine
+      expect is_accepted(() => ended = client.send(Server.people.set_role(id, role))) == is_fine
       if is_fine { @entries[at].role = role }
       if is_fine and target.sender is not none { @entries[at].sender = actor.name }
     }
     10..=12 => {
       is_fine = actor.may_change(target)
       changing = Server.people.set_disabled(id, not target.is_disabled)
-      expect is_accepted(() => _ = client.send(changing)) == is_fine
+      expect is_accepted(() => ended = client.send(changing)) == is_fine
       if is_fine {
         @entries[at].is_disabled = not target.is_disabled
         @end_link(at)
@@ -121,7 +127,7 @@ fn Model.take_a_step(edit self, edit rng: random.Rng) {
     else => if @entries.find_where(it => it.code is not none) is some(first) { @accept(first) }
   }
 
-  @end_invitations()
+  expect @end_invitations() == ended.sorted_by(it => it.name)
 }
 
 fn Model.accept(edit self, at: Int) {

@@ -1,12 +1,20 @@
 // The staff's list of accounts. For anyone else the query is refused, and they get the error page.
 import ../../src/account
-import ../../src/people { Person }
+import ../../src/people { Invitation, Person }
 import ../../src/roles { Role }
 import ./layout { Field, Shell }
 
 view PeopleScreen() at "/people" in Shell {
   live everyone = await Server.people.list()
   live is_admin = await Server.account.is_admin()
+  var ended: List<Invitation> = []
+
+  // A later change adds to what's shown, since that may not have been dealt with yet.
+  fn show_ended(invitations: [Invitation]) {
+    if invitations.is_empty() { return }
+    @ended.extend(invitations)
+    Window.scroll_into_view("ended-invitations")  // The list above it may be long.
+  }
 
   <title>"People"</title>
   <main class="flow">
@@ -15,8 +23,11 @@ view PeopleScreen() at "/people" in Shell {
       <p>"Leaders reserve trips. Managers also keep the camps, and can change anyone's trip."</p>
     </hgroup>
     <ul class="list">
-      for person in @everyone { <PersonRow person={person} is_admin={@is_admin}/> }
+      for person in @everyone {
+        <PersonRow person={person} is_admin={@is_admin} on.end_invitations={show_ended(value)}/>
+      }
     </ul>
+    if not @ended.is_empty() { <EndedInvitations ended={@ended} on.dismiss={@ended.clear()}/> }
     <h2>"Invite someone"</h2>
     <form
       class="card"
@@ -43,7 +54,19 @@ view PeopleScreen() at "/people" in Shell {
   </main>
 }
 
-view PersonRow(person: Person, is_admin: Bool) {
+view EndedInvitations(ended: [Invitation], on.dismiss) {
+  <div id="ended-invitations" class="ended-invitations alert warning stack" role="alert">
+    <p>"These invitations have ended. Send one again if that person should still join."</p>
+    <ul>
+      for at, invitation in ended key at {
+        <li>"{invitation.name} ({invitation.email}), {invitation.role.name}"</li>
+      }
+    </ul>
+    <div><button on.click={on.dismiss()}>"Dismiss"</button></div>
+  </div>
+}
+
+view PersonRow(person: Person, is_admin: Bool, on.end_invitations: List<Invitation>) {
   <li tabindex="-1">
     <div>
       "{person.name} ({person.email})"
@@ -57,7 +80,10 @@ view PersonRow(person: Person, is_admin: Bool) {
       for role in Role.all.filter(it => is_admin and it != person.role) key role {
         <button
           aria-label="Make {person.email} {role.name}"
-          on.click={await Server.people.set_role(person.id, role)}
+          on.click={
+            ended = await Server.people.set_role(person.id, role)
+            await on.end_invitations(ended)
+          }
         >
           "Make {role.name}"
         </button>
@@ -65,7 +91,10 @@ view PersonRow(person: Person, is_admin: Bool) {
       verb = if person.is_disabled { "Enable" } else { "Disable" }
       <button
         aria-label="{verb} {person.email}"
-        on.click={await Server.people.set_disabled(person.id, not person.is_disabled)}
+        on.click={
+          ended = await Server.people.set_disabled(person.id, not person.is_disabled)
+          await on.end_invitations(ended)
+        }
       >
         {verb}
       </button>
