@@ -1,5 +1,6 @@
 // An invitation ends when its sender loses the right to send it.
 import calls { Edit }
+import tasks
 import test_tabs { BrowserTab, css }
 import server/scenarios { TestClient, anonymous, checkpoint, kill, start, wait }
 import ./account { mailed_code, signed_in }
@@ -206,6 +207,73 @@ test "what has ended comes into view on a phone, however long the list is" with 
     box = tab.bounding_box(css("#ended-invitations"))
     expect box.y >= 0 and box.y + box.height <= tab.bounding_box(css("header nav")).y
     expect not tab.overflows_horizontally(css("html"))
+  })
+}
+
+test "someone who accepts just as their sender is disabled is either let in or named as ended" {
+  play(() => {
+    (admin, eve, _) = open_office()
+    code = invite(eve, "Zed", :admin)
+    disabling = Server.people.set_disabled(id_of(admin, "eve"), true)
+
+    // Hashing his password takes a while, so some of these come in the middle of that.
+    delay = Duration.from_ms(each(0, 1, 2, 4, 8, 50))
+    (is_in, ended) = simulate(only: [], () => {
+      tasks.all(
+        () => accept(code),
+        () => {
+          wait(delay)
+          admin.send(disabling)
+        },
+      )
+    })
+
+    expect is_in == admin.send(Server.people.list()).any(it => it.name == "Zed")
+    if is_in {
+      expect ended.is_empty() and signed_in("zed").send(Server.account.is_admin())
+    } else {
+      expect ended.map(it => it.name) == ["Zed"]
+    }
+  })
+}
+
+test "an invitation that's sent just as its sender loses the right is refused or ended" {
+  play(() => {
+    (admin, eve, mo) = open_office()
+    _ = invite(mo, "Di", :leader)
+    (eve_id, di_id) = (id_of(admin, "eve"), id_of(admin, "di"))
+    taking_away = if each(true, false) {
+      Server.people.set_disabled(eve_id, true)
+    } else {
+      Server.people.set_role(eve_id, :manager)
+    }
+
+    (sent, raised, ended) = simulate(only: [], () => {
+      tasks.all(
+        () => eve.post_call(Server.people.invite("Zed", address("Zed"), :admin)).status(),
+        () => eve.post_call(Server.people.set_role(di_id, :admin)).status(),
+        () => admin.send(taking_away),
+      )
+    })
+
+    expect [sent, raised].all(status => status is 200 | 401 | 403)
+    expect ended.any(it => it.name == "Zed") == (sent == 200)
+    expect ended.any(it => it.name == "Di") == (raised == 200)
+    expect admin.send(Server.people.list()).all(it => not it.is_invited or it.invited_by == "Mo")
+  })
+}
+
+test "a sender and their invitations go in one save, even if the server crashes" {
+  play(() => {
+    (admin, eve, _) = open_office()
+    _ = (invite(eve, "Zed", :admin), invite(eve, "Cy", :leader))
+    disabling = Server.people.set_disabled(id_of(admin, "eve"), true)
+    same_call = admin.with_header("idempotency-key", "first")
+    _ = simulate(() => same_call.post_call(disabling))
+    listed = admin.send(Server.people.list())
+    expect (listed.count(it => it.is_disabled), listed.count(it => it.is_invited)) is (0, 2)
+      | (1, 0)
+    expect same_call.send(disabling).map(it => it.name) == ["Zed", "Cy"]
   })
 }
 
