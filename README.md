@@ -23,11 +23,12 @@ A camp is *free* on a night if it's listed, holds the group, isn't closed, and n
 - **No change puts two trips in one camp on one night.** The store also checks that by a unique index, at each save and each start.
 - **A chain is saved whole or not at all.** Reserving is accepted exactly when the launch date is allowed, the route matches the river's list and every camp is free. A change is refused unless the same is true of its new chain. Reserving, changing or canceling saves what was asked for and touches no other trip, renaming touches only that trip's name, and a refusal saves nothing. That a good change or cancellation is accepted is only tested, and so is the exact limit of three years ahead.
 - **No change takes away what a trip is counting on.** Its put-in and take-out stay at their miles until it's off the river, and each camp that's still to come stays listed, at its mile and big enough. It can be closed, and the trip is then warned of just those nights. A change of time zone leaves each trip as far along as it was, with the same nights still to come.
-- **No mutation can break the rules in src/rules.stet.** They say who may change what, that a trip keeps its leader, that a reserved camp was big enough and open, that a launch date hadn't passed, and that a trip's camps and dates are fixed after its launch day. The helpers that they share with the mutations are proved too: each night's date, whether a trip has launched, whether a camp is closed, and which trips still need a camp or the river. That the rules refuse what they should, and which rank is a manager's, is only tested.
+- **No mutation can break the rules in src/rules.stet,** apart from the one about accepting an invitation, below. They say who may change what, that a trip keeps its leader, that a reserved camp was big enough and open, that a launch date hadn't passed, and that a trip's camps and dates are fixed after its launch day. The helpers that they share with the mutations are proved too: each night's date, whether a trip has launched, whether a camp is closed, and which trips still need a camp or the river. That the rules refuse what they should, and which rank is a manager's, is only tested.
 - **Closing a camp closes just the nights that were asked for.** Reopening lifts just the closure that was chosen, and removing a camp reopens no other. That a good closure is accepted is only tested.
 - **A trip is sent to the page with the dates, camps and miles that were saved.** Which trips are in a list or on the chart is only tested.
 - **A leader learns nothing of the notes on someone else's trip,** not even whether it has any, from a query about the river, its camps or its trips, or by trying to save a guess. Saving notes changes nothing else in the book. The other exports, including any that isn't listed in src/privacy.stet, are only tested for such a leak.
-- **Asking to join without an invitation is always refused.** Invitations and signing in are only tested.
+- **Asking to join without an invitation is always refused.** Sending and accepting invitations, and signing in, are only tested.
+- **Disabling someone takes every invitation that the book has as theirs off its list of senders, and no other.** A new role does that to just those that it couldn't send, and a sender who is saved is always the manager or admin who made that change. The proofs can't follow Stet's accounts, so it's only tested that the link and the invitee's account go too, that a sender is saved at all, and that someone who has accepted is left alone. That nobody gets in by an invitation that its known sender couldn't send now is checked on every call that accepts one.
 
 ### Where the proofs stop
 - They take today's date on the river as given. Working it out from the time zone is only tested, and they trust the server's clock not to go back. With nobody on the river, a manager who changes the zone can put it back to a day that had passed.
@@ -37,6 +38,7 @@ A camp is *free* on a night if it's listed, holds the group, isn't closed, and n
 
 ## What's only tested
 - That the server accepts and refuses the same reservations, changes, cancellations, closures and camp sizes as a plain list of trips does, over days of made-up calls.
+- That the server has the same people, senders and working links as a plain list does, and names the same invitations as ended, over made-up changes to accounts. Also that an invitation ends in its sender's save, through races and crashes, and that a book from before senders were kept still opens.
 - That the planner's ties, swaps and nearby dates are what trying every chain gives, on made-up rivers of up to eight camps.
 - That a reservation is saved once, through races, lost replies, crashes and restarts.
 - That a stranger sees nothing on any route, and that the server refuses whatever the page hides.
@@ -49,6 +51,7 @@ A camp is *free* on a night if it's listed, holds the group, isn't closed, and n
 ## Finding your way
 - src/ is the server. Start with state.stet for the data, rules.stet for how it may change, access.stet for who may do what, and chain.stet for the search. offers.stet says what the planner has to answer, and planner_proof.stet and privacy.stet are only for proofs.
 - share/ has the types that both sides use, such as Booking. site/ is the page, which starts in site/src/app.stet.
+- src/old_book/ is a small book from before senders were kept, which the tests open.
 - After changing a saved type, run `stet accept`.
 
 The page uses Stet's look, data tables, dialogs, toasts, tooltips and combobox. The chart is drawn by hand, since there's no part for one. It leaves out extra/zoomable, which would zoom the dates and the camps' names out of view, and scrolls under them instead. A night's camp is picked from a plain select and not from widgets/menus, since its options need no markup. "Ahead" and "Past" filter one table, so they're buttons and not widgets/tabs. Invitations that have ended are listed above the form that sends them again, and not in a toast, which holds no list and would follow someone to other screens.

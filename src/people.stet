@@ -5,7 +5,7 @@
 // Nothing here sets a password or an address, since whoever can do that can sign in as anyone, and
 // read what's private to them. People choose their own passwords, by a link that's mailed to them.
 import server/backend { After, Staff, Tx }
-import server/members
+import server/members { Member }
 import server/password_reset
 import ./account
 import ./account { UserName }
@@ -83,21 +83,45 @@ fn delete_invitation(staff: Staff, edit db: State, edit tx: Tx, id: Str) {
   db.senders.remove(id)
 }
 
-// Deletes the open invitations that this sender couldn't send now, and returns them. Call it in any
-// change that may take rights from someone, or they could get back in by a link that they had sent.
-fn end_invitations(staff: Staff, edit db: State, edit tx: Tx, sender_id: Str) -> List<Invitation> {
-  sender = tx.members.get(sender_id) else panic("their account has just been changed")
+// Any change that takes rights from someone has to end the invitations that they could no longer
+// send, or they could get back in by one of those links. This returns what ended, to tell the
+// caller.
+fn end_invitations(staff: Staff, edit db: State, edit tx: Tx, ids: [Text]) -> List<Invitation> {
+  claim if succeeds {
+    every id: Text {
+      if ids.has(id) { db.senders.row(id) is none } else { is_untouched(old db, db, id) }
+    }
+  }
+
   var ended = List<Invitation>()
-  for (id, sent_by) in db.senders.all().to_list() {
-    if sent_by != sender_id { continue }
-    invitee = tx.members.get(id) else panic("an invitation's sender is removed with it")
-    if roles.could_send(sender, invitee.role) { continue }
+  for at, id in ids {
+    invariant every it: Text {
+      if ids[..at].has(it) { db.senders.row(it) is none } else { is_untouched(old db, db, it) }
+    }
+
+    invitee = invitee_of(tx, id)
     name = db.names.get(id) else panic("every account is added with a name")
     ended.push(Invitation { name, email: invitee.name, role: roles.with_rank(invitee.role) })
     delete_invitation(staff, edit db, edit tx, id)
   }
 
   ended
+}
+
+// The ids of those whose open invitations this person sent.
+fn invited_by(db: State, sender_id: Str) -> List<Text> {
+  claim every id: Text { result.has(id) == (db.senders.row(id) == sender_id) }
+
+  db.senders.all().to_list().filter(((_, it)) => it == sender_id).map(((id, _)) => copy id)
+}
+
+fn invitee_of(tx: Tx, id: Str) -> Member {
+  tx.members.get(id) else panic("an invitation's sender is removed with it")
+}
+
+// Whether this person has the same name as before, and the same sender or still none.
+spec fn is_untouched(before: State, after: State, id: Text) -> Bool {
+  after.senders.row(id) == before.senders.row(id) and after.names.row(id) == before.names.row(id)
 }
 
 // Returns the invitations that ended.
@@ -108,10 +132,35 @@ export mutation set_role(
   id: Text,
   role: Role,
 ) -> List<Invitation> {
+  // An admin keeps all of their invitations, a manager those to be a leader, and a leader none. A
+  // leader's rank is 0.
+  claim if succeeds {
+    every other: Text {
+      if other != id {
+        is_kept = role is :admin
+          or (role is :manager and (old tx).members.get(other) is some(it) and it.role <= 0)
+        if (old db).senders.row(other) == id and not is_kept {
+          db.senders.row(other) is none
+        } else {
+          is_untouched(old db, db, other)
+        }
+      }
+    }
+  }
+
+  // If this gives their own invitation a new sender, that's the caller.
+  claim if succeeds {
+    db.senders.row(id) is none
+      or db.senders.row(id) == (old db).senders.row(id)
+      or db.senders.row(id) == tx.user_id
+  }
+
   roles.check_at_least(staff.role, :admin)
+  ending =
+    invited_by(db, id).filter(it => not roles.may_invite(role.rank(), invitee_of(tx, it).role))
   members.set_role(edit tx, id, role.rank(), members.as_staff(staff), database)
   if tx.members.get(id)?.invited == true { db.senders.put(id, tx.user_id) }
-  end_invitations(staff, edit db, edit tx, id)
+  end_invitations(staff, edit db, edit tx, ending)
 }
 
 // For someone who has left. They're signed out and can't sign in, and their rows stay. Returns
@@ -123,11 +172,21 @@ export mutation set_disabled(
   id: Text,
   is_disabled: Bool,
 ) -> List<Invitation> {
-  if is_disabled {
-    members.disable(edit tx, id, members.as_staff(staff), database)
-  } else {
-    members.enable(edit tx, id, members.as_staff(staff), database)
+  claim if succeeds {
+    every other: Text {
+      if is_disabled and (old db).senders.row(other) == id {
+        db.senders.row(other) is none
+      } else {
+        is_untouched(old db, db, other)
+      }
+    }
   }
 
-  end_invitations(staff, edit db, edit tx, id)
+  if is_disabled {
+    members.disable(edit tx, id, members.as_staff(staff), database)
+    end_invitations(staff, edit db, edit tx, invited_by(db, id))
+  } else {
+    members.enable(edit tx, id, members.as_staff(staff), database)
+    []
+  }
 }

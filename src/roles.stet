@@ -1,7 +1,6 @@
 // Each account has one role, which is saved as its rank (`user.role`). An export that takes `Staff`
 // in place of `User` refuses anyone whose rank is below a manager's.
 import calls
-import server/members { Member }
 
 pub type Role = leader | manager | admin
 
@@ -22,9 +21,8 @@ pub table Role.lowest_sender(self) -> Role {
   :manager or :admin => :admin
 }
 
-// Whether this member could send an invitation to that rank now.
-pub fn could_send(sender: Member, rank: Int) -> Bool {
-  not sender.disabled and sender.role >= with_rank(rank).lowest_sender().rank()
+pub fn may_invite(sender_rank: Int, invitee_rank: Int) -> Bool {
+  sender_rank >= with_rank(invitee_rank).lowest_sender().rank()
 }
 
 pub fn check_at_least(rank: Int, least: Role) {

@@ -1,6 +1,6 @@
 // The rules that every change has to keep, whichever mutation, job or sign-up made it. A change
-// that breaks one saves nothing, and `stet prove` shows that none can. rules.tests breaks each on
-// purpose.
+// that breaks one saves nothing, and for each `keeps_rule`, `stet prove` shows that none can.
+// rules.tests breaks each on purpose.
 //
 // One rule isn't here. A Booking's type keeps each day downstream and within its limit.
 part of state
@@ -19,6 +19,19 @@ pub State is saved_state.Stored {
     kept_names =
       tx.keeps_rule("only a manager can set someone else's name", names_are_own(before, after, tx))
     proved require kept_names
+
+    kept_senders = tx.keeps_rule(
+      "an invitation's sender is the manager or admin who sent it or set its role",
+      senders_are_callers(before, after, tx),
+    )
+    proved require kept_senders
+
+    // A proof can't follow the library's edits to accounts, so this one is only checked at each
+    // save.
+    tx.guard_rule(
+      "nobody gets in by an invitation that its sender couldn't send now",
+      has_good_sender(before, tx),
+    )
 
     kept_river = tx.keeps_rule(
       "only a manager can change the river",
@@ -153,6 +166,19 @@ fn may_manage(tx: Tx, trip: Trip) -> Bool { trip.leader_id == tx.user_id or is_m
 
 fn names_are_own(before: State, after: State, tx: Tx) -> Bool {
   is_manager(tx) or after.names.all_changes(before.names, (id, _, _) => id == tx.user_id)
+}
+
+fn senders_are_callers(before: State, after: State, tx: Tx) -> Bool {
+  after.senders.all_new_values(before.senders, id => id, id => id == tx.user_id and is_manager(tx))
+}
+
+// The only change that's made for someone whose invitation is open is the one that accepts it.
+fn has_good_sender(before: State, tx: Tx) -> Bool {
+  sender_id = before.senders.get(tx.user_id) else return true
+  tx.members.get(sender_id) is some(sender)
+    and tx.members.get(tx.user_id) is some(invitee)
+    and not sender.disabled
+    and roles.may_invite(sender.role, invitee.role)
 }
 
 fn river_is_untouched(before: State, after: State) -> Bool {

@@ -51,6 +51,39 @@ test "only a manager can set someone else's name" {
   expect broken_by("bo", db => db.names.put("ann", "Ann")).contains("someone else's name")
 }
 
+test "an invitation's sender is the manager or admin who sent it or set its role" {
+  expect broken_by("meg", db => db.senders.put("zed", "meg")) == ""
+  expect broken_by(each("ann", "meg"), db => db.senders.put("zed", "ann")).contains("sender")
+}
+
+// Whether the rules let someone accept an invitation from a sender whose account is now like this.
+fn lets_in(invitee: Role, sender: Role, is_disabled: Bool = false) -> Bool {
+  var tx = saved_state.fake_tx("", march(10).start_of_day())
+  (eve, zed) = (add_member(edit tx, "eve", sender), add_member(edit tx, "zed", invitee))
+  if is_disabled {
+    members.disable(edit tx, eve, members.allowed_by_app(), database)
+  }
+
+  var before = State {}
+  before.senders.insert(zed, eve)
+  saved_state.act_as(edit tx, zed)
+  saved_state.run_rules(before, State {}, edit tx)
+  tx.broken_rule is none
+}
+
+fn add_member(edit tx: Tx, name: Str, role: Role) -> Text {
+  member = members.add_account(edit tx, "{name}@example.com", members.no_password(), database)
+  members.set_role(edit tx, member.id, role.rank(), members.allowed_by_app(), database)
+  copy member.id
+}
+
+test "nobody gets in by an invitation that its sender couldn't send now" {
+  expect lets_in(each(Role.all), sender: :admin) and lets_in(:leader, sender: :manager)
+  expect not lets_in(each(Role.manager, Role.admin), sender: :manager)
+  expect not lets_in(each(Role.all), sender: :leader)
+  expect not lets_in(:leader, sender: :admin, is_disabled: true)
+}
+
 test "only a manager can change the river" {
   expect broken_by("meg", db => db.camps.put("new", cedar)) == ""
   expect broken_by("ann", db => db.camps.put("new", cedar)).contains("change the river")

@@ -27,7 +27,9 @@ view PeopleScreen() at "/people" in Shell {
         <PersonRow person={person} is_admin={@is_admin} on.end_invitations={show_ended(value)}/>
       }
     </ul>
-    if not @ended.is_empty() { <EndedInvitations ended={@ended} on.dismiss={@ended.clear()}/> }
+    if not @ended.is_empty() {
+      <EndedInvitations ended={@ended} on.dismiss={@ended.clear()}/>
+    }
     <h2>"Invite someone"</h2>
     <form
       class="card"
