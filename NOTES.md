@@ -15,7 +15,7 @@ There are none.
 9. Only managers change the river, its camps and their closures.
 10. Only a trip's leader or a manager can change it, cancel it, or read or write its notes. Nobody reserves in someone else's name, and a trip keeps its leader.
 11. Only people who have been invited see anything.
-12. Nobody gets in by an invitation whose sender has since been disabled, or has lost the right to send it.
+12. Nobody gets in by an invitation whose sender has since been disabled, or has lost the right to send it. One from before the book kept senders has none, as README.md says.
 13. Disabling or demoting someone ends no other invitation, and never takes away the account of someone who has accepted.
 
 ## Other rules
