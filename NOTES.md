@@ -5,18 +5,20 @@ There are none.
 
 ## Rules that must always hold
 1. A trip always moves downstream, from the put-in through its camps to the take-out.
-2. No day is longer than the trip's daily limit, including the first and the last.
+2. No day is longer than the trip's daily limit, including the first and the last, and those that it floated before a reroute.
 3. No two trips share a camp on one night.
-4. A chain is saved whole or not at all. If any camp was just taken, none of it is saved, and a trip that was being changed keeps the camps that it had.
-5. The chain that's offered has the shortest longest day of all the free chains that include any camps the leader has picked.
-6. Nobody reserves a camp that's too small for their group, or one that's closed that night.
+4. A chain is saved whole or not at all. If any camp was just taken, none of it is saved, and a trip that was being changed or rerouted keeps the camps that it had.
+5. The chain that's offered has the shortest longest day of all the free chains that include any camps the leader has picked. For a reroute, that's the longest day still to come.
+6. No trip is given a camp that's too small for its group, or one that's closed that night, whether it's reserved, changed or rerouted.
 7. Nothing that a trip is counting on is changed under it. While a camp is reserved, it can't be removed, moved, or made too small for the group, and the put-in and take-out stay at their miles until every trip is off the river. A change of time zone never changes the date for a trip that's on the river.
-8. Nobody reserves a launch date that has passed, or changes a trip's camps or dates after its launch day.
+8. Nobody reserves a launch date that has passed. After its launch day, a trip's camps, dates and limit change only by a reroute, which never changes a night that has passed, the launch date, the group size or the leader.
 9. Only managers change the river, its camps and their closures.
 10. Only a trip's leader or a manager can change it, cancel it, or read or write its notes. Nobody reserves in someone else's name, and a trip keeps its leader.
 11. Only people who have been invited see anything.
 12. Nobody gets in by an invitation whose sender has since been disabled, or has lost the right to send it. One from before the book kept senders has none, as README.md says.
 13. Disabling or demoting someone ends no other invitation, and never takes away the account of someone who has accepted.
+14. Only a manager reroutes, and the new nights and their record are saved together or not at all. Nobody edits or removes a record.
+15. A trip never stays again at a camp where it has slept, even one that has since been moved downstream.
 
 ## Other rules
 - **Trip leaders** see the river, the camps and everyone's trips, and reserve their own.
@@ -42,5 +44,12 @@ There are none.
 - A leader can change or cancel until midnight on launch day, with no cut-off hour, and a manager can cancel through take-out day. Canceling frees the camps at once and can't be undone. The trip leaves the chart, but stays in the list.
 - A trip's name and notes can be edited at any time. Unsaved notes aren't kept on the device, so the page asks before someone leaves them.
 - A trip's printout has its private notes, if the person who prints it may read them, since guides carry it on the river.
-- A camp can be closed while it's reserved. The trip keeps that night, and shows a warning until it's changed, the camp is reopened or the night has passed. If it has launched, its nights can't be moved, but a manager can cancel it.
+- A camp can be closed while it's reserved. The trip keeps that night, and shows a warning until it's changed or rerouted, the camp is reopened or the night has passed.
+- Above the River page's chart, whatever dates it shows, managers see each trip that has a closed camp still to come, with its first such night and with Reroute or Change. They're soonest first, and then by name, whatever its case.
+- A manager can reroute a trip that isn't canceled, from the day after its launch through its take-out day. The new route starts from last night's camp, at the mile that the trip saved, whatever has become of that camp.
+- A reroute sets the nights still to come, of which tonight is the first, and the daily limit. Zero nights means taking out today, and the whole trip still has at most 30. Ties go by the days still to come, and a limit that's suggested is the least that would do for the whole trip.
+- A reroute is refused if a camp is no longer free, the trip has since been canceled or rerouted (even back to the same camps), the river's date has changed since the offer, or nothing would change. A new limit alone is a change, and a camp's new name isn't. As with Reserve, only an offer that the manager has read is saved.
+- If midnight passes while Reroute is open, a pick stays with its date. Nights that the manager has typed count from the new today, and otherwise the take-out date stays.
+- A trip's page and printout list its reroutes for everyone, oldest first, and the list of trips marks it "Rerouted", even once it's over or canceled. A record names each camp as it was called that day, and the manager by their current name.
+- A number that the planner or Reroute can't use gets a line under its field, as it's typed, that says what's allowed.
 - A past trip keeps the miles that it ran, even if a camp is later moved or removed.
