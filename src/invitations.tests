@@ -4,7 +4,7 @@ import tasks
 import test_tabs { BrowserTab, css }
 import server/scenarios { TestClient, anonymous, checkpoint, kill, start, wait }
 import ./account { mailed_code, signed_in }
-import ./main { play, play_on_disk }
+import ./main { play, play_on_book }
 import ./people { id_of }
 import ./reset
 import ./roles { Role }
@@ -282,15 +282,7 @@ test "a sender and their invitations go in one save, even if the server crashes"
 const old_book = embed "old_book/"
 const zeds_old_code = "3606abeec6e20be949ff754fbf13190n"
 
-fn play_on_an_old_book(scene: fn()) {
-  paths: List<Text> = old_book.map(((name, _)) => "data/{name}")
-  var files = List<(Str, [u8])>()
-  for at, path in paths { files.push((path, old_book[at].1)) }
-  play_on_disk(files, () => {
-    wait(48h)  // Every scene uses the same idempotency keys, so the saved ones have to expire.
-    scene()
-  })
-}
+fn play_on_an_old_book(scene: fn()) { play_on_book(old_book, scene) }
 
 test "an invitation with no known sender stays until it's deleted" with test_tabs {
   play_on_an_old_book(() => {

@@ -5,8 +5,19 @@ import ./account { joined }  // so that stet eval has it
 // Starts the server and runs a scene. Put any settings that the server needs here, as in "LIMIT=5".
 pub fn play(scene: fn()) { play_on_disk([], scene) }
 
-// The same, on a disk that starts with these files.
-pub fn play_on_disk(files: [(Str, [u8])], scene: fn()) {
+// The same, on a book that another scene saved in these files.
+pub fn play_on_book(book: [(Str, [u8])], scene: fn()) {
+  paths: List<Text> = book.map(((name, _)) => "data/{name}")
+  var files = List<(Str, [u8])>()
+  for at, path in paths { files.push((path, book[at].1)) }
+  play_on_disk(files, () => {
+    // Every scene uses the same idempotency keys, so the saved ones have to expire.
+    scenarios.wait(48h)
+    scene()
+  })
+}
+
+fn play_on_disk(files: [(Str, [u8])], scene: fn()) {
   settings: [Str] = [
     "ADMIN_EMAIL=admin@example.com",
     "ADMIN_PASSWORD=a-password",

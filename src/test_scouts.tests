@@ -1,0 +1,60 @@
+// What the scenes about rerouting share. They're on the sample river, where it's just after 2 in
+// the morning when a scene starts.
+import calls { Seen }
+import time
+import server/scenarios { TestClient, wait }
+import ../share/booking { Booking, DailyLimit }
+import ../share/measures { Name, People }
+import ./account { signed_in }
+import ./main { play_on_book }
+import ./people { invited }
+import ./planner { Inquiry }
+import ./river
+import ./sample
+import ./test_outfit { camp_named, march }
+import ./trips
+
+pub const scouts_camps: List<Text> = ["Big Pine", "Otter Bar", "Survivor's Beach", "Miner's Cabin"]
+
+// Mo is a manager, and Ann and Bo are leaders. `scouts` is the id of Ann's trip.
+pub data Outfit { mo: TestClient, ann: TestClient, bo: TestClient, scouts: Text }
+
+// Scouts launches on March 2, and its days are 16.4, 18.8, 19.4, 16.3 and 13.1 miles.
+pub fn open_sample() -> Outfit {
+  (mo, ann, bo) = (invited("mo", :manager).0, invited("ann").0, invited("bo").0)
+  mo.send(Server.sample.load())
+  scouts = reserve_at(ann, "Scouts", march(2), scouts_camps)
+  Outfit { mo, ann, bo, scouts }
+}
+
+// A scene saved this before there were reroutes. It's `open_sample`, with Bo's trip Anglers, which
+// is like Scouts but launches on April 10.
+const older_book = embed "book_before_reroutes/"
+
+pub fn play_on_the_older_book(scene: fn(Outfit)) {
+  play_on_book(older_book, () => {
+    (mo, ann, bo) = (signed_in("mo"), signed_in("ann"), signed_in("bo"))
+    scouts = copy ann.send(Server.trips.list(false))[0].id
+    scene(Outfit { mo, ann, bo, scouts })
+  })
+}
+
+pub fn reserve_at(
+  leader: TestClient,
+  name: Name,
+  launch: time.Date,
+  camp_names: [Text],
+  people: People = 16,
+  daily_limit: DailyLimit = 22,
+) -> Text {
+  picks = camp_names.map(it => camp_named(leader, it).id)
+  inquiry = Inquiry { launch, people, nights: picks.size, daily_limit, picks }
+  some(:offer(booking)) = leader.send(Server.planner.plan(inquiry))?.outcome else never
+  leader.send(Server.trips.reserve(Seen.of(booking), name))
+}
+
+pub fn wait_until_march(client: TestClient, day: Int) {
+  wait(24h * (day - client.send(Server.river.overview()).today.day))
+}
+
+pub fn camps_of(booking: Booking) -> List<Text> { booking.route.stops.map(stop => Text(stop.name)) }
