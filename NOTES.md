@@ -50,6 +50,6 @@ There are none.
 - A reroute sets the nights still to come, of which tonight is the first, and the daily limit. Zero nights means taking out today, and the whole trip still has at most 30. Ties go by the days still to come, and a limit that's suggested is the least that would do for the whole trip.
 - A reroute is refused if a camp is no longer free, the trip has since been canceled or rerouted (even back to the same camps), the river's date has changed since the offer, or nothing would change. A new limit alone is a change, and a camp's new name isn't. As with Reserve, only an offer that the manager has read is saved.
 - If midnight passes while Reroute is open, a pick stays with its date. Nights that the manager has typed count from the new today, and otherwise the take-out date stays.
-- A trip's page and printout list its reroutes for everyone, oldest first, and the list of trips marks it "Rerouted", even once it's over or canceled. A record names each camp as it was called that day, and the manager by their current name.
+- A trip's page and printout list its reroutes for everyone, oldest first, and the list of trips marks it "Rerouted", even once it's over or canceled. A record names the manager and each camp as they were called that day, so no renaming rewrites it.
 - A number that the planner or Reroute can't use gets a line under its field, as it's typed, that says what's allowed.
 - A past trip keeps the miles that it ran, even if a camp is later moved or removed.

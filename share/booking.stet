@@ -95,6 +95,18 @@ pub fn Booking.nights(self) -> List<(Text, Date)> {
   )
 }
 
+// Where it has slept before this date. That evening's camp is still to come.
+pub fn Booking.stops_before(self, date: Date) -> List<Stop> {
+  @route.stops[..time.days_between(@request.launch, date).clamp(0, @route.stops.size)].list()
+}
+
+// Whether the two are the same group and launch, and have slept at the same places by this date.
+pub fn Booking.has_the_past_of(self, other: Booking, date: Date) -> Bool {
+  @request.launch == other.request.launch
+    and @request.people == other.request.people
+    and @stops_before(date) == other.stops_before(date)
+}
+
 // The night that it spends at this camp, if any. A saved trip moves on each day, so it has only
 // one. Taking the last means that finding a camp's guests needn't rest on that.
 pub fn Booking.night_at(self, camp_id: Str) -> Date? {

@@ -50,7 +50,7 @@ pub fn trip(db: State, _user: User, id: Str) -> Trip {
 pub fn leads(user: User, trip: Trip) -> Bool { trip.leader_id == user.id }
 
 // `annotate` is for what doesn't affect any camp, which is the trip's name and its notes.
-pub type TripAction = change | cancel | annotate
+pub type TripAction = change | reroute | cancel | annotate
 
 type Standing = manager | its_leader | other
 
@@ -61,14 +61,17 @@ fn standing(user: User, trip: Trip) -> Standing {
 
 // The first row that matches wins.
 table trip_rules(action: TripAction, standing: Standing, phase: Phase) -> Str? {
-  _         | :other   | _                             => "Only this trip's leader or a manager can do that."
-  :annotate | _        | _                             => none
-  _         | _        | :upcoming or :launching_today => none
-  :cancel   | :manager | :on_the_river                 => none  // It may have been pulled off, or never have left.
-  :cancel   | _        | :on_the_river                 => "This trip has launched, so only a manager can cancel it."
-  :change   | _        | :on_the_river                 => "This trip has launched, so it can't be changed."
-  _         | _        | :finished                     => "This trip is over."
-  _         | _        | :canceled                     => "This trip has been canceled."
+  :reroute  | :its_leader or :other | _                             => "Only a manager can reroute a trip."
+  :reroute  | _                     | :upcoming or :launching_today => "A trip can't be rerouted until the day after its launch."
+  :reroute  | _                     | :on_the_river                 => none
+  _         | :other                | _                             => "Only this trip's leader or a manager can do that."
+  :annotate | _                     | _                             => none
+  _         | _                     | :upcoming or :launching_today => none
+  :cancel   | :manager              | :on_the_river                 => none  // It may have been pulled off, or never have left.
+  :cancel   | _                     | :on_the_river                 => "This trip has launched, so only a manager can cancel it."
+  :change   | _                     | :on_the_river                 => "This trip has launched, so it can't be changed."
+  _         | _                     | :finished                     => "This trip is over."
+  _         | _                     | :canceled                     => "This trip has been canceled."
 }
 
 // Returns why the user may not do this, or none if they may. The screens ask too, so they offer

@@ -1,6 +1,6 @@
 import calls { Edit, Seen }
 import server/access_test { Customer }
-import server/scenarios { TestClient, anonymous }
+import server/scenarios { TestClient, anonymous, wait }
 import server/two_worlds
 import ./account { joined, signed_in }
 import ./camps
@@ -8,8 +8,8 @@ import ./closures { close_camp }
 import ./main { play }
 import ./people { invited }
 import ./river
-import ./test_outfit { booking_at, open_outfit, reserve }
-import ./trips { terms_of }
+import ./test_outfit { booking_at, march, open_outfit, reserve }
+import ./trips { RerouteOffer, terms_of }
 import ./notes
 import ./sample
 import ./chart
@@ -107,6 +107,7 @@ fn try_what_needs_real_arguments(leader: TestClient) {
     _ = client.post_call(Server.notes.save(id, Edit.of("", "Own notes")))
     _ = client.post_call(Server.trips.rename(id, Edit.of("Own trip", "Renamed")))
     _ = client.post_call(Server.trips.change(terms_of(leader, id), offer))
+    _ = client.post_call(Server.trips.reroute(to_fir(leader, id, launch: 20)))
     _ = client.post_call(Server.trips.cancel(terms_of(leader, id)))
     _ = client.post_call(Server.trips.reserve(offer, "Another"))
     _ = client.post_call(Server.sample.load())
@@ -115,7 +116,14 @@ fn try_what_needs_real_arguments(leader: TestClient) {
   }
 }
 
+// A reroute for the day after launch, of a trip that has slept at Cedar.
+fn to_fir(client: TestClient, trip_id: Str, launch: Int) -> Seen<RerouteOffer> {
+  booking = booking_at(client, launch, ["Cedar", "Fir"])
+  Seen.of(RerouteOffer { trip_id, date: march(launch + 1), earlier_reroutes: 0, booking })
+}
+
 const only_for_managers: List<Text> = [
+  "/_calls/trips/reroute",
   "/_calls/people/*",
   "/_calls/sample/*",
   "/_calls/closures/* except /_calls/closures/ahead",
@@ -152,6 +160,10 @@ fn set_up_users(name: Str) -> Customer {
     Server.trips.change(terms_of(user, spare), Seen.of(booking_at(user, day + 5, ["Cedar"])))
   )
   user.send(Server.trips.cancel(terms_of(user, spare)))
+  launch = user.send(Server.river.overview()).today.day
+  afloat = reserve(user, "Afloat with {name}", launch, ["Cedar", "Elm"])
+  wait(24h)
+  clerk.send(Server.trips.reroute(to_fir(user, afloat, launch)))
   Customer {
     people: [user],
     staff: [copy admin, copy clerk],  // They may see every user's data.

@@ -62,19 +62,21 @@ pub fn is_free(db: State, camp_id: Str, night: Date, people: Int, own_trip: Text
   obstacle(db, camp_id, night, people, own_trip) is none
 }
 
-// Whether a route runs the whole river, by camps that are listed with these names and miles.
-pub spec fn is_on_the_map(db: State, route: Route) -> Bool {
+// Whether a route runs the whole river, by camps that are listed with these names and miles. The
+// camps of the first `slept` nights are behind it, so they needn't be.
+pub spec fn is_on_the_map(db: State, route: Route, slept: Size) -> Bool {
   db.river is some(river)
     and route.put_in == river.put_in
     and route.take_out == river.take_out
-    and every stop in route.stops {
+    and every night in slept..route.stops.size {
+      stop = route.stops[night]
       db.camps.row(stop.camp_id) is some(camp) and camp.name == stop.name and camp.mile == stop.mile
     }
 }
 
 pub spec fn can_be_reserved(db: State, booking: Booking, today: Date, own_trip: Text?) -> Bool {
   launch_problem(booking.request.launch, today) is none
-    and is_on_the_map(db, booking.route)
+    and is_on_the_map(db, booking.route, slept: 0)
     and every camp_id: Text, night: Date {
       if booking.sleeps_at(camp_id, night) {
         can_be_had(db, camp_id, night, booking.request.people, own_trip)
@@ -99,16 +101,36 @@ pub fn check_can_reserve(db: State, booking: Booking, today: Date, own_trip: Tex
     }
   }
 
-  Booking { request, route } = booking
-  if launch_problem(request.launch, today) is some(problem) { fail calls.invalid(problem) }
+  if launch_problem(booking.request.launch, today) is some(problem) { fail calls.invalid(problem) }
+  check_can_go_on(db, booking, slept: 0, own_trip)
+}
 
-  for index, (camp_id, night) in booking.nights() {
-    if obstacle(db, camp_id, night, request.people, own_trip) is some(found) {
-      fail not_free(explain(found, route.stops[index], request, index))
+// Whether a trip that has slept this many of the booking's nights can have the rest.
+pub spec fn can_go_on(db: State, booking: Booking, slept: Size, own_trip: Text?) -> Bool {
+  Booking { request, route } = booking
+  is_on_the_map(db, route, slept) and every night in slept..route.stops.size {
+    camp_id = route.stops[night].camp_id
+    can_be_had(db, camp_id, request.night(night), request.people, own_trip)
+      and every past in 0..slept { route.stops[past].camp_id != camp_id }
+  }
+}
+
+pub fn check_can_go_on(db: State, booking: Booking, slept: Size, own_trip: Text?) {
+  claim succeeds == can_go_on(db, booking, slept, own_trip)
+
+  Booking { request, route } = booking
+  for index in slept..route.stops.size {
+    stop = route.stops[index]
+    if route.stops[..slept].any(it => it.camp_id == stop.camp_id) {
+      fail not_free("The trip has already stayed at {stop.name}.")
+    }
+
+    if obstacle(db, stop.camp_id, request.night(index), request.people, own_trip) is some(found) {
+      fail not_free(explain(found, stop, request, index))
     }
   }
 
-  if not is_as_listed(db, route) {
+  if not is_as_listed(db, route, slept) {
     fail not_free("The river or its camps have just been edited.")
   }
 }
@@ -128,13 +150,13 @@ fn explain(found: Obstacle, stop: Stop, request: Request, index: Int) -> Text {
 }
 
 // A route comes from the browser, so its names and miles are only believed if they match these.
-fn is_as_listed(db: State, route: Route) -> Bool {
-  claim result == is_on_the_map(db, route)
+fn is_as_listed(db: State, route: Route, slept: Size) -> Bool {
+  claim result == is_on_the_map(db, route, slept)
 
   river = db.river else return false
   route.put_in == river.put_in
     and route.take_out == river.take_out
-    and route.stops.all(
+    and route.stops[slept..].all(
       stop => db.camps.get(stop.camp_id) is some(camp)
         and camp.name == stop.name
         and camp.mile == stop.mile

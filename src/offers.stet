@@ -28,7 +28,7 @@ pub spec fn is_picked(picks: [Text], night: Int, camp_id: Str) -> Bool {
 
 // Whether the leader could have this route, if they'd float `limit` miles a day.
 pub spec fn Wish.is_met_by(self, db: State, route: Route, limit: Miles) -> Bool {
-  availability.is_on_the_map(db, route)
+  availability.is_on_the_map(db, route, slept: 0)
     and route.stops.size == @request.nights
     and route.floats_within(limit)
     and every night in 0..@request.nights {

@@ -91,7 +91,7 @@ proof fn chain_is_a_route(
   // Each of the route's places is at the same mile as the chain's site.
   prove every day in 0..sites.size { route.mile_at(day) == sites[day].mile }
   prove route.floats_within(limit)
-  prove availability.is_on_the_map(db, route)
+  prove availability.is_on_the_map(db, route, slept: 0)
 }
 
 spec fn Search.route_along(self, sites: [Site]) -> Route {

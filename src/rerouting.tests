@@ -1,7 +1,17 @@
 // Saving a reroute, by calls straight to the server.
-import server/scenarios
-import ./test_scouts { camps_of, play_on_the_older_book, scouts_camps }
-import ./trips
+import calls { Seen }
+import server/scenarios { TestClient }
+import ../share/booking { Booking, DailyLimit, Request, Route, Stop }
+import ./camps { edit_camp }
+import ./closures { close_camp }
+import ./main { play }
+import ./test_outfit { camp_named, march }
+import ./test_scouts {
+  Outfit, camps_of, open_sample, play_on_the_older_book, reserve_at, scouts_camps, wait_until_march,
+}
+import ./trips { RerouteOffer, terms_of }
+import ./river
+import ../share/measures
 
 with scenarios
 
@@ -9,6 +19,140 @@ test "a book from before there were reroutes opens with its trips as they were" 
   play_on_the_older_book(outfit => {
     listed = outfit.bo.send(Server.trips.list(false))
     expect listed.map(it => Text(it.name)) == ["Scouts", "Anglers"]
-    expect listed.all(it => camps_of(it.booking) == scouts_camps)
+    expect listed.all(it => camps_of(it.booking) == scouts_camps and it.reroutes.is_empty())
+  })
+}
+
+// Makes up an offer for Scouts, which keeps its first nights and then stays at these camps.
+pub fn made_up_offer(
+  outfit: Outfit,
+  kept: Int,
+  camp_names: [Str],
+  daily_limit: DailyLimit = 22,
+) -> RerouteOffer {
+  trip = outfit.trip()
+  Booking { request, route } = trip.booking
+  stops = route.stops[..kept] + camp_names.map(name => {
+    listed = camp_named(outfit.mo, name)
+    Stop { camp_id: listed.id, name: listed.camp.name, mile: listed.camp.mile }
+  })
+
+  RerouteOffer {
+    trip_id: trip.id,
+    date: outfit.mo.send(Server.river.overview()).today,
+    earlier_reroutes: trip.reroutes.size,
+    booking: Booking {
+      request: Request { ..request, nights: stops.size, daily_limit },
+      route: Route { ..route, stops },
+    },
+  }
+}
+
+pub fn by_cottonwood(outfit: Outfit) -> RerouteOffer {
+  made_up_offer(outfit, kept: 3, ["Cottonwood"])
+}
+
+// Returns why it was refused, or else "Saved".
+pub fn save(client: TestClient, offer: RerouteOffer) -> Text {
+  client.send(Server.trips.reroute(Seen.of(offer))) catch refusal { return refusal.message }
+  "Saved"
+}
+
+test "only a manager reroutes, from the day after launch through take-out day" {
+  play(() => {
+    outfit = open_sample()
+    for day in 1..=7 {
+      wait_until_march(outfit.mo, day)
+      offer = made_up_offer(outfit, kept: 4, [], daily_limit: measures.Miles(22 + day))
+      for leader in [outfit.ann, outfit.bo] {
+        expect save(leader, offer) == "Only a manager can reroute a trip."
+      }
+
+      expect save(outfit.mo, offer) == match day {
+        1 | 2 => "A trip can't be rerouted until the day after its launch."
+        7 => "This trip is over."
+        else => "Saved"
+      }
+    }
+
+    expect outfit.trip().reroutes.map(it => it.date.day) == [3, 4, 5, 6]
+  })
+}
+
+test "a reroute can't change a night that has passed, the launch date or the group" {
+  play(() => {
+    outfit = open_sample()
+    wait_until_march(outfit.mo, 5)
+    (before, good) = (outfit.trip(), by_cottonwood(outfit))
+    Booking { request, route } = good.booking
+    for offer in [
+      made_up_offer(outfit, kept: 2, ["Elk Meadow", "Cottonwood"], daily_limit: 30),
+      made_up_offer(outfit, kept: 2, [], daily_limit: 50),
+      RerouteOffer {
+        ..good,
+        booking: Booking { request: Request { ..request, people: 8 }, route },
+      },
+      RerouteOffer {
+        ..good,
+        booking: Booking { request: Request { ..request, launch: march(5) }, route },
+      },
+    ] {
+      expect save(outfit.mo, offer)
+        == "A reroute can't change the launch date, the group or a night that has passed."
+    }
+
+    expect outfit.trip() == before
+  })
+}
+
+test "a reroute is refused whole if a camp is taken, closed, too small or already slept at" {
+  play(() => {
+    outfit = open_sample()
+    mo = outfit.mo
+    wait_until_march(mo, 4)
+    _ = reserve_at(outfit.bo, "Anglers", march(4), ["Homestead", "Cottonwood"], 8, 40)
+    close_camp(mo, "Heron Island", 5, 5)
+    edit_camp(mo, "Otter Bar", camp => camp.mile = 69)
+    before = outfit.trip()
+    for (camp, why) in [
+      ("Cottonwood", "Cottonwood was just taken for Mar 5 by “Anglers”."),
+      ("Heron Island", "Heron Island is closed on Mar 5 (Fire)."),
+      ("Veil Falls", "Veil Falls doesn't hold 16 people."),
+      ("Otter Bar", "The trip has already stayed at Otter Bar."),
+    ] {
+      offer = made_up_offer(outfit, kept: 2, ["Elk Meadow", camp], daily_limit: 30)
+      expect save(mo, offer) == "{why} Nothing was saved." and outfit.trip() == before
+    }
+  })
+}
+
+test "an offer is refused once the trip is rerouted, even back again, or the day is over" {
+  play(() => {
+    outfit = open_sample()
+    mo = outfit.mo
+    wait_until_march(mo, 4)
+    first = by_cottonwood(outfit)
+    expect save(mo, first) == "Saved"
+    expect save(mo, made_up_offer(outfit, kept: 3, ["Miner's Cabin"])) == "Saved"
+    expect save(mo, first) == "This trip has just been rerouted. Nothing was saved."
+
+    second = by_cottonwood(outfit)
+    wait_until_march(mo, 5)
+    expect save(mo, second) == "It's now Mar 5 on the river. Nothing was saved."
+
+    third = by_cottonwood(outfit)
+    mo.send(Server.trips.cancel(terms_of(mo, outfit.scouts)))
+    expect save(mo, third) == "This trip has been canceled."
+    expect camps_of(outfit.trip().booking) == scouts_camps and outfit.trip().reroutes.size == 2
+  })
+}
+
+test "a camp's new name is no change to save" {
+  play(() => {
+    outfit = open_sample()
+    wait_until_march(outfit.mo, 4)
+    edit_camp(outfit.mo, "Miner's Cabin", camp => camp.name = "Old Mine")
+    expect save(outfit.mo, made_up_offer(outfit, kept: 3, ["Old Mine"]))
+      .starts_with("Nothing would change")
   })
 }

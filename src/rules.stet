@@ -68,18 +68,31 @@ pub State is saved_state.Stored {
 
     kept_fit = tx.keeps_rule(
       "a trip runs the whole river, by listed camps that hold its group",
-      bookings_fit(before, after),
+      bookings_fit(before, after, today),
     )
     proved require kept_fit
 
-    kept_open = tx.keeps_rule("nobody reserves a camp that's closed", camps_are_open(before, after))
+    kept_open =
+      tx.keeps_rule("nobody reserves a camp that's closed", camps_are_open(before, after, today))
     proved require kept_open
 
+    kept_moving = tx.keeps_rule(
+      "a trip never stays again where it has slept",
+      camps_are_new(before, after, today),
+    )
+    proved require kept_moving
+
     kept_history = tx.keeps_rule(
-      "a trip that has launched or been canceled stays as it was",
+      "a trip that has launched or been canceled stays as it was, but for a manager's reroute",
       history_is_kept(before, after, today, is_manager(tx)),
     )
     proved require kept_history
+
+    kept_records = tx.keeps_rule(
+      "each reroute adds its record, and nothing else touches those",
+      reroutes_are_recorded(before, after, today, tx),
+    )
+    proved require kept_records
 
     kept_guests = tx.keeps_rule(
       "a reserved camp isn't removed, moved or made too small",
@@ -211,32 +224,49 @@ fn notes_are_own(before: State, after: State, tx: Tx) -> Bool {
 
 // ## What may be reserved
 
+// A trip that's on the river keeps its launch date, which has passed.
 fn launches_are_ahead(before: State, after: State, today: Date) -> Bool {
-  after.trips.all_new_values(before.trips, trip => trip.booking, it => it.request.launch >= today)
+  after.trips.all_new_values(before.trips, trip => trip.booking.request.launch, it => it >= today)
 }
 
-fn bookings_fit(before: State, after: State) -> Bool {
+// This rule and the next are about the nights still to come. Only a reroute has any others.
+fn bookings_fit(before: State, after: State, today: Date) -> Bool {
   after.trips.all_new_values(
     before.trips,
     trip => trip.booking,
     booking => {
       Booking { request, route } = booking
-      after.river?.ends() == (route.put_in.mile, route.take_out.mile) and route.stops.all(stop => {
-        after.camps.get(stop.camp_id) is some(camp)
-          and camp.mile == stop.mile
-          and camp.capacity >= request.people
-      })
+      after.river?.ends() == (route.put_in.mile, route.take_out.mile)
+        and stops_from(booking, today).all(stop => {
+          after.camps.get(stop.camp_id) is some(camp)
+            and camp.mile == stop.mile
+            and camp.capacity >= request.people
+        })
     },
   )
 }
 
-fn camps_are_open(before: State, after: State) -> Bool {
+fn camps_are_open(before: State, after: State, today: Date) -> Bool {
   after.trips.all_new_values(
     before.trips,
     trip => trip.booking,
-    booking => booking.nights()
-      .all(((camp_id, night)) => closure_on(after.closures, camp_id, night) is none),
+    booking => booking.nights().all(
+      ((camp_id, night)) => night < today or closure_on(after.closures, camp_id, night) is none
+    ),
   )
+}
+
+fn camps_are_new(before: State, after: State, today: Date) -> Bool {
+  after.trips.all_new_values(
+    before.trips,
+    trip => trip.booking,
+    booking => booking.stops_before(today)
+      .all(past => stops_from(booking, today).all(stop => stop.camp_id != past.camp_id)),
+  )
+}
+
+fn stops_from(booking: Booking, today: Date) -> [Stop] {
+  booking.route.stops[booking.stops_before(today).size..]
 }
 
 // ## What a trip can count on
@@ -247,9 +277,25 @@ fn history_is_kept(before: State, after: State, today: Date, by_manager: Bool) -
     trip = new_trip else return false
     match was.phase(today) {
       :upcoming | :launching_today => true
-      :on_the_river => trip.booking == was.booking and (by_manager or trip.canceled_by is none)
-      :finished | :canceled => trip.booking == was.booking and trip.canceled_by == was.canceled_by
+      :on_the_river if by_manager => trip.booking.has_the_past_of(was.booking, today)
+      :on_the_river | :finished | :canceled =>
+        trip.booking == was.booking and trip.canceled_by == was.canceled_by
     }
+  })
+}
+
+fn reroutes_are_recorded(before: State, after: State, today: Date, tx: Tx) -> Bool {
+  after.trips.all_changes(before.trips, (_, old_trip, new_trip) => {
+    trip = new_trip else return false
+    was = old_trip else return trip.reroutes.is_empty()
+    if was.phase(today) is not :on_the_river or trip.booking == was.booking {
+      return trip.reroutes == was.reroutes
+    }
+
+    trip.reroutes.last() is some(record)
+      and trip.reroutes[..trip.reroutes.size - 1] == was.reroutes
+      and record.manager_id == tx.user_id
+      and record.date == today
   })
 }
 

@@ -1,7 +1,7 @@
 // These tests break each rule in `State.rules` on purpose. The mutations never do, so nothing else
 // would notice if a rule were weakened or removed.
 
-import ../share/booking { Request, Route, Stop }
+import ../share/booking { Request, Route }
 
 const top = Place { name: "Top", mile: 0 }
 const bottom = Place { name: "Bottom", mile: 20 }
@@ -38,8 +38,11 @@ fn sample_state() -> State {
 
 // Returns the rule that this edit breaks, or "" if it's allowed. Meg is the only manager.
 fn broken_by(user_id: Str, make_edit: fn(edit State)) -> Text {
+  broken_in(sample_state(), user_id, make_edit)
+}
+
+fn broken_in(before: State, user_id: Str, make_edit: fn(edit State)) -> Text {
   role = if user_id == "meg" { Role.manager } else { Role.leader }
-  before = sample_state()
   var after = copy before, tx = saved_state.fake_tx(user_id, march(10).start_of_day(), role.rank())
   make_edit(edit after)
   saved_state.run_rules(before, after, edit tx)
@@ -208,4 +211,85 @@ test "only a trip's leader or a manager writes its notes" {
   expect broken_by(each("ann", "meg"), db => db.notes.put("today's", anns)) == ""
   expect broken_by("bo", db => db.notes.put("today's", anns)).contains("notes")
   expect broken_by(each("bo", "meg"), db => db.notes.put("today's", bos)).contains("notes")
+}
+
+// Ann's trip from yesterday, with a night at this camp tonight and Meg's record of that.
+fn rerouted(camp_id: Str = "elm") -> Trip {
+  was = overnight("ann", 9)
+  Booking { request, route } = was.booking
+  booking = Booking {
+    request: Request { ..request, nights: 2 },
+    route: Route { ..route, stops: route.stops + [Stop { camp_id, name: "Elm", mile: 15 }] },
+  }
+
+  made = changes.between(was.booking, booking)
+  record = Reroute { manager_id: "meg", manager: "Meg", date: march(10), changes: made }
+  Trip { ..was, booking, reroutes: [record] }
+}
+
+const elm = Camp { name: "Elm", mile: 15, capacity: 12 }
+
+// Returns the rule that's broken by saving this in place of Ann's trip from yesterday.
+fn broken_by_saving(user_id: Str, trip: Trip, set_up: fn(edit State)) -> Text {
+  var before = sample_state()
+  before.camps.insert("elm", elm)
+  set_up(edit before)
+  broken_in(before, user_id, db => db.trips.put("yesterday's", trip))
+}
+
+test "only a manager reroutes, and not a night that has passed, the launch or the group" {
+  good = rerouted()
+  expect broken_by_saving("meg", good, _ => {}) == ""
+  expect broken_by_saving("ann", good, _ => {}).contains("stays as it was")
+
+  Booking { request, route } = good.booking
+  (cedar_stop, elm_stop) = (route.stops[0], route.stops[1])
+  for booking in [
+    Booking { request: Request { ..request, people: 11 }, route },
+    Booking { request: Request { ..request, launch: march(11) }, route },
+    Booking {
+      request,
+      route: Route { ..route, stops: [Stop { ..cedar_stop, mile: 9 }, elm_stop] },
+    },
+    Booking {
+      request: Request { ..request, nights: 1 },
+      route: Route { ..route, stops: [elm_stop] },
+    },
+  ] {
+    expect broken_by_saving("meg", Trip { ..good, booking }, _ => {}).contains("stays as it was")
+  }
+}
+
+test "a reroute's camps have to be listed, big enough, open and new to it, from tonight on" {
+  (good, fire) = (rerouted(), Closure { first: march(9), last: march(10), reason: "Fire" })
+  expect broken_by_saving("meg", good, db => db.camps.remove("cedar")) == ""
+  expect broken_by_saving("meg", good, db => db.closures.put(("cedar", "new"), fire)) == ""
+  expect broken_by_saving("meg", good, db => db.camps.remove("elm")).contains("listed camps")
+  expect broken_by_saving("meg", good, db => db.camps.put("elm", Camp { ..elm, capacity: 11 }))
+    .contains("listed camps")
+  expect broken_by_saving("meg", good, db => db.closures.put(("elm", "new"), fire))
+    .contains("closed")
+  expect broken_by_saving("meg", rerouted("cedar"), db => db.camps.put("cedar", elm))
+    .contains("never stays again")
+}
+
+test "each reroute adds its record, and nothing else touches those" {
+  good = rerouted()
+  record = good.reroutes[0]
+  wrong_lists: List<List<Reroute>> = [
+    [],
+    [record, record],
+    [Reroute { ..record, manager_id: "ann" }],
+    [Reroute { ..record, date: march(9) }],
+  ]
+
+  for reroutes in wrong_lists {
+    wrong = Trip { ..good, reroutes }
+    expect broken_by_saving("meg", wrong, _ => {}).contains("record")
+    expect broken_by_saving("meg", wrong, db => db.trips.put("yesterday's", good))
+      .contains("record")
+  }
+
+  made_up = Trip { ..overnight("meg", 20), reroutes: [record] }
+  expect broken_by("meg", db => db.trips.put("new", made_up)).contains("record")
 }

@@ -8,8 +8,9 @@ import server/members
 import server/private_rows { Private }
 import server/saved_state { Tx }
 import server/store
-import ../share/booking { Booking }
+import ../share/booking { Booking, Stop }
 import ../share/calendar { CalendarDay }
+import ../share/changes { Changes }
 import ../share/measures { Name, People, Place, Remark, RiverMile }
 import ./roles { Role }
 
@@ -32,8 +33,17 @@ pub data Closure { first: CalendarDay, last: CalendarDay, reason: Remark } where
 
 pub type Closures = store.Table<(Text, Text), Closure>  // by the camp's id and its own
 
+// The names in it are those of the day, so that renaming a manager or a camp doesn't rewrite it.
+pub data Reroute { manager_id: Text, manager: Text, date: Date, changes: Changes }
+
 // A canceled trip stays in the book, so that its leader can see what became of it.
-pub data Trip { name: Name, leader_id: Text, booking: Booking, canceled_by: Text? = none }
+pub data Trip {
+  name: Name,
+  leader_id: Text,
+  booking: Booking,
+  canceled_by: Text? = none,
+  reroutes: List<Reroute> = [],  // oldest first
+}
 
 pub type Phase = upcoming | launching_today | on_the_river | finished | canceled
 

@@ -58,3 +58,5 @@ pub fn wait_until_march(client: TestClient, day: Int) {
 }
 
 pub fn camps_of(booking: Booking) -> List<Text> { booking.route.stops.map(stop => Text(stop.name)) }
+
+pub fn Outfit.trip(self) -> trips.Trip { @bo.send(Server.trips.one(@scouts)) }

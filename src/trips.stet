@@ -3,6 +3,8 @@ import calls { Edit, Seen }
 import time { Date }
 import server/backend { Now, Tx, User }
 import ../share/booking { Booking }
+import ../share/calendar { short_date }
+import ../share/changes { Changes }
 import ../share/measures { Name }
 import ./access
 import ./account
@@ -22,7 +24,10 @@ pub data Trip {
   canceled_by: Text?,
   may: List<TripAction>,
   closed_nights: List<ClosedNight>,
+  reroutes: List<Reroute>,  // oldest first
 }
+
+pub data Reroute { manager: Text, date: Date, changes: Changes }
 
 // A night that's still to come, at a camp that was closed after the trip reserved it.
 pub data ClosedNight { key night: Date, camp_name: Name, reason: Text }
@@ -67,6 +72,7 @@ pub fn shown(db: State, user: User, today: Date, id: Str, saved: state.Trip) -> 
     canceled_by: saved.canceled_by.map(it => account.name_of(db, it)),
     may: TripAction.all.filter(action => access.trip_refusal(user, saved, action, today) is none),
     closed_nights: if saved.canceled_by is none { closed_nights(db, booking, today) } else { [] },
+    reroutes: saved.reroutes.map(it => Reroute { manager: it.manager, date: it.date, changes: it.changes }),
   }
 }
 
@@ -185,6 +191,36 @@ export mutation cancel(user: User, edit db: State, edit tx: Tx, seen: Seen<Terms
   saved = access.trip_to(:cancel, db, user, id, db.today(tx.now))
   seen.check_unchanged(Terms { id, booking: with_current_names(db, saved.booking) })
   db.trips.put(id, state.Trip { ..saved, canceled_by: user.id })
+}
+
+// A new route for a trip that's on the river, with the nights that have passed as they were saved.
+// It's only good on its date, and until the trip's next reroute, even one that's then undone.
+pub data RerouteOffer { trip_id: Text, date: Date, earlier_reroutes: Int, booking: Booking }
+
+// The nights and their record are one row, so there's no way to save one without the other.
+export mutation reroute(user: User, edit db: State, edit tx: Tx, offer: Seen<RerouteOffer>) {
+  RerouteOffer { trip_id, date, earlier_reroutes, booking } = offer.value
+  today = db.today(tx.now)
+  saved = access.trip_to(:reroute, db, user, trip_id, today)
+  if earlier_reroutes != saved.reroutes.size { fail outdated("This trip has just been rerouted.") }
+  if date != today { fail outdated("It's now {short_date(today)} on the river.") }
+  if not booking.has_the_past_of(saved.booking, today) {
+    fail calls.invalid("A reroute can't change the launch date, the group or a night that has passed.")
+  }
+
+  availability.check_can_go_on(db, booking, booking.stops_before(today).size, own_trip: trip_id)
+  made = changes.between(with_current_names(db, saved.booking), booking)
+  if made.is_empty() {
+    fail calls.invalid("Nothing would change, since the trip already has this route and limit.")
+  }
+
+  manager = account.name_of(db, user.id)
+  record = state.Reroute { manager_id: user.id, manager, date, changes: made }
+  db.trips.put(trip_id, state.Trip { ..saved, booking, reroutes: saved.reroutes + [record] })
+}
+
+fn outdated(why: Str) -> calls.CallError {
+  calls.invalid("{why} Nothing was saved.").with_code("outdated")
 }
 
 export mutation rename(
