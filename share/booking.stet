@@ -3,7 +3,9 @@ import time { Date }
 import ./calendar { CalendarDay, days_after }
 import ./measures { Miles, Name, People, Place, RiverMile }
 
-pub type Nights = Int where 1 <= it <= 30, "Enter from 1 to 30 nights."
+pub const max_nights = 30
+
+pub type Nights = Int where 1 <= it <= max_nights, "Enter from 1 to 30 nights."
 pub type DailyLimit = Miles where 0 < it <= 3_000, "Enter a distance in miles, such as 15 or 12.5."
 
 pub data Request { launch: CalendarDay, people: People, nights: Nights, daily_limit: DailyLimit }
@@ -44,6 +46,11 @@ pub spec fn Route.mile_at(self, day: Int) -> Miles {
 // Whether every day goes downstream, by no more than `limit`.
 pub spec fn Route.floats_within(self, limit: Miles) -> Bool {
   every day in 0..=@stops.size { 0 < @mile_at(day + 1) - @mile_at(day) <= limit }
+}
+
+// The same, of this day and those after it.
+pub spec fn Route.floats_on_within(self, first_day: Size, limit: Miles) -> Bool {
+  every day in first_day..=@stops.size { 0 < @mile_at(day + 1) - @mile_at(day) <= limit }
 }
 
 // How far each day floats. There's one more day than there are nights.

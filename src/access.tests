@@ -7,6 +7,7 @@ import ./camps
 import ./closures { close_camp }
 import ./main { play }
 import ./people { invited }
+import ./planner
 import ./river
 import ./test_outfit { booking_at, march, open_outfit, reserve }
 import ./trips { RerouteOffer, terms_of }
@@ -123,6 +124,7 @@ fn to_fir(client: TestClient, trip_id: Str, launch: Int) -> Seen<RerouteOffer> {
 }
 
 const only_for_managers: List<Text> = [
+  "/_calls/planner/reroute",
   "/_calls/trips/reroute",
   "/_calls/people/*",
   "/_calls/sample/*",
@@ -163,6 +165,7 @@ fn set_up_users(name: Str) -> Customer {
   launch = user.send(Server.river.overview()).today.day
   afloat = reserve(user, "Afloat with {name}", launch, ["Cedar", "Elm"])
   wait(24h)
+  _ = clerk.send(Server.planner.reroute(planner.RerouteInquiry { trip_id: afloat }))
   clerk.send(Server.trips.reroute(to_fir(user, afloat, launch)))
   Customer {
     people: [user],

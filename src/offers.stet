@@ -72,7 +72,7 @@ pub spec fn Wish.is_answered_by(self, db: State, today: Date, outcome: Outcome) 
         and not @is_free(db, night, @picks[night])
     }
     :no_chain => @is_hopeless(db)
-    :bad_launch(_) => false
+    :bad_launch(_) | :too_many_nights => false
   }
 }
 

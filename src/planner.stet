@@ -1,9 +1,10 @@
-// Answers a leader's request with the gentlest chain of free camps, or with why there's none.
+// Answers a leader's request with the gentlest chain of free camps, or with why there's none. A
+// reroute is the same search, for a trip that has already slept some of its nights.
 part planner_proof
 
 import time { Date }
 import server/backend { Now, User }
-import ../share/booking { Booking, DailyLimit, Nights, Request, Route, Stop }
+import ../share/booking { Booking, DailyLimit, Nights, Request, Route, Stop, max_nights }
 import ../share/calendar { CalendarDay, days_after }
 import ../share/measures { Miles, People, Place }
 import ./access
@@ -32,6 +33,7 @@ pub type Outcome =
   | pick_not_free(Date)  // The camp that was picked for this night can't be had.
   | no_chain             // Each night has a free camp, but they aren't in downstream order.
   | bad_launch(Text)
+  | too_many_nights  // A reroute would make the whole trip too long.
 
 // How the same trip would go on another date. `longest_day` is none if it has no chain then.
 pub data OtherLaunch { key launch: CalendarDay, longest_day: Miles? }
@@ -46,6 +48,27 @@ pub data Plan {
   others: Chart,  // Who else is on the river then.
 }
 
+// What the screen for rerouting asks. `nights` are those still to come. If they or the limit are
+// none, they're as the trip has them.
+pub data RerouteInquiry {
+  trip_id: Text,
+  nights: Size? = none,
+  daily_limit: DailyLimit? = none,
+  picks: List<Text> = [],  // These count from the launch, so each keeps its date at midnight.
+}
+
+pub data ReroutePlan {
+  inquiry: RerouteInquiry,
+  trip: Trip,
+  today: Date,
+  nights: Size,
+  daily_limit: DailyLimit,
+  outcome: Outcome,  // An offer is for the whole trip, with its past nights as they were saved.
+  shown: Booking? = none,  // The offer, with the names that those nights' camps have now.
+  swaps: List<List<Stop>> = [],  // for each night still to come
+  others: Chart,
+}
+
 // A site's id is its camp's position in `camps`.
 data Search {
   river: River,
@@ -53,6 +76,7 @@ data Search {
   today: Date,
   own_trip: Text?,
   picks: List<Text>,
+  slept: List<Stop> = [],  // The search starts from the last of these, or else from the put-in.
 }
 
 // Returns none until the river has been set up.
@@ -96,6 +120,66 @@ export query plan(user: User, db: State, now: Now, inquiry: Inquiry) -> Plan? {
   }
 }
 
+export query reroute(user: User, db: State, now: Now, inquiry: RerouteInquiry) -> ReroutePlan {
+  today = db.today(now)
+  way_on(db, user, today, access.trip_to(:reroute, db, user, inquiry.trip_id, today), inquiry)
+}
+
+// `saved` is the inquiry's trip, which is on the river.
+pub fn way_on(
+  db: State,
+  user: User,
+  today: Date,
+  saved: state.Trip,
+  inquiry: RerouteInquiry,
+) -> ReroutePlan {
+  id = inquiry.trip_id
+  river = access.river(db, user) else panic("a trip has a river")
+  slept = saved.booking.stops_before(today)
+  nights: Size = inquiry.nights else (saved.booking.request.nights - slept.size)
+  daily_limit = inquiry.daily_limit else saved.booking.request.daily_limit
+
+  var others = chart.starting(
+    db,
+    user,
+    today,
+    days_after(today, -1),
+    days: min(nights, max_nights) + 3,
+  ) else panic("a trip has a river")
+  others.trips.retain(trip => trip.id != id)
+  trip = trips.shown(db, user, today, id, saved)
+  whole_trip = Nights.of(slept.size + nights) else return ReroutePlan {
+    inquiry,
+    trip,
+    today,
+    nights,
+    daily_limit,
+    outcome: :too_many_nights,
+    others,
+  }
+
+  request = Request { ..saved.booking.request, nights: whole_trip, daily_limit }
+  search = Search {
+    river,
+    camps: access.camps(db, user),
+    today,
+    own_trip: id,
+    picks: inquiry.picks,
+    slept,
+  }
+
+  free = search.free_stages(db, request)
+  outcome = search.gentlest(db, free, request)
+  shown: Booking? = if outcome is :offer(booking) {
+    trips.with_current_names(db, booking)
+  } else {
+    none
+  }
+
+  swaps = search.swaps(free, request)
+  ReroutePlan { inquiry, trip, today, nights, daily_limit, outcome, shown, swaps, others }
+}
+
 // `db` is only there for the claims.
 fn Search.outcome(self, db: State, free: [List<Site>], request: Request) -> Outcome {
   proved require @is_of(db) and @are_free_stages(db, request, free)
@@ -110,10 +194,13 @@ fn Search.outcome(self, db: State, free: [List<Site>], request: Request) -> Outc
   }
 
   if availability.launch_problem(request.launch, @today) is some(why) { return :bad_launch(why) }
+  @gentlest(db, free, request)
+}
 
+fn Search.gentlest(self, db: State, free: [List<Site>], request: Request) -> Outcome {
   stages = @keeping_picks(free)
   if stages.find_where(stage => stage.is_empty()) is some(at) {
-    night = request.night(at - 1)
+    night = request.night(@slept.size + at - 1)
     return if free[at].is_empty() { :full_night(night) } else { :pick_not_free(night) }
   }
 
@@ -123,7 +210,9 @@ fn Search.outcome(self, db: State, free: [List<Site>], request: Request) -> Outc
   proof chain_is_a_route(
     self, db, request, free, stages, found.sites, route, found.cost.longest_day,
   )
-  if found.cost.longest_day > request.daily_limit { return :too_far(found.cost.longest_day) }
+
+  // The limit also covers the days that have been floated, which the search knows nothing of.
+  if route.longest_day() > request.daily_limit { return :too_far(route.longest_day()) }
 
   :offer(Booking { request, route })
 }
@@ -164,8 +253,8 @@ fn Search.least_limit(self, db: State, request: Request) -> Miles? {
 fn Search.free_stages(self, db: State, request: Request) -> List<List<Site>> {
   claim @are_free_stages(db, request, result)
 
-  var stages: List<List<Site>> = [[landing(@river.put_in)]]
-  for index in 0..request.nights {
+  var stages: List<List<Site>> = [[landing(@start())]]
+  for index in @slept.size..request.nights {
     stages.push(@free_sites(db, request.night(index), request.people))
   }
 
@@ -178,7 +267,8 @@ fn Search.free_sites(self, db: State, night: Date, people: Int) -> List<Site> {
 
   var sites = List<Site>()
   for at, (id, camp) in @camps {
-    if availability.is_free(db, id, night, people, @own_trip) {
+    if availability.is_free(db, id, night, people, @own_trip)
+        and not @slept.any(it => it.camp_id == id) {
       sites.push(Site { id: at, mile: camp.mile, capacity: camp.capacity })
     }
   }
@@ -189,12 +279,17 @@ fn Search.free_sites(self, db: State, night: Date, people: Int) -> List<Site> {
 fn Search.keeping_picks(self, take stages: List<List<Site>>) -> List<List<Site>> {
   claim @keeps_picks(old stages, result)
 
-  for night in 0..min(@picks.size, stages.size - 2) {
-    pick = @picks[night]
+  for night in 0..min(@picks.size - @slept.size, stages.size - 2) {
+    pick = @picks[@slept.size + night]
     if not pick.is_empty() { stages[night + 1].retain(site => @camps[site.id].0 == pick) }
   }
 
   stages
+}
+
+fn Search.start(self) -> Place {
+  last = @slept.last() else return @river.put_in
+  Place { name: last.name, mile: last.mile }
 }
 
 // Every chain has the same two landings, so the search never goes by their id or their size.
@@ -203,7 +298,7 @@ fn landing(place: Place) -> Site { Site { id: -1, mile: place.mile, capacity: 1 
 fn Search.route_of(self, found: Chain) -> Route {
   claim @is_route_of(found.sites, result)
 
-  stops = found.sites[1..found.sites.size - 1].map(site => @stop_at(site))
+  stops = @slept + found.sites[1..found.sites.size - 1].map(site => @stop_at(site))
   Route { put_in: @river.put_in, stops, take_out: @river.take_out }
 }
 

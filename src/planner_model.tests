@@ -6,7 +6,7 @@ import time { Date }
 import server/backend
 import ../share/booking { Booking, Request, Route, Stop }
 import ../share/measures { Miles, Place }
-import ./planner { Inquiry }
+import ./planner { Inquiry, RerouteInquiry }
 import ./state { Camp, Closure, River, State, Trip }
 
 const length = 20
@@ -72,11 +72,11 @@ fn Book.add_trip(edit self, id: Str, launch: Int, chain: [Spot], is_canceled: Bo
 }
 
 // Every way to take one of each night's camps, going downstream.
-fn every_chain(nights: [List<Spot>]) -> List<List<Spot>> {
+fn every_chain(nights: [List<Spot>], start: Int = 0) -> List<List<Spot>> {
   var chains: List<List<Spot>> = [[]]
   for spots in nights {
     chains = chains.flat_map(chain => {
-      spots.filter(it => it.mile > (chain.last()?.mile else 0)).map(it => chain + [copy it])
+      spots.filter(it => it.mile > (chain.last()?.mile else start)).map(it => chain + [copy it])
     })
   }
 
@@ -84,8 +84,8 @@ fn every_chain(nights: [List<Spot>]) -> List<List<Spot>> {
 }
 
 // The longest day, the sum of the days' squares, and the room in the camps.
-fn score(chain: [Spot]) -> (Int, Int, Int) {
-  miles = [0] + chain.map(it => it.mile) + [length]
+fn score(chain: [Spot], start: Int = 0) -> (Int, Int, Int) {
+  miles = [start] + chain.map(it => it.mile) + [length]
   days = List.filled_by(chain.size + 1, i => miles[i + 1] - miles[i])
   (days.max() else never, days.sum(it => it * it), chain.sum(it => it.capacity))
 }
@@ -128,7 +128,7 @@ fn compare_one_plan(book: Book, edit rng: random.Rng) {
     :too_far(miles) =>
       expect best is some((longest, _, _)) and longest > limit and miles == Miles(longest)
     :full_night(_) | :pick_not_free(_) | :no_chain => expect best is none
-    :bad_launch(why) => panic("{why}")
+    :bad_launch(_) | :too_many_nights => panic("the launch and the nights are allowed")
   }
 
   expect plan.week.size == 7
@@ -152,4 +152,83 @@ test "the planner answers as trying every chain would" (seed: u32) {
   var rng = random.new(seed)
   book = made_up_book(edit rng)
   for _ in 0..5 { compare_one_plan(book, edit rng) }
+}
+
+// Since the trip slept at this camp, it may have been moved, shrunk or removed.
+fn Book.meddle_with(edit self, id: Str, edit rng: random.Rng) {
+  if rng.below(2) == 0 { return }
+  @spots.retain(it => it.id != id)
+  @db.camps.remove(id)
+  if rng.below(3) == 0 { return }
+  spot = Spot { id, mile: rng.below(length - 1) + 1, capacity: rng.below(4) + 1 }
+  @db.camps.insert(id, Camp { name: id, mile: Miles(spot.mile), capacity: spot.capacity })
+  @spots.push(spot)
+}
+
+// The ways to go on for a trip of one person, which has slept at these camps before `today`.
+fn Book.ways_on(self, id: Str, slept: [Spot], today: Int, picks: [Text]) -> List<List<Spot>> {
+  nights = List.filled_by(picks.size, night => @spots.filter(spot => {
+    not slept.any(it => it.id == spot.id)
+      and not @holds.any(
+        it => it.camp_id == spot.id and it.day == today + night and it.trip_id != id
+      )
+      and (picks[night] == "" or picks[night] == spot.id)
+  }))
+
+  every_chain(nights, start: slept[slept.size - 1].mile)
+}
+
+fn compare_one_reroute(take book: Book, id: Str, trip: Trip, edit rng: random.Rng) {
+  booking = trip.booking
+  slept = booking.route.stops[..rng.below(booking.request.nights) + 1].map(it => Spot {
+    id: it.camp_id,
+    mile: it.mile.units / 10,
+    capacity: 1,
+  })
+
+  for spot in slept { book.meddle_with(spot.id, edit rng) }
+  today = time.days_between(date_of(0), booking.request.launch) + slept.size
+  (nights, limit, start) = (rng.below(4), rng.below(14) + 4, slept[slept.size - 1].mile)
+  all_picks = List.filled_by(7, _ => if rng.below(6) == 0 { "camp{rng.below(6)}" } else { "" })
+  picks = all_picks[slept.size..slept.size + nights]
+
+  inquiry = RerouteInquiry { trip_id: id, nights, daily_limit: Miles(limit), picks: all_picks }
+  plan = planner.way_on(book.db, backend.fake_user("meg"), date_of(today), trip, inquiry)
+  chains = book.ways_on(id, slept, today, picks)
+  best = chains.map(chain => score(chain, start)).min()
+  least_limit = chains.map(chain => score(slept + chain).0).min()
+  match plan.outcome {
+    :offer(offered) => {
+      expect least_limit is some(least) and least <= limit
+      expect offered.route.stops[..slept.size] == booking.route.stops[..slept.size]
+      ids = offered.route.stops[slept.size..].map(stop => copy stop.camp_id)
+      expect chains
+          .first_where(chain => chain.map(it => copy it.id) == ids)
+          .map(it => score(it, start))
+        == (best else never)
+    }
+    :too_far(miles) => expect least_limit is some(least) and least > limit and miles == Miles(least)
+    :full_night(_) | :pick_not_free(_) | :no_chain => expect best is none
+    :bad_launch(_) | :too_many_nights => panic("the launch and the nights are allowed")
+  }
+
+  expect plan.swaps.size == nights
+  for night, swaps in plan.swaps {
+    var others = picks.list()
+    others[night] = ""
+    workable = book.ways_on(id, slept, today, others).filter(it => score(it, start).0 <= limit)
+    expect swaps.map(it => copy it.camp_id).sorted()
+      == book.spots
+        .map(it => copy it.id)
+        .filter(camp => workable.any(it => it[night].id == camp))
+        .sorted()
+  }
+}
+
+test "a reroute is answered as trying every chain would" (seed: u32) {
+  var rng = random.new(seed)
+  book = made_up_book(edit rng)
+  for (id, trip) in book.db.trips_from(date_of(0)) {
+    for _ in 0..5 { compare_one_reroute(copy book, id, trip, edit rng) }
+  }
 }

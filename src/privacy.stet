@@ -51,6 +51,7 @@ pub type Query =
   | trips_at(camp_id: Text)
   | chart(first: CalendarDay?, days: chart.Span)
   | plan(planner.Inquiry)
+  | reroute(planner.RerouteInquiry)
   | camp(id: Text)
   | camps
   | closures
@@ -74,6 +75,7 @@ pub fn no_query_tells(
     :trips_at(camp_id) => agree(db, other, it => trips.at_camp(user, it, now, camp_id))
     :chart(first, days) => agree(db, other, it => chart.between(user, it, now, first, days))
     :plan(inquiry) => agree(db, other, it => planner.plan(user, it, now, inquiry))
+    :reroute(inquiry) => agree(db, other, it => planner.reroute(user, it, now, inquiry))
     :camp(id) => agree(db, other, it => camps.one(user, it, id))
     :camps => agree(db, other, it => camps.list(user, it))
     :closures => agree(db, other, it => closures.ahead(user, it, now))

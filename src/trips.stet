@@ -93,7 +93,7 @@ fn closed_nights(db: State, booking: Booking, today: Date) -> List<ClosedNight> 
 }
 
 // A place may have been renamed since the trip was reserved.
-fn with_current_names(db: State, booking: Booking) -> Booking {
+pub fn with_current_names(db: State, booking: Booking) -> Booking {
   claim goes_the_same_way(result, booking)
 
   var route = copy booking.route

@@ -2,7 +2,7 @@
 import calls { CallError, Seen }
 import router
 import widgets/toasts
-import ../../share/booking { Booking, DailyLimit }
+import ../../share/booking { Booking, DailyLimit, max_nights }
 import ../../src/planner { Plan }
 import ../../src/trips { Terms, Trip }
 import ./layout { Field }
@@ -110,6 +110,7 @@ pub view NoOffer(plan: Plan, on.allow: DailyLimit) {
         </p>
       }
       :bad_launch(why) => <h2>{why}</h2>
+      :too_many_nights => <h2>"A trip can't have more than {max_nights} nights in all"</h2>
       :offer(_) => {}
     }
   </div>
