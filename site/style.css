@@ -30,3 +30,7 @@ fieldset[name=code] { display: contents }
 @media (max-width: 60rem) { .halves { grid-template-columns: minmax(0, 1fr) } }
 @media print { .screen-only { display: none } }
 h1, .list, .alert { overflow-wrap: anywhere }
+
+/* These fields say what's allowed. Stet's own message would repeat that, or say "This isn't valid."
+   It's only clipped, since Stet moves a message that's hidden to the end of the form. */
+.number-field .field-error { position: absolute; width: 1px; height: 1px; overflow: hidden; clip-path: inset(50%) }

@@ -132,7 +132,32 @@ test "a limit that can't be read isn't reserved as the one before it" {
     tab.type("Longest day, in miles", "12.25")
     tab.click(reserve_button)
     expect trip_names(manager).is_empty()
-    expect tab.texts(css(".request > :last-child .field-error")) == ["This isn't valid."]
+    expect tab.is_visible(allowed_miles) and not tab.has_text(css("#reserve"), "isn't valid")
+    expect tab.bounding_box(css(".field-error")).height <= 1.0
+  })
+}
+
+const allowed_miles = "Enter from 0.1 to 3,000 miles, to one decimal place, such as 15 or 12.5."
+
+test "a field says what's allowed from when it's wrong until it's right, with or without an offer" {
+  play(() => {
+    tab = open_outfit().open_tab(each(two_nights, "/plan?nights=7"))
+    for (label, text, allowed) in [
+      ("Nights", "31", "Enter from 1 to 30 nights."),
+      ("Nights", "", "Enter from 1 to 30 nights."),
+      ("People, with guides", "2.5", "Enter from 1 to 200 people."),
+      ("Longest day, in miles", "12 mi", allowed_miles),
+      ("Longest day, in miles", "0", allowed_miles),
+    ] {
+      good = tab.value(label)
+      tab.type(label, text)
+      (field, line) = (tab.bounding_box(label), tab.bounding_box(css(".allowed", text: allowed)))
+      expect tab.is_visible(allowed) and line.x == field.x and line.y >= field.y + field.height
+      tab.focus("Launch date")
+      expect tab.is_visible(allowed) and not tab.screen().contains("isn't valid")
+      tab.type(label, good)
+      expect not tab.is_visible(allowed)
+    }
   })
 }
 

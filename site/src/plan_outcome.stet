@@ -113,5 +113,7 @@ pub view NoOffer(plan: Plan, on.allow: DailyLimit) {
       :too_many_nights => <h2>"A trip can't have more than {max_nights} nights in all"</h2>
       :offer(_) => {}
     }
+    // Without their form, the request's fields would drop a bad entry as the person left them.
+    <form id="reserve" hidden on.submit={}></form>
   </div>
 }

@@ -1,5 +1,3 @@
-.request { display: grid; grid-template-columns: repeat(auto-fit, minmax(8.5rem, 1fr)); gap: 1rem }
-
 .week { display: grid; grid-template-columns: repeat(7, minmax(0, 1fr)); gap: .4rem clamp(.2rem, .8vw, .5rem) }
 .week > p { grid-column: 1 / -1; margin: 0 }
 .week button { display: grid; justify-items: center; gap: 0; padding: .5rem .1rem; text-align: center; white-space: normal; border: 1px dashed var(--input); border-radius: var(--radius); color: var(--muted-foreground) }

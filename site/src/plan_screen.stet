@@ -1,7 +1,7 @@
 // Where a leader describes a trip, sees the gentlest chain for it, and reserves that. What they've
 // asked for is kept in the address, so a plan can be bookmarked or sent to someone.
 import locale
-import ../../share/booking { Booking, DailyLimit, Nights, Route }
+import ../../share/booking { Booking, DailyLimit, Nights, Route, max_nights }
 import ../../share/calendar { CalendarDay }
 import ../../share/measures { People }
 import ../../src/account
@@ -12,6 +12,7 @@ import ./itinerary { Itinerary }
 import ./layout { Field, Shell }
 import ./picks { CampPicker }
 import ./plan_outcome { NoOffer, ReserveForm }
+import ./request_fields { LimitField, NumberField, RequestFields }
 import ./river_chart { RiverChart }
 import ./river_screen { NoRiverYet }
 import ./words
@@ -44,9 +45,7 @@ view PlanScreen(
     if @answer is none { <NoRiverYet is_manager={@is_manager}/> }
     plan = @answer else return
     <Heading replacing={plan.replacing} on.keep={@camps = picks.of_route(value)}/>
-    // A field that can't be read keeps its last value, and so the last offer. These belong to the
-    // form that reserves, so that such a field stops it. Enter in one of them doesn't send it.
-    <div class="card request" on.keydown.enter.prevent={}>
+    <RequestFields>
       <Field
         label="Launch date"
         form="reserve"
@@ -55,23 +54,10 @@ view PlanScreen(
         value={@launch else plan.request.launch}
         on.change={@launch = value}
       />
-      <Field
-        label="People, with guides"
-        form="reserve"
-        required
-        type="number"
-        min="1"
-        value={edit @people}
-      />
-      <Field label="Nights" form="reserve" required type="number" min="1" value={edit @nights}/>
-      <Field
-        label="Longest day, in miles"
-        form="reserve"
-        required
-        inputmode="decimal"
-        value={edit @miles}
-      />
-    </div>
+      <NumberField label="People, with guides" allowed="Enter from 1 to 200 people." type="number" min="1" value={edit @people}/>
+      <NumberField label="Nights" allowed="Enter from 1 to {max_nights} nights." type="number" min="1" value={edit @nights}/>
+      <LimitField value={edit @miles}/>
+    </RequestFields>
     <Week plan={plan} on.choose={@launch = value}/>
     if not @camps.is_empty() {
       <p class="row muted">

@@ -1,0 +1,24 @@
+// The fields that say what an offer is for.
+
+// A field that can't be read keeps its last value, and so the last offer. These belong to the form
+// that saves the offer, so that such a field stops it. Enter in one of them doesn't send it.
+pub view RequestFields(children: view()) {
+  <div class="card request" on.keydown.enter.prevent={}>children()</div>
+}
+
+// `allowed` shows under the field for as long as what's typed can't be used.
+pub view NumberField(label: Str, allowed: Str, ...input) {
+  <div class="number-field">
+    <label>{label} <input form="reserve" required aria-description={allowed} .../></label>
+    <small class="allowed danger" role="alert">{allowed}</small>
+  </div>
+}
+
+pub view LimitField(...input) {
+  <NumberField
+    label="Longest day, in miles"
+    allowed="Enter from 0.1 to 3,000 miles, to one decimal place, such as 15 or 12.5."
+    inputmode="decimal"
+    ...
+  />
+}
