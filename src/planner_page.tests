@@ -6,6 +6,7 @@ import ./account { joined }
 import ./chart { marks_on }
 import ./main { play }
 import ./test_outfit { camp_named, open_outfit, reserve, trip_names }
+import ./test_scouts
 
 with scenarios, test_tabs
 
@@ -228,5 +229,21 @@ test "a pick that's taken is explained, and the week shows the dates on which it
     tab = manager.open_tab("{two_nights}&camps=,{camp_named(manager, "Elm").id}")
     expect tab.is_visible("The camp that you picked for Thu, Mar 11 can't be had")
     expect tab.texts(css(".week button:not(.fits) small")) == ["Wed, Mar 10"]
+  })
+}
+
+// Whether the button that saves is in a window of 1280 by 800, before any scrolling.
+pub fn is_save_in_view(tab: BrowserTab) -> Bool {
+  tab.resize(1280, 800)
+  button = tab.bounding_box(css("#reserve button"))
+  tab.bounding_box(css("h1")).y > 0.0 and button.y > 0.0 and button.y + button.height <= 800.0
+}
+
+test "Reserve is in view, however many nights there are" {
+  play(() => {
+    outfit = test_scouts.open_sample()
+    for query in ["nights=5", "nights=15", "nights=5&trip={outfit.scouts}"] {
+      expect is_save_in_view(outfit.ann.open_tab("/plan?{query}"))
+    }
   })
 }

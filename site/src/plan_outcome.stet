@@ -45,6 +45,7 @@ pub view ReserveForm(
   if replacing is some(trip) {
     <form
       id="reserve"
+      class="save-bar"
       on.submit={
         await Server.trips.change(@current.seen, offer()) catch refusal { pass_on(refusal) }
         show_trip(trip.id)
@@ -55,6 +56,7 @@ pub view ReserveForm(
   } else {
     <form
       id="reserve"
+      class="save-bar"
       on.submit={
         id = await Server.trips.reserve(offer(), form) catch refusal { pass_on(refusal) }
         show_trip(id)
