@@ -29,7 +29,7 @@ fieldset[name=code] { display: contents }
 .halves { display: grid; grid-template-columns: repeat(2, minmax(0, 1fr)); gap: 1rem; align-items: start }
 @media (max-width: 60rem) { .halves { grid-template-columns: minmax(0, 1fr) } }
 @media print { .screen-only { display: none } }
-h1, .list, .alert { overflow-wrap: anywhere }
+h1, hgroup, .list, .alert, .reroutes { overflow-wrap: anywhere }
 
 /* These fields say what's allowed. Stet's own message would repeat that, or say "This isn't valid."
    It's only clipped, since Stet moves a message that's hidden to the end of the form. */

@@ -9,6 +9,7 @@ import ./camps_screen
 import ./chart_screen
 import ./people_screen
 import ./plan_screen
+import ./reroute_screen
 import ./reset_screens
 import ./river_screen
 import ./trip_screen

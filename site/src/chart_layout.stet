@@ -16,8 +16,8 @@ pub data Row { place: Place, y: Int }
 pub type Rows { pub readonly all: List<Row>, pub readonly height: Int }
 
 // Gives each place a row. They're to scale, except where that would crowd their labels.
-pub fn Rows.new(chart: Chart) -> Rows {
-  places = places_on(chart)
+pub fn Rows.new(chart: Chart, offer: Booking?) -> Rows {
+  places = places_on(chart, offer)
   length = places[places.size - 1].mile - places[0].mile
   var all = List<Row>(), y = margin
   for i, place in places {
@@ -31,15 +31,16 @@ pub fn Rows.new(chart: Chart) -> Rows {
   Rows { all, height: y + margin }
 }
 
-// A past trip may have stayed somewhere that has since been moved or removed.
-fn places_on(chart: Chart) -> List<Place> {
+// A trip may have stayed somewhere that has since been moved or removed.
+fn places_on(chart: Chart, offer: Booking?) -> List<Place> {
   var places = Set.of([chart.put_in, chart.take_out])
   for listed in chart.camps {
     places.add(Place { name: listed.camp.name, mile: listed.camp.mile })
   }
 
-  for trip in chart.trips {
-    route = trip.booking.route
+  var routes = chart.trips.map(trip => copy trip.booking.route)
+  if offer is some(booking) { routes.push(booking.route) }
+  for route in routes {
     for day in 0..route.stops.size + 2 { places.add(route.start_of(day)) }
   }
 

@@ -84,7 +84,7 @@ view PlanScreen(
           />
         </div>
       } else {
-        <NoOffer plan={plan} on.allow={@miles = value}/>
+        <NoOffer outcome={plan.outcome} people={plan.request.people} nights={plan.request.nights} daily_limit={plan.request.daily_limit} on.allow={@miles = value}/>
       }
       <RiverChart
         chart={plan.others}

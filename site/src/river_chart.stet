@@ -17,7 +17,7 @@ pub view RiverChart(
   has_legend: Bool = true,
   offer: Booking? = none,
 ) {
-  live rows = Rows(chart)
+  live rows = Rows(chart, offer)
 
   <div class="chart" role="group" aria-label="Trips moving downriver, by date" tabindex="0">
     <div class="sheet" style.--days="{chart.days}">

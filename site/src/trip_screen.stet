@@ -10,6 +10,7 @@ import ../../src/trips { Terms, Trip }
 import ./itinerary { Itinerary, TripFigures }
 import ./layout { Field, Shell }
 import ./notes_panel { NotesPanel }
+import ./reroutes_panel { ReroutesPanel }
 import ./words
 
 view TripScreen(id: Text) at "/trips/{id}" in Shell {
@@ -38,6 +39,7 @@ view TripScreen(id: Text) at "/trips/{id}" in Shell {
       </p>
     }
     <TripFigures booking={@trip.booking}/>
+    <ReroutesPanel reroutes={@trip.reroutes}/>
     <div class="halves">
       <div class="card"><Itinerary booking={@trip.booking} camps={@listed_camps}/></div>
       if @private_notes is some(text) { <NotesPanel trip_id={id} text={text} key={id}/> }
@@ -72,6 +74,9 @@ view TripButtons(trip: Trip) {
     }
     if trip.may.has(:change) {
       <a class="button primary" href={address_to_change(trip)}>"Change"</a>
+    }
+    if trip.may.has(:reroute) {
+      <a class="button primary" href="/trips/{trip.id}/reroute">"Reroute"</a>
     }
   </div>
   if @is_renaming {

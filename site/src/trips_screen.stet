@@ -69,7 +69,10 @@ view TripsScreen(edit past: Bool = false, edit mine: Bool = false) at "/trips" i
         trip = @by_id.get(row.id) else return
         match field {
           "name" => <a class="row-link" href="/trips/{row.id}">{row.name}</a>
-          "phase" => <StatusBadge trip={trip}/>
+          "phase" => {
+            <StatusBadge trip={trip}/>
+            if not trip.reroutes.is_empty() { " " <span class="badge">"Rerouted"</span> }
+          }
           "launch" => "{words.trip_dates(trip.booking.request)}"
           "longest_day" => "{row.longest_day} mi"
           else => "{@table.cell_text(row, field)}"

@@ -1,0 +1,169 @@
+// Where a manager finds a new way on for a trip that's on the river, and saves it.
+import calls { Seen }
+import router
+import widgets/toasts
+import ../../share/booking { DailyLimit, max_nights }
+import ../../src/camps
+import ../../src/planner { RerouteInquiry, ReroutePlan }
+import ../../src/trips { RerouteOffer }
+import ./itinerary { Itinerary }
+import ./layout { Shell }
+import ./picks { CampPicker }
+import ./plan_outcome { NoOffer }
+import ./request_fields { LimitField, NumberField, RequestFields }
+import ./river_chart { RiverChart }
+import ./words
+
+view RerouteScreen(
+  id: Text,
+  edit nights: Size? = none,
+  edit miles: DailyLimit? = none,
+  edit camps: Text = "",
+) at "/trips/{id}/reroute" in Shell {
+  live plan = await Server.planner.reroute(inquiry(id, @nights, @miles, @camps))
+  live listed_camps = await Server.camps.list()
+  live slept = @plan.trip.booking.stops_before(@plan.today).size
+  live offer = offer_in(@plan)
+  var last_read: RerouteOffer? = none
+  var highlighted: Text? = none
+
+  // A manager reads the answer to what they've just asked, but may miss a later change to it.
+  task note_first_offer {
+    restart on @plan.inquiry
+
+    @last_read = @offer
+  }
+
+  <title>"Reroute {@plan.trip.name}"</title>
+  <main class="flow">
+    <Heading plan={@plan}/>
+    <Fields nights={@nights else @plan.nights} miles={@miles else @plan.daily_limit} most_nights={max_nights - @slept} on.nights={@nights = value} on.miles={@miles = value}/>
+    if not @camps.is_empty() {
+      <p class="row muted">
+        "The planner is working around the camps that you've picked."
+        <button class="link" on.click={@camps = ""}>"Clear my picks"</button>
+      </p>
+    }
+    <div class="halves">
+      if @offer is some(offer) and @plan.shown is some(booking) {
+        <div class="card stack">
+          <Itinerary booking={booking} camps={@listed_camps}>
+            view beside(night) {
+              if night < @slept {
+                <span class="badge">"Passed"</span>
+              } else if @plan.swaps.get(night - @slept) is some(swaps) {
+                <CampPicker night={night} swaps={swaps} picks={edit @camps}/>
+              }
+            }
+          </Itinerary>
+          <RerouteForm
+            offer={offer}
+            last_read={@last_read}
+            is_outdated={@plan.inquiry != inquiry(id, @nights, @miles, @camps)}
+            on.warn={@last_read = @offer}
+            key={@plan.inquiry}
+          />
+        </div>
+      } else {
+        <NoOffer
+          outcome={@plan.outcome}
+          people={@plan.trip.booking.request.people}
+          nights={@plan.nights}
+          daily_limit={@plan.daily_limit}
+          is_reroute={true}
+          on.allow={@miles = value}
+        />
+      }
+      <RiverChart chart={@plan.others} highlighted={edit @highlighted} has_legend={false} offer={@plan.shown}/>
+    </div>
+  </main>
+}
+
+fn inquiry(trip_id: Str, nights: Size?, daily_limit: DailyLimit?, camps: Str) -> RerouteInquiry {
+  RerouteInquiry { trip_id, nights, daily_limit, picks: picks.read(camps) }
+}
+
+fn offer_in(plan: ReroutePlan) -> RerouteOffer? {
+  :offer(booking) = plan.outcome else return none
+  RerouteOffer { trip_id: plan.trip.id, date: plan.today, earlier_reroutes: plan.trip.reroutes.size, booking }
+}
+
+view Heading(plan: ReroutePlan) {
+  live booking = plan.trip.booking
+  live start = @booking.route.start_of(@booking.stops_before(plan.today).size)
+
+  <header>
+    <hgroup>
+      <h1>"Reroute {plan.trip.name}"</h1>
+      <p>"Its launch on {words.day_name(@booking.request.launch)}, its {words.people(@booking.request.people)} and the nights before today are fixed."</p>
+      <p>"Today, {words.day_name(plan.today)}, it starts from {@start.name}, at mile {@start.mile}. With 0 nights it takes out today."</p>
+    </hgroup>
+    <a class="button ghost" href="/trips/{plan.trip.id}">"Back to the trip"</a>
+  </header>
+}
+
+// The fields have vars of their own, since they follow the trip until something is typed.
+view Fields(nights: Size, miles: DailyLimit, most_nights: Int, on.nights: Size, on.miles: DailyLimit) {
+  var typed_nights: Size = nights
+  var typed_miles: DailyLimit = miles
+
+  task follow {
+    restart on (nights, miles)
+
+    @typed_nights = nights
+    @typed_miles = miles
+  }
+
+  <RequestFields>
+    <NumberField
+      label="Nights still to come"
+      allowed="Enter from 0 to {most_nights} nights. A trip has at most {max_nights} in all."
+      type="number"
+      min="0"
+      max="{most_nights}"
+      value={edit @typed_nights}
+      on.input={on.nights(@typed_nights)}
+    />
+    <LimitField value={edit @typed_miles} on.input={on.miles(@typed_miles)}/>
+  </RequestFields>
+}
+
+// As with Reserve, the first press after the offer has changed only says so, and calls `on.warn`.
+view RerouteForm(offer: RerouteOffer, last_read: RerouteOffer?, is_outdated: Bool, on.warn) {
+  // allow(unchecked-edit): deciding_on would forget what was read whenever there's no offer.
+  fn read_offer() -> Seen<RerouteOffer> {
+    if is_outdated { fail calls.invalid("The offer for what you've entered hasn't come yet.") }
+    if last_read != offer {
+      why = what_changed(last_read, offer)
+      on.warn()
+      fail calls.invalid("{why} Read the new offer, and press again.")
+    }
+
+    Seen.of(offer)
+  }
+
+  <form
+    id="reserve"
+    class="save-bar"
+    on.submit={
+      await Server.trips.reroute(read_offer()) catch refusal {
+        // By now the screen has the offer that takes the refused one's place.
+        if refusal.code == "not_free" or refusal.code == "outdated" { await on.warn() }
+        fail refusal
+      }
+
+      toasts.show("The trip is rerouted.", kind: :success)
+      router.push("/trips/{offer.trip_id}")
+    }
+  >
+    <button class="primary">"Save this route"</button>
+  </form>
+}
+
+fn what_changed(last_read: RerouteOffer?, offer: RerouteOffer) -> Text {
+  match last_read {
+    some(was) if was.earlier_reroutes != offer.earlier_reroutes => "This trip has just been rerouted."
+    some(was) if was.date != offer.date => "It's now {words.day_name(offer.date)} on the river."
+    else => "The free camps have changed since you asked."
+  }
+}

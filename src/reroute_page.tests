@@ -1,0 +1,116 @@
+// Rerouting Scouts through the page, and reading about it afterward.
+import calls { Seen }
+import test_tabs { BrowserTab, css }
+import server/scenarios { kill, start, wait }
+import ./camps
+import ./chart { marks_on }
+import ./closures { close_camp }
+import ./main { play }
+import ./planner_page { camps_shown, is_save_in_view }
+import ./test_outfit { camp_named, march }
+import ./test_scouts { Outfit, camps_of, open_sample, reserve_at, scouts_camps, wait_until_march }
+
+with scenarios, test_tabs
+
+const nights = "Nights still to come"
+const save = "Save this route"
+
+fn open_reroute(outfit: Outfit, day: Int) -> BrowserTab {
+  wait_until_march(outfit.mo, day)
+  tab = outfit.mo.open_tab("/trips/{outfit.scouts}")
+  tab.click("Reroute")
+  tab
+}
+
+fn records(tab: BrowserTab) -> List<Text> { tab.texts(css(".reroutes strong, .reroutes li")) }
+
+test "a manager takes a trip round a closed camp, and everyone can read what changed" {
+  set_time_limit(2m)
+  play(() => {
+    outfit = open_sample()
+    close_camp(outfit.mo, "Miner's Cabin", 5, 6)
+    tab = open_reroute(outfit, day: 4)
+    expect tab.value(nights) == "2" and tab.value("Longest day, in miles") == "22.0"
+    expect tab.texts(css(".miles")) == ["16.4 mi", "18.8 mi", "19.4 mi", "11.9 mi", "17.5 mi"]
+    expect tab.texts(css(".place .badge")) == ["Passed", "Passed"] and is_save_in_view(tab)
+    expect marks_on(tab) == ["2 Otter Bar 3", "3 Survivor's Beach 4", "4 Cottonwood 5"]
+    tab.click(save)
+    expect camps_shown(tab) == ["Big Pine", "Otter Bar", "Survivor's Beach", "Cottonwood"]
+    expect tab.count(css(".alert.warning")) == 0
+    removing = Server.camps.remove(Seen.of(camp_named(outfit.mo, "Cottonwood")))
+    expect outfit.mo.send(removing) fails e and e.message.contains("can't be removed")
+
+    kill()
+    start([])
+    paper = outfit.bo.open_tab("/trips")
+    expect paper.is_visible("Rerouted")
+    paper.click("Scouts")
+    paper.set_printing(true)
+    expect paper.is_visible(css(".reroutes"))
+      and records(paper) == [
+        "mo rerouted this trip on Thu, Mar 4, 2027",
+        "Moved the night of Fri, Mar 5 from Miner's Cabin to Cottonwood",
+      ]
+  })
+}
+
+test "a night is dropped and then added again, and the page lists both" {
+  set_time_limit(2m)
+  play(() => {
+    tab = open_reroute(open_sample(), day: 5)
+    tab.type(nights, "28")
+    expect tab.is_visible("Enter from 0 to 27 nights. A trip has at most 30 in all.")
+    tab.type(nights, "0")
+    tab.click("Allow 29.4 miles")
+    tab.click(save)
+    tab.click("Reroute")
+    tab.type(nights, "1")
+    tab.click(save)
+    expect records(tab) == [
+      "mo rerouted this trip on Fri, Mar 5, 2027",
+      "Dropped the night of Fri, Mar 5 at Miner's Cabin",
+      "Moved the take-out from Sat, Mar 6 to Fri, Mar 5",
+      "Changed the daily limit from 22.0 to 29.4 miles",
+      "mo rerouted this trip on Fri, Mar 5, 2027",
+      "Added the night of Fri, Mar 5 at Miner's Cabin",
+      "Moved the take-out from Fri, Mar 5 to Sat, Mar 6",
+    ]
+  })
+}
+
+test "nothing is saved if nothing would change, or a field can't be read" {
+  set_time_limit(2m)
+  play(() => {
+    outfit = open_sample()
+    tab = open_reroute(outfit, day: 6)
+    tab.click(save)
+    expect tab.value(nights) == "0" and tab.has_text(css("#reserve"), "Nothing would change")
+    tab.type(nights, "1")
+    expect camps_shown(tab)[4] == "Goodbye Bar"
+      and tab.texts(css(".miles"))[4..] == ["8.1 mi", "5.0 mi"]
+    tab.type("Longest day, in miles", "")
+    for key in ["2", "4", ".", "2", "5"] { tab.press_in("Longest day, in miles", key) }
+    expect tab.value("Longest day, in miles") == "24.25"
+    tab.click(save)
+    expect outfit.trip().reroutes.is_empty()
+    expect outfit.ann.open_tab("/trips/{outfit.scouts}").count(css("main header a")) == 0
+  })
+}
+
+test "an offer isn't saved once its camp is taken, or after midnight" {
+  set_time_limit(2m)
+  play(() => {
+    outfit = open_sample()
+    close_camp(outfit.mo, "Miner's Cabin", 5, 6)
+    tab = open_reroute(outfit, day: 4)
+    _ = reserve_at(outfit.bo, "Anglers", march(4), ["Homestead", "Cottonwood"], 8, 40)
+    wait(20s)
+    tab.click(save)
+    expect camps_shown(tab)[2..] == ["Survivor's Beach", "Heron Island"]
+    expect tab.texts(css(".miles"))[2..] == ["19.4 mi", "19.8 mi", "9.6 mi"]
+    wait(23h)
+    tab.click(save)
+    expect tab.has_text(css("#reserve"), "Mar 5 on the river")
+    expect camps_of(outfit.trip().booking) == scouts_camps and outfit.trip().reroutes.is_empty()
+  })
+}
