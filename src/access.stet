@@ -39,6 +39,11 @@ pub fn trips_from(db: State, _user: User, date: Date) -> List<(Text, Trip)> {
   db.trips_from(date).sorted_by(((id, trip)) => (trip.booking.request.launch, copy id))
 }
 
+// A manager looks after every trip that isn't over, and a leader is given none.
+pub fn trips_to_watch(db: State, user: User, today: Date) -> List<(Text, Trip)> {
+  if user.role >= Role.manager.rank() { trips_from(db, user, today) } else { [] }
+}
+
 pub fn guests_from(db: State, _user: User, camp_id: Str, night: Date) -> List<(Text, Trip)> {
   db.guests_from(camp_id, night).sorted_by(((_, trip)) => trip.booking.night_at(camp_id) else night)
 }

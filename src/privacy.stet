@@ -49,6 +49,7 @@ pub type Query =
   | trip(id: Text)
   | trips(is_past: Bool)
   | trips_at(camp_id: Text)
+  | trips_with_closed_camps
   | chart(first: CalendarDay?, days: chart.Span)
   | plan(planner.Inquiry)
   | reroute(planner.RerouteInquiry)
@@ -73,6 +74,7 @@ pub fn no_query_tells(
     :trip(id) => agree(db, other, it => trips.one(user, it, now, id))
     :trips(is_past) => agree(db, other, it => trips.list(user, it, now, is_past))
     :trips_at(camp_id) => agree(db, other, it => trips.at_camp(user, it, now, camp_id))
+    :trips_with_closed_camps => agree(db, other, it => trips.with_closed_camps(user, it, now))
     :chart(first, days) => agree(db, other, it => chart.between(user, it, now, first, days))
     :plan(inquiry) => agree(db, other, it => planner.plan(user, it, now, inquiry))
     :reroute(inquiry) => agree(db, other, it => planner.reroute(user, it, now, inquiry))

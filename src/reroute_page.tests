@@ -8,7 +8,10 @@ import ./closures { close_camp }
 import ./main { play }
 import ./planner_page { camps_shown, is_save_in_view }
 import ./test_outfit { camp_named, march }
-import ./test_scouts { Outfit, camps_of, open_sample, reserve_at, scouts_camps, wait_until_march }
+import ./test_scouts {
+  Outfit, camps_of, open_sample, play_on_the_older_book, reserve_at, scouts_camps, wait_until_march,
+}
+import ./trips
 
 with scenarios, test_tabs
 
@@ -112,5 +115,30 @@ test "an offer isn't saved once its camp is taken, or after midnight" {
     tab.click(save)
     expect tab.has_text(css("#reserve"), "Mar 5 on the river")
     expect camps_of(outfit.trip().booking) == scouts_camps and outfit.trip().reroutes.is_empty()
+  })
+}
+
+test "a manager is shown the trips that are heading for a closed camp, until they're moved" {
+  set_time_limit(2m)
+  play_on_the_older_book(outfit => {
+    mo = outfit.mo
+    wait_until_march(mo, 4)
+    april_30 = march(31).plus_days(30) else never
+    mo.send(Server.closures.close(camp_named(mo, "Miner's Cabin").id, march(5), april_30, "Fire"))
+    expect outfit.ann.open_tab("/").count(css(".closed-ahead")) == 0
+    tab = mo.open_tab("/?first=2027-09-01")
+    expect tab.texts(css(".closed-ahead small")) == [
+      "Miner's Cabin is closed on Fri, Mar 5, 2027: Fire",
+      "Miner's Cabin is closed on Tue, Apr 13, 2027: Fire",
+    ]
+
+    for (link, button) in [("Reroute Scouts", save), ("Change Anglers", "Change to these camps")] {
+      tab.click(link)
+      tab.click(button)
+      tab.visit("/")
+    }
+
+    expect tab.count(css(".closed-ahead")) == 0
+    expect mo.send(Server.trips.list(false)).map(it => it.reroutes.size) == [1, 0]
   })
 }

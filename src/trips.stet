@@ -1,6 +1,7 @@
 // Reserving, changing and canceling trips, and reading them back.
 import calls { Edit, Seen }
 import time { Date }
+import unicode
 import server/backend { Now, Tx, User }
 import ../share/booking { Booking }
 import ../share/calendar { short_date }
@@ -121,6 +122,15 @@ export query at_camp(user: User, db: State, now: Now, camp_id: Text) -> List<Tri
   today = db.today(now)
   access.guests_from(db, user, camp_id, today)
     .map(((id, saved)) => shown(db, user, today, id, saved))
+}
+
+// The trips that have a closed camp still to come, soonest first and then by name.
+export query with_closed_camps(user: User, db: State, now: Now) -> List<Trip> {
+  today = db.today(now)
+  access.trips_to_watch(db, user, today)
+    .map(((id, saved)) => shown(db, user, today, id, saved))
+    .filter(trip => not trip.closed_nights.is_empty())
+    .sorted_by(trip => (trip.closed_nights[0].night, unicode.lower(trip.name)))
 }
 
 export query one(user: User, db: State, now: Now, id: Text) -> Trip {

@@ -4,6 +4,8 @@ import locale
 import ../../share/calendar { CalendarDay, days_after }
 import ../../src/account
 import ../../src/chart { Chart, Span }
+import ../../src/trips
+import ./closed_ahead { ClosedAhead }
 import ./layout { Shell }
 import ./river_chart { RiverChart }
 import ./river_screen { NoRiverYet }
@@ -12,6 +14,7 @@ import ./words
 view ChartScreen(edit first: CalendarDay? = none, edit days: Span = 14) at "/" in Shell {
   live answer = await Server.chart.between(@first, @days)
   live is_manager = await Server.account.is_staff()
+  live closed_ahead = await Server.trips.with_closed_camps()
   var highlighted: Text? = none
 
   <title>"On the river"</title>
@@ -25,6 +28,7 @@ view ChartScreen(edit first: CalendarDay? = none, edit days: Span = 14) at "/" i
       </hgroup>
       <a class="button primary" href="/plan"><Icon name={icons.route}/>"Plan a trip"</a>
     </header>
+    <ClosedAhead trips={@closed_ahead}/>
     <Controls chart={shown} first={edit @first} days={edit @days}/>
     <div class="board">
       <RiverChart chart={shown} highlighted={edit @highlighted}/>

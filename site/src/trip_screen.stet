@@ -84,7 +84,7 @@ view TripButtons(trip: Trip) {
   }
 }
 
-fn address_to_change(trip: Trip) -> Href {
+pub fn address_to_change(trip: Trip) -> Href {
   Request { launch, people, nights, daily_limit } = trip.booking.request
   "/plan?trip={trip.id}&launch={launch}&people={people}&nights={nights}&miles={daily_limit}"
 }
