@@ -16,15 +16,18 @@ fieldset[name=code] { display: contents }
 .account-link { display: flex; align-items: center; gap: .5rem; color: inherit; text-decoration: none }
 .field-pair { display: grid; grid-template-columns: 1fr 1fr; gap: 1rem; align-items: start }
 
-/* Each trip on the chart has one of these colors. A fill is a shade on which text can be read. */
+/* Each trip on the chart has one of these colors, in an order that keeps like ones apart.
+   A fill is a shade on which text can be read. */
 .series-1 { --series: var(--chart-1) }
-.series-2 { --series: var(--chart-2) }
-.series-3 { --series: var(--chart-3) }
-.series-4 { --series: var(--chart-4) }
-.series-5 { --series: var(--chart-5) }
-.series-6 { --series: var(--chart-6) }
-.series-7 { --series: var(--chart-7) }
-.series-8 { --series: var(--chart-8) }
+.series-2 { --series: light-dark(#d9660a, #ffa04d) }
+.series-3 { --series: light-dark(#7440d0, #b596ff) }
+.series-4 { --series: light-dark(#3f8f14, #86d450) }
+.series-5 { --series: light-dark(#d62a8a, #ff85c4) }
+.series-6 { --series: light-dark(#9c8400, #ead93f) }
+.series-7 { --series: light-dark(#2348e0, #6f92ff) }
+.series-8 { --series: light-dark(#cc2020, #ff6b63) }
+.series-9 { --series: light-dark(#44444c, #d2d2da) }
+.series-10 { --series: light-dark(#8a4b22, #c79468) }
 [class*="series-"] { --series-fill: color-mix(in oklab, var(--series) 80%, var(--foreground)) }
 .halves { display: grid; grid-template-columns: repeat(2, minmax(0, 1fr)); gap: 1rem; align-items: start }
 @media (max-width: 60rem) { .halves { grid-template-columns: minmax(0, 1fr) } }

@@ -73,7 +73,7 @@ view Legend(chart: Chart, edit highlighted: Text?) {
         request = trip.booking.request
         <li>
           <a
-            class="series-{index % 8 + 1}"
+            class="series-{index % 10 + 1}"
             class.highlighted={@highlighted == trip.id}
             href="/trips/{trip.id}"
             on.pointerenter={@highlighted = trip.id}

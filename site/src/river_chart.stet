@@ -31,7 +31,7 @@ pub view RiverChart(
         }
         for index, trip in chart.trips key trip.id {
           <a
-            class="trip series-{index % 8 + 1}"
+            class="trip series-{index % 10 + 1}"
             class.faded={@highlighted is some(id) and id != trip.id}
             href="/trips/{trip.id}"
             aria-label="{trip.name} on the chart"
