@@ -104,6 +104,10 @@ pub fn Booking.nights(self) -> List<(Text, Date)> {
 
 // Where it has slept before this date. That evening's camp is still to come.
 pub fn Booking.stops_before(self, date: Date) -> List<Stop> {
+  claim result.size
+    == min(max(date.day_number() - @request.launch.day_number(), 0), @route.stops.size)
+  claim every i, stop in result { stop == @route.stops[i] }
+
   @route.stops[..time.days_between(@request.launch, date).clamp(0, @route.stops.size)].list()
 }
 

@@ -14,6 +14,26 @@ pub data Changes {
 
 // The bookings launch on the same date. A camp that has only been renamed is no change.
 pub fn between(was: Booking, now: Booking) -> Changes {
+  spec launch = was.request.launch.day_number()
+  claim every changed in result.nights {
+    index = changed.night.day_number() - launch
+    changed.was == was.route.stops.get(index)
+      and changed.now == now.route.stops.get(index)
+      and changed.was?.camp_id != changed.now?.camp_id
+  }
+
+  // No guide is left with a wrong camp that the record doesn't mention.
+  claim every index in 0..30 {
+    if was.route.stops.get(index)?.camp_id != now.route.stops.get(index)?.camp_id {
+      any changed in result.nights { changed.night.day_number() == launch + index }
+    }
+  }
+
+  claim if was.request == now.request
+      and every i, stop in was.route.stops { stop.camp_id == now.route.stops[i].camp_id } {
+    result.is_empty()
+  }
+
   var nights = List<ChangedNight>()
   for index in 0..max(was.request.nights, now.request.nights) {
     (old_stop, new_stop) = (was.route.stops.get(index), now.route.stops.get(index))

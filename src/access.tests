@@ -30,8 +30,9 @@ test "each route keeps users apart" with scenarios {
     :shared("/_calls/trips/at_camp"),
     :shared("/_calls/trips/list"),
     :shared("/_calls/trips/one"),
+    :shared("/_calls/trips/with_closed_camps"),  // It's a part of the list, and empty for a leader.
     :shared_input("/_calls/trips/reserve", "offer"),  // A free chain is anyone's to take.
-    :shared_reply("/_calls/trips/reserve"),           // A refusal names the trip that has the camp.
+    :shared_reply("/_calls/trips/reserve"),  // A refusal names the trip that has the camp.
     :shared("/_calls/river/overview"),
   ])
 }

@@ -9,8 +9,8 @@ import ./account { joined }
 import ./camps { Camp, edit_camp }
 import ./closures { close_camp }
 import ./main { play }
-import ./test_outfit { booking_at, camp_named, open_outfit }
-import ./trips { terms_of }
+import ./test_outfit { booking_at, camp_named, march, open_outfit }
+import ./trips { RerouteOffer, terms_of }
 
 with scenarios
 
@@ -29,7 +29,7 @@ type Person = manager | ann | bo
 
 // Days are those of March.
 data Stay { launch: Int, camps: List<Text>, people: Int }
-data Entry { id: Text, leader: Person, stay: Stay, is_canceled: Bool = false }
+data Entry { id: Text, leader: Person, stay: Stay, is_canceled: Bool = false, reroutes: Int = 0 }
 
 data Model {
   today: Int = 1,
@@ -60,6 +60,16 @@ fn Model.may_change(self, who: Person, entry: Entry) -> Bool {
 fn Model.may_cancel(self, who: Person, entry: Entry) -> Bool {
   is_out = not entry.is_canceled and @today <= entry.stay.launch + entry.stay.camps.size
   @may_change(who, entry) or (who is :manager and is_out)
+}
+
+fn Model.may_reroute(self, who: Person, entry: Entry, camps: [Text]) -> Bool {
+  slept = @today - entry.stay.launch
+  who is :manager
+    and not entry.is_canceled
+    and 1 <= slept <= min(entry.stay.camps.size, camps.size)
+    and camps[..slept] == entry.stay.camps[..slept]
+    and camps != entry.stay.camps
+    and @has_room_for(Stay { ..entry.stay, launch: @today, camps: camps[slept..] }, entry.id)
 }
 
 fn Model.may_resize(self, who: Person, camp: Str, capacity: Int) -> Bool {
@@ -127,6 +137,27 @@ fn Model.take_a_step(edit self, clients: [TestClient], edit rng: random.Rng) {
   }
 }
 
+// This prefers a trip that launched yesterday, since few others could be rerouted.
+fn Model.try_a_reroute(edit self, clients: [TestClient], edit rng: random.Rng) {
+  if @entries.is_empty() { return }
+  who = if rng.below(4) == 0 { Person.ann } else { Person.manager }
+  at = @entries.find_where(it => it.stay.launch == @today - 1) else rng.below(@entries.size)
+  (client, entry) = (clients[Int(who)], copy @entries[at])
+  stay = Stay { ..entry.stay, camps: chains[rng.below(chains.size)] }
+  offer = RerouteOffer {
+    trip_id: entry.id,
+    date: march(@today),
+    earlier_reroutes: entry.reroutes,
+    booking: booking_of(client, stay),
+  }
+
+  is_fine = @may_reroute(who, entry, stay.camps)
+  expect is_accepted(() => client.send(Server.trips.reroute(Seen.of(offer)))) == is_fine
+  if is_fine {
+    @entries[at] = Entry { ..entry, stay, reroutes: entry.reroutes + 1 }
+  }
+}
+
 fn Model.compare_with(self, client: TestClient) {
   listed = client.send(Server.trips.list(true)) + client.send(Server.trips.list(false))
   expect listed.size == @entries.size
@@ -137,6 +168,7 @@ fn Model.compare_with(self, client: TestClient) {
     expect Stay { launch: request.launch.day, camps: camps_held, people: request.people }
       == entry.stay
     expect (trip.canceled_by is not none) == entry.is_canceled
+    expect trip.reroutes.size == entry.reroutes
   }
 }
 
@@ -152,6 +184,7 @@ test "the server accepts just what a plain book would, and keeps it over a resta
       }
 
       model.take_a_step(clients, edit rng)
+      if step % 2 == 1 { model.try_a_reroute(clients, edit rng) }
       model.compare_with(clients[0])
     }
   })

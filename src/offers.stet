@@ -1,7 +1,7 @@
 // What the planner has to answer, in terms of the book's rows alone. None of this runs: it's for
 // the claims in planner.stet, and knows nothing of how the search goes about it.
 import time { Date }
-import ../share/booking { Request, Route }
+import ../share/booking { Request, Route, Stop }
 import ../share/measures { Miles }
 import ./availability { can_be_had }
 import ./planner { Inquiry, OtherLaunch, Outcome }
@@ -14,12 +14,13 @@ pub spec fn asks_for(inquiry: Inquiry, today: Date, request: Request) -> Bool {
     and request.daily_limit == inquiry.daily_limit
 }
 
-// All that a leader wants of a route, apart from short days.
-pub spec data Wish { request: Request, picks: List<Text>, own_trip: Text? }
+// All that a leader wants of a route, apart from short days. Only a reroute has `slept`.
+pub spec data Wish { request: Request, picks: List<Text>, own_trip: Text?, slept: List<Stop> = [] }
 
 // Nights count from 0.
 pub spec fn Wish.is_free(self, db: State, night: Int, camp_id: Str) -> Bool {
   can_be_had(db, camp_id, @request.night(night), @request.people, @own_trip)
+    and every stop in @slept { stop.camp_id != camp_id }
 }
 
 pub spec fn is_picked(picks: [Text], night: Int, camp_id: Str) -> Bool {
@@ -28,10 +29,15 @@ pub spec fn is_picked(picks: [Text], night: Int, camp_id: Str) -> Bool {
 
 // Whether the leader could have this route, if they'd float `limit` miles a day.
 pub spec fn Wish.is_met_by(self, db: State, route: Route, limit: Miles) -> Bool {
-  availability.is_on_the_map(db, route, slept: 0)
-    and route.stops.size == @request.nights
-    and route.floats_within(limit)
-    and every night in 0..@request.nights {
+  @allows(db, route) and route.floats_within(limit)
+}
+
+// Whether they could have its camps, however far apart those are.
+pub spec fn Wish.allows(self, db: State, route: Route) -> Bool {
+  availability.is_on_the_map(db, route, @slept.size)
+    and route.stops.size == @request.nights >= @slept.size
+    and every night in 0..@slept.size { route.stops[night] == @slept[night] }
+    and every night in @slept.size..@request.nights {
       @is_free(db, night, route.stops[night].camp_id)
         and is_picked(@picks, night, route.stops[night].camp_id)
     }
@@ -41,6 +47,15 @@ pub spec fn Wish.is_met_by(self, db: State, route: Route, limit: Miles) -> Bool 
 pub spec fn Wish.needs(self, db: State, miles: Miles) -> Bool {
   every rival: Route, limit: Miles {
     if @is_met_by(db, rival, limit) { miles <= limit }
+  }
+}
+
+// Whether no route that they could have is gentler than this one, over the days still to come.
+pub spec fn Wish.goes_on_best_by(self, db: State, route: Route) -> Bool {
+  every rival: Route, limit: Miles {
+    if @allows(db, rival) and rival.floats_on_within(@slept.size, limit) {
+      route.floats_on_within(@slept.size, limit)
+    }
   }
 }
 
@@ -58,15 +73,20 @@ pub spec fn Wish.is_answered_by(self, db: State, today: Date, outcome: Outcome) 
     return outcome == :bad_launch(why)
   }
 
+  @comes_to(db, outcome)
+}
+
+pub spec fn Wish.comes_to(self, db: State, outcome: Outcome) -> Bool {
   match outcome {
     :offer(booking) => booking.request == @request
       and @is_met_by(db, booking.route, @request.daily_limit)
       and @needs(db, booking.route.longest_day())
+      and @goes_on_best_by(db, booking.route)
     :too_far(miles) => miles > @request.daily_limit and @needs_just(db, miles)
-    :full_night(date) => any night in 0..@request.nights {
+    :full_night(date) => any night in @slept.size..@request.nights {
       date == @request.night(night) and every camp_id: Text { not @is_free(db, night, camp_id) }
     }
-    :pick_not_free(date) => any night in 0..min(@request.nights, @picks.size) {
+    :pick_not_free(date) => any night in @slept.size..min(@request.nights, @picks.size) {
       date == @request.night(night)
         and @picks[night] != ""
         and not @is_free(db, night, @picks[night])

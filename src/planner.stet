@@ -109,12 +109,16 @@ export query plan(user: User, db: State, now: Now, inquiry: Inquiry) -> Plan? {
   var others = try chart.starting(db, user, today, days_after(request.launch, -1), days: nights + 3)
   others.trips.retain(trip => trip_id != trip.id)
   free = search.free_stages(db, request)
+  week = search.week_around(db, request)
+  spec asked = Wish { request, picks: inquiry.picks, own_trip: inquiry.trip_id }
+  prove identical(search.wish(request), asked)
+  prove every other in week { asked.would_go_like(db, other) }
   Plan {
     inquiry,
     request,
     outcome: search.outcome(db, free, request),
     swaps: search.swaps(free, request),
-    week: search.week_around(db, request),
+    week,
     replacing,
     others,
   }
@@ -133,8 +137,29 @@ pub fn way_on(
   saved: state.Trip,
   inquiry: RerouteInquiry,
 ) -> ReroutePlan {
+  require saved.booking.request.launch < today
+  spec was = saved.booking
+  spec past = was.stops_before(today)
+  claim result.today == today
+    and result.nights == (inquiry.nights else (was.request.nights - past.size))
+    and result.daily_limit == (inquiry.daily_limit else was.request.daily_limit)
+  claim (result.outcome is :too_many_nights) == (past.size + result.nights > 30)
+  claim every asked: Request {
+    if asked.launch == was.request.launch
+        and asked.people == was.request.people
+        and asked.nights == past.size + result.nights
+        and asked.daily_limit == result.daily_limit {
+      wish = Wish { request: asked, picks: inquiry.picks, own_trip: inquiry.trip_id, slept: past }
+      wish.comes_to(db, result.outcome)
+    }
+  }
+
   id = inquiry.trip_id
   river = access.river(db, user) else panic("a trip has a river")
+  if river.put_in.mile != saved.booking.route.put_in.mile {
+    panic("a put-in never moves under a trip")
+  }
+
   slept = saved.booking.stops_before(today)
   nights: Size = inquiry.nights else (saved.booking.request.nights - slept.size)
   daily_limit = inquiry.daily_limit else saved.booking.request.daily_limit
@@ -182,7 +207,7 @@ pub fn way_on(
 
 // `db` is only there for the claims.
 fn Search.outcome(self, db: State, free: [List<Site>], request: Request) -> Outcome {
-  proved require @is_of(db) and @are_free_stages(db, request, free)
+  proved require @is_of(db) and @are_free_stages(db, request, free) and @slept.is_empty()
   claim @wish(request).is_answered_by(db, @today, result)
 
   // A leader is never turned away while there's a chain that would suit them.
@@ -198,6 +223,14 @@ fn Search.outcome(self, db: State, free: [List<Site>], request: Request) -> Outc
 }
 
 fn Search.gentlest(self, db: State, free: [List<Site>], request: Request) -> Outcome {
+  proved require @is_of(db) and @are_free_stages(db, request, free)
+  claim @wish(request).comes_to(db, result)
+  claim every sites: List<Site> {
+    if @slept.is_empty() and chain.is_chain(@keeping_picks(free), sites, request.daily_limit) {
+      result is :offer(_)
+    }
+  }
+
   stages = @keeping_picks(free)
   if stages.find_where(stage => stage.is_empty()) is some(at) {
     night = request.night(@slept.size + at - 1)
@@ -212,7 +245,9 @@ fn Search.gentlest(self, db: State, free: [List<Site>], request: Request) -> Out
   )
 
   // The limit also covers the days that have been floated, which the search knows nothing of.
-  if route.longest_day() > request.daily_limit { return :too_far(route.longest_day()) }
+  least_limit = route.longest_day()
+  proof gentlest_rest_is_best(self, db, request, route, found.cost.longest_day, least_limit)
+  if least_limit > request.daily_limit { return :too_far(least_limit) }
 
   :offer(Booking { request, route })
 }
@@ -224,7 +259,7 @@ fn Search.swaps(self, free: [List<Site>], request: Request) -> List<List<Stop>> 
 
 // Seven launch dates, with the request's in the middle unless some of those have passed.
 fn Search.week_around(self, db: State, request: Request) -> List<OtherLaunch> {
-  proved require @is_of(db)
+  proved require @is_of(db) and @slept.is_empty()
   claim every other in result { @wish(request).would_go_like(db, other) }
 
   first = max(days_after(request.launch, -3), @today)
@@ -239,7 +274,7 @@ fn Search.week_around(self, db: State, request: Request) -> List<OtherLaunch> {
 }
 
 fn Search.least_limit(self, db: State, request: Request) -> Miles? {
-  proved require @is_of(db)
+  proved require @is_of(db) and @slept.is_empty()
   claim @wish(request).has_least_limit(db, result)
 
   free = @free_stages(db, request)
@@ -251,6 +286,7 @@ fn Search.least_limit(self, db: State, request: Request) -> Miles? {
 }
 
 fn Search.free_stages(self, db: State, request: Request) -> List<List<Site>> {
+  require @slept.size <= request.nights
   claim @are_free_stages(db, request, result)
 
   var stages: List<List<Site>> = [[landing(@start())]]

@@ -4,38 +4,45 @@ part of planner
 
 // ## What each of the planner's steps gives
 
-// Whether the search was set up from this book.
+// Whether the search was set up from this book, for a trip that has gone downstream so far.
 spec fn Search.is_of(self, db: State) -> Bool {
-  db.river == @river and access.lists_every_camp(db, @camps)
+  db.river == @river and access.lists_every_camp(db, @camps) and every night in 0..@slept.size {
+    @slept[night].mile > if night == 0 { @river.put_in.mile } else { @slept[night - 1].mile }
+  }
 }
 
 spec fn Search.wish(self, request: Request) -> Wish {
-  Wish { request, picks: @picks, own_trip: @own_trip }
+  Wish { request, picks: @picks, own_trip: @own_trip, slept: @slept }
 }
 
 spec fn Search.site_at(self, at: Int) -> Site {
   Site { id: at, mile: @camps[at].1.mile, capacity: @camps[at].1.capacity }
 }
 
+spec fn Search.can_stay(self, db: State, camp_id: Str, night: Date, people: Int) -> Bool {
+  availability.can_be_had(db, camp_id, night, people, @own_trip)
+    and every stop in @slept { stop.camp_id != camp_id }
+}
+
 spec fn Search.are_free_sites(self, db: State, night: Date, people: Int, sites: [Site]) -> Bool {
   every site in sites {
     0 <= site.id < @camps.size
       and site == @site_at(site.id)
-      and availability.can_be_had(db, @camps[site.id].0, night, people, @own_trip)
+      and @can_stay(db, @camps[site.id].0, night, people)
   }
     and every at in 0..@camps.size {
-      if availability.can_be_had(db, @camps[at].0, night, people, @own_trip) {
-        sites.has(@site_at(at))
-      }
+      if @can_stay(db, @camps[at].0, night, people) { sites.has(@site_at(at)) }
     }
 }
 
 spec fn Search.are_free_stages(self, db: State, request: Request, stages: [List<Site>]) -> Bool {
-  stages.size == request.nights + 2
-    and stages[0] == [landing(@river.put_in)]
-    and stages[request.nights + 1] == [landing(@river.take_out)]
-    and every night in 0..request.nights {
-      @are_free_sites(db, request.night(night), request.people, stages[night + 1])
+  left = request.nights - @slept.size
+  left >= 0
+    and stages.size == left + 2
+    and stages[0] == [landing(@start())]
+    and stages[left + 1] == [landing(@river.take_out)]
+    and every night in 0..left {
+      @are_free_sites(db, request.night(@slept.size + night), request.people, stages[night + 1])
     }
 }
 
@@ -52,15 +59,17 @@ spec fn Search.keeps_picks(self, free: [List<Site>], picked: [List<Site>]) -> Bo
 }
 
 spec fn Search.is_picked(self, night: Int, site: Site) -> Bool {
-  offers.is_picked(@picks, night, @camps.get(site.id)?.0 else "")
+  offers.is_picked(@picks, @slept.size + night, @camps.get(site.id)?.0 else "")
 }
 
 spec fn Search.is_route_of(self, sites: [Site], route: Route) -> Bool {
   route.put_in == @river.put_in
     and route.take_out == @river.take_out
-    and route.stops.size == sites.size - 2
-    and every night in 0..route.stops.size {
-      @camps.get(sites[night + 1].id) is some((camp_id, camp))
+    and route.stops.size == @slept.size + sites.size - 2
+    and sites.size >= 2
+    and every night in 0..@slept.size { route.stops[night] == @slept[night] }
+    and every night in @slept.size..route.stops.size {
+      @camps.get(sites[night - @slept.size + 1].id) is some((camp_id, camp))
         and route.stops[night] == Stop { camp_id, name: camp.name, mile: camp.mile }
     }
 }
@@ -81,17 +90,27 @@ proof fn chain_is_a_route(
     and search.are_free_stages(db, request, free)
     and search.keeps_picks(free, stages)
   require chain.is_chain(stages, sites, limit) and search.is_route_of(sites, route)
-  claim search.wish(request).is_met_by(db, route, limit)
 
-  prove every night in 0..request.nights { stages[night + 1].has(sites[night + 1]) }
-  prove every night in 0..request.nights {
-    free[night + 1].has(sites[night + 1]) and search.is_picked(night, sites[night + 1])
+  spec slept = search.slept.size
+  claim search.wish(request).allows(db, route) and route.floats_on_within(slept, limit)
+
+  prove every night in slept..request.nights {
+    stages[night - slept + 1].has(sites[night - slept + 1])
+  }
+
+  prove every night in slept..request.nights {
+    at = night - slept + 1
+    free[at].has(sites[at]) and search.is_picked(at - 1, sites[at])
+  }
+
+  prove every night in slept..request.nights {
+    search.are_free_sites(db, request.night(night), request.people, free[night - slept + 1])
   }
 
   // Each of the route's places is at the same mile as the chain's site.
-  prove every day in 0..sites.size { route.mile_at(day) == sites[day].mile }
-  prove route.floats_within(limit)
-  prove availability.is_on_the_map(db, route, slept: 0)
+  prove every day in slept..=request.nights + 1 { route.mile_at(day) == sites[day - slept].mile }
+  prove route.floats_on_within(slept, limit)
+  prove availability.is_on_the_map(db, route, slept)
 }
 
 spec fn Search.route_along(self, sites: [Site]) -> Route {
@@ -115,6 +134,7 @@ proof fn chains_are_routes(
   require search.is_of(db)
     and search.are_free_stages(db, request, free)
     and search.keeps_picks(free, stages)
+  require search.slept.is_empty()
   claim every sites: List<Site>, limit: Miles {
     if chain.is_chain(stages, sites, limit) {
       any route: Route { search.wish(request).is_met_by(db, route, limit) }
@@ -132,7 +152,9 @@ spec fn Search.site_of(self, stop: Stop) -> Site {
 }
 
 spec fn Search.sites_of(self, route: Route) -> List<Site> {
-  [landing(route.put_in)] + route.stops.map(stop => @site_of(stop)) + [landing(route.take_out)]
+  [landing(@start())]
+    + route.stops[min(@slept.size, route.stops.size)..].map(stop => @site_of(stop))
+    + [landing(route.take_out)]
 }
 
 proof fn route_is_a_chain(
@@ -147,21 +169,29 @@ proof fn route_is_a_chain(
   require search.is_of(db)
     and search.are_free_stages(db, request, free)
     and search.keeps_picks(free, stages)
-  require search.wish(request).is_met_by(db, route, limit)
+  require search.wish(request).allows(db, route)
+    and route.floats_on_within(search.slept.size, limit)
   claim limit > 0 and chain.is_chain(stages, search.sites_of(route), limit)
 
   spec sites = search.sites_of(route)
-  prove sites.size == request.nights + 2
-  prove every night in 0..request.nights {
+  spec slept = search.slept.size
+  spec left = request.nights - slept
+  prove sites.size == left + 2
+  prove every night in 0..left {
+    sites[night + 1] == search.site_of(route.stops[slept + night])
+  }
+
+  prove every night in 0..left {
     site = sites[night + 1]
     0 <= site.id < search.camps.size
       and site == search.site_at(site.id)
-      and search.camps[site.id].0 == route.stops[night].camp_id
-      and site.mile == route.stops[night].mile
+      and search.camps[site.id].0 == route.stops[slept + night].camp_id
+      and site.mile == route.stops[slept + night].mile
   }
 
-  prove every night in 0..request.nights { free[night + 1].has(sites[night + 1]) }
-  prove every night in 0..request.nights { stages[night + 1].has(sites[night + 1]) }
+  prove every night in 0..left { free[night + 1].has(sites[night + 1]) }
+  prove every night in 0..left { stages[night + 1].has(sites[night + 1]) }
+  prove every day in 0..sites.size { sites[day].mile == route.mile_at(slept + day) }
 }
 
 proof fn routes_are_chains(
@@ -175,10 +205,45 @@ proof fn routes_are_chains(
     and search.are_free_stages(db, request, free)
     and search.keeps_picks(free, stages)
   claim every route: Route, limit: Miles {
-    if search.wish(request).is_met_by(db, route, limit) {
+    if search.wish(request).allows(db, route) and route.floats_on_within(search.slept.size, limit) {
       limit > 0 and chain.is_chain(stages, search.sites_of(route), limit)
     }
   } by {
     route_is_a_chain(search, db, request, free, stages, route, limit)
+  }
+}
+
+// ## The gentlest way on also needs the least limit for the whole trip
+
+proof fn gentlest_rest_is_best(
+  search: Search,
+  db: State,
+  request: Request,
+  route: Route,
+  longest: Miles,
+  least_limit: Miles,
+) {
+  spec wish = search.wish(request)
+  spec slept = search.slept.size
+
+  require search.is_of(db) and wish.allows(db, route) and route.floats_on_within(slept, longest)
+  require every rival: Route, limit: Miles {
+    if wish.allows(db, rival) and rival.floats_on_within(slept, limit) { longest <= limit }
+  }
+
+  require every limit: Miles {
+    if route.floats_within(limit) { least_limit <= limit and route.floats_within(least_limit) }
+  }
+
+  claim wish.is_met_by(db, route, least_limit)
+  claim wish.goes_on_best_by(db, route)
+  claim wish.needs(db, least_limit)
+
+  prove route.floats_within(3_000)
+  prove every rival: Route, limit: Miles {
+    if wish.is_met_by(db, rival, limit) { route.floats_within(limit) }
+  } by {
+    prove rival.floats_on_within(slept, limit)
+    prove every day in 0..=slept { rival.mile_at(day) == route.mile_at(day) }
   }
 }

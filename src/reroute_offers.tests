@@ -10,6 +10,8 @@ import ./rerouting { save }
 import ./test_outfit { camp_named, march }
 import ./test_scouts { Outfit, camps_of, open_sample, reserve_at, wait_until_march }
 import ./trips { RerouteOffer }
+import ./river
+import ../share/measures
 
 with scenarios
 
@@ -111,5 +113,27 @@ test "what has become of the camps behind a trip doesn't stop it, and it never g
     expect outfit.trip().booking.route.stops.map(it => "{it.mile}")
       == ["16.4", "35.2", "54.6", "66.5"]
     expect plan.shown == outfit.trip().booking
+  })
+}
+
+test "the longest trip on the largest river can be rerouted" {
+  set_time_limit(3m)
+  play(() => {
+    manager = river.open_river()
+    river.save_river(manager, river.with_take_out(310))
+    for mile in 1..=300 {
+      _ = manager.send(Server.camps.add(camps.Camp {
+        name: "{mile}",
+        mile: measures.Miles(mile),
+        capacity: 30,
+      }))
+    }
+
+    id = reserve_at(manager, "Long", march(1), List.filled_by(30, i => "{10 * (i + 1)}"))
+    outfit = Outfit { mo: manager, ann: manager, bo: manager, scouts: id }
+    wait_until_march(manager, 2)
+    close_camp(manager, "20", 2, 2)
+    take_offer(outfit, ask(outfit, nights: 29))
+    expect outfit.trip().booking.route.longest_day() == 11
   })
 }

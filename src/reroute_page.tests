@@ -142,3 +142,21 @@ test "a manager is shown the trips that are heading for a closed camp, until the
     expect mo.send(Server.trips.list(false)).map(it => it.reroutes.size) == [1, 0]
   })
 }
+
+test "a picked camp is saved once, whatever the network does" {
+  set_time_limit(2m)
+  play(() => {
+    outfit = open_sample()
+    tab = open_reroute(outfit, day: 3)
+    tab.type("Longest day, in miles", "24")
+    tab.type("Pick a camp for night 2", camp_named(outfit.mo, "Painted Wall").id)
+    tab.set_network(each(:lost_request(1), :lost_reply(1), :repeat(5s)))
+    tab.click(save)
+    wait(45s)
+    expect records(tab) == [
+      "mo rerouted this trip on Wed, Mar 3, 2027",
+      "Moved the night of Wed, Mar 3 from Otter Bar to Painted Wall",
+      "Changed the daily limit from 22.0 to 24.0 miles",
+    ]
+  })
+}

@@ -1,5 +1,6 @@
 // Saving a reroute, by calls straight to the server.
 import calls { Seen }
+import tasks
 import server/scenarios { TestClient }
 import ../share/booking { Booking, DailyLimit, Request, Route, Stop }
 import ./camps { edit_camp }
@@ -12,6 +13,7 @@ import ./test_scouts {
 import ./trips { RerouteOffer, terms_of }
 import ./river
 import ../share/measures
+import ./account
 
 with scenarios
 
@@ -154,5 +156,58 @@ test "a camp's new name is no change to save" {
     edit_camp(outfit.mo, "Miner's Cabin", camp => camp.name = "Old Mine")
     expect save(outfit.mo, made_up_offer(outfit, kept: 3, ["Old Mine"]))
       .starts_with("Nothing would change")
+  })
+}
+
+test "of two reroutes and a reservation that want one camp at once, just one is saved" {
+  set_time_limit(3m)
+  play(() => {
+    outfit = open_sample()
+    wait_until_march(outfit.mo, 4)
+    (admin, offer) = (account.signed_in("admin"), by_cottonwood(outfit))
+    request = Request { launch: march(5), people: 8, nights: 1, daily_limit: 80 }
+    route = Route { ..offer.booking.route, stops: [offer.booking.route.stops[3]] }
+    (first, second, reserved) = simulate(only: [], () => {
+      tasks.all(
+        () => outfit.mo.post_call(Server.trips.reroute(Seen.of(offer))).status(),
+        () => admin.post_call(Server.trips.reroute(Seen.of(offer))).status(),
+        () => outfit.bo.post_call(Server.trips.reserve(Seen.of(Booking { request, route }), "Bo's"))
+          .status(),
+      )
+    })
+
+    expect [first, second, reserved].count(status => status == 400) == 2
+    trip = outfit.trip()
+    expect trip.reroutes.size == if reserved == 200 { 0 } else { 1 }
+    expect camps_of(trip.booking)[3] == if reserved == 200 { "Miner's Cabin" } else { "Cottonwood" }
+  })
+}
+
+test "a record keeps the names that the manager and the camps had that day" {
+  play(() => {
+    outfit = open_sample()
+    wait_until_march(outfit.mo, 4)
+    expect save(outfit.mo, by_cottonwood(outfit)) == "Saved"
+    records = outfit.trip().reroutes
+    _ = outfit.mo.send(Server.account.rename(calls.Edit.of("mo", "ann")))
+    edit_camp(outfit.mo, "Cottonwood", camp => camp.name = "Poplar")
+    outfit.mo.send(Server.camps.remove(Seen.of(camp_named(outfit.mo, "Miner's Cabin"))))
+    expect outfit.trip().reroutes == records
+  })
+}
+
+test "a manager is warned of each trip once, by its first closed night and then by name" {
+  play(() => {
+    outfit = open_sample()
+    _ = reserve_at(outfit.bo, "Zephyr", march(3), ["Homestead"], daily_limit: 80)
+    _ = reserve_at(outfit.bo, "anglers", march(4), ["Homestead"], daily_limit: 80)
+    for camp in ["Homestead", "Survivor's Beach", "Miner's Cabin"] {
+      close_camp(outfit.mo, camp, 3, 5)
+    }
+
+    expect outfit.mo.send(Server.trips.with_closed_camps()).map(it => Text(it.name))
+      == ["Zephyr", "anglers", "Scouts"]
+    wait_until_march(outfit.mo, 5)
+    expect outfit.mo.send(Server.trips.with_closed_camps()).map(it => Text(it.name)) == ["Scouts"]
   })
 }

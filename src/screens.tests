@@ -3,6 +3,7 @@ import test_tabs { css }
 import server/scenarios { TestClient }
 import ./closures { close_camp }
 import ./main { play }
+import ./test_scouts
 import ./test_outfit { camp_named, open_outfit, reserve }
 
 with scenarios, test_tabs
@@ -52,5 +53,17 @@ test "an address for a trip or a camp that isn't there says so" {
     expect tab.is_visible("There's no such trip in the book.")
     tab.visit("/camps/nothing")
     expect tab.is_visible("That camp isn't on the list any more.")
+  })
+}
+
+test "the screen for rerouting fits a phone, and stands clicking and typing at random" {
+  set_time_limit(5m)
+  play(() => {
+    outfit = test_scouts.open_sample()
+    test_scouts.wait_until_march(outfit.mo, 4)
+    tab = outfit.mo.open_tab("/trips/{outfit.scouts}/reroute")
+    tab.resize(360, 740)
+    expect not tab.overflows_horizontally(css("html"))
+    tab.run_random_steps(40)
   })
 }

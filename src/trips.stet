@@ -73,7 +73,11 @@ pub fn shown(db: State, user: User, today: Date, id: Str, saved: state.Trip) -> 
     canceled_by: saved.canceled_by.map(it => account.name_of(db, it)),
     may: TripAction.all.filter(action => access.trip_refusal(user, saved, action, today) is none),
     closed_nights: if saved.canceled_by is none { closed_nights(db, booking, today) } else { [] },
-    reroutes: saved.reroutes.map(it => Reroute { manager: it.manager, date: it.date, changes: it.changes }),
+    reroutes: saved.reroutes.map(it => Reroute {
+      manager: it.manager,
+      date: it.date,
+      changes: it.changes,
+    }),
   }
 }
 
@@ -209,13 +213,29 @@ pub data RerouteOffer { trip_id: Text, date: Date, earlier_reroutes: Int, bookin
 
 // The nights and their record are one row, so there's no way to save one without the other.
 export mutation reroute(user: User, edit db: State, edit tx: Tx, offer: Seen<RerouteOffer>) {
+  spec id = offer.value.trip_id
+  spec wanted = offer.value.booking
+  spec day = (old db).today((old tx).now)
+  claim if fails { identical(db, old db) }
+  claim if succeeds {
+    (old db).trips.row(id) is some(was)
+      and db.trips.row(id) is some(trip)
+      and saves_only(old db, db, id, state.Trip { ..was, booking: wanted, reroutes: trip.reroutes })
+      and trip.reroutes.size == was.reroutes.size + 1
+      and offer.value.earlier_reroutes == was.reroutes.size
+      and offer.value.date == day
+      and availability.can_go_on(old db, wanted, wanted.stops_before(day).size, id)
+  }
+
   RerouteOffer { trip_id, date, earlier_reroutes, booking } = offer.value
   today = db.today(tx.now)
   saved = access.trip_to(:reroute, db, user, trip_id, today)
   if earlier_reroutes != saved.reroutes.size { fail outdated("This trip has just been rerouted.") }
   if date != today { fail outdated("It's now {short_date(today)} on the river.") }
   if not booking.has_the_past_of(saved.booking, today) {
-    fail calls.invalid("A reroute can't change the launch date, the group or a night that has passed.")
+    fail calls.invalid(
+      "A reroute can't change the launch date, the group or a night that has passed."
+    )
   }
 
   availability.check_can_go_on(db, booking, booking.stops_before(today).size, own_trip: trip_id)
@@ -224,9 +244,13 @@ export mutation reroute(user: User, edit db: State, edit tx: Tx, offer: Seen<Rer
     fail calls.invalid("Nothing would change, since the trip already has this route and limit.")
   }
 
+  prove booking != saved.booking
   manager = account.name_of(db, user.id)
   record = state.Reroute { manager_id: user.id, manager, date, changes: made }
-  db.trips.put(trip_id, state.Trip { ..saved, booking, reroutes: saved.reroutes + [record] })
+  spec earlier = saved.reroutes
+  reroutes = saved.reroutes + [record]
+  prove reroutes[..reroutes.size - 1] == earlier
+  db.trips.put(trip_id, state.Trip { ..saved, booking, reroutes })
 }
 
 fn outdated(why: Str) -> calls.CallError {

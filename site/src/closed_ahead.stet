@@ -13,12 +13,18 @@ pub view ClosedAhead(trips: List<Trip>) {
         <li>
           <div>
             <strong>{trip.name}</strong>
-            <small>"{closed.camp_name} is closed on {words.day_name_with_year(closed.night)}: {closed.reason}"</small>
+            <small>
+              "{closed.camp_name} is closed on {words.day_name_with_year(closed.night)}: {closed.reason}"
+            </small>
           </div>
           if trip.may.has(:reroute) {
-            <a class="button" href="/trips/{trip.id}/reroute" aria-label="Reroute {trip.name}">"Reroute"</a>
+            <a class="button" href="/trips/{trip.id}/reroute" aria-label="Reroute {trip.name}">
+              "Reroute"
+            </a>
           } else {
-            <a class="button" href={address_to_change(trip)} aria-label="Change {trip.name}">"Change"</a>
+            <a class="button" href={address_to_change(trip)} aria-label="Change {trip.name}">
+              "Change"
+            </a>
           }
         </li>
       }

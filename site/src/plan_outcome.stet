@@ -82,13 +82,24 @@ fn show_trip(id: Str) {
 }
 
 // A trip that's being rerouted can't try another date or a smaller group.
-pub view NoOffer(outcome: Outcome, people: Int, nights: Int, daily_limit: DailyLimit, is_reroute: Bool = false, on.allow: DailyLimit) {
+pub view NoOffer(
+  outcome: Outcome,
+  people: Int,
+  nights: Int,
+  daily_limit: DailyLimit,
+  is_reroute: Bool = false,
+  on.allow: DailyLimit,
+) {
   <div class="card stack no-offer" role="status">
     match outcome {
       :too_far(miles) => {
         <h2>"No chain keeps every day within {daily_limit} miles"</h2>
         <p>
-          if is_reroute { "The least limit for the whole trip is {miles} miles, counting the days already floated." } else { "The gentlest free chain has a day of {miles} miles. Allow that, or try another date or more nights." }
+          if is_reroute {
+            "The least limit for the whole trip is {miles} miles, counting the days already floated."
+          } else {
+            "The gentlest free chain has a day of {miles} miles. Allow that, or try another date or more nights."
+          }
         </p>
         if DailyLimit.of(miles) is some(limit) {
           <button on.click={on.allow(limit)}>"Allow {miles} miles"</button>
@@ -97,13 +108,21 @@ pub view NoOffer(outcome: Outcome, people: Int, nights: Int, daily_limit: DailyL
       :full_night(night) => {
         <h2>"No camp for {words.people(people)} is free on {words.day_name(night)}"</h2>
         <p>
-          if is_reroute { "Try taking out before that night." } else { "Try another date, or a smaller group." }
+          if is_reroute {
+            "Try taking out before that night."
+          } else {
+            "Try another date, or a smaller group."
+          }
         </p>
       }
       :pick_not_free(night) => {
         <h2>"The camp that you picked for {words.day_name(night)} can't be had"</h2>
         <p>
-          if is_reroute { "It's taken, closed or too small, or the trip has stayed there. Clear your picks." } else { "It's taken, closed or too small for the group. Try another date, or clear your picks." }
+          if is_reroute {
+            "It's taken, closed or too small, or the trip has stayed there. Clear your picks."
+          } else {
+            "It's taken, closed or too small for the group. Try another date, or clear your picks."
+          }
         </p>
       }
       :no_chain => {

@@ -54,8 +54,20 @@ view PlanScreen(
         value={@launch else plan.request.launch}
         on.change={@launch = value}
       />
-      <NumberField label="People, with guides" allowed="Enter from 1 to 200 people." type="number" min="1" value={edit @people}/>
-      <NumberField label="Nights" allowed="Enter from 1 to {max_nights} nights." type="number" min="1" value={edit @nights}/>
+      <NumberField
+        label="People, with guides"
+        allowed="Enter from 1 to 200 people."
+        type="number"
+        min="1"
+        value={edit @people}
+      />
+      <NumberField
+        label="Nights"
+        allowed="Enter from 1 to {max_nights} nights."
+        type="number"
+        min="1"
+        value={edit @nights}
+      />
       <LimitField value={edit @miles}/>
     </RequestFields>
     <Week plan={plan} on.choose={@launch = value}/>
@@ -84,7 +96,13 @@ view PlanScreen(
           />
         </div>
       } else {
-        <NoOffer outcome={plan.outcome} people={plan.request.people} nights={plan.request.nights} daily_limit={plan.request.daily_limit} on.allow={@miles = value}/>
+        <NoOffer
+          outcome={plan.outcome}
+          people={plan.request.people}
+          nights={plan.request.nights}
+          daily_limit={plan.request.daily_limit}
+          on.allow={@miles = value}
+        />
       }
       <RiverChart
         chart={plan.others}

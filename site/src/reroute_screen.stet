@@ -37,7 +37,13 @@ view RerouteScreen(
   <title>"Reroute {@plan.trip.name}"</title>
   <main class="flow">
     <Heading plan={@plan}/>
-    <Fields nights={@nights else @plan.nights} miles={@miles else @plan.daily_limit} most_nights={max_nights - @slept} on.nights={@nights = value} on.miles={@miles = value}/>
+    <Fields
+      nights={@nights else @plan.nights}
+      miles={@miles else @plan.daily_limit}
+      most_nights={max_nights - @slept}
+      on.nights={@nights = value}
+      on.miles={@miles = value}
+    />
     if not @camps.is_empty() {
       <p class="row muted">
         "The planner is working around the camps that you've picked."
@@ -74,7 +80,12 @@ view RerouteScreen(
           on.allow={@miles = value}
         />
       }
-      <RiverChart chart={@plan.others} highlighted={edit @highlighted} has_legend={false} offer={@plan.shown}/>
+      <RiverChart
+        chart={@plan.others}
+        highlighted={edit @highlighted}
+        has_legend={false}
+        offer={@plan.shown}
+      />
     </div>
   </main>
 }
@@ -85,7 +96,12 @@ fn inquiry(trip_id: Str, nights: Size?, daily_limit: DailyLimit?, camps: Str) ->
 
 fn offer_in(plan: ReroutePlan) -> RerouteOffer? {
   :offer(booking) = plan.outcome else return none
-  RerouteOffer { trip_id: plan.trip.id, date: plan.today, earlier_reroutes: plan.trip.reroutes.size, booking }
+  RerouteOffer {
+    trip_id: plan.trip.id,
+    date: plan.today,
+    earlier_reroutes: plan.trip.reroutes.size,
+    booking,
+  }
 }
 
 view Heading(plan: ReroutePlan) {
@@ -95,15 +111,25 @@ view Heading(plan: ReroutePlan) {
   <header>
     <hgroup>
       <h1>"Reroute {plan.trip.name}"</h1>
-      <p>"Its launch on {words.day_name(@booking.request.launch)}, its {words.people(@booking.request.people)} and the nights before today are fixed."</p>
-      <p>"Today, {words.day_name(plan.today)}, it starts from {@start.name}, at mile {@start.mile}. With 0 nights it takes out today."</p>
+      <p>
+        "Its launch on {words.day_name(@booking.request.launch)}, its {words.people(@booking.request.people)} and the nights before today are fixed."
+      </p>
+      <p>
+        "Today, {words.day_name(plan.today)}, it starts from {@start.name}, at mile {@start.mile}. With 0 nights it takes out today."
+      </p>
     </hgroup>
     <a class="button ghost" href="/trips/{plan.trip.id}">"Back to the trip"</a>
   </header>
 }
 
 // The fields have vars of their own, since they follow the trip until something is typed.
-view Fields(nights: Size, miles: DailyLimit, most_nights: Int, on.nights: Size, on.miles: DailyLimit) {
+view Fields(
+  nights: Size,
+  miles: DailyLimit,
+  most_nights: Int,
+  on.nights: Size,
+  on.miles: DailyLimit,
+) {
   var typed_nights: Size = nights
   var typed_miles: DailyLimit = miles
 
@@ -132,7 +158,10 @@ view Fields(nights: Size, miles: DailyLimit, most_nights: Int, on.nights: Size, 
 view RerouteForm(offer: RerouteOffer, last_read: RerouteOffer?, is_outdated: Bool, on.warn) {
   // allow(unchecked-edit): deciding_on would forget what was read whenever there's no offer.
   fn read_offer() -> Seen<RerouteOffer> {
-    if is_outdated { fail calls.invalid("The offer for what you've entered hasn't come yet.") }
+    if is_outdated {
+      fail calls.invalid("The offer for what you've entered hasn't come yet.")
+    }
+
     if last_read != offer {
       why = what_changed(last_read, offer)
       on.warn()
@@ -162,7 +191,8 @@ view RerouteForm(offer: RerouteOffer, last_read: RerouteOffer?, is_outdated: Boo
 
 fn what_changed(last_read: RerouteOffer?, offer: RerouteOffer) -> Text {
   match last_read {
-    some(was) if was.earlier_reroutes != offer.earlier_reroutes => "This trip has just been rerouted."
+    some(was) if was.earlier_reroutes != offer.earlier_reroutes =>
+      "This trip has just been rerouted."
     some(was) if was.date != offer.date => "It's now {words.day_name(offer.date)} on the river."
     else => "The free camps have changed since you asked."
   }

@@ -9,7 +9,9 @@ pub view ReroutesPanel(reroutes: List<Reroute>) {
     <h2>"Reroutes"</h2>
     for i, reroute in reroutes key i {
       <div>
-        <strong>"{reroute.manager} rerouted this trip on {words.day_name_with_year(reroute.date)}"</strong>
+        <strong>
+          "{reroute.manager} rerouted this trip on {words.day_name_with_year(reroute.date)}"
+        </strong>
         <ul>
           for changed in reroute.changes.nights { <li>{describe(changed)}</li> }
           if reroute.changes.take_out is some((was, now)) {
