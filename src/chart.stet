@@ -32,6 +32,8 @@ export query between(user: User, db: State, now: Now, first: CalendarDay?, days:
 }
 
 pub fn starting(db: State, user: User, today: Date, first: Date, days: Span) -> Chart? {
+  claim (result is none) == (db.river is none)
+
   river = try access.river(db, user)
   end = days_after(first, days)
   var shown = List<Trip>(), next_launch: Date? = none
