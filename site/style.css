@@ -39,10 +39,11 @@ h1, hgroup, .list, .alert, .reroutes { overflow-wrap: anywhere }
 .number-field .field-error { position: absolute; width: 1px; height: 1px; overflow: hidden; clip-path: inset(50%) }
 
 /* The form that saves an offer stays at the foot of the window, however long the offer is. */
-.save-bar { display: flex; flex-wrap: wrap; align-items: end; gap: .5rem .75rem; padding-block: .75rem; border-top: 1px solid var(--border); background: var(--card) }
+.save-bar { display: flex; flex-wrap: wrap; align-items: start; gap: .5rem .75rem; padding-block: .75rem; border-top: 1px solid var(--border); background: var(--card) }
 .save-bar > div { flex: 1 1 12rem }
+.save-bar > div + button { margin-top: 1.6rem }
 .save-bar > .form-error { flex-basis: 100% }
 @media screen and (min-width: 48.01rem) and (min-height: 30rem) {
   .save-bar { position: sticky; bottom: 0; z-index: 1 }
-  html:has(.save-bar) { scroll-padding-bottom: 7rem }
+  .itinerary select { scroll-margin-bottom: 7rem }
 }

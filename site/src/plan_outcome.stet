@@ -6,6 +6,7 @@ import ../../share/booking { Booking, DailyLimit, max_nights }
 import ../../src/planner { Outcome }
 import ../../src/trips { Terms, Trip }
 import ./layout { Field }
+import ./request_fields
 import ./words
 
 // The offer follows other people's reservations. If the leader may have missed a change to it, the
@@ -47,11 +48,12 @@ pub view ReserveForm(
       id="reserve"
       class="save-bar"
       on.submit={
+        request_fields.check_fields(form)
         await Server.trips.change(@current.seen, offer()) catch refusal { pass_on(refusal) }
         show_trip(trip.id)
       }
     >
-      <button class="primary">"Change to these camps"</button>
+      <button class="primary" name="pressed" value="save">"Change to these camps"</button>
     </form>
   } else {
     <form

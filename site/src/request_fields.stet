@@ -22,3 +22,7 @@ pub view LimitField(...input) {
     ...
   />
 }
+
+// A form that passes `form` to nothing else passes it here, with a button that's named "pressed".
+// Otherwise the browser would cover a bad field's line with a bubble that says "This isn't valid."
+pub fn check_fields(pressed: Str?) { _ = pressed }

@@ -175,6 +175,7 @@ view RerouteForm(offer: RerouteOffer, last_read: RerouteOffer?, is_outdated: Boo
     id="reserve"
     class="save-bar"
     on.submit={
+      request_fields.check_fields(form)
       await Server.trips.reroute(read_offer()) catch refusal {
         // By now the screen has the offer that takes the refused one's place.
         if refusal.code == "not_free" or refusal.code == "outdated" { await on.warn() }
@@ -185,7 +186,7 @@ view RerouteForm(offer: RerouteOffer, last_read: RerouteOffer?, is_outdated: Boo
       router.push("/trips/{offer.trip_id}")
     }
   >
-    <button class="primary">"Save this route"</button>
+    <button class="primary" name="pressed" value="save">"Save this route"</button>
   </form>
 }
 
