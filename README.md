@@ -21,13 +21,13 @@ An invitation ends if its sender is disabled, or is given a role that couldn't s
 A camp is *free* on a night if it's listed, holds the group, isn't closed, and no other trip has it.
 
 - **The offer is the gentlest chain that's free in the book.** It's for the date, group and nights that were asked for, has the leader's picks, and passes the check before a reservation. No other such chain has a shorter longest day. A leader gets an offer whenever the launch date is allowed and some chain is within their limit. Otherwise the reason that they're given is true, and a limit that's suggested is the least that would do, as is the figure for each nearby date. Settling ties, listing the camps to swap in, choosing the nearby dates and who may plan a change to a trip are only tested.
-- **A reroute's offer keeps the nights that have passed, and goes on by free camps where the trip hasn't slept.** No other such chain has a shorter longest day still to come. With no offer the reason is true, and a limit that's suggested is the least that would do for the whole trip. Ties, swaps, and that an offer is then accepted are only tested.
+- **A reroute's offer keeps the nights that have passed, and goes on by free camps where the trip hasn't slept.** No other such chain has a shorter longest day still to come. With no offer the reason is true, and a limit that's suggested is the least that would do for the whole trip. Ties, swaps, who may ask, and that an offer is then accepted are only tested.
 - **Every day of a trip goes downstream and is within its limit,** including the first and the last. That's proved of any Booking, and the type is checked whenever one is made or received.
 - **No change puts two trips in one camp on one night.** The store also checks that by a unique index, at each save and each start.
 - **A chain is saved whole or not at all.** Reserving is accepted exactly when the launch date is allowed, the route matches the river's list and every camp is free. A change is refused unless the same is true of its new chain. Reserving, changing or canceling saves what was asked for and touches no other trip, renaming touches only that trip's name, and a refusal saves nothing. That a good change or cancellation is accepted is only tested, and so is the exact limit of three years ahead.
 - **A reroute saves the route that was sent and one more record, or nothing,** and touches no other trip. It's refused unless its camps to come are free, it's for today, and the trip hasn't been rerouted since. Comparing two routes finds just the nights whose camps differ. That the record holds that comparison, with the manager's name, the take-out date and the limit, is only tested.
 - **No change takes away what a trip is counting on.** Its put-in and take-out stay at their miles until it's off the river, and each camp that's still to come stays listed, at its mile and big enough. It can be closed, and the trip is then warned of just those nights. A change of time zone leaves each trip as far along as it was, with the same nights still to come.
-- **No mutation can break the rules in src/rules.stet,** apart from the one about accepting an invitation, below. They say who may change what, that a trip keeps its leader, that a reserved camp was big enough and open, that a launch date hadn't passed, and that after its launch day only a manager changes a trip's route, and never its launch date, its group or a night that has passed. Each such change adds a record with that manager and date, and no record is edited or removed. The helpers that they share with the mutations are proved too: each night's date, whether a trip has launched, where it has slept, whether a camp is closed, and which trips still need a camp or the river. That the rules refuse what they should, and which rank is a manager's, is only tested.
+- **No mutation can break the rules in src/rules.stet,** apart from the one about accepting an invitation, below. They say who may change what, that a trip keeps its leader, that a reserved camp was big enough and open, that a launch date hadn't passed, and that after its launch day only a manager changes a trip's route, and never its launch date, its group or a night that has passed. Each such change adds a record with that manager and date, and no record is edited or removed. The helpers that they share with the mutations are proved too: each night's date, whether a trip has launched, where it has slept, whether a camp is closed, and which trips still need a camp or the river. That the rules refuse what they should, which rank is a manager's, and the helper that compares a reroute's past with the trip's, are only tested.
 - **Closing a camp closes just the nights that were asked for.** Reopening lifts just the closure that was chosen, and removing a camp reopens no other. That a good closure is accepted is only tested.
 - **A trip is sent to the page with the dates, camps and miles that were saved.** Which trips are in a list, on the chart or in a manager's warnings is only tested.
 - **A leader learns nothing of the notes on someone else's trip,** not even whether it has any, from a query about the river, its camps or its trips, or by trying to save a guess. Saving notes changes nothing else in the book. The other exports, including any that isn't listed in src/privacy.stet, are only tested for such a leak.
