@@ -1,24 +1,25 @@
 # Notes
 
 ## Open questions
-There are none.
+- **Should a trip be restored to a camp that's closed on a night still to come?** Rule 6 says no, so it's refused, even if the camp was already closed when the trip was canceled. A canceled trip can't be rerouted either, so for one that's on the river a manager has to reopen the camp, restore the trip, close the camp again and then reroute.
 
 ## Rules that must always hold
 1. A trip always moves downstream, from the put-in through its camps to the take-out.
 2. No day is longer than the trip's daily limit, including the first and the last, and those that it floated before a reroute.
 3. No two trips share a camp on one night.
-4. A chain is saved whole or not at all. If any camp was just taken, none of it is saved, and a trip that was being changed or rerouted keeps the camps that it had.
+4. A chain is saved whole or not at all. If any camp was just taken, none of it is saved. A trip that was being changed or rerouted keeps the camps that it had, and one that was being restored stays canceled.
 5. The chain that's offered has the shortest longest day of all the free chains that include any camps the leader has picked. For a reroute, that's the longest day still to come.
-6. No trip is given a camp that's too small for its group, or one that's closed that night, whether it's reserved, changed or rerouted.
+6. No trip is given a camp that's too small for its group, or one that's closed that night, whether it's reserved, changed, rerouted or restored.
 7. Nothing that a trip is counting on is changed under it. While a camp is reserved, it can't be removed, moved, or made too small for the group, and the put-in and take-out stay at their miles until every trip is off the river. A change of time zone never changes the date for a trip that's on the river.
 8. Nobody reserves a launch date that has passed. After its launch day, a trip's camps, dates and limit change only by a reroute, which never changes a night that has passed, the launch date, the group size or the leader.
 9. Only managers change the river, its camps and their closures.
-10. Only a trip's leader or a manager can change it, cancel it, or read or write its notes. Nobody reserves in someone else's name, and a trip keeps its leader.
+10. Only a trip's leader or a manager can change it, cancel it, restore it, or read or write its notes. Nobody reserves in someone else's name, and a trip keeps its leader.
 11. Only people who have been invited see anything.
 12. Nobody gets in by an invitation whose sender has since been disabled, or has lost the right to send it. One from before the book kept senders has none, as README.md says.
 13. Disabling or demoting someone ends no other invitation, and never takes away the account of someone who has accepted.
 14. Only a manager reroutes, and the new nights and their record are saved together or not at all. Nobody edits or removes a record.
 15. A trip never stays again at a camp where it has slept, even one that has since been moved downstream.
+16. A restored trip is just as it was before it was canceled, and restoring changes nothing else in the book.
 
 ## Other rules
 - **Trip leaders** see the river, the camps and everyone's trips, and reserve their own.
@@ -41,14 +42,17 @@ There are none.
 - A trip can launch today, or less than three years ahead.
 - A trip has 1 to 30 nights and up to 200 people. Miles go to one decimal place.
 - A river has up to 300 camps, each with its own name, strictly between the put-in and the take-out. Names are the same if they differ only in case, extra spaces, invisible marks or the curl of an apostrophe.
-- A leader can change or cancel until midnight on launch day, with no cut-off hour, and a manager can cancel through take-out day. Canceling frees the camps at once and can't be undone. The trip leaves the chart, but stays in the list.
+- A leader can change or cancel until midnight on launch day, with no cut-off hour, and a manager can cancel through take-out day. Canceling frees the camps at once. The trip leaves the chart, but stays in the list.
+- A canceled trip can be restored by whoever could cancel it today if it weren't: its leader through launch day, and a manager through take-out day. It doesn't matter who canceled it, or when. Restoring isn't a reroute, and adds no record.
+- Restore is shown even if the camps have gone, and a press then says why it's refused. That's if another trip has one of its camps on the same night, even one that has passed, if the put-in or take-out has moved, or if a camp that's still to come has been removed, moved, made too small or closed that night. A new name doesn't matter, and nor does what else has become of a camp whose night has passed.
 - A trip's name and notes can be edited at any time. Unsaved notes aren't kept on the device, so the page asks before someone leaves them.
 - A trip's printout has its private notes, if the person who prints it may read them, since guides carry it on the river.
 - A camp can be closed while it's reserved. The trip keeps that night, and shows a warning until it's changed or rerouted, the camp is reopened or the night has passed.
 - Above the River page's chart, whatever dates it shows, managers see each trip that has a closed camp still to come, with its first such night and with Reroute or Change. They're soonest first, and then by name, whatever its case.
 - A manager can reroute a trip that isn't canceled, from the day after its launch through its take-out day. The new route starts from last night's camp, at the mile that the trip saved, whatever has become of that camp.
 - A reroute sets the nights still to come, of which tonight is the first, and the daily limit. Zero nights means taking out today, and the whole trip still has at most 30. Ties go by the days still to come, and a limit that's suggested is the least that would do for the whole trip.
-- A reroute is refused if a camp is no longer free, the trip has since been canceled or rerouted (even back to the same camps), the river's date has changed since the offer, or nothing would change. A new limit alone is a change, and a camp's new name isn't. As with Reserve, only an offer that the manager has read is saved.
+- A reroute is refused if a camp is no longer free, the trip has since been canceled (and not restored) or rerouted (even back to the same camps), the river's date has changed since the offer, or nothing would change. A new limit alone is a change, and a camp's new name isn't. As with Reserve, only an offer that the manager has read is saved.
+- Beside each night whose camp would change, Reroute's offer names the camp that the trip has now, and it marks a night that would be added. A night that would be dropped has no row to mark.
 - If midnight passes while Reroute is open, a pick stays with its date. Nights that the manager has typed count from the new today, and otherwise the take-out date stays.
 - A trip's page and printout list its reroutes for everyone, oldest first, and the list of trips marks it "Rerouted", even once it's over or canceled. A record names the manager and each camp as they were called that day, so no renaming rewrites it.
 - A number that the planner or Reroute can't use gets a line under its field, as it's typed, that says what's allowed.
