@@ -12,7 +12,7 @@ pub fn play_on_book(book: [(Str, [u8])], scene: fn()) {
   for at, path in paths { files.push((path, book[at].1)) }
   play_on_disk(files, () => {
     // Every scene uses the same idempotency keys, so the saved ones have to expire.
-    scenarios.wait(48h)
+    scenarios.wait(25h)
     scene()
   })
 }

@@ -31,8 +31,11 @@ pub fn open_sample() -> Outfit {
 // is like Scouts but launches on April 10.
 const older_book = embed "book_before_reroutes/"
 
-pub fn play_on_the_older_book(scene: fn(Outfit)) {
-  play_on_book(older_book, () => {
+pub fn play_on_the_older_book(scene: fn(Outfit)) { play_on_saved_sample(older_book, scene) }
+
+// The book's first trip is Scouts, and the scene starts on March 2.
+pub fn play_on_saved_sample(book: [(Str, [u8])], scene: fn(Outfit)) {
+  play_on_book(book, () => {
     (mo, ann, bo) = (signed_in("mo"), signed_in("ann"), signed_in("bo"))
     scouts = copy ann.send(Server.trips.list(false))[0].id
     scene(Outfit { mo, ann, bo, scouts })

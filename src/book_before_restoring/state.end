@@ -1,0 +1,2 @@
+
+4203335687 18575 28 2 5030
