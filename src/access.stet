@@ -55,7 +55,7 @@ pub fn trip(db: State, _user: User, id: Str) -> Trip {
 pub fn leads(user: User, trip: Trip) -> Bool { trip.leader_id == user.id }
 
 // `annotate` is for what doesn't affect any camp, which is the trip's name and its notes.
-pub type TripAction = change | reroute | cancel | annotate
+pub type TripAction = change | reroute | cancel | restore | annotate
 
 type Standing = manager | its_leader | other
 
@@ -72,6 +72,8 @@ table trip_rules(action: TripAction, standing: Standing, phase: Phase) -> Str? {
   _         | :other                | _                             => "Only this trip's leader or a manager can do that."
   :annotate | _                     | _                             => none
   _         | _                     | :upcoming or :launching_today => none
+  :restore  | :manager              | :on_the_river                 => none
+  :restore  | _                     | :on_the_river                 => "Its launch day has passed, so only a manager can restore this trip."
   :cancel   | :manager              | :on_the_river                 => none  // It may have been pulled off, or never have left.
   :cancel   | _                     | :on_the_river                 => "This trip has launched, so only a manager can cancel it."
   :change   | _                     | :on_the_river                 => "This trip has launched, so it can't be changed."
@@ -82,7 +84,12 @@ table trip_rules(action: TripAction, standing: Standing, phase: Phase) -> Str? {
 // Returns why the user may not do this, or none if they may. The screens ask too, so they offer
 // only what the server would allow.
 pub fn trip_refusal(user: User, saved: Trip, action: TripAction, today: Date) -> Str? {
-  trip_rules(action, standing(user, saved), saved.phase(today))
+  if action is not :restore {
+    return trip_rules(action, standing(user, saved), saved.phase(today))
+  }
+
+  if saved.canceled_by is none { return "This trip isn't canceled." }
+  trip_rules(:restore, standing(user, saved), saved.phase_if_kept(today))
 }
 
 // Returns the trip if the user may do this to it.

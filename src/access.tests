@@ -111,6 +111,8 @@ fn try_what_needs_real_arguments(leader: TestClient) {
     _ = client.post_call(Server.trips.change(terms_of(leader, id), offer))
     _ = client.post_call(Server.trips.reroute(to_fir(leader, id, launch: 20)))
     _ = client.post_call(Server.trips.cancel(terms_of(leader, id)))
+    _ = client.post_call(Server.trips.restore(terms_of(leader, id)))
+    _ = client.post_call(Server.trips.cancel(terms_of(leader, id)))
     _ = client.post_call(Server.trips.reserve(offer, "Another"))
     _ = client.post_call(Server.sample.load())
     _ = client.post_call(Server.camps.add(camps.Camp { name: "Gum", mile: 5, capacity: 8 }))
@@ -162,6 +164,9 @@ fn set_up_users(name: Str) -> Customer {
   user.send(
     Server.trips.change(terms_of(user, spare), Seen.of(booking_at(user, day + 5, ["Cedar"])))
   )
+  user.send(Server.trips.cancel(terms_of(user, spare)))
+  user.send(Server.trips.restore(terms_of(user, spare)))
+  _ = user.send(Server.trips.rename(spare, Edit.of("Spare of {name}", "Extra of {name}")))
   user.send(Server.trips.cancel(terms_of(user, spare)))
   launch = user.send(Server.river.overview()).today.day
   afloat = reserve(user, "Afloat with {name}", launch, ["Cedar", "Elm"])

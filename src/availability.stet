@@ -135,6 +135,44 @@ pub fn check_can_go_on(db: State, booking: Booking, slept: Size, own_trip: Text?
   }
 }
 
+// Whether a canceled trip can have its booking back. A night that has passed only has to be no other
+// trip's, and no name has to match, since a trip that was kept would have stood those changes too.
+pub spec fn can_be_restored(db: State, booking: Booking, today: Date) -> Bool {
+  Booking { request, route } = booking
+  db.river?.ends() == (route.put_in.mile, route.take_out.mile) and every index, stop in route.stops {
+    night = request.night(index)
+    nobody_else_is_at(db, stop.camp_id, night, none) and if night >= today {
+      can_be_had(db, stop.camp_id, night, request.people, none)
+        and db.camps.row(stop.camp_id)?.mile == stop.mile
+    }
+  }
+}
+
+pub fn check_can_restore(db: State, booking: Booking, today: Date) {
+  claim succeeds == can_be_restored(db, booking, today)
+
+  Booking { request, route } = booking
+  if db.river?.ends() != (route.put_in.mile, route.take_out.mile) {
+    fail not_free("The put-in or the take-out has moved since this trip was canceled.")
+  }
+
+  for index, stop in route.stops {
+    night = request.night(index)
+    if db.trips.find(it => it.nights, (stop.camp_id, night)) is some((_, other)) {
+      fail not_free("{stop.name} has since been taken for {short_date(night)} by “{other.name}”.")
+    }
+
+    if night < today { continue }
+    if obstacle(db, stop.camp_id, night, request.people, own_trip: none) is some(found) {
+      fail not_free(explain(found, stop, request, index))
+    }
+
+    if db.camps.get(stop.camp_id)?.mile != stop.mile {
+      fail not_free("{stop.name} is no longer at mile {stop.mile}.")
+    }
+  }
+}
+
 fn not_free(why: Str) -> calls.CallError {
   calls.invalid("{why} Nothing was saved.").with_code("not_free")
 }

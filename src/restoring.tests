@@ -1,18 +1,136 @@
 // Restoring a canceled trip, by calls straight to the server.
-import server/scenarios
+import calls { Seen }
+import server/scenarios { TestClient }
+import ../share/measures { Place }
+import ./camps { edit_camp }
+import ./closures { close_camp }
+import ./main { play }
 import ./notes
-import ./test_scouts { play_on_saved_sample }
-import ./trips
+import ./river { Settings, save_river }
+import ./test_outfit { camp_named, march }
+import ./test_scouts {
+  Outfit, camps_of, open_sample, play_on_saved_sample, reserve_at, wait_until_march,
+}
+import ./trips { terms_of }
 
 with scenarios
+
+pub fn cancel(client: TestClient, id: Str) {
+  client.send(Server.trips.cancel(terms_of(client, id)))
+}
+
+// Returns why it was refused, or else "Restored".
+pub fn restore(client: TestClient, id: Str) -> Text {
+  client.send(Server.trips.restore(terms_of(client, id))) catch refusal { return refusal.message }
+  "Restored"
+}
 
 // A scene saved this before trips could be restored. It's `open_sample`, after Ann had saved a note
 // on Scouts and canceled it.
 const older_book = embed "book_before_restoring/"
 
-test "a book from before trips could be restored opens with Scouts still canceled" {
+test "a book from before trips could be restored opens with Scouts canceled, and Ann restores it" {
   play_on_saved_sample(older_book, outfit => {
     expect outfit.trip().canceled_by == "ann"
+    expect restore(outfit.ann, outfit.scouts) == "Restored"
+    expect outfit.trip().phase is :launching_today
     expect outfit.ann.send(Server.notes.of_trip(outfit.scouts)) == "Two vegetarians"
+  })
+}
+
+test "its leader restores a trip through launch day, and a manager through take-out day" {
+  play(() => {
+    outfit = open_sample()
+    Outfit { mo, ann, bo, scouts } = outfit
+    for day in 1..=6 {
+      wait_until_march(mo, day)
+      before = outfit.trip()
+      cancel(mo, scouts)
+      expect restore(bo, scouts) == "Only this trip's leader or a manager can do that."
+      if day > 2 {
+        expect restore(ann, scouts)
+          == "Its launch day has passed, so only a manager can restore this trip."
+      }
+
+      expect restore(if day > 2 { mo } else { ann }, scouts) == "Restored"
+      expect restore(mo, scouts) == "This trip isn't canceled." and outfit.trip() == before
+    }
+
+    cancel(mo, scouts)
+    wait_until_march(mo, 7)
+    expect restore(mo, scouts) == "This trip is over." and outfit.trip().phase is :canceled
+  })
+}
+
+type Mishap = taken | closed | too_small | moved | removed
+
+// Each befalls Otter Bar, which Scouts had for March 3.
+fn befall(outfit: Outfit, mishap: Mishap) {
+  mo = outfit.mo
+  match mishap {
+    :taken => _ = reserve_at(outfit.bo, "Anglers", march(3), ["Otter Bar"], daily_limit: 80)
+    :closed => close_camp(mo, "Otter Bar", 3, 3)
+    :too_small => edit_camp(mo, "Otter Bar", camp => camp.capacity = 15)
+    :moved => edit_camp(mo, "Otter Bar", camp => camp.mile = 35.3)
+    :removed => mo.send(Server.camps.remove(Seen.of(camp_named(mo, "Otter Bar"))))
+  }
+}
+
+table refusal_for(mishap: Mishap) -> Str {
+  :taken     => "Otter Bar has since been taken for Mar 3 by “Anglers”. Nothing was saved."
+  :closed    => "Otter Bar is closed on Mar 3 (Fire). Nothing was saved."
+  :too_small => "Otter Bar doesn't hold 16 people. Nothing was saved."
+  :moved     => "Otter Bar is no longer at mile 35.2. Nothing was saved."
+  :removed   => "Otter Bar is no longer a camp. Nothing was saved."
+}
+
+test "a camp that has gone stops a restore until its night has passed, or for good if it's taken" {
+  play(() => {
+    (outfit, mishap) = (open_sample(), each(Mishap.all))
+    Outfit { mo, ann, bo: _, scouts } = outfit
+    booking = outfit.trip().booking
+    cancel(ann, scouts)
+    befall(outfit, mishap)
+    for day in 1..=3 {
+      wait_until_march(mo, day)
+      expect restore(mo, scouts) == refusal_for(mishap) and outfit.trip().canceled_by == "ann"
+    }
+
+    wait_until_march(mo, 4)
+    expect restore(mo, scouts) == if mishap is :taken { refusal_for(mishap) } else { "Restored" }
+    expect outfit.trip().booking == booking
+  })
+}
+
+test "a camp that was closed before the trip was canceled has to be reopened first" {
+  play(() => {
+    Outfit { mo, ann, bo: _, scouts } = open_sample()
+    close_camp(mo, "Otter Bar", 3, 3)
+    cancel(ann, scouts)
+    expect restore(ann, scouts) == refusal_for(:closed)
+    closure = copy mo.send(Server.closures.ahead())[0]
+    mo.send(Server.closures.reopen(closure.camp_id, closure.id))
+    expect restore(ann, scouts) == "Restored"
+  })
+}
+
+test "a put-in or take-out that has moved stops a restore, and new names don't" {
+  play(() => {
+    outfit = open_sample()
+    Outfit { mo, ann, bo: _, scouts } = outfit
+    settings = mo.send(Server.river.overview()).settings else never
+    cancel(ann, scouts)
+    for moved in [
+      Settings { ..settings, put_in: Place { ..settings.put_in, mile: 1 } },
+      Settings { ..settings, take_out: Place { ..settings.take_out, mile: 83 } },
+    ] {
+      save_river(mo, moved)
+      expect restore(ann, scouts)
+        == "The put-in or the take-out has moved since this trip was canceled. Nothing was saved."
+    }
+
+    save_river(mo, Settings { ..settings, put_in: Place { name: "New Bridge", mile: 0 } })
+    edit_camp(mo, "Otter Bar", camp => camp.name = "Beaver Bar")
+    expect restore(ann, scouts) == "Restored" and camps_of(outfit.trip().booking)[1] == "Beaver Bar"
   })
 }

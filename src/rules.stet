@@ -83,7 +83,7 @@ pub State is saved_state.Stored {
     proved require kept_moving
 
     kept_history = tx.keeps_rule(
-      "a trip that has launched or been canceled stays as it was, but for a manager's reroute",
+      "a trip that has launched or been canceled stays as it was, but for a reroute or a restore",
       history_is_kept(before, after, today, is_manager(tx)),
     )
     proved require kept_history
@@ -229,27 +229,34 @@ fn launches_are_ahead(before: State, after: State, today: Date) -> Bool {
   after.trips.all_new_values(before.trips, trip => trip.booking.request.launch, it => it >= today)
 }
 
-// This rule and the next are about the nights still to come. Only a reroute has any others.
+// Tests each booking that a trip has just been given, or given back by a restore.
+fn all_given_bookings(before: State, after: State, is_good: fn(Booking) -> Bool) -> Bool {
+  after.trips.all_changes(before.trips, (_, old_trip, new_trip) => {
+    trip = new_trip else return true
+    was = old_trip else return is_good(trip.booking)
+    is_restored = was.canceled_by is not none and trip.canceled_by is none
+    (trip.booking == was.booking and not is_restored) or is_good(trip.booking)
+  })
+}
+
+// This rule and the next are about the nights still to come. Only a reroute or a restore has any
+// others.
 fn bookings_fit(before: State, after: State, today: Date) -> Bool {
-  after.trips.all_new_values(
-    before.trips,
-    trip => trip.booking,
-    booking => {
-      Booking { request, route } = booking
-      after.river?.ends() == (route.put_in.mile, route.take_out.mile)
-        and stops_from(booking, today).all(stop => {
-          after.camps.get(stop.camp_id) is some(camp)
-            and camp.mile == stop.mile
-            and camp.capacity >= request.people
-        })
-    },
-  )
+  all_given_bookings(before, after, booking => {
+    Booking { request, route } = booking
+    after.river?.ends() == (route.put_in.mile, route.take_out.mile)
+      and stops_from(booking, today).all(stop => {
+        after.camps.get(stop.camp_id) is some(camp)
+          and camp.mile == stop.mile
+          and camp.capacity >= request.people
+      })
+  })
 }
 
 fn camps_are_open(before: State, after: State, today: Date) -> Bool {
-  after.trips.all_new_values(
-    before.trips,
-    trip => trip.booking,
+  all_given_bookings(
+    before,
+    after,
     booking => booking.nights().all(
       ((camp_id, night)) => night < today or closure_on(after.closures, camp_id, night) is none
     ),
@@ -278,6 +285,12 @@ fn history_is_kept(before: State, after: State, today: Date, by_manager: Bool) -
     match was.phase(today) {
       :upcoming | :launching_today => true
       :on_the_river if by_manager => trip.booking.has_the_past_of(was.booking, today)
+      :canceled if trip.canceled_by is none => trip == Trip { ..was, canceled_by: none }
+        and match trip.phase(today) {
+          :upcoming | :launching_today => true
+          :on_the_river => by_manager
+          :finished | :canceled => false
+        }
       :on_the_river | :finished | :canceled =>
         trip.booking == was.booking and trip.canceled_by == was.canceled_by
     }

@@ -195,9 +195,46 @@ test "a trip that has launched or been canceled stays as it was" {
   expect broken_by("meg", db => db.trips.put("yesterday's", moved)).contains("stays as it was")
   expect broken_by("meg", db => db.trips.put("yesterday's", cancel_it)) == ""
   expect broken_by("ann", db => db.trips.put("yesterday's", cancel_it)).contains("stays as it was")
-  expect broken_by("ann", db => db.trips.put("canceled", overnight("ann", 25)))
+  expect broken_by("ann", db => db.trips.put("canceled", canceled(moved)))
     .contains("stays as it was")
   expect broken_by("meg", db => db.trips.remove("today's")).contains("stays as it was")
+}
+
+// Returns the rule that's broken by restoring a trip of Ann's that launches on this day.
+fn broken_by_restoring(user_id: Str, day: Int, set_up: fn(edit State)) -> Text {
+  var before = sample_state()
+  before.trips.remove("yesterday's")
+  before.trips.remove("today's")
+  before.trips.put("canceled", canceled(overnight("ann", day)))
+  set_up(edit before)
+  broken_in(before, user_id, db => db.trips.put("canceled", overnight("ann", day)))
+}
+
+test "its leader restores a trip through launch day, and a manager through take-out day" {
+  expect broken_by_restoring(each("ann", "meg"), each(10, 25), _ => {}) == ""
+  expect broken_by_restoring("bo", 25, _ => {}).contains("only its leader")
+  expect broken_by_restoring("meg", 9, _ => {}) == ""
+  expect broken_by_restoring("ann", 9, _ => {}).contains("stays as it was")
+  expect broken_by_restoring("meg", 8, _ => {}).contains("stays as it was")
+}
+
+test "a restored trip is as it was" {
+  for wrong in [overnight("ann", 20), Trip { ..overnight("ann", 25), name: "Another" }] {
+    expect broken_by("meg", db => db.trips.put("canceled", wrong)).contains("stays as it was")
+  }
+}
+
+test "a trip is only restored to the river that it had, and to camps that fit and are open" {
+  for edited in [Camp { ..cedar, mile: 11 }, Camp { ..cedar, capacity: 11 }] {
+    expect broken_by_restoring("meg", 10, db => db.camps.put("cedar", edited))
+      .contains("listed camps")
+  }
+
+  longer = River { ..test_river, take_out: Place { name: "Bottom", mile: 30 } }
+  expect broken_by_restoring("meg", 9, db => db.river = longer).contains("whole river")
+  expect broken_by_restoring("meg", 10, db => db.camps.remove("cedar")).contains("listed camps")
+  expect broken_by_restoring("meg", 9, db => db.camps.remove("cedar")) == ""
+  expect broken_by_restoring("meg", 15, _ => {}).contains("closed")
 }
 
 test "nobody reserves a camp that's closed" {

@@ -36,7 +36,7 @@ pub type Closures = store.Table<(Text, Text), Closure>  // by the camp's id and 
 // The names in it are those of the day, so that renaming a manager or a camp doesn't rewrite it.
 pub data Reroute { manager_id: Text, manager: Text, date: Date, changes: Changes }
 
-// A canceled trip stays in the book, so that its leader can see what became of it.
+// A canceled trip stays in the book, so that its leader can see what became of it, or restore it.
 pub data Trip {
   name: Name,
   leader_id: Text,
@@ -55,8 +55,12 @@ pub fn Trip.phase(self, today: Date) -> Phase {
   claim (result is :launching_today) == (is_kept and days_out == 0)
   claim (result is :on_the_river) == (is_kept and 0 < days_out <= @booking.route.stops.size)
 
+  if @canceled_by is none { @phase_if_kept(today) } else { :canceled }
+}
+
+// How far along it would be, were it not canceled.
+pub fn Trip.phase_if_kept(self, today: Date) -> Phase {
   request = @booking.request
-  if @canceled_by is not none { return :canceled }
   if today < request.launch { return :upcoming }
   if today == request.launch { return :launching_today }
   if today <= request.take_out_date() { :on_the_river } else { :finished }

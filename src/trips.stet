@@ -1,4 +1,4 @@
-// Reserving, changing and canceling trips, and reading them back.
+// Reserving, changing, canceling and restoring trips, and reading them back.
 import calls { Edit, Seen }
 import time { Date }
 import unicode
@@ -33,8 +33,8 @@ pub data Reroute { manager: Text, date: Date, changes: Changes }
 // A night that's still to come, at a camp that was closed after the trip reserved it.
 pub data ClosedNight { key night: Date, camp_name: Name, reason: Text }
 
-// A trip as someone saw it when they chose to change or cancel it. Their screen may be out of date,
-// so the page sends this in place of an id.
+// A trip as someone saw it when they chose to change, cancel or restore it. Their screen may be out
+// of date, so the page sends this in place of an id.
 pub data Terms { id: Text, booking: Booking }
 
 // Whether two bookings have the same dates, group, camps and miles, whatever those are called.
@@ -205,6 +205,24 @@ export mutation cancel(user: User, edit db: State, edit tx: Tx, seen: Seen<Terms
   saved = access.trip_to(:cancel, db, user, id, db.today(tx.now))
   seen.check_unchanged(Terms { id, booking: with_current_names(db, saved.booking) })
   db.trips.put(id, state.Trip { ..saved, canceled_by: user.id })
+}
+
+// Its camps were free while it was canceled. If any of them has gone, it stays canceled.
+export mutation restore(user: User, edit db: State, edit tx: Tx, seen: Seen<Terms>) {
+  claim if fails { identical(db, old db) }
+  claim if succeeds {
+    (old db).trips.row(seen.value.id) is some(was)
+      and was.canceled_by is not none
+      and saves_only(old db, db, seen.value.id, state.Trip { ..was, canceled_by: none })
+      and availability.can_be_restored(old db, was.booking, (old db).today(tx.now))
+  }
+
+  (id, today) = (seen.value.id, db.today(tx.now))
+  saved = access.trip_to(:restore, db, user, id, today)
+  booking = with_current_names(db, saved.booking)
+  seen.check_unchanged(Terms { id, booking })
+  availability.check_can_restore(db, booking, today)
+  db.trips.put(id, state.Trip { ..saved, canceled_by: none })
 }
 
 // A new route for a trip that's on the river, with the nights that have passed as they were saved.
