@@ -62,6 +62,18 @@ fn Model.may_cancel(self, who: Person, entry: Entry) -> Bool {
   @may_change(who, entry) or (who is :manager and is_out)
 }
 
+fn Model.may_restore(self, who: Person, entry: Entry) -> Bool {
+  Stay { launch, camps, people } = entry.stay
+  for at, camp in camps {
+    if @entries.any(other => other.has(camp, launch + at)) { return false }
+  }
+
+  slept = max(@today - launch, 0)
+  entry.is_canceled
+    and @may_cancel(who, Entry { ..entry, is_canceled: false })
+    and @has_room_for(Stay { launch: launch + slept, camps: camps[slept..], people }, entry.id)
+}
+
 fn Model.may_reroute(self, who: Person, entry: Entry, camps: [Text]) -> Bool {
   slept = @today - entry.stay.launch
   who is :manager
@@ -158,6 +170,17 @@ fn Model.try_a_reroute(edit self, clients: [TestClient], edit rng: random.Rng) {
   }
 }
 
+// This prefers the newest trip that's canceled, which is the likeliest not to be over.
+fn Model.try_a_restore(edit self, clients: [TestClient], edit rng: random.Rng) {
+  if @entries.is_empty() { return }
+  who = Person.all[rng.below(3)]
+  at = @entries.find_last_where(it => it.is_canceled) else rng.below(@entries.size)
+  (client, is_fine) = (clients[Int(who)], @may_restore(who, @entries[at]))
+  restoring = Server.trips.restore(terms_of(client, @entries[at].id))
+  expect is_accepted(() => client.send(restoring)) == is_fine
+  if is_fine { @entries[at].is_canceled = false }
+}
+
 fn Model.compare_with(self, client: TestClient) {
   listed = client.send(Server.trips.list(true)) + client.send(Server.trips.list(false))
   expect listed.size == @entries.size
@@ -185,6 +208,7 @@ test "the server accepts just what a plain book would, and keeps it over a resta
 
       model.take_a_step(clients, edit rng)
       if step % 2 == 1 { model.try_a_reroute(clients, edit rng) }
+      if step % 4 == 0 { model.try_a_restore(clients, edit rng) }
       model.compare_with(clients[0])
     }
   })

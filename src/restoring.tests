@@ -1,13 +1,16 @@
 // Restoring a canceled trip, by calls straight to the server.
 import calls { Seen }
+import tasks
 import server/scenarios { TestClient }
+import ../share/booking { Booking, Request, Route }
 import ../share/measures { Place }
 import ./camps { edit_camp }
 import ./closures { close_camp }
 import ./main { play }
 import ./notes
+import ./rerouting
 import ./river { Settings, save_river }
-import ./test_outfit { camp_named, march }
+import ./test_outfit { camp_named, march, trip_names }
 import ./test_scouts {
   Outfit, camps_of, open_sample, play_on_saved_sample, reserve_at, wait_until_march,
 }
@@ -132,5 +135,54 @@ test "a put-in or take-out that has moved stops a restore, and new names don't" 
     save_river(mo, Settings { ..settings, put_in: Place { name: "New Bridge", mile: 0 } })
     edit_camp(mo, "Otter Bar", camp => camp.name = "Beaver Bar")
     expect restore(ann, scouts) == "Restored" and camps_of(outfit.trip().booking)[1] == "Beaver Bar"
+  })
+}
+
+test "a trip that has been changed since can't be restored from an old screen" {
+  play(() => {
+    Outfit { mo, ann, bo: _, scouts } = open_sample()
+    cancel(ann, scouts)
+    as_it_was = terms_of(ann, scouts)
+    Booking { request, route } = as_it_was.value.booking
+    expect restore(mo, scouts) == "Restored"
+    later = Booking { request: Request { ..request, launch: march(9) }, route }
+    mo.send(Server.trips.change(as_it_was, Seen.of(later)))
+    cancel(mo, scouts)
+    expect ann.send(Server.trips.restore(as_it_was)) fails e and e.code == "changed_elsewhere"
+  })
+}
+
+test "a restored trip can be rerouted, even by an offer from before it was canceled" {
+  play(() => {
+    outfit = open_sample()
+    wait_until_march(outfit.mo, 4)
+    offer = rerouting.by_cottonwood(outfit)
+    cancel(outfit.mo, outfit.scouts)
+    expect restore(outfit.mo, outfit.scouts) == "Restored"
+    expect rerouting.save(outfit.mo, offer) == "Saved" and outfit.trip().reroutes.size == 1
+  })
+}
+
+test "of two restores and a reservation that want one camp at once, just one is saved" {
+  set_time_limit(3m)
+  play(() => {
+    outfit = open_sample()
+    Outfit { mo, ann, bo, scouts } = outfit
+    cancel(ann, scouts)
+    terms = terms_of(ann, scouts)
+    request = Request { launch: march(5), people: 8, nights: 1, daily_limit: 80 }
+    route = Route { ..terms.value.booking.route, stops: [terms.value.booking.route.stops[3]] }
+    (anns, mos, bos) = simulate(only: [], () => {
+      tasks.all(
+        () => ann.post_call(Server.trips.restore(terms)).status(),
+        () => mo.post_call(Server.trips.restore(terms)).status(),
+        () => bo.post_call(Server.trips.reserve(Seen.of(Booking { request, route }), "Bo's"))
+          .status(),
+      )
+    })
+
+    expect [anns, mos, bos].sorted() == if bos == 200 { [200, 400, 400] } else { [200, 400, 403] }
+    expect (outfit.trip().phase is :canceled) == (bos == 200)
+    expect trip_names(bo) == if bos == 200 { ["Scouts", "Bo's"] } else { ["Scouts"] }
   })
 }
