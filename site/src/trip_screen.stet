@@ -52,7 +52,7 @@ view TripButtons(trip: Trip) {
   var is_renaming = false
 
   fn cancel() {
-    detail = "Its camps will be free for other trips, and this can't be undone."
+    detail = "Its camps will be free for other trips."
     if await dialog.confirm(
       "Cancel {trip.name}?",
       detail,
@@ -71,6 +71,9 @@ view TripButtons(trip: Trip) {
     }
     if trip.may.has(:cancel) {
       <button class="ghost" on.click={await cancel()}>"Cancel trip"</button>
+    }
+    if trip.may.has(:restore) {
+      <button class="primary" on.click={await Server.trips.restore(@decision.seen)}>"Restore"</button>
     }
     if trip.may.has(:change) {
       <a class="button primary" href={address_to_change(trip)}>"Change"</a>
