@@ -2,7 +2,7 @@
 import calls { Seen }
 import test_tabs { BrowserTab, css }
 import server/scenarios { kill, start, wait }
-import ./camps
+import ./camps { edit_camp }
 import ./chart { marks_on }
 import ./closures { close_camp }
 import ./main { play }
@@ -54,6 +54,56 @@ test "a manager takes a trip round a closed camp, and everyone can read what cha
         "mo rerouted this trip on Thu, Mar 4, 2027",
         "Moved the night of Fri, Mar 5 from Miner's Cabin to Cottonwood",
       ]
+  })
+}
+
+// Each camp that's offered, and after it whatever is said to change on that night.
+fn marked_camps(tab: BrowserTab) -> List<Text> {
+  tab.texts(css(".name strong, .name .night-change"))
+}
+
+test "before it's saved, an offer says which camps would change, and which nights are added" {
+  set_time_limit(2m)
+  play(() => {
+    outfit = open_sample()
+    close_camp(outfit.mo, "Otter Bar", 3, 5)
+    tab = open_reroute(outfit, day: 3)
+    tab.type(nights, "4")
+    expect marked_camps(tab) == [
+      "Big Pine",
+      "Homestead", "In place of Otter Bar",
+      "Last Chance", "In place of Survivor's Beach",
+      "Elk Meadow", "In place of Miner's Cabin",
+      "Miner's Cabin", "Added night",
+      "Ferry Landing",
+    ]
+    expect tab.is_visible("Night 5 · Sat, Mar 6")
+
+    tab.type(nights, "3")
+    tab.type("Longest day, in miles", "23.1")
+    expect marked_camps(tab) == [
+      "Big Pine",
+      "Homestead",
+      "In place of Otter Bar",
+      "Survivor's Beach",
+      "Miner's Cabin",
+      "Ferry Landing",
+    ]
+    expect camps_of(outfit.trip().booking) == scouts_camps
+  })
+}
+
+test "a camp that's replaced goes by its new name, and a new name alone isn't marked" {
+  set_time_limit(2m)
+  play(() => {
+    outfit = open_sample()
+    close_camp(outfit.mo, "Miner's Cabin", 5, 6)
+    edit_camp(outfit.mo, "Survivor's Beach", camp => camp.name = "Anvil Beach")
+    edit_camp(outfit.mo, "Miner's Cabin", camp => camp.name = "W".repeat(60))
+    tab = open_reroute(outfit, day: 4)
+    expect tab.texts(css(".night-change")) == ["In place of {"W".repeat(60)}"]
+    tab.resize(360, 740)
+    expect not tab.overflows_horizontally(css("html"))
   })
 }
 

@@ -2,7 +2,8 @@
 import calls { Seen }
 import router
 import widgets/toasts
-import ../../share/booking { DailyLimit, max_nights }
+import ../../share/booking { Booking, DailyLimit, max_nights }
+import ../../share/changes
 import ../../src/camps
 import ../../src/planner { RerouteInquiry, ReroutePlan }
 import ../../src/trips { RerouteOffer }
@@ -60,6 +61,7 @@ view RerouteScreen(
               } else if @plan.swaps.get(night - @slept) is some(swaps) {
                 <CampPicker night={night} swaps={swaps} picks={edit @camps}/>
               }
+              <NightChange saved={@plan.trip.booking} offered={booking} night={night}/>
             }
           </Itinerary>
           <RerouteForm
@@ -120,6 +122,15 @@ view Heading(plan: ReroutePlan) {
     </hgroup>
     <a class="button ghost" href="/trips/{plan.trip.id}">"Back to the trip"</a>
   </header>
+}
+
+// What the reroute's record would say of this night, if anything.
+view NightChange(saved: Booking, offered: Booking, night: Int) {
+  date = offered.request.night(night)
+  changed = changes.between(saved, offered).nights.first_where(it => it.night == date) else return
+  <span class="night-change">
+    if changed.was is some(stop) { "In place of {stop.name}" } else { "Added night" }
+  </span>
 }
 
 // The fields have vars of their own, since they follow the trip until something is typed.
