@@ -84,6 +84,13 @@ table trip_rules(action: TripAction, standing: Standing, phase: Phase) -> Str? {
 // Returns why the user may not do this, or none if they may. The screens ask too, so they offer
 // only what the server would allow.
 pub fn trip_refusal(user: User, saved: Trip, action: TripAction, today: Date) -> Str? {
+  spec days_out = today.day_number() - saved.booking.request.launch.day_number()
+  spec is_in_time = (saved.leader_id == user.id and days_out <= 0)
+    or (user.role >= Role.manager.rank() and days_out <= saved.booking.route.stops.size)
+  claim if action is :restore {
+    (result is none) == (saved.canceled_by is not none and is_in_time)
+  }
+
   if action is not :restore {
     return trip_rules(action, standing(user, saved), saved.phase(today))
   }

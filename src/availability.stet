@@ -135,17 +135,21 @@ pub fn check_can_go_on(db: State, booking: Booking, slept: Size, own_trip: Text?
   }
 }
 
-// Whether a canceled trip can have its booking back. A night that has passed only has to be no other
-// trip's, and no name has to match, since a trip that was kept would have stood those changes too.
+// Whether a canceled trip can have its booking back. A night that has passed only has to be no
+// other trip's, and no name has to match, since a trip that was kept would have stood such changes.
 pub spec fn can_be_restored(db: State, booking: Booking, today: Date) -> Bool {
   Booking { request, route } = booking
-  db.river?.ends() == (route.put_in.mile, route.take_out.mile) and every index, stop in route.stops {
-    night = request.night(index)
-    nobody_else_is_at(db, stop.camp_id, night, none) and if night >= today {
-      can_be_had(db, stop.camp_id, night, request.people, none)
-        and db.camps.row(stop.camp_id)?.mile == stop.mile
+  slept = booking.stops_before(today).size
+  db.river?.ends() == (route.put_in.mile, route.take_out.mile)
+    and every night in 0..slept {
+      nobody_else_is_at(db, route.stops[night].camp_id, request.night(night), none)
     }
-  }
+    and every night in slept..route.stops.size {
+      stop = route.stops[night]
+      can_be_had(db, stop.camp_id, request.night(night), request.people, none)
+        and db.camps.row(stop.camp_id)?.mile == stop.mile
+        and every past in 0..slept { route.stops[past].camp_id != stop.camp_id }
+    }
 }
 
 pub fn check_can_restore(db: State, booking: Booking, today: Date) {
@@ -156,19 +160,22 @@ pub fn check_can_restore(db: State, booking: Booking, today: Date) {
     fail not_free("The put-in or the take-out has moved since this trip was canceled.")
   }
 
+  slept = booking.stops_before(today).size
   for index, stop in route.stops {
-    night = request.night(index)
+    (night, listed) = (request.night(index), db.camps.get(stop.camp_id))
+    name = listed?.name else stop.name
     if db.trips.find(it => it.nights, (stop.camp_id, night)) is some((_, other)) {
-      fail not_free("{stop.name} has since been taken for {short_date(night)} by “{other.name}”.")
+      fail not_free("{name} has since been taken for {short_date(night)} by “{other.name}”.")
     }
 
-    if night < today { continue }
+    if index < slept { continue }
     if obstacle(db, stop.camp_id, night, request.people, own_trip: none) is some(found) {
-      fail not_free(explain(found, stop, request, index))
+      fail not_free(explain(found, Stop { ..stop, name }, request, index))
     }
 
-    if db.camps.get(stop.camp_id)?.mile != stop.mile {
-      fail not_free("{stop.name} is no longer at mile {stop.mile}.")
+    if listed?.mile != stop.mile { fail not_free("{name} is no longer at mile {stop.mile}.") }
+    if route.stops[..slept].any(it => it.camp_id == stop.camp_id) {
+      fail not_free("The trip has already stayed at {name}.")
     }
   }
 }

@@ -134,6 +134,9 @@ test "a put-in or take-out that has moved stops a restore, and new names don't" 
 
     save_river(mo, Settings { ..settings, put_in: Place { name: "New Bridge", mile: 0 } })
     edit_camp(mo, "Otter Bar", camp => camp.name = "Beaver Bar")
+    edit_camp(mo, "Beaver Bar", camp => camp.capacity = 15)
+    expect restore(ann, scouts) == "Beaver Bar doesn't hold 16 people. Nothing was saved."
+    edit_camp(mo, "Beaver Bar", camp => camp.capacity = 16)
     expect restore(ann, scouts) == "Restored" and camps_of(outfit.trip().booking)[1] == "Beaver Bar"
   })
 }

@@ -264,9 +264,9 @@ fn camps_are_open(before: State, after: State, today: Date) -> Bool {
 }
 
 fn camps_are_new(before: State, after: State, today: Date) -> Bool {
-  after.trips.all_new_values(
-    before.trips,
-    trip => trip.booking,
+  all_given_bookings(
+    before,
+    after,
     booking => booking.stops_before(today)
       .all(past => stops_from(booking, today).all(stop => stop.camp_id != past.camp_id)),
   )

@@ -310,6 +310,15 @@ test "a reroute's camps have to be listed, big enough, open and new to it, from 
     .contains("never stays again")
 }
 
+test "nor is a trip restored to stay again where it has slept" {
+  var before = sample_state()
+  before.camps.put("cedar", elm)
+  before.trips.remove("today's")
+  before.trips.put("yesterday's", canceled(rerouted("cedar")))
+  expect broken_in(before, "meg", db => db.trips.put("yesterday's", rerouted("cedar")))
+    .contains("never stays again")
+}
+
 test "each reroute adds its record, and nothing else touches those" {
   good = rerouted()
   record = good.reroutes[0]

@@ -212,16 +212,15 @@ export mutation restore(user: User, edit db: State, edit tx: Tx, seen: Seen<Term
   claim if fails { identical(db, old db) }
   claim if succeeds {
     (old db).trips.row(seen.value.id) is some(was)
-      and was.canceled_by is not none
+      and access.trip_refusal(user, was, :restore, (old db).today(tx.now)) is none
       and saves_only(old db, db, seen.value.id, state.Trip { ..was, canceled_by: none })
       and availability.can_be_restored(old db, was.booking, (old db).today(tx.now))
   }
 
   (id, today) = (seen.value.id, db.today(tx.now))
   saved = access.trip_to(:restore, db, user, id, today)
-  booking = with_current_names(db, saved.booking)
-  seen.check_unchanged(Terms { id, booking })
-  availability.check_can_restore(db, booking, today)
+  seen.check_unchanged(Terms { id, booking: with_current_names(db, saved.booking) })
+  availability.check_can_restore(db, saved.booking, today)
   db.trips.put(id, state.Trip { ..saved, canceled_by: none })
 }
 

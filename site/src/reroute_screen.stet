@@ -128,6 +128,7 @@ view Heading(plan: ReroutePlan) {
 view NightChange(saved: Booking, offered: Booking, night: Int) {
   date = offered.request.night(night)
   changed = changes.between(saved, offered).nights.first_where(it => it.night == date) else return
+
   <span class="night-change">
     if changed.was is some(stop) { "In place of {stop.name}" } else { "Added night" }
   </span>

@@ -73,7 +73,9 @@ view TripButtons(trip: Trip) {
       <button class="ghost" on.click={await cancel()}>"Cancel trip"</button>
     }
     if trip.may.has(:restore) {
-      <button class="primary" on.click={await Server.trips.restore(@decision.seen)}>"Restore"</button>
+      <button class="primary" on.click={await Server.trips.restore(@decision.seen)}>
+        "Restore"
+      </button>
     }
     if trip.may.has(:change) {
       <a class="button primary" href={address_to_change(trip)}>"Change"</a>
