@@ -2,9 +2,11 @@
 
 A rafting outfitter's trip book. A trip leader enters a launch date, a group size, the nights and their longest comfortable day. The app finds the chain of free camps with the shortest longest day, and reserves all of it or none. A chart shows every trip moving downriver by date.
 
-Leaders can also compare nearby launch dates, insist on a favorite camp, change or cancel a trip, keep private notes and print the itinerary. Operations managers list the camps, close them for fire or high water, and reroute a trip that's already on the river. NOTES.md has the rules, and the open questions.
+Leaders can also compare nearby launch dates, insist on a favorite camp, change, cancel or restore a trip, keep private notes and print the itinerary. Operations managers list the camps, close them for fire or high water, and reroute a trip that's already on the river. NOTES.md has the rules, and the open questions.
 
 **A reroute starts from the camp that the book has for last night.** The book can't know if the group really slept elsewhere, and today's distance would then be wrong, so ask the guides where they are first.
+
+**A canceled trip can only be restored while it can still have its camps.** Canceling frees them at once, so one may since have been taken, closed, moved, made too small or removed. Restore then says which.
 
 ## Starting it
 
@@ -26,8 +28,9 @@ A camp is *free* on a night if it's listed, holds the group, isn't closed, and n
 - **No change puts two trips in one camp on one night.** The store also checks that by a unique index, at each save and each start.
 - **A chain is saved whole or not at all.** Reserving is accepted exactly when the launch date is allowed, the route matches the river's list and every camp is free. A change is refused unless the same is true of its new chain. Reserving, changing or canceling saves what was asked for and touches no other trip, renaming touches only that trip's name, and a refusal saves nothing. That a good change or cancellation is accepted is only tested, and so is the exact limit of three years ahead.
 - **A reroute saves the route that was sent and one more record, or nothing,** and touches no other trip. It's refused unless its camps to come are free, it's for today, and the trip hasn't been rerouted since. Comparing two routes finds just the nights whose camps differ. That the record holds that comparison, with the manager's name, the take-out date and the limit, is only tested.
+- **A restore takes the cancellation off one trip and changes nothing else in the book,** and a refusal saves nothing. It's allowed just for a canceled trip, to its leader through launch day and to a manager through take-out day. It's refused unless the put-in and take-out are where they were, no other trip has one of its camps on the same night, and each camp that's still to come is free and at its mile. That a good restore is accepted, and what a refusal says, are only tested.
 - **No change takes away what a trip is counting on.** Its put-in and take-out stay at their miles until it's off the river, and each camp that's still to come stays listed, at its mile and big enough. It can be closed, and the trip is then warned of just those nights. A change of time zone leaves each trip as far along as it was, with the same nights still to come.
-- **No mutation can break the rules in src/rules.stet,** apart from the one about accepting an invitation, below. They say who may change what, that a trip keeps its leader, that a reserved camp was big enough and open, that a launch date hadn't passed, and that after its launch day only a manager changes a trip's route, and never its launch date, its group or a night that has passed. Each such change adds a record with that manager and date, and no record is edited or removed. The helpers that they share with the mutations are proved too: each night's date, whether a trip has launched, where it has slept, whether a camp is closed, and which trips still need a camp or the river. That the rules refuse what they should, which rank is a manager's, and the helper that compares a reroute's past with the trip's, are only tested.
+- **No mutation can break the rules in src/rules.stet,** apart from the one about accepting an invitation, below. They say who may change what, that a trip keeps its leader, that a camp was big enough and open when it was reserved, or restored with its night still to come, that a launch date hadn't passed when it was reserved, and that after its launch day only a manager changes a trip's route, and never its launch date, its group or a night that has passed. Each such change adds a record with that manager and date, and no record is edited or removed. The helpers that they share with the mutations are proved too: each night's date, whether a trip has launched, where it has slept, whether a camp is closed, and which trips still need a camp or the river. That the rules refuse what they should, which rank is a manager's, and the helper that compares a reroute's past with the trip's, are only tested.
 - **Closing a camp closes just the nights that were asked for.** Reopening lifts just the closure that was chosen, and removing a camp reopens no other. That a good closure is accepted is only tested.
 - **A trip is sent to the page with the dates, camps and miles that were saved.** Which trips are in a list, on the chart or in a manager's warnings is only tested.
 - **A leader learns nothing of the notes on someone else's trip,** not even whether it has any, from a query about the river, its camps or its trips, or by trying to save a guess. Saving notes changes nothing else in the book. The other exports, including any that isn't listed in src/privacy.stet, are only tested for such a leak.
@@ -41,21 +44,21 @@ A camp is *free* on a night if it's listed, holds the group, isn't closed, and n
 - They trust Stet's store to do what it says, and its sign-in to say who is calling.
 
 ## What's only tested
-- That the server accepts and refuses the same reservations, changes, reroutes, cancellations, closures and camp sizes as a plain list of trips does, over days of made-up calls.
+- That the server accepts and refuses the same reservations, changes, reroutes, cancellations, restores, closures and camp sizes as a plain list of trips does, over days of made-up calls.
 - That the server has the same people, senders and working links as a plain list does, and names the same invitations as ended, over made-up changes to accounts. Also that an invitation ends in its sender's save, through races and crashes, and that a book from before senders were kept still opens.
 - That the planner's ties, swaps and nearby dates, and a reroute's ties and swaps, are what trying every chain gives, on made-up rivers of up to eight camps.
-- That a reservation is saved once, through races, lost replies, crashes and restarts, and a reroute through races, lost replies and a restart.
+- That a reservation is saved once, through races, lost replies, crashes and restarts, and a reroute or a restore through races, lost replies and a restart.
 - That a stranger sees nothing on any route, and that the server refuses whatever the page hides.
 - That a press of Reserve, or of a reroute's button, saves just what the planner's fields say, and only an offer that the leader has read. The proofs begin at what the page sends.
 - That two camps' names don't read the same. The proofs go by a camp's id, so they can't tell if one beach is listed under two names.
-- Everything on the page, including the chart, whose marks the tests read back by their positions.
+- Everything on the page, including the chart, whose marks the tests read back by their positions, and the nights that a reroute's offer marks as changed.
 - That a printout has every day and all of the notes, and no buttons or fields. The tests can't see the browser's print dialog open, or where the sheets break, which was looked at by hand in Chromium.
-- The largest river, of 300 camps, on the built server. A plan for 30 nights took about 0.1 s there. The longest reroute on that river is tried in a scene, since it needs a day to pass.
+- The largest river, of 300 camps, on the built server. A plan for 30 nights took about 0.1 s there, and a trip that long is canceled and restored. The longest reroute on that river is tried in a scene, since it needs a day to pass.
 
 ## Finding your way
 - src/ is the server. Start with state.stet for the data, rules.stet for how it may change, access.stet for who may do what, and chain.stet for the search. offers.stet says what the planner has to answer, and planner_proof.stet and privacy.stet are only for proofs.
 - share/ has the types that both sides use, such as Booking. site/ is the page, which starts in site/src/app.stet.
-- src/old_book/ and src/book_before_reroutes/ are small books from before senders and reroutes were kept, which the tests open.
+- src/old_book/, src/book_before_reroutes/ and src/book_before_restoring/ are small books from before there were senders, reroutes and restores, which the tests open.
 - After changing a saved type, run `stet accept`.
 
 The page uses Stet's look, data tables, dialogs, toasts, tooltips and combobox. The chart is drawn by hand, since there's no part for one. It leaves out extra/zoomable, which would zoom the dates and the camps' names out of view, and scrolls under them instead. A night's camp is picked from a plain select and not from widgets/menus, since its options need no markup. "Ahead" and "Past" filter one table, so they're buttons and not widgets/tabs. Invitations that have ended are listed above the form that sends them again, and not in a toast, which holds no list and would follow someone to other screens.

@@ -71,6 +71,16 @@ def fill_the_book():
         must("trips/reserve", offer=offer(number // 3), name=f"Trip {number}")
 
 
+def cancel_and_restore():
+    trip = must("trips/list", is_past=False)[0]
+    terms = {"id": trip["id"], "booking": trip["booking"]}
+    must("trips/cancel", seen=terms)
+    started = time.monotonic()
+    must("trips/restore", seen=terms)
+    print(f"the largest restore took {time.monotonic() - started:.3f} s")
+    assert must("trips/one", id=trip["id"]) == trip
+
+
 def check_no_camp_is_shared():
     nights = []
     for trip in must("chart/between", first=str(LAUNCH), days=33)["trips"]:
@@ -87,6 +97,7 @@ try:
     must("account/sign_in", **LOGIN)
     list_camps()
     fill_the_book()
+    cancel_and_restore()
     check_no_camp_is_shared()
 finally:
     server.terminate()
