@@ -2,6 +2,7 @@
 
 ## Open questions
 - **Should a trip be restored to a camp that's closed on a night still to come?** Rule 6 says no, so it's refused, even if the camp was already closed when the trip was canceled. A canceled trip can't be rerouted either, so for one that's on the river a manager has to reopen the camp, restore the trip, close the camp again and then reroute.
+- **Is a reroute's offer still good after its trip has been canceled and restored?** It's taken to be, if its camps are still free, since by rule 16 nothing is left of the cancellation. Refusing it would need each trip to keep a count of those.
 
 ## Rules that must always hold
 1. A trip always moves downstream, from the put-in through its camps to the take-out.
