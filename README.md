@@ -2,7 +2,7 @@
 
 A rafting outfitter's trip book. A trip leader enters a launch date, a group size, the nights and their longest comfortable day. The app finds the chain of free camps with the shortest longest day, and reserves all of it or none. A chart shows every trip moving downriver by date.
 
-Leaders can also compare nearby launch dates, insist on a favorite camp, change, cancel or restore a trip, keep private notes and print the itinerary. Operations managers list the camps, close them for fire or high water, and reroute a trip that's already on the river. NOTES.md has the rules, and the open questions.
+Leaders can also compare nearby launch dates, insist on a favorite camp, change, cancel or restore a trip, keep private notes and print the itinerary. Operations managers list the camps, close them for fire or high water, and reroute a trip that's already on the river. NOTES.md has the rules and the open questions, and REVIEWS.md has what reviews have found.
 
 **A reroute starts from the camp that the book has for last night.** The book can't know if the group really slept elsewhere, and today's distance would then be wrong, so ask the guides where they are first.
 
@@ -20,27 +20,48 @@ An invitation ends if its sender is disabled, or is given a role that couldn't s
     stet test --scripts    # runs the tests, and tries the built server, for which it needs Python 3
 
 ## What's proved
-A camp is *free* on a night if it's listed, holds the group, isn't closed, and no other trip has it.
+A camp is *free* on a night if it's listed, holds the group, isn't closed, and no other trip has it. A canceled trip holds no camps, so the ones that it had can be taken, moved or removed.
 
-- **The offer is the gentlest chain that's free in the book.** It's for the date, group and nights that were asked for, has the leader's picks, and passes the check before a reservation. No other such chain has a shorter longest day. A leader gets an offer whenever the launch date is allowed and some chain is within their limit. Otherwise the reason that they're given is true, and a limit that's suggested is the least that would do, as is the figure for each nearby date. Settling ties, listing the camps to swap in, choosing the nearby dates and who may plan a change to a trip are only tested.
-- **A reroute's offer keeps the nights that have passed, and goes on by free camps where the trip hasn't slept.** No other such chain has a shorter longest day still to come. With no offer the reason is true, and a limit that's suggested is the least that would do for the whole trip. Ties, swaps, who may ask, and that an offer is then accepted are only tested.
-- **Every day of a trip goes downstream and is within its limit,** including the first and the last. That's proved of any Booking, and the type is checked whenever one is made or received.
-- **No change puts two trips in one camp on one night.** The store also checks that by a unique index, at each save and each start.
-- **A chain is saved whole or not at all.** Reserving is accepted exactly when the launch date is allowed, the route matches the river's list and every camp is free. A change is refused unless the same is true of its new chain. Reserving, changing or canceling saves what was asked for and touches no other trip, renaming touches only that trip's name, and a refusal saves nothing. That a good change or cancellation is accepted is only tested, and so is the exact limit of three years ahead.
-- **A reroute saves the route that was sent and one more record, or nothing,** and touches no other trip. It's refused unless its camps to come are free, it's for today, and the trip hasn't been rerouted since. Comparing two routes finds just the nights whose camps differ. That the record holds that comparison, with the manager's name, the take-out date and the limit, is only tested.
-- **A restore takes the cancellation off one trip and changes nothing else in the book,** and a refusal saves nothing. It's allowed just for a canceled trip, to its leader through launch day and to a manager through take-out day. It's refused unless the put-in and take-out are where they were, no other trip has one of its camps on the same night, and each camp that's still to come is free and at its mile. That a good restore is accepted, and what a refusal says, are only tested.
-- **No change takes away what a trip is counting on.** Its put-in and take-out stay at their miles until it's off the river, and each camp that's still to come stays listed, at its mile and big enough. It can be closed, and the trip is then warned of just those nights. A change of time zone leaves each trip as far along as it was, with the same nights still to come.
-- **No mutation can break the rules in src/rules.stet,** apart from the one about accepting an invitation, below. They say who may change what, that a trip keeps its leader, that a camp was big enough and open when it was reserved, or restored with its night still to come, that a launch date hadn't passed when it was reserved, and that after its launch day only a manager changes a trip's route, and never its launch date, its group or a night that has passed. Each such change adds a record with that manager and date, and no record is edited or removed. The helpers that they share with the mutations are proved too: each night's date, whether a trip has launched, where it has slept, whether a camp is closed, and which trips still need a camp or the river. That the rules refuse what they should, which rank is a manager's, and the helper that compares a reroute's past with the trip's, are only tested.
-- **Closing a camp closes just the nights that were asked for.** Reopening lifts just the closure that was chosen, and removing a camp reopens no other. That a good closure is accepted is only tested.
+### Offers
+If someone has picked camps, all of this is only about chains that have those picks. So "no chain" can mean just that a pick is in the way.
+
+- **A leader is offered the gentlest free chain.** It's for the date, group and nights that they asked for, and no other has a shorter longest day. Reserving it at once would be accepted.
+- **They get an offer whenever the launch date is allowed and some free chain is within their limit.** Otherwise the server's reason is true. A limit that's suggested is the least that would do, and so is the figure for each nearby date.
+- **A reroute's offer keeps the nights that have passed, and goes on by free camps where the trip hasn't slept.** No other has a shorter longest day still to come. With no offer the server's reason is true, and a limit that's suggested is the least that would do for the whole trip.
+
+Ties, the camps to swap in, which nearby dates are shown, and who may ask to change or reroute a trip are only tested.
+
+### Trips
+Reserving, changing, canceling, renaming, rerouting and restoring each touch only their own trip, and save nothing if they're refused.
+
+- **Every day of a trip goes downstream and is within its limit,** including the first and the last.
+- **No change puts two trips in one camp on one night.** The store also checks that at each save and each start.
+- **A chain is saved whole or not at all.** Reserving is accepted exactly when the launch date is allowed, the route matches the river's list and every camp is free. A change is refused unless the same is true of its new chain. A date that has passed is never allowed, but the limit of three years ahead is only tested.
+- **Reserving, changing and canceling save just what was sent,** and renaming touches only the name. That a screen which is out of date can't undo someone else's change isn't proved.
+- **After launch day only a manager changes a trip's route, and each such reroute adds a record** with that manager and date. No record is edited or removed. That the record has the right name and lists the right changes is only tested.
+- **A reroute saves the route that was sent.** It's refused unless its camps to come are free, it's for today, and the trip hasn't been rerouted since. That it keeps the launch date, the group and the nights that have passed is checked on every call, by a comparison that's only tested.
+- **A restore takes the cancellation off, and changes nothing else.** A trip's leader may do it through launch day, a manager through take-out day, and nobody else. It's refused unless the put-in and take-out are where they were, no other trip has one of its camps on the same night, and each camp that's still to come is free and at its mile.
 - **A trip is sent to the page with the dates, camps and miles that were saved.** Which trips are in a list, on the chart or in a manager's warnings is only tested.
-- **A leader learns nothing of the notes on someone else's trip,** not even whether it has any, from a query about the river, its camps or its trips, or by trying to save a guess. Saving notes changes nothing else in the book. The other exports, including any that isn't listed in src/privacy.stet, are only tested for such a leak.
+
+That a good change, cancellation, reroute or restore is accepted is only tested, and so are the words of a refusal.
+
+### The river and its camps
+- **No change takes away what a trip is counting on.** Its put-in and take-out stay at their miles until it's off the river. Each camp that's still to come stays listed, at its mile and big enough. That camp can be closed, and the trip is then warned of just those nights.
+- **A change of time zone leaves a trip as far along as it was, unless it's canceled.** A canceled trip goes by the new date, even once it's restored.
+- **Closing a camp closes just the nights that were asked for.** Reopening lifts just the closure that was chosen, and removing a camp reopens no other. That a good closure is accepted is only tested.
+
+### People
+- **Only managers change the river, its camps and their closures. Only a trip's leader or a manager changes that trip or its notes.** Nobody reserves in someone else's name, and a trip keeps its leader.
+- **A leader learns nothing of the notes on someone else's trip,** not even whether it has any, by looking at the river, its camps or its trips, or by trying to save a guess. Saving notes changes nothing else in the book. Any call that isn't listed in src/privacy.stet is only tested for such a leak.
 - **Asking to join without an invitation is always refused.** Sending and accepting invitations, and signing in, are only tested.
-- **Disabling someone takes every invitation that the book has as theirs off its list of senders, and no other.** A new role does that to just those that it couldn't send, and a sender who is saved is always the manager or admin who made that change. The proofs can't follow Stet's accounts, so it's only tested that the link and the invitee's account go too, that a sender is saved at all, and that someone who has accepted is left alone. That nobody gets in by an invitation that its known sender couldn't send now is checked on every call that accepts one.
+- **Disabling someone ends the invitations that they sent, and no others. A new role ends just those that it couldn't send.** This is proved only of the book's list of who sent what, which never names anyone but the manager or admin who sent an invitation or set its role. It's only tested that a sender gets onto that list, that the link and the invitee's account go too, and that someone who has accepted is left alone. Each time an invitation on that list is accepted, the server also checks that its sender could still send it.
 
 ### Where the proofs stop
+- They're about the server. What the page sends, and how it words an answer, are only tested.
 - They take today's date on the river as given. Working it out from the time zone is only tested, and they trust the server's clock not to go back. With nobody on the river, a manager who changes the zone can put it back to a day that had passed.
+- They show that every change keeps the rules in src/rules.stet, apart from that last check on invitations. That those rules refuse what they should, and which roles count as a manager, are only tested.
 - They say nothing of a call that panics, which saves nothing, or of how long a reply takes.
-- They're about this build's changes, starting from an empty book. Rows that another release saved are only checked by their types and the unique index.
+- They're about this build's changes, starting from an empty book. Rows that another release saved are only checked by their types, and for two trips in one camp.
 - They trust Stet's store to do what it says, and its sign-in to say who is calling.
 
 ## What's only tested
@@ -49,7 +70,7 @@ A camp is *free* on a night if it's listed, holds the group, isn't closed, and n
 - That the planner's ties, swaps and nearby dates, and a reroute's ties and swaps, are what trying every chain gives, on made-up rivers of up to eight camps.
 - That a reservation is saved once, through races, lost replies, crashes and restarts, and a reroute or a restore through races, lost replies and a restart.
 - That a stranger sees nothing on any route, and that the server refuses whatever the page hides.
-- That a press of Reserve, or of a reroute's button, saves just what the planner's fields say, and only an offer that the leader has read. The proofs begin at what the page sends.
+- That a press of Reserve, or of a reroute's button, saves just what the planner's fields say, and only an offer that the leader has read.
 - That two camps' names don't read the same. The proofs go by a camp's id, so they can't tell if one beach is listed under two names.
 - Everything on the page, including the chart, whose marks the tests read back by their positions, and the nights that a reroute's offer marks as changed.
 - That a printout has every day and all of the notes, and no buttons or fields. The tests can't see the browser's print dialog open, or where the sheets break, which was looked at by hand in Chromium.
