@@ -30,3 +30,36 @@ Two bugs were found, both on the planner's screen, and neither in restoring. The
 - **The largest book:** with 300 camps, 1,500 closures and 3,000 trips of 30 nights, each query that was timed took under 0.2 s, and each screen about a second or less.
 - **In Chromium:** dates and limits typed key by key, unreadable numbers and addresses, reload and Back, a slow network, double clicks, two managers rerouting at once, sorting and searching, and unsaved notes through a cancel, a restore, a restart, another's save and Sign out.
 - **In scenes:** Restore at midnight, and Reroute left open through a cancel and a restore.
+
+## January 9, 2027, a second look
+This review looked where the one above didn't: starting up, mail, sessions, phones and the managers' forms. It found two small new bugs, neither of which loses data, and more ways into the two above, which are still there. The cases start as those above do.
+
+### New bugs, worst first
+
+**3. When the app is started as README.md says, an invitation's link opens a blank page.**
+- *Input.* In a fresh checkout, run the `stet run --watch` command under "Starting it". Sign in on port 8081, invite someone from People, and open the link in the mail that's printed.
+- *The right answer.* "Choose a password". README.md says that everyone else joins that way, and there's no other.
+- *What it did.* The link is to port 8080, where Chromium showed an empty page with no message, even after ten seconds. The same link works if 8080 is changed to 8081 by hand, and so does the link that a plain `stet run` prints. So this only stops someone who is trying the app out.
+
+**4. On a phone, a manager's warning is cut off before it gives the closed night.**
+- *Input.* Mo closes Survivor's Beach for March 4 and 5, and opens the River page on a screen 390 pixels wide.
+- *The right answer.* The line gives March 4. NOTES.md says that managers see each such trip "with its first such night", which is how they tell this week's trouble from next month's.
+- *What it did.* It reads "Survivor's Beach is closed on Thu, Mar…", with no day and no reason. At 360 pixels, Otter Bar on January 14 read "Thu, Jan 1…". The trip's name there isn't a link, so Mo has to go and find the trip's own page.
+- People loses an invitation's sender in the same way. At 390 pixels, an admin saw "leader, invited by M…" for Maureen Okafor-Lindqvist.
+
+### More ways into bugs 1 and 2
+- **Bug 1 needs no field to be touched.** Ann opens Change, and Mo changes Scouts to 22 people and 25 miles. Her press is refused, and she's told to "check it and try again", so she reloads the page. It still says 16 people and 22 miles, and nothing on it mentions 22 people. Her next press puts Scouts back to 16, at Otter Bar and Miner's Cabin. So does a second press with no reload. She should be shown what Mo changed before she can replace it.
+- **Bug 2 also tells a leader to row further than they need to.** Ann presses Change and "Keep the same camps", and enters 5 nights and 18 miles. It says "No chain keeps every day within 18.0 miles" and "The gentlest free chain has a day of 19.4 miles", and offers to allow that. With her picks cleared, the longest day is 16.3. With 3 nights it says 29.4 miles, where 24.0 would do. It should say that those figures are for her picks.
+
+### Gaps that could hurt someone, for the owner to decide
+- **Nobody is told that an invitation can't be used.** People still lists it as invited if the relay refused its address for good, or if the invitee was disabled and then enabled, which ends their link.
+- **The chart for four weeks doesn't fit across a sheet of paper.** With print styles at about a sheet's width, it stopped at day 22 of the 28 in its heading. Only a trip's printout is promised.
+
+### Tried, with nothing found
+- **Mail, with a relay on the built server:** a refused address among good ones, a relay that hangs and then a kill and a restart, sending again, deleting before the mail has gone, odd addresses, and a manager going after an admin's invitation. In a scene, "Forgot your password?" doesn't revive an expired invitation.
+- **Accounts:** ADMIN_EMAIL set to an invitee, a leader or a disabled admin; a call from another site; another person's idempotency key; and a link opened while someone else is signed in.
+- **Notes, in Chromium:** Back and a second tab after Sign out, a manager who is demoted with them open, typing during a slow save, and a session that ends while they're unsaved.
+- **Other screens, in Chromium:** two managers editing a camp; double clicks on Reopen, Delete, Disable and a role; typing carried from one trip or camp to another; a time zone that's typed but not chosen; paging; nine tabs at once; dark mode; and German, French and Arabic browsers in a distant time zone.
+- **In scenes:** the last free chain reserved with a lost reply or taken during the press, two minutes of lost replies to a reservation and a reroute, and screens left open for two days.
+
+Backups and the Dockerfile weren't tried, since `stet deploy docker` needs one of Stet's extra tools, which wasn't installed.
