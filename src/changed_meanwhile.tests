@@ -1,0 +1,133 @@
+// Someone else changes Scouts while a screen for changing or rerouting it is open.
+import calls { Edit, Seen }
+import test_tabs { BrowserTab, css }
+import server/scenarios { wait }
+import ../share/booking { Booking, Request }
+import ./main { play }
+import ./notes
+import ./people { invited }
+import ./planner { Inquiry }
+import ./rerouting { made_up_offer }
+import ./test_outfit { march }
+import ./test_scouts { Outfit, camps_of, open_sample, wait_until_march }
+import ./trips { terms_of }
+
+with scenarios, test_tabs
+
+const save_change = "Change to these camps"
+const start_again = "Start from the trip as it is now"
+const people_field = "People, with guides"
+const miles_field = "Longest day, in miles"
+
+pub fn open_change(outfit: Outfit) -> BrowserTab {
+  tab = outfit.ann.open_tab("/trips/{outfit.scouts}")
+  tab.click("Change")
+  tab
+}
+
+// Mo gives Scouts the chain that he's offered for an edited request.
+fn change_as_mo(outfit: Outfit, make_edit: fn(edit Request), picks: [Text] = []) {
+  var request = outfit.trip().booking.request
+  make_edit(edit request)
+  Request { launch, people, nights, daily_limit } = request
+  inquiry = Inquiry { launch, people, nights, daily_limit, trip_id: outfit.scouts, picks }
+  some(:offer(booking)) = outfit.mo.send(Server.planner.plan(inquiry))?.outcome else never
+  outfit.mo.send(Server.trips.change(terms_of(outfit.mo, outfit.scouts), Seen.of(booking)))
+}
+
+// Gives an open screen the time to hear of other people's changes.
+fn catch_up() { wait(20s) }
+
+// What the screen says that the trip has become. It's empty if the screen isn't out of date.
+fn trip_now(tab: BrowserTab) -> List<Text> { tab.texts(css(".changed-meanwhile dd")) }
+
+test "no press undoes a change that Ann hasn't started from, even after a reload" {
+  play(() => {
+    outfit = open_sample()
+    tab = open_change(outfit)
+    change_as_mo(outfit, it => it = Request { ..it, people: 22, daily_limit: 25 })
+    mos = outfit.trip().booking
+    if each(true, false) { catch_up() }
+    if each(true, false) { tab.type("Launch date", "2027-03-03") }
+    tab.click(save_change)
+    tab.click(save_change)
+    tab.click(css(".week small", text: "Thu, Mar 4"))
+    tab.click(save_change)
+    tab.reload()
+    tab.click(save_change)
+    expect outfit.trip().booking == mos
+    expect tab.is_visible("This trip has changed")
+      and trip_now(tab) == [
+        "Mar 2 – Mar 6, 2027",
+        "22 people",
+        "25.0 miles",
+        "Big Pine, Homestead, Last Chance, and Cottonwood",
+      ]
+
+    tab.click(start_again)
+    tab.type("Launch date", "2027-03-03")
+    tab.click(save_change)
+    expect outfit.trip().booking
+      == Booking { ..mos, request: Request { ..mos.request, launch: march(3) } }
+  })
+}
+
+test "a change that keeps the camps stops a press too, and so does the next one" {
+  play(() => {
+    outfit = open_sample()
+    tab = open_change(outfit)
+    for people in [15, 14] {
+      change_as_mo(outfit, it => it.people = people)
+      mos = outfit.trip().booking
+      catch_up()
+      tab.type("Launch date", "2027-03-03")
+      tab.click(save_change)
+      expect outfit.trip().booking == mos and trip_now(tab)[1] == "{people} people"
+      tab.click(start_again)
+    }
+
+    tab.type(people_field, "16")
+    tab.click(save_change)
+    expect outfit.trip().booking.request
+      == Request { launch: march(2), people: 16, nights: 4, daily_limit: 22 }
+  })
+}
+
+test "a new name or note doesn't put the screen out of date" {
+  play(() => {
+    outfit = open_sample()
+    Outfit { mo, ann, bo: _, scouts } = outfit
+    tab = open_change(outfit)
+    tab.type("Launch date", "2027-03-03")
+    _ = mo.send(Server.trips.rename(scouts, Edit.of("Scouts", "Troop 9")))
+    _ = mo.send(Server.notes.save(scouts, Edit.of("", "Two vegetarians")))
+    if each(true, false) { catch_up() }
+    tab.click(save_change)
+    expect outfit.trip().booking.request.launch == march(3) and outfit.trip().name == "Troop 9"
+    expect ann.send(Server.notes.of_trip(scouts)) == "Two vegetarians"
+  })
+}
+
+test "a manager is shown another's reroute before replacing it, even after typing or a reload" {
+  play(() => {
+    outfit = open_sample()
+    wait_until_march(outfit.mo, 5)
+    tab = outfit.mo.open_tab("/trips/{outfit.scouts}")
+    tab.click("Reroute")
+    tab.type(miles_field, "23")
+    others = made_up_offer(outfit, kept: 3, ["Cottonwood"], daily_limit: 25)
+    expect rerouting.save(invited("meg", :manager).0, others) == "Saved"
+    catch_up()
+    if each(true, false) { tab.type(miles_field, "24") } else { tab.reload() }
+    tab.click("Save this route")
+    expect outfit.trip().booking == others.booking
+    expect tab.texts(css(".reroutes strong, .reroutes li")) == [
+      "meg rerouted this trip on Fri, Mar 5, 2027",
+      "Moved the night of Fri, Mar 5 from Miner's Cabin to Cottonwood",
+      "Changed the daily limit from 22.0 to 25.0 miles",
+    ]
+
+    tab.click("Save this route")
+    expect camps_of(outfit.trip().booking)[3] == "Miner's Cabin"
+  })
+}
