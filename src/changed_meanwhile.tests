@@ -1,5 +1,6 @@
 // Someone else changes Scouts while a screen for changing or rerouting it is open.
 import calls { Edit, Seen }
+import random
 import test_tabs { BrowserTab, css }
 import server/scenarios { wait }
 import ../share/booking { Booking, Request }
@@ -7,8 +8,9 @@ import ./main { play }
 import ./notes
 import ./people { invited }
 import ./planner { Inquiry }
+import ./planner_page { camps_shown }
 import ./rerouting { made_up_offer }
-import ./test_outfit { march }
+import ./test_outfit { camp_named, march }
 import ./test_scouts { Outfit, camps_of, open_sample, wait_until_march }
 import ./trips { terms_of }
 
@@ -105,6 +107,80 @@ test "a new name or note doesn't put the screen out of date" {
     tab.click(save_change)
     expect outfit.trip().booking.request.launch == march(3) and outfit.trip().name == "Troop 9"
     expect ann.send(Server.notes.of_trip(scouts)) == "Two vegetarians"
+  })
+}
+
+// None of these changes what Ann is offered, since a trip's own camps are free for it.
+fn meddle(outfit: Outfit, begun: Booking, edit rng: random.Rng) {
+  Outfit { mo, ann: _, bo: _, scouts } = outfit
+  match rng.below(7) {
+    0 => change_as_mo(outfit, it => it.launch = march(2 + rng.below(2)))
+    1 => change_as_mo(outfit, it => it.people = 15 + rng.below(2))
+    2 => change_as_mo(outfit, it => it.nights = 4 + rng.below(2))
+    3 => change_as_mo(outfit, it => it.daily_limit = if rng.below(2) == 0 { 22 } else { 23 })
+    4 => change_as_mo(outfit, _ => {}, picks: ["", "", "", camp_named(mo, "Cottonwood").id])
+    5 => mo.send(Server.trips.change(terms_of(mo, scouts), Seen.of(begun)))
+    else =>
+      _ = mo.send(Server.trips.rename(scouts, Edit.of(outfit.trip().name, "No. {rng.below(9)}")))
+  }
+}
+
+fn fiddle(tab: BrowserTab, edit rng: random.Rng) {
+  match rng.below(7) {
+    0 => tab.type("Launch date", "2027-03-0{2 + rng.below(3)}")
+    1 => tab.type(people_field, "{12 + rng.below(5)}")
+    2 => tab.type(miles_field, "{22 + rng.below(5)}")
+    3 => tab.click(css(".week small", text: "Thu, Mar 4"))
+    4 => tab.click("Keep the same camps")
+    5 => tab.reload()
+    else => {
+      tab.click("Back to the trip")
+      tab.back()
+    }
+  }
+}
+
+fn fields(tab: BrowserTab) -> List<Text> {
+  ["Launch date", people_field, "Nights", miles_field].map(it => tab.value(it))
+}
+
+fn as_typed(request: Request) -> List<Text> {
+  ["{request.launch}", "{request.people}", "{request.nights}", "{request.daily_limit}"]
+}
+
+test "whatever either of them does, a press saves just if the trip is as Ann started from it" {
+  set_time_limit(5m)
+  play(() => {
+    outfit = open_sample()
+    tab = open_change(outfit)
+    var rng = random.new(each(0..6)), begun = outfit.trip().booking
+    for _ in 0..8 {
+      for _ in 0..rng.below(3) { meddle(outfit, begun, edit rng) }
+      catch_up()
+      for _ in 0..rng.below(3) { fiddle(tab, edit rng) }
+      current = outfit.trip().booking
+      is_out_of_date = current != begun
+      if not is_out_of_date { expect not tab.is_visible(start_again) }
+
+      // The camps that she kept may be for another number of nights.
+      if not tab.is_visible(save_change) { tab.click("Clear my picks") }
+      (typed, offered) = (fields(tab), camps_shown(tab))
+      tab.click(save_change)
+      saved = outfit.trip().booking
+      if not is_out_of_date {
+        expect as_typed(saved.request) == typed and camps_of(saved) == offered
+        tab.click("Change")
+        begun = saved
+        continue
+      }
+
+      expect saved == current and tab.is_visible(start_again)
+      if rng.below(2) == 0 { continue }
+      tab.click(start_again)
+      if rng.below(2) == 0 { tab.reload() }
+      expect fields(tab) == as_typed(current.request) and not tab.is_visible("Clear my picks")
+      begun = current
+    }
   })
 }
 

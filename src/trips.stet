@@ -187,6 +187,12 @@ export mutation change(
       and availability.can_be_reserved(old db, offer.value, (old db).today(tx.now), seen.value.id)
   }
 
+  // It never replaces dates, a group, a limit or camps other than those that the caller has seen.
+  claim if succeeds {
+    (old db).trips.row(seen.value.id) is some(was)
+      and goes_the_same_way(seen.value.booking, was.booking)
+  }
+
   (id, today) = (seen.value.id, db.today(tx.now))
   saved = access.trip_to(:change, db, user, id, today)
   seen.check_unchanged(Terms { id, booking: with_current_names(db, saved.booking) })
