@@ -21,6 +21,7 @@
 14. Only a manager reroutes, and the new nights and their record are saved together or not at all. Nobody edits or removes a record.
 15. A trip never stays again at a camp where it has slept, even one that has since been moved downstream.
 16. A restored trip is just as it was before it was canceled, and restoring changes nothing else in the book.
+17. Nobody replaces a change to a trip that they haven't been shown.
 
 ## Other rules
 - **Trip leaders** see the river, the camps and everyone's trips, and reserve their own.
@@ -39,6 +40,7 @@
 - Of chains with the same longest day, the one with the most even days is offered, and then the one with the smallest camps.
 - Reserve saves only what the planner's fields say. It's refused while one of them is blank or can't be read, or while the offer for them is still on its way.
 - If the offer changes while a leader is looking at it, their first press of Reserve only tells them so. That includes its date, which moves on at midnight if they haven't entered one.
+- While a trip's dates, group size, limit or camps differ from when someone pressed Change, no press of theirs saves, even after a reload. The screen shows those four as they are now, with "Start from the trip as it is now", which fills in the fields and clears the picks. A new name for the trip or a camp, a note, and a change that has been undone don't count. An old bookmark, which doesn't say how the trip was, has to be started again too.
 - Dates are the river's, in the time zone that a manager sets. A new zone is refused if it would change today's date while a trip is on the river on either date, and can be set at an hour when the two zones agree, or by way of a third if they never do. With nobody on the river it can put the date back or forward, and every rule then goes by the new date.
 - A trip can launch today, or less than three years ahead.
 - A trip has 1 to 30 nights and up to 200 people. Miles go to one decimal place.

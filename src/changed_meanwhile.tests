@@ -4,6 +4,7 @@ import random
 import test_tabs { BrowserTab, css }
 import server/scenarios { wait }
 import ../share/booking { Booking, Request }
+import ./camps { edit_camp }
 import ./main { play }
 import ./notes
 import ./people { invited }
@@ -110,6 +111,66 @@ test "a new name or note doesn't put the screen out of date" {
   })
 }
 
+test "nor does a new name for a camp that she's giving up, or a change that has been undone" {
+  play(() => {
+    outfit = open_sample()
+    tab = open_change(outfit)
+    tab.type("Nights", "5")
+    change_as_mo(outfit, it => it.people = 15)
+    catch_up()
+    change_as_mo(outfit, it => it.people = 16)
+    edit_camp(outfit.mo, "Otter Bar", camp => camp.name = "Otter Beach")
+    catch_up()
+    tab.click(save_change)
+    expect outfit.trip().booking.request.nights == 5
+  })
+}
+
+test "with no offer the change is shown too, and starting again clears her picks and bad entries" {
+  play(() => {
+    outfit = open_sample()
+    tab = open_change(outfit)
+    tab.click("Keep the same camps")
+    tab.type("Nights", "15")
+    tab.type(miles_field, "12 mi")
+    change_as_mo(outfit, it => it.people = 15)
+    catch_up()
+    tab.click(start_again)
+    expect fields(tab) == ["2027-03-02", "15", "4", "22.0"] and trip_now(tab).is_empty()
+    expect not tab.is_visible("Clear my picks")
+  })
+}
+
+test "an old bookmark, which doesn't say how the trip was, saves once she has started again" {
+  play(() => {
+    outfit = open_sample()
+    tab = outfit.ann.open_tab("/plan?trip={outfit.scouts}&launch=2027-03-02&people=12")
+    tab.click(save_change)
+    expect tab.is_visible("This trip may have changed")
+    expect outfit.trip().booking.request.people == 16
+    tab.click(start_again)
+    tab.type(people_field, "12")
+    tab.click(save_change)
+    expect outfit.trip().booking.request.people == 12
+  })
+}
+
+test "her own change isn't taken for someone else's while the trip's page is on its way" {
+  play(() => {
+    outfit = open_sample()
+    tab = open_change(outfit)
+    tab.type(people_field, "12")
+    tab.set_network(:late_request(5s), only: "/trips/one")
+    tab.click(save_change)
+    for _ in 0..10 {
+      expect trip_now(tab).is_empty()
+      wait(1s)
+    }
+
+    expect tab.address() == "/trips/{outfit.scouts}"
+  })
+}
+
 // None of these changes what Ann is offered, since a trip's own camps are free for it.
 fn meddle(outfit: Outfit, begun: Booking, edit rng: random.Rng) {
   Outfit { mo, ann: _, bo: _, scouts } = outfit
@@ -129,7 +190,7 @@ fn fiddle(tab: BrowserTab, edit rng: random.Rng) {
   match rng.below(7) {
     0 => tab.type("Launch date", "2027-03-0{2 + rng.below(3)}")
     1 => tab.type(people_field, "{12 + rng.below(5)}")
-    2 => tab.type(miles_field, "{22 + rng.below(5)}")
+    2 => tab.type(miles_field, "{22 + rng.below(5)}.0")
     3 => tab.click(css(".week small", text: "Thu, Mar 4"))
     4 => tab.click("Keep the same camps")
     5 => tab.reload()

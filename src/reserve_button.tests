@@ -19,7 +19,11 @@ const save_button = "form button.primary"
 // Opens the planner at this address, ready to save a trip that's called "Mine".
 fn open_planner(leader: TestClient, address: Str, is_change: Bool) -> BrowserTab {
   if is_change {
-    return leader.open_tab("{address}&trip={reserve(leader, "Mine", 28, ["Dogwood"])}")
+    id = reserve(leader, "Mine", 28, ["Dogwood"])
+    changing = leader.open_tab("/trips/{id}")
+    link = changing.attribute("Change", "href") else never
+    changing.visit("{address}&trip={id}&was={link.cut_text("&was=").1 else never}")
+    return changing
   }
 
   tab = leader.open_tab(address)

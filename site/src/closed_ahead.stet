@@ -1,6 +1,6 @@
 // The trips that a manager has to move, since a camp ahead of them is closed.
 import ../../src/trips { Trip }
-import ./trip_screen { address_to_change }
+import ./changing { address_to_change }
 import ./words
 
 pub view ClosedAhead(trips: List<Trip>) {

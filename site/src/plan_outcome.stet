@@ -11,17 +11,27 @@ import ./words
 
 // The offer follows other people's reservations. If the leader may have missed a change to it, the
 // first press only says so, and nobody reserves camps that they haven't read. `on.warn` is called
-// whenever they're told to look again.
+// whenever they're told to look again. No press replaces a trip that `has_changed` since the screen
+// started from it.
 pub view ReserveForm(
   booking: Booking,
   replacing: Trip?,
+  has_changed: Bool,
   is_outdated: Bool,
   is_unread: Bool,
   edit name: Text,
+  on.save: Booking,
   on.warn,
 ) {
-  live current =
-    calls.deciding_on(Terms { id: replacing?.id else "", booking: replacing?.booking else booking })
+  // The server checks these in turn, for a change that the screen hasn't heard of yet.
+  // allow(unchecked-edit): deciding_on would only stop one press, and would forget at a reload.
+  fn terms(trip: Trip) -> Seen<Terms> {
+    if has_changed {
+      fail calls.invalid("Nothing was saved. First start from the trip as it is now, above.")
+    }
+
+    Seen.of(Terms { id: trip.id, booking: trip.booking })
+  }
 
   // allow(unchecked-edit): deciding_on would forget what was read whenever there's no offer.
   fn offer() -> Seen<Booking> {
@@ -49,7 +59,8 @@ pub view ReserveForm(
       class="save-bar"
       on.submit={
         request_fields.check_fields(form)
-        await Server.trips.change(@current.seen, offer()) catch refusal { pass_on(refusal) }
+        await Server.trips.change(terms(trip), offer()) catch refusal { pass_on(refusal) }
+        await on.save(booking)
         show_trip(trip.id)
       }
     >

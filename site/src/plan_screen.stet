@@ -8,6 +8,7 @@ import ../../src/account
 import ../../src/camps { ListedCamp }
 import ../../src/planner { Inquiry, Plan }
 import ../../src/trips { Trip }
+import ./changing { ChangedMeanwhile }
 import ./itinerary { Itinerary }
 import ./layout { Field, Shell }
 import ./picks { CampPicker }
@@ -19,6 +20,7 @@ import ./words
 
 view PlanScreen(
   trip: Text? = none,
+  was: Text? = none,
   edit launch: CalendarDay? = none,
   edit people: People = 12,
   edit nights: Nights = 4,
@@ -30,8 +32,12 @@ view PlanScreen(
   live is_manager = await Server.account.is_staff()
   live offer: Booking? = if @answer?.outcome is some(:offer(booking)) { booking } else { none }
   var last_read: Booking? = none
+  var just_saved: Booking? = none  // This screen stays until the trip's own has come.
   var trip_name = ""
   var highlighted: Text? = none
+  live has_changed = @answer?.replacing is some(current)
+    and was != changing.stamp(current.booking)
+    and @just_saved != current.booking
 
   // A leader reads the answer to what they've just asked, but may miss a later change to it.
   task note_first_offer {
@@ -45,7 +51,12 @@ view PlanScreen(
     if @answer is none { <NoRiverYet is_manager={@is_manager}/> }
     plan = @answer else return
     <Heading replacing={plan.replacing} on.keep={@camps = picks.of_route(value)}/>
-    <RequestFields>
+    if @has_changed and plan.replacing is some(changed) {
+      <ChangedMeanwhile trip={changed} was={was}/>
+    }
+
+    // Starting again also clears a field that can't be read, whose var hasn't changed.
+    <RequestFields key={was}>
       <Field
         label="Launch date"
         form="reserve"
@@ -88,11 +99,13 @@ view PlanScreen(
           <ReserveForm
             booking={booking}
             replacing={plan.replacing}
+            has_changed={@has_changed}
             is_outdated={plan.inquiry != inquiry(@launch, @people, @nights, @miles, trip, @camps)}
             is_unread={@offer != @last_read}
             name={edit @trip_name}
+            on.save={@just_saved = value}
             on.warn={@last_read = @offer}
-            key={(booking.request, plan.inquiry.picks, plan.replacing?.id)}
+            key={(booking.request, plan.inquiry.picks, plan.replacing?.id, was)}
           />
         </div>
       } else {

@@ -3,10 +3,10 @@ import calls
 import editing { Draft }
 import icons { Icon }
 import widgets/dialog
-import ../../share/booking { Request }
 import ../../src/camps
 import ../../src/notes
 import ../../src/trips { Terms, Trip }
+import ./changing { address_to_change }
 import ./itinerary { Itinerary, TripFigures }
 import ./layout { Field, Shell }
 import ./notes_panel { NotesPanel }
@@ -87,11 +87,6 @@ view TripButtons(trip: Trip) {
   if @is_renaming {
     <RenameDialog trip={trip} key={trip.id} on.close={@is_renaming = false}/>
   }
-}
-
-pub fn address_to_change(trip: Trip) -> Href {
-  Request { launch, people, nights, daily_limit } = trip.booking.request
-  "/plan?trip={trip.id}&launch={launch}&people={people}&nights={nights}&miles={daily_limit}"
 }
 
 view RenameDialog(trip: Trip, on.close) {
