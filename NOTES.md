@@ -55,6 +55,7 @@
 - A manager can reroute a trip that isn't canceled, from the day after its launch through its take-out day. The new route starts from last night's camp, at the mile that the trip saved, whatever has become of that camp.
 - A reroute sets the nights still to come, of which tonight is the first, and the daily limit. Zero nights means taking out today, and the whole trip still has at most 30. Ties go by the days still to come, and a limit that's suggested is the least that would do for the whole trip.
 - A reroute is refused if a camp is no longer free, the trip has since been canceled (and not restored) or rerouted (even back to the same camps), the river's date has changed since the offer, or nothing would change. A new limit alone is a change, and a camp's new name isn't. As with Reserve, only an offer that the manager has read is saved.
+- If a trip has been rerouted since a manager pressed Reroute, their screen lists what changed, and their first press only tells them so, whatever they've typed and even after a reload.
 - Beside each night whose camp would change, Reroute's offer names the camp that the trip has now, and it marks a night that would be added. A night that would be dropped has no row to mark.
 - If midnight passes while Reroute is open, a pick stays with its date. Nights that the manager has typed count from the new today, and otherwise the take-out date stays.
 - A trip's page and printout list its reroutes for everyone, oldest first, and the list of trips marks it "Rerouted", even once it's over or canceled. A record names the manager and each camp as they were called that day, so no renaming rewrites it.

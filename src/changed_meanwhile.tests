@@ -255,7 +255,17 @@ test "a manager is shown another's reroute before replacing it, even after typin
     others = made_up_offer(outfit, kept: 3, ["Cottonwood"], daily_limit: 25)
     expect rerouting.save(invited("meg", :manager).0, others) == "Saved"
     catch_up()
-    if each(true, false) { tab.type(miles_field, "24") } else { tab.reload() }
+    match each(0..5) {
+      0 => {}
+      1 => tab.type(miles_field, "24")
+      2 => tab.type("Pick a camp for night 4", camp_named(outfit.mo, "Miner's Cabin").id)
+      3 => tab.reload()
+      else => {
+        tab.click("Back to the trip")
+        tab.back()
+      }
+    }
+
     tab.click("Save this route")
     expect outfit.trip().booking == others.booking
     expect tab.texts(css(".reroutes strong, .reroutes li")) == [
@@ -264,7 +274,11 @@ test "a manager is shown another's reroute before replacing it, even after typin
       "Changed the daily limit from 22.0 to 25.0 miles",
     ]
 
+    tab.set_network(:lost_request(3), only: "/trips/one")
     tab.click("Save this route")
     expect camps_of(outfit.trip().booking)[3] == "Miner's Cabin"
+
+    // While the trip's page is on its way, his own reroute isn't taken for another's.
+    expect tab.is_visible("Reroute Scouts") and not tab.screen().contains("mo rerouted")
   })
 }

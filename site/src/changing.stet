@@ -17,9 +17,14 @@ pub fn address_to_change(trip: Trip) -> Href {
   "/plan?trip={trip.id}&launch={launch}&people={people}&nights={nights}&miles={daily_limit}&was={stamp(trip.booking)}"
 }
 
+pub fn address_to_reroute(trip: Trip) -> Href {
+  "/trips/{trip.id}/reroute?earlier={trip.reroutes.size}"
+}
+
 // `was` is the stamp that the screen started from. An old bookmark has none.
 pub view ChangedMeanwhile(trip: Trip, was: Text?) {
   Booking { request, route } = trip.booking
+
   <div class="changed-meanwhile alert warning stack" role="alert">
     <strong>
       if was is none { "This trip may have changed" } else { "This trip has changed" }

@@ -1,6 +1,6 @@
 // The trips that a manager has to move, since a camp ahead of them is closed.
 import ../../src/trips { Trip }
-import ./changing { address_to_change }
+import ./changing { address_to_change, address_to_reroute }
 import ./words
 
 pub view ClosedAhead(trips: List<Trip>) {
@@ -18,7 +18,7 @@ pub view ClosedAhead(trips: List<Trip>) {
             </small>
           </div>
           if trip.may.has(:reroute) {
-            <a class="button" href="/trips/{trip.id}/reroute" aria-label="Reroute {trip.name}">
+            <a class="button" href={address_to_reroute(trip)} aria-label="Reroute {trip.name}">
               "Reroute"
             </a>
           } else {

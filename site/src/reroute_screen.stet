@@ -12,11 +12,14 @@ import ./layout { Shell }
 import ./picks { CampPicker }
 import ./plan_outcome { NoOffer }
 import ./request_fields { LimitField, NumberField, RequestFields }
+import ./reroutes_panel { ReroutesPanel }
 import ./river_chart { RiverChart }
 import ./words
 
+// `earlier` is how many reroutes the trip had when Reroute was pressed.
 view RerouteScreen(
   id: Text,
+  earlier: Size = 0,
   edit nights: Size? = none,
   edit miles: DailyLimit? = none,
   edit camps: Text = "",
@@ -26,6 +29,8 @@ view RerouteScreen(
   live slept = @plan.trip.booking.stops_before(@plan.today).size
   live offer = offer_in(@plan)
   var last_read: RerouteOffer? = none
+  var known_reroutes = earlier
+  var is_saved = false  // This screen stays until the trip's own has come.
   var highlighted: Text? = none
 
   // A manager reads the answer to what they've just asked, but may miss a later change to it.
@@ -38,6 +43,12 @@ view RerouteScreen(
   <title>"Reroute {@plan.trip.name}"</title>
   <main class="flow">
     <Heading plan={@plan}/>
+    if @plan.trip.reroutes.size > earlier and not @is_saved {
+      <div class="alert warning" role="alert">
+        "This trip has been rerouted as follows, and saving would replace that."
+      </div>
+      <ReroutesPanel reroutes={@plan.trip.reroutes[earlier..]}/>
+    }
     <Fields
       nights={@nights else @plan.nights}
       miles={@miles else @plan.daily_limit}
@@ -67,8 +78,13 @@ view RerouteScreen(
           <RerouteForm
             offer={offer}
             last_read={@last_read}
+            known_reroutes={@known_reroutes}
             is_outdated={@plan.inquiry != inquiry(id, @nights, @miles, @camps)}
-            on.warn={@last_read = @offer}
+            on.save={@is_saved = true}
+            on.warn={
+              @last_read = @offer
+              @known_reroutes = @plan.trip.reroutes.size
+            }
             key={@plan.inquiry}
           />
         </div>
@@ -167,15 +183,23 @@ view Fields(
 }
 
 // As with Reserve, the first press after the offer has changed only says so, and calls `on.warn`.
-view RerouteForm(offer: RerouteOffer, last_read: RerouteOffer?, is_outdated: Bool, on.warn) {
+// So does the first since someone else's reroute, even for an offer that was asked for after it.
+view RerouteForm(
+  offer: RerouteOffer,
+  last_read: RerouteOffer?,
+  known_reroutes: Size,
+  is_outdated: Bool,
+  on.save,
+  on.warn,
+) {
   // allow(unchecked-edit): deciding_on would forget what was read whenever there's no offer.
   fn read_offer() -> Seen<RerouteOffer> {
     if is_outdated {
       fail calls.invalid("The offer for what you've entered hasn't come yet.")
     }
 
-    if last_read != offer {
-      why = what_changed(last_read, offer)
+    if last_read != offer or known_reroutes != offer.earlier_reroutes {
+      why = what_changed(last_read, known_reroutes, offer)
       on.warn()
       fail calls.invalid("{why} Read the new offer, and press again.")
     }
@@ -194,6 +218,7 @@ view RerouteForm(offer: RerouteOffer, last_read: RerouteOffer?, is_outdated: Boo
         fail refusal
       }
 
+      await on.save()
       toasts.show("The trip is rerouted.", kind: :success)
       router.push("/trips/{offer.trip_id}")
     }
@@ -202,10 +227,9 @@ view RerouteForm(offer: RerouteOffer, last_read: RerouteOffer?, is_outdated: Boo
   </form>
 }
 
-fn what_changed(last_read: RerouteOffer?, offer: RerouteOffer) -> Text {
+fn what_changed(last_read: RerouteOffer?, known_reroutes: Size, offer: RerouteOffer) -> Text {
   match last_read {
-    some(was) if was.earlier_reroutes != offer.earlier_reroutes =>
-      "This trip has just been rerouted."
+    _ if known_reroutes != offer.earlier_reroutes => "This trip has just been rerouted."
     some(was) if was.date != offer.date => "It's now {words.day_name(offer.date)} on the river."
     else => "The free camps have changed since you asked."
   }

@@ -6,7 +6,7 @@ import widgets/dialog
 import ../../src/camps
 import ../../src/notes
 import ../../src/trips { Terms, Trip }
-import ./changing { address_to_change }
+import ./changing { address_to_change, address_to_reroute }
 import ./itinerary { Itinerary, TripFigures }
 import ./layout { Field, Shell }
 import ./notes_panel { NotesPanel }
@@ -81,7 +81,7 @@ view TripButtons(trip: Trip) {
       <a class="button primary" href={address_to_change(trip)}>"Change"</a>
     }
     if trip.may.has(:reroute) {
-      <a class="button primary" href="/trips/{trip.id}/reroute">"Reroute"</a>
+      <a class="button primary" href={address_to_reroute(trip)}>"Reroute"</a>
     }
   </div>
   if @is_renaming {
