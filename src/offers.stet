@@ -76,13 +76,18 @@ pub spec fn Wish.is_answered_by(self, db: State, today: Date, outcome: Outcome) 
   @comes_to(db, outcome)
 }
 
+pub spec fn Wish.without_picks(self) -> Wish { Wish { ..self, picks: [] } }
+
+// A reason that blames the river has to be true of every free chain, whatever has been picked.
 pub spec fn Wish.comes_to(self, db: State, outcome: Outcome) -> Bool {
   match outcome {
     :offer(booking) => booking.request == @request
       and @is_met_by(db, booking.route, @request.daily_limit)
       and @needs(db, booking.route.longest_day())
       and @goes_on_best_by(db, booking.route)
-    :too_far(miles) => miles > @request.daily_limit and @needs_just(db, miles)
+    :too_far(miles) => miles > @request.daily_limit
+      and @needs_just(db, miles)
+      and @without_picks().needs(db, miles)
     :full_night(date) => any night in @slept.size..@request.nights {
       date == @request.night(night) and every camp_id: Text { not @is_free(db, night, camp_id) }
     }
@@ -91,7 +96,7 @@ pub spec fn Wish.comes_to(self, db: State, outcome: Outcome) -> Bool {
         and @picks[night] != ""
         and not @is_free(db, night, @picks[night])
     }
-    :no_chain => @is_hopeless(db)
+    :no_chain => @without_picks().is_hopeless(db)
     :bad_launch(_) | :too_many_nights => false
   }
 }
