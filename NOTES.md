@@ -22,6 +22,7 @@
 15. A trip never stays again at a camp where it has slept, even one that has since been moved downstream.
 16. A restored trip is just as it was before it was canceled, and restoring changes nothing else in the book.
 17. Nobody replaces a change to a trip that they haven't been shown.
+18. The reason that the screen gives for having no offer is true.
 
 ## Other rules
 - **Trip leaders** see the river, the camps and everyone's trips, and reserve their own.
@@ -38,6 +39,7 @@
 - There's no limit to how much one leader reserves.
 - A camp takes one trip a night, however much room is left over. A night goes by the date of its evening.
 - Of chains with the same longest day, the one with the most even days is offered, and then the one with the smallest camps.
+- With no offer, the planner and Reroute say that the picks are in the way just if clearing them would allow a lower limit, or a chain where there's none. They then give the least limit without the picks, beside "Clear my picks". A picked camp that can't be had is named instead. Any figure that's worked out with picks says so, including the nearby dates'.
 - Reserve saves only what the planner's fields say. It's refused while one of them is blank or can't be read, or while the offer for them is still on its way.
 - If the offer changes while a leader is looking at it, their first press of Reserve only tells them so. That includes its date, which moves on at midnight if they haven't entered one.
 - While a trip's dates, group size, limit or camps differ from when someone pressed Change, no press of theirs saves, even after a reload. The screen shows those four as they are now, with "Start from the trip as it is now", which fills in the fields and clears the picks. A new name for the trip or a camp, a note, and a change that has been undone don't count. An old bookmark, which doesn't say how the trip was, has to be started again too.

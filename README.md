@@ -23,10 +23,11 @@ An invitation ends if its sender is disabled, or is given a role that couldn't s
 A camp is *free* on a night if it's listed, holds the group, isn't closed, and no other trip has it. A canceled trip holds no camps, so the ones that it had can be taken, moved or removed.
 
 ### Offers
-If someone has picked camps, all of this is only about chains that have those picks. So "no chain" can mean just that a pick is in the way.
+If someone has picked camps, an offer and the nearby dates' figures are only about chains that have those picks.
 
 - **A leader is offered the gentlest free chain.** It's for the date, group and nights that they asked for, and no other has a shorter longest day. Reserving it at once would be accepted.
 - **They get an offer whenever the launch date is allowed and some free chain is within their limit.** Otherwise the server's reason is true. A limit that's suggested is the least that would do, and so is the figure for each nearby date.
+- **Picks are said to be in the way only if clearing them would help, and the river is never blamed for them.** "No chain" and "the gentlest free chain" are true of all the free chains. If the picks are blamed, the limits with them and without them are each the least that would do. That goes for a reroute too.
 - **A reroute's offer keeps the nights that have passed, and goes on by free camps where the trip hasn't slept.** No other has a shorter longest day still to come. With no offer the server's reason is true, and a limit that's suggested is the least that would do for the whole trip.
 
 Ties, the camps to swap in, which nearby dates are shown, and who may ask to change or reroute a trip are only tested.

@@ -85,9 +85,11 @@ pub spec fn Wish.comes_to(self, db: State, outcome: Outcome) -> Bool {
       and @is_met_by(db, booking.route, @request.daily_limit)
       and @needs(db, booking.route.longest_day())
       and @goes_on_best_by(db, booking.route)
-    :too_far(miles) => miles > @request.daily_limit
-      and @needs_just(db, miles)
-      and @without_picks().needs(db, miles)
+    :too_far(miles) =>
+      miles > @request.daily_limit and @needs_just(db, miles) and @without_picks().needs(db, miles)
+    :picks_in_the_way(with_picks, without) => @has_least_limit(db, with_picks)
+      and @without_picks().needs_just(db, without)
+      and if with_picks is some(miles) { miles > @request.daily_limit and miles > without }
     :full_night(date) => any night in @slept.size..@request.nights {
       date == @request.night(night) and every camp_id: Text { not @is_free(db, night, camp_id) }
     }

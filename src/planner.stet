@@ -26,6 +26,7 @@ pub data Inquiry {
   picks: List<Text> = [],  // For each night, the id of a camp to insist on, or else "".
 }
 
+// `too_far` and `no_chain` are true of every free chain, and not just of those with the picks.
 pub type Outcome =
   | offer(Booking)
   | too_far(Miles)       // Even the gentlest chain has a day of this length.
@@ -34,6 +35,8 @@ pub type Outcome =
   | no_chain             // Each night has a free camp, but they aren't in downstream order.
   | bad_launch(Text)
   | too_many_nights  // A reroute would make the whole trip too long.
+  // The least limit that would do with the picks, if any would, and the lower one without them.
+  | picks_in_the_way(with_picks: Miles?, without: Miles)
 
 // How the same trip would go on another date. `longest_day` is none if it has no chain then.
 pub data OtherLaunch { key launch: CalendarDay, longest_day: Miles? }
@@ -237,19 +240,63 @@ fn Search.gentlest(self, db: State, free: [List<Site>], request: Request) -> Out
     return if free[at].is_empty() { :full_night(night) } else { :pick_not_free(night) }
   }
 
+  best = @best_route(db, free, request)
+  if best is some(route) and route.longest_day() <= request.daily_limit {
+    return :offer(Booking { request, route })
+  }
+
+  needed = best?.longest_day()
+  unpicked = if @picks.all(pick => pick == "") {
+    needed
+  } else {
+    @least_without_picks(db, free, request)
+  }
+
+  prove @wish(request).has_least_limit(db, needed)
+  prove @wish(request).without_picks().has_least_limit(db, unpicked)
+  least = unpicked else return :no_chain
+  if needed is some(miles) and miles <= least { return :too_far(miles) }
+  :picks_in_the_way(needed, least)
+}
+
+fn Search.least_without_picks(self, db: State, free: [List<Site>], request: Request) -> Miles? {
+  proved require @is_of(db) and @are_free_stages(db, request, free)
+  claim @wish(request).without_picks().has_least_limit(db, result)
+
+  unpicked = Search { ..self, picks: [] }
+  prove identical(unpicked.wish(request), @wish(request).without_picks())
+  unpicked.best_route(db, free, request)?.longest_day()
+}
+
+// The gentlest route that has the picks, however long its days are.
+fn Search.best_route(self, db: State, free: [List<Site>], request: Request) -> Route? {
+  proved require @is_of(db) and @are_free_stages(db, request, free)
+  spec wish = @wish(request)
+  claim if result is some(route) {
+    wish.is_met_by(db, route, route.longest_day())
+      and wish.needs(db, route.longest_day())
+      and wish.goes_on_best_by(db, route)
+  } else {
+    wish.is_hopeless(db)
+  }
+
+  claim every sites: List<Site> {
+    if @slept.is_empty() and chain.is_chain(@keeping_picks(free), sites, request.daily_limit) {
+      result is some(route) and route.longest_day() <= request.daily_limit
+    }
+  }
+
+  stages = @keeping_picks(free)
   proof routes_are_chains(self, db, request, free, stages)
-  found = chain.gentlest(stages) else return :no_chain
+  found = try chain.gentlest(stages)
   route = @route_of(found)
   proof chain_is_a_route(
     self, db, request, free, stages, found.sites, route, found.cost.longest_day,
   )
 
   // The limit also covers the days that have been floated, which the search knows nothing of.
-  least_limit = route.longest_day()
-  proof gentlest_rest_is_best(self, db, request, route, found.cost.longest_day, least_limit)
-  if least_limit > request.daily_limit { return :too_far(least_limit) }
-
-  :offer(Booking { request, route })
+  proof gentlest_rest_is_best(self, db, request, route, found.cost.longest_day, route.longest_day())
+  route
 }
 
 fn Search.swaps(self, free: [List<Site>], request: Request) -> List<List<Stop>> {

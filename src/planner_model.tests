@@ -6,7 +6,7 @@ import time { Date }
 import server/backend
 import ../share/booking { Booking, Request, Route, Stop }
 import ../share/measures { Miles, Place }
-import ./planner { Inquiry, RerouteInquiry }
+import ./planner { Inquiry, Outcome, RerouteInquiry }
 import ./state { Camp, Closure, River, State, Trip }
 
 const length = 20
@@ -104,6 +104,14 @@ fn Book.chains_for(self, inquiry: Inquiry, launch: Int, picks: [Text]) -> List<L
   })))
 }
 
+// Why there's no offer, given the least limits with the picks and without them, if every night has
+// a camp that could be had.
+fn reason_for(picked: Int?, unpicked: Int?) -> Outcome {
+  least = unpicked else return :no_chain
+  if picked == least { return :too_far(Miles(least)) }
+  :picks_in_the_way(picked.map(it => Miles(it)), Miles(least))
+}
+
 fn compare_one_plan(book: Book, edit rng: random.Rng) {
   (launch, limit, own) = (rng.below(4), rng.below(14) + 6, "trip{rng.below(6)}")
   inquiry = Inquiry {
@@ -125,9 +133,12 @@ fn compare_one_plan(book: Book, edit rng: random.Rng) {
       expect chains.first_where(chain => chain.map(it => copy it.id) == ids).map(it => score(it))
         == (best else never)
     }
-    :too_far(miles) =>
-      expect best is some((longest, _, _)) and longest > limit and miles == Miles(longest)
-    :full_night(_) | :pick_not_free(_) | :no_chain => expect best is none
+    :too_far(_) | :no_chain | :picks_in_the_way(_, _) => {
+      unpicked = book.chains_for(inquiry, launch, List.filled(4, "")).map(it => score(it).0).min()
+      expect best is none or (best else never).0 > limit
+      expect plan.outcome == reason_for(best?.0, unpicked)
+    }
+    :full_night(_) | :pick_not_free(_) => expect best is none
     :bad_launch(_) | :too_many_nights => panic("the launch and the nights are allowed")
   }
 
@@ -207,8 +218,12 @@ fn compare_one_reroute(take book: Book, id: Str, trip: Trip, edit rng: random.Rn
           .map(it => score(it, start))
         == (best else never)
     }
-    :too_far(miles) => expect least_limit is some(least) and least > limit and miles == Miles(least)
-    :full_night(_) | :pick_not_free(_) | :no_chain => expect best is none
+    :too_far(_) | :no_chain | :picks_in_the_way(_, _) => {
+      unpicked = book.ways_on(id, slept, today, List.filled(nights, ""))
+      expect least_limit is none or (least_limit else never) > limit
+      expect plan.outcome == reason_for(least_limit, unpicked.map(it => score(slept + it).0).min())
+    }
+    :full_night(_) | :pick_not_free(_) => expect best is none
     :bad_launch(_) | :too_many_nights => panic("the launch and the nights are allowed")
   }
 

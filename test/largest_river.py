@@ -71,6 +71,16 @@ def fill_the_book():
         must("trips/reserve", offer=offer(number // 3), name=f"Trip {number}")
 
 
+def pick_badly():
+    """The first night's camp leaves no room for the rest, so the whole river is searched again."""
+    last_camp = must("camps/list")[-1]["id"]
+    inquiry = {"launch": str(LAUNCH), "people": 20, "nights": 30, "daily_limit": 20, "picks": [last_camp]}
+    started = time.monotonic()
+    outcome = must("planner/plan", inquiry=inquiry)["outcome"]
+    print(f"the largest plan with a pick in the way took {time.monotonic() - started:.2f} s")
+    assert outcome == {"picks_in_the_way": [None, 10]}, outcome
+
+
 def cancel_and_restore():
     trip = must("trips/list", is_past=False)[0]
     terms = {"id": trip["id"], "booking": trip["booking"]}
@@ -96,6 +106,7 @@ try:
     wait_for_server()
     must("account/sign_in", **LOGIN)
     list_camps()
+    pick_badly()
     fill_the_book()
     cancel_and_restore()
     check_no_camp_is_shared()

@@ -1,8 +1,11 @@
 // The camps that a leader has picked for themselves. The address keeps them as one text, with an id
 // for each night and commas between. A night that's left to the planner is blank.
 import ../../share/booking { Route, Stop }
+import ../../src/planner { Outcome }
 
 pub fn read(picks: Str) -> List<Text> { picks.split(',').list().map(id => Text(id)) }
+
+pub fn has_any(picks: [Text]) -> Bool { picks.any(id => not id.is_empty()) }
 
 pub fn of_route(route: Route) -> Text { route.stops.map(stop => copy stop.camp_id).join(",") }
 
@@ -12,6 +15,15 @@ pub fn with_pick(picks: Str, night: Int, camp_id: Str) -> Text {
   ids[night] = camp_id
   while ids.last() == some("") { _ = ids.pop() }
   ids.join(",")
+}
+
+// If the picks are why there's no offer, NoOffer has the button instead.
+pub view PicksInForce(outcome: Outcome, edit picks: Text) {
+  if @picks.is_empty() or outcome is :picks_in_the_way(_, _) { return }
+  <p class="row muted">
+    "The planner is working around the camps that you've picked."
+    <button class="link" on.click={@picks = ""}>"Clear my picks"</button>
+  </p>
 }
 
 pub view CampPicker(night: Int, swaps: List<Stop>, edit picks: Text) {

@@ -3,6 +3,7 @@ import calls { CallError, Seen }
 import router
 import widgets/toasts
 import ../../share/booking { Booking, DailyLimit, max_nights }
+import ../../share/measures { Miles }
 import ../../src/planner { Outcome }
 import ../../src/trips { Terms, Trip }
 import ./layout { Field }
@@ -101,21 +102,34 @@ pub view NoOffer(
   nights: Int,
   daily_limit: DailyLimit,
   is_reroute: Bool = false,
+  has_picks: Bool,
   on.allow: DailyLimit,
+  on.clear_picks,
 ) {
   <div class="card stack no-offer" role="status">
     match outcome {
       :too_far(miles) => {
+        either_way = if has_picks { ", with or without your picks" } else { "" }
         <h2>"No chain keeps every day within {daily_limit} miles"</h2>
         <p>
           if is_reroute {
-            "The least limit for the whole trip is {miles} miles, counting the days already floated."
+            "The least limit for the whole trip is {miles} miles{either_way}, counting the days already floated."
           } else {
-            "The gentlest free chain has a day of {miles} miles. Allow that, or try another date or more nights."
+            "The gentlest free chain has a day of {miles} miles{either_way}. Allow that, or try another date or more nights."
           }
         </p>
-        if DailyLimit.of(miles) is some(limit) {
-          <button on.click={on.allow(limit)}>"Allow {miles} miles"</button>
+        <AllowButton miles={miles} on.allow={on.allow(value)}/>
+      }
+      :picks_in_the_way(with_picks, without) => {
+        in_all = if is_reroute { " for the whole trip" } else { "" }
+        <h2>"Your picks are in the way"</h2>
+        <p>"Without them, a limit of {without} miles would do{in_all}."</p>
+        <button on.click={on.clear_picks()}>"Clear my picks"</button>
+        if with_picks is some(miles) {
+          <p>"With them, it takes a limit of {miles} miles."</p>
+          <AllowButton miles={miles} on.allow={on.allow(value)}/>
+        } else {
+          <p>"With them, there's no chain for {words.nights(nights)}."</p>
         }
       }
       :full_night(night) => {
@@ -152,4 +166,10 @@ pub view NoOffer(
     // Without their form, the request's fields would drop a bad entry as the person left them.
     <form id="reserve" hidden on.submit={}></form>
   </div>
+}
+
+view AllowButton(miles: Miles, on.allow: DailyLimit) {
+  limit = DailyLimit.of(miles) else return
+
+  <button on.click={on.allow(limit)}>"Allow {miles} miles"</button>
 }

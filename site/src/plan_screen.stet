@@ -11,7 +11,7 @@ import ../../src/trips { Trip }
 import ./changing { ChangedMeanwhile }
 import ./itinerary { Itinerary }
 import ./layout { Field, Shell }
-import ./picks { CampPicker }
+import ./picks { CampPicker, PicksInForce }
 import ./plan_outcome { NoOffer, ReserveForm }
 import ./request_fields { LimitField, NumberField, RequestFields }
 import ./river_chart { RiverChart }
@@ -82,12 +82,7 @@ view PlanScreen(
       <LimitField value={edit @miles}/>
     </RequestFields>
     <Week plan={plan} on.choose={@launch = value}/>
-    if not @camps.is_empty() {
-      <p class="row muted">
-        "The planner is working around the camps that you've picked."
-        <button class="link" on.click={@camps = ""}>"Clear my picks"</button>
-      </p>
-    }
+    <PicksInForce outcome={plan.outcome} picks={edit @camps}/>
     <div class="halves">
       if @offer is some(booking) {
         <div class="card stack">
@@ -114,7 +109,9 @@ view PlanScreen(
           people={plan.request.people}
           nights={plan.request.nights}
           daily_limit={plan.request.daily_limit}
+          has_picks={picks.has_any(plan.inquiry.picks)}
           on.allow={@miles = value}
+          on.clear_picks={@camps = ""}
         />
       }
       <RiverChart
@@ -163,7 +160,11 @@ view Heading(replacing: Trip?, on.keep: Route) {
 view Week(plan: Plan, on.choose: CalendarDay) {
   if plan.week.is_empty() { return }
   <div class="week" role="group" aria-labelledby="week-title">
-    <p id="week-title" class="muted">"Your longest day, if you launch on…"</p>
+    <p id="week-title" class="muted">
+      "Your longest day"
+      if picks.has_any(plan.inquiry.picks) { " with your picks" }
+      ", if you launch on…"
+    </p>
     for other in plan.week {
       <button
         class="plain"

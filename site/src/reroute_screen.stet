@@ -9,7 +9,7 @@ import ../../src/planner { RerouteInquiry, ReroutePlan }
 import ../../src/trips { RerouteOffer }
 import ./itinerary { Itinerary }
 import ./layout { Shell }
-import ./picks { CampPicker }
+import ./picks { CampPicker, PicksInForce }
 import ./plan_outcome { NoOffer }
 import ./request_fields { LimitField, NumberField, RequestFields }
 import ./reroutes_panel { ReroutesPanel }
@@ -56,12 +56,7 @@ view RerouteScreen(
       on.nights={@nights = value}
       on.miles={@miles = value}
     />
-    if not @camps.is_empty() {
-      <p class="row muted">
-        "The planner is working around the camps that you've picked."
-        <button class="link" on.click={@camps = ""}>"Clear my picks"</button>
-      </p>
-    }
+    <PicksInForce outcome={@plan.outcome} picks={edit @camps}/>
     <div class="halves">
       if @offer is some(offer) and @plan.shown is some(booking) {
         <div class="card stack">
@@ -95,7 +90,9 @@ view RerouteScreen(
           nights={@plan.nights}
           daily_limit={@plan.daily_limit}
           is_reroute={true}
+          has_picks={picks.has_any(@plan.inquiry.picks)}
           on.allow={@miles = value}
+          on.clear_picks={@camps = ""}
         />
       }
       <RiverChart
