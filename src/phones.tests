@@ -3,9 +3,11 @@ import calls { Edit }
 import test_tabs { BrowserTab, css }
 import server/scenarios
 import ./account { signed_in }
+import ./camps { edit_camp }
 import ./main { play }
 import ./test_outfit { camp_named, march }
 import ./test_scouts { open_sample }
+import ./trips
 import ./closures
 import ./people
 
@@ -43,5 +45,47 @@ test "a phone shows the whole name of an invitation's sender" {
     tab = signed_in("admin").open_tab("/people")
     tab.resize(each(360, 390), 740)
     expect shows_whole(tab, "leader, invited by Maureen Okafor-Lindqvist")
+  })
+}
+
+// The chart shortens its camps' names, which are whole under Camps.
+const lines = "main :is(h1, h2, p, li, dt, dd, small, strong, label):not(.chart *)"
+
+test "no screen cuts off a line, however long the names and the reason are" {
+  set_time_limit(5m)
+  play(() => {
+    outfit = open_sample()
+    (mo, scouts) = (outfit.mo, outfit.scouts)
+    word = each("WWWWW", "Wide ")  // A name may have nowhere to break.
+    camp_id = camp_named(mo, "Survivor's Beach").id
+    edit_camp(mo, "Survivor's Beach", camp => camp.name = word.repeat(12))
+    mo.send(Server.closures.close(camp_id, march(4), march(5), word.repeat(40)))
+    _ = mo.send(Server.trips.rename(scouts, Edit.of("Scouts", word.repeat(12))))
+    for (person, name) in [(copy mo, "mo"), (copy outfit.ann, "ann")] {
+      _ = person.send(Server.account.rename(Edit.of(name, word.repeat(20))))
+    }
+
+    mo.send(Server.people.invite(word.repeat(20), "cy@example.com", :leader))
+    tab = signed_in("admin").open_tab("/")
+    var cut_off = List<Text>()
+    for address in [
+      "/",
+      "/plan?trip={scouts}",
+      "/trips",
+      "/trips/{scouts}",
+      "/camps",
+      "/camps/{camp_id}",
+      "/people",
+    ] {
+      tab.visit(address)
+      for width in [360, 390, 700, 1280] {
+        tab.resize(width, 740)
+        if tab.overflows_horizontally(css(lines)) or tab.overflows_horizontally(css("html")) {
+          cut_off.push("{address} at {width}")
+        }
+      }
+    }
+
+    expect cut_off == []
   })
 }
