@@ -61,5 +61,6 @@
 - Beside each night whose camp would change, Reroute's offer names the camp that the trip has now, and it marks a night that would be added. A night that would be dropped has no row to mark.
 - If midnight passes while Reroute is open, a pick stays with its date. Nights that the manager has typed count from the new today, and otherwise the take-out date stays.
 - A trip's page and printout list its reroutes for everyone, oldest first, and the list of trips marks it "Rerouted", even once it's over or canceled. A record names the manager and each camp as they were called that day, so no renaming rewrites it.
+- A line in a list, such as the warning of a closed camp or who sent an invitation, is shown whole from 360 pixels wide, however long its names and reason are.
 - A number that the planner or Reroute can't use gets a line under its field, as it's typed, that says what's allowed.
 - A past trip keeps the miles that it ran, even if a camp is later moved or removed.

@@ -34,6 +34,9 @@ fieldset[name=code] { display: contents }
 @media print { .screen-only { display: none } }
 h1, hgroup, .list, .alert, .reroutes { overflow-wrap: anywhere }
 
+/* The look would cut a row's small line short, but here it has a date, a reason or a name. */
+.list small { white-space: normal }
+
 /* These fields say what's allowed. Stet's own message would repeat that, or say "This isn't valid."
    It's only clipped, since Stet moves a message that's hidden to the end of the form. */
 .number-field .field-error { position: absolute; width: 1px; height: 1px; overflow: hidden; clip-path: inset(50%) }

@@ -32,7 +32,7 @@ test "a phone shows a closed camp's night and reason, and Change can be pressed"
     tab.resize(each(360, 390), 740)
     expect shows_whole(tab, "Survivor's Beach is closed on Thu, Mar 4, 2027: {reason}")
     tab.click("Change Scouts")
-    expect tab.is_visible("Change to these camps")
+    expect tab.texts(css("h1")) == ["Change Scouts"] and tab.is_visible("Allow 22.9 miles")
   })
 }
 
