@@ -1,7 +1,7 @@
 // Restoring a canceled trip, by calls straight to the server.
 import calls { Seen }
 import tasks
-import server/scenarios { TestClient }
+import server/scenarios { TestClient, wait }
 import ../share/booking { Booking, Request, Route }
 import ../share/measures { Place }
 import ./camps { edit_camp }
@@ -187,5 +187,43 @@ test "of two restores and a reservation that want one camp at once, just one is 
     expect [anns, mos, bos].sorted() == if bos == 200 { [200, 400, 400] } else { [200, 400, 403] }
     expect (outfit.trip().phase is :canceled) == (bos == 200)
     expect trip_names(bo) == if bos == 200 { ["Scouts", "Bo's"] } else { ["Scouts"] }
+  })
+}
+
+// Returns why it was refused, or else "Set".
+fn set_zone(manager: TestClient, time_zone: Str) -> Text {
+  settings = manager.send(Server.river.overview()).settings else never
+  save_river(manager, Settings { ..settings, time_zone }) catch refusal { return refusal.message }
+  "Set"
+}
+
+test "a time zone doesn't give a canceled trip its launch day back" {
+  play(() => {
+    outfit = open_sample()
+    Outfit { mo, ann, bo: _, scouts } = outfit
+    wait(47h)  // It's now 01:00 on March 3 in Denver, and still March 2 in Honolulu.
+    cancel(mo, scouts)
+    expect set_zone(mo, "Pacific/Honolulu")
+      == "It's Mar 2 there, which would change the date for “Scouts”. That trip is canceled, but could be restored. Try again at an hour when both zones have the same date."
+    expect restore(ann, scouts)
+      == "Its launch day has passed, so only a manager can restore this trip."
+
+    wait(11h)
+    expect set_zone(mo, "Pacific/Honolulu") == "Set" and restore(mo, scouts) == "Restored"
+    expect outfit.trip().phase is :on_the_river
+  })
+}
+
+test "a canceled trip that's weeks off doesn't stand in a time zone's way" {
+  play(() => {
+    outfit = open_sample()
+    Outfit { mo, ann, bo: _, scouts } = outfit
+    Booking { request, route } = outfit.trip().booking
+    launch = march(31).plus_days(10) else never
+    in_april = Booking { request: Request { ..request, launch }, route }
+    ann.send(Server.trips.change(terms_of(ann, scouts), Seen.of(in_april)))
+    wait(47h)
+    cancel(mo, scouts)
+    expect set_zone(mo, "Pacific/Honolulu") == "Set"
   })
 }
