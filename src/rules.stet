@@ -152,12 +152,14 @@ spec fn State.awaits_its_trips(self, today: Date) -> Bool {
 }
 
 // Whether each trip has come as far on one date as on the other. It has launched on both or on
-// neither, and has the same nights still to come.
+// neither, and has the same nights still to come. That goes for a canceled one too, since it could
+// be restored.
 spec fn State.finds_trips_alike_on(self, date: Date, other_date: Date) -> Bool {
   every id: Text {
     if @trips.row(id) is some(trip) {
-      trip.phase(date) == trip.phase(other_date) and every camp_id: Text, night: Date {
-        if trip.holds(camp_id, night) { (night >= date) == (night >= other_date) }
+      kept = Trip { ..trip, canceled_by: none }
+      kept.phase(date) == kept.phase(other_date) and every camp_id: Text, night: Date {
+        if kept.holds(camp_id, night) { (night >= date) == (night >= other_date) }
       }
     }
   }
