@@ -11,7 +11,7 @@
 4. A chain is saved whole or not at all. If any camp was just taken, none of it is saved. A trip that was being changed or rerouted keeps the camps that it had, and one that was being restored stays canceled.
 5. The chain that's offered has the shortest longest day of all the free chains that include any camps the leader has picked. For a reroute, that's the longest day still to come.
 6. No trip is given a camp that's too small for its group, or one that's closed that night, whether it's reserved, changed, rerouted or restored.
-7. Nothing that a trip is counting on is changed under it. While a camp is reserved, it can't be removed, moved, or made too small for the group, and the put-in and take-out stay at their miles until every trip is off the river. A change of time zone never changes the date for a trip that's on the river.
+7. Nothing that a trip is counting on is changed under it. While a camp is reserved, it can't be removed, moved, or made too small for the group, and the put-in and take-out stay at their miles until every trip is off the river. A change of time zone never changes the date for a trip that's on the river, or that would be if it were restored.
 8. Nobody reserves a launch date that has passed. After its launch day, a trip's camps, dates and limit change only by a reroute, which never changes a night that has passed, the launch date, the group size or the leader.
 9. Only managers change the river, its camps and their closures.
 10. Only a trip's leader or a manager can change it, cancel it, restore it, or read or write its notes. Nobody reserves in someone else's name, and a trip keeps its leader.
@@ -43,7 +43,7 @@
 - Reserve saves only what the planner's fields say. It's refused while one of them is blank or can't be read, or while the offer for them is still on its way.
 - If the offer changes while a leader is looking at it, their first press of Reserve only tells them so. That includes its date, which moves on at midnight if they haven't entered one.
 - While a trip's dates, group size, limit or camps differ from when someone pressed Change, no press of theirs saves, even after a reload. The screen shows those four as they are now, with "Start from the trip as it is now", which fills in the fields and clears the picks. A new name for the trip or a camp, a note, and a change that has been undone don't count. An old bookmark, which doesn't say how the trip was, has to be started again too.
-- Dates are the river's, in the time zone that a manager sets. A new zone is refused if it would change today's date while a trip is on the river on either date, and can be set at an hour when the two zones agree, or by way of a third if they never do. With nobody on the river it can put the date back or forward, and every rule then goes by the new date.
+- Dates are the river's, in the time zone that a manager sets. A new zone is refused if it would change today's date while a trip is on the river on either date, and can be set at an hour when the two zones agree, or by way of a third if they never do. A canceled trip counts as if it weren't canceled, even if its camps have gone, and the refusal says so. It blocks nothing else. With no such trip, a zone can put the date back or forward, and every rule then goes by the new date.
 - A trip can launch today, or less than three years ahead.
 - A trip has 1 to 30 nights and up to 200 people. Miles go to one decimal place.
 - A river has up to 300 camps, each with its own name, strictly between the put-in and the take-out. Names are the same if they differ only in case, extra spaces, invisible marks or the curl of an apostrophe.

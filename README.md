@@ -48,7 +48,7 @@ That a good change, cancellation, reroute or restore is accepted is only tested,
 
 ### The river and its camps
 - **No change takes away what a trip is counting on.** Its put-in and take-out stay at their miles until it's off the river. Each camp that's still to come stays listed, at its mile and big enough. That camp can be closed, and the trip is then warned of just those nights.
-- **A change of time zone leaves a trip as far along as it was, unless it's canceled.** A canceled trip goes by the new date, even once it's restored.
+- **A change of time zone leaves every trip as far along as it was,** including a canceled one, as it would be if it were restored. That a harmless change of zone is accepted is only tested.
 - **Closing a camp closes just the nights that were asked for.** Reopening lifts just the closure that was chosen, and removing a camp reopens no other. That a good closure is accepted is only tested.
 
 ### People

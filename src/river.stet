@@ -48,14 +48,21 @@ export mutation save(_: Staff, edit db: State, now: Now, change: Edit<Settings?>
 }
 
 // A new time zone can put today's date back or forward. A trip would then launch for a second time,
-// or lose the camp that it has tonight.
+// or lose the camp that it has tonight. So would a canceled one, once it was restored.
 fn check_date_can_move(db: State, today: time.Date, new_today: time.Date) {
-  if new_today != today and db.trips_between(today, new_today).first() is some((_, trip)) {
-    fail calls.invalid(
-      "It's {short_date(new_today)} there, which would change the date for “{trip.name}” on the river. Try again at an hour when both zones have the same date.",
-      field: "time_zone",
-    )
+  if new_today == today { return }
+  in_the_way = db.trips_between(today, new_today)
+  (_, trip) = in_the_way.min_by(((_, it)) => it.canceled_by is not none) else return
+  which = if trip.canceled_by is none {
+    " on the river."
+  } else {
+    ". That trip is canceled, but could be restored."
   }
+
+  fail calls.invalid(
+    "It's {short_date(new_today)} there, which would change the date for “{trip.name}”{which} Try again at an hour when both zones have the same date.",
+    field: "time_zone",
+  )
 }
 
 fn check_ends_can_move(db: State, moved: state.River, today: time.Date) {

@@ -150,11 +150,23 @@ test "the time zone can change today's date if no trip is on the river on either
     manager = open_outfit()
     _ = reserve(manager, "Gone", 1, ["Cedar"])
     _ = reserve(manager, "To come", 5, ["Cedar"])
-    manager.send(Server.trips.cancel(terms_of(manager, reserve(manager, "Off", 3, ["Cedar"]))))
+    manager.send(Server.trips.cancel(terms_of(manager, reserve(manager, "Off", 6, ["Cedar"]))))
     wait(54h)  // It's now 08:00 on March 3 in Denver, and March 4 in Auckland.
     for (time_zone, day) in [("Pacific/Auckland", 4), ("America/Denver", 3)] {
       save_river(manager, Settings { ..test_river, time_zone })
       expect manager.send(Server.river.overview()).today.day == day
     }
+  })
+}
+
+test "a canceled trip stops a zone that would bring it back, but not a move of the take-out" {
+  play(() => {
+    manager = open_outfit()
+    manager.send(Server.trips.cancel(terms_of(manager, reserve(manager, "Off", 1, ["Cedar"]))))
+    save_river(manager, with_take_out(45))
+    wait(47h)  // It's now 01:00 on March 3 in Denver, and still its take-out day in Honolulu.
+    expect save_river(manager, Settings { ..test_river, time_zone: "Pacific/Honolulu" }) fails e
+      and e.field == "time_zone"
+      and e.message.contains("“Off”. That trip is canceled")
   })
 }

@@ -107,7 +107,7 @@ pub State is saved_state.Stored {
     proved require kept_ends
 
     kept_today = tx.keeps_rule(
-      "today's date doesn't change while a trip is on the river",
+      "today's date doesn't change while a trip is on the river, or would be if it were restored",
       new_today == today or after.trips_between(today, new_today).is_empty(),
     )
     proved require kept_today

@@ -163,12 +163,15 @@ test "nor do they move in a change of time zone that puts a trip back on the riv
   }
 }
 
-test "today's date doesn't change while a trip is on the river" {
+test "today's date doesn't change while a trip is on the river, or would be if it were restored" {
+  is_canceled = each(false, true)
+
   // It's noon on March 10 in UTC, and already March 11 in Auckland. Each trip has one night.
   for (day, is_allowed) in [(8, true), (9, false), (10, false), (11, false), (12, true)] {
     var in_utc = State {}
     in_utc.river = test_river
-    in_utc.trips.insert("trip", overnight("ann", day))
+    trip = overnight("ann", day)
+    in_utc.trips.insert("trip", if is_canceled { canceled(trip) } else { trip })
     var in_auckland = copy in_utc
     in_auckland.river = River { ..test_river, time_zone: "Pacific/Auckland" }
     for (before, after) in [(copy in_utc, copy in_auckland), (in_auckland, in_utc)] {

@@ -76,6 +76,11 @@ pub spec fn Trip.needs_river(self, from: Date) -> Bool {
   @canceled_by is none and from.day_number() <= @last_day()
 }
 
+// Whether any of these dates is one of its days on the river, even if it's canceled.
+spec fn Trip.overlaps(self, first: Date, last: Date) -> Bool {
+  @booking.request.launch <= last and first.day_number() <= @last_day()
+}
+
 // Whether the trip has this camp on this night.
 pub spec fn Trip.holds(self, camp_id: Str, night: Date) -> Bool {
   @canceled_by is none and @booking.sleeps_at(camp_id, night)
@@ -189,25 +194,20 @@ pub fn State.trips_from(self, date: Date) -> List<(Text, Trip)> {
   @trips.all_by(it => it.take_out_day).from(date.day_number()).to_list()
 }
 
-// The trips that haven't been canceled, and are on the river on either of these dates or between
-// them, by id.
+// The trips that are on the river on either of these dates or between them, or would be if they
+// were restored, by id. The indexes leave out canceled trips, so this goes through the whole book.
 pub fn State.trips_between(self, date: Date, other_date: Date) -> List<(Text, Trip)> {
   spec first = min(date, other_date)
   spec last = max(date, other_date)
-  claim every (id, trip) in result {
-    @trips.row(id) == trip and trip.needs_river(first) and trip.booking.request.launch <= last
-  }
-
+  claim every (id, trip) in result { @trips.row(id) == trip and trip.overlaps(first, last) }
   claim every id: Text {
-    if @trips.row(id) is some(trip)
-        and trip.needs_river(first)
-        and trip.booking.request.launch <= last {
-      result.has((id, trip))
-    }
+    if @trips.row(id) is some(trip) and trip.overlaps(first, last) { result.has((id, trip)) }
   }
 
-  @trips_from(min(date, other_date))
-    .filter(((_, trip)) => trip.booking.request.launch <= max(date, other_date))
+  @trips.all().to_list().filter(((_, trip)) => {
+    request = trip.booking.request
+    request.launch <= max(date, other_date) and request.take_out_date() >= min(date, other_date)
+  })
 }
 
 // The trips that stay at a camp on this night or later, by id.
