@@ -10,9 +10,9 @@ Leaders can also compare nearby launch dates, insist on a favorite camp, change,
 
 ## Starting it
 
-    ADMIN_EMAIL=you@example.com ADMIN_PASSWORD=a-long-password stet run --watch
+    ADMIN_EMAIL=you@example.com ADMIN_PASSWORD=a-long-password stet run
 
-Open http://127.0.0.1:8081, sign in, and set up your river. There's a sample one to try, which is best kept out of your real data. Everyone else joins by an invitation from People, and `stet run` prints that mail. It needs Node 22.15 or later.
+Open http://127.0.0.1:8080, sign in, and set up your river. There's a sample one to try, which is best kept out of your real data. Everyone else joins by an invitation from People, and `stet run` prints that mail. It needs Node 22.15 or later.
 
 An invitation ends if its sender is disabled, or is given a role that couldn't send it. **One that was sent before the book kept senders is the exception.** It reads just "invited" under People, and nobody's disabling or demotion ends it, until it's sent again or its role is set. So after upgrading, look through those, and send each again or delete it.
 
@@ -75,12 +75,14 @@ That a good change, cancellation, reroute or restore is accepted is only tested,
 - That two camps' names don't read the same. The proofs go by a camp's id, so they can't tell if one beach is listed under two names.
 - Everything on the page, including the chart, whose marks the tests read back by their positions, and the nights that a reroute's offer marks as changed.
 - That a printout has every day and all of the notes, and no buttons or fields. The tests can't see the browser's print dialog open, or where the sheets break, which was looked at by hand in Chromium.
+- That the command under "Starting it" prints an invitation whose link opens in Chromium. That's skipped if port 8080 or 8081 is in use.
 - The largest river, of 300 camps, on the built server. A plan for 30 nights took about 0.1 s there, and a trip that long is canceled and restored. The longest reroute on that river is tried in a scene, since it needs a day to pass.
 
 ## Finding your way
 - src/ is the server. Start with state.stet for the data, rules.stet for how it may change, access.stet for who may do what, and chain.stet for the search. offers.stet says what the planner has to answer, and planner_proof.stet and privacy.stet are only for proofs.
 - share/ has the types that both sides use, such as Booking. site/ is the page, which starts in site/src/app.stet.
 - src/old_book/, src/book_before_reroutes/ and src/book_before_restoring/ are small books from before there were senders, reroutes and restores, which the tests open.
+- To have the open page take each edit, run `SMTP=log SITE_URL=http://127.0.0.1:8081 stet run --watch`. The page is then only on port 8081, and those settings make a mail's link lead there.
 - After changing a saved type, run `stet accept`.
 
 The page uses Stet's look, data tables, dialogs, toasts, tooltips and combobox. The chart is drawn by hand, since there's no part for one. It leaves out extra/zoomable, which would zoom the dates and the camps' names out of view, and scrolls under them instead. A night's camp is picked from a plain select and not from widgets/menus, since its options need no markup. "Ahead" and "Past" filter one table, so they're buttons and not widgets/tabs. Invitations that have ended are listed above the form that sends them again, and not in a toast, which holds no list and would follow someone to other screens.
