@@ -1,8 +1,7 @@
 # Notes
 
 ## Open questions
-- **Should a trip be restored to a camp that's closed on a night still to come?** Rule 6 says no, so it's refused, even if the camp was already closed when the trip was canceled. A canceled trip can't be rerouted either, so for one that's on the river a manager has to reopen the camp, restore the trip, close the camp again and then reroute.
-- **Is a reroute's offer still good after its trip has been canceled and restored?** It's taken to be, if its camps are still free, since by rule 16 nothing is left of the cancellation. Refusing it would need each trip to keep a count of those.
+- **Should Reroute stop every press after someone else's reroute, as Change does?** The ticket only names Change, but rule 17 covers both. So Reroute lists what the other manager changed and stops one press, and a second then saves.
 
 ## Rules that must always hold
 1. A trip always moves downstream, from the put-in through its camps to the take-out.
@@ -50,6 +49,8 @@
 - A leader can change or cancel until midnight on launch day, with no cut-off hour, and a manager can cancel through take-out day. Canceling frees the camps at once. The trip leaves the chart, but stays in the list.
 - A canceled trip can be restored by whoever could cancel it today if it weren't: its leader through launch day, and a manager through take-out day. It doesn't matter who canceled it, or when. Restoring isn't a reroute, and adds no record.
 - Restore is shown even if the camps have gone, and a press then says why it's refused. That's if another trip has one of its camps on the same night, even one that has passed, if the put-in or take-out has moved, or if a camp that's still to come has been removed, moved, made too small or closed that night. A new name doesn't matter, and nor does what else has become of a camp whose night has passed.
+- A camp that's closed on a night still to come stops a restore, even if it was closed before the trip was canceled. For a trip that's on the river, a manager then has to reopen the camp, restore the trip, close the camp again and reroute.
+- A reroute's offer is good again once its trip has been canceled and restored, if its camps are still free.
 - A trip's name and notes can be edited at any time. Unsaved notes aren't kept on the device, so the page asks before someone leaves them.
 - A trip's printout has its private notes, if the person who prints it may read them, since guides carry it on the river.
 - A camp can be closed while it's reserved. The trip keeps that night, and shows a warning until it's changed or rerouted, the camp is reopened or the night has passed.

@@ -30,7 +30,7 @@ If someone has picked camps, an offer and the nearby dates' figures are only abo
 - **Picks are said to be in the way only if clearing them would help, and the river is never blamed for them.** "No chain" and "the gentlest free chain" are true of all the free chains. If the picks are blamed, the limits with them and without them are each the least that would do. That goes for a reroute too.
 - **A reroute's offer keeps the nights that have passed, and goes on by free camps where the trip hasn't slept.** No other has a shorter longest day still to come. With no offer the server's reason is true, and a limit that's suggested is the least that would do for the whole trip.
 
-Ties, the camps to swap in, which nearby dates are shown, and who may ask to change or reroute a trip are only tested.
+Which reason is given when several are true, ties, the camps to swap in, which nearby dates are shown, and who may ask to change or reroute a trip are only tested.
 
 ### Trips
 Reserving, changing, canceling, renaming, rerouting and restoring each touch only their own trip, and save nothing if they're refused.
@@ -38,7 +38,7 @@ Reserving, changing, canceling, renaming, rerouting and restoring each touch onl
 - **Every day of a trip goes downstream and is within its limit,** including the first and the last.
 - **No change puts two trips in one camp on one night.** The store also checks that at each save and each start.
 - **A chain is saved whole or not at all.** Reserving is accepted exactly when the launch date is allowed, the route matches the river's list and every camp is free. A change is refused unless the same is true of its new chain. A date that has passed is never allowed, but the limit of three years ahead is only tested.
-- **Reserving, changing and canceling save just what was sent,** and renaming touches only the name. That a screen which is out of date can't undo someone else's change isn't proved.
+- **Reserving, changing and canceling save just what was sent,** and renaming touches only the name. A change is refused unless the trip has the dates, group, limit and camps that the page says it has seen. That the page only says so of the trip that someone started from is only tested.
 - **After launch day only a manager changes a trip's route, and each such reroute adds a record** with that manager and date. No record is edited or removed. That the record has the right name and lists the right changes is only tested.
 - **A reroute saves the route that was sent.** It's refused unless its camps to come are free, it's for today, and the trip hasn't been rerouted since. That it keeps the launch date, the group and the nights that have passed is checked on every call, by a comparison that's only tested.
 - **A restore takes the cancellation off, and changes nothing else.** A trip's leader may do it through launch day, a manager through take-out day, and nobody else. It's refused unless the put-in and take-out are where they were, no other trip has one of its camps on the same night, and each camp that's still to come is free and at its mile.
@@ -59,7 +59,7 @@ That a good change, cancellation, reroute or restore is accepted is only tested,
 
 ### Where the proofs stop
 - They're about the server. What the page sends, and how it words an answer, are only tested.
-- They take today's date on the river as given. Working it out from the time zone is only tested, and they trust the server's clock not to go back. With nobody on the river, a manager who changes the zone can put it back to a day that had passed.
+- They take today's date on the river as given. Working it out from the time zone is only tested, and they trust the server's clock not to go back. With no trip on the river, even a canceled one, a manager who changes the zone can put it back to a day that had passed.
 - They show that every change keeps the rules in src/rules.stet, apart from that last check on invitations. That those rules refuse what they should, and which roles count as a manager, are only tested.
 - They say nothing of a call that panics, which saves nothing, or of how long a reply takes.
 - They're about this build's changes, starting from an empty book. Rows that another release saved are only checked by their types, and for two trips in one camp.
@@ -72,6 +72,8 @@ That a good change, cancellation, reroute or restore is accepted is only tested,
 - That a reservation is saved once, through races, lost replies, crashes and restarts, and a reroute or a restore through races, lost replies and a restart.
 - That a stranger sees nothing on any route, and that the server refuses whatever the page hides.
 - That a press of Reserve, or of a reroute's button, saves just what the planner's fields say, and only an offer that the leader has read.
+- That no press of Change saves while the trip differs from when it was opened, and that Reroute first shows anyone else's reroute, through typing, picks, reloads and Back.
+- That no screen cuts off a line from 360 pixels wide, with the longest names, apart from the camps' names on the chart.
 - That two camps' names don't read the same. The proofs go by a camp's id, so they can't tell if one beach is listed under two names.
 - Everything on the page, including the chart, whose marks the tests read back by their positions, and the nights that a reroute's offer marks as changed.
 - That a printout has every day and all of the notes, and no buttons or fields. The tests can't see the browser's print dialog open, or where the sheets break, which was looked at by hand in Chromium.

@@ -1,5 +1,7 @@
 # Reviews
 
+Bugs 1 to 4 below have since been fixed, and so has the gap about time zones. The owner has left the other gaps as they are.
+
 ## January 9, 2027, after "Restore a canceled trip"
 Two bugs were found, both on the planner's screen, and neither in restoring. The cases below start as the ticket's do: it's March 1 on the sample river, Mo is a manager, and Ann's trip Scouts has 16 people, a limit of 22 miles and 4 nights from March 2.
 
