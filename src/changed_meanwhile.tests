@@ -141,6 +141,23 @@ test "with no offer the change is shown too, and starting again clears her picks
   })
 }
 
+test "typing while the fresh start is on its way doesn't keep the old group size" {
+  play(() => {
+    outfit = open_sample()
+    tab = open_change(outfit)
+    change_as_mo(outfit, it => it.people = 15)
+    catch_up()
+    tab.set_network(:lost_request(3), only: "/planner/plan")
+    tab.click(start_again)
+    tab.type("Launch date", "2027-03-03")
+    tab.click(save_change)
+    wait(30s)
+    tab.click(save_change)
+    expect outfit.trip().booking.request
+      == Request { launch: march(3), people: 15, nights: 4, daily_limit: 22 }
+  })
+}
+
 test "an old bookmark, which doesn't say how the trip was, saves once she has started again" {
   play(() => {
     outfit = open_sample()

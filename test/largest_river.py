@@ -91,6 +91,14 @@ def cancel_and_restore():
     assert must("trips/one", id=trip["id"]) == trip
 
 
+def open_the_longest_address():
+    """Change keeps a trip's camps in its address, and has them again if they're all picked."""
+    trip = must("trips/list", is_past=False)[0]
+    ids = [stop["camp_id"] for stop in trip["booking"]["route"]["stops"]]
+    query = f"trip={trip['id']}&nights=30&was={LAUNCH}_20_20.0_{'_'.join(ids)}&camps={'%2C'.join(ids)}"
+    assert browser.open(f"{URL}/plan?{query}", timeout=30).status == 200
+
+
 def check_no_camp_is_shared():
     nights = []
     for trip in must("chart/between", first=str(LAUNCH), days=33)["trips"]:
@@ -109,6 +117,7 @@ try:
     pick_badly()
     fill_the_book()
     cancel_and_restore()
+    open_the_longest_address()
     check_no_camp_is_shared()
 finally:
     server.terminate()
