@@ -1,7 +1,7 @@
 # Notes
 
 ## Open questions
-- **Should Reroute stop every press after someone else's reroute, as Change does?** The ticket only names Change, but rule 17 covers both. So Reroute lists what the other manager changed and stops one press, and a second then saves.
+None.
 
 ## Rules that must always hold
 1. A trip always moves downstream, from the put-in through its camps to the take-out.
