@@ -4,6 +4,7 @@ import random
 import test_tabs { BrowserTab, css }
 import server/scenarios { wait }
 import ../share/booking { Booking, Request }
+import ../share/measures
 import ./camps { edit_camp }
 import ./main { play }
 import ./notes
@@ -11,6 +12,7 @@ import ./people { invited }
 import ./planner { Inquiry }
 import ./planner_page { camps_shown }
 import ./rerouting { made_up_offer }
+import ./restoring { cancel, restore }
 import ./test_outfit { camp_named, march }
 import ./test_scouts { Outfit, camps_of, open_sample, wait_until_march }
 import ./trips { terms_of }
@@ -123,6 +125,21 @@ test "nor does a new name for a camp that she's giving up, or a change that has 
     catch_up()
     tab.click(save_change)
     expect outfit.trip().booking.request.nights == 5
+  })
+}
+
+test "nor does canceling and restoring the trip" {
+  play(() => {
+    outfit = open_sample()
+    tab = open_change(outfit)
+    tab.type("Launch date", "2027-03-03")
+    cancel(outfit.mo, outfit.scouts)
+    catch_up()
+    expect tab.texts(css("h1")) == ["This trip has been canceled."]
+    expect restore(outfit.mo, outfit.scouts) == "Restored"
+    tab.reload()
+    tab.click(save_change)
+    expect outfit.trip().booking.request.launch == march(3)
   })
 }
 
@@ -297,5 +314,36 @@ test "a manager is shown another's reroute before replacing it, even after typin
 
     // While the trip's page is on its way, his own reroute isn't taken for another's.
     expect tab.is_visible("Reroute Scouts") and not tab.screen().contains("mo rerouted")
+  })
+}
+
+test "each reroute of another manager's stops one press" {
+  play(() => {
+    (outfit, (meg, _)) = (open_sample(), invited("meg", :manager))
+    wait_until_march(outfit.mo, 5)
+    tab = outfit.mo.open_tab("/trips/{outfit.scouts}")
+    tab.click("Reroute")
+    tab.type(miles_field, "23")
+    for daily_limit in [25, 26] {
+      megs = made_up_offer(outfit, kept: 3, ["Cottonwood"], measures.Miles(daily_limit))
+      expect rerouting.save(meg, megs) == "Saved"
+      catch_up()
+      tab.click("Save this route")
+      expect outfit.trip().booking == megs.booking
+      expect tab.is_visible(
+        "This trip has just been rerouted. Read the new offer, and press again."
+      )
+    }
+
+    expect tab.texts(css(".reroutes li")) == [
+      "Moved the night of Fri, Mar 5 from Miner's Cabin to Cottonwood",
+      "Changed the daily limit from 22.0 to 25.0 miles",
+      "Changed the daily limit from 25.0 to 26.0 miles",
+    ]
+
+    tab.click("Save this route")
+    trip = outfit.trip()
+    expect camps_of(trip.booking)[3] == "Miner's Cabin" and trip.booking.request.daily_limit == 23
+    expect trip.reroutes.size == 3
   })
 }

@@ -2,9 +2,10 @@
 // 27.5 and 33, and the take-out is at 40.
 import test_tabs { BrowserTab, css }
 import server/scenarios { becomes_true, wait }
-import ./account { joined }
+import ./account { joined, signed_in }
 import ./chart { marks_on }
 import ./main { play }
+import ./restoring { cancel }
 import ./test_outfit { camp_named, open_outfit, reserve, trip_names }
 import ./test_scouts
 
@@ -34,6 +35,25 @@ test "a leader describes a trip, and reserves the chain that's offered" {
     tab.click(reserve_button)
     expect tab.is_visible("Mar 10 – Mar 12, 2027 · led by ann")
     expect camps_shown(tab) == ["Birch", "Elm"]
+  })
+}
+
+test "README.md's example gives the same trip on any date" {
+  set_time_limit(2m)
+  play(() => {
+    wait(each(0h, 20h, 305 * 24h))
+    tab = signed_in("admin").open_tab("/")
+    tab.click("Try a sample river")
+    tab.click("Plan")
+    tab.type("People, with guides", "16")
+    tab.type("Nights", "4")
+    tab.type("Longest day, in miles", "22")
+    expect camps_shown(tab) == ["Big Pine", "Otter Bar", "Survivor's Beach", "Miner's Cabin"]
+    expect tab.texts(css(".miles")) == ["16.4 mi", "18.8 mi", "19.4 mi", "16.3 mi", "13.1 mi"]
+    tab.type("Trip name", "Scouts")
+    tab.click("Reserve 4 nights for 16 people")
+    tab.click("River")
+    expect tab.texts(css(".legend strong")) == ["Scouts"] and tab.count(css(".night")) == 4
   })
 }
 
@@ -122,6 +142,46 @@ test "nor is one that moved to the next day at midnight" {
     expect tab.value("Launch date") == "2027-03-02"
     tab.click(reserve_button)
     expect trip_names(manager).is_empty()
+  })
+}
+
+test "nor is one that comes back after a refusal left no offer" {
+  play(() => {
+    manager = open_outfit()
+    tab = joined("ann").open_tab("/plan?launch=2027-03-10&people=8&nights=2&miles=14.5")
+    tab.type("Trip name", "Ann's")
+    tab.set_network(:late_request(2s))
+    tab.click(reserve_button)
+    in_the_way = reserve(manager, "First", 10, ["Birch"])
+    wait(10s)
+    expect tab.is_visible("No chain keeps every day within 14.5 miles")
+    cancel(manager, in_the_way)
+    wait(20s)
+    tab.click(reserve_button)
+    expect tab.is_visible("The offer has changed since you asked for it. Read it, and press again.")
+    tab.click(reserve_button)
+    expect trip_names(manager) == ["First", "Ann's"]
+  })
+}
+
+test "nor is one for another date, which changed while an earlier press was being refused" {
+  play(() => {
+    manager = open_outfit()
+    tab = joined("ann").open_tab(two_nights)
+    tab.type("Trip name", "Ann's")
+    tab.set_network(:late_request(20s), only: "/trips/reserve")
+    tab.click(reserve_button)
+    _ = reserve(manager, "First", 10, ["Birch"])
+    expect becomes_true(5s, () => camps_shown(tab) == ["Cedar", "Elm"])
+    tab.click(css(".week small", text: "Sat, Mar 13"))
+    expect becomes_true(5s, () => tab.is_visible("Launch · Sat, Mar 13"))
+    expect camps_shown(tab) == ["Birch", "Elm"]
+    _ = reserve(manager, "Second", 13, ["Birch"])
+    expect becomes_true(5s, () => camps_shown(tab) == ["Cedar", "Elm"])
+    wait(40s)
+    tab.click(reserve_button)
+    expect camps_shown(tab) == ["Cedar", "Elm"] and trip_names(manager) == ["First", "Second"]
+    expect tab.has_text(css("body"), "has changed since")
   })
 }
 

@@ -7,6 +7,7 @@ import ./chart { marks_on }
 import ./closures { close_camp }
 import ./main { play }
 import ./planner_page { camps_shown, is_save_in_view }
+import ./restoring { cancel }
 import ./test_outfit { camp_named, march }
 import ./test_scouts {
   Outfit, camps_of, open_sample, play_on_the_older_book, reserve_at, scouts_camps, wait_until_march,
@@ -18,7 +19,7 @@ with scenarios, test_tabs
 const nights = "Nights still to come"
 const save = "Save this route"
 
-fn open_reroute(outfit: Outfit, day: Int) -> BrowserTab {
+pub fn open_reroute(outfit: Outfit, day: Int) -> BrowserTab {
   wait_until_march(outfit.mo, day)
   tab = outfit.mo.open_tab("/trips/{outfit.scouts}")
   tab.click("Reroute")
@@ -165,6 +166,29 @@ test "an offer isn't saved once its camp is taken, or after midnight" {
     tab.click(save)
     expect tab.has_text(css("#reserve"), "Mar 5 on the river")
     expect camps_of(outfit.trip().booking) == scouts_camps and outfit.trip().reroutes.is_empty()
+  })
+}
+
+test "an offer that comes back after a refusal left none has to be read again" {
+  set_time_limit(2m)
+  play(() => {
+    outfit = open_sample()
+    tab = open_reroute(outfit, day: 5)
+    tab.type("Longest day, in miles", "23")
+    tab.type("Pick a camp for night 4", camp_named(outfit.mo, "Cottonwood").id)
+    tab.set_network(:late_request(2s))
+    tab.click(save)
+    in_the_way = reserve_at(outfit.bo, "Anglers", march(5), ["Cottonwood"], daily_limit: 80)
+    wait(10s)
+    expect tab.is_visible("The camp that you picked for Fri, Mar 5 can't be had")
+    cancel(outfit.bo, in_the_way)
+    wait(20s)
+    tab.click(save)
+    expect tab.is_visible(
+      "The free camps have changed since you asked. Read the new offer, and press again."
+    )
+    tab.click(save)
+    expect camps_of(outfit.trip().booking)[3] == "Cottonwood"
   })
 }
 

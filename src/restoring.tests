@@ -12,7 +12,7 @@ import ./rerouting
 import ./river { Settings, save_river }
 import ./test_outfit { camp_named, march, trip_names }
 import ./test_scouts {
-  Outfit, camps_of, open_sample, play_on_saved_sample, reserve_at, wait_until_march,
+  Outfit, camps_of, open_sample, play_on_saved_sample, reserve_at, scouts_camps, wait_until_march,
 }
 import ./trips { terms_of }
 
@@ -114,6 +114,20 @@ test "a camp that was closed before the trip was canceled has to be reopened fir
     closure = copy mo.send(Server.closures.ahead())[0]
     mo.send(Server.closures.reopen(closure.camp_id, closure.id))
     expect restore(ann, scouts) == "Restored"
+  })
+}
+
+test "a camp that's both taken and closed is first said to be taken, by its new name" {
+  play(() => {
+    Outfit { mo, ann, bo, scouts } = open_sample()
+    cancel(ann, scouts)
+    anglers = reserve_at(bo, "Anglers", march(2), scouts_camps)
+    edit_camp(mo, "Big Pine", camp => camp.name = "Tall Pine")
+    close_camp(mo, "Tall Pine", 2, 2)
+    expect restore(ann, scouts)
+      == "Tall Pine has since been taken for Mar 2 by “Anglers”. Nothing was saved."
+    cancel(bo, anglers)
+    expect restore(ann, scouts) == "Tall Pine is closed on Mar 2 (Fire). Nothing was saved."
   })
 }
 
@@ -225,5 +239,16 @@ test "a canceled trip that's weeks off doesn't stand in a time zone's way" {
     wait(47h)
     cancel(mo, scouts)
     expect set_zone(mo, "Pacific/Honolulu") == "Set"
+  })
+}
+
+test "of two trips in a time zone's way, the one that isn't canceled is named" {
+  play(() => {
+    Outfit { mo, ann, bo, scouts } = open_sample()
+    cancel(ann, scouts)
+    _ = reserve_at(bo, "Anglers", march(2), scouts_camps)
+    wait(47h)  // It's now 01:00 on March 3 in Denver, and still March 2 in Honolulu.
+    expect set_zone(mo, "Pacific/Honolulu")
+      == "It's Mar 2 there, which would change the date for “Anglers” on the river. Try again at an hour when both zones have the same date."
   })
 }

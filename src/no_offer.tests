@@ -1,11 +1,14 @@
-// What the screens say when there's no offer, and camps have been picked.
+// What the screens say when there's no offer.
 import test_tabs { BrowserTab, css }
-import server/scenarios
+import server/scenarios { wait }
+import ./camps
 import ./changed_meanwhile { open_change }
+import ./closures { close_camp }
 import ./main { play }
 import ./planner_page { camps_shown }
+import ./reroute_page { open_reroute }
 import ./test_outfit { camp_named }
-import ./test_scouts { open_sample, wait_until_march }
+import ./test_scouts { open_sample }
 
 with scenarios, test_tabs
 
@@ -18,6 +21,31 @@ fn keep_scouts_camps(nights: Int, miles: Int) -> BrowserTab {
 }
 
 fn reason(tab: BrowserTab) -> List<Text> { tab.texts(css(".no-offer :is(h2, p, button)")) }
+
+test "a night with no free camp is named, with advice that suits the screen" {
+  play(() => {
+    outfit = open_sample()
+    big_enough = outfit.mo.send(Server.camps.list()).filter(it => it.camp.capacity >= 16)
+    expect big_enough.size == 14
+    for listed in big_enough { close_camp(outfit.mo, listed.camp.name, 5, 5) }
+    heading = "No camp for 16 people is free on Fri, Mar 5"
+    tab = open_change(outfit)
+    expect reason(tab) == [heading, "Try another date, or a smaller group."]
+    tab.close()
+    expect reason(open_reroute(outfit, day: 3)) == [heading, "Try taking out before that night."]
+  })
+}
+
+test "a reroute of too many nights isn't told to try another date" {
+  play(() => {
+    tab = open_reroute(open_sample(), day: 3)
+    tab.type("Nights still to come", "12")
+    expect reason(tab) == [
+      "There aren't enough free camps for 12 nights",
+      "Each night's camp has to be downstream of the last. Try fewer nights.",
+    ]
+  })
+}
 
 test "picks that leave no chain are blamed, with the limit that would do without them" {
   play(() => {
@@ -75,9 +103,7 @@ test "picks aren't blamed if clearing them wouldn't help" {
 test "a reroute's pick is blamed too, and the limit counts the days already floated" {
   play(() => {
     outfit = open_sample()
-    wait_until_march(outfit.mo, 3)
-    tab = outfit.mo.open_tab("/trips/{outfit.scouts}")
-    tab.click("Reroute")
+    tab = open_reroute(outfit, day: 3)
     tab.type("Pick a camp for night 4", camp_named(outfit.mo, "Miner's Cabin").id)
     tab.type("Nights still to come", "6")
     expect reason(tab) == [
@@ -95,6 +121,28 @@ test "a reroute's pick is blamed too, and the limit counts the days already floa
       "Survivor's Beach",
       "Cottonwood",
       "Heron Island",
+    ]
+  })
+}
+
+test "a reroute's pick isn't blamed for a low limit, and is named if it can't be had" {
+  play(() => {
+    outfit = open_sample()
+    tab = open_reroute(outfit, day: 3)
+    tab.type("Pick a camp for night 4", camp_named(outfit.mo, "Miner's Cabin").id)
+    tab.type("Longest day, in miles", "18")
+    expect reason(tab) == [
+      "No chain keeps every day within 18.0 miles",
+      "The least limit for the whole trip is 19.4 miles, with or without your picks, counting the days already floated.",
+      "Allow 19.4 miles",
+    ]
+
+    tab.type("Longest day, in miles", each("18", "22"))
+    close_camp(outfit.mo, "Miner's Cabin", 5, 5)
+    wait(20s)
+    expect reason(tab) == [
+      "The camp that you picked for Fri, Mar 5 can't be had",
+      "It's taken, closed or too small, or the trip has stayed there. Clear your picks.",
     ]
   })
 }
