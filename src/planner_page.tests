@@ -193,7 +193,7 @@ test "a limit that can't be read isn't reserved as the one before it" {
     tab.type("Longest day, in miles", "12.25")
     tab.click(reserve_button)
     expect trip_names(manager).is_empty()
-    expect tab.is_visible(allowed_miles) and not tab.has_text(css("#reserve"), "isn't valid")
+    expect tab.is_visible(allowed_miles) and not tab.has_text(css("#save-offer"), "isn't valid")
     expect tab.bounding_box(css(".field-error")).height <= 1.0
   })
 }
@@ -295,7 +295,7 @@ test "a pick that's taken is explained, and the week shows the dates on which it
 // Whether the button that saves is in a window of 1280 by 800, before any scrolling.
 pub fn is_save_in_view(tab: BrowserTab) -> Bool {
   tab.resize(1280, 800)
-  button = tab.bounding_box(css("#reserve button"))
+  button = tab.bounding_box(css("#save-offer button"))
   tab.bounding_box(css("h1")).y > 0.0 and button.y > 0.0 and button.y + button.height <= 800.0
 }
 

@@ -138,7 +138,7 @@ test "nothing is saved if nothing would change, or a field can't be read" {
     outfit = open_sample()
     tab = open_reroute(outfit, day: 6)
     tab.click(save)
-    expect tab.value(nights) == "0" and tab.has_text(css("#reserve"), "Nothing would change")
+    expect tab.value(nights) == "0" and tab.has_text(css("#save-offer"), "Nothing would change")
     tab.type(nights, "1")
     expect camps_shown(tab)[4] == "Goodbye Bar"
       and tab.texts(css(".miles"))[4..] == ["8.1 mi", "5.0 mi"]
@@ -164,7 +164,7 @@ test "an offer isn't saved once its camp is taken, or after midnight" {
     expect tab.texts(css(".miles"))[2..] == ["19.4 mi", "19.8 mi", "9.6 mi"]
     wait(23h)
     tab.click(save)
-    expect tab.has_text(css("#reserve"), "Mar 5 on the river")
+    expect tab.has_text(css("#save-offer"), "Mar 5 on the river")
     expect camps_of(outfit.trip().booking) == scouts_camps and outfit.trip().reroutes.is_empty()
   })
 }

@@ -12,10 +12,11 @@ import ./changing { ChangedMeanwhile }
 import ./itinerary { Itinerary }
 import ./layout { Field, Shell }
 import ./picks { CampPicker, PicksInForce }
-import ./plan_outcome { NoOffer, ReserveForm }
+import ./plan_outcome { NoOffer }
 import ./request_fields { LimitField, NumberField, RequestFields }
 import ./river_chart { RiverChart }
 import ./river_screen { NoRiverYet }
+import ./saving { ChangeForm, ReserveForm }
 import ./words
 
 view PlanScreen(
@@ -31,27 +32,20 @@ view PlanScreen(
   live listed_camps = await Server.camps.list()
   live is_manager = await Server.account.is_staff()
   live offer: Booking? = if @answer?.outcome is some(:offer(booking)) { booking } else { none }
-  var last_read: Booking? = none
-  var just_saved: Booking? = none  // This screen stays until the trip's own has come.
+  live offers = saving.reading(
+    entered: inquiry(@launch, @people, @nights, @miles, trip, @camps),
+    answered: @answer?.inquiry,
+    offer: @offer,
+  )
   var trip_name = ""
   var highlighted: Text? = none
-  live has_changed = @answer?.replacing is some(current)
-    and was != changing.stamp(current.booking)
-    and @just_saved != current.booking
-
-  // A leader reads the answer to what they've just asked, but may miss a later change to it.
-  task note_first_offer {
-    restart on @answer?.inquiry
-
-    @last_read = @offer
-  }
 
   <title>"Plan a trip"</title>
   <main class="flow">
     if @answer is none { <NoRiverYet is_manager={@is_manager}/> }
     plan = @answer else return
     <Heading replacing={plan.replacing} on.keep={@camps = picks.of_route(value)}/>
-    if @has_changed and plan.replacing is some(changed) {
+    if plan.replacing is some(changed) and saving.has_changed(changed, was, @offers) {
       <ChangedMeanwhile trip={changed} was={was}/>
     }
 
@@ -59,7 +53,7 @@ view PlanScreen(
     <RequestFields key={was}>
       <Field
         label="Launch date"
-        form="reserve"
+        form={request_fields.form_id}
         required
         type="date"
         value={@launch else plan.request.launch}
@@ -91,17 +85,24 @@ view PlanScreen(
               <CampPicker night={night} swaps={plan.swaps[night]} picks={edit @camps}/>
             }
           </Itinerary>
-          <ReserveForm
-            booking={booking}
-            replacing={plan.replacing}
-            has_changed={@has_changed}
-            is_outdated={plan.inquiry != inquiry(@launch, @people, @nights, @miles, trip, @camps)}
-            is_unread={@offer != @last_read}
-            name={edit @trip_name}
-            on.save={@just_saved = value}
-            on.warn={@last_read = @offer}
-            key={(booking.request, plan.inquiry.picks, plan.replacing?.id, was)}
-          />
+          if plan.replacing is some(current) {
+            <ChangeForm
+              booking={booking}
+              offers={@offers}
+              trip={current}
+              was={was}
+              on.refuse={@offers.mark_read()}
+              key={(booking.request, plan.inquiry.picks, current.id, was)}
+            />
+          } else {
+            <ReserveForm
+              booking={booking}
+              offers={@offers}
+              name={edit @trip_name}
+              on.refuse={@offers.mark_read()}
+              key={(booking.request, plan.inquiry.picks)}
+            />
+          }
         </div>
       } else {
         <NoOffer

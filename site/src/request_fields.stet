@@ -1,5 +1,15 @@
 // The fields that say what an offer is for.
 
+// The fields name their form by this id. A screen has either an OfferForm or a HiddenForm.
+pub const form_id = "save-offer"
+
+pub view OfferForm(children: view(), ...form) {
+  <form id={form_id} class="save-bar" ...>children()</form>
+}
+
+// For when there's no offer. Without a form, a field would drop a bad entry as the person left it.
+pub view HiddenForm() { <form id={form_id} hidden on.submit={}></form> }
+
 // A field that can't be read keeps its last value, and so the last offer. These belong to the form
 // that saves the offer, so that such a field stops it. Enter in one of them doesn't send it.
 pub view RequestFields(children: view()) {
@@ -9,7 +19,7 @@ pub view RequestFields(children: view()) {
 // `allowed` shows under the field for as long as what's typed can't be used.
 pub view NumberField(label: Str, allowed: Str, ...input) {
   <div class="number-field">
-    <label>{label} <input form="reserve" required aria-description={allowed} .../></label>
+    <label>{label} <input form={form_id} required aria-description={allowed} .../></label>
     <small class="allowed danger" role="alert">{allowed}</small>
   </div>
 }

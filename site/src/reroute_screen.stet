@@ -1,7 +1,4 @@
 // Where a manager finds a new way on for a trip that's on the river, and saves it.
-import calls { Seen }
-import router
-import widgets/toasts
 import ../../share/booking { Booking, DailyLimit, max_nights }
 import ../../share/changes
 import ../../src/camps
@@ -14,6 +11,7 @@ import ./plan_outcome { NoOffer }
 import ./request_fields { LimitField, NumberField, RequestFields }
 import ./reroutes_panel { ReroutesPanel }
 import ./river_chart { RiverChart }
+import ./saving { RerouteForm }
 import ./words
 
 // `earlier` is how many reroutes the trip had when Reroute was pressed.
@@ -28,22 +26,18 @@ view RerouteScreen(
   live listed_camps = await Server.camps.list()
   live slept = @plan.trip.booking.stops_before(@plan.today).size
   live offer = offer_in(@plan)
-  var last_read: RerouteOffer? = none
+  live offers = saving.reading(
+    entered: inquiry(id, @nights, @miles, @camps),
+    answered: @plan.inquiry,
+    offer: @offer,
+  )
   var known_reroutes = earlier
-  var is_saved = false  // This screen stays until the trip's own has come.
   var highlighted: Text? = none
-
-  // A manager reads the answer to what they've just asked, but may miss a later change to it.
-  task note_first_offer {
-    restart on @plan.inquiry
-
-    @last_read = @offer
-  }
 
   <title>"Reroute {@plan.trip.name}"</title>
   <main class="flow">
     <Heading plan={@plan}/>
-    if @plan.trip.reroutes.size > earlier and not @is_saved {
+    if @plan.trip.reroutes.size > earlier and @offers.just_saved is none {
       <div class="alert warning" role="alert">
         "This trip has been rerouted as follows, and saving would replace that."
       </div>
@@ -72,12 +66,10 @@ view RerouteScreen(
           </Itinerary>
           <RerouteForm
             offer={offer}
-            last_read={@last_read}
-            known_reroutes={@known_reroutes}
-            is_outdated={@plan.inquiry != inquiry(id, @nights, @miles, @camps)}
-            on.save={@is_saved = true}
-            on.warn={
-              @last_read = @offer
+            offers={@offers}
+            known_reroutes={edit @known_reroutes}
+            on.refuse={
+              @offers.mark_read()
               @known_reroutes = @plan.trip.reroutes.size
             }
             key={@plan.inquiry}
@@ -177,57 +169,4 @@ view Fields(
     />
     <LimitField value={edit @typed_miles} on.input={on.miles(@typed_miles)}/>
   </RequestFields>
-}
-
-// As with Reserve, the first press after the offer has changed only says so, and calls `on.warn`.
-// So does the first since someone else's reroute, even for an offer that was asked for after it.
-view RerouteForm(
-  offer: RerouteOffer,
-  last_read: RerouteOffer?,
-  known_reroutes: Size,
-  is_outdated: Bool,
-  on.save,
-  on.warn,
-) {
-  // allow(unchecked-edit): deciding_on would forget what was read whenever there's no offer.
-  fn read_offer() -> Seen<RerouteOffer> {
-    if is_outdated {
-      fail calls.invalid("The offer for what you've entered hasn't come yet.")
-    }
-
-    if last_read != offer or known_reroutes != offer.earlier_reroutes {
-      why = what_changed(last_read, known_reroutes, offer)
-      on.warn()
-      fail calls.invalid("{why} Read the new offer, and press again.")
-    }
-
-    Seen.of(offer)
-  }
-
-  <form
-    id="reserve"
-    class="save-bar"
-    on.submit={
-      request_fields.check_fields(form)
-      await Server.trips.reroute(read_offer()) catch refusal {
-        // By now the screen has the offer that takes the refused one's place.
-        if refusal.code == "not_free" or refusal.code == "outdated" { await on.warn() }
-        fail refusal
-      }
-
-      await on.save()
-      toasts.show("The trip is rerouted.", kind: :success)
-      router.push("/trips/{offer.trip_id}")
-    }
-  >
-    <button class="primary" name="pressed" value="save">"Save this route"</button>
-  </form>
-}
-
-fn what_changed(last_read: RerouteOffer?, known_reroutes: Size, offer: RerouteOffer) -> Text {
-  match last_read {
-    _ if known_reroutes != offer.earlier_reroutes => "This trip has just been rerouted."
-    some(was) if was.date != offer.date => "It's now {words.day_name(offer.date)} on the river."
-    else => "The free camps have changed since you asked."
-  }
 }
