@@ -11,8 +11,8 @@ import ../../src/trips { Trip }
 import ./changing { ChangedMeanwhile }
 import ./itinerary { Itinerary }
 import ./layout { Field, Shell }
+import ./no_offer { NoOffer }
 import ./picks { CampPicker, PicksInForce }
-import ./plan_outcome { NoOffer }
 import ./request_fields { LimitField, NumberField, RequestFields }
 import ./river_chart { RiverChart }
 import ./river_screen { NoRiverYet }
@@ -107,10 +107,10 @@ view PlanScreen(
       } else {
         <NoOffer
           outcome={plan.outcome}
+          advice={no_offer.planning_advice(plan.outcome, plan.inquiry.picks)}
           people={plan.request.people}
           nights={plan.request.nights}
           daily_limit={plan.request.daily_limit}
-          has_picks={picks.has_any(plan.inquiry.picks)}
           on.allow={@miles = value}
           on.clear_picks={@camps = ""}
         />

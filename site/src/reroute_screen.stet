@@ -6,8 +6,8 @@ import ../../src/planner { RerouteInquiry, ReroutePlan }
 import ../../src/trips { RerouteOffer }
 import ./itinerary { Itinerary }
 import ./layout { Shell }
+import ./no_offer { NoOffer }
 import ./picks { CampPicker, PicksInForce }
-import ./plan_outcome { NoOffer }
 import ./request_fields { LimitField, NumberField, RequestFields }
 import ./reroutes_panel { ReroutesPanel }
 import ./river_chart { RiverChart }
@@ -78,11 +78,10 @@ view RerouteScreen(
       } else {
         <NoOffer
           outcome={@plan.outcome}
+          advice={no_offer.rerouting_advice(@plan.outcome, @plan.inquiry.picks)}
           people={@plan.trip.booking.request.people}
           nights={@plan.nights}
           daily_limit={@plan.daily_limit}
-          is_reroute={true}
-          has_picks={picks.has_any(@plan.inquiry.picks)}
           on.allow={@miles = value}
           on.clear_picks={@camps = ""}
         />
