@@ -2,11 +2,11 @@ import calls { Edit, Seen }
 import server/access_test { Customer }
 import server/scenarios { TestClient, anonymous, wait }
 import server/two_worlds
-import ./account { joined, signed_in }
+import ./account { signed_in }
 import ./camps
 import ./closures { close_camp }
 import ./main { play }
-import ./people { invited }
+import ./people { id_of, invited }
 import ./planner
 import ./river
 import ./test_outfit { booking_at, march, open_outfit, reserve }
@@ -42,7 +42,7 @@ test "each route keeps users apart" with scenarios {
 test "only staff can tell what a member's email address is" with scenarios {
   set_time_limit(5m)
   two_worlds.run(play_on_the_river, worlds => {
-    (admin, (bo, _)) = (signed_in("admin"), invited("bo"))
+    (admin, bo) = (signed_in("admin"), invited("bo"))
     _ = worlds.secretly_either(
       owner: admin,
       outsiders: [bo, anonymous()],
@@ -57,7 +57,7 @@ test "only staff can tell what a member's email address is" with scenarios {
 test "another leader can't tell whether a trip has notes" with scenarios {
   set_time_limit(5m)
   two_worlds.run(play_on_the_river, worlds => {
-    (ann, bo) = (joined("ann"), joined("bo"))
+    (ann, bo) = (invited("ann"), invited("bo"))
     id = reserve(ann, "Scouts", 10, ["Cedar"])
     _ = worlds.secretly(
       owner: ann,
@@ -78,7 +78,7 @@ test "a stranger can't tell whether there's a river, a camp, a closure or a trip
   // The stranger would try the members' real passwords there, which they're given with the scene.
   sign_in: List<Text> = ["POST /_calls/account/sign_in"]
   two_worlds.run(play, worlds => {
-    (admin, ann) = (signed_in("admin"), joined("ann"))
+    (admin, ann) = (signed_in("admin"), invited("ann"))
     _ = worlds.secretly(owner: admin, outsiders: [anonymous()], () => {
       manager = open_outfit()
       close_camp(manager, "Elm", 10, 12)
@@ -93,9 +93,9 @@ test "a stranger can't join, and a leader who has been disabled sees no more" wi
     joining = Server.account.join("Eve", "eve@example.com", "a-password", none)
     expect anonymous().send(joining) fails e and e.message == "You need an invitation to join."
 
-    (ann, ann_id) = invited("ann")
+    (admin, ann) = (signed_in("admin"), invited("ann"))
     id = reserve(ann, "Scouts", 10, ["Cedar"])
-    _ = signed_in("admin").send(Server.people.set_disabled(ann_id, true))
+    _ = admin.send(Server.people.set_disabled(id_of(admin, "ann"), true))
     expect ann.send(Server.trips.one(id)) fails e and e.kind is :signed_out
     expect ann.send(Server.chart.between(none, 14)) fails e and e.kind is :signed_out
   })
@@ -152,10 +152,10 @@ fn play_on_the_river(scene: fn()) {
 // This is called for each of two users, on one server. If the test can't make an export work, it
 // prints a line to add here, and a release waits for that.
 fn set_up_users(name: Str) -> Customer {
-  (user, signed_out, admin) = (joined(name), joined("old-{name}"), signed_in("admin"))
+  (user, signed_out, admin) = (invited(name), invited("old-{name}"), signed_in("admin"))
   expect signed_out.post("/_calls/sign_out", "").status() == 204
-  ((clerk, _), (leaver, leaver_id)) =
-    (invited("clerk-{name}", :manager), invited("left-{name}", :manager))
+  (clerk, leaver) = (invited("clerk-{name}", :manager), invited("left-{name}", :manager))
+  leaver_id = id_of(admin, "left-{name}")
   day = if name == access_test.names[0] { 10 } else { 20 }
   trip = reserve(user, "Trip of {name}", day, ["Birch", "Elm"])
   _ = user.send(Server.notes.save(trip, Edit.of("", "Notes of {name}")))

@@ -3,7 +3,7 @@ import calls { Edit, Seen }
 import tasks
 import server/scenarios { anonymous, kill, start, wait }
 import ../share/measures { Place }
-import ./account { joined }
+import ./people { invited }
 import ./camps { Camp }
 import ./main { play }
 import ./test_outfit { booking_at, camp_named, march, open_outfit, reserve, trip_names }
@@ -13,7 +13,7 @@ with scenarios
 
 test "if one camp of a chain is taken, none of the chain is saved" {
   play(() => {
-    (_, ann, bo) = (open_outfit(), joined("ann"), joined("bo"))
+    (_, ann, bo) = (open_outfit(), invited("ann"), invited("bo"))
     _ = reserve(ann, "First", 10, ["Birch", "Elm"])
     expect reserve(bo, "Second", 10, ["Cedar", "Elm"]) fails e
       and e.message == "Elm was just taken for Mar 11 by “First”. Nothing was saved."
@@ -24,7 +24,7 @@ test "if one camp of a chain is taken, none of the chain is saved" {
 
 test "a camp is taken for one night, whichever night of a trip that is" {
   play(() => {
-    (_, ann) = (open_outfit(), joined("ann"))
+    (_, ann) = (open_outfit(), invited("ann"))
     _ = reserve(ann, "First", 10, ["Birch", "Elm"])
     expect reserve(ann, "Same night", 11, ["Elm"]) fails e and e.message.contains("just taken")
     _ = reserve(ann, "Night before", 10, ["Elm"])
@@ -35,7 +35,7 @@ test "a camp is taken for one night, whichever night of a trip that is" {
 test "four leaders race for chains that share one camp, and exactly one wins" {
   play(() => {
     manager = open_outfit()
-    leaders = ["ann", "bo", "cy", "di"].map(name => joined(name))
+    leaders = ["ann", "bo", "cy", "di"].map(name => invited(name))
     offers = ["Alder", "Birch", "Cedar", "Dogwood"].map(it => booking_at(manager, 10, [it, "Elm"]))
     simulate(only: [], () => {
       replies = tasks.map_index(4, i => {
@@ -50,7 +50,7 @@ test "four leaders race for chains that share one camp, and exactly one wins" {
 
 test "a trip is saved once and keeps its camps, even if the server crashes" {
   play(() => {
-    (_, ann) = (open_outfit(), joined("ann"))
+    (_, ann) = (open_outfit(), invited("ann"))
     reserving = Server.trips.reserve(Seen.of(booking_at(ann, 10, ["Birch", "Elm"])), "Once")
     same_call = ann.with_header("idempotency-key", "first")
     _ = simulate(() => same_call.post_call(reserving))
@@ -117,7 +117,7 @@ test "a stranger can't reserve a trip or see one" {
 
 test "when a camp is removed just as it's being reserved, exactly one of the two happens" {
   play(() => {
-    (manager, ann) = (open_outfit(), joined("ann"))
+    (manager, ann) = (open_outfit(), invited("ann"))
     reserving = Server.trips.reserve(Seen.of(booking_at(ann, 10, ["Cedar"])), "Scouts")
     removing = Server.camps.remove(Seen.of(camp_named(manager, "Cedar")))
     simulate(only: [], () => {

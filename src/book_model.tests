@@ -5,7 +5,7 @@ import calls { Edit, Seen }
 import random
 import server/scenarios { TestClient, kill, start, wait }
 import ../share/booking { Booking }
-import ./account { joined }
+import ./people { invited }
 import ./camps { Camp, edit_camp }
 import ./closures { close_camp }
 import ./main { play }
@@ -198,7 +198,7 @@ fn Model.compare_with(self, client: TestClient) {
 test "the server accepts just what a plain book would, and keeps it over a restart" (seed: u32) {
   set_time_limit(2m)
   play(() => {
-    clients = [open_outfit(), joined("ann"), joined("bo")]
+    clients = [open_outfit(), invited("ann"), invited("bo")]
     var model = Model {}, rng = random.new(seed)
     for step in 0..60 {
       if step == 30 {

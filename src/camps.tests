@@ -1,6 +1,6 @@
 import test_tabs { css }
 import server/scenarios { TestClient, anonymous, wait }
-import ./account { joined }
+import ./people { invited }
 import ./main { play }
 import ./river { open_river }
 import ./test_outfit { camp_named, open_outfit, reserve }
@@ -21,7 +21,7 @@ test "a manager adds camps, and everyone sees them in river order" with test_tab
       tab.click("Add camp")
     }
 
-    leader = joined("ann").open_tab("/camps")
+    leader = invited("ann").open_tab("/camps")
     expect leader.texts(css("tbody td"))
       == ["Cedar Flat", "9.0", "16", "Sandy", "Otter Bar", "12.5", "16", "Sandy"]
     expect not leader.is_visible("Add a camp")
@@ -115,7 +115,7 @@ test "a screen that's out of date can't overwrite or remove an edited camp" {
 
 test "a leader can't add, edit or remove a camp, and a stranger can't list them" with test_tabs {
   play(() => {
-    (id, ann) = (open_river().send(Server.camps.add(otter_bar)), joined("ann"))
+    (id, ann) = (open_river().send(Server.camps.add(otter_bar)), invited("ann"))
     tab = ann.open_tab("/camps/{id}")
     expect tab.is_visible("Otter Bar") and not tab.is_visible("Edit")
     expect ann.send(Server.camps.add(otter_bar)) fails e and e.kind is :forbidden

@@ -287,7 +287,7 @@ test "a manager is shown another's reroute before replacing it, even after typin
     tab.click("Reroute")
     tab.type(miles_field, "23")
     others = made_up_offer(outfit, kept: 3, ["Cottonwood"], daily_limit: 25)
-    expect rerouting.save(invited("meg", :manager).0, others) == "Saved"
+    expect rerouting.save(invited("meg", :manager), others) == "Saved"
     catch_up()
     match each(0..5) {
       0 => {}
@@ -319,7 +319,7 @@ test "a manager is shown another's reroute before replacing it, even after typin
 
 test "each reroute of another manager's stops one press" {
   play(() => {
-    (outfit, (meg, _)) = (open_sample(), invited("meg", :manager))
+    (outfit, meg) = (open_sample(), invited("meg", :manager))
     wait_until_march(outfit.mo, 5)
     tab = outfit.mo.open_tab("/trips/{outfit.scouts}")
     tab.click("Reroute")

@@ -1,7 +1,7 @@
 import calls
 import test_tabs { BrowserTab, css }
 import server/scenarios { becomes_true, wait }
-import ./account { joined }
+import ./people { invited }
 import ./main { play }
 import ./test_outfit { camp_named, open_outfit, reserve }
 
@@ -26,7 +26,7 @@ pub fn marks_on(tab: BrowserTab, selector: Str = ".night") -> List<Text> {
 
 test "each night is drawn under its date and beside its camp, and the line joins them" {
   play(() => {
-    (manager, ann) = (open_outfit(), joined("ann"))
+    (manager, ann) = (open_outfit(), invited("ann"))
     _ = reserve(ann, "Second", 4, ["Cedar"], people: 1)
     _ = reserve(manager, "First", 2, ["Birch", "Elm"])
     tab = ann.open_tab("/")
@@ -64,7 +64,7 @@ test "the chart has each trip that's on the river on any of its days, and no oth
 test "an empty chart says so, and shows a trip as soon as someone reserves it" {
   play(() => {
     manager = open_outfit()
-    tab = joined("ann").open_tab("/")
+    tab = invited("ann").open_tab("/")
     expect tab.is_visible("Nobody is on the river on these days.")
     id = reserve(manager, "Scouts", 3, ["Cedar"])
     expect becomes_true(15s, () => marks_on(tab) == ["1 Cedar 3"])

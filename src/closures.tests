@@ -2,7 +2,7 @@ import calls { Seen }
 import test_tabs { css }
 import time { Date }
 import server/scenarios { TestClient, wait }
-import ./account { joined }
+import ./people { invited }
 import ./chart { marks_on }
 import ./main { play }
 import ./planner_page { camps_shown }
@@ -35,7 +35,7 @@ test "a camp can't be reserved from the first night of its closure through the l
 
 test "a manager closes a reserved camp, and its leader is warned and finds another" with test_tabs {
   play(() => {
-    (manager, ann) = (open_outfit(), joined("ann"))
+    (manager, ann) = (open_outfit(), invited("ann"))
     _ = reserve(ann, "Scouts", 10, ["Birch", "Elm"])
     office = manager.open_tab("/camps/{camp_named(manager, "Elm").id}")
     expect office.texts(css(".guests small")) == ["Thu, Mar 11, 2027 · 8 people · ann"]
@@ -77,7 +77,7 @@ test "a closure needs dates that are in order and not over, and goes with its ca
 
 test "a leader can't close a camp or reopen one" with test_tabs {
   play(() => {
-    (manager, ann) = (open_outfit(), joined("ann"))
+    (manager, ann) = (open_outfit(), invited("ann"))
     close_camp(manager, "Cedar", 10, 12)
     closure = copy ann.send(Server.closures.ahead())[0]
     tab = ann.open_tab("/camps/{closure.camp_id}")

@@ -1,6 +1,6 @@
 import test_tabs { css }
 import server/scenarios
-import ./account { joined }
+import ./people { invited }
 import ./main { play }
 import ./test_outfit { open_outfit, reserve }
 
@@ -8,7 +8,7 @@ with scenarios
 
 test "a leader keeps notes, which a manager can read and another leader can't" with test_tabs {
   play(() => {
-    (manager, ann, bo) = (open_outfit(), joined("ann"), joined("bo"))
+    (manager, ann, bo) = (open_outfit(), invited("ann"), invited("bo"))
     id = reserve(ann, "Scouts", 10, ["Cedar"])
     tab = ann.open_tab("/trips/{id}")
     tab.type(css("textarea"), "Sam is allergic to bees.")
@@ -24,7 +24,7 @@ test "a leader keeps notes, which a manager can read and another leader can't" w
 
 test "a manager's notes are the leader's to read, and aren't overwritten from an old screen" {
   play(() => {
-    (manager, ann) = (open_outfit(), joined("ann"))
+    (manager, ann) = (open_outfit(), invited("ann"))
     id = reserve(ann, "Scouts", 10, ["Cedar"])
     _ = manager.send(Server.notes.save(id, Edit.of("", "Permit 114")))
     expect ann.send(Server.notes.save(id, Edit.of("", "Bees"))) fails e
@@ -37,7 +37,7 @@ test "a manager's notes are the leader's to read, and aren't overwritten from an
 test "a leader is asked before they leave notes that aren't saved, and not afterward"
     with test_tabs {
   play(() => {
-    (_, ann) = (open_outfit(), joined("ann"))
+    (_, ann) = (open_outfit(), invited("ann"))
     tab = ann.open_tab("/trips/{reserve(ann, "Scouts", 10, ["Cedar"])}")
     tab.type(css("textarea"), "Sam is allergic to bees.")
     is_saved = each(false, true)

@@ -2,7 +2,8 @@
 // 27.5 and 33, and the take-out is at 40.
 import test_tabs { BrowserTab, css }
 import server/scenarios { becomes_true, wait }
-import ./account { joined, signed_in }
+import ./account { signed_in }
+import ./people { invited }
 import ./chart { marks_on }
 import ./main { play }
 import ./restoring { cancel }
@@ -22,7 +23,7 @@ pub fn camps_shown(tab: BrowserTab) -> List<Text> {
 test "a leader describes a trip, and reserves the chain that's offered" {
   play(() => {
     _ = open_outfit()
-    tab = joined("ann").open_tab("/plan")
+    tab = invited("ann").open_tab("/plan")
     expect tab.value("Launch date") == "2027-03-01"
     tab.type("Launch date", "2027-03-10")
     tab.type("Nights", "2")
@@ -60,7 +61,7 @@ test "README.md's example gives the same trip on any date" {
 test "a leader whose limit is too low can raise it, or pick a better date" {
   play(() => {
     _ = reserve(open_outfit(), "Scouts", 11, ["Elm"])
-    tab = joined("ann").open_tab("/plan?launch=2027-03-10&people=8&nights=2&miles=14.5")
+    tab = invited("ann").open_tab("/plan?launch=2027-03-10&people=8&nights=2&miles=14.5")
     expect tab.is_visible("No chain keeps every day within 14.5 miles")
     expect tab.texts(css(".week strong"))
       == ["14.5 mi", "14.5 mi", "14.5 mi", "17.0 mi", "14.5 mi", "14.5 mi", "14.5 mi"]
@@ -87,7 +88,7 @@ test "a trip that can't be had is explained" {
 test "of two leaders who press Reserve at once, the second is told and gets a new chain" {
   play(() => {
     manager = open_outfit()
-    (ann, bo) = (joined("ann").open_tab(two_nights), joined("bo").open_tab(two_nights))
+    (ann, bo) = (invited("ann").open_tab(two_nights), invited("bo").open_tab(two_nights))
     ann.type("Trip name", "Ann's")
     bo.type("Trip name", "Bo's")
     bo.set_network(:late_request(2s))
@@ -105,7 +106,7 @@ test "of two leaders who press Reserve at once, the second is told and gets a ne
 test "an offer that changed on the screen isn't reserved by the first press" {
   play(() => {
     manager = open_outfit()
-    tab = joined("ann").open_tab(two_nights)
+    tab = invited("ann").open_tab(two_nights)
     tab.type("Trip name", "Ann's")
     _ = reserve(manager, "Scouts", 11, ["Elm"])
     expect becomes_true(15s, () => camps_shown(tab) == ["Cedar", "Fir"])
@@ -119,7 +120,7 @@ test "an offer that changed on the screen isn't reserved by the first press" {
 test "nor is one that changed again after a press was refused" {
   play(() => {
     manager = open_outfit()
-    tab = joined("ann").open_tab(two_nights)
+    tab = invited("ann").open_tab(two_nights)
     tab.type("Trip name", "Ann's")
     tab.set_network(:late_request(2s))
     tab.click(reserve_button)
@@ -136,7 +137,7 @@ test "nor is one that changed again after a press was refused" {
 test "nor is one that moved to the next day at midnight" {
   play(() => {
     manager = open_outfit()
-    tab = joined("ann").open_tab("/plan?people=8&nights=2")
+    tab = invited("ann").open_tab("/plan?people=8&nights=2")
     tab.type("Trip name", "Ann's")
     wait(23h)
     expect tab.value("Launch date") == "2027-03-02"
@@ -148,7 +149,7 @@ test "nor is one that moved to the next day at midnight" {
 test "nor is one that comes back after a refusal left no offer" {
   play(() => {
     manager = open_outfit()
-    tab = joined("ann").open_tab("/plan?launch=2027-03-10&people=8&nights=2&miles=14.5")
+    tab = invited("ann").open_tab("/plan?launch=2027-03-10&people=8&nights=2&miles=14.5")
     tab.type("Trip name", "Ann's")
     tab.set_network(:late_request(2s))
     tab.click(reserve_button)
@@ -167,7 +168,7 @@ test "nor is one that comes back after a refusal left no offer" {
 test "nor is one for another date, which changed while an earlier press was being refused" {
   play(() => {
     manager = open_outfit()
-    tab = joined("ann").open_tab(two_nights)
+    tab = invited("ann").open_tab(two_nights)
     tab.type("Trip name", "Ann's")
     tab.set_network(:late_request(20s), only: "/trips/reserve")
     tab.click(reserve_button)

@@ -4,7 +4,7 @@ import calls { Edit }
 import test_tabs { BrowserTab, css }
 import server/scenarios { TestClient }
 import ../share/measures { Miles }
-import ./account { joined }
+import ./people { invited }
 import ./camps { Camp }
 import ./closures { close_camp }
 import ./main { play }
@@ -25,7 +25,7 @@ fn printout(reader: TestClient, trip_id: Str) -> BrowserTab {
 
 test "a printout has each day's date, camp and miles, and any closure, but no buttons" {
   play(() => {
-    (manager, ann) = (open_outfit(), joined("ann"))
+    (manager, ann) = (open_outfit(), invited("ann"))
     id = reserve(ann, "Scouts", 10, ["Birch", "Elm"])
     close_camp(manager, "Elm", 11, 11)
     paper = printout(ann, id)
@@ -48,7 +48,7 @@ test "a printout has each day's date, camp and miles, and any closure, but no bu
 
 test "the notes are on their leader's printout, and not on another leader's" {
   play(() => {
-    (_, ann, bo) = (open_outfit(), joined("ann"), joined("bo"))
+    (_, ann, bo) = (open_outfit(), invited("ann"), invited("bo"))
     id = reserve(ann, "Scouts", 10, ["Cedar"])
     _ = ann.send(Server.notes.save(id, Edit.of("", "Sam is allergic to bees.")))
     expect printout(ann, id).is_visible("Sam is allergic to bees.")
@@ -72,7 +72,7 @@ test "notes that run over several sheets are printed as plain lines" {
 
 test "nothing on anyone's printout is in a field, or runs off the side of the sheet" {
   play(() => {
-    (manager, ann, bo) = (open_outfit(), joined("ann"), joined("bo"))
+    (manager, ann, bo) = (open_outfit(), invited("ann"), invited("bo"))
     id = reserve(ann, "Scouts", 10, ["Cedar"])
     text = each("", "Bees", "W".repeat(10_000), "Bees\n\n".repeat(1_000))
     _ = ann.send(Server.notes.save(id, Edit.of("", text)))

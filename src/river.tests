@@ -1,6 +1,7 @@
 import test_tabs { css }
 import server/scenarios { TestClient, wait }
-import ./account { joined, signed_in }
+import ./account { signed_in }
+import ./people { invited }
 import ./camps { Camp }
 import ./main { play }
 import ./test_outfit { open_outfit, reserve }
@@ -76,7 +77,7 @@ test "the river can't be cut short of a camp, or put in an unknown time zone" {
 
 test "a leader can't set up the river" with test_tabs {
   play(() => {
-    ann = joined("ann")
+    ann = invited("ann")
     tab = ann.open_tab("/")
     expect tab.is_visible("Your operations manager hasn't set up the river yet.")
     expect not tab.is_visible("Set up the river")

@@ -1,6 +1,7 @@
 import test_tabs { css }
 import server/scenarios
-import ./account { joined, signed_in }
+import ./account { signed_in }
+import ./people { invited }
 import ./main { play }
 import ./river { open_river, test_river }
 
@@ -17,7 +18,7 @@ test "a manager loads the sample river" with test_tabs {
 
 test "the sample never replaces a real river, and a leader can't load it" {
   play(() => {
-    expect joined("ann").send(Server.sample.load()) fails e and e.kind is :forbidden
+    expect invited("ann").send(Server.sample.load()) fails e and e.kind is :forbidden
     manager = open_river()
     expect manager.send(Server.sample.load()) fails e and e.message.contains("already been set up")
     expect manager.send(Server.river.overview()).settings == test_river

@@ -21,7 +21,7 @@ pub data Outfit { mo: TestClient, ann: TestClient, bo: TestClient, scouts: Text 
 
 // Scouts launches on March 2, and its days are 16.4, 18.8, 19.4, 16.3 and 13.1 miles.
 pub fn open_sample() -> Outfit {
-  (mo, ann, bo) = (invited("mo", :manager).0, invited("ann").0, invited("bo").0)
+  (mo, ann, bo) = (invited("mo", :manager), invited("ann"), invited("bo"))
   mo.send(Server.sample.load())
   scouts = reserve_at(ann, "Scouts", march(2), scouts_camps)
   Outfit { mo, ann, bo, scouts }

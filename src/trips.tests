@@ -1,6 +1,6 @@
 import test_tabs { css }
 import server/scenarios { TestClient, wait }
-import ./account { joined }
+import ./people { invited }
 import ./camps { edit_camp }
 import ./main { play }
 import ./planner_page { camps_shown }
@@ -10,7 +10,7 @@ with scenarios
 
 test "a trip's screen has its figures, and each day's date, camp and miles" with test_tabs {
   play(() => {
-    (_, ann) = (open_outfit(), joined("ann"))
+    (_, ann) = (open_outfit(), invited("ann"))
     tab = ann.open_tab("/trips/{reserve(ann, "Scouts", 30, ["Birch", "Elm"], people: 9)}")
     expect tab.is_visible("Mar 30 – Apr 1, 2027 · led by ann")
     expect tab.texts(css(".stats dd")) == ["14.5 mi", "30.0 mi", "9", "2"]
@@ -32,7 +32,7 @@ test "a trip's screen has its figures, and each day's date, camp and miles" with
 
 test "the list has trips in launch order, and can show past ones or only mine" with test_tabs {
   play(() => {
-    (_, ann, bo) = (open_outfit(), joined("ann"), joined("bo"))
+    (_, ann, bo) = (open_outfit(), invited("ann"), invited("bo"))
     _ = reserve(ann, "Later", 20, ["Birch", "Elm"], people: 9)
     _ = reserve(bo, "Sooner", 10, ["Cedar"])
     _ = reserve(bo, "Over", 1, ["Cedar"])
@@ -76,7 +76,7 @@ pub fn terms_of(client: TestClient, id: Str) -> Seen<Terms> {
 
 test "a leader renames a trip and cancels it, which frees its camps" with test_tabs {
   play(() => {
-    (manager, ann) = (open_outfit(), joined("ann"))
+    (manager, ann) = (open_outfit(), invited("ann"))
     tab = ann.open_tab("/trips/{reserve(ann, "Scots", 10, ["Birch", "Elm"])}")
     tab.click("Rename")
     tab.type(css("dialog input"), "Scouts")
@@ -96,7 +96,7 @@ test "a leader renames a trip and cancels it, which frees its camps" with test_t
 
 test "another leader can see a trip, but can't rename or cancel it" with test_tabs {
   play(() => {
-    (_, ann, bo) = (open_outfit(), joined("ann"), joined("bo"))
+    (_, ann, bo) = (open_outfit(), invited("ann"), invited("bo"))
     id = reserve(ann, "Scouts", 10, ["Cedar"])
     tab = bo.open_tab("/trips/{id}")
     expect tab.texts(css("main header button")) == ["Print"]
@@ -109,7 +109,7 @@ test "another leader can see a trip, but can't rename or cancel it" with test_ta
 
 test "after its launch day only a manager can cancel a trip, and nobody can once it's over" {
   play(() => {
-    (manager, ann) = (open_outfit(), joined("ann"))
+    (manager, ann) = (open_outfit(), invited("ann"))
     (long, short) = (reserve(ann, "Long", 1, ["Birch", "Elm"]), reserve(ann, "Short", 1, ["Cedar"]))
     wait(48h)
     expect ann.send(Server.trips.cancel(terms_of(ann, long))) fails e
@@ -123,7 +123,7 @@ test "after its launch day only a manager can cancel a trip, and nobody can once
 
 test "a leader changes a trip, which may keep its own camps and frees the others" with test_tabs {
   play(() => {
-    (manager, ann) = (open_outfit(), joined("ann"))
+    (manager, ann) = (open_outfit(), invited("ann"))
     id = reserve(ann, "Scouts", 10, ["Birch", "Elm"])
     tab = ann.open_tab("/trips/{id}")
     tab.click("Change")
@@ -138,7 +138,7 @@ test "a leader changes a trip, which may keep its own camps and frees the others
 
 test "a change that's refused leaves the trip with the camps that it had" {
   play(() => {
-    (manager, ann) = (open_outfit(), joined("ann"))
+    (manager, ann) = (open_outfit(), invited("ann"))
     id = reserve(ann, "Scouts", 10, ["Birch", "Elm"])
     _ = reserve(manager, "In the way", 21, ["Elm"])
     (terms, offer) = (terms_of(ann, id), Seen.of(booking_at(ann, 20, ["Cedar", "Elm"])))
@@ -151,7 +151,7 @@ test "a change that's refused leaves the trip with the camps that it had" {
 
 test "a trip that a manager has changed can't be changed or canceled from an old screen" {
   play(() => {
-    (manager, ann) = (open_outfit(), joined("ann"))
+    (manager, ann) = (open_outfit(), invited("ann"))
     id = reserve(ann, "Scouts", 10, ["Cedar"])
     as_it_was = terms_of(ann, id)
     manager.send(Server.trips.change(as_it_was, Seen.of(booking_at(ann, 12, ["Cedar"]))))
@@ -164,7 +164,7 @@ test "a trip that a manager has changed can't be changed or canceled from an old
 
 test "a trip can't be changed by another leader, after its launch day, or once it's canceled" {
   play(() => {
-    (manager, ann, bo) = (open_outfit(), joined("ann"), joined("bo"))
+    (manager, ann, bo) = (open_outfit(), invited("ann"), invited("bo"))
     (id, canceled) = (reserve(ann, "Scouts", 1, ["Cedar"]), reserve(ann, "Off", 9, ["Cedar"]))
     ann.send(Server.trips.cancel(terms_of(ann, canceled)))
     offer = Seen.of(booking_at(ann, 20, ["Cedar"]))
