@@ -2,18 +2,19 @@ import calls { Edit, Seen }
 import server/access_test { Customer }
 import server/scenarios { TestClient, anonymous, wait }
 import server/two_worlds
-import ./account { signed_in }
+import ./account
 import ./camps
+import ./chart
 import ./closures { close_camp }
 import ./main { play }
-import ./people { id_of, invited }
+import ./notes
+import ./people
 import ./planner
 import ./river
-import ./test_outfit { booking_at, march, open_outfit, reserve }
-import ./trips { RerouteOffer, terms_of }
-import ./notes
 import ./sample
-import ./chart
+import ./test_outfit { booking_at, march, open_outfit, reserve }
+import ./test_people { id_of, invited, signed_in }
+import ./trips { RerouteOffer, terms_of }
 
 // This fails if a user can see or change what's another's, or use what's only for staff. It finds
 // each export by itself. What the whole outfit is meant to see is listed as shared.

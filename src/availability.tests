@@ -3,10 +3,10 @@ import calls { Edit, Seen }
 import tasks
 import server/scenarios { anonymous, kill, start, wait }
 import ../share/measures { Place }
-import ./people { invited }
 import ./camps { Camp }
 import ./main { play }
 import ./test_outfit { booking_at, camp_named, march, open_outfit, reserve, trip_names }
+import ./test_people { invited }
 import ./trips
 
 with scenarios

@@ -1,15 +1,15 @@
 // The real server against a plain list of trips. The proofs say that nothing wrong is saved, which
 // a server that refused everything would satisfy too. This model says of each call whether it's
 // accepted, from NOTES.md alone.
-import calls { Edit, Seen }
+import calls { Seen }
 import random
 import server/scenarios { TestClient, kill, start, wait }
 import ../share/booking { Booking }
-import ./people { invited }
-import ./camps { Camp, edit_camp }
+import ./camps { edit_camp }
 import ./closures { close_camp }
 import ./main { play }
-import ./test_outfit { booking_at, camp_named, march, open_outfit }
+import ./test_outfit { booking_at, march, open_outfit }
+import ./test_people { invited }
 import ./trips { RerouteOffer, terms_of }
 
 with scenarios

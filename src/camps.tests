@@ -1,9 +1,9 @@
 import test_tabs { css }
 import server/scenarios { TestClient, anonymous, wait }
-import ./people { invited }
 import ./main { play }
 import ./river { open_river }
 import ./test_outfit { camp_named, open_outfit, reserve }
+import ./test_people { invited }
 import ./trips
 
 with scenarios

@@ -8,13 +8,13 @@ import ../share/measures
 import ./camps { edit_camp }
 import ./main { play }
 import ./notes
-import ./people { invited }
 import ./planner { Inquiry }
-import ./planner_page { camps_shown }
 import ./rerouting { made_up_offer }
 import ./restoring { cancel, restore }
 import ./test_outfit { camp_named, march }
+import ./test_people { invited }
 import ./test_scouts { Outfit, camps_of, open_sample, wait_until_march }
+import ./test_screens { camps_shown }
 import ./trips { terms_of }
 
 with scenarios, test_tabs

@@ -1,28 +1,12 @@
 import calls
-import test_tabs { BrowserTab, css }
+import test_tabs { css }
 import server/scenarios { becomes_true, wait }
-import ./people { invited }
 import ./main { play }
 import ./test_outfit { camp_named, open_outfit, reserve }
+import ./test_people { invited }
+import ./test_screens { marks_on }
 
 with scenarios, test_tabs
-
-// Reads the drawing as a person would: for each mark, its tag, the date above it and the place
-// beside it.
-pub fn marks_on(tab: BrowserTab, selector: Str = ".night") -> List<Text> {
-  (dates, columns) = (tab.texts(css(".dates span")), tab.bounding_boxes(css(".dates > div")))
-  (places, rows) = (tab.texts(css(".places span")), tab.bounding_boxes(css(".places > div")))
-  tags = tab.texts(css(selector))
-  var marks = List<Text>()
-  for i, mark in tab.bounding_boxes(css(selector)) {
-    (x, y) = (mark.x + mark.width / 2.0, mark.y + mark.height / 2.0)
-    column = columns.find_where(it => it.x <= x < it.x + it.width) else panic("under no date")
-    row = rows.find_where(it => it.y <= y < it.y + it.height) else panic("beside no place")
-    marks.push("{tags[i]} {places[row]} {dates[column]}".trim())
-  }
-
-  marks
-}
 
 test "each night is drawn under its date and beside its camp, and the line joins them" {
   play(() => {

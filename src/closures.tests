@@ -2,13 +2,12 @@ import calls { Seen }
 import test_tabs { css }
 import time { Date }
 import server/scenarios { TestClient, wait }
-import ./people { invited }
-import ./chart { marks_on }
-import ./main { play }
-import ./planner_page { camps_shown }
 import ../share/booking { Booking, Request }
-import ./test_outfit { booking_at, camp_named, march, open_outfit, reserve }
 import ./camps
+import ./main { play }
+import ./test_outfit { booking_at, camp_named, march, open_outfit, reserve }
+import ./test_people { invited }
+import ./test_screens { camps_shown, marks_on }
 import ./trips
 
 with scenarios

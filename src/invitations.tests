@@ -2,42 +2,16 @@
 import calls { Edit }
 import tasks
 import test_tabs { BrowserTab, css }
-import server/scenarios { TestClient, anonymous, checkpoint, kill, start, wait }
-import ./account { mailed_code, signed_in }
+import server/scenarios { kill, start, wait }
+import ./account
 import ./main { play, play_on_book }
-import ./people { id_of }
-import ./reset
+import ./people
 import ./roles { Role }
-import ./test_outfit { open_outfit, reserve, trip_names }
+import ./test_outfit { open_outfit, reserve }
+import ./test_people { accept, address, id_of, invite, open_office, signed_in }
 import ./trips
 
 with scenarios
-
-pub fn address(name: Str) -> Text { "{name.lower_ascii()}@example.com" }
-
-// Returns the code in the link that's mailed to them.
-pub fn invite(sender: TestClient, name: Str, role: Role) -> Text {
-  since = checkpoint()
-  sender.send(Server.people.invite(name, address(name), role))
-  mailed_code(name, since)
-}
-
-// Chooses a password by a mailed link, and returns whether the link worked.
-pub fn accept(code: Str) -> Bool {
-  anonymous().send(Server.reset.set_password(code, "a-password")) catch refusal {
-    expect refusal.message == "This link has been used or has expired."
-    return false
-  }
-
-  true
-}
-
-// Returns the first admin, a second who is called Eve, and a manager who is called Mo.
-pub fn open_office() -> (TestClient, TestClient, TestClient) {
-  admin = signed_in("admin")
-  expect accept(invite(admin, "Eve", :admin)) and accept(invite(admin, "Mo", :manager))
-  (admin, signed_in("eve"), signed_in("mo"))
-}
 
 test "nobody becomes an admin by the link of one who has been disabled" {
   play(() => {

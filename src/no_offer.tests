@@ -5,10 +5,10 @@ import ./camps
 import ./changed_meanwhile { open_change }
 import ./closures { close_camp }
 import ./main { play }
-import ./planner_page { camps_shown }
 import ./reroute_page { open_reroute }
 import ./test_outfit { camp_named }
 import ./test_scouts { open_sample }
+import ./test_screens { camps_shown }
 
 with scenarios, test_tabs
 

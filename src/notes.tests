@@ -1,8 +1,8 @@
 import test_tabs { css }
 import server/scenarios
-import ./people { invited }
 import ./main { play }
 import ./test_outfit { open_outfit, reserve }
+import ./test_people { invited }
 
 with scenarios
 

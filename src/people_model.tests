@@ -3,11 +3,10 @@
 import calls
 import random
 import server/scenarios { TestClient, checkpoint, kill, start }
-import ./account { mailed_code, signed_in }
-import ./invitations { accept, address, open_office }
 import ./main { play }
 import ./people { Invitation }
 import ./roles { Role }
+import ./test_people { accept, address, invite, mailed_code, open_office, signed_in }
 
 with scenarios
 

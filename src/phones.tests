@@ -2,14 +2,15 @@
 import calls { Edit }
 import test_tabs { BrowserTab, css }
 import server/scenarios
-import ./account { signed_in }
+import ./account
 import ./camps { edit_camp }
+import ./closures
 import ./main { play }
+import ./people
 import ./test_outfit { camp_named, march }
+import ./test_people { signed_in }
 import ./test_scouts { open_sample }
 import ./trips
-import ./closures
-import ./people
 
 with scenarios, test_tabs
 

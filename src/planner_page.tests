@@ -1,24 +1,18 @@
 // Planning and reserving through the page. The camps are at miles 8, 13 (which holds 10), 16, 22,
 // 27.5 and 33, and the take-out is at 40.
-import test_tabs { BrowserTab, css }
+import test_tabs { css }
 import server/scenarios { becomes_true, wait }
-import ./account { signed_in }
-import ./people { invited }
-import ./chart { marks_on }
 import ./main { play }
 import ./restoring { cancel }
 import ./test_outfit { camp_named, open_outfit, reserve, trip_names }
+import ./test_people { invited, signed_in }
 import ./test_scouts
+import ./test_screens { camps_shown, is_save_in_view, marks_on }
 
 with scenarios, test_tabs
 
 const two_nights = "/plan?launch=2027-03-10&people=8&nights=2&miles=20"
 const reserve_button = "Reserve 2 nights for 8 people"
-
-pub fn camps_shown(tab: BrowserTab) -> List<Text> {
-  places = tab.texts(css(".place strong"))
-  places[1..places.size - 1].list()
-}
 
 test "a leader describes a trip, and reserves the chain that's offered" {
   play(() => {
@@ -291,13 +285,6 @@ test "a pick that's taken is explained, and the week shows the dates on which it
     expect tab.is_visible("The camp that you picked for Thu, Mar 11 can't be had")
     expect tab.texts(css(".week button:not(.fits) small")) == ["Wed, Mar 10"]
   })
-}
-
-// Whether the button that saves is in a window of 1280 by 800, before any scrolling.
-pub fn is_save_in_view(tab: BrowserTab) -> Bool {
-  tab.resize(1280, 800)
-  button = tab.bounding_box(css("#save-offer button"))
-  tab.bounding_box(css("h1")).y > 0.0 and button.y > 0.0 and button.y + button.height <= 800.0
 }
 
 test "Reserve is in view, however many nights there are" {

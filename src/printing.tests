@@ -4,13 +4,13 @@ import calls { Edit }
 import test_tabs { BrowserTab, css }
 import server/scenarios { TestClient }
 import ../share/measures { Miles }
-import ./people { invited }
 import ./camps { Camp }
 import ./closures { close_camp }
 import ./main { play }
 import ./notes
 import ./river { open_river }
 import ./test_outfit { open_outfit, reserve }
+import ./test_people { invited }
 
 with scenarios, test_tabs
 

@@ -3,15 +3,14 @@ import calls { Seen }
 import test_tabs { BrowserTab, css }
 import server/scenarios { kill, start, wait }
 import ./camps { edit_camp }
-import ./chart { marks_on }
 import ./closures { close_camp }
 import ./main { play }
-import ./planner_page { camps_shown, is_save_in_view }
 import ./restoring { cancel }
 import ./test_outfit { camp_named, march }
 import ./test_scouts {
   Outfit, camps_of, open_sample, play_on_the_older_book, reserve_at, scouts_camps, wait_until_march,
 }
+import ./test_screens { camps_shown, is_save_in_view, marks_on }
 import ./trips
 
 with scenarios, test_tabs

@@ -3,17 +3,18 @@ import calls { Seen }
 import tasks
 import server/scenarios { TestClient }
 import ../share/booking { Booking, DailyLimit, Request, Route, Stop }
+import ../share/measures
+import ./account
 import ./camps { edit_camp }
 import ./closures { close_camp }
 import ./main { play }
+import ./river
 import ./test_outfit { camp_named, march }
+import ./test_people { signed_in }
 import ./test_scouts {
   Outfit, camps_of, open_sample, play_on_the_older_book, reserve_at, scouts_camps, wait_until_march,
 }
 import ./trips { RerouteOffer, terms_of }
-import ./river
-import ../share/measures
-import ./account
 
 with scenarios
 
@@ -164,7 +165,7 @@ test "of two reroutes and a reservation that want one camp at once, just one is 
   play(() => {
     outfit = open_sample()
     wait_until_march(outfit.mo, 4)
-    (admin, offer) = (account.signed_in("admin"), by_cottonwood(outfit))
+    (admin, offer) = (signed_in("admin"), by_cottonwood(outfit))
     request = Request { launch: march(5), people: 8, nights: 1, daily_limit: 80 }
     route = Route { ..offer.booking.route, stops: [offer.booking.route.stops[3]] }
     (first, second, reserved) = simulate(only: [], () => {

@@ -4,12 +4,12 @@ import test_tabs { BrowserTab, css }
 import time { Date }
 import server/scenarios { TestClient, wait }
 import ../share/booking { Booking }
+import ./camps
 import ./closures { close_camp }
 import ./main { play }
-import ./planner_page { camps_shown }
 import ./test_outfit { camp_named, open_outfit, reserve }
+import ./test_screens { camps_shown }
 import ./trips
-import ./camps
 
 with scenarios, test_tabs
 

@@ -1,15 +1,14 @@
 // Canceling and restoring Scouts through the page.
 import test_tabs { BrowserTab, css }
 import server/scenarios { TestClient, kill, start, wait }
-import ./chart { marks_on }
 import ./closures { close_camp }
 import ./main { play }
 import ./notes
-import ./planner_page { camps_shown }
 import ./rerouting
 import ./restoring { cancel, restore }
 import ./test_outfit { march, trip_names }
 import ./test_scouts { Outfit, open_sample, reserve_at, scouts_camps, wait_until_march }
+import ./test_screens { camps_shown, marks_on }
 
 with scenarios, test_tabs
 

@@ -1,10 +1,9 @@
 import test_tabs { css }
 import server/scenarios { TestClient, wait }
-import ./account { signed_in }
-import ./people { invited }
 import ./camps { Camp }
 import ./main { play }
 import ./test_outfit { open_outfit, reserve }
+import ./test_people { invited, signed_in }
 import ./trips { terms_of }
 
 with scenarios

@@ -1,9 +1,8 @@
 import test_tabs { css }
 import server/scenarios
-import ./account { signed_in }
-import ./people { invited }
 import ./main { play }
 import ./river { open_river, test_river }
+import ./test_people { invited, signed_in }
 
 with scenarios
 

@@ -5,13 +5,12 @@ import time
 import server/scenarios { TestClient, wait }
 import ../share/booking { Booking, DailyLimit }
 import ../share/measures { Name, People }
-import ./account { signed_in }
 import ./main { play_on_book }
-import ./people { invited }
 import ./planner { Inquiry }
 import ./river
 import ./sample
 import ./test_outfit { camp_named, march }
+import ./test_people { invited, signed_in }
 import ./trips
 
 pub const scouts_camps: List<Text> = ["Big Pine", "Otter Bar", "Survivor's Beach", "Miner's Cabin"]

@@ -1,10 +1,10 @@
 import test_tabs { css }
 import server/scenarios { TestClient, wait }
-import ./people { invited }
 import ./camps { edit_camp }
 import ./main { play }
-import ./planner_page { camps_shown }
 import ./test_outfit { booking_at, open_outfit, reserve }
+import ./test_people { invited }
+import ./test_screens { camps_shown }
 
 with scenarios
 
