@@ -5,16 +5,16 @@ import server/two_worlds
 import ./account
 import ./camps
 import ./chart
-import ./closures { close_camp }
 import ./main { play }
 import ./notes
 import ./people
 import ./planner
 import ./river
 import ./sample
-import ./test_outfit { booking_at, march, open_outfit, reserve }
+import ./test_calls { close_camp, march, terms_of }
+import ./test_outfit { booking_at, open_outfit, reserve, test_river }
 import ./test_people { id_of, invited, signed_in }
-import ./trips { RerouteOffer, terms_of }
+import ./trips { RerouteOffer }
 
 // This fails if a user can see or change what's another's, or use what's only for staff. It finds
 // each export by itself. What the whole outfit is meant to see is listed as shared.
@@ -117,7 +117,7 @@ fn try_what_needs_real_arguments(leader: TestClient) {
     _ = client.post_call(Server.trips.reserve(offer, "Another"))
     _ = client.post_call(Server.sample.load())
     _ = client.post_call(Server.camps.add(camps.Camp { name: "Gum", mile: 5, capacity: 8 }))
-    _ = client.post_call(Server.river.save(Edit.of(none, some(river.test_river))))
+    _ = client.post_call(Server.river.save(Edit.of(none, some(test_river))))
   }
 }
 

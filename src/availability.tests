@@ -5,7 +5,8 @@ import server/scenarios { anonymous, kill, start, wait }
 import ../share/measures { Place }
 import ./camps { Camp }
 import ./main { play }
-import ./test_outfit { booking_at, camp_named, march, open_outfit, reserve, trip_names }
+import ./test_calls { camp_named, march, trip_names }
+import ./test_outfit { booking_at, open_outfit, reserve }
 import ./test_people { invited }
 import ./trips
 

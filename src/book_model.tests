@@ -5,12 +5,11 @@ import calls { Seen }
 import random
 import server/scenarios { TestClient, kill, start, wait }
 import ../share/booking { Booking }
-import ./camps { edit_camp }
-import ./closures { close_camp }
 import ./main { play }
-import ./test_outfit { booking_at, march, open_outfit }
+import ./test_calls { close_camp, edit_camp, is_accepted, march, terms_of }
+import ./test_outfit { booking_at, open_outfit }
 import ./test_people { invited }
-import ./trips { RerouteOffer, terms_of }
+import ./trips { RerouteOffer }
 
 with scenarios
 
@@ -89,16 +88,6 @@ fn Model.may_resize(self, who: Person, camp: Str, capacity: Int) -> Bool {
     is_coming = entry.stay.camps.find(camp) is some(at) and entry.stay.launch + at >= @today
     entry.is_canceled or not is_coming or entry.stay.people <= capacity
   })
-}
-
-// A refusal has to be one that the server meant, and not a broken rule or a panic.
-fn is_accepted(call: fn() fails calls.CallError) -> Bool {
-  call() catch refusal {
-    expect refusal.kind is :invalid | :forbidden
-    return false
-  }
-
-  true
 }
 
 fn booking_of(client: TestClient, stay: Stay) -> Booking {

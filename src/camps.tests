@@ -1,8 +1,8 @@
 import test_tabs { css }
-import server/scenarios { TestClient, anonymous, wait }
+import server/scenarios { anonymous, wait }
 import ./main { play }
-import ./river { open_river }
-import ./test_outfit { camp_named, open_outfit, reserve }
+import ./test_calls { camp_named, edit_camp }
+import ./test_outfit { open_outfit, open_river, reserve }
 import ./test_people { invited }
 import ./trips
 
@@ -125,13 +125,6 @@ test "a leader can't add, edit or remove a camp, and a stranger can't list them"
       and e.kind is :forbidden
     expect anonymous().send(Server.camps.list()) fails e and e.kind is :signed_out
   })
-}
-
-pub fn edit_camp(manager: TestClient, name: Str, change: fn(edit Camp)) {
-  ListedCamp { id, camp } = camp_named(manager, name)
-  var edited = copy camp
-  change(edit edited)
-  _ = manager.send(Server.camps.update(id, Edit.of(camp, edited)))
 }
 
 test "a reserved camp can't be moved, removed or made too small until its night is over" {

@@ -5,17 +5,14 @@ import test_tabs { BrowserTab, css }
 import server/scenarios { wait }
 import ../share/booking { Booking, Request }
 import ../share/measures
-import ./camps { edit_camp }
 import ./main { play }
 import ./notes
 import ./planner { Inquiry }
-import ./rerouting { made_up_offer }
-import ./restoring { cancel, restore }
-import ./test_outfit { camp_named, march }
+import ./test_calls { camp_named, cancel, edit_camp, march, terms_of, try_reroute, try_restore }
 import ./test_people { invited }
-import ./test_scouts { Outfit, camps_of, open_sample, wait_until_march }
+import ./test_scouts { Outfit, camps_of, made_up_offer, open_change, open_reroute, open_sample }
 import ./test_screens { camps_shown }
-import ./trips { terms_of }
+import ./trips
 
 with scenarios, test_tabs
 
@@ -23,12 +20,6 @@ const save_change = "Change to these camps"
 const start_again = "Start from the trip as it is now"
 const people_field = "People, with guides"
 const miles_field = "Longest day, in miles"
-
-pub fn open_change(outfit: Outfit) -> BrowserTab {
-  tab = outfit.ann.open_tab("/trips/{outfit.scouts}")
-  tab.click("Change")
-  tab
-}
 
 // Mo gives Scouts the chain that he's offered for an edited request.
 fn change_as_mo(outfit: Outfit, make_edit: fn(edit Request), picks: [Text] = []) {
@@ -136,7 +127,7 @@ test "nor does canceling and restoring the trip" {
     cancel(outfit.mo, outfit.scouts)
     catch_up()
     expect tab.texts(css("h1")) == ["This trip has been canceled."]
-    expect restore(outfit.mo, outfit.scouts) == "Restored"
+    expect try_restore(outfit.mo, outfit.scouts) == "Saved"
     tab.reload()
     tab.click(save_change)
     expect outfit.trip().booking.request.launch == march(3)
@@ -282,12 +273,10 @@ test "whatever either of them does, a press saves just if the trip is as Ann sta
 test "a manager is shown another's reroute before replacing it, even after typing or a reload" {
   play(() => {
     outfit = open_sample()
-    wait_until_march(outfit.mo, 5)
-    tab = outfit.mo.open_tab("/trips/{outfit.scouts}")
-    tab.click("Reroute")
+    tab = open_reroute(outfit, day: 5)
     tab.type(miles_field, "23")
     others = made_up_offer(outfit, kept: 3, ["Cottonwood"], daily_limit: 25)
-    expect rerouting.save(invited("meg", :manager), others) == "Saved"
+    expect try_reroute(invited("meg", :manager), others) == "Saved"
     catch_up()
     match each(0..5) {
       0 => {}
@@ -320,13 +309,11 @@ test "a manager is shown another's reroute before replacing it, even after typin
 test "each reroute of another manager's stops one press" {
   play(() => {
     (outfit, meg) = (open_sample(), invited("meg", :manager))
-    wait_until_march(outfit.mo, 5)
-    tab = outfit.mo.open_tab("/trips/{outfit.scouts}")
-    tab.click("Reroute")
+    tab = open_reroute(outfit, day: 5)
     tab.type(miles_field, "23")
     for daily_limit in [25, 26] {
       megs = made_up_offer(outfit, kept: 3, ["Cottonwood"], measures.Miles(daily_limit))
-      expect rerouting.save(meg, megs) == "Saved"
+      expect try_reroute(meg, megs) == "Saved"
       catch_up()
       tab.click("Save this route")
       expect outfit.trip().booking == megs.booking

@@ -2,7 +2,8 @@ import calls
 import test_tabs { css }
 import server/scenarios { becomes_true, wait }
 import ./main { play }
-import ./test_outfit { camp_named, open_outfit, reserve }
+import ./test_calls { camp_named }
+import ./test_outfit { open_outfit, reserve }
 import ./test_people { invited }
 import ./test_screens { marks_on }
 

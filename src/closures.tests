@@ -1,22 +1,17 @@
 import calls { Seen }
 import test_tabs { css }
 import time { Date }
-import server/scenarios { TestClient, wait }
+import server/scenarios { wait }
 import ../share/booking { Booking, Request }
 import ./camps
 import ./main { play }
-import ./test_outfit { booking_at, camp_named, march, open_outfit, reserve }
+import ./test_calls { camp_named, close_camp, march }
+import ./test_outfit { booking_at, open_outfit, reserve }
 import ./test_people { invited }
 import ./test_screens { camps_shown, marks_on }
 import ./trips
 
 with scenarios
-
-pub fn close_camp(manager: TestClient, name: Str, first: Int, last: Int) {
-  manager.send(
-    Server.closures.close(camp_named(manager, name).id, march(first), march(last), "Fire")
-  )
-}
 
 test "a camp can't be reserved from the first night of its closure through the last" {
   play(() => {

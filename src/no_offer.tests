@@ -2,12 +2,9 @@
 import test_tabs { BrowserTab, css }
 import server/scenarios { wait }
 import ./camps
-import ./changed_meanwhile { open_change }
-import ./closures { close_camp }
 import ./main { play }
-import ./reroute_page { open_reroute }
-import ./test_outfit { camp_named }
-import ./test_scouts { open_sample }
+import ./test_calls { camp_named, close_camp }
+import ./test_scouts { open_change, open_reroute, open_sample }
 import ./test_screens { camps_shown }
 
 with scenarios, test_tabs

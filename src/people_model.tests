@@ -6,6 +6,7 @@ import server/scenarios { TestClient, checkpoint, kill, start }
 import ./main { play }
 import ./people { Invitation }
 import ./roles { Role }
+import ./test_calls { is_accepted }
 import ./test_people { accept, address, invite, mailed_code, open_office, signed_in }
 
 with scenarios
@@ -62,16 +63,6 @@ fn Model.end_invitations(edit self) -> List<Invitation> {
   }
 
   ended.sorted_by(it => it.name)
-}
-
-// A refusal has to be one that the server meant, and not a broken rule or a panic.
-fn is_accepted(call: fn() fails calls.CallError) -> Bool {
-  call() catch refusal {
-    expect refusal.kind is :invalid | :forbidden
-    return false
-  }
-
-  true
 }
 
 fn Model.invite(edit self, actor: Entry, client: TestClient, name: Str, role: Role) {

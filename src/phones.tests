@@ -3,11 +3,10 @@ import calls { Edit }
 import test_tabs { BrowserTab, css }
 import server/scenarios
 import ./account
-import ./camps { edit_camp }
 import ./closures
 import ./main { play }
 import ./people
-import ./test_outfit { camp_named, march }
+import ./test_calls { camp_named, edit_camp, march }
 import ./test_people { signed_in }
 import ./test_scouts { open_sample }
 import ./trips

@@ -2,7 +2,8 @@
 import calls { Seen }
 import server/scenarios { TestClient }
 import ./main { play }
-import ./test_outfit { march, open_outfit, reserve }
+import ./test_calls { march }
+import ./test_outfit { open_outfit, reserve }
 import ./trips
 
 with scenarios

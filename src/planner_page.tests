@@ -3,10 +3,10 @@
 import test_tabs { css }
 import server/scenarios { becomes_true, wait }
 import ./main { play }
-import ./restoring { cancel }
-import ./test_outfit { camp_named, open_outfit, reserve, trip_names }
+import ./test_calls { camp_named, cancel, trip_names }
+import ./test_outfit { open_outfit, reserve }
 import ./test_people { invited, signed_in }
-import ./test_scouts
+import ./test_scouts { open_sample }
 import ./test_screens { camps_shown, is_save_in_view, marks_on }
 
 with scenarios, test_tabs
@@ -289,7 +289,7 @@ test "a pick that's taken is explained, and the week shows the dates on which it
 
 test "Reserve is in view, however many nights there are" {
   play(() => {
-    outfit = test_scouts.open_sample()
+    outfit = open_sample()
     for query in ["nights=5", "nights=15", "nights=5&trip={outfit.scouts}"] {
       expect is_save_in_view(outfit.ann.open_tab("/plan?{query}"))
     }

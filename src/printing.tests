@@ -5,11 +5,10 @@ import test_tabs { BrowserTab, css }
 import server/scenarios { TestClient }
 import ../share/measures { Miles }
 import ./camps { Camp }
-import ./closures { close_camp }
 import ./main { play }
 import ./notes
-import ./river { open_river }
-import ./test_outfit { open_outfit, reserve }
+import ./test_calls { close_camp }
+import ./test_outfit { open_outfit, open_river, reserve }
 import ./test_people { invited }
 
 with scenarios, test_tabs

@@ -2,16 +2,16 @@
 import calls { Seen }
 import server/scenarios
 import ../share/booking { DailyLimit }
-import ./camps { edit_camp }
-import ./closures { close_camp }
+import ../share/measures
+import ./camps
 import ./main { play }
 import ./planner { RerouteInquiry, ReroutePlan }
-import ./rerouting { save }
-import ./test_outfit { camp_named, march }
-import ./test_scouts { Outfit, camps_of, open_sample, reserve_at, wait_until_march }
+import ./test_calls {
+  camp_named, close_camp, edit_camp, march, save_river, try_reroute, wait_until_march,
+}
+import ./test_outfit { open_river, with_take_out }
+import ./test_scouts { Outfit, camps_of, open_sample, reserve_at }
 import ./trips { RerouteOffer }
-import ./river
-import ../share/measures
 
 with scenarios
 
@@ -37,7 +37,7 @@ fn take_offer(outfit: Outfit, plan: ReroutePlan) {
   :offer(booking) = plan.outcome else panic("there's no offer")
   earlier_reroutes = plan.trip.reroutes.size
   offer = RerouteOffer { trip_id: outfit.scouts, date: plan.today, earlier_reroutes, booking }
-  expect save(outfit.mo, offer) == "Saved"
+  expect try_reroute(outfit.mo, offer) == "Saved"
 }
 
 test "a closed camp is got round by a longer day or another night, which frees the old camps" {
@@ -119,8 +119,8 @@ test "what has become of the camps behind a trip doesn't stop it, and it never g
 test "the longest trip on the largest river can be rerouted" {
   set_time_limit(3m)
   play(() => {
-    manager = river.open_river()
-    river.save_river(manager, river.with_take_out(310))
+    manager = open_river()
+    save_river(manager, with_take_out(310))
     for mile in 1..=300 {
       _ = manager.send(Server.camps.add(camps.Camp {
         name: "{mile}",

@@ -2,13 +2,12 @@
 import calls { Seen }
 import test_tabs { BrowserTab, css }
 import server/scenarios { kill, start, wait }
-import ./camps { edit_camp }
-import ./closures { close_camp }
+import ./camps
+import ./closures
 import ./main { play }
-import ./restoring { cancel }
-import ./test_outfit { camp_named, march }
+import ./test_calls { camp_named, cancel, close_camp, edit_camp, march, wait_until_march }
 import ./test_scouts {
-  Outfit, camps_of, open_sample, play_on_the_older_book, reserve_at, scouts_camps, wait_until_march,
+  camps_of, open_reroute, open_sample, play_on_the_older_book, reserve_at, scouts_camps,
 }
 import ./test_screens { camps_shown, is_save_in_view, marks_on }
 import ./trips
@@ -17,13 +16,6 @@ with scenarios, test_tabs
 
 const nights = "Nights still to come"
 const save = "Save this route"
-
-pub fn open_reroute(outfit: Outfit, day: Int) -> BrowserTab {
-  wait_until_march(outfit.mo, day)
-  tab = outfit.mo.open_tab("/trips/{outfit.scouts}")
-  tab.click("Reroute")
-  tab
-}
 
 fn records(tab: BrowserTab) -> List<Text> { tab.texts(css(".reroutes strong, .reroutes li")) }
 

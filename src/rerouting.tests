@@ -1,20 +1,21 @@
 // Saving a reroute, by calls straight to the server.
 import calls { Seen }
 import tasks
-import server/scenarios { TestClient }
-import ../share/booking { Booking, DailyLimit, Request, Route, Stop }
+import server/scenarios
+import ../share/booking { Booking, Request, Route }
 import ../share/measures
 import ./account
-import ./camps { edit_camp }
-import ./closures { close_camp }
+import ./camps
 import ./main { play }
-import ./river
-import ./test_outfit { camp_named, march }
+import ./test_calls {
+  camp_named, close_camp, edit_camp, march, terms_of, try_reroute, wait_until_march,
+}
 import ./test_people { signed_in }
 import ./test_scouts {
-  Outfit, camps_of, open_sample, play_on_the_older_book, reserve_at, scouts_camps, wait_until_march,
+  by_cottonwood, camps_of, made_up_offer, open_sample, play_on_the_older_book, reserve_at,
+  scouts_camps,
 }
-import ./trips { RerouteOffer, terms_of }
+import ./trips { RerouteOffer }
 
 with scenarios
 
@@ -26,41 +27,6 @@ test "a book from before there were reroutes opens with its trips as they were" 
   })
 }
 
-// Makes up an offer for Scouts, which keeps its first nights and then stays at these camps.
-pub fn made_up_offer(
-  outfit: Outfit,
-  kept: Int,
-  camp_names: [Str],
-  daily_limit: DailyLimit = 22,
-) -> RerouteOffer {
-  trip = outfit.trip()
-  Booking { request, route } = trip.booking
-  stops = route.stops[..kept] + camp_names.map(name => {
-    listed = camp_named(outfit.mo, name)
-    Stop { camp_id: listed.id, name: listed.camp.name, mile: listed.camp.mile }
-  })
-
-  RerouteOffer {
-    trip_id: trip.id,
-    date: outfit.mo.send(Server.river.overview()).today,
-    earlier_reroutes: trip.reroutes.size,
-    booking: Booking {
-      request: Request { ..request, nights: stops.size, daily_limit },
-      route: Route { ..route, stops },
-    },
-  }
-}
-
-pub fn by_cottonwood(outfit: Outfit) -> RerouteOffer {
-  made_up_offer(outfit, kept: 3, ["Cottonwood"])
-}
-
-// Returns why it was refused, or else "Saved".
-pub fn save(client: TestClient, offer: RerouteOffer) -> Text {
-  client.send(Server.trips.reroute(Seen.of(offer))) catch refusal { return refusal.message }
-  "Saved"
-}
-
 test "only a manager reroutes, from the day after launch through take-out day" {
   play(() => {
     outfit = open_sample()
@@ -68,10 +34,10 @@ test "only a manager reroutes, from the day after launch through take-out day" {
       wait_until_march(outfit.mo, day)
       offer = made_up_offer(outfit, kept: 4, [], daily_limit: measures.Miles(22 + day))
       for leader in [outfit.ann, outfit.bo] {
-        expect save(leader, offer) == "Only a manager can reroute a trip."
+        expect try_reroute(leader, offer) == "Only a manager can reroute a trip."
       }
 
-      expect save(outfit.mo, offer) == match day {
+      expect try_reroute(outfit.mo, offer) == match day {
         1 | 2 => "A trip can't be rerouted until the day after its launch."
         7 => "This trip is over."
         else => "Saved"
@@ -100,7 +66,7 @@ test "a reroute can't change a night that has passed, the launch date or the gro
         booking: Booking { request: Request { ..request, launch: march(5) }, route },
       },
     ] {
-      expect save(outfit.mo, offer)
+      expect try_reroute(outfit.mo, offer)
         == "A reroute can't change the launch date, the group or a night that has passed."
     }
 
@@ -124,7 +90,7 @@ test "a reroute is refused whole if a camp is taken, closed, too small or alread
       ("Otter Bar", "The trip has already stayed at Otter Bar."),
     ] {
       offer = made_up_offer(outfit, kept: 2, ["Elk Meadow", camp], daily_limit: 30)
-      expect save(mo, offer) == "{why} Nothing was saved." and outfit.trip() == before
+      expect try_reroute(mo, offer) == "{why} Nothing was saved." and outfit.trip() == before
     }
   })
 }
@@ -135,17 +101,17 @@ test "an offer is refused once the trip is rerouted, even back again, or the day
     mo = outfit.mo
     wait_until_march(mo, 4)
     first = by_cottonwood(outfit)
-    expect save(mo, first) == "Saved"
-    expect save(mo, made_up_offer(outfit, kept: 3, ["Miner's Cabin"])) == "Saved"
-    expect save(mo, first) == "This trip has just been rerouted. Nothing was saved."
+    expect try_reroute(mo, first) == "Saved"
+    expect try_reroute(mo, made_up_offer(outfit, kept: 3, ["Miner's Cabin"])) == "Saved"
+    expect try_reroute(mo, first) == "This trip has just been rerouted. Nothing was saved."
 
     second = by_cottonwood(outfit)
     wait_until_march(mo, 5)
-    expect save(mo, second) == "It's now Mar 5 on the river. Nothing was saved."
+    expect try_reroute(mo, second) == "It's now Mar 5 on the river. Nothing was saved."
 
     third = by_cottonwood(outfit)
     mo.send(Server.trips.cancel(terms_of(mo, outfit.scouts)))
-    expect save(mo, third) == "This trip has been canceled."
+    expect try_reroute(mo, third) == "This trip has been canceled."
     expect camps_of(outfit.trip().booking) == scouts_camps and outfit.trip().reroutes.size == 2
   })
 }
@@ -155,7 +121,7 @@ test "a camp's new name is no change to save" {
     outfit = open_sample()
     wait_until_march(outfit.mo, 4)
     edit_camp(outfit.mo, "Miner's Cabin", camp => camp.name = "Old Mine")
-    expect save(outfit.mo, made_up_offer(outfit, kept: 3, ["Old Mine"]))
+    expect try_reroute(outfit.mo, made_up_offer(outfit, kept: 3, ["Old Mine"]))
       .starts_with("Nothing would change")
   })
 }
@@ -188,7 +154,7 @@ test "a record keeps the names that the manager and the camps had that day" {
   play(() => {
     outfit = open_sample()
     wait_until_march(outfit.mo, 4)
-    expect save(outfit.mo, by_cottonwood(outfit)) == "Saved"
+    expect try_reroute(outfit.mo, by_cottonwood(outfit)) == "Saved"
     records = outfit.trip().reroutes
     _ = outfit.mo.send(Server.account.rename(calls.Edit.of("mo", "ann")))
     edit_camp(outfit.mo, "Cottonwood", camp => camp.name = "Poplar")

@@ -5,9 +5,10 @@ import time { Date }
 import server/scenarios { TestClient, wait }
 import ../share/booking { Booking }
 import ./camps
-import ./closures { close_camp }
+import ./closures
 import ./main { play }
-import ./test_outfit { camp_named, open_outfit, reserve }
+import ./test_calls { camp_named, close_camp }
+import ./test_outfit { open_outfit, reserve }
 import ./test_screens { camps_shown }
 import ./trips
 

@@ -1,13 +1,12 @@
 // Canceling and restoring Scouts through the page.
 import test_tabs { BrowserTab, css }
 import server/scenarios { TestClient, kill, start, wait }
-import ./closures { close_camp }
 import ./main { play }
 import ./notes
-import ./rerouting
-import ./restoring { cancel, restore }
-import ./test_outfit { march, trip_names }
-import ./test_scouts { Outfit, open_sample, reserve_at, scouts_camps, wait_until_march }
+import ./test_calls {
+  cancel, close_camp, march, trip_names, try_reroute, try_restore, wait_until_march,
+}
+import ./test_scouts { Outfit, by_cottonwood, open_sample, reserve_at, scouts_camps }
 import ./test_screens { camps_shown, marks_on }
 
 with scenarios, test_tabs
@@ -55,7 +54,7 @@ test "it doesn't matter who canceled a trip, and it keeps its leader" {
     Outfit { mo, ann, bo, scouts } = open_sample()
     cancel(mo, scouts)
     expect open_trip(bo, scouts).texts(css("main header button")) == ["Print"]
-    expect restore(bo, scouts) == "Only this trip's leader or a manager can do that."
+    expect try_restore(bo, scouts) == "Only this trip's leader or a manager can do that."
     wait_until_march(mo, 2)
     tab = open_trip(ann, scouts)
     tab.click("Restore")
@@ -74,11 +73,11 @@ test "only a manager restores a trip that's on the river, which keeps its rerout
     Outfit { mo, ann, bo: _, scouts } = outfit
     wait_until_march(mo, 4)
     close_camp(mo, "Miner's Cabin", 5, 6)
-    expect rerouting.save(mo, rerouting.by_cottonwood(outfit)) == "Saved"
+    expect try_reroute(mo, by_cottonwood(outfit)) == "Saved"
     tab = open_trip(mo, scouts)
     cancel_on(tab)
     expect open_trip(ann, scouts).texts(css("main header button")) == ["Print", "Rename"]
-    expect restore(ann, scouts).contains("only a manager")
+    expect try_restore(ann, scouts).contains("only a manager")
     tab.click("Restore")
     expect tab.is_visible("On the river")
     expect camps_shown(tab) == ["Big Pine", "Otter Bar", "Survivor's Beach", "Cottonwood"]
@@ -105,7 +104,7 @@ test "Restore is there on take-out day, and gone the day after" {
       expect says_canceled(later) and not later.is_visible("Restore")
     }
 
-    expect restore(mo, scouts) == "This trip is over."
+    expect try_restore(mo, scouts) == "This trip is over."
   })
 }
 

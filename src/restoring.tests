@@ -1,32 +1,24 @@
 // Restoring a canceled trip, by calls straight to the server.
 import calls { Seen }
 import tasks
-import server/scenarios { TestClient, wait }
+import server/scenarios { wait }
 import ../share/booking { Booking, Request, Route }
 import ../share/measures { Place }
-import ./camps { edit_camp }
-import ./closures { close_camp }
+import ./camps
+import ./closures
 import ./main { play }
 import ./notes
-import ./rerouting
-import ./river { Settings, save_river }
-import ./test_outfit { camp_named, march, trip_names }
-import ./test_scouts {
-  Outfit, camps_of, open_sample, play_on_saved_sample, reserve_at, scouts_camps, wait_until_march,
+import ./river { Settings }
+import ./test_calls {
+  camp_named, cancel, close_camp, edit_camp, march, save_river, terms_of, trip_names, try_reroute,
+  try_restore, try_zone, wait_until_march,
 }
-import ./trips { terms_of }
+import ./test_scouts {
+  Outfit, by_cottonwood, camps_of, open_sample, play_on_saved_sample, reserve_at, scouts_camps,
+}
+import ./trips
 
 with scenarios
-
-pub fn cancel(client: TestClient, id: Str) {
-  client.send(Server.trips.cancel(terms_of(client, id)))
-}
-
-// Returns why it was refused, or else "Restored".
-pub fn restore(client: TestClient, id: Str) -> Text {
-  client.send(Server.trips.restore(terms_of(client, id))) catch refusal { return refusal.message }
-  "Restored"
-}
 
 // A scene saved this before trips could be restored. It's `open_sample`, after Ann had saved a note
 // on Scouts and canceled it.
@@ -35,7 +27,7 @@ const older_book = embed "book_before_restoring/"
 test "a book from before trips could be restored opens with Scouts canceled, and Ann restores it" {
   play_on_saved_sample(older_book, outfit => {
     expect outfit.trip().canceled_by == "ann"
-    expect restore(outfit.ann, outfit.scouts) == "Restored"
+    expect try_restore(outfit.ann, outfit.scouts) == "Saved"
     expect outfit.trip().phase is :launching_today
     expect outfit.ann.send(Server.notes.of_trip(outfit.scouts)) == "Two vegetarians"
   })
@@ -49,19 +41,19 @@ test "its leader restores a trip through launch day, and a manager through take-
       wait_until_march(mo, day)
       before = outfit.trip()
       cancel(mo, scouts)
-      expect restore(bo, scouts) == "Only this trip's leader or a manager can do that."
+      expect try_restore(bo, scouts) == "Only this trip's leader or a manager can do that."
       if day > 2 {
-        expect restore(ann, scouts)
+        expect try_restore(ann, scouts)
           == "Its launch day has passed, so only a manager can restore this trip."
       }
 
-      expect restore(if day > 2 { mo } else { ann }, scouts) == "Restored"
-      expect restore(mo, scouts) == "This trip isn't canceled." and outfit.trip() == before
+      expect try_restore(if day > 2 { mo } else { ann }, scouts) == "Saved"
+      expect try_restore(mo, scouts) == "This trip isn't canceled." and outfit.trip() == before
     }
 
     cancel(mo, scouts)
     wait_until_march(mo, 7)
-    expect restore(mo, scouts) == "This trip is over." and outfit.trip().phase is :canceled
+    expect try_restore(mo, scouts) == "This trip is over." and outfit.trip().phase is :canceled
   })
 }
 
@@ -96,11 +88,11 @@ test "a camp that has gone stops a restore until its night has passed, or for go
     befall(outfit, mishap)
     for day in 1..=3 {
       wait_until_march(mo, day)
-      expect restore(mo, scouts) == refusal_for(mishap) and outfit.trip().canceled_by == "ann"
+      expect try_restore(mo, scouts) == refusal_for(mishap) and outfit.trip().canceled_by == "ann"
     }
 
     wait_until_march(mo, 4)
-    expect restore(mo, scouts) == if mishap is :taken { refusal_for(mishap) } else { "Restored" }
+    expect try_restore(mo, scouts) == if mishap is :taken { refusal_for(mishap) } else { "Saved" }
     expect outfit.trip().booking == booking
   })
 }
@@ -110,10 +102,10 @@ test "a camp that was closed before the trip was canceled has to be reopened fir
     Outfit { mo, ann, bo: _, scouts } = open_sample()
     close_camp(mo, "Otter Bar", 3, 3)
     cancel(ann, scouts)
-    expect restore(ann, scouts) == refusal_for(:closed)
+    expect try_restore(ann, scouts) == refusal_for(:closed)
     closure = copy mo.send(Server.closures.ahead())[0]
     mo.send(Server.closures.reopen(closure.camp_id, closure.id))
-    expect restore(ann, scouts) == "Restored"
+    expect try_restore(ann, scouts) == "Saved"
   })
 }
 
@@ -124,10 +116,10 @@ test "a camp that's both taken and closed is first said to be taken, by its new 
     anglers = reserve_at(bo, "Anglers", march(2), scouts_camps)
     edit_camp(mo, "Big Pine", camp => camp.name = "Tall Pine")
     close_camp(mo, "Tall Pine", 2, 2)
-    expect restore(ann, scouts)
+    expect try_restore(ann, scouts)
       == "Tall Pine has since been taken for Mar 2 by “Anglers”. Nothing was saved."
     cancel(bo, anglers)
-    expect restore(ann, scouts) == "Tall Pine is closed on Mar 2 (Fire). Nothing was saved."
+    expect try_restore(ann, scouts) == "Tall Pine is closed on Mar 2 (Fire). Nothing was saved."
   })
 }
 
@@ -142,16 +134,17 @@ test "a put-in or take-out that has moved stops a restore, and new names don't" 
       Settings { ..settings, take_out: Place { ..settings.take_out, mile: 83 } },
     ] {
       save_river(mo, moved)
-      expect restore(ann, scouts)
+      expect try_restore(ann, scouts)
         == "The put-in or the take-out has moved since this trip was canceled. Nothing was saved."
     }
 
     save_river(mo, Settings { ..settings, put_in: Place { name: "New Bridge", mile: 0 } })
     edit_camp(mo, "Otter Bar", camp => camp.name = "Beaver Bar")
     edit_camp(mo, "Beaver Bar", camp => camp.capacity = 15)
-    expect restore(ann, scouts) == "Beaver Bar doesn't hold 16 people. Nothing was saved."
+    expect try_restore(ann, scouts) == "Beaver Bar doesn't hold 16 people. Nothing was saved."
     edit_camp(mo, "Beaver Bar", camp => camp.capacity = 16)
-    expect restore(ann, scouts) == "Restored" and camps_of(outfit.trip().booking)[1] == "Beaver Bar"
+    expect try_restore(ann, scouts) == "Saved"
+      and camps_of(outfit.trip().booking)[1] == "Beaver Bar"
   })
 }
 
@@ -161,7 +154,7 @@ test "a trip that has been changed since can't be restored from an old screen" {
     cancel(ann, scouts)
     as_it_was = terms_of(ann, scouts)
     Booking { request, route } = as_it_was.value.booking
-    expect restore(mo, scouts) == "Restored"
+    expect try_restore(mo, scouts) == "Saved"
     later = Booking { request: Request { ..request, launch: march(9) }, route }
     mo.send(Server.trips.change(as_it_was, Seen.of(later)))
     cancel(mo, scouts)
@@ -173,10 +166,10 @@ test "a restored trip can be rerouted, even by an offer from before it was cance
   play(() => {
     outfit = open_sample()
     wait_until_march(outfit.mo, 4)
-    offer = rerouting.by_cottonwood(outfit)
+    offer = by_cottonwood(outfit)
     cancel(outfit.mo, outfit.scouts)
-    expect restore(outfit.mo, outfit.scouts) == "Restored"
-    expect rerouting.save(outfit.mo, offer) == "Saved" and outfit.trip().reroutes.size == 1
+    expect try_restore(outfit.mo, outfit.scouts) == "Saved"
+    expect try_reroute(outfit.mo, offer) == "Saved" and outfit.trip().reroutes.size == 1
   })
 }
 
@@ -204,26 +197,19 @@ test "of two restores and a reservation that want one camp at once, just one is 
   })
 }
 
-// Returns why it was refused, or else "Set".
-fn set_zone(manager: TestClient, time_zone: Str) -> Text {
-  settings = manager.send(Server.river.overview()).settings else never
-  save_river(manager, Settings { ..settings, time_zone }) catch refusal { return refusal.message }
-  "Set"
-}
-
 test "a time zone doesn't give a canceled trip its launch day back" {
   play(() => {
     outfit = open_sample()
     Outfit { mo, ann, bo: _, scouts } = outfit
     wait(47h)  // It's now 01:00 on March 3 in Denver, and still March 2 in Honolulu.
     cancel(mo, scouts)
-    expect set_zone(mo, "Pacific/Honolulu")
+    expect try_zone(mo, "Pacific/Honolulu")
       == "It's Mar 2 there, which would change the date for “Scouts”. That trip is canceled, but could be restored. Try again at an hour when both zones have the same date."
-    expect restore(ann, scouts)
+    expect try_restore(ann, scouts)
       == "Its launch day has passed, so only a manager can restore this trip."
 
     wait(11h)
-    expect set_zone(mo, "Pacific/Honolulu") == "Set" and restore(mo, scouts) == "Restored"
+    expect try_zone(mo, "Pacific/Honolulu") == "Saved" and try_restore(mo, scouts) == "Saved"
     expect outfit.trip().phase is :on_the_river
   })
 }
@@ -238,7 +224,7 @@ test "a canceled trip that's weeks off doesn't stand in a time zone's way" {
     ann.send(Server.trips.change(terms_of(ann, scouts), Seen.of(in_april)))
     wait(47h)
     cancel(mo, scouts)
-    expect set_zone(mo, "Pacific/Honolulu") == "Set"
+    expect try_zone(mo, "Pacific/Honolulu") == "Saved"
   })
 }
 
@@ -248,7 +234,7 @@ test "of two trips in a time zone's way, the one that isn't canceled is named" {
     cancel(ann, scouts)
     _ = reserve_at(bo, "Anglers", march(2), scouts_camps)
     wait(47h)  // It's now 01:00 on March 3 in Denver, and still March 2 in Honolulu.
-    expect set_zone(mo, "Pacific/Honolulu")
+    expect try_zone(mo, "Pacific/Honolulu")
       == "It's Mar 2 there, which would change the date for “Anglers” on the river. Try again at an hour when both zones have the same date."
   })
 }

@@ -1,35 +1,13 @@
 import test_tabs { css }
-import server/scenarios { TestClient, wait }
+import server/scenarios { wait }
 import ./camps { Camp }
 import ./main { play }
-import ./test_outfit { open_outfit, reserve }
+import ./test_calls { save_river, terms_of }
+import ./test_outfit { open_outfit, open_river, reserve, test_river, with_take_out }
 import ./test_people { invited, signed_in }
-import ./trips { terms_of }
+import ./trips
 
 with scenarios
-
-pub const test_river = Settings {
-  name: "Test River",
-  put_in: Place { name: "Top Bridge", mile: 0 },
-  take_out: Place { name: "Low Ferry", mile: 40 },
-  time_zone: "America/Denver",
-}
-
-// Sets up a river of 40 miles with no camps, and returns its manager.
-pub fn open_river() -> TestClient {
-  manager = signed_in("admin")
-  save_river(manager, test_river)
-  manager
-}
-
-pub fn save_river(client: TestClient, settings: Settings) {
-  current = client.send(Server.river.overview()).settings
-  _ = client.send(Server.river.save(Edit.of(current, some(copy settings))))
-}
-
-pub fn with_take_out(mile: measures.RiverMile) -> Settings {
-  Settings { ..test_river, take_out: Place { name: "Low Ferry", mile } }
-}
 
 test "a manager sets up the river, and is told if it runs uphill" with test_tabs {
   play(() => {

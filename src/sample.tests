@@ -1,7 +1,8 @@
 import test_tabs { css }
 import server/scenarios
 import ./main { play }
-import ./river { open_river, test_river }
+import ./river
+import ./test_outfit { open_river, test_river }
 import ./test_people { invited, signed_in }
 
 with scenarios

@@ -1,10 +1,10 @@
 // What has to be true of every screen.
 import test_tabs { css }
 import server/scenarios { TestClient }
-import ./closures { close_camp }
 import ./main { play }
-import ./test_scouts
-import ./test_outfit { camp_named, open_outfit, reserve }
+import ./test_calls { camp_named, close_camp, wait_until_march }
+import ./test_outfit { open_outfit, reserve }
+import ./test_scouts { open_sample }
 
 with scenarios, test_tabs
 
@@ -59,8 +59,8 @@ test "an address for a trip or a camp that isn't there says so" {
 test "the screen for rerouting fits a phone, and stands clicking and typing at random" {
   set_time_limit(5m)
   play(() => {
-    outfit = test_scouts.open_sample()
-    test_scouts.wait_until_march(outfit.mo, 4)
+    outfit = open_sample()
+    wait_until_march(outfit.mo, 4)
     tab = outfit.mo.open_tab("/trips/{outfit.scouts}/reroute")
     tab.resize(360, 740)
     expect not tab.overflows_horizontally(css("html"))

@@ -1,14 +1,25 @@
-// What the scenes about trips share. A scene starts on Monday, March 1, 2027.
+// A small river, on which a scene can work out each answer by hand.
 import calls { Seen }
-import time { Date }
 import server/scenarios { TestClient }
 import ../share/booking { Booking, DailyLimit, Request, Route, Stop }
-import ../share/measures { Name, People }
-import ./camps { Camp, ListedCamp }
-import ./river { open_river, test_river }
+import ../share/measures { Name, People, Place, RiverMile }
+import ./camps { Camp }
+import ./river { Settings }
+import ./test_calls { camp_named, march, save_river }
+import ./test_people { signed_in }
 import ./trips
 
-// The river runs from mile 0 to mile 40.
+pub const test_river = Settings {
+  name: "Test River",
+  put_in: Place { name: "Top Bridge", mile: 0 },
+  take_out: Place { name: "Low Ferry", mile: 40 },
+  time_zone: "America/Denver",
+}
+
+pub fn with_take_out(mile: RiverMile) -> Settings {
+  Settings { ..test_river, take_out: Place { name: "Low Ferry", mile } }
+}
+
 const test_camps = [
   Camp { name: "Alder", mile: 8, capacity: 20 },
   Camp { name: "Birch", mile: 13, capacity: 10 },
@@ -18,17 +29,18 @@ const test_camps = [
   Camp { name: "Fir", mile: 33, capacity: 20 },
 ]
 
+// Sets up a river of 40 miles with no camps, and returns its manager.
+pub fn open_river() -> TestClient {
+  manager = signed_in("admin")
+  save_river(manager, test_river)
+  manager
+}
+
 // Sets up the river and its camps, and returns its manager.
 pub fn open_outfit() -> TestClient {
   manager = open_river()
   for camp in test_camps { _ = manager.send(Server.camps.add(camp)) }
   manager
-}
-
-pub fn march(day: Int) -> Date { Date.of(2027, 3, day) else panic("March has 31 days") }
-
-pub fn camp_named(client: TestClient, name: Str) -> ListedCamp {
-  copy (client.send(Server.camps.list()).first_where(it => it.camp.name == name) else never)
 }
 
 // A booking that launches on this day in March, and stays at these camps.
@@ -59,8 +71,4 @@ pub fn reserve(
   people: People = 8,
 ) -> Text {
   leader.send(Server.trips.reserve(Seen.of(booking_at(leader, day, camp_names, people)), name))
-}
-
-pub fn trip_names(client: TestClient) -> List<Text> {
-  client.send(Server.trips.list(false)).map(trip => Text(trip.name))
 }

@@ -1,17 +1,18 @@
-// What the scenes about rerouting share. They're on the sample river, where it's just after 2 in
-// the morning when a scene starts.
+// The sample river, with Ann's trip Scouts on it. It's just after 2 in the morning there when a
+// scene starts.
 import calls { Seen }
+import test_tabs { BrowserTab }
 import time
-import server/scenarios { TestClient, wait }
-import ../share/booking { Booking, DailyLimit }
+import server/scenarios { TestClient }
+import ../share/booking { Booking, DailyLimit, Request, Route, Stop }
 import ../share/measures { Name, People }
 import ./main { play_on_book }
 import ./planner { Inquiry }
 import ./river
 import ./sample
-import ./test_outfit { camp_named, march }
+import ./test_calls { camp_named, march, wait_until_march }
 import ./test_people { invited, signed_in }
-import ./trips
+import ./trips { RerouteOffer }
 
 pub const scouts_camps: List<Text> = ["Big Pine", "Otter Bar", "Survivor's Beach", "Miner's Cabin"]
 
@@ -55,10 +56,50 @@ pub fn reserve_at(
   leader.send(Server.trips.reserve(Seen.of(booking), name))
 }
 
-pub fn wait_until_march(client: TestClient, day: Int) {
-  wait(24h * (day - client.send(Server.river.overview()).today.day))
-}
-
 pub fn camps_of(booking: Booking) -> List<Text> { booking.route.stops.map(stop => Text(stop.name)) }
 
 pub fn Outfit.trip(self) -> trips.Trip { @bo.send(Server.trips.one(@scouts)) }
+
+// Makes up an offer for Scouts, which keeps its first nights and then stays at these camps.
+pub fn made_up_offer(
+  outfit: Outfit,
+  kept: Int,
+  camp_names: [Str],
+  daily_limit: DailyLimit = 22,
+) -> RerouteOffer {
+  trip = outfit.trip()
+  Booking { request, route } = trip.booking
+  stops = route.stops[..kept] + camp_names.map(name => {
+    listed = camp_named(outfit.mo, name)
+    Stop { camp_id: listed.id, name: listed.camp.name, mile: listed.camp.mile }
+  })
+
+  RerouteOffer {
+    trip_id: trip.id,
+    date: outfit.mo.send(Server.river.overview()).today,
+    earlier_reroutes: trip.reroutes.size,
+    booking: Booking {
+      request: Request { ..request, nights: stops.size, daily_limit },
+      route: Route { ..route, stops },
+    },
+  }
+}
+
+pub fn by_cottonwood(outfit: Outfit) -> RerouteOffer {
+  made_up_offer(outfit, kept: 3, ["Cottonwood"])
+}
+
+// Ann's screen, once she has pressed Change.
+pub fn open_change(outfit: Outfit) -> BrowserTab {
+  tab = outfit.ann.open_tab("/trips/{outfit.scouts}")
+  tab.click("Change")
+  tab
+}
+
+// Mo's screen, once he has pressed Reroute on this day of March.
+pub fn open_reroute(outfit: Outfit, day: Int) -> BrowserTab {
+  wait_until_march(outfit.mo, day)
+  tab = outfit.mo.open_tab("/trips/{outfit.scouts}")
+  tab.click("Reroute")
+  tab
+}

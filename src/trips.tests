@@ -1,7 +1,7 @@
 import test_tabs { css }
-import server/scenarios { TestClient, wait }
-import ./camps { edit_camp }
+import server/scenarios { wait }
 import ./main { play }
+import ./test_calls { edit_camp, terms_of }
 import ./test_outfit { booking_at, open_outfit, reserve }
 import ./test_people { invited }
 import ./test_screens { camps_shown }
@@ -68,10 +68,6 @@ test "a trip shows its camp's new name" {
     edit_camp(manager, "Cedar", camp => camp.name = "Big Cedar")
     expect manager.send(Server.trips.one(id)).booking.route.stops[0].name == "Big Cedar"
   })
-}
-
-pub fn terms_of(client: TestClient, id: Str) -> Seen<Terms> {
-  Seen.of(Terms { id, booking: client.send(Server.trips.one(id)).booking })
 }
 
 test "a leader renames a trip and cancels it, which frees its camps" with test_tabs {
