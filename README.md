@@ -83,7 +83,7 @@ That a good change, cancellation, reroute or restore is accepted is only tested,
 ## Finding your way
 - src/ is the server. Start with state.stet for the data, rules.stet for how it may change, access.stet for who may do what, and chain.stet for the search. offers.stet says what the planner has to answer, and planner_proof.stet and privacy.stet are only for proofs.
 - share/ has the types that both sides use, such as Booking. site/ is the page, which starts in site/src/app.stet.
-- src/old_book/, src/book_before_reroutes/ and src/book_before_restoring/ are small books from before there were senders, reroutes and restores, which the tests open.
+- src/book_before_senders/, src/book_before_reroutes/ and src/book_before_restoring/ are small books from before there were senders, reroutes and restores, which the tests open.
 - To have the open page take each edit, run `SMTP=log SITE_URL=http://127.0.0.1:8081 stet run --watch`. The page is then only on port 8081, and those settings make a mail's link lead there.
 - After changing a saved type, run `stet accept`.
 

@@ -4,9 +4,10 @@ import tasks
 import test_tabs { BrowserTab, css }
 import server/scenarios { kill, start, wait }
 import ./account
-import ./main { play, play_on_book }
+import ./main { play }
 import ./people
 import ./roles { Role }
+import ./test_books { play_on_book_before_senders, zeds_old_code }
 import ./test_outfit { open_outfit, reserve }
 import ./test_people { accept, address, id_of, invite, open_office, signed_in }
 import ./trips
@@ -251,15 +252,8 @@ test "a sender and their invitations go in one save, even if the server crashes"
   })
 }
 
-// A scene saved this before the book kept senders. It has the people of `open_office`, and Eve has
-// invited Zed as an admin.
-const old_book = embed "old_book/"
-const zeds_old_code = "3606abeec6e20be949ff754fbf13190n"
-
-fn play_on_an_old_book(scene: fn()) { play_on_book(old_book, scene) }
-
 test "an invitation with no known sender stays until it's deleted" with test_tabs {
-  play_on_an_old_book(() => {
+  play_on_book_before_senders(() => {
     tab = signed_in("admin").open_tab("/people")
     expect standing(tab, "Zed") == "admin, invited"
     tab.click("Make eve@example.com leader")
@@ -271,14 +265,14 @@ test "an invitation with no known sender stays until it's deleted" with test_tab
 }
 
 test "an invitation with no known sender can be accepted" {
-  play_on_an_old_book(() => {
+  play_on_book_before_senders(() => {
     expect accept(zeds_old_code) and signed_in("zed").send(Server.account.is_admin())
   })
 }
 
 test "an invitation with no known sender gets one when it's sent again, or its role is set"
     with test_tabs {
-  play_on_an_old_book(() => {
+  play_on_book_before_senders(() => {
     (admin, eve) = (signed_in("admin"), signed_in("eve"))
     if each(true, false) {
       _ = invite(eve, "Zed", :manager)

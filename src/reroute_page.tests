@@ -5,10 +5,9 @@ import server/scenarios { kill, start, wait }
 import ./camps
 import ./closures
 import ./main { play }
+import ./test_books { play_on_book_before_reroutes }
 import ./test_calls { camp_named, cancel, close_camp, edit_camp, march, wait_until_march }
-import ./test_scouts {
-  camps_of, open_reroute, open_sample, play_on_the_older_book, reserve_at, scouts_camps,
-}
+import ./test_scouts { camps_of, open_reroute, open_sample, reserve_at, scouts_camps }
 import ./test_screens { camps_shown, is_save_in_view, marks_on }
 import ./trips
 
@@ -185,7 +184,7 @@ test "an offer that comes back after a refusal left none has to be read again" {
 
 test "a manager is shown the trips that are heading for a closed camp, until they're moved" {
   set_time_limit(2m)
-  play_on_the_older_book(outfit => {
+  play_on_book_before_reroutes(outfit => {
     mo = outfit.mo
     wait_until_march(mo, 4)
     april_30 = march(31).plus_days(30) else never

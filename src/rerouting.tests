@@ -7,20 +7,20 @@ import ../share/measures
 import ./account
 import ./camps
 import ./main { play }
+import ./test_books { play_on_book_before_reroutes }
 import ./test_calls {
   camp_named, close_camp, edit_camp, march, terms_of, try_reroute, wait_until_march,
 }
 import ./test_people { signed_in }
 import ./test_scouts {
-  by_cottonwood, camps_of, made_up_offer, open_sample, play_on_the_older_book, reserve_at,
-  scouts_camps,
+  by_cottonwood, camps_of, made_up_offer, open_sample, reserve_at, scouts_camps,
 }
 import ./trips { RerouteOffer }
 
 with scenarios
 
 test "a book from before there were reroutes opens with its trips as they were" {
-  play_on_the_older_book(outfit => {
+  play_on_book_before_reroutes(outfit => {
     listed = outfit.bo.send(Server.trips.list(false))
     expect listed.map(it => Text(it.name)) == ["Scouts", "Anglers"]
     expect listed.all(it => camps_of(it.booking) == scouts_camps and it.reroutes.is_empty())

@@ -9,23 +9,18 @@ import ./closures
 import ./main { play }
 import ./notes
 import ./river { Settings }
+import ./test_books { play_on_book_before_restoring }
 import ./test_calls {
   camp_named, cancel, close_camp, edit_camp, march, save_river, terms_of, trip_names, try_reroute,
   try_restore, try_zone, wait_until_march,
 }
-import ./test_scouts {
-  Outfit, by_cottonwood, camps_of, open_sample, play_on_saved_sample, reserve_at, scouts_camps,
-}
+import ./test_scouts { Outfit, by_cottonwood, camps_of, open_sample, reserve_at, scouts_camps }
 import ./trips
 
 with scenarios
 
-// A scene saved this before trips could be restored. It's `open_sample`, after Ann had saved a note
-// on Scouts and canceled it.
-const older_book = embed "book_before_restoring/"
-
 test "a book from before trips could be restored opens with Scouts canceled, and Ann restores it" {
-  play_on_saved_sample(older_book, outfit => {
+  play_on_book_before_restoring(outfit => {
     expect outfit.trip().canceled_by == "ann"
     expect try_restore(outfit.ann, outfit.scouts) == "Saved"
     expect outfit.trip().phase is :launching_today

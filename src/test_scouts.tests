@@ -6,12 +6,11 @@ import time
 import server/scenarios { TestClient }
 import ../share/booking { Booking, DailyLimit, Request, Route, Stop }
 import ../share/measures { Name, People }
-import ./main { play_on_book }
 import ./planner { Inquiry }
 import ./river
 import ./sample
 import ./test_calls { camp_named, march, wait_until_march }
-import ./test_people { invited, signed_in }
+import ./test_people { invited }
 import ./trips { RerouteOffer }
 
 pub const scouts_camps: List<Text> = ["Big Pine", "Otter Bar", "Survivor's Beach", "Miner's Cabin"]
@@ -25,21 +24,6 @@ pub fn open_sample() -> Outfit {
   mo.send(Server.sample.load())
   scouts = reserve_at(ann, "Scouts", march(2), scouts_camps)
   Outfit { mo, ann, bo, scouts }
-}
-
-// A scene saved this before there were reroutes. It's `open_sample`, with Bo's trip Anglers, which
-// is like Scouts but launches on April 10.
-const older_book = embed "book_before_reroutes/"
-
-pub fn play_on_the_older_book(scene: fn(Outfit)) { play_on_saved_sample(older_book, scene) }
-
-// The book's first trip is Scouts, and the scene starts on March 2.
-pub fn play_on_saved_sample(book: [(Str, [u8])], scene: fn(Outfit)) {
-  play_on_book(book, () => {
-    (mo, ann, bo) = (signed_in("mo"), signed_in("ann"), signed_in("bo"))
-    scouts = copy ann.send(Server.trips.list(false))[0].id
-    scene(Outfit { mo, ann, bo, scouts })
-  })
 }
 
 pub fn reserve_at(
