@@ -1,14 +1,16 @@
-// Lines that have to be read whole on a phone.
+// Every screen has to fit a phone, and its lines have to be read whole there.
 import calls { Edit }
 import test_tabs { BrowserTab, css }
-import server/scenarios
+import server/scenarios { TestClient }
 import ./account
 import ./closures
 import ./main { play }
 import ./people
 import ./test_calls { camp_named, edit_camp, march }
+import ./test_outfit { open_outfit }
 import ./test_people { signed_in }
 import ./test_scouts { open_sample }
+import ./test_screens { fill_every_screen, screen_addresses }
 import ./trips
 
 with scenarios, test_tabs
@@ -51,6 +53,34 @@ test "a phone shows the whole name of an invitation's sender" {
 // The chart shortens its camps' names, which are whole under Camps.
 const lines = "main :is(h1, h2, p, li, dt, dd, small, strong, label):not(.chart *)"
 
+// Opens each screen at a phone's width, then widens it and narrows it again. Returns where a line
+// was cut off, or the screen ran off the side.
+fn cut_off_screens(viewer: TestClient, addresses: [Text]) -> List<Text> {
+  tab = viewer.open_tab("/")
+  tab.resize(360, 740)
+  var cut_off = List<Text>()
+  for address in addresses {
+    tab.visit(address)
+    expect tab.count(css("header nav")) == 1
+    for width in [360, 1280, 700, 390, 360] {
+      tab.resize(width, 740)
+      if tab.overflows_horizontally(css(lines)) or tab.overflows_horizontally(css("html")) {
+        cut_off.push("{address} at {width}")
+      }
+    }
+  }
+
+  cut_off
+}
+
+test "every screen fits a phone, even with the longest name" {
+  set_time_limit(5m)
+  play(() => {
+    manager = open_outfit()
+    expect cut_off_screens(manager, fill_every_screen(manager)) == []
+  })
+}
+
 test "no screen cuts off a line, however long the names and the reason are" {
   set_time_limit(5m)
   play(() => {
@@ -66,26 +96,6 @@ test "no screen cuts off a line, however long the names and the reason are" {
     }
 
     mo.send(Server.people.invite(word.repeat(20), "cy@example.com", :leader))
-    tab = signed_in("admin").open_tab("/")
-    var cut_off = List<Text>()
-    for address in [
-      "/",
-      "/plan?trip={scouts}",
-      "/trips",
-      "/trips/{scouts}",
-      "/camps",
-      "/camps/{camp_id}",
-      "/people",
-    ] {
-      tab.visit(address)
-      for width in [360, 390, 700, 1280] {
-        tab.resize(width, 740)
-        if tab.overflows_horizontally(css(lines)) or tab.overflows_horizontally(css("html")) {
-          cut_off.push("{address} at {width}")
-        }
-      }
-    }
-
-    expect cut_off == []
+    expect cut_off_screens(signed_in("admin"), screen_addresses(scouts, camp_id)) == []
   })
 }

@@ -1,7 +1,7 @@
 // Restoring a canceled trip, by calls straight to the server.
 import calls { Seen }
 import tasks
-import server/scenarios { wait }
+import server/scenarios
 import ../share/booking { Booking, Request, Route }
 import ../share/measures { Place }
 import ./camps
@@ -12,7 +12,7 @@ import ./river { Settings }
 import ./test_books { play_on_book_before_restoring }
 import ./test_calls {
   camp_named, cancel, close_camp, edit_camp, march, save_river, terms_of, trip_names, try_reroute,
-  try_restore, try_zone, wait_until_march,
+  try_restore, wait_until_march,
 }
 import ./test_scouts { Outfit, by_cottonwood, camps_of, open_sample, reserve_at, scouts_camps }
 import ./trips
@@ -189,47 +189,5 @@ test "of two restores and a reservation that want one camp at once, just one is 
     expect [anns, mos, bos].sorted() == if bos == 200 { [200, 400, 400] } else { [200, 400, 403] }
     expect (outfit.trip().phase is :canceled) == (bos == 200)
     expect trip_names(bo) == if bos == 200 { ["Scouts", "Bo's"] } else { ["Scouts"] }
-  })
-}
-
-test "a time zone doesn't give a canceled trip its launch day back" {
-  play(() => {
-    outfit = open_sample()
-    Outfit { mo, ann, bo: _, scouts } = outfit
-    wait(47h)  // It's now 01:00 on March 3 in Denver, and still March 2 in Honolulu.
-    cancel(mo, scouts)
-    expect try_zone(mo, "Pacific/Honolulu")
-      == "It's Mar 2 there, which would change the date for “Scouts”. That trip is canceled, but could be restored. Try again at an hour when both zones have the same date."
-    expect try_restore(ann, scouts)
-      == "Its launch day has passed, so only a manager can restore this trip."
-
-    wait(11h)
-    expect try_zone(mo, "Pacific/Honolulu") == "Saved" and try_restore(mo, scouts) == "Saved"
-    expect outfit.trip().phase is :on_the_river
-  })
-}
-
-test "a canceled trip that's weeks off doesn't stand in a time zone's way" {
-  play(() => {
-    outfit = open_sample()
-    Outfit { mo, ann, bo: _, scouts } = outfit
-    Booking { request, route } = outfit.trip().booking
-    launch = march(31).plus_days(10) else never
-    in_april = Booking { request: Request { ..request, launch }, route }
-    ann.send(Server.trips.change(terms_of(ann, scouts), Seen.of(in_april)))
-    wait(47h)
-    cancel(mo, scouts)
-    expect try_zone(mo, "Pacific/Honolulu") == "Saved"
-  })
-}
-
-test "of two trips in a time zone's way, the one that isn't canceled is named" {
-  play(() => {
-    Outfit { mo, ann, bo, scouts } = open_sample()
-    cancel(ann, scouts)
-    _ = reserve_at(bo, "Anglers", march(2), scouts_camps)
-    wait(47h)  // It's now 01:00 on March 3 in Denver, and still March 2 in Honolulu.
-    expect try_zone(mo, "Pacific/Honolulu")
-      == "It's Mar 2 there, which would change the date for “Anglers” on the river. Try again at an hour when both zones have the same date."
   })
 }

@@ -1,5 +1,8 @@
 // How scenes read and work the screens.
 import test_tabs { BrowserTab, css }
+import server/scenarios { TestClient }
+import ./test_calls { camp_named, close_camp }
+import ./test_outfit { reserve }
 import ./test_people { address }
 
 pub fn sign_in_by_form(tab: BrowserTab, name: Str, password: Str) {
@@ -36,4 +39,28 @@ pub fn is_save_in_view(tab: BrowserTab) -> Bool {
   tab.resize(1280, 800)
   button = tab.bounding_box(css("#save-offer button"))
   tab.bounding_box(css("h1")).y > 0.0 and button.y > 0.0 and button.y + button.height <= 800.0
+}
+
+// Each screen that someone who is signed in can open, apart from Reroute, which needs a trip that
+// has launched.
+pub fn screen_addresses(trip_id: Str, camp_id: Str) -> List<Text> {
+  [
+    "/",
+    "/plan?nights=2",
+    "/plan?trip={trip_id}",
+    "/trips",
+    "/trips/{trip_id}",
+    "/camps",
+    "/camps/{camp_id}",
+    "/river",
+    "/people",
+    "/account",
+  ]
+}
+
+// Gives the small river something for each screen to show, and returns their addresses.
+pub fn fill_every_screen(manager: TestClient) -> List<Text> {
+  trip_id = reserve(manager, "W".repeat(60), 3, ["Birch", "Elm"])
+  close_camp(manager, "Elm", 4, 5)
+  screen_addresses(trip_id, camp_named(manager, "Elm").id)
 }
