@@ -1,10 +1,11 @@
 // What the planner has to answer, in terms of the book's rows alone. None of this runs: it's for
-// the claims in planner.stet, and knows nothing of how the search goes about it.
+// the claims in planner.stet and search.stet, and knows nothing of how the search goes about it.
 import time { Date }
 import ../share/booking { Request, Route, Stop }
 import ../share/measures { Miles }
 import ./availability { can_be_had }
-import ./planner { Inquiry, OtherLaunch, Outcome }
+import ./planner { Inquiry }
+import ./search { OtherLaunch, Outcome }
 import ./state { State }
 
 pub spec fn asks_for(inquiry: Inquiry, today: Date, request: Request) -> Bool {

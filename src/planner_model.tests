@@ -6,7 +6,8 @@ import time { Date }
 import server/backend
 import ../share/booking { Booking, Request, Route, Stop }
 import ../share/measures { Miles, Place }
-import ./planner { Inquiry, Outcome, RerouteInquiry }
+import ./planner { Inquiry, RerouteInquiry }
+import ./search { Outcome }
 import ./state { Camp, Closure, River, State, Trip }
 
 const length = 20

@@ -1,7 +1,7 @@
 // What a screen shows in place of an offer.
 import ../../share/booking { DailyLimit, max_nights }
 import ../../share/measures { Miles }
-import ../../src/planner { Outcome }
+import ../../src/search { Outcome }
 import ./picks
 import ./request_fields { HiddenForm }
 import ./words

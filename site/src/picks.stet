@@ -1,7 +1,7 @@
 // The camps that a leader has picked for themselves. The address keeps them as one text, with an id
 // for each night and commas between. A night that's left to the planner is blank.
 import ../../share/booking { Route, Stop }
-import ../../src/planner { Outcome }
+import ../../src/search { Outcome }
 
 pub fn read(picks: Str) -> List<Text> { picks.split(',').list().map(id => Text(id)) }
 

@@ -1,17 +1,17 @@
 // Ties the search's stages and sites to the book's camps, so that what's proved of a chain is true
 // of a route.
-part of planner
+part of search
 
-// ## What each of the planner's steps gives
+// ## What each of the search's steps gives
 
 // Whether the search was set up from this book, for a trip that has gone downstream so far.
-spec fn Search.is_of(self, db: State) -> Bool {
+pub spec fn Search.is_of(self, db: State) -> Bool {
   db.river == @river and access.lists_every_camp(db, @camps) and every night in 0..@slept.size {
     @slept[night].mile > if night == 0 { @river.put_in.mile } else { @slept[night - 1].mile }
   }
 }
 
-spec fn Search.wish(self, request: Request) -> Wish {
+pub spec fn Search.wish(self, request: Request) -> Wish {
   Wish { request, picks: @picks, own_trip: @own_trip, slept: @slept }
 }
 
@@ -35,7 +35,12 @@ spec fn Search.are_free_sites(self, db: State, night: Date, people: Int, sites: 
     }
 }
 
-spec fn Search.are_free_stages(self, db: State, request: Request, stages: [List<Site>]) -> Bool {
+pub spec fn Search.are_free_stages(
+  self,
+  db: State,
+  request: Request,
+  stages: [List<Site>],
+) -> Bool {
   left = request.nights - @slept.size
   left >= 0
     and stages.size == left + 2
