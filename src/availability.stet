@@ -87,19 +87,6 @@ pub spec fn can_be_reserved(db: State, booking: Booking, today: Date, own_trip: 
 // Fails unless the whole booking can be saved, and says what's in the way.
 pub fn check_can_reserve(db: State, booking: Booking, today: Date, own_trip: Text?) {
   claim succeeds == can_be_reserved(db, booking, today, own_trip)
-  claim if succeeds {
-    every stop in booking.route.stops {
-      db.camps.row(stop.camp_id) is some(camp) and camp.capacity >= booking.request.people
-    }
-  }
-
-  // Nobody arrives at a camp to find it closed, or another trip there.
-  claim if succeeds {
-    every (camp_id, night) in booking.nights() {
-      not state.is_closed(db.closures, camp_id, night)
-        and nobody_else_is_at(db, camp_id, night, own_trip)
-    }
-  }
 
   if launch_problem(booking.request.launch, today) is some(problem) { fail calls.invalid(problem) }
   check_can_go_on(db, booking, slept: 0, own_trip)

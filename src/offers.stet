@@ -1,10 +1,10 @@
 // What the planner has to answer, in terms of the book's rows alone. None of this runs: it's for
 // the claims in planner.stet and search.stet, and knows nothing of how the search goes about it.
 import time { Date }
-import ../share/booking { Request, Route, Stop }
+import ../share/booking { Booking, Request, Route, Stop }
 import ../share/measures { Miles }
 import ./availability { can_be_had }
-import ./planner { Inquiry }
+import ./planner { Inquiry, RerouteInquiry, ReroutePlan }
 import ./search { OtherLaunch, Outcome }
 import ./state { State }
 
@@ -112,4 +112,28 @@ pub spec fn Wish.has_least_limit(self, db: State, least: Miles?) -> Bool {
 pub spec fn Wish.would_go_like(self, db: State, other: OtherLaunch) -> Bool {
   moved = Wish { ..self, request: Request { ..@request, launch: other.launch } }
   moved.has_least_limit(db, other.longest_day)
+}
+
+// Whether this plan is the answer to the inquiry, for a trip that has `was` as its booking.
+pub spec fn answers_reroute(
+  db: State,
+  today: Date,
+  was: Booking,
+  inquiry: RerouteInquiry,
+  plan: ReroutePlan,
+) -> Bool {
+  past = was.stops_before(today)
+  plan.today == today
+    and plan.nights == (inquiry.nights else (was.request.nights - past.size))
+    and plan.daily_limit == (inquiry.daily_limit else was.request.daily_limit)
+    and (plan.outcome is :too_many_nights) == (past.size + plan.nights > 30)
+    and every asked: Request {
+      if asked.launch == was.request.launch
+          and asked.people == was.request.people
+          and asked.nights == past.size + plan.nights
+          and asked.daily_limit == plan.daily_limit {
+        wish = Wish { request: asked, picks: inquiry.picks, own_trip: inquiry.trip_id, slept: past }
+        wish.comes_to(db, plan.outcome)
+      }
+    }
 }

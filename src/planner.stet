@@ -50,8 +50,8 @@ pub data ReroutePlan {
   nights: Size,
   daily_limit: DailyLimit,
   outcome: Outcome,  // An offer is for the whole trip, with its past nights as they were saved.
-  shown: Booking? = none,  // The offer, with the names that those nights' camps have now.
-  swaps: List<List<Stop>> = [],  // for each night still to come
+  shown: Booking?,  // The offer, with the names that those nights' camps have now.
+  swaps: List<List<Stop>>,  // for each night still to come
   others: Chart,
 }
 
@@ -77,36 +77,33 @@ export query plan(user: User, db: State, now: Now, inquiry: Inquiry) -> Plan? {
   today = db.today(now)
   Inquiry { launch, people, nights, daily_limit, trip_id, picks } = inquiry
   request = Request { launch: launch else today, people, nights, daily_limit }
-  search = Search { river, camps: access.camps(db, user), today, own_trip: trip_id, picks }
+  search = Search { river, camps: access.camps(db, user), own_trip: trip_id, picks }
   replacing = trip_id.map(
     id => trips.shown(db, user, today, id, access.trip_to(:change, db, user, id, today))
   )
 
-  var others = try chart.starting(db, user, today, days_after(request.launch, -1), days: nights + 3)
-  others.trips.retain(trip => trip_id != trip.id)
+  others = others_around(db, user, today, request.launch, nights, own_trip: trip_id)
   free = search.free_stages(db, request)
-  week = search.week_around(db, request)
+  outcome: Outcome = match availability.launch_problem(request.launch, today) {
+    some(why) => :bad_launch(why)
+    none => search.offer_or_reason(db, free, request)
+  }
+
+  week = search.week_around(db, request, today)
   spec asked = Wish { request, picks: inquiry.picks, own_trip: inquiry.trip_id }
   prove identical(search.wish(request), asked)
   prove every other in week { asked.would_go_like(db, other) }
-  Plan {
-    inquiry,
-    request,
-    outcome: search.outcome(db, free, request),
-    swaps: search.swaps(free, request),
-    week,
-    replacing,
-    others,
-  }
+  Plan { inquiry, request, outcome, swaps: search.swaps(free, request), week, replacing, others }
 }
 
 export query reroute(user: User, db: State, now: Now, inquiry: RerouteInquiry) -> ReroutePlan {
   today = db.today(now)
-  way_on(db, user, today, access.trip_to(:reroute, db, user, inquiry.trip_id, today), inquiry)
+  saved = access.trip_to(:reroute, db, user, inquiry.trip_id, today)
+  plan_reroute(db, user, today, saved, inquiry)
 }
 
 // `saved` is the inquiry's trip, which is on the river.
-pub fn way_on(
+pub fn plan_reroute(
   db: State,
   user: User,
   today: Date,
@@ -114,69 +111,64 @@ pub fn way_on(
   inquiry: RerouteInquiry,
 ) -> ReroutePlan {
   require saved.booking.request.launch < today
-  spec was = saved.booking
-  spec past = was.stops_before(today)
-  claim result.today == today
-    and result.nights == (inquiry.nights else (was.request.nights - past.size))
-    and result.daily_limit == (inquiry.daily_limit else was.request.daily_limit)
-  claim (result.outcome is :too_many_nights) == (past.size + result.nights > 30)
-  claim every asked: Request {
-    if asked.launch == was.request.launch
-        and asked.people == was.request.people
-        and asked.nights == past.size + result.nights
-        and asked.daily_limit == result.daily_limit {
-      wish = Wish { request: asked, picks: inquiry.picks, own_trip: inquiry.trip_id, slept: past }
-      wish.comes_to(db, result.outcome)
-    }
-  }
+  claim offers.answers_reroute(db, today, saved.booking, inquiry, result)
 
-  id = inquiry.trip_id
-  river = access.river(db, user) else panic("a trip has a river")
-  if river.put_in.mile != saved.booking.route.put_in.mile {
-    panic("a put-in never moves under a trip")
-  }
-
-  slept = saved.booking.stops_before(today)
-  nights: Size = inquiry.nights else (saved.booking.request.nights - slept.size)
+  search = search_onward(db, user, today, saved.booking, inquiry)
+  nights: Size = inquiry.nights else (saved.booking.request.nights - search.slept.size)
   daily_limit = inquiry.daily_limit else saved.booking.request.daily_limit
+  var outcome = Outcome.too_many_nights, swaps = List<List<Stop>>()
+  if Nights.of(search.slept.size + nights) is some(whole_trip) {
+    request = Request { ..saved.booking.request, nights: whole_trip, daily_limit }
+    free = search.free_stages(db, request)
+    outcome = search.offer_or_reason(db, free, request)
+    swaps = search.swaps(free, request)
+  }
 
-  var others = chart.starting(
-    db,
-    user,
-    today,
-    days_after(today, -1),
-    days: min(nights, max_nights) + 3,
-  ) else panic("a trip has a river")
-  others.trips.retain(trip => trip.id != id)
-  trip = trips.shown(db, user, today, id, saved)
-  whole_trip = Nights.of(slept.size + nights) else return ReroutePlan {
+  ReroutePlan {
     inquiry,
-    trip,
+    trip: trips.shown(db, user, today, inquiry.trip_id, saved),
     today,
     nights,
     daily_limit,
-    outcome: :too_many_nights,
-    others,
+    outcome,
+    shown: if outcome is :offer(booking) { trips.with_current_names(db, booking) } else { none },
+    swaps,
+    others: others_around(db, user, today, today, min(nights, max_nights), inquiry.trip_id),
   }
+}
 
-  request = Request { ..saved.booking.request, nights: whole_trip, daily_limit }
-  search = Search {
+// A search that starts from where this booking slept last night.
+fn search_onward(
+  db: State,
+  user: User,
+  today: Date,
+  booking: Booking,
+  inquiry: RerouteInquiry,
+) -> Search {
+  river = access.river(db, user) else panic("a trip has a river")
+  if river.put_in.mile != booking.route.put_in.mile { panic("a put-in never moves under a trip") }
+
+  Search {
     river,
     camps: access.camps(db, user),
-    today,
-    own_trip: id,
+    own_trip: inquiry.trip_id,
     picks: inquiry.picks,
-    slept,
+    slept: booking.stops_before(today),
   }
+}
 
-  free = search.free_stages(db, request)
-  outcome = search.gentlest(db, free, request)
-  shown: Booking? = if outcome is :offer(booking) {
-    trips.with_current_names(db, booking)
-  } else {
-    none
-  }
-
-  swaps = search.swaps(free, request)
-  ReroutePlan { inquiry, trip, today, nights, daily_limit, outcome, shown, swaps, others }
+// The chart beside an offer, with a day to spare on each side. The offer is drawn in place of
+// `own_trip`.
+fn others_around(
+  db: State,
+  user: User,
+  today: Date,
+  first_night: Date,
+  nights: Int,
+  own_trip: Text?,
+) -> Chart {
+  var others = chart.starting(db, user, today, days_after(first_night, -1), days: nights + 3)
+    else panic("there's no search without a river")
+  others.trips.retain(trip => own_trip != trip.id)
+  others
 }

@@ -205,7 +205,7 @@ fn compare_one_reroute(take book: Book, id: Str, trip: Trip, edit rng: random.Rn
   picks = all_picks[slept.size..slept.size + nights]
 
   inquiry = RerouteInquiry { trip_id: id, nights, daily_limit: Miles(limit), picks: all_picks }
-  plan = planner.way_on(book.db, backend.fake_user("meg"), date_of(today), trip, inquiry)
+  plan = planner.plan_reroute(book.db, backend.fake_user("meg"), date_of(today), trip, inquiry)
   chains = book.ways_on(id, slept, today, picks)
   best = chains.map(chain => score(chain, start)).min()
   least_limit = chains.map(chain => score(slept + chain).0).min()

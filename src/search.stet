@@ -33,36 +33,20 @@ pub data OtherLaunch { key launch: CalendarDay, longest_day: Miles? }
 pub data Search {
   river: River,
   camps: List<(Text, Camp)>,
-  today: Date,
   own_trip: Text?,
   picks: List<Text>,
   slept: List<Stop> = [],  // The search starts from the last of these, or else from the put-in.
 }
 
-// `db` is only there for the claims.
-pub fn Search.outcome(self, db: State, free: [List<Site>], request: Request) -> Outcome {
-  proved require @is_of(db) and @are_free_stages(db, request, free) and @slept.is_empty()
-  claim @wish(request).is_answered_by(db, @today, result)
-
-  // A leader is never turned away while there's a chain that would suit them.
-  claim every sites: List<Site> {
-    if availability.launch_problem(request.launch, @today) is none
-        and chain.is_chain(@keeping_picks(free), sites, request.daily_limit) {
-      result is :offer(_)
-    }
-  }
-
-  if availability.launch_problem(request.launch, @today) is some(why) { return :bad_launch(why) }
-  @gentlest(db, free, request)
-}
-
-pub fn Search.gentlest(self, db: State, free: [List<Site>], request: Request) -> Outcome {
+// `free` is from `free_stages`, so `db` is only there for the claims.
+pub fn Search.offer_or_reason(self, db: State, free: [List<Site>], request: Request) -> Outcome {
   proved require @is_of(db) and @are_free_stages(db, request, free)
   claim @wish(request).comes_to(db, result)
-  claim every sites: List<Site> {
-    if @slept.is_empty() and chain.is_chain(@keeping_picks(free), sites, request.daily_limit) {
-      result is :offer(_)
-    }
+
+  // Nobody is turned away while there's a route that would suit them. The claim above would miss
+  // that if a reason were made too easy to give, both here and in `comes_to`.
+  claim every route: Route {
+    if @wish(request).is_met_by(db, route, request.daily_limit) { result is :offer(_) }
   }
 
   stages = @keeping_picks(free)
@@ -71,36 +55,56 @@ pub fn Search.gentlest(self, db: State, free: [List<Site>], request: Request) ->
     return if free[at].is_empty() { :full_night(night) } else { :pick_not_free(night) }
   }
 
-  best = @best_route(db, free, request)
-  if best is some(route) and route.longest_day() <= request.daily_limit {
+  gentlest = @gentlest_route(db, free, request)
+  if gentlest is some(route) and route.longest_day() <= request.daily_limit {
     return :offer(Booking { request, route })
   }
 
-  needed = best?.longest_day()
-  unpicked = if @picks.all(pick => pick == "") {
-    needed
-  } else {
-    @least_without_picks(db, free, request)
-  }
-
-  prove @wish(request).has_least_limit(db, needed)
-  prove @wish(request).without_picks().has_least_limit(db, unpicked)
-  least = unpicked else return :no_chain
-  if needed is some(miles) and miles <= least { return :too_far(miles) }
-  :picks_in_the_way(needed, least)
+  @blame_picks_or_river(db, free, request, with_picks: gentlest?.longest_day())
 }
 
-fn Search.least_without_picks(self, db: State, free: [List<Site>], request: Request) -> Miles? {
+// Each night has a camp, but there's no route within the limit. `with_picks` is the least limit
+// that would do, if any would.
+fn Search.blame_picks_or_river(
+  self,
+  db: State,
+  free: [List<Site>],
+  request: Request,
+  with_picks: Miles?,
+) -> Outcome {
+  proved require @is_of(db) and @are_free_stages(db, request, free)
+  proved require @wish(request).has_least_limit(db, with_picks)
+  proved require if with_picks is some(miles) { miles > request.daily_limit }
+  claim @wish(request).comes_to(db, result)
+
+  without_picks = if @picks.all(pick => pick == "") {
+    with_picks
+  } else {
+    @least_limit_without_picks(db, free, request)
+  }
+
+  prove @wish(request).without_picks().has_least_limit(db, without_picks)
+  least = without_picks else return :no_chain
+  if with_picks is some(miles) and miles <= least { return :too_far(miles) }
+  :picks_in_the_way(with_picks, least)
+}
+
+fn Search.least_limit_without_picks(
+  self,
+  db: State,
+  free: [List<Site>],
+  request: Request,
+) -> Miles? {
   proved require @is_of(db) and @are_free_stages(db, request, free)
   claim @wish(request).without_picks().has_least_limit(db, result)
 
   unpicked = Search { ..self, picks: [] }
   prove identical(unpicked.wish(request), @wish(request).without_picks())
-  unpicked.best_route(db, free, request)?.longest_day()
+  unpicked.gentlest_route(db, free, request)?.longest_day()
 }
 
-// The gentlest route that has the picks, however long its days are.
-fn Search.best_route(self, db: State, free: [List<Site>], request: Request) -> Route? {
+// It has the picks, and may be over the request's limit.
+fn Search.gentlest_route(self, db: State, free: [List<Site>], request: Request) -> Route? {
   proved require @is_of(db) and @are_free_stages(db, request, free)
   spec wish = @wish(request)
   claim if result is some(route) {
@@ -109,12 +113,6 @@ fn Search.best_route(self, db: State, free: [List<Site>], request: Request) -> R
       and wish.goes_on_best_by(db, route)
   } else {
     wish.is_hopeless(db)
-  }
-
-  claim every sites: List<Site> {
-    if @slept.is_empty() and chain.is_chain(@keeping_picks(free), sites, request.daily_limit) {
-      result is some(route) and route.longest_day() <= request.daily_limit
-    }
   }
 
   stages = @keeping_picks(free)
@@ -136,22 +134,24 @@ pub fn Search.swaps(self, free: [List<Site>], request: Request) -> List<List<Sto
 }
 
 // Seven launch dates, with the request's in the middle unless some of those have passed.
-pub fn Search.week_around(self, db: State, request: Request) -> List<OtherLaunch> {
+pub fn Search.week_around(self, db: State, request: Request, today: Date) -> List<OtherLaunch> {
   proved require @is_of(db) and @slept.is_empty()
   claim every other in result { @wish(request).would_go_like(db, other) }
 
-  first = max(days_after(request.launch, -3), @today)
+  first = max(days_after(request.launch, -3), today)
   var week = List<OtherLaunch>()
   for offset in 0..7 {
     launch = CalendarDay.of(days_after(first, offset)) else break
-    if availability.launch_problem(launch, @today) is not none { break }
-    week.push(OtherLaunch { launch, longest_day: @least_limit(db, Request { ..request, launch }) })
+    if availability.launch_problem(launch, today) is not none { break }
+    longest_day = @least_limit_with_picks(db, Request { ..request, launch })
+    week.push(OtherLaunch { launch, longest_day })
   }
 
   week
 }
 
-fn Search.least_limit(self, db: State, request: Request) -> Miles? {
+// It needs no route, so it spares the second search that settles ties.
+fn Search.least_limit_with_picks(self, db: State, request: Request) -> Miles? {
   proved require @is_of(db) and @slept.is_empty()
   claim @wish(request).has_least_limit(db, result)
 
@@ -163,6 +163,7 @@ fn Search.least_limit(self, db: State, request: Request) -> Miles? {
   chain.shortest_longest_day(stages)
 }
 
+// The start, each night's free camps and the take-out, as chain.stet wants them.
 pub fn Search.free_stages(self, db: State, request: Request) -> List<List<Site>> {
   require @slept.size <= request.nights
   claim @are_free_stages(db, request, result)
