@@ -64,21 +64,22 @@ fn standing(user: User, trip: Trip) -> Standing {
   if leads(user, trip) { :its_leader } else { :other }
 }
 
-// The first row that matches wins.
-table trip_rules(action: TripAction, standing: Standing, phase: Phase) -> Str? {
-  :reroute  | :its_leader or :other | _                             => "Only a manager can reroute a trip."
-  :reroute  | _                     | :upcoming or :launching_today => "A trip can't be rerouted until the day after its launch."
-  :reroute  | _                     | :on_the_river                 => none
-  _         | :other                | _                             => "Only this trip's leader or a manager can do that."
-  :annotate | _                     | _                             => none
-  _         | _                     | :upcoming or :launching_today => none
-  :restore  | :manager              | :on_the_river                 => none
-  :restore  | _                     | :on_the_river                 => "Its launch day has passed, so only a manager can restore this trip."
-  :cancel   | :manager              | :on_the_river                 => none  // It may have been pulled off, or never have left.
-  :cancel   | _                     | :on_the_river                 => "This trip has launched, so only a manager can cancel it."
-  :change   | _                     | :on_the_river                 => "This trip has launched, so it can't be changed."
-  _         | _                     | :finished                     => "This trip is over."
-  _         | _                     | :canceled                     => "This trip has been canceled."
+// The first row that matches wins. `phase` is how far along the trip is, or would be if it were
+// restored.
+table trip_rules(action: TripAction, standing: Standing, is_canceled: Bool, phase: Phase) -> Str? {
+  :restore                       | _                     | false | _                             => "This trip isn't canceled."
+  :reroute                       | :its_leader or :other | _     | _                             => "Only a manager can reroute a trip."
+  _                              | :other                | _     | _                             => "Only this trip's leader or a manager can do that."
+  :annotate                      | _                     | _     | _                             => none
+  :change or :reroute or :cancel | _                     | true  | _                             => "This trip has been canceled."
+  :reroute                       | _                     | _     | :upcoming or :launching_today => "A trip can't be rerouted until the day after its launch."
+  _                              | _                     | _     | :upcoming or :launching_today => none
+  :change                        | _                     | _     | :on_the_river                 => "This trip has launched, so it can't be changed."
+  :reroute or :restore           | :manager              | _     | :on_the_river                 => none
+  :cancel                        | :manager              | _     | :on_the_river                 => none  // It may have been pulled off, or never have left.
+  :cancel                        | _                     | _     | :on_the_river                 => "This trip has launched, so only a manager can cancel it."
+  :restore                       | _                     | _     | :on_the_river                 => "Its launch day has passed, so only a manager can restore this trip."
+  _                              | _                     | _     | _                             => "This trip is over."
 }
 
 // Returns why the user may not do this, or none if they may. The screens ask too, so they offer
@@ -91,12 +92,12 @@ pub fn trip_refusal(user: User, saved: Trip, action: TripAction, today: Date) ->
     (result is none) == (saved.canceled_by is not none and is_in_time)
   }
 
-  if action is not :restore {
-    return trip_rules(action, standing(user, saved), saved.phase(today))
-  }
-
-  if saved.canceled_by is none { return "This trip isn't canceled." }
-  trip_rules(:restore, standing(user, saved), saved.phase_if_kept(today))
+  trip_rules(
+    action,
+    standing(user, saved),
+    saved.canceled_by is not none,
+    saved.phase_if_kept(today),
+  )
 }
 
 // Returns the trip if the user may do this to it.
