@@ -2,8 +2,9 @@
 // that's offered is one that would be accepted.
 import calls
 import time { Date }
-import ../share/booking { Booking, Request, Route, Stop }
+import ../share/booking { Booking, Route }
 import ../share/calendar { short_date }
+import ../share/stale
 import ./state { State }
 
 type Obstacle = removed | too_small | closed(reason: Text) | taken(trip_name: Text)
@@ -105,21 +106,38 @@ pub spec fn can_go_on(db: State, booking: Booking, slept: Size, own_trip: Text?)
 pub fn check_can_go_on(db: State, booking: Booking, slept: Size, own_trip: Text?) {
   claim succeeds == can_go_on(db, booking, slept, own_trip)
 
-  Booking { request, route } = booking
+  route = booking.route
   for index in slept..route.stops.size {
-    stop = route.stops[index]
-    if route.stops[..slept].any(it => it.camp_id == stop.camp_id) {
-      fail not_free("The trip has already stayed at {stop.name}.")
-    }
-
-    if obstacle(db, stop.camp_id, request.night(index), request.people, own_trip) is some(found) {
-      fail not_free(explain(found, stop, request, index))
-    }
+    check_can_stay(db, booking, slept, index, route.stops[index].name, own_trip)
   }
 
   if not is_as_listed(db, route, slept) {
-    fail not_free("The river or its camps have just been edited.")
+    fail stale.refusal(:not_free, "The river or its camps have just been edited.")
   }
+}
+
+// Checks one of the nights that are still to come. `name` is what a refusal calls its camp.
+fn check_can_stay(
+  db: State,
+  booking: Booking,
+  slept: Size,
+  index: Int,
+  name: Str,
+  own_trip: Text?,
+) {
+  Booking { request, route } = booking
+  (camp_id, night) = (route.stops[index].camp_id, request.night(index))
+  if route.stops[..slept].any(it => it.camp_id == camp_id) {
+    fail stale.refusal(:not_free, "The trip has already stayed at {name}.")
+  }
+
+  found = obstacle(db, camp_id, night, request.people, own_trip) else return
+  fail stale.refusal(:not_free, match found {
+    :removed => "{name} is no longer a camp."
+    :too_small => "{name} doesn't hold {request.people} people."
+    :closed(reason) => "{name} is closed on {short_date(night)} ({reason})."
+    :taken(trip_name) => "{name} was just taken for {short_date(night)} by “{trip_name}”."
+  })
 }
 
 // Whether a canceled trip can have its booking back. A night that has passed only has to be no
@@ -144,40 +162,31 @@ pub fn check_can_restore(db: State, booking: Booking, today: Date) {
 
   Booking { request, route } = booking
   if db.river?.ends() != (route.put_in.mile, route.take_out.mile) {
-    fail not_free("The put-in or the take-out has moved since this trip was canceled.")
+    fail stale.refusal(
+      :not_free,
+      "The put-in or the take-out has moved since this trip was canceled.",
+    )
   }
 
   slept = booking.stops_before(today).size
   for index, stop in route.stops {
     (night, listed) = (request.night(index), db.camps.get(stop.camp_id))
     name = listed?.name else stop.name
+
+    // This doesn't wait for `obstacle`, since another trip is in the way even on a night that has
+    // passed. It's also the reason to give first, as reopening or editing the camp wouldn't help.
     if db.trips.find(it => it.nights, (stop.camp_id, night)) is some((_, other)) {
-      fail not_free("{name} has since been taken for {short_date(night)} by “{other.name}”.")
+      fail stale.refusal(
+        :not_free,
+        "{name} has since been taken for {short_date(night)} by “{other.name}”.",
+      )
     }
 
     if index < slept { continue }
-    if obstacle(db, stop.camp_id, night, request.people, own_trip: none) is some(found) {
-      fail not_free(explain(found, Stop { ..stop, name }, request, index))
+    check_can_stay(db, booking, slept, index, name, own_trip: none)
+    if listed?.mile != stop.mile {
+      fail stale.refusal(:not_free, "{name} is no longer at mile {stop.mile}.")
     }
-
-    if listed?.mile != stop.mile { fail not_free("{name} is no longer at mile {stop.mile}.") }
-    if route.stops[..slept].any(it => it.camp_id == stop.camp_id) {
-      fail not_free("The trip has already stayed at {name}.")
-    }
-  }
-}
-
-fn not_free(why: Str) -> calls.CallError {
-  calls.invalid("{why} Nothing was saved.").with_code("not_free")
-}
-
-fn explain(found: Obstacle, stop: Stop, request: Request, index: Int) -> Text {
-  night = short_date(request.night(index))
-  match found {
-    :removed => "{stop.name} is no longer a camp."
-    :too_small => "{stop.name} doesn't hold {request.people} people."
-    :closed(reason) => "{stop.name} is closed on {night} ({reason})."
-    :taken(trip_name) => "{stop.name} was just taken for {night} by “{trip_name}”."
   }
 }
 

@@ -1,4 +1,4 @@
-// Reserving, changing, canceling and restoring trips, and reading them back.
+// Reserving, changing, canceling, restoring, rerouting and renaming trips, and reading them back.
 import calls { Edit, Seen }
 import time { Date }
 import unicode
@@ -7,6 +7,7 @@ import ../share/booking { Booking }
 import ../share/calendar { short_date }
 import ../share/changes { Changes }
 import ../share/measures { Name }
+import ../share/stale
 import ./access
 import ./account
 import ./availability
@@ -172,6 +173,20 @@ export mutation reserve(
   id
 }
 
+// Returns the trip if the user may do this to it, and it's still as they saw it.
+fn trip_as_seen(
+  action: TripAction,
+  db: State,
+  user: User,
+  seen: Seen<Terms>,
+  today: Date,
+) -> state.Trip {
+  id = seen.value.id
+  saved = access.trip_to(action, db, user, id, today)
+  seen.check_unchanged(Terms { id, booking: with_current_names(db, saved.booking) })
+  saved
+}
+
 // Swaps a trip's camps for the offer's. If any of those has gone, the trip keeps what it had.
 export mutation change(
   user: User,
@@ -194,8 +209,7 @@ export mutation change(
   }
 
   (id, today) = (seen.value.id, db.today(tx.now))
-  saved = access.trip_to(:change, db, user, id, today)
-  seen.check_unchanged(Terms { id, booking: with_current_names(db, saved.booking) })
+  saved = trip_as_seen(:change, db, user, seen, today)
   availability.check_can_reserve(db, offer.value, today, own_trip: id)
   db.trips.put(id, state.Trip { ..saved, booking: offer.value })
 }
@@ -207,10 +221,8 @@ export mutation cancel(user: User, edit db: State, edit tx: Tx, seen: Seen<Terms
       and saves_only(old db, db, seen.value.id, state.Trip { ..was, canceled_by: user.id })
   }
 
-  id = seen.value.id
-  saved = access.trip_to(:cancel, db, user, id, db.today(tx.now))
-  seen.check_unchanged(Terms { id, booking: with_current_names(db, saved.booking) })
-  db.trips.put(id, state.Trip { ..saved, canceled_by: user.id })
+  saved = trip_as_seen(:cancel, db, user, seen, db.today(tx.now))
+  db.trips.put(seen.value.id, state.Trip { ..saved, canceled_by: user.id })
 }
 
 // Its camps were free while it was canceled. If any of them has gone, it stays canceled.
@@ -223,11 +235,10 @@ export mutation restore(user: User, edit db: State, edit tx: Tx, seen: Seen<Term
       and availability.can_be_restored(old db, was.booking, (old db).today(tx.now))
   }
 
-  (id, today) = (seen.value.id, db.today(tx.now))
-  saved = access.trip_to(:restore, db, user, id, today)
-  seen.check_unchanged(Terms { id, booking: with_current_names(db, saved.booking) })
+  today = db.today(tx.now)
+  saved = trip_as_seen(:restore, db, user, seen, today)
   availability.check_can_restore(db, saved.booking, today)
-  db.trips.put(id, state.Trip { ..saved, canceled_by: none })
+  db.trips.put(seen.value.id, state.Trip { ..saved, canceled_by: none })
 }
 
 // A new route for a trip that's on the river, with the nights that have passed as they were saved.
@@ -253,8 +264,14 @@ export mutation reroute(user: User, edit db: State, edit tx: Tx, offer: Seen<Rer
   RerouteOffer { trip_id, date, earlier_reroutes, booking } = offer.value
   today = db.today(tx.now)
   saved = access.trip_to(:reroute, db, user, trip_id, today)
-  if earlier_reroutes != saved.reroutes.size { fail outdated("This trip has just been rerouted.") }
-  if date != today { fail outdated("It's now {short_date(today)} on the river.") }
+  if earlier_reroutes != saved.reroutes.size {
+    fail stale.refusal(:outdated, "This trip has just been rerouted.")
+  }
+
+  if date != today {
+    fail stale.refusal(:outdated, "It's now {short_date(today)} on the river.")
+  }
+
   if not booking.has_the_past_of(saved.booking, today) {
     fail calls.invalid(
       "A reroute can't change the launch date, the group or a night that has passed."
@@ -274,10 +291,6 @@ export mutation reroute(user: User, edit db: State, edit tx: Tx, offer: Seen<Rer
   reroutes = saved.reroutes + [record]
   prove reroutes[..reroutes.size - 1] == earlier
   db.trips.put(trip_id, state.Trip { ..saved, booking, reroutes })
-}
-
-fn outdated(why: Str) -> calls.CallError {
-  calls.invalid("{why} Nothing was saved.").with_code("outdated")
 }
 
 export mutation rename(

@@ -12,6 +12,7 @@ import calls { Seen }
 import router
 import widgets/toasts
 import ../../share/booking { Booking }
+import ../../share/stale { is_stale }
 import ../../src/planner { Inquiry, RerouteInquiry }
 import ../../src/trips { RerouteOffer, Terms, Trip }
 import ./changing
@@ -69,7 +70,7 @@ pub view ReserveForm(
   <OfferForm
     on.submit={
       id = await Server.trips.reserve(read_booking(booking, offers), form) catch refusal {
-        if refusal.code == "not_free" { on.refuse() }
+        if is_stale(refusal) { on.refuse() }
         fail refusal
       }
 
@@ -115,7 +116,7 @@ pub view ChangeForm(
     on.submit={
       request_fields.check_fields(form)
       await Server.trips.change(terms(), read_booking(booking, offers)) catch refusal {
-        if refusal.code == "not_free" { on.refuse() }
+        if is_stale(refusal) { on.refuse() }
         fail refusal
       }
 
@@ -156,7 +157,7 @@ pub view RerouteForm(
     on.submit={
       request_fields.check_fields(form)
       await Server.trips.reroute(read_offer()) catch refusal {
-        if refusal.code == "not_free" or refusal.code == "outdated" { await on.refuse() }
+        if is_stale(refusal) { await on.refuse() }
         fail refusal
       }
 
