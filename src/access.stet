@@ -35,13 +35,13 @@ pub fn closures(db: State, _user: User) -> List<((Text, Text), Closure)> {
 pub fn trips(db: State, _user: User) -> List<(Text, Trip)> { db.trips.all().to_list() }
 
 // Those that haven't been canceled and take out on this date or later, in launch order.
-pub fn trips_from(db: State, _user: User, date: Date) -> List<(Text, Trip)> {
-  db.trips_from(date).sorted_by(((id, trip)) => (trip.booking.request.launch, copy id))
+pub fn kept_trips_from(db: State, _user: User, date: Date) -> List<(Text, Trip)> {
+  db.kept_trips_from(date).sorted_by(((id, trip)) => (trip.booking.request.launch, copy id))
 }
 
 // A manager looks after every trip that isn't over, and a leader is given none.
 pub fn trips_to_watch(db: State, user: User, today: Date) -> List<(Text, Trip)> {
-  if user.role >= Role.manager.rank() { trips_from(db, user, today) } else { [] }
+  if user.role >= Role.manager.rank() { kept_trips_from(db, user, today) } else { [] }
 }
 
 pub fn guests_from(db: State, _user: User, camp_id: Str, night: Date) -> List<(Text, Trip)> {

@@ -37,7 +37,7 @@ pub fn starting(db: State, user: User, today: Date, first: Date, days: Span) -> 
   river = try access.river(db, user)
   end = days_after(first, days)
   var shown = List<Trip>(), next_launch: Date? = none
-  for (id, saved) in access.trips_from(db, user, first) {
+  for (id, saved) in access.kept_trips_from(db, user, first) {
     launch = saved.booking.request.launch
     if launch >= end {
       next_launch = launch

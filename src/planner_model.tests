@@ -244,7 +244,7 @@ fn compare_one_reroute(take book: Book, id: Str, trip: Trip, edit rng: random.Rn
 test "a reroute is answered as trying every chain would" (seed: u32) {
   var rng = random.new(seed)
   book = made_up_book(edit rng)
-  for (id, trip) in book.db.trips_from(date_of(0)) {
+  for (id, trip) in book.db.kept_trips_from(date_of(0)) {
     for _ in 0..5 { compare_one_reroute(copy book, id, trip, edit rng) }
   }
 }

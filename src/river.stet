@@ -51,7 +51,7 @@ export mutation save(_: Staff, edit db: State, now: Now, change: Edit<Settings?>
 // or lose the camp that it has tonight. So would a canceled one, once it was restored.
 fn check_date_can_move(db: State, today: time.Date, new_today: time.Date) {
   if new_today == today { return }
-  in_the_way = db.trips_between(today, new_today)
+  in_the_way = db.all_trips_between(today, new_today)
   (_, trip) = in_the_way.min_by(((_, it)) => it.canceled_by is not none) else return
   which = if trip.canceled_by is none {
     " on the river."
@@ -70,7 +70,7 @@ fn check_ends_can_move(db: State, moved: state.River, today: time.Date) {
     fail calls.invalid("{camp.name}, at mile {camp.mile}, would no longer be on the run.")
   }
 
-  if db.trips_from(today).first() is some((_, trip)) {
+  if db.kept_trips_from(today).first() is some((_, trip)) {
     fail calls.invalid(
       "“{trip.name}” is counting on these miles. They can change once every trip is off the river."
     )

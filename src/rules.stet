@@ -108,7 +108,7 @@ pub State is saved_state.Stored {
 
     kept_today = tx.keeps_rule(
       "today's date doesn't change while a trip is on the river, or would be if it were restored",
-      new_today == today or after.trips_between(today, new_today).is_empty(),
+      new_today == today or after.all_trips_between(today, new_today).is_empty(),
     )
     proved require kept_today
 
@@ -327,5 +327,5 @@ fn guests_still_fit(before: State, after: State, today: Date) -> Bool {
 
 fn ends_stay_put(before: State, after: State, today: Date) -> Bool {
   was = before.river else return true
-  after.river?.ends() == was.ends() or after.trips_from(today).is_empty()
+  after.river?.ends() == was.ends() or after.kept_trips_from(today).is_empty()
 }

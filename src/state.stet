@@ -185,7 +185,7 @@ pub fn closure_on(closures: Closures, camp_id: Str, night: Date) -> Closure? {
 }
 
 // The trips that haven't been canceled, and take out on this date or later, by id.
-pub fn State.trips_from(self, date: Date) -> List<(Text, Trip)> {
+pub fn State.kept_trips_from(self, date: Date) -> List<(Text, Trip)> {
   claim every (id, trip) in result { @trips.row(id) == trip and trip.needs_river(date) }
   claim every id: Text {
     if @trips.row(id) is some(trip) and trip.needs_river(date) { result.has((id, trip)) }
@@ -196,7 +196,7 @@ pub fn State.trips_from(self, date: Date) -> List<(Text, Trip)> {
 
 // The trips that are on the river on either of these dates or between them, or would be if they
 // were restored, by id. The indexes leave out canceled trips, so this goes through the whole book.
-pub fn State.trips_between(self, date: Date, other_date: Date) -> List<(Text, Trip)> {
+pub fn State.all_trips_between(self, date: Date, other_date: Date) -> List<(Text, Trip)> {
   spec first = min(date, other_date)
   spec last = max(date, other_date)
   claim every (id, trip) in result { @trips.row(id) == trip and trip.overlaps(first, last) }
@@ -217,7 +217,7 @@ pub fn State.guests_from(self, camp_id: Str, night: Date) -> List<(Text, Trip)> 
     if @trips.row(id) is some(trip) and trip.needs_camp(camp_id, night) { result.has((id, trip)) }
   }
 
-  @trips_from(night)
+  @kept_trips_from(night)
     .filter(((_, trip)) => trip.booking.night_at(camp_id) is some(it) and it >= night)
 }
 
