@@ -1,12 +1,14 @@
 // What a leader asks for, and the route that answers it.
 import time { Date }
 import ./calendar { CalendarDay, days_after }
-import ./measures { Miles, Name, People, Place, RiverMile }
+import ./measures { Miles, Name, People, Place, RiverMile, max_miles }
 
 pub const max_nights = 30
 
 pub type Nights = Int where 1 <= it <= max_nights, "Enter from 1 to 30 nights."
-pub type DailyLimit = Miles where 0 < it <= 3_000, "Enter a distance in miles, such as 15 or 12.5."
+
+pub type DailyLimit = Miles
+  where 0 < it <= max_miles, "Enter a distance in miles, such as 15 or 12.5."
 
 pub data Request { launch: CalendarDay, people: People, nights: Nights, daily_limit: DailyLimit }
 

@@ -7,6 +7,9 @@ import server/private_rows { Private }
 import ./roles { Role }
 import ./state { Camp, Closure, Notes, Phase, River, State, Trip }
 
+// An admin counts as a manager. The claims here and rules.stet check this, so they don't call it.
+pub fn is_manager(user: User) -> Bool { user.role >= Role.manager.rank() }
+
 pub fn river(db: State, _user: User) -> River? { db.river }
 
 pub spec fn lists_every_camp(db: State, listed: [(Text, Camp)]) -> Bool {
@@ -41,7 +44,7 @@ pub fn kept_trips_from(db: State, _user: User, date: Date) -> List<(Text, Trip)>
 
 // A manager looks after every trip that isn't over, and a leader is given none.
 pub fn trips_to_watch(db: State, user: User, today: Date) -> List<(Text, Trip)> {
-  if user.role >= Role.manager.rank() { kept_trips_from(db, user, today) } else { [] }
+  if is_manager(user) { kept_trips_from(db, user, today) } else { [] }
 }
 
 pub fn guests_from(db: State, _user: User, camp_id: Str, night: Date) -> List<(Text, Trip)> {
@@ -60,7 +63,7 @@ pub type TripAction = change | reroute | cancel | restore | annotate
 type Standing = manager | its_leader | other
 
 fn standing(user: User, trip: Trip) -> Standing {
-  if user.role >= Role.manager.rank() { return :manager }
+  if is_manager(user) { return :manager }
   if leads(user, trip) { :its_leader } else { :other }
 }
 
@@ -113,6 +116,6 @@ pub fn notes(user: User, stored: Private<Notes>) -> read Notes? {
 
   claim if result is not none { stored.owner == user.id or user.role >= Role.manager.rank() }
 
-  reads_for = if user.role >= Role.manager.rank() { stored.owner[..] } else { user.id[..] }
+  reads_for = if is_manager(user) { stored.owner[..] } else { user.id[..] }
   stored.read(private_rows.read_as(reads_for))
 }

@@ -1,6 +1,7 @@
 // Signing in, and a user's own account. People get their accounts by invitation, in people.stet.
 import calls { Edit }
 import server/backend { Password, Session, User }
+import ./access
 import ./roles { Role }
 import ./state { database, State }
 
@@ -20,7 +21,7 @@ export mutation rename(user: User, edit db: State, change: Edit<UserName>) -> Us
   name
 }
 
-export query is_staff(user: User) -> Bool { user.role >= Role.manager.rank() }
+export query is_staff(user: User) -> Bool { access.is_manager(user) }
 export query is_admin(user: User) -> Bool { user.role >= Role.admin.rank() }
 
 // No screen calls this. It's here so that whoever asks to join is told what they need.

@@ -3,7 +3,7 @@
 import locale
 import ../../share/booking { Booking, DailyLimit, Nights, Route, max_nights }
 import ../../share/calendar { CalendarDay }
-import ../../share/measures { People }
+import ../../share/measures { People, max_people }
 import ../../src/account
 import ../../src/camps { ListedCamp }
 import ../../src/planner { Inquiry, Plan }
@@ -61,7 +61,7 @@ view PlanScreen(
       />
       <NumberField
         label="People, with guides"
-        allowed="Enter from 1 to 200 people."
+        allowed="Enter from 1 to {max_people} people."
         type="number"
         min="1"
         value={edit @people}

@@ -1,4 +1,5 @@
 // The fields that say what an offer is for.
+import ../../share/measures { max_miles }
 
 // The fields name their form by this id. A screen has either an OfferForm or a HiddenForm.
 pub const form_id = "save-offer"
@@ -27,12 +28,13 @@ pub view NumberField(label: Str, allowed: Str, ...input) {
 pub view LimitField(...input) {
   <NumberField
     label="Longest day, in miles"
-    allowed="Enter from 0.1 to 3,000 miles, to one decimal place, such as 15 or 12.5."
+    allowed="Enter from 0.1 to {max_miles.with_commas()} miles, to one decimal place, such as 15 or 12.5."
     inputmode="decimal"
     ...
   />
 }
 
 // A form that passes `form` to nothing else passes it here, with a button that's named "pressed".
-// Otherwise the browser would cover a bad field's line with a bubble that says "This isn't valid."
-pub fn check_fields(pressed: Str?) { _ = pressed }
+// It's the passing that matters: Stet then shows a bad field's message itself, where the browser
+// would cover the field's line with a bubble that says "This isn't valid."
+pub fn avoid_browser_bubble(pressed: Str?) { _ = pressed }

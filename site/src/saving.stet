@@ -114,7 +114,7 @@ pub view ChangeForm(
 
   <OfferForm
     on.submit={
-      request_fields.check_fields(form)
+      request_fields.avoid_browser_bubble(form)
       await Server.trips.change(terms(), read_booking(booking, offers)) catch refusal {
         if is_stale(refusal) { on.refuse() }
         fail refusal
@@ -155,7 +155,7 @@ pub view RerouteForm(
 
   <OfferForm
     on.submit={
-      request_fields.check_fields(form)
+      request_fields.avoid_browser_bubble(form)
       await Server.trips.reroute(read_offer()) catch refusal {
         if is_stale(refusal) { await on.refuse() }
         fail refusal
