@@ -1,93 +1,92 @@
 # Camps Down the River
 
-A rafting outfitter's trip book. A trip leader enters a launch date, a group size, the nights and their longest comfortable day. The app finds the chain of free camps with the shortest longest day, and reserves all of it or none. A chart shows every trip moving downriver by date.
+This is a rafting outfitter's trip book. A trip leader enters a launch date, a group size, the number of nights and their longest comfortable day. The app finds the chain of free camps whose longest day is shortest, and reserves all of it or none. A chart shows every trip moving downriver by date.
 
-Leaders can also compare nearby launch dates, insist on a favorite camp, change, cancel or restore a trip, keep private notes and print the itinerary. Operations managers list the camps, close them for fire or high water, and reroute a trip that's already on the river. NOTES.md has the rules and the open questions, and REVIEWS.md has what reviews have found.
-
-**A reroute starts from the camp that the book has for last night.** The book can't know if the group really slept elsewhere, and today's distance would then be wrong, so ask the guides where they are first.
-
-**A canceled trip can only be restored while it can still have its camps.** Canceling frees them at once, so one may since have been taken, closed, moved, made too small or removed. Restore then says which.
+Leaders can also compare nearby dates, pick a favorite camp, keep private notes, print the itinerary, and change, cancel or restore a trip. Operations managers list the camps, close them for fire or high water, and reroute a trip that's already on the river. NOTES.md has the detailed rules.
 
 ## Starting it
+You need Stet, and Node 22.15 or later. Run this in the project's folder:
 
     ADMIN_EMAIL=you@example.com ADMIN_PASSWORD=a-long-password stet run
 
-Open http://127.0.0.1:8080, sign in, and set up your river. There's a sample one to try, which is best kept out of your real data. Everyone else joins by an invitation from People, and `stet run` prints that mail. It needs Node 22.15 or later.
+Open http://127.0.0.1:8080, and sign in with that address and password. Everyone else joins by an invitation from People, and `stet run` prints that mail in place of sending it.
 
-An invitation ends if its sender is disabled, or is given a role that couldn't send it. **One that was sent before the book kept senders is the exception.** It reads just "invited" under People, and nobody's disabling or demotion ends it, until it's sent again or its role is set. So after upgrading, look through those, and send each again or delete it.
+## Reserving a trip
+This example works on any date. It uses a sample river, so try it in a fresh copy, away from your real data.
 
-    stet prove             # proves the claims
-    stet test --scripts    # runs the tests, and tries the built server, for which it needs Python 3
+1. Press "Try a sample river", and open Plan.
+2. Leave the launch date as it is, and enter 16 people, 4 nights and 22 miles. You're offered these days:
+
+   | Day | Ends at | Miles |
+   |-|-|-|
+   | 1 | Big Pine | 16.4 |
+   | 2 | Otter Bar | 18.8 |
+   | 3 | Survivor's Beach | 19.4 |
+   | 4 | Miner's Cabin | 16.3 |
+   | 5 | Ferry Landing | 13.1 |
+
+3. Give the trip a name, and press "Reserve 4 nights for 16 people".
+4. Open River, and the trip is on the chart.
+
+For your own river, press "Set up the river" instead, and then add its camps under Camps.
+
+## Known limits
+- A reroute starts from the camp that the book has for last night, so first ask the guides where the group really slept.
+- Canceling frees a trip's camps at once, and it can only be restored while it can still have them.
+- A trip that's canceled on the river can't be rerouted until it can be restored.
+- One beach can be listed twice, as "Big Pine" and "Big Pine.", and could then be given to two trips.
+- People still lists an invitation whose mail was refused, or whose invitee was disabled and then enabled, and it has to be sent again.
+- An invitation from before the book kept senders reads just "invited" under People, and doesn't end when its sender is disabled or demoted. After upgrading, send each of those again or delete it.
+- The four-week chart doesn't print whole.
 
 ## What's proved
-A camp is *free* on a night if it's listed, holds the group, isn't closed, and no other trip has it. A canceled trip holds no camps, so the ones that it had can be taken, moved or removed.
+`stet prove` shows that the server keeps these promises for every input. A camp is *free* on a night if it's listed, holds the group, isn't closed and no other trip has it. Some promises end with the part that's only tested.
 
 ### Offers
-If someone has picked camps, an offer and the nearby dates' figures are only about chains that have those picks.
-
-- **A leader is offered the gentlest free chain.** It's for the date, group and nights that they asked for, and no other has a shorter longest day. Reserving it at once would be accepted.
-- **They get an offer whenever the launch date is allowed and some free chain is within their limit.** Otherwise the server's reason is true. A limit that's suggested is the least that would do, and so is the figure for each nearby date.
-- **Picks are said to be in the way only if clearing them would help, and the river is never blamed for them.** "No chain" and "the gentlest free chain" are true of all the free chains. If the picks are blamed, the limits with them and without them are each the least that would do. That goes for a reroute too.
-- **A reroute's offer keeps the nights that have passed, and goes on by free camps where the trip hasn't slept.** No other has a shorter longest day still to come. With no offer the server's reason is true, and a limit that's suggested is the least that would do for the whole trip.
-
-Which reason is given when several are true, ties, the camps to swap in, which nearby dates are shown, and who may ask to change or reroute a trip are only tested.
+- **A leader is offered the gentlest free chain** that has any camps they picked, and reserving it at once would be accepted. They get an offer whenever the launch date is allowed and such a chain is within their limit.
+- **A reroute's offer keeps the nights that have passed,** and goes on by the gentlest free chain that has the picks and avoids the camps where the trip has slept.
+- **The server's reason for having no offer is true.** A suggested limit is the least that would do, and so is each nearby date's figure. Picks are said to be in the way only if clearing them would help, and the river is never blamed for them.
 
 ### Trips
-Reserving, changing, canceling, renaming, rerouting and restoring each touch only their own trip, and save nothing if they're refused.
-
 - **Every day of a trip goes downstream and is within its limit,** including the first and the last.
-- **No change puts two trips in one camp on one night.** The store also checks that at each save and each start.
-- **A chain is saved whole or not at all.** Reserving is accepted exactly when the launch date is allowed, the route matches the river's list and every camp is free. A change is refused unless the same is true of its new chain. A date that has passed is never allowed, but the limit of three years ahead is only tested.
-- **Reserving, changing and canceling save just what was sent,** and renaming touches only the name. A change is refused unless the trip has the dates, group, limit and camps that the page says it has seen. That the page only says so of the trip that someone started from is only tested.
-- **After launch day only a manager changes a trip's route, and each such reroute adds a record** with that manager and date. No record is edited or removed. That the record has the right name and lists the right changes is only tested.
-- **A reroute saves the route that was sent.** It's refused unless its camps to come are free, it's for today, and the trip hasn't been rerouted since. That it keeps the launch date, the group and the nights that have passed is checked on every call, by a comparison that's only tested.
-- **A restore takes the cancellation off, and changes nothing else.** A trip's leader may do it through launch day, a manager through take-out day, and nobody else. It's refused unless the put-in and take-out are where they were, no other trip has one of its camps on the same night, and each camp that's still to come is free and at its mile.
-- **A trip is sent to the page with the dates, camps and miles that were saved.** Which trips are in a list, on the chart or in a manager's warnings is only tested.
+- **No change puts two trips in one camp on one night.**
+- **A chain is saved whole or not at all.** Reserving is accepted exactly when the launch date is allowed, the route matches the river's list and every camp is free. A change is refused unless the same is true, and the trip is as the page says it saw it. A date that has passed is never allowed, but the limit of three years ahead is only tested.
+- **Reserving, changing, canceling, renaming, rerouting and restoring each touch only their own trip,** and save nothing if they're refused. The route that's saved is the one that was sent, and canceling or renaming changes nothing else.
+- **After launch day only a manager changes a route, and each reroute adds a record** that's never edited or removed. A reroute is refused unless its camps to come are free, it's for today, and nobody has rerouted the trip since. That it keeps the launch date, the group and the past nights is checked on every call. That check and what the record lists are only tested.
+- **A restore only takes the cancellation off.** Only its leader, through launch day, or a manager, through take-out day, may do it. It's refused unless the put-in and take-out haven't moved, no other trip has one of its camps on the same night, and each camp to come is free and at its mile.
+- **A trip is sent to the page with the dates, camps and miles that were saved.**
 
-That a good change, cancellation, reroute or restore is accepted is only tested, and so are the words of a refusal.
-
-### The river and its camps
-- **No change takes away what a trip is counting on.** Its put-in and take-out stay at their miles until it's off the river. Each camp that's still to come stays listed, at its mile and big enough. That camp can be closed, and the trip is then warned of just those nights.
-- **A change of time zone leaves every trip as far along as it was,** including a canceled one, as it would be if it were restored. That a harmless change of zone is accepted is only tested.
-- **Closing a camp closes just the nights that were asked for.** Reopening lifts just the closure that was chosen, and removing a camp reopens no other. That a good closure is accepted is only tested.
+### The river
+- **No change takes away what a trip is counting on.** Its put-in and take-out stay at their miles, and each camp to come stays listed, at its mile and big enough. A camp can still be closed, and the trip is then warned of just those nights.
+- **A change of time zone leaves every trip as far along as it was,** including one that's canceled.
+- **Closing a camp closes just the nights that were asked for,** and reopening lifts just the chosen closure.
 
 ### People
-- **Only managers change the river, its camps and their closures. Only a trip's leader or a manager changes that trip or its notes.** Nobody reserves in someone else's name, and a trip keeps its leader.
-- **A leader learns nothing of the notes on someone else's trip,** not even whether it has any, by looking at the river, its camps or its trips, or by trying to save a guess. Saving notes changes nothing else in the book. Any call that isn't listed in src/privacy.stet is only tested for such a leak.
-- **Asking to join without an invitation is always refused.** Sending and accepting invitations, and signing in, are only tested.
-- **Disabling someone ends the invitations that they sent, and no others. A new role ends just those that it couldn't send.** This is proved only of the book's list of who sent what, which never names anyone but the manager or admin who sent an invitation or set its role. It's only tested that a sender gets onto that list, that the link and the invitee's account go too, and that someone who has accepted is left alone. Each time an invitation on that list is accepted, the server also checks that its sender could still send it.
+- **Only managers change the river and its camps, and only a trip's leader or a manager changes that trip or its notes.** Nobody reserves in someone else's name, and a trip keeps its leader.
+- **A leader learns nothing of the notes on someone else's trip,** not even whether it has any, by any of the calls that src/privacy.stet lists. Other calls are only tested for such a leak.
+- **Asking to join without an invitation is always refused.**
+- **Disabling someone ends just the invitations that they sent, and a new role ends just those that it couldn't send.** This is proved of the book's list of who sent what. It's only tested that a sender gets onto that list, and that the link and the invitee's account go too.
 
 ### Where the proofs stop
-- They're about the server. What the page sends, and how it words an answer, are only tested.
-- They take today's date on the river as given. Working it out from the time zone is only tested, and they trust the server's clock not to go back. With no trip on the river, even a canceled one, a manager who changes the zone can put it back to a day that had passed.
-- They show that every change keeps the rules in src/rules.stet, apart from that last check on invitations. That those rules refuse what they should, and which roles count as a manager, are only tested.
-- They say nothing of a call that panics, which saves nothing, or of how long a reply takes.
-- They're about this build's changes, starting from an empty book. Rows that another release saved are only checked by their types, and for two trips in one camp.
-- They trust Stet's store to do what it says, and its sign-in to say who is calling.
+They take today's date on the river as given, and trust the server's clock, Stet's store and its sign-in. They say nothing of speed, or of a call that panics, which saves nothing. They cover this release's changes to a book, so what an earlier release saved is only checked for its types, and for two trips in one camp.
 
 ## What's only tested
-- That the server accepts and refuses the same reservations, changes, reroutes, cancellations, restores, closures and camp sizes as a plain list of trips does, over days of made-up calls.
-- That the server has the same people, senders and working links as a plain list does, and names the same invitations as ended, over made-up changes to accounts. Also that an invitation ends in its sender's save, through races and crashes, and that a book from before senders were kept still opens.
-- That the planner's ties, swaps and nearby dates, and a reroute's ties and swaps, are what trying every chain gives, on made-up rivers of up to eight camps.
-- That a reservation is saved once, through races, lost replies, crashes and restarts, and a reroute or a restore through races, lost replies and a restart.
-- That a stranger sees nothing on any route, and that the server refuses whatever the page hides.
-- That a press of Reserve, or of a reroute's button, saves just what the planner's fields say, and only an offer that the leader has read.
-- That no press of Change saves while the trip differs from when it was opened, and that Reroute first shows anyone else's reroute, through typing, picks, reloads and Back.
-- That no screen cuts off a line from 360 pixels wide, with the longest names, apart from the camps' names on the chart.
-- That two camps' names don't read the same. The proofs go by a camp's id, so they can't tell if one beach is listed under two names.
-- Everything on the page, including the chart, whose marks the tests read back by their positions, and the nights that a reroute's offer marks as changed.
-- That a printout has every day and all of the notes, and no buttons or fields. The tests can't see the browser's print dialog open, or where the sheets break, which was looked at by hand in Chromium.
-- That the command under "Starting it" prints an invitation whose link opens in Chromium. That's skipped if port 8080 or 8081 is in use.
-- The largest river, of 300 camps, on the built server. A plan for 30 nights took about 0.1 s there, and a trip that long is canceled and restored. The longest reroute on that river is tried in a scene, since it needs a day to pass.
+`stet test --scripts` runs the tests, and needs Python 3 to try the built server.
 
-## Finding your way
-- src/ is the server. Start with state.stet for the data, rules.stet for how it may change, access.stet for who may do what, and chain.stet for the search. offers.stet says what the planner has to answer, and planner_proof.stet and privacy.stet are only for proofs.
-- share/ has the types that both sides use, such as Booking. site/ is the page, which starts in site/src/app.stet.
-- src/book_before_senders/, src/book_before_reroutes/ and src/book_before_restoring/ are small books from before there were senders, reroutes and restores, which the tests open.
-- To have the open page take each edit, run `SMTP=log SITE_URL=http://127.0.0.1:8081 stet run --watch`. The page is then only on port 8081, and those settings make a mail's link lead there.
-- After changing a saved type, run `stet accept`.
+- Everything on the page is only tested. That includes its words, the chart, phones and printing, and that a press saves just the offer that was entered and read. The tests can't see where a printout's sheets break.
+- The tests compare the server with plain models of the book, the people and the planner. That's what shows that a good change, cancellation, reroute, restore or closure is accepted, and how ties, swaps and nearby dates are chosen.
+- It's only tested which reason is given when several are true, who may ask for an offer to change or reroute a trip, and which trips are in a list or on the chart.
+- It's only tested that a save happens once through races, lost replies and restarts, and that older books still open.
+- Signing in and invitations are only tested. So are which roles count as a manager, that a stranger sees nothing, and that the rules in src/rules.stet refuse what they should.
+- Working out today's date from the time zone, and telling whether two camps' names read the same, are only tested.
+- A script tries the largest river, of 300 camps, where a plan for 30 nights takes about 0.1 s. Another follows "Starting it" and the example above, unless there's no Chromium or port 8080 or 8081 is in use.
 
-The page uses Stet's look, data tables, dialogs, toasts, tooltips and combobox. The chart is drawn by hand, since there's no part for one. It leaves out extra/zoomable, which would zoom the dates and the camps' names out of view, and scrolls under them instead. A night's camp is picked from a plain select and not from widgets/menus, since its options need no markup. "Ahead" and "Past" filter one table, so they're buttons and not widgets/tabs. Invitations that have ended are listed above the form that sends them again, and not in a toast, which holds no list and would follow someone to other screens.
+## Working on it
+The server is in src/, the page is in site/, and share/ has what both use. AGENTS.md says where to find things.
+
+To have the open page take each edit, run `SMTP=log SITE_URL=http://127.0.0.1:8081 stet run --watch`, and open port 8081.
+
+The page uses Stet's look, data tables, dialogs, toasts, tooltips and combobox. The chart is drawn by hand, and leaves out extra/zoomable, which would zoom its dates and names out of view. A night's camp is picked from a plain select and not widgets/menus, since its options need no markup. "Ahead" and "Past" filter one table, so they aren't widgets/tabs. Invitations that have ended aren't shown in a toast, which holds no list.
 
 ## Putting it online
 Stet's pages are experimental.

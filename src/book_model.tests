@@ -1,6 +1,6 @@
 // The real server against a plain list of trips. The proofs say that nothing wrong is saved, which
 // a server that refused everything would satisfy too. This model says of each call whether it's
-// accepted, from NOTES.md alone.
+// accepted, from README.md and NOTES.md alone.
 import calls { Seen }
 import random
 import server/scenarios { TestClient, kill, start, wait }

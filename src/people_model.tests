@@ -1,5 +1,6 @@
 // The real server against a plain list of people, over made-up invitations, acceptances and changes
-// to accounts. This model says who is in the book and whose link works, from NOTES.md alone.
+// to accounts. This model says who is in the book and whose link works, from README.md and NOTES.md
+// alone.
 import calls
 import random
 import server/scenarios { TestClient, checkpoint, kill, start }

@@ -1,9 +1,10 @@
 #!/usr/bin/env python3
-"""Follows README.md's "Starting it" word for word in a fresh copy, and joins by the printed link."""
+"""Follows README.md in a fresh copy: starts it, joins by the printed link, and reserves its example."""
 import json, os, pathlib, re, shutil, signal, socket, subprocess, tempfile, time, urllib.request, uuid
 
 PROJECT = pathlib.Path(__file__).resolve().parent.parent
-INSTRUCTIONS = (PROJECT / "README.md").read_text().split("## Starting it")[1].split("\n## ")[0]
+README = (PROJECT / "README.md").read_text()
+INSTRUCTIONS, EXAMPLE = (README.split(f"## {title}")[1].split("\n## ")[0] for title in ["Starting it", "Reserving a trip"])
 COMMAND = re.search(r"^    (.+)", INSTRUCTIONS, re.MULTILINE)[1]
 ADDRESS = re.search(r"Open (http://[\w.:]+\w)", INSTRUCTIONS)[1]
 ADMIN = {key: re.search(rf"ADMIN_{key.upper()}=(\S+)", COMMAND)[1] for key in ["email", "password"]}
@@ -58,6 +59,20 @@ def invite_and_join(app, log, folder):
     assert call(leader, "account/my_name") == "Ann"
 
 
+def reserve_the_example():
+    admin = new_browser()
+    call(admin, "account/sign_in", **ADMIN)
+    call(admin, "sample/load")
+    people, nights, miles = map(int, re.search(r"(\d+) people, (\d+) nights and (\d+) miles", EXAMPLE).groups())
+    inquiry = {"launch": None, "people": people, "nights": nights, "daily_limit": miles}
+    offer = call(admin, "planner/plan", inquiry=inquiry)["outcome"]["offer"]
+    places = [offer["route"]["put_in"], *offer["route"]["stops"], offer["route"]["take_out"]]
+    days = [(end["name"], f"{end['mile'] - start['mile']:.1f}") for start, end in zip(places, places[1:])]
+    assert days == re.findall(r"\| \d+ \| (.+) \| (.+) \|", EXAMPLE), days
+    call(admin, "trips/reserve", offer=offer, name="Scouts")
+    assert [trip["name"] for trip in call(admin, "chart/between", first=None, days=14)["trips"]] == ["Scouts"]
+
+
 if not CHROMIUM:
     skip("there's no Chromium")
 if is_listening(8080) or is_listening(8081):
@@ -76,6 +91,7 @@ with tempfile.TemporaryDirectory(ignore_cleanup_errors=True) as name:
         )
     try:
         invite_and_join(app, log, folder)
+        reserve_the_example()
     finally:
         os.killpg(app.pid, signal.SIGTERM)
         app.wait()
